@@ -5,8 +5,9 @@ import json { Json }
 import keys
 import sql { Row }
 import server/auth
-import server/http { Staff }
+import server/http { SignedIn, Staff }
 import server/tables
+import server/verbs { NoDatabase }
 
 // ## Callers
 
@@ -17,8 +18,20 @@ pub Role is Row
 
 pub type Support = Staff<Text>
 
+// Anyone who is signed in.
+pub check User { pub readonly id: Int, pub readonly role: Role }
+
+pub User is verbs.Caller<Text> {
+  checks = []
+  fn admit(take by: SignedIn<Text>, _given: (), edit _tx: NoDatabase) -> User { user_of(by) }
+}
+
+fn user_of(by: SignedIn<Text>) -> User {
+  User { id: by.id.to_int() else panic("sign_in gives an account's id"), role: Role.all[by.role] }
+}
+
 // The first migration adds this account, which is support's.
-const admin_id: Str = "1"
+pub const admin_id: Str = "1"
 
 data TokenOwner is Row { id: Int, role: Role }
 
@@ -48,3 +61,8 @@ Accounts is tables.Shared {
 }
 
 pub fn accounts(_: Support) -> sql.Writable<Accounts, sql.Everyone> { Accounts.rows() }
+
+pub fn accounts_seen_by(user: User) -> sql.Rows<Accounts> {
+  if user.role == :support { return Accounts.rows().read_only() }
+  Accounts.rows().where("id = {user.id}").read_only()
+}

@@ -1,16 +1,22 @@
 // Support adds the accounts of crews, lenders and other staff, and hands out their tokens.
+import error
 import json { Json }
+import sql { Row }
 import server/auth
-import server/db { Tx }
+import server/db { Page, Tx }
 import server/http
 import server/row
 import server/verbs { Verbs }
-import ./access { Role, Support }
+import ./access { Role, Support, User }
+import ./inputs { Name, Paging }
 
-pub fn add_routes(edit router: http.Router<Text>) { router.change("POST /accounts", add_account) }
+pub fn add_routes(edit router: http.Router<Text>) {
+  router.change("POST /accounts", add_account)
+  router.read("GET /accounts", list_accounts)
 
-pub type Name = Text
-  where it.char_count() <= 100 and not it.is_blank(), "must have 1 to 100 characters"
+  // A token is never stored, so a retry can't be sent the same one. It gets a new one.
+  router.change("POST /accounts/:id/token", replace_token, key: :ignored)
+}
 
 data NewAccount is Json { name: Name, role: Role }
 
@@ -23,4 +29,21 @@ fn add_account(support: Support, edit tx: Tx, new: NewAccount) -> http.Response 
     """))
 
   http.json(201, json.object().put("id", id).finish()).with_token("token", token)
+}
+
+data Account is Json, Row { id: Int, name: Text, role: Role }
+
+fn list_accounts(user: User, paging: Paging) -> Page<Account> {
+  db.page<Account>(access.accounts_seen_by(user), "id", paging.page())
+}
+
+// The account's last token stops working.
+fn replace_token(support: Support, edit tx: Tx, id: Int) -> http.Response {
+  if "{id}" == access.admin_id {
+    fail error.conflict("The admin's token is set by ADMIN_TOKEN.")
+  }
+
+  token = auth.new_token()
+  tx.must_change("update {access.accounts(support)} set token_hash = {token.hash} where id = {id}")
+  http.json_with_token(201, "token", token)
 }

@@ -15,3 +15,23 @@ test "only support adds accounts" {
     expect support().post("/accounts", `{"name":" ","role":"crew"}`).status() == 400
   })
 }
+
+test "support sees every account, and others only their own" {
+  with_server(() => {
+    ann = add_party("ann", "lender")
+    expect support().get("/accounts").int_at("items.size") == 2
+    expect ann.client.get("/accounts").json_at("items") == `[{"id":2,"name":"ann","role":"lender"}]`
+  })
+}
+
+test "a new token ends the last one" {
+  with_server(() => {
+    ann = add_party("ann", "lender")
+    expect ann.client.post("/accounts/{ann.id}/token", "").status() == 403
+    token = support().post("/accounts/{ann.id}/token", "").text_at("token")
+    expect ann.client.get("/accounts").status() == 401
+    expect scenes.with_token("ann", token).get("/accounts").status() == 200
+    expect support().post("/accounts/1/token", "").status() == 409
+    expect support().post("/accounts/99/token", "").status() == 404
+  })
+}
