@@ -1,11 +1,13 @@
 // Who is calling, and which rows they may reach. A statement takes each table from one of these
 // functions, so a handler can't forget whose rows it's reading.
 
+import error
 import json { Json }
 import keys
 import sql { Row }
 import server/auth
 import server/http { SignedIn, Staff }
+import server/row_ids
 import server/tables
 import server/verbs { NoDatabase }
 
@@ -65,4 +67,28 @@ pub fn accounts(_: Support) -> sql.Writable<Accounts, sql.Everyone> { Accounts.r
 pub fn accounts_seen_by(user: User) -> sql.Rows<Accounts> {
   if user.role == :support { return Accounts.rows().read_only() }
   Accounts.rows().where("id = {user.id}").read_only()
+}
+
+// ## The catalog
+
+pub type Models {}
+
+Models is tables.Shared {
+  name = "model"
+  fixed = ["tracking"]
+}
+
+pub Models is row_ids.Table {
+  Key = Int
+  fn column() -> row_ids.Column { Models.whole().ids_in("id") }
+}
+
+pub fn models() -> sql.Rows<Models> { Models.rows().read_only() }
+
+pub fn models_edited_by(user: User) -> sql.Writable<Models, sql.Everyone> {
+  if user.role == :crew {
+    fail error.forbidden("Only a lender or support may do that.")
+  }
+
+  Models.rows()
 }

@@ -20,5 +20,15 @@ pub Migrations is db.Schema {
         insert into account (name, role) values ('admin', 'support')
         """,
     ),
+    db.step(
+      "create_model",
+      """
+        create table model (
+          id bigserial primary key,
+          name text not null,
+          name_key text not null unique,
+          tracking text not null check (tracking in ('serial', 'count')))
+        """,
+    ),
   ]
 }

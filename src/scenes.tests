@@ -28,3 +28,8 @@ pub fn add_party(name: Str, role: Str) -> Party {
   added = support().post("/accounts", json.object().put("name", name).put("role", role).finish())
   Party { id: added.int_at("id"), client: with_token(name, added.text_at("token")) }
 }
+
+pub fn add_model(name: Str, tracking: Str) -> Int {
+  body = json.object().put("name", name).put("tracking", tracking).finish()
+  support().post("/models", body).int_at("id")
+}

@@ -1,0 +1,27 @@
+import keys { KeyChecks }
+import server/scenarios
+import ./scenes { add_party, with_server }
+
+with scenarios
+with Keys, KeyChecks = scenes.test_keys()
+
+test "a model is in the catalog once, however it's spelled" {
+  with_server(() => {
+    (ann, bo) = (add_party("ann", "lender").client, add_party("bo", "lender").client)
+    expect ann.post("/models", `{"name":"Sony NP-F970","tracking":"count"}`).status() == 201
+    expect ann.post("/models", `{"name":"Sigma 35mm","tracking":"serial"}`).status() == 201
+    again = bo.post("/models", `{"name":"sony npf970","tracking":"serial"}`)
+    expect again.text_at("code") == "name_taken"
+    expect bo.get("/models?name=npf").json_at("items")
+      == `[{"id":1,"name":"Sony NP-F970","tracking":"count"}]`
+  })
+}
+
+test "a crew reads the catalog, but can't add to it" {
+  with_server(() => {
+    crew = add_party("crew", "crew").client
+    _ = scenes.add_model("Battery", "count")
+    expect crew.get("/models").int_at("items.size") == 1
+    expect crew.post("/models", `{"name":"Lens","tracking":"serial"}`).status() == 403
+  })
+}
