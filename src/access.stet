@@ -28,6 +28,17 @@ pub User is verbs.Caller<Text> {
   fn admit(take by: SignedIn<Text>, _given: (), edit _tx: NoDatabase) -> User { user_of(by) }
 }
 
+pub check Lender { pub readonly user: User }
+
+pub Lender is verbs.Caller<Text> {
+  checks = ["crew", "support"]
+  fn admit(take by: SignedIn<Text>, _given: (), edit _tx: NoDatabase) -> Lender {
+    user = user_of(by)
+    if user.role != :lender { fail error.forbidden("Only a lender may do that.") }
+    Lender { user }
+  }
+}
+
 fn user_of(by: SignedIn<Text>) -> User {
   User { id: by.id.to_int() else panic("sign_in gives an account's id"), role: Role.all[by.role] }
 }
@@ -91,4 +102,22 @@ pub fn models_edited_by(user: User) -> sql.Writable<Models, sql.Everyone> {
   }
 
   Models.rows()
+}
+
+// ## Kits
+
+pub type Kits {}
+
+Kits is tables.Shared {
+  name = "kit"
+  fixed = ["lender_id"]
+}
+
+pub Kits is row_ids.Table {
+  Key = Int
+  fn column() -> row_ids.Column { Kits.whole().ids_in("id") }
+}
+
+pub fn kits_of(lender: Lender) -> sql.Writable<Kits, sql.Everyone> {
+  Kits.rows().restrict_to("lender_id = {lender.user.id}")
 }

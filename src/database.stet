@@ -30,5 +30,15 @@ pub Migrations is db.Schema {
           tracking text not null check (tracking in ('serial', 'count')))
         """,
     ),
+    db.step(
+      "create_kit",
+      """
+        create table kit (
+          id bigserial primary key,
+          lender_id bigint not null references account,
+          name text not null,
+          unique (lender_id, id))
+        """,
+    ),
   ]
 }

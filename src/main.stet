@@ -12,11 +12,13 @@ import server/http
 import ./access { Role }
 import ./accounts
 import ./database
+import ./kits
 import ./models
 
 fn add_routes(edit router: http.Router<Text>) {
   accounts.add_routes(edit router)
   models.add_routes(edit router)
+  kits.add_routes(edit router)
   router.health("/healthz", () => true)
 }
 

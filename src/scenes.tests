@@ -33,3 +33,7 @@ pub fn add_model(name: Str, tracking: Str) -> Int {
   body = json.object().put("name", name).put("tracking", tracking).finish()
   support().post("/models", body).int_at("id")
 }
+
+pub fn add_kit(lender: Party, name: Str = "Kit") -> Int {
+  lender.client.post("/kits", json.object().put("name", name).finish()).int_at("id")
+}
