@@ -6,6 +6,7 @@ import json { Json }
 import keys
 import sql { Row }
 import server/auth
+import server/db { Tx }
 import server/http { SignedIn, Staff }
 import server/row_ids
 import server/tables
@@ -80,6 +81,11 @@ pub fn accounts_seen_by(user: User) -> sql.Rows<Accounts> {
   Accounts.rows().where("id = {user.id}").read_only()
 }
 
+// A lender may book a kit for any crew, though they can't read its account.
+pub fn is_crew(edit tx: Tx, id: Int) -> Bool {
+  tx.one<Role>("select role from {Accounts.rows()} where id = {id}") == :crew
+}
+
 // ## The catalog
 
 pub type Models {}
@@ -120,4 +126,37 @@ pub Kits is row_ids.Table {
 
 pub fn kits_of(lender: Lender) -> sql.Writable<Kits, sql.Everyone> {
   Kits.rows().restrict_to("lender_id = {lender.user.id}")
+}
+
+// ## Bookings
+
+pub type Bookings {}
+
+Bookings is tables.Shared {
+  name = "booking"
+  fixed = ["kit_id", "lender_id", "crew_id"]
+}
+
+pub Bookings is row_ids.Table {
+  Key = Int
+  fn column() -> row_ids.Column { Bookings.whole().ids_in("id") }
+}
+
+pub fn bookings_seen_by(user: User) -> sql.Rows<Bookings> { bookings_of(user).read_only() }
+
+// Support may act for a lender, since one who never records a return holds up others' charges.
+pub fn bookings_edited_by(user: User) -> sql.Writable<Bookings, sql.Everyone> {
+  if user.role == :crew {
+    fail error.forbidden("Only a lender or support may do that.")
+  }
+
+  bookings_of(user)
+}
+
+fn bookings_of(user: User) -> sql.Writable<Bookings, sql.Everyone> {
+  match user.role {
+    :crew => Bookings.rows().where("crew_id = {user.id}")
+    :lender => Bookings.rows().where("lender_id = {user.id}")
+    :support => Bookings.rows()
+  }
 }

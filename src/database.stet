@@ -40,5 +40,25 @@ pub Migrations is db.Schema {
           unique (lender_id, id))
         """,
     ),
+    db.step(
+      "create_booking",
+      """
+        create table booking (
+          id bigserial primary key,
+          kit_id bigint not null,
+          lender_id bigint not null,
+          crew_id bigint not null references account,
+          starts_at timestamptz not null,
+          ends_at timestamptz not null check (starts_at < ends_at),
+          status text not null default 'booked'
+            check (status in ('booked', 'out', 'returned', 'canceled')),
+          foreign key (lender_id, kit_id) references kit (lender_id, id),
+          constraint kit_is_booked_once exclude using gist (
+            int8range(kit_id, kit_id, '[]') with &&, tstzrange(starts_at, ends_at) with &&)
+            where (status in ('booked', 'out')));
+        create index on booking (lender_id, id);
+        create index on booking (crew_id, id)
+        """,
+    ),
   ]
 }

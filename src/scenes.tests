@@ -2,7 +2,7 @@
 import json
 import keys { FakeKeys }
 import server/db { Schema }
-import server/scenarios { TestClient, as_user }
+import server/scenarios { Reply, TestClient, as_user }
 import server/test_db
 import ./database
 import ./main
@@ -36,4 +36,14 @@ pub fn add_model(name: Str, tracking: Str) -> Int {
 
 pub fn add_kit(lender: Party, name: Str = "Kit") -> Int {
   lender.client.post("/kits", json.object().put("name", name).finish()).int_at("id")
+}
+
+// Books a kit from 09:00 on one day of March 2027 until 09:00 on another. Scenes begin on the 1st.
+pub fn try_to_book(lender: Party, kit_id: Int, crew: Party, from_day: Int, to_day: Int) -> Reply {
+  body = json.object()
+    .put("kit_id", kit_id)
+    .put("crew_id", crew.id)
+    .put("starts_at", "2027-03-{from_day.zero_pad(2)}T09:00:00Z")
+    .put("ends_at", "2027-03-{to_day.zero_pad(2)}T09:00:00Z")
+  lender.client.post("/bookings", body.finish())
 }

@@ -1,0 +1,51 @@
+import keys { KeyChecks }
+import tasks
+import server/scenarios
+import ./scenes { add_kit, add_party, support, try_to_book, with_server }
+
+with scenarios
+with Keys, KeyChecks = scenes.test_keys()
+
+test "a lender books their own kit, for a crew" {
+  with_server(() => {
+    (ann, bo) = (add_party("ann", "lender"), add_party("bo", "lender"))
+    (crew, other_crew) = (add_party("crew", "crew"), add_party("other", "crew"))
+    kit = add_kit(ann)
+    expect try_to_book(bo, kit, crew, 1, 3).status() == 404
+    expect try_to_book(ann, kit, bo, 1, 3).status() == 404
+    expect try_to_book(ann, kit, crew, 3, 3).status() == 400
+    expect try_to_book(ann, kit, crew, 1, 3).text_at("status") == "booked"
+
+    for client in [ann.client, crew.client, support()] {
+      expect client.get("/bookings").int_at("items.size") == 1
+    }
+
+    for party in [bo, other_crew] {
+      expect party.client.get("/bookings").int_at("items.size") == 0
+    }
+  })
+}
+
+test "a kit isn't booked twice for one time, even by requests that race" {
+  with_server(() => {
+    (ann, crew) = (add_party("ann", "lender"), add_party("crew", "crew"))
+    kit = add_kit(ann)
+    statuses = tasks.map_index(2, i => try_to_book(ann, kit, crew, 1 + i, 3).status())
+    expect statuses.sorted() == [201, 409]
+    expect try_to_book(ann, kit, crew, 3, 5).status() == 201
+  })
+}
+
+test "canceling a booking frees its kit" {
+  with_server(() => {
+    (ann, crew) = (add_party("ann", "lender"), add_party("crew", "crew"))
+    kit = add_kit(ann)
+    path = "/bookings/{try_to_book(ann, kit, crew, 1, 3).int_at("id")}/cancel"
+    expect crew.client.post(path, "").status() == 403
+    expect add_party("bo", "lender").client.post(path, "").status() == 404
+    expect ann.client.post(path, "").text_at("status") == "canceled"
+    expect ann.client.post(path, "").text_at("code") == "wrong_status"
+    expect try_to_book(ann, kit, crew, 1, 3).status() == 201
+    expect ann.client.get("/bookings?status=canceled").int_at("items.size") == 1
+  })
+}
