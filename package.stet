@@ -7,4 +7,5 @@ limits src/main.stet
 
   // One file says which rows a statement can reach. Plain SQL can reach any (stet doc POSTGRES).
   only src/access may use server/tables
+  only src/handovers may use src/access.all_bookings, src/access.all_lines
   nobody may use db.unchecked

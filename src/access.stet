@@ -8,7 +8,7 @@ import sql { Row }
 import server/auth
 import server/db { Tx }
 import server/http { SignedIn, Staff }
-import server/row_ids
+import server/row_ids { Id }
 import server/tables
 import server/verbs { NoDatabase }
 
@@ -160,3 +160,17 @@ fn bookings_of(user: User) -> sql.Writable<Bookings, sql.Everyone> {
     :support => Bookings.rows()
   }
 }
+
+pub type Lines {}
+Lines is tables.Shared { name = "sheet_line" }
+
+// A sheet is open to whoever could find its booking.
+pub fn lines_of(booking_id: Id<Bookings>) -> sql.Writable<Lines, sql.Everyone> {
+  Lines.rows().restrict_to("booking_id = {booking_id}")
+}
+
+// ## Across lenders
+// Comparing rentals needs everyone's rows. package.stet lists the modules that may call these.
+
+pub fn all_bookings() -> sql.Writable<Bookings, sql.Everyone> { Bookings.rows() }
+pub fn all_lines() -> sql.Rows<Lines> { Lines.rows().read_only() }

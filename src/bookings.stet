@@ -28,6 +28,7 @@ pub data Booking is Json, Row {
   starts_at: Moment,
   ends_at: Moment,
   status: Status,
+  handed_over_at: Moment?,
 }
 
 // Returns the booking, or fails unless the user may change it and it has this status.

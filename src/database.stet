@@ -60,5 +60,25 @@ pub Migrations is db.Schema {
         create index on booking (crew_id, id)
         """,
     ),
+    db.step(
+      "create_sheet_line",
+      """
+        alter table booking add column handed_over_at timestamptz;
+        create unique index kit_is_out_once on booking (kit_id) where status = 'out';
+        create table sheet_line (
+          id bigserial primary key,
+          booking_id bigint not null references booking,
+          sheet text not null check (sheet in ('handover', 'return', 'late_return')),
+          model_id bigint not null references model,
+          serial text,
+          count bigint not null check (count >= 1 and (serial is null or count = 1)),
+          recorded_by bigint not null references account,
+          recorded_at timestamptz not null default now());
+        create index on sheet_line (booking_id, id);
+        create unique index item_goes_each_way_once
+          on sheet_line (model_id, serial, booking_id, (sheet = 'handover'))
+          where serial is not null
+        """,
+    ),
   ]
 }

@@ -13,14 +13,18 @@ import ./access { Role }
 import ./accounts
 import ./bookings
 import ./database
+import ./handovers
 import ./kits
 import ./models
+import ./sheets
 
 fn add_routes(edit router: http.Router<Text>) {
   accounts.add_routes(edit router)
   models.add_routes(edit router)
   kits.add_routes(edit router)
   bookings.add_routes(edit router)
+  sheets.add_routes(edit router)
+  handovers.add_routes(edit router)
   router.health("/healthz", () => true)
 }
 
@@ -34,7 +38,7 @@ pub fn main() {
     fail config.invalid("ADMIN_TOKEN", "it's under 16 bytes, so it could be guessed")
   }
 
-  http_config = http.Config { max_body: 65_536, staff_role: Int(Role.support) }
+  http_config = http.Config { max_body: 256 << 10, staff_role: Int(Role.support) }
 
   // Check the settings first, since a migration can't be undone.
   http_config.validate(host)

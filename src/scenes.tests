@@ -47,3 +47,43 @@ pub fn try_to_book(lender: Party, kit_id: Int, crew: Party, from_day: Int, to_da
     .put("ends_at", "2027-03-{to_day.zero_pad(2)}T09:00:00Z")
   lender.client.post("/bookings", body.finish())
 }
+
+pub data Rental { id: Int, kit_id: Int, lender: Party }
+
+pub fn book_kit(lender: Party, kit_id: Int, crew: Party, from_day: Int, to_day: Int) -> Rental {
+  Rental { id: try_to_book(lender, kit_id, crew, from_day, to_day).int_at("id"), kit_id, lender }
+}
+
+pub fn book(lender: Party, crew: Party, from_day: Int = 1, to_day: Int = 3) -> Rental {
+  book_kit(lender, add_kit(lender), crew, from_day, to_day)
+}
+
+// `with_cast` adds the two models that these name.
+pub fn batteries(count: Int) -> Text {
+  json.object().put("model_id", 1).put("count", count).finish()
+}
+
+pub fn lens(serial: Str) -> Text {
+  json.object().put("model_id", 2).put("serial", serial).finish()
+}
+
+pub fn sheet(lines: [Text]) -> Text { `{"lines":[` + lines.join(",") + "]}" }
+
+pub fn Rental.hand_over(self, lines: [Text]) -> Reply {
+  @lender.client.post("/bookings/{@id}/handover", sheet(lines))
+}
+
+// Three lenders, and the crew that rents from them.
+pub data Cast { ann: Party, bo: Party, cy: Party, crew: Party }
+
+pub fn with_cast(scene: fn(Cast)) {
+  with_server(() => {
+    _ = (add_model("Battery", "count"), add_model("Lens", "serial"))
+    scene(Cast {
+      ann: add_party("ann", "lender"),
+      bo: add_party("bo", "lender"),
+      cy: add_party("cy", "lender"),
+      crew: add_party("crew", "crew"),
+    })
+  })
+}

@@ -1,0 +1,48 @@
+// A lender records what a crew takes away.
+import error
+import sql { Row }
+import server/db { Tx }
+import server/http
+import server/row
+import server/verbs { Verbs }
+import ./access { User }
+import ./bookings { Booking }
+import ./sheets { NewSheet }
+
+pub fn add_routes(edit router: http.Router<Text>) {
+  router.change("POST /bookings/:id/handover", hand_over)
+}
+
+fn hand_over(user: User, edit tx: Tx, id: Int, sheet: NewSheet) -> Booking {
+  booking = bookings.to_change(edit tx, user, id, :booked)
+  error.check(not sheet.lines.is_empty(), "A handover needs at least one piece.")
+  own = access.bookings_edited_by(user)
+  if tx.one<Int>("select id from {own} where kit_id = {booking.kit_id} and status = 'out'")
+      is some(out) {
+    fail error.conflict("Record the kit's return from booking {out} first.", code: "kit_out")
+  }
+
+  _ = sheets.record(edit tx, user, booking, :handover, sheet)
+  refuse_unavailable_items(edit tx, booking)
+  row.required(tx.execute_one<Booking>("""
+    update {own} set status = 'out', handed_over_at = now() where id = {id} returning *
+    """))
+}
+
+// One item can't be with two crews, and its return could then be put down to the wrong one.
+fn refuse_unavailable_items(edit tx: Tx, booking: Booking) {
+  lines = tx.all<Whereabouts>("""
+    select exists (
+      select 1 from {access.all_lines()} earlier
+      join {access.all_bookings()} other on other.id = earlier.booking_id
+      where earlier.model_id = line.model_id and earlier.serial = line.serial
+        and earlier.sheet = 'handover' and other.status = 'out') as is_out
+    from {access.lines_of(booking.id)} line order by line.id
+    """)
+
+  if lines.find_where(line => line.is_out) is some(at) {
+    fail sheets.on_line(at, error.conflict("That item is out on a booking.", code: "item_out"))
+  }
+}
+
+data Whereabouts is Row { is_out: Bool }

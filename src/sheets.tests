@@ -1,0 +1,33 @@
+import keys { KeyChecks }
+import server/scenarios
+import ./scenes { batteries, book, lens, with_cast }
+
+with scenarios
+with Keys, KeyChecks = scenes.test_keys()
+
+test "a sheet has serial numbers where they exist, and counts where they don't" {
+  with_cast(cast => {
+    rental = book(cast.ann, cast.crew)
+    for bad in [
+      `{"model_id":1,"serial":"A"}`,
+      `{"model_id":1}`,
+      `{"model_id":2,"count":1}`,
+      `{"model_id":2,"serial":"A","count":2}`,
+      `{"model_id":9,"count":1}`,
+      lens("--"),
+      lens("l-1"),
+    ] {
+      refused = rental.hand_over([lens("L1"), bad])
+      expect refused.status() == 400 and refused.text_at("field") == "lines[1]"
+    }
+
+    expect rental.hand_over([batteries(0)]).status() == 400
+    expect rental.hand_over([batteries(1000), lens("L1")]).status() == 400
+    expect rental.hand_over([batteries(999), lens("l-1")]).status() == 200
+
+    shown = cast.crew.client.get("/bookings/{rental.id}/sheets")
+    expect shown.int_at("items.size") == 2
+    expect shown.int_at("items.0.count") == 999 and shown.text_at("items.1.serial") == "L1"
+    expect cast.bo.client.get("/bookings/{rental.id}/sheets").status() == 404
+  })
+}
