@@ -1,0 +1,71 @@
+// How one missing piece is settled. Every change to a shortage's state is decided here.
+import sql { Row }
+import ./pieces { Piece }
+
+pub type State =
+  | missing    // It's in no return that has been recorded.
+  | offered    // Its lender has asked the crew to pay for it.
+  | paid       // The crew has agreed to.
+  | found      // It's in another lender's return.
+  | recovered  // Its lender has it again.
+
+pub State is Row
+
+pub type Event = turn_up(Piece) | receive(Piece) | offer | agree | call_off
+
+pub type Refusal =
+  | other_piece
+  | was_found
+  | not_found
+  | kits_out
+  | already_charged
+  | no_offer
+  | settled
+
+// `is_waiting` says whether the crew still has a kit that the piece could be in.
+pub data Case { piece: Piece, state: State, is_waiting: Bool }
+
+pub fn Case.after(self, event: Event) -> State {
+  // A piece that turns up counts as found, even if it was paid for, and is never charged again.
+  claim if event == :turn_up(@piece) and @state != :recovered { succeeds and result == :found }
+  claim if succeeds and @state is :found | :recovered { result is :found | :recovered }
+
+  // It's settled only by that same piece, or by agreeing to an offer.
+  claim (succeeds and result == :recovered) == (@state == :found and event == :receive(@piece))
+  claim (succeeds and result == :paid)
+    == (@state == :offered and event == :agree and not @is_waiting)
+
+  // A lost piece can be charged, but not early, and not twice.
+  claim (succeeds and result == :offered)
+    == (@state == :missing and event == :offer and not @is_waiting)
+  claim if succeeds and @state == :paid { event == :turn_up(@piece) }
+  claim if @state == :recovered { fails }
+
+  if @state == :recovered { fail Refusal.settled }
+  match event {
+    :turn_up(piece) => {
+      if piece != @piece { fail Refusal.other_piece }
+      :found
+    }
+    :receive(piece) => {
+      if @state != :found { fail Refusal.not_found }
+      if piece != @piece { fail Refusal.other_piece }
+      :recovered
+    }
+    :offer => {
+      if @state == :found { fail Refusal.was_found }
+      if @state != :missing { fail Refusal.already_charged }
+      if @is_waiting { fail Refusal.kits_out }
+      :offered
+    }
+    :agree => {
+      if @state != :offered { fail Refusal.no_offer }
+      if @is_waiting { fail Refusal.kits_out }
+      :paid
+    }
+    :call_off => {
+      if @state != :offered { fail Refusal.no_offer }
+      :missing
+    }
+  }
+}
