@@ -8,4 +8,6 @@ limits src/main.stet
   // One file says which rows a statement can reach. Plain SQL can reach any (stet doc POSTGRES).
   only src/access may use server/tables
   only src/handovers may use src/access.all_bookings, src/access.all_lines
+  only src/handovers, src/returns may use src/access.all_shortages
+  only src/returns may use src/access.all_surpluses
   nobody may use db.unchecked

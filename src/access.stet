@@ -169,8 +169,35 @@ pub fn lines_of(booking_id: Id<Bookings>) -> sql.Writable<Lines, sql.Everyone> {
   Lines.rows().restrict_to("booking_id = {booking_id}")
 }
 
+// ## What a return left over
+// Each row is one piece, and is seen by those who see its booking.
+
+pub type Shortages {}
+
+Shortages is tables.Shared {
+  name = "shortage"
+  fixed = ["booking_id", "model_id", "serial"]
+}
+
+pub fn shortages_seen_by(user: User) -> sql.Rows<Shortages> {
+  Shortages.rows().where("booking_id in (select own.id from {bookings_of(user)} own)").read_only()
+}
+
+pub type Surpluses {}
+
+Surpluses is tables.Shared {
+  name = "surplus"
+  fixed = ["booking_id", "model_id", "serial"]
+}
+
+pub fn surpluses_seen_by(user: User) -> sql.Rows<Surpluses> {
+  Surpluses.rows().where("booking_id in (select own.id from {bookings_of(user)} own)").read_only()
+}
+
 // ## Across lenders
 // Comparing rentals needs everyone's rows. package.stet lists the modules that may call these.
 
 pub fn all_bookings() -> sql.Writable<Bookings, sql.Everyone> { Bookings.rows() }
 pub fn all_lines() -> sql.Rows<Lines> { Lines.rows().read_only() }
+pub fn all_shortages() -> sql.Writable<Shortages, sql.Everyone> { Shortages.rows() }
+pub fn all_surpluses() -> sql.Writable<Surpluses, sql.Everyone> { Surpluses.rows() }

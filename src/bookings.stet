@@ -29,6 +29,7 @@ pub data Booking is Json, Row {
   ends_at: Moment,
   status: Status,
   handed_over_at: Moment?,
+  returned_at: Moment?,
 }
 
 // Returns the booking, or fails unless the user may change it and it has this status.

@@ -80,5 +80,29 @@ pub Migrations is db.Schema {
           where serial is not null
         """,
     ),
+    db.step(
+      "create_shortage_and_surplus",
+      """
+        alter table booking add column returned_at timestamptz;
+        create table surplus (
+          id bigserial primary key,
+          booking_id bigint not null references booking,
+          model_id bigint not null references model,
+          serial text,
+          state text not null default 'unclaimed'
+            check (state in ('unclaimed', 'owed', 'delivered', 'seen_elsewhere', 'released')));
+        create index on surplus (booking_id, state);
+        create table shortage (
+          id bigserial primary key,
+          booking_id bigint not null references booking,
+          model_id bigint not null references model,
+          serial text,
+          state text not null default 'missing'
+            check (state in ('missing', 'offered', 'paid', 'found', 'recovered')));
+        create index on shortage (booking_id, state);
+        create unique index item_is_short_once on shortage (serial, model_id)
+          where serial is not null and state <> 'recovered'
+        """,
+    ),
   ]
 }

@@ -29,20 +29,31 @@ fn hand_over(user: User, edit tx: Tx, id: Int, sheet: NewSheet) -> Booking {
     """))
 }
 
-// One item can't be with two crews, and its return could then be put down to the wrong one.
+// An item is owed by one booking at a time. Otherwise its return could be put down to the wrong
+// one.
 fn refuse_unavailable_items(edit tx: Tx, booking: Booking) {
   lines = tx.all<Whereabouts>("""
-    select exists (
-      select 1 from {access.all_lines()} earlier
-      join {access.all_bookings()} other on other.id = earlier.booking_id
-      where earlier.model_id = line.model_id and earlier.serial = line.serial
-        and earlier.sheet = 'handover' and other.status = 'out') as is_out
+    select
+      exists (
+        select 1 from {access.all_lines()} earlier
+        join {access.all_bookings()} other on other.id = earlier.booking_id
+        where earlier.model_id = line.model_id and earlier.serial = line.serial
+          and earlier.sheet = 'handover' and other.status = 'out') as is_out,
+      exists (
+        select 1 from {access.all_shortages()} short
+        where short.model_id = line.model_id and short.serial = line.serial
+          and short.state <> 'recovered') as is_missing
     from {access.lines_of(booking.id)} line order by line.id
     """)
 
   if lines.find_where(line => line.is_out) is some(at) {
     fail sheets.on_line(at, error.conflict("That item is out on a booking.", code: "item_out"))
   }
+
+  if lines.find_where(line => line.is_missing) is some(at) {
+    reason: error.Sentence = "That item is missing from a return. Record that it's back first."
+    fail sheets.on_line(at, error.conflict(reason, code: "item_missing"))
+  }
 }
 
-data Whereabouts is Row { is_out: Bool }
+data Whereabouts is Row { is_out: Bool, is_missing: Bool }

@@ -16,7 +16,10 @@ import ./database
 import ./handovers
 import ./kits
 import ./models
+import ./returns
 import ./sheets
+import ./shortages
+import ./surpluses
 
 fn add_routes(edit router: http.Router<Text>) {
   accounts.add_routes(edit router)
@@ -25,6 +28,9 @@ fn add_routes(edit router: http.Router<Text>) {
   bookings.add_routes(edit router)
   sheets.add_routes(edit router)
   handovers.add_routes(edit router)
+  returns.add_routes(edit router)
+  shortages.add_routes(edit router)
+  surpluses.add_routes(edit router)
   router.health("/healthz", () => true)
 }
 

@@ -1,7 +1,8 @@
 // The pieces on a sheet, and how two sheets differ.
+import sql { Row }
 
 // One physical thing. Two with the same model and no serial number are interchangeable.
-pub data Piece { model_id: Int, serial: Text? }
+pub data Piece is Row { model_id: Int, serial: Text? }
 
 // People copy a serial number with or without its spaces, hyphens and capitals, so only its letters
 // and digits count. Returns none if it has none, or isn't ASCII.

@@ -73,6 +73,37 @@ pub fn Rental.hand_over(self, lines: [Text]) -> Reply {
   @lender.client.post("/bookings/{@id}/handover", sheet(lines))
 }
 
+pub fn Rental.take_back(self, lines: [Text]) -> Reply {
+  @lender.client.post("/bookings/{@id}/return", sheet(lines))
+}
+
+// Books a new kit and hands it over.
+pub fn rent(
+  lender: Party,
+  crew: Party,
+  lines: [Text],
+  from_day: Int = 1,
+  to_day: Int = 3,
+) -> Rental {
+  rental = book(lender, crew, from_day, to_day)
+  expect rental.hand_over(lines).status() == 200
+  rental
+}
+
+// Returns one field of each item in a list.
+pub fn column(client: TestClient, path: Str, field: Str) -> List<Text> {
+  page = client.get(path)
+  List.filled_by(page.int_at("items.size"), at => page.text_at("items.{at}.{field}"))
+}
+
+pub fn Rental.shortages(self, field: Str = "status") -> List<Text> {
+  column(@lender.client, "/shortages?booking_id={@id}", field)
+}
+
+pub fn Rental.surpluses(self, field: Str = "status") -> List<Text> {
+  column(@lender.client, "/surpluses?booking_id={@id}", field)
+}
+
 // Three lenders, and the crew that rents from them.
 pub data Cast { ann: Party, bo: Party, cy: Party, crew: Party }
 

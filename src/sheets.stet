@@ -52,6 +52,12 @@ pub fn record(
   pieces_on(lines)
 }
 
+pub fn handed_over(edit tx: Tx, booking: Booking) -> List<Piece> {
+  pieces_on(tx.all<Line>("""
+    select * from {access.lines_of(booking.id)} where sheet = 'handover' order by id
+    """))
+}
+
 fn checked_lines(written: [NewLine], catalog: Map<Int, Tracking>) -> List<Line> {
   var lines = List<Line>(), items = Set<Piece>()
   for at, new in written {

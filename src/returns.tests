@@ -1,0 +1,41 @@
+import keys { KeyChecks }
+import server/scenarios
+import ./scenes { Rental, batteries, book, lens, rent, support, with_cast }
+
+with scenarios
+with Keys, KeyChecks = scenes.test_keys()
+
+test "a complete return leaves nothing to settle, however it's written" {
+  with_cast(cast => {
+    rental = rent(cast.ann, cast.crew, [batteries(3), lens("AB-12")])
+    returned = rental.take_back([lens("ab 12"), batteries(1), batteries(2)])
+    expect returned.text_at("status") == "returned"
+    expect rental.shortages().is_empty() and rental.surpluses().is_empty()
+    expect rental.take_back([]).text_at("code") == "wrong_status"
+    expect book(cast.ann, cast.crew).take_back([]).text_at("code") == "wrong_status"
+  })
+}
+
+test "a return is checked piece by piece" {
+  with_cast(cast => {
+    rental = rent(cast.ann, cast.crew, [batteries(3), lens("A")])
+    _ = rental.take_back([batteries(1), lens("B")])
+    expect rental.shortages("model_id") == ["1", "1", "2"]
+    expect cast.crew.client.get("/shortages").json_at("items.2")
+      == `{"id":3,"booking_id":1,"model_id":2,"serial":"A","status":"lost"}`
+    expect rental.surpluses("serial") == ["B"]
+    for path in ["/shortages", "/surpluses"] {
+      expect cast.bo.client.get(path).int_at("items.size") == 0
+    }
+  })
+}
+
+test "support can record that nothing came back, and a missing item can't go out" {
+  with_cast(cast => {
+    rental = rent(cast.ann, cast.crew, [lens("A")])
+    expect Rental { ..rental, lender: cast.bo }.take_back([]).status() == 404
+    expect support().post("/bookings/{rental.id}/return", scenes.sheet([])).status() == 200
+    expect rental.shortages() == ["lost"]
+    expect book(cast.bo, cast.crew).hand_over([lens("A")]).text_at("code") == "item_missing"
+  })
+}
