@@ -1,5 +1,6 @@
 // The tables, and the rules that the database keeps whichever route writes to them.
 import server/db
+import server/db_rules
 import server/idempotency_sql
 
 pub type Migrations {}
@@ -103,6 +104,37 @@ pub Migrations is db.Schema {
         create unique index item_is_short_once on shortage (serial, model_id)
           where serial is not null and state <> 'recovered'
         """,
+    ),
+    db.step(
+      "pair_within_shoots",
+      """
+        alter table booking add column shoot_id bigint,
+          add check ((status = 'returned') = (shoot_id is not null));
+        create index on booking (crew_id, returned_at);
+        create index on booking (shoot_id);
+        create index on surplus (serial) where serial is not null;
+        alter table shortage
+          add column surplus_id bigint references surplus,
+          add constraint surplus_cancels_one_shortage unique (surplus_id),
+          add constraint found_as_a_surplus
+            check ((state in ('found', 'recovered')) = (surplus_id is not null))
+        """,
+    ),
+    db_rules.always(
+      "canceled_by_the_same_piece",
+      "shortage",
+      """
+        surplus_id is null or exists (
+          select 1 from surplus where surplus.id = shortage.surplus_id
+            and surplus.model_id = shortage.model_id
+            and surplus.serial is not distinct from shortage.serial
+            and surplus.state = case shortage.state when 'found' then 'owed' else 'delivered' end)
+        """,
+    ),
+    db_rules.on_update(
+      "found_stays_found",
+      "shortage",
+      "old.surplus_id is null or new.surplus_id is not null",
     ),
   ]
 }

@@ -1,4 +1,5 @@
 // A shortage is one piece that went out and wasn't in the return.
+import error
 import json { Json }
 import sql { Row }
 import server/db { Page }
@@ -7,11 +8,30 @@ import server/verbs { Verbs }
 import ./access { User }
 import ./inputs { OfBooking, Paging }
 import ./pieces { Piece }
-import ./settling { State }
+import ./settling { Case, Event, Refusal, State }
 
 pub fn add_routes(edit router: http.Router<Text>) { router.read("GET /shortages", list_shortages) }
 
 pub data Shortage is Row { id: Int, booking_id: Int, piece: Piece, state: State }
+
+// Returns the state that this event leads to, or refuses the request.
+pub fn Shortage.after(self, event: Event) -> State {
+  Case { piece: @piece, state: @state, is_waiting: false }.after(event) catch refusal {
+    fail error.conflict(reason_for(refusal), code: "{refusal}")
+  }
+}
+
+fn reason_for(refusal: Refusal) -> error.Sentence {
+  match refusal {
+    :other_piece => "That isn't the item that's missing."
+    :was_found => "The piece is in another lender's return, so it isn't lost."
+    :not_found => "The piece isn't in any return."
+    :kits_out => "The crew still has a kit that the piece could be in."
+    :already_charged => "The piece has a charge already."
+    :no_offer => "No payment is being asked for."
+    :settled => "The piece is back with its lender."
+  }
+}
 
 pub type Status = lost | payment_asked | paid | swapped | recovered
 

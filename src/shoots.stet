@@ -1,0 +1,32 @@
+// A shoot is a run of one crew's rentals that overlap, directly or through others, so that their
+// pieces can have been mixed up. A rental lasts from its booked start, or its handover if that was
+// earlier, until its return is recorded. So late paperwork can't hide an overlap.
+import server/db { Tx }
+import ./access
+import ./bookings { Booking }
+
+// Merges the shoots that overlap a booking which is being returned now, and returns the merged
+// shoot's id, which is that of one of its bookings.
+pub fn join(edit tx: Tx, booking: Booking) -> Int {
+  overlapping = tx.all<Int>("""
+    select distinct coalesce(shoot_id, id) from {access.all_bookings()}
+    where crew_id = {booking.crew_id}
+      and returned_at >= least({booking.starts_at}::timestamptz, {booking.handed_over_at})
+    """)
+
+  shoot_id = overlapping.min() else return booking.id.value
+  tx.execute("""
+    update {access.all_bookings()} set shoot_id = {shoot_id}
+    where shoot_id = any({overlapping}) and shoot_id <> {shoot_id}
+    """)
+
+  shoot_id
+}
+
+pub fn booking_ids(edit tx: Tx, booking: Booking) -> List<Int> {
+  tx.all<Int>("""
+    select other.id from {access.all_bookings()} one
+    join {access.all_bookings()} other on other.shoot_id = one.shoot_id
+    where one.id = {booking.id}
+    """)
+}

@@ -1,0 +1,67 @@
+// After each return, sets the surpluses against the shortages that they could explain.
+import sql { Row }
+import server/db { Tx }
+import ./access
+import ./bookings { Booking }
+import ./pairing { Stray }
+import ./pieces { Piece }
+import ./shoots
+import ./shortages { Shortage }
+import ./surpluses
+
+data Open is Row { shortage: Shortage, lender_id: Int, shoot_id: Int? }
+data Unclaimed is Row { id: Int, piece: Piece, lender_id: Int, shoot_id: Int? }
+
+// Call this in the transaction that adds a booking's shortages or surpluses. Pairs that were made
+// before are left alone, since those pieces may be on their way.
+pub fn pair_strays_of(edit tx: Tx, booking: Booking) {
+  booking_ids = shoots.booking_ids(edit tx, booking)
+  serials =
+    tx.all<Text?>("select serial from {access.lines_of(booking.id)} where serial is not null")
+
+  unclaimed = tx.all<Unclaimed>("""
+    select surplus.*, home.lender_id, home.shoot_id from {access.all_surpluses()}
+    join {access.all_bookings()} home on home.id = surplus.booking_id
+    where surplus.state = 'unclaimed'
+      and (surplus.booking_id = any({booking_ids}) or surplus.serial = any({serials}))
+    order by surplus.id
+    """)
+
+  open = tx.all<Open>("""
+    select shortage.*, home.lender_id, home.shoot_id from {access.all_shortages()}
+    join {access.all_bookings()} home on home.id = shortage.booking_id
+    where shortage.state <> 'recovered' and shortage.surplus_id is null
+      and (shortage.booking_id = any({booking_ids}) or shortage.serial = any({serials}))
+    order by shortage.id
+    """)
+
+  partners = pairing.pair_up(
+    open.map(each => stray(each.shortage.piece, each.lender_id, each.shoot_id)),
+    unclaimed.map(each => stray(each.piece, each.lender_id, each.shoot_id)),
+  )
+
+  for at, partner in partners {
+    if partner is some(to) { save_pair(edit tx, open[at], unclaimed[to]) }
+  }
+}
+
+fn stray(piece: Piece, lender_id: Int, shoot_id: Int?) -> Stray {
+  Stray { piece, lender_id, shoot_id: shoot_id else panic("a returned booking is in a shoot") }
+}
+
+fn save_pair(edit tx: Tx, open: Open, surplus: Unclaimed) {
+  found = Shortage { ..open.shortage, state: open.shortage.after(:turn_up(surplus.piece)) }
+
+  // A piece that's in another of its own lender's kits has nowhere to go.
+  (state, surplus_state) = if surplus.lender_id == open.lender_id {
+    (found.after(:receive(surplus.piece)), surpluses.Status.delivered)
+  } else {
+    (found.state, surpluses.Status.owed)
+  }
+
+  tx.execute("""
+    update {access.all_shortages()} set state = {state}, surplus_id = {surplus.id}
+    where id = {found.id}
+    """)
+  tx.execute("update {access.all_surpluses()} set state = {surplus_state} where id = {surplus.id}")
+}

@@ -1,0 +1,81 @@
+import keys { KeyChecks }
+import tasks
+import server/scenarios { day, move_clock }
+import ./scenes { add_party, batteries, book, lens, rent, with_cast }
+
+with scenarios
+with Keys, KeyChecks = scenes.test_keys()
+
+test "a crew's pieces in the wrong bags are swaps, and the rest are losses" {
+  with_cast(cast => {
+    ann = rent(cast.ann, cast.crew, [batteries(4), lens("A")])
+    bo = rent(cast.bo, cast.crew, [batteries(2), lens("B")])
+    cy = rent(cast.cy, cast.crew, [batteries(2), lens("C")])
+    _ = ann.take_back([batteries(2), lens("B")])
+    _ = bo.take_back([batteries(3), lens("A")])
+    _ = cy.take_back([batteries(2), lens("X")])
+    expect ann.shortages() == ["swapped", "lost", "swapped"]
+    expect bo.shortages() == ["swapped"] and bo.surpluses() == ["owed", "owed"]
+    expect cy.shortages() == ["lost"] and cy.surpluses() == ["unclaimed"]
+  })
+}
+
+test "one surplus battery cancels one shortage, even if the returns race" {
+  with_cast(cast => {
+    rentals = [cast.ann, cast.bo, cast.cy].map(lender => rent(lender, cast.crew, [batteries(2)]))
+    statuses = tasks.map_index(3, i => rentals[i].take_back([batteries([1, 1, 3][i])]).status())
+    expect statuses == [200, 200, 200]
+    expect (rentals[0].shortages() + rentals[1].shortages()).sorted() == ["lost", "swapped"]
+  })
+}
+
+test "a piece in another of its own lender's kits is recovered at once" {
+  with_cast(cast => {
+    first = rent(cast.ann, cast.crew, [batteries(1), lens("A")])
+    second = rent(cast.ann, cast.crew, [batteries(1)])
+    _ = (first.take_back([]), second.take_back([batteries(2), lens("A")]))
+    expect first.shortages() == ["recovered", "recovered"]
+    expect book(cast.ann, cast.crew).hand_over([lens("A")]).status() == 200
+  })
+}
+
+test "another crew's return, or a later shoot's, only explains an item with a serial number" {
+  with_cast(cast => {
+    ann = rent(cast.ann, cast.crew, [batteries(1), lens("A"), lens("B")])
+    other = rent(cast.bo, add_party("other", "crew"), [batteries(1)])
+    _ = (ann.take_back([]), other.take_back([batteries(2), lens("A")]))
+    expect ann.shortages() == ["lost", "swapped", "lost"]
+
+    move_clock(day * 4)
+    _ = rent(cast.cy, cast.crew, [batteries(1)], 5, 7).take_back([batteries(2), lens("B")])
+    expect ann.shortages() == ["lost", "swapped", "swapped"]
+  })
+}
+
+test "a long rental joins two that don't overlap each other" {
+  with_cast(cast => {
+    long = rent(cast.bo, cast.crew, [batteries(1)], 1, 9)
+    first = rent(cast.ann, cast.crew, [batteries(1)], 1, 2)
+    _ = first.take_back([])
+    move_clock(day * 4)
+    _ = rent(cast.cy, cast.crew, [batteries(1)], 5, 7).take_back([batteries(2)])
+    _ = long.take_back([batteries(1)])
+    expect first.shortages() == ["swapped"]
+  })
+}
+
+test "rentals overlap if a handover is recorded late, or happens early" {
+  with_cast(cast => {
+    ann = rent(cast.ann, cast.crew, [batteries(2)])
+    early = rent(cast.bo, cast.crew, [batteries(1)], 20, 22)
+    late = book(cast.cy, cast.crew)
+    _ = ann.take_back([])
+    move_clock(day)
+    _ = early.take_back([batteries(2)])
+    expect ann.shortages().count(status => status == "swapped") == 1
+
+    move_clock(day)
+    _ = (late.hand_over([batteries(1)]), late.take_back([batteries(2)]))
+    expect ann.shortages() == ["swapped", "swapped"]
+  })
+}
