@@ -7,8 +7,9 @@ limits src/main.stet
 
   // One file says which rows a statement can reach. Plain SQL can reach any (stet doc POSTGRES).
   only src/access may use server/tables
-  only src/handovers, src/shoots, src/untangling may use src/access.all_bookings
+  only src/handovers, src/shoots, src/transfers, src/untangling may use src/access.all_bookings
   only src/handovers may use src/access.all_lines
-  only src/handovers, src/returns, src/untangling may use src/access.all_shortages
-  only src/returns, src/untangling may use src/access.all_surpluses
+  only src/transfers may use src/access.all_names
+  only src/handovers, src/returns, src/transfers, src/untangling may use src/access.all_shortages
+  only src/returns, src/transfers, src/untangling may use src/access.all_surpluses
   nobody may use db.unchecked

@@ -194,6 +194,21 @@ pub fn surpluses_seen_by(user: User) -> sql.Rows<Surpluses> {
   Surpluses.rows().where("booking_id in (select own.id from {bookings_of(user)} own)").read_only()
 }
 
+// A piece that's found is also shown to the lender who holds it, as a transfer.
+pub fn transfers_seen_by(user: User) -> sql.Rows<Shortages> {
+  if user.role == :crew {
+    fail error.forbidden("Only a lender or support may do that.")
+  }
+
+  Shortages.rows()
+    .where("state = 'found'")
+    .where("""
+      (booking_id in (select own.id from {bookings_of(user)} own)
+        or surplus_id in (select held.id from {surpluses_seen_by(user)} held))
+      """)
+    .read_only()
+}
+
 // ## Across lenders
 // Comparing rentals needs everyone's rows. package.stet lists the modules that may call these.
 
@@ -201,3 +216,7 @@ pub fn all_bookings() -> sql.Writable<Bookings, sql.Everyone> { Bookings.rows() 
 pub fn all_lines() -> sql.Rows<Lines> { Lines.rows().read_only() }
 pub fn all_shortages() -> sql.Writable<Shortages, sql.Everyone> { Shortages.rows() }
 pub fn all_surpluses() -> sql.Writable<Surpluses, sql.Everyone> { Surpluses.rows() }
+
+pub data AccountName is Row { id: Int, name: Text }
+
+pub fn all_names() -> sql.Rows<AccountName> { "select id, name from {Accounts.rows()}" }

@@ -136,5 +136,11 @@ pub Migrations is db.Schema {
       "shortage",
       "old.surplus_id is null or new.surplus_id is not null",
     ),
+    db.step(
+      "index_unresolved",
+      """
+        create index on shortage (state, id) where state in ('missing', 'offered', 'found')
+        """,
+    ),
   ]
 }

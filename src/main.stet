@@ -20,6 +20,7 @@ import ./returns
 import ./sheets
 import ./shortages
 import ./surpluses
+import ./transfers
 
 fn add_routes(edit router: http.Router<Text>) {
   accounts.add_routes(edit router)
@@ -31,6 +32,7 @@ fn add_routes(edit router: http.Router<Text>) {
   returns.add_routes(edit router)
   shortages.add_routes(edit router)
   surpluses.add_routes(edit router)
+  transfers.add_routes(edit router)
   router.health("/healthz", () => true)
 }
 

@@ -16,7 +16,7 @@ pub type Event = turn_up(Piece) | receive(Piece) | offer | agree | call_off
 pub type Refusal =
   | other_piece
   | was_found
-  | not_found
+  | not_swapped
   | kits_out
   | already_charged
   | no_offer
@@ -48,7 +48,7 @@ pub fn Case.after(self, event: Event) -> State {
       :found
     }
     :receive(piece) => {
-      if @state != :found { fail Refusal.not_found }
+      if @state != :found { fail Refusal.not_swapped }
       if piece != @piece { fail Refusal.other_piece }
       :recovered
     }

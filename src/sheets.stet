@@ -22,7 +22,7 @@ Kind is Json { return_ as "return" }
 Kind is Row { return_ as "return" }
 
 type Count = Int where 1 <= it <= max_pieces
-type WrittenSerial = Text where it.size <= 64
+pub type WrittenSerial = Text where it.size <= 64
 
 data NewLine is Json { model_id: Int, serial: WrittenSerial? = none, count: Count? = none }
 type NewLines = List<NewLine> where it.size <= max_pieces

@@ -2,7 +2,7 @@
 import error
 import json { Json }
 import sql { Row }
-import server/db { Page }
+import server/db { Page, Tx }
 import server/http
 import server/verbs { Verbs }
 import ./access { User }
@@ -13,6 +13,10 @@ import ./settling { Case, Event, Refusal, State }
 pub fn add_routes(edit router: http.Router<Text>) { router.read("GET /shortages", list_shortages) }
 
 pub data Shortage is Row { id: Int, booking_id: Int, piece: Piece, state: State }
+
+pub fn seen_by(edit tx: Tx, user: User, id: Int) -> Shortage {
+  error.found(tx.find<Shortage>(access.shortages_seen_by(user), id))
+}
 
 // Returns the state that this event leads to, or refuses the request.
 pub fn Shortage.after(self, event: Event) -> State {
@@ -25,7 +29,7 @@ fn reason_for(refusal: Refusal) -> error.Sentence {
   match refusal {
     :other_piece => "That isn't the item that's missing."
     :was_found => "The piece is in another lender's return, so it isn't lost."
-    :not_found => "The piece isn't in any return."
+    :not_swapped => "The piece isn't in any return."
     :kits_out => "The crew still has a kit that the piece could be in."
     :already_charged => "The piece has a charge already."
     :no_offer => "No payment is being asked for."
