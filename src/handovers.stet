@@ -8,6 +8,7 @@ import server/verbs { Verbs }
 import ./access { User }
 import ./bookings { Booking }
 import ./sheets { NewSheet }
+import ./untangling
 
 pub fn add_routes(edit router: http.Router<Text>) {
   router.change("POST /bookings/:id/handover", hand_over)
@@ -22,8 +23,9 @@ fn hand_over(user: User, edit tx: Tx, id: Int, sheet: NewSheet) -> Booking {
     fail error.conflict("Record the kit's return from booking {out} first.", code: "kit_out")
   }
 
-  _ = sheets.record(edit tx, user, booking, :handover, sheet)
+  went_out = sheets.record(edit tx, user, booking, :handover, sheet)
   refuse_unavailable_items(edit tx, booking)
+  untangling.note_sightings(edit tx, went_out)
   row.required(tx.execute_one<Booking>("""
     update {own} set status = 'out', handed_over_at = now() where id = {id} returning *
     """))

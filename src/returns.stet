@@ -1,4 +1,5 @@
 // A lender records what came back, and the service notes each piece that's short or surplus.
+import error
 import sql { Row }
 import server/db { Tx }
 import server/http
@@ -13,12 +14,16 @@ import ./untangling
 
 pub fn add_routes(edit router: http.Router<Text>) {
   router.change("POST /bookings/:id/return", take_back)
+
+  // Without a key, a retry would count the same batteries twice, and could cancel a real loss.
+  router.change("POST /bookings/:id/late-returns", take_back_late, key: :required)
 }
 
 // The sheet is empty if nothing came back.
 fn take_back(user: User, edit tx: Tx, id: Int, sheet: NewSheet) -> Booking {
   booking = bookings.to_change(edit tx, user, id, :out)
   came_back = sheets.record(edit tx, user, booking, :return_, sheet)
+  untangling.note_sightings(edit tx, came_back)
   differences = pieces.compare(sheets.handed_over(edit tx, booking), came_back)
   _ = tx.insert_all(access.all_shortages(), rows_of(booking, differences.short))
   _ = tx.insert_all(access.all_surpluses(), rows_of(booking, differences.surplus))
@@ -32,6 +37,17 @@ fn take_back(user: User, edit tx: Tx, id: Int, sheet: NewSheet) -> Booking {
 
   untangling.pair_strays_of(edit tx, returned)
   returned
+}
+
+// For pieces that were overlooked in the bag, or that the crew brought afterward.
+fn take_back_late(user: User, edit tx: Tx, id: Int, sheet: NewSheet) -> Booking {
+  booking = bookings.to_change(edit tx, user, id, :returned)
+  error.check(not sheet.lines.is_empty(), "A late return needs at least one piece.")
+  came_back = sheets.record(edit tx, user, booking, :late_return, sheet)
+  untangling.note_sightings(edit tx, came_back)
+  _ = tx.insert_all(access.all_surpluses(), rows_of(booking, came_back))
+  untangling.pair_strays_of(edit tx, booking)
+  booking
 }
 
 data PieceOfBooking is Row { booking_id: Int, piece: Piece }

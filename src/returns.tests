@@ -39,3 +39,30 @@ test "support can record that nothing came back, and a missing item can't go out
     expect book(cast.bo, cast.crew).hand_over([lens("A")]).text_at("code") == "item_missing"
   })
 }
+
+test "a late return settles its own kit's shortages, and counts once if it's sent twice" {
+  with_cast(cast => {
+    other = rent(cast.ann, cast.crew, [batteries(1)])
+    rental = rent(cast.ann, cast.crew, [batteries(2), lens("A")])
+    expect rental.take_back_late([batteries(1)]).text_at("code") == "wrong_status"
+    _ = (other.take_back([]), rental.take_back([]))
+    for _ in 0..2 {
+      expect rental.take_back_late([batteries(1), lens("A")]).status() == 200
+    }
+
+    expect rental.shortages() == ["recovered", "lost", "recovered"]
+    expect other.shortages() == ["lost"]
+    expect rental.take_back_late([lens("A")], key: "again").status() == 409
+    expect rental.take_back_late([], key: "empty").status() == 400
+    keyless = cast.ann.client.post("/bookings/{rental.id}/late-returns", scenes.sheet([lens("B")]))
+    expect keyless.status() == 400
+  })
+}
+
+test "a piece that another lender finds late is a swap" {
+  with_cast(cast => {
+    (ann, bo) = (rent(cast.ann, cast.crew, [lens("A")]), rent(cast.bo, cast.crew, [lens("B")]))
+    _ = (ann.take_back([]), bo.take_back([lens("B")]), bo.take_back_late([lens("A")]))
+    expect ann.shortages() == ["swapped"]
+  })
+}

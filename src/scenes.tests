@@ -77,6 +77,11 @@ pub fn Rental.take_back(self, lines: [Text]) -> Reply {
   @lender.client.post("/bookings/{@id}/return", sheet(lines))
 }
 
+pub fn Rental.take_back_late(self, lines: [Text], key: Str = "late") -> Reply {
+  client = @lender.client.with_header("idempotency-key", "{key}-{@id}")
+  client.post("/bookings/{@id}/late-returns", sheet(lines))
+}
+
 // Books a new kit and hands it over.
 pub fn rent(
   lender: Party,

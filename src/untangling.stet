@@ -9,6 +9,18 @@ import ./shoots
 import ./shortages { Shortage }
 import ./surpluses
 
+// An item that's on a new sheet is no longer where an earlier return had it. If it was owed to a
+// lender, `pair_strays_of` then points their shortage at its new place.
+pub fn note_sightings(edit tx: Tx, seen: [Piece]) {
+  items = seen.filter(piece => piece.serial is not none)
+  (model_ids, serials) = (items.map(item => item.model_id), items.map(item => item.serial))
+  tx.execute("""
+    update {access.all_surpluses()} set state = 'seen_elsewhere'
+    where state in ('unclaimed', 'owed')
+      and (model_id, serial) in (select * from unnest({model_ids}::int8[], {serials}::text[]))
+    """)
+}
+
 data Open is Row { shortage: Shortage, lender_id: Int, shoot_id: Int? }
 data Unclaimed is Row { id: Int, piece: Piece, lender_id: Int, shoot_id: Int? }
 
@@ -27,12 +39,14 @@ pub fn pair_strays_of(edit tx: Tx, booking: Booking) {
     order by surplus.id
     """)
 
+  // The booking's own shortages come first, so that a late return settles those.
   open = tx.all<Open>("""
     select shortage.*, home.lender_id, home.shoot_id from {access.all_shortages()}
     join {access.all_bookings()} home on home.id = shortage.booking_id
-    where shortage.state <> 'recovered' and shortage.surplus_id is null
+    left join {access.all_surpluses()} partner on partner.id = shortage.surplus_id
+    where shortage.state <> 'recovered' and (partner.id is null or partner.state = 'seen_elsewhere')
       and (shortage.booking_id = any({booking_ids}) or shortage.serial = any({serials}))
-    order by shortage.id
+    order by shortage.booking_id <> {booking.id}, shortage.id
     """)
 
   partners = pairing.pair_up(

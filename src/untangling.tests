@@ -79,3 +79,26 @@ test "rentals overlap if a handover is recorded late, or happens early" {
     expect ann.shortages() == ["swapped", "swapped"]
   })
 }
+
+test "a transfer follows an item that turns up again" {
+  with_cast(cast => {
+    ann = rent(cast.ann, cast.crew, [lens("A")])
+    (bo, cy) = (rent(cast.bo, cast.crew, [lens("B")]), rent(cast.cy, cast.crew, [lens("C")]))
+    _ = (ann.take_back([]), bo.take_back([lens("B"), lens("A")]))
+    _ = cy.take_back([lens("C"), lens("A")])
+    expect scenes.column(cast.ann.client, "/transfers", "from_lender") == ["cy"]
+    expect bo.surpluses() == ["seen_elsewhere"]
+
+    _ = ann.take_back_late([lens("A")])
+    expect ann.shortages() == ["recovered"] and cy.surpluses() == ["seen_elsewhere"]
+  })
+}
+
+test "an old sighting doesn't explain a later loss" {
+  with_cast(cast => {
+    _ = rent(cast.bo, cast.crew, [lens("B")]).take_back([lens("B"), lens("A")])
+    ann = rent(cast.ann, cast.crew, [lens("A")])
+    _ = ann.take_back([])
+    expect ann.shortages() == ["lost"]
+  })
+}
