@@ -142,5 +142,11 @@ pub Migrations is db.Schema {
         create index on shortage (state, id) where state in ('missing', 'offered', 'found')
         """,
     ),
+    db.step(
+      "index_unreturned",
+      """
+        create index on booking (crew_id) where status in ('booked', 'out')
+        """,
+    ),
   ]
 }

@@ -1,6 +1,7 @@
 // A shoot is a run of one crew's rentals that overlap, directly or through others, so that their
 // pieces can have been mixed up. A rental lasts from its booked start, or its handover if that was
 // earlier, until its return is recorded. So late paperwork can't hide an overlap.
+import sql { Row }
 import server/db { Tx }
 import ./access
 import ./bookings { Booking }
@@ -29,4 +30,17 @@ pub fn booking_ids(edit tx: Tx, booking: Booking) -> List<Int> {
     join {access.all_bookings()} other on other.shoot_id = one.shoot_id
     where one.id = {booking.id}
     """)
+}
+
+pub data Wait is Row { booking_id: Int, unreturned_id: Int }
+
+// Pairs each returned booking with those that overlapped it and aren't back yet. One whose handover
+// isn't recorded counts too, until it's canceled, since the crew may have it all the same.
+pub fn waits() -> sql.Rows<Wait> {
+  """
+    select back.id as booking_id, other.id as unreturned_id from {access.all_bookings()} back
+    join {access.all_bookings()} other on other.crew_id = back.crew_id
+    where other.status in ('booked', 'out')
+      and least(other.starts_at, other.handed_over_at) <= back.returned_at
+    """
 }

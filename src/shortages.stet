@@ -5,22 +5,32 @@ import sql { Row }
 import server/db { Page, Tx }
 import server/http
 import server/verbs { Verbs }
-import ./access { User }
+import ./access { Shortages, User }
 import ./inputs { OfBooking, Paging }
 import ./pieces { Piece }
 import ./settling { Case, Event, Refusal, State }
+import ./shoots
 
 pub fn add_routes(edit router: http.Router<Text>) { router.read("GET /shortages", list_shortages) }
 
-pub data Shortage is Row { id: Int, booking_id: Int, piece: Piece, state: State }
+// `is_waiting` says whether the crew still has a kit that the piece could be in.
+pub data Shortage is Row { id: Int, booking_id: Int, piece: Piece, state: State, is_waiting: Bool }
+
+pub fn with_waits(rows: sql.Rows<Shortages>) -> sql.Rows<Shortage> {
+  """
+    select short.id, short.booking_id, short.model_id, short.serial, short.state,
+      exists (select 1 from {shoots.waits()} wait where wait.booking_id = short.booking_id) as is_waiting
+    from {rows} short
+    """
+}
 
 pub fn seen_by(edit tx: Tx, user: User, id: Int) -> Shortage {
-  error.found(tx.find<Shortage>(access.shortages_seen_by(user), id))
+  error.found(tx.find<Shortage>(with_waits(access.shortages_seen_by(user)), id))
 }
 
 // Returns the state that this event leads to, or refuses the request.
 pub fn Shortage.after(self, event: Event) -> State {
-  Case { piece: @piece, state: @state, is_waiting: false }.after(event) catch refusal {
+  Case { piece: @piece, state: @state, is_waiting: @is_waiting }.after(event) catch refusal {
     fail error.conflict(reason_for(refusal), code: "{refusal}")
   }
 }
@@ -37,14 +47,15 @@ fn reason_for(refusal: Refusal) -> error.Sentence {
   }
 }
 
-pub type Status = lost | payment_asked | paid | swapped | recovered
+pub type Status = waiting | lost | payment_asked | paid | swapped | recovered
 
-table status_of(state: State) -> Status {
-  :missing   => :lost
-  :offered   => :payment_asked
-  :paid      => :paid
-  :found     => :swapped
-  :recovered => :recovered
+table status_of(state: State, is_waiting: Bool) -> Status {
+  :missing   | true  => :waiting
+  :missing   | false => :lost
+  :offered   | _     => :payment_asked
+  :paid      | _     => :paid
+  :found     | _     => :swapped
+  :recovered | _     => :recovered
 }
 
 pub data ShortageView is Json {
@@ -61,13 +72,13 @@ pub fn Shortage.view(self) -> ShortageView {
     booking_id: @booking_id,
     model_id: @piece.model_id,
     serial: @piece.serial,
-    status: status_of(@state),
+    status: status_of(@state, @is_waiting),
   }
 }
 
 fn list_shortages(user: User, filter: OfBooking, paging: Paging) -> Page<ShortageView> {
   var rows = access.shortages_seen_by(user)
   if filter.booking_id is some(id) { rows = rows.where("booking_id = {id}") }
-  page = db.page<Shortage>(rows, "id", paging.page())
+  page = db.page<Shortage>(with_waits(rows), "id", paging.page())
   Page { items: page.items.map(shortage => shortage.view()), next: page.next }
 }

@@ -39,13 +39,20 @@ pub fn pair_strays_of(edit tx: Tx, booking: Booking) {
     order by surplus.id
     """)
 
+  unexplained = access.all_shortages()
+    .where("state <> 'recovered'")
+    .where("(booking_id = any({booking_ids}) or serial = any({serials}))")
+    .where("""
+      not exists (
+        select 1 from {access.all_surpluses()} partner
+        where partner.id = shortage.surplus_id and partner.state = 'owed')
+      """)
+    .read_only()
+
   // The booking's own shortages come first, so that a late return settles those.
   open = tx.all<Open>("""
-    select shortage.*, home.lender_id, home.shoot_id from {access.all_shortages()}
+    select shortage.*, home.lender_id, home.shoot_id from {shortages.with_waits(unexplained)} shortage
     join {access.all_bookings()} home on home.id = shortage.booking_id
-    left join {access.all_surpluses()} partner on partner.id = shortage.surplus_id
-    where shortage.state <> 'recovered' and (partner.id is null or partner.state = 'seen_elsewhere')
-      and (shortage.booking_id = any({booking_ids}) or shortage.serial = any({serials}))
     order by shortage.booking_id <> {booking.id}, shortage.id
     """)
 
