@@ -10,6 +10,7 @@ limits src/main.stet
   only src/handovers, src/shoots, src/transfers, src/untangling may use src/access.all_bookings
   only src/handovers may use src/access.all_lines
   only src/transfers may use src/access.all_names
-  only src/handovers, src/returns, src/transfers, src/untangling may use src/access.all_shortages
+  only src/handovers, src/returns, src/untangling may use src/access.all_shortages
   only src/returns, src/transfers, src/untangling may use src/access.all_surpluses
+  only src/untangling may use src/access.all_charges
   nobody may use db.unchecked

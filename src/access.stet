@@ -40,6 +40,17 @@ pub Lender is verbs.Caller<Text> {
   }
 }
 
+pub check Crew { pub readonly user: User }
+
+pub Crew is verbs.Caller<Text> {
+  checks = ["lender", "support"]
+  fn admit(take by: SignedIn<Text>, _given: (), edit _tx: NoDatabase) -> Crew {
+    user = user_of(by)
+    if user.role != :crew { fail error.forbidden("Only the crew may do that.") }
+    Crew { user }
+  }
+}
+
 fn user_of(by: SignedIn<Text>) -> User {
   User { id: by.id.to_int() else panic("sign_in gives an account's id"), role: Role.all[by.role] }
 }
@@ -179,9 +190,11 @@ Shortages is tables.Shared {
   fixed = ["booking_id", "model_id", "serial"]
 }
 
-pub fn shortages_seen_by(user: User) -> sql.Rows<Shortages> {
-  Shortages.rows().where("booking_id in (select own.id from {bookings_of(user)} own)").read_only()
+pub fn shortages_of(user: User) -> sql.Writable<Shortages, sql.Everyone> {
+  Shortages.rows().where("booking_id in (select own.id from {bookings_of(user)} own)")
 }
+
+pub fn shortages_seen_by(user: User) -> sql.Rows<Shortages> { shortages_of(user).read_only() }
 
 pub type Surpluses {}
 
@@ -209,6 +222,19 @@ pub fn transfers_seen_by(user: User) -> sql.Rows<Shortages> {
     .read_only()
 }
 
+// ## Charges
+
+pub type Charges {}
+
+Charges is tables.Shared {
+  name = "charge"
+  fixed = ["shortage_id", "cents"]
+}
+
+pub fn charges_of(user: User) -> sql.Writable<Charges, sql.Everyone> {
+  Charges.rows().where("shortage_id in (select short.id from {shortages_of(user)} short)")
+}
+
 // ## Across lenders
 // Comparing rentals needs everyone's rows. package.stet lists the modules that may call these.
 
@@ -216,6 +242,7 @@ pub fn all_bookings() -> sql.Writable<Bookings, sql.Everyone> { Bookings.rows() 
 pub fn all_lines() -> sql.Rows<Lines> { Lines.rows().read_only() }
 pub fn all_shortages() -> sql.Writable<Shortages, sql.Everyone> { Shortages.rows() }
 pub fn all_surpluses() -> sql.Writable<Surpluses, sql.Everyone> { Surpluses.rows() }
+pub fn all_charges() -> sql.Writable<Charges, sql.Everyone> { Charges.rows() }
 
 pub data AccountName is Row { id: Int, name: Text }
 

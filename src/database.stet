@@ -5,6 +5,17 @@ import server/idempotency_sql
 
 pub type Migrations {}
 
+// This looks at the returns afresh, so a charge is refused even if pairing has overlooked a piece.
+const piece_is_in_no_return: Literal = """
+  new.status not in ('offered', 'agreed') or not exists (
+    select 1 from shortage short
+    join booking home on home.id = short.booking_id
+    join surplus extra on extra.model_id = short.model_id and extra.state = 'unclaimed'
+    join booking away on away.id = extra.booking_id
+    where short.id = new.shortage_id
+      and (extra.serial = short.serial or (short.serial is null and away.shoot_id = home.shoot_id)))
+  """
+
 // To change a table, add a step at the end. Never edit one that has run.
 pub Migrations is db.Schema {
   steps = [
@@ -148,5 +159,34 @@ pub Migrations is db.Schema {
         create index on booking (crew_id) where status in ('booked', 'out')
         """,
     ),
+    db.step(
+      "create_charge",
+      """
+        create table charge (
+          id bigserial primary key,
+          shortage_id bigint not null references shortage,
+          cents bigint not null check (cents >= 0),
+          status text not null default 'offered'
+            check (status in ('offered', 'agreed', 'declined', 'withdrawn', 'reversed')),
+          offered_at timestamptz not null default now(),
+          agreed_at timestamptz);
+        create index on charge (shortage_id);
+        create unique index piece_is_charged_once on charge (shortage_id)
+          where status in ('offered', 'agreed');
+        create index on surplus (model_id) where state = 'unclaimed'
+        """,
+    ),
+    db_rules.always(
+      "charged_only_while_lost",
+      "shortage",
+      """
+        (state = 'offered') = exists (
+          select 1 from charge where shortage_id = shortage.id and status = 'offered')
+        and (state = 'paid') = exists (
+          select 1 from charge where shortage_id = shortage.id and status = 'agreed')
+        """,
+    ),
+    db_rules.on_insert("not_offered_if_found", "charge", piece_is_in_no_return),
+    db_rules.on_update("not_agreed_if_found", "charge", piece_is_in_no_return),
   ]
 }

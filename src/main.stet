@@ -12,6 +12,7 @@ import server/http
 import ./access { Role }
 import ./accounts
 import ./bookings
+import ./charges
 import ./database
 import ./handovers
 import ./kits
@@ -33,6 +34,7 @@ fn add_routes(edit router: http.Router<Text>) {
   shortages.add_routes(edit router)
   surpluses.add_routes(edit router)
   transfers.add_routes(edit router)
+  charges.add_routes(edit router)
   router.health("/healthz", () => true)
 }
 

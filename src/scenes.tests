@@ -109,6 +109,17 @@ pub fn Rental.surpluses(self, field: Str = "status") -> List<Text> {
   column(@lender.client, "/surpluses?booking_id={@id}", field)
 }
 
+// Asks the crew to pay for one of this rental's shortages.
+pub fn Rental.charge(self, at: Int = 0, cents: Int = 9000) -> Reply {
+  body = json.object().put("cents", cents).finish()
+  @lender.client.post("/shortages/{@shortages("id")[at]}/charges", body)
+}
+
+// Agrees to a charge, declines it or withdraws it.
+pub fn Party.decide(self, charge: Reply, verb: Str) -> Reply {
+  @client.post("/charges/{charge.int_at("id")}/{verb}", "")
+}
+
 // Three lenders, and the crew that rents from them.
 pub data Cast { ann: Party, bo: Party, cy: Party, crew: Party }
 

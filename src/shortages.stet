@@ -35,6 +35,11 @@ pub fn Shortage.after(self, event: Event) -> State {
   }
 }
 
+pub fn advance(edit tx: Tx, user: User, shortage: Shortage, event: Event) {
+  state = shortage.after(event)
+  tx.must_change("update {access.shortages_of(user)} set state = {state} where id = {shortage.id}")
+}
+
 fn reason_for(refusal: Refusal) -> error.Sentence {
   match refusal {
     :other_piece => "That isn't the item that's missing."

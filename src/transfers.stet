@@ -58,10 +58,11 @@ fn confirm(lender: Lender, edit tx: Tx, id: Int, arrival: Arrival) {
     none => none
   }
 
-  state = shortage.after(:receive(Piece { model_id: shortage.piece.model_id, serial }))
-  tx.execute("update {access.all_shortages()} set state = {state} where id = {id}")
+  arrived = Piece { model_id: shortage.piece.model_id, serial }
+  shortages.advance(edit tx, lender.user, shortage, :receive(arrived))
+  own = access.shortages_seen_by(lender.user)
   tx.execute("""
     update {access.all_surpluses()} set state = 'delivered'
-    where id in (select short.surplus_id from {access.all_shortages()} short where short.id = {id})
+    where id in (select short.surplus_id from {own} short where short.id = {id})
     """)
 }

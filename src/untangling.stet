@@ -49,11 +49,12 @@ pub fn pair_strays_of(edit tx: Tx, booking: Booking) {
       """)
     .read_only()
 
-  // The booking's own shortages come first, so that a late return settles those.
+  // The booking's own shortages come first, so that a late return settles those. One that's
+  // paid for comes last, since its lender isn't waiting for it.
   open = tx.all<Open>("""
     select shortage.*, home.lender_id, home.shoot_id from {shortages.with_waits(unexplained)} shortage
     join {access.all_bookings()} home on home.id = shortage.booking_id
-    order by shortage.booking_id <> {booking.id}, shortage.id
+    order by shortage.booking_id <> {booking.id}, shortage.state = 'paid', shortage.id
     """)
 
   partners = pairing.pair_up(
@@ -85,4 +86,13 @@ fn save_pair(edit tx: Tx, open: Open, surplus: Unclaimed) {
     where id = {found.id}
     """)
   tx.execute("update {access.all_surpluses()} set state = {surplus_state} where id = {surplus.id}")
+  if open.shortage.state is :offered | :paid { call_off_charge(edit tx, found) }
+}
+
+fn call_off_charge(edit tx: Tx, found: Shortage) {
+  tx.must_change("""
+    update {access.all_charges()}
+    set status = case status when 'agreed' then 'reversed' else 'withdrawn' end
+    where shortage_id = {found.id} and status in ('offered', 'agreed')
+    """)
 }

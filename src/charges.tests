@@ -1,0 +1,82 @@
+import keys { KeyChecks }
+import tasks
+import server/scenarios
+import ./scenes { add_party, batteries, book, column, lens, rent, support, with_cast }
+
+with scenarios
+with Keys, KeyChecks = scenes.test_keys()
+
+test "a lost lens is settled only when its crew agrees to the price" {
+  with_cast(cast => {
+    ann = rent(cast.ann, cast.crew, [lens("A")])
+    _ = ann.take_back([])
+    expect cast.bo.client.post("/shortages/1/charges", `{"cents":1}`).status() == 404
+    expect ann.charge(cents: -1).status() == 400
+
+    first = ann.charge(cents: 90_000)
+    expect ann.shortages() == ["payment_asked"]
+    expect cast.ann.decide(first, "agree").status() == 403
+    expect support().post("/charges/1/agree", "").status() == 403
+    expect add_party("other", "crew").decide(first, "agree").status() == 404
+    expect cast.crew.decide(first, "decline").text_at("status") == "declined"
+    expect ann.shortages() == ["lost"]
+
+    second = ann.charge(cents: 80_000)
+    expect cast.ann.decide(second, "withdraw").text_at("status") == "withdrawn"
+    third = ann.charge(cents: 85_000)
+    expect cast.crew.decide(second, "agree").text_at("code") == "wrong_status"
+    expect cast.crew.decide(third, "agree").text_at("status") == "agreed"
+    expect ann.shortages() == ["paid"]
+    expect ann.charge().text_at("code") == "already_charged"
+    expect column(cast.crew.client, "/charges?status=agreed", "cents") == ["85000"]
+    expect column(cast.bo.client, "/charges", "id").is_empty()
+  })
+}
+
+test "a piece isn't charged while it could be in another kit, or once it's found there" {
+  with_cast(cast => {
+    ann = rent(cast.ann, cast.crew, [batteries(2)])
+    bo = rent(cast.bo, cast.crew, [batteries(1)])
+    _ = ann.take_back([])
+    expect ann.charge().text_at("code") == "kits_out"
+    _ = bo.take_back([batteries(2)])
+    expect ann.charge(at: 0).text_at("code") == "was_found"
+
+    // A third rental comes to light before the crew answers.
+    charge = ann.charge(at: 1)
+    _ = book(cast.cy, cast.crew)
+    expect cast.crew.decide(charge, "agree").text_at("code") == "kits_out"
+  })
+}
+
+test "a piece that turns up withdraws an offer, and reverses a payment" {
+  with_cast(cast => {
+    ann = rent(cast.ann, cast.crew, [lens("A"), batteries(2)])
+    bo = rent(cast.bo, cast.crew, [batteries(1)])
+    _ = (ann.take_back([]), bo.take_back([batteries(1)]))
+    for at in 0..2 { _ = cast.crew.decide(ann.charge(at), "agree") }
+
+    _ = ann.charge(at: 2)
+    _ = bo.take_back_late([lens("A"), batteries(1)])
+    expect ann.shortages() == ["swapped", "paid", "swapped"]
+    expect column(support(), "/charges", "status") == ["reversed", "agreed", "withdrawn"]
+  })
+}
+
+test "a payment doesn't stand if the piece is found at the same moment" {
+  with_cast(cast => {
+    (ann, bo) = (rent(cast.ann, cast.crew, [lens("A")]), rent(cast.bo, cast.crew, [lens("B")]))
+    _ = (ann.take_back([]), bo.take_back([lens("B")]))
+    offers = tasks.map_index(2, _ => ann.charge())
+    expect offers.map(reply => reply.status()).sorted() == [201, 409]
+
+    charge = offers.first_where(reply => reply.status() == 201) else panic("one was accepted")
+    replies = tasks.map_index(2, i => {
+      if i == 0 { cast.crew.decide(charge, "agree") } else { bo.take_back_late([lens("A")]) }
+    })
+
+    expect ann.shortages() == ["swapped"]
+    expected = if replies[0].status() == 200 { "reversed" } else { "withdrawn" }
+    expect column(support(), "/charges", "status") == [expected]
+  })
+}
