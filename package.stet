@@ -7,10 +7,10 @@ limits src/main.stet
 
   // One file says which rows a statement can reach. Plain SQL can reach any (stet doc POSTGRES).
   only src/access may use server/tables
-  only src/handovers, src/shoots, src/transfers, src/untangling may use src/access.all_bookings
+  only src/handovers, src/overview, src/shoots, src/transfers, src/untangling may use src/access.all_bookings
   only src/handovers may use src/access.all_lines
-  only src/transfers may use src/access.all_names
-  only src/handovers, src/returns, src/untangling may use src/access.all_shortages
-  only src/returns, src/transfers, src/untangling may use src/access.all_surpluses
+  only src/overview, src/transfers may use src/access.all_names
+  only src/handovers, src/overview, src/returns, src/untangling may use src/access.all_shortages
+  only src/overview, src/returns, src/transfers, src/untangling may use src/access.all_surpluses
   only src/untangling may use src/access.all_charges
   nobody may use db.unchecked

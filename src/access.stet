@@ -135,6 +135,8 @@ pub Kits is row_ids.Table {
   fn column() -> row_ids.Column { Kits.whole().ids_in("id") }
 }
 
+pub fn every_kit(_: Support) -> sql.Rows<Kits> { Kits.rows().read_only() }
+
 pub fn kits_of(lender: Lender) -> sql.Writable<Kits, sql.Everyone> {
   Kits.rows().restrict_to("lender_id = {lender.user.id}")
 }

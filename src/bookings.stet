@@ -42,6 +42,11 @@ pub fn to_change(edit tx: Tx, user: User, id: Int, status: Status) -> Booking {
   booking
 }
 
+// Those that have yet to be handed over, and still could be.
+pub fn upcoming(rows: sql.Rows<Bookings>) -> sql.Rows<Bookings> {
+  rows.where("status = 'booked' and ends_at > now()")
+}
+
 data NewBooking is Json { kit_id: Int, crew_id: Int, starts_at: Moment, ends_at: Moment }
 
 fn create_booking(lender: Lender, edit tx: Tx, new: NewBooking) -> Created<Booking> {

@@ -188,5 +188,17 @@ pub Migrations is db.Schema {
     ),
     db_rules.on_insert("not_offered_if_found", "charge", piece_is_in_no_return),
     db_rules.on_update("not_agreed_if_found", "charge", piece_is_in_no_return),
+    db.step(
+      "index_upcoming",
+      """
+        create index on booking (kit_id, starts_at)
+        """,
+    ),
+    db.step(
+      "add_stand_in",
+      """
+        alter table shortage add column has_stand_in boolean not null default false
+        """,
+    ),
   ]
 }

@@ -17,6 +17,7 @@ import ./database
 import ./handovers
 import ./kits
 import ./models
+import ./overview
 import ./returns
 import ./sheets
 import ./shortages
@@ -35,6 +36,7 @@ fn add_routes(edit router: http.Router<Text>) {
   surpluses.add_routes(edit router)
   transfers.add_routes(edit router)
   charges.add_routes(edit router)
+  overview.add_routes(edit router)
   router.health("/healthz", () => true)
 }
 

@@ -22,7 +22,7 @@ test "a return is checked piece by piece" {
     _ = rental.take_back([batteries(1), lens("B")])
     expect rental.shortages("model_id") == ["1", "1", "2"]
     expect cast.crew.client.get("/shortages").json_at("items.2")
-      == `{"id":3,"booking_id":1,"model_id":2,"serial":"A","status":"lost"}`
+      == `{"id":3,"booking_id":1,"model_id":2,"serial":"A","status":"lost","has_stand_in":false}`
     expect rental.surpluses("serial") == ["B"]
     for path in ["/shortages", "/surpluses"] {
       expect cast.bo.client.get(path).int_at("items.size") == 0

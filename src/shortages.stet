@@ -5,20 +5,30 @@ import sql { Row }
 import server/db { Page, Tx }
 import server/http
 import server/verbs { Verbs }
-import ./access { Shortages, User }
+import ./access { Lender, Shortages, User }
 import ./inputs { OfBooking, Paging }
 import ./pieces { Piece }
 import ./settling { Case, Event, Refusal, State }
 import ./shoots
 
-pub fn add_routes(edit router: http.Router<Text>) { router.read("GET /shortages", list_shortages) }
+pub fn add_routes(edit router: http.Router<Text>) {
+  router.read("GET /shortages", list_shortages)
+  router.change("PUT /shortages/:id/stand-in", set_stand_in)
+}
 
 // `is_waiting` says whether the crew still has a kit that the piece could be in.
-pub data Shortage is Row { id: Int, booking_id: Int, piece: Piece, state: State, is_waiting: Bool }
+pub data Shortage is Row {
+  id: Int,
+  booking_id: Int,
+  piece: Piece,
+  state: State,
+  is_waiting: Bool,
+  has_stand_in: Bool,
+}
 
 pub fn with_waits(rows: sql.Rows<Shortages>) -> sql.Rows<Shortage> {
   """
-    select short.id, short.booking_id, short.model_id, short.serial, short.state,
+    select short.id, short.booking_id, short.model_id, short.serial, short.state, short.has_stand_in,
       exists (select 1 from {shoots.waits()} wait where wait.booking_id = short.booking_id) as is_waiting
     from {rows} short
     """
@@ -69,6 +79,7 @@ pub data ShortageView is Json {
   model_id: Int,
   serial: Text?,
   status: Status,
+  has_stand_in: Bool,
 }
 
 pub fn Shortage.view(self) -> ShortageView {
@@ -78,6 +89,7 @@ pub fn Shortage.view(self) -> ShortageView {
     model_id: @piece.model_id,
     serial: @piece.serial,
     status: status_of(@state, @is_waiting),
+    has_stand_in: @has_stand_in,
   }
 }
 
@@ -86,4 +98,12 @@ fn list_shortages(user: User, filter: OfBooking, paging: Paging) -> Page<Shortag
   if filter.booking_id is some(id) { rows = rows.where("booking_id = {id}") }
   page = db.page<Shortage>(with_waits(rows), "id", paging.page())
   Page { items: page.items.map(shortage => shortage.view()), next: page.next }
+}
+
+data StandIn is Json { has_stand_in: Bool }
+
+// A spare makes the kit complete for its next bookings, but settles nothing.
+fn set_stand_in(lender: Lender, edit tx: Tx, id: Int, new: StandIn) {
+  own = access.shortages_of(lender.user)
+  tx.must_change("update {own} set has_stand_in = {new.has_stand_in} where id = {id}")
 }

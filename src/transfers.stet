@@ -16,7 +16,7 @@ pub fn add_routes(edit router: http.Router<Text>) {
   router.change("POST /transfers/:id/confirm", confirm)
 }
 
-pub data Transfer is Json, Row {
+data Transfer is Json, Row {
   id: Int,
   model_id: Int,
   model: Text,
@@ -27,7 +27,7 @@ pub data Transfer is Json, Row {
   to_lender: Text,
 }
 
-pub fn seen_by(user: User) -> sql.Rows<Transfer> {
+fn seen_by(user: User) -> sql.Rows<Transfer> {
   """
     select short.id, short.model_id, model.name as model, short.serial,
       giver.id as from_lender_id, giver.name as from_lender,

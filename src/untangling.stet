@@ -50,11 +50,16 @@ pub fn pair_strays_of(edit tx: Tx, booking: Booking) {
     .read_only()
 
   // The booking's own shortages come first, so that a late return settles those. One that's
-  // paid for comes last, since its lender isn't waiting for it.
+  // paid for comes last, since its lender isn't waiting for it. Of the rest, the kit that's needed
+  // soonest goes first.
+  upcoming = bookings.upcoming(access.all_bookings().read_only())
   open = tx.all<Open>("""
     select shortage.*, home.lender_id, home.shoot_id from {shortages.with_waits(unexplained)} shortage
     join {access.all_bookings()} home on home.id = shortage.booking_id
-    order by shortage.booking_id <> {booking.id}, shortage.state = 'paid', shortage.id
+    order by shortage.booking_id <> {booking.id}, shortage.state = 'paid',
+      (select min(next.starts_at) from {upcoming} next
+        where next.kit_id = home.kit_id and not shortage.has_stand_in) nulls last,
+      shortage.id
     """)
 
   partners = pairing.pair_up(

@@ -102,3 +102,20 @@ test "an old sighting doesn't explain a later loss" {
     expect ann.shortages() == ["lost"]
   })
 }
+
+test "a scarce surplus goes to the kit that's needed soonest" {
+  with_cast(cast => {
+    lenders = [cast.ann, cast.ann, cast.bo, cast.bo, cast.cy]
+    rentals = lenders.map(lender => rent(lender, cast.crew, [batteries(1)]))
+    for at, from_day in [9, 4, 6] {
+      rental = rentals[at + 1]
+      _ = scenes.book_kit(rental.lender, rental.kit_id, cast.crew, from_day, 12)
+    }
+
+    for rental in rentals[..4] { _ = rental.take_back([]) }
+
+    _ = cast.bo.client.put("/shortages/3/stand-in", `{"has_stand_in":true}`)
+    _ = rentals[4].take_back([batteries(2)])
+    expect rentals.flat_map(rental => rental.shortages()) == ["lost", "lost", "lost", "swapped"]
+  })
+}
