@@ -11,6 +11,6 @@ limits src/main.stet
   only src/handovers may use src/access.all_lines
   only src/overview, src/transfers may use src/access.all_names
   only src/handovers, src/overview, src/returns, src/untangling may use src/access.all_shortages
-  only src/overview, src/returns, src/transfers, src/untangling may use src/access.all_surpluses
+  only src/returns, src/transfers, src/untangling may use src/access.all_surpluses
   only src/untangling may use src/access.all_charges
   nobody may use db.unchecked

@@ -205,6 +205,8 @@ Surpluses is tables.Shared {
   fixed = ["booking_id", "model_id", "serial"]
 }
 
+pub fn every_surplus(_: Support) -> sql.Writable<Surpluses, sql.Everyone> { Surpluses.rows() }
+
 pub fn surpluses_seen_by(user: User) -> sql.Rows<Surpluses> {
   Surpluses.rows().where("booking_id in (select own.id from {bookings_of(user)} own)").read_only()
 }

@@ -7,6 +7,7 @@ import server/row
 import server/verbs { Verbs }
 import ./access { User }
 import ./bookings { Booking }
+import ./pieces { Piece }
 import ./sheets { NewSheet }
 import ./untangling
 
@@ -37,10 +38,8 @@ fn refuse_unavailable_items(edit tx: Tx, booking: Booking) {
   lines = tx.all<Whereabouts>("""
     select
       exists (
-        select 1 from {access.all_lines()} earlier
-        join {access.all_bookings()} other on other.id = earlier.booking_id
-        where earlier.model_id = line.model_id and earlier.serial = line.serial
-          and earlier.sheet = 'handover' and other.status = 'out') as is_out,
+        select 1 from {items_out()} item
+        where item.model_id = line.model_id and item.serial = line.serial) as is_out,
       exists (
         select 1 from {access.all_shortages()} short
         where short.model_id = line.model_id and short.serial = line.serial
@@ -59,3 +58,12 @@ fn refuse_unavailable_items(edit tx: Tx, booking: Booking) {
 }
 
 data Whereabouts is Row { is_out: Bool, is_missing: Bool }
+
+// The items with serial numbers that crews have now.
+pub fn items_out() -> sql.Rows<Piece> {
+  """
+    select line.model_id, line.serial from {access.all_lines()} line
+    join {access.all_bookings()} on booking.id = line.booking_id
+    where line.sheet = 'handover' and line.serial is not null and booking.status = 'out'
+    """
+}

@@ -1,5 +1,4 @@
 // Inputs that several routes read.
-import server/http
 import server/owned
 
 pub type Name = Text
@@ -7,5 +6,3 @@ pub type Name = Text
 
 // A list's `after` and `limit`, from the query string.
 pub type Paging = owned.Wanted<100>
-
-pub data OfBooking is http.Query { booking_id: Int? = none }

@@ -69,7 +69,7 @@ fn list_unresolved(support: Support, filter: OfKit, paging: Paging) -> Page<Unre
     select short.*, home.kit_id, home.kit, home.lender_id, home.lender, home.crew_id, home.crew,
       model.name as model,
       (select holder.name from {access.all_shortages()} found
-        join {access.all_surpluses()} extra on extra.id = found.surplus_id
+        join {access.every_surplus(support)} extra on extra.id = found.surplus_id
         join {access.all_bookings()} away on away.id = extra.booking_id
         join {access.all_names()} holder on holder.id = away.lender_id
         where found.id = short.id) as held_by,

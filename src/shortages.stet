@@ -6,7 +6,7 @@ import server/db { Page, Tx }
 import server/http
 import server/verbs { Verbs }
 import ./access { Lender, Shortages, User }
-import ./inputs { OfBooking, Paging }
+import ./inputs { Paging }
 import ./pieces { Piece }
 import ./settling { Case, Event, Refusal, State }
 import ./shoots
@@ -93,7 +93,9 @@ pub fn Shortage.view(self) -> ShortageView {
   }
 }
 
-fn list_shortages(user: User, filter: OfBooking, paging: Paging) -> Page<ShortageView> {
+data Filter is http.Query { booking_id: Int? = none }
+
+fn list_shortages(user: User, filter: Filter, paging: Paging) -> Page<ShortageView> {
   var rows = access.shortages_seen_by(user)
   if filter.booking_id is some(id) { rows = rows.where("booking_id = {id}") }
   page = db.page<Shortage>(with_waits(rows), "id", paging.page())

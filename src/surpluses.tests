@@ -1,0 +1,28 @@
+import keys { KeyChecks }
+import server/scenarios { Reply }
+import ./scenes { add_party, batteries, column, lens, rent, support, with_cast }
+
+with scenarios
+with Keys, KeyChecks = scenes.test_keys()
+
+fn try_to_release(id: Int) -> Reply { support().post("/surpluses/{id}/release", "") }
+
+test "support releases a surplus only once no lender can be short of it" {
+  with_cast(cast => {
+    ann = rent(cast.ann, cast.crew, [batteries(1)])
+    bo = rent(cast.bo, cast.crew, [batteries(1)])
+    cy = rent(cast.cy, add_party("other", "crew"), [lens("C")])
+    _ = bo.take_back([batteries(3), lens("C")])
+    expect try_to_release(1).text_at("code") == "kits_out"
+
+    _ = ann.take_back([])
+    expect column(support(), "/surpluses?status=unclaimed", "id") == ["2", "3"]
+    expect try_to_release(1).text_at("code") == "wrong_status"
+    expect cast.bo.client.post("/surpluses/2/release", "").status() == 403
+    expect try_to_release(2).status() == 204
+    expect try_to_release(3).text_at("code") == "kits_out"
+
+    _ = cy.take_back([])
+    expect bo.surpluses() == ["owed", "released", "owed"]
+  })
+}
