@@ -1,0 +1,135 @@
+// Tests of the whole service against what really happened to the pieces.
+import json { Json }
+import keys { KeyChecks }
+import tasks
+import server/scenarios
+import ./scenes { Cast, Rental, batteries, column, lens, rent, support, with_cast }
+
+with scenarios
+with Keys, KeyChecks = scenes.test_keys()
+
+type Owner = Int where 0 <= it < 3
+type Fate = lost | in_bag(Owner) | in_side_pocket(Owner)
+data Thing { owner: Owner, is_lens: Bool, fate: Fate }
+type Things = List<Thing> where it.size <= 8
+
+// A lens's serial number is its position.
+fn lines_for(things: [Thing], is_listed: fn(Thing) -> Bool) -> List<Text> {
+  var lines = List<Text>()
+  for at, thing in things {
+    if is_listed(thing) {
+      lines.push(if thing.is_lens { lens("{at}") } else { batteries(1) })
+    }
+  }
+
+  lines
+}
+
+// Each lender charges for all that they can, and the crew agrees to everything.
+fn charge_everything(cast: Cast, rental: Rental) {
+  for at in 0..rental.shortages().size {
+    charge = rental.charge(at)
+    if charge.status() == 201 { expect cast.crew.decide(charge, "agree").status() == 200 }
+  }
+}
+
+test "the crew pays for just what it lost, and each lender ends up whole" (drawn: Things) {
+  set_time_limit(5m)
+  with_cast(cast => {
+    // Every kit has at least one battery, which comes back in its own bag.
+    things = drawn + List.filled_by(3, i => Thing { owner: i, is_lens: false, fate: :in_bag(i) })
+    lenders = [cast.ann, cast.bo, cast.cy]
+    rentals = List.filled_by(3, i => {
+      rent(lenders[i], cast.crew, lines_for(things, thing => thing.owner == i))
+    })
+
+    for i, rental in rentals {
+      expect rental.take_back(lines_for(things, thing => thing.fate == :in_bag(i))).status() == 200
+      charge_everything(cast, rental)
+    }
+
+    for rental in rentals { charge_everything(cast, rental) }
+
+    for i, rental in rentals {
+      late = lines_for(things, thing => thing.fate == :in_side_pocket(i))
+      if not late.is_empty() { expect rental.take_back_late(late).status() == 200 }
+    }
+
+    // Where each thing is, as the lenders follow the proposals.
+    var places = things.map(thing => match thing.fate {
+      :lost => none
+      :in_bag(i) | :in_side_pocket(i) => some(lenders[i].id)
+    })
+
+    for transfer in json.decode<Transfers>(support().get("/transfers").body).items {
+      carry(things, edit places, transfer)
+      taker = lenders.first_where(lender => lender.id == transfer.to_lender_id)
+        else panic("it's for one of the three")
+      arrival = json.encode(Arrival { serial: transfer.serial })
+      expect taker.client.post("/transfers/{transfer.id}/confirm", arrival).status() == 204
+    }
+
+    lost = things.count(thing => thing.fate == :lost)
+    expect column(support(), "/charges?status=agreed", "id").size == lost
+    expect column(support(), "/support/unresolved-pieces", "id").is_empty()
+    for i, rental in rentals { expect_whole(things, places, i, rental) }
+  })
+}
+
+data Transfer { id: Int, serial: Text? = none, from_lender_id: Int, to_lender_id: Int }
+data Transfers is Json { items: List<Transfer> }
+data Arrival is Json { serial: Text? }
+
+fn carry(things: [Thing], edit places: List<Int?>, transfer: Transfer) {
+  expect transfer.from_lender_id != transfer.to_lender_id
+  for at, thing in things {
+    serial = if thing.is_lens { some("{at}") } else { none }
+    if serial == transfer.serial and places[at] == transfer.from_lender_id {
+      places[at] = transfer.to_lender_id
+      return
+    }
+  }
+
+  panic("a lender was asked for a piece that they don't have")
+}
+
+// The lender has each lens that wasn't lost, and as many batteries as they lent or were paid for.
+fn expect_whole(things: [Thing], places: [Int?], owner: Int, rental: Rental) {
+  (statuses, models) = (rental.shortages(), rental.shortages("model_id"))
+  var batteries_owed = 0
+  for at, status in statuses {
+    if status == "paid" and models[at] == "1" { batteries_owed -= 1 }
+  }
+
+  for at, thing in things {
+    is_here = places[at] == rental.lender.id
+    if thing.is_lens {
+      expect is_here == (thing.owner == owner and thing.fate != :lost)
+    } else {
+      if thing.owner == owner { batteries_owed += 1 }
+      if is_here { batteries_owed -= 1 }
+    }
+  }
+
+  expect batteries_owed == 0
+}
+
+test "whatever fails, returns that are sent again are counted once" {
+  set_time_limit(5m)
+  with_cast(cast => {
+    rentals = [cast.ann, cast.bo].map(lender => rent(lender, cast.crew, [batteries(2)]))
+    _ = rentals[1].take_back([batteries(2)])
+    _ = simulate(() => send_returns(rentals))
+
+    replies = send_returns(rentals)
+    expect replies[0].status() == 200 or replies[0].text_at("code") == "wrong_status"
+    expect replies[1].status() == 200
+    expect rentals[0].shortages() == ["swapped", "lost"] and rentals[1].surpluses() == ["owed"]
+  })
+}
+
+fn send_returns(rentals: [Rental]) -> List<scenarios.Reply> {
+  tasks.map_index(2, i => {
+    if i == 0 { rentals[0].take_back([]) } else { rentals[1].take_back_late([batteries(1)]) }
+  })
+}
