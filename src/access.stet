@@ -6,7 +6,6 @@ import json { Json }
 import keys
 import sql { Row }
 import server/auth
-import server/db { Tx }
 import server/http { SignedIn, Staff }
 import server/row_ids { Id }
 import server/tables
@@ -92,11 +91,6 @@ pub fn accounts_seen_by(user: User) -> sql.Rows<Accounts> {
   Accounts.rows().where("id = {user.id}").read_only()
 }
 
-// A lender may book a kit for any crew, though they can't read its account.
-pub fn is_crew(edit tx: Tx, id: Int) -> Bool {
-  tx.one<Role>("select role from {Accounts.rows()} where id = {id}") == :crew
-}
-
 // ## The catalog
 
 pub type Models {}
@@ -135,6 +129,15 @@ pub Kits is row_ids.Table {
   fn column() -> row_ids.Column { Kits.whole().ids_in("id") }
 }
 
+// A crew chooses among every lender's kits.
+pub fn kits_seen_by(user: User) -> sql.Rows<Kits> {
+  if user.role == :lender {
+    return Kits.rows().where("lender_id = {user.id}").read_only()
+  }
+
+  Kits.rows().read_only()
+}
+
 pub fn every_kit(_: Support) -> sql.Rows<Kits> { Kits.rows().read_only() }
 
 pub fn kits_of(lender: Lender) -> sql.Writable<Kits, sql.Everyone> {
@@ -157,8 +160,9 @@ pub Bookings is row_ids.Table {
 
 pub fn bookings_seen_by(user: User) -> sql.Rows<Bookings> { bookings_of(user).read_only() }
 
-// Support may act for a lender, since one who never records a return holds up others' charges.
-pub fn bookings_edited_by(user: User) -> sql.Writable<Bookings, sql.Everyone> {
+// For recording sheets. Support may act for a lender, since one who never records a return holds up
+// others' charges.
+pub fn bookings_recorded_by(user: User) -> sql.Writable<Bookings, sql.Everyone> {
   if user.role == :crew {
     fail error.forbidden("Only a lender or support may do that.")
   }
@@ -166,7 +170,7 @@ pub fn bookings_edited_by(user: User) -> sql.Writable<Bookings, sql.Everyone> {
   bookings_of(user)
 }
 
-fn bookings_of(user: User) -> sql.Writable<Bookings, sql.Everyone> {
+pub fn bookings_of(user: User) -> sql.Writable<Bookings, sql.Everyone> {
   match user.role {
     :crew => Bookings.rows().where("crew_id = {user.id}")
     :lender => Bookings.rows().where("lender_id = {user.id}")

@@ -6,7 +6,7 @@ import server/db { Page, Tx }
 import server/http { Created }
 import server/row_ids { Id }
 import server/verbs { Verbs }
-import ./access { Bookings, Lender, User }
+import ./access { Bookings, Crew, User }
 import ./inputs { Paging }
 import ./kits { Kit }
 
@@ -32,14 +32,17 @@ pub data Booking is Json, Row {
   returned_at: Moment?,
 }
 
-// Returns the booking, or fails unless the user may change it and it has this status.
-pub fn to_change(edit tx: Tx, user: User, id: Int, status: Status) -> Booking {
-  booking = error.found(tx.find_for_update<Booking>(access.bookings_edited_by(user), id))
-  if booking.status != status {
-    fail error.conflict("The booking is {booking.status}, and not {status}.", code: "wrong_status")
-  }
-
+// Returns the booking, or fails unless the user may record its sheets and it has this status.
+pub fn to_record(edit tx: Tx, user: User, id: Int, status: Status) -> Booking {
+  booking = error.found(tx.find_for_update<Booking>(access.bookings_recorded_by(user), id))
+  booking.check_status(status)
   booking
+}
+
+fn Booking.check_status(self, needed: Status) {
+  if @status != needed {
+    fail error.conflict("The booking is {@status}, and not {needed}.", code: "wrong_status")
+  }
 }
 
 // Those that have yet to be handed over, and still could be.
@@ -47,17 +50,15 @@ pub fn upcoming(rows: sql.Rows<Bookings>) -> sql.Rows<Bookings> {
   rows.where("status = 'booked' and ends_at > now()")
 }
 
-data NewBooking is Json { kit_id: Int, crew_id: Int, starts_at: Moment, ends_at: Moment }
+data NewBooking is Json { kit_id: Int, starts_at: Moment, ends_at: Moment }
 
-fn create_booking(lender: Lender, edit tx: Tx, new: NewBooking) -> Created<Booking> {
+// Only the crew books, since a booking can hold up or undo the charges on those that it overlaps.
+fn create_booking(crew: Crew, edit tx: Tx, new: NewBooking) -> Created<Booking> {
   error.check(new.starts_at < new.ends_at, "A booking has to end after it starts.")
-  kit = error.found(tx.find<Kit>(access.kits_of(lender), new.kit_id))
-  if not access.is_crew(edit tx, new.crew_id) { fail error.not_found("There's no such crew.") }
-
+  kit = error.found(tx.find<Kit>(access.kits_seen_by(crew.user), new.kit_id))
   added = tx.execute_one<Booking>("""
-    insert into {access.bookings_edited_by(lender.user)}
-      (kit_id, lender_id, crew_id, starts_at, ends_at)
-    values ({kit.id}, {lender.user.id}, {new.crew_id}, {new.starts_at}, {new.ends_at})
+    insert into {access.bookings_of(crew.user)} (kit_id, lender_id, crew_id, starts_at, ends_at)
+    values ({kit.id}, {kit.lender_id}, {crew.user.id}, {new.starts_at}, {new.ends_at})
     on conflict do nothing returning *
     """)
 
@@ -73,8 +74,16 @@ fn list_bookings(user: User, filter: Filter, paging: Paging) -> Page<Booking> {
 }
 
 fn cancel(user: User, edit tx: Tx, id: Int) -> Booking {
-  booking = to_change(edit tx, user, id, :booked)
+  own = access.bookings_of(user)
+  booking = error.found(tx.find_for_update<Booking>(own, id))
+  booking.check_status(:booked)
+
+  // The crew may have the kit by now, with its handover not yet recorded.
+  if user.role == :crew and booking.starts_at <= Clock.now() {
+    fail error.forbidden("Once a booking has started, only its lender or support may cancel it.")
+  }
+
   canceled = Booking { ..booking, status: :canceled }
-  tx.save(access.bookings_edited_by(user), booking, canceled)
+  tx.save(own, booking, canceled)
   canceled
 }

@@ -16,9 +16,9 @@ pub fn add_routes(edit router: http.Router<Text>) {
 }
 
 fn hand_over(user: User, edit tx: Tx, id: Int, sheet: NewSheet) -> Booking {
-  booking = bookings.to_change(edit tx, user, id, :booked)
+  booking = bookings.to_record(edit tx, user, id, :booked)
   error.check(not sheet.lines.is_empty(), "A handover needs at least one piece.")
-  own = access.bookings_edited_by(user)
+  own = access.bookings_recorded_by(user)
   if tx.one<Int>("select id from {own} where kit_id = {booking.kit_id} and status = 'out'")
       is some(out) {
     fail error.conflict("Record the kit's return from booking {out} first.", code: "kit_out")

@@ -6,7 +6,7 @@ import server/http { Created }
 import server/row
 import server/row_ids { Id }
 import server/verbs { Verbs }
-import ./access { Kits, Lender }
+import ./access { Kits, Lender, User }
 import ./inputs { Name, Paging }
 
 pub fn add_routes(edit router: http.Router<Text>) {
@@ -14,7 +14,7 @@ pub fn add_routes(edit router: http.Router<Text>) {
   router.read("GET /kits", list_kits)
 }
 
-pub data Kit is Json, Row { id: Id<Kits>, name: Text }
+pub data Kit is Json, Row { id: Id<Kits>, lender_id: Int, name: Text }
 data NewKit is Json { name: Name }
 
 fn create_kit(lender: Lender, edit tx: Tx, new: NewKit) -> Created<Kit> {
@@ -24,6 +24,6 @@ fn create_kit(lender: Lender, edit tx: Tx, new: NewKit) -> Created<Kit> {
     """)))
 }
 
-fn list_kits(lender: Lender, paging: Paging) -> Page<Kit> {
-  db.page<Kit>(access.kits_of(lender), "id", paging.page())
+fn list_kits(user: User, paging: Paging) -> Page<Kit> {
+  db.page<Kit>(access.kits_seen_by(user), "id", paging.page())
 }

@@ -21,7 +21,7 @@ pub fn add_routes(edit router: http.Router<Text>) {
 
 // The sheet is empty if nothing came back.
 fn take_back(user: User, edit tx: Tx, id: Int, sheet: NewSheet) -> Booking {
-  booking = bookings.to_change(edit tx, user, id, :out)
+  booking = bookings.to_record(edit tx, user, id, :out)
   came_back = sheets.record(edit tx, user, booking, :return_, sheet)
   untangling.note_sightings(edit tx, came_back)
   differences = pieces.compare(sheets.handed_over(edit tx, booking), came_back)
@@ -30,7 +30,7 @@ fn take_back(user: User, edit tx: Tx, id: Int, sheet: NewSheet) -> Booking {
 
   shoot_id = shoots.join(edit tx, booking)
   returned = row.required(tx.execute_one<Booking>("""
-    update {access.bookings_edited_by(user)}
+    update {access.bookings_recorded_by(user)}
     set status = 'returned', returned_at = now(), shoot_id = {shoot_id}
     where id = {id} returning *
     """))
@@ -41,7 +41,7 @@ fn take_back(user: User, edit tx: Tx, id: Int, sheet: NewSheet) -> Booking {
 
 // For pieces that were overlooked in the bag, or that the crew brought afterward.
 fn take_back_late(user: User, edit tx: Tx, id: Int, sheet: NewSheet) -> Booking {
-  booking = bookings.to_change(edit tx, user, id, :returned)
+  booking = bookings.to_record(edit tx, user, id, :returned)
   error.check(not sheet.lines.is_empty(), "A late return needs at least one piece.")
   came_back = sheets.record(edit tx, user, booking, :late_return, sheet)
   untangling.note_sightings(edit tx, came_back)

@@ -39,19 +39,18 @@ pub fn add_kit(lender: Party, name: Str = "Kit") -> Int {
 }
 
 // Books a kit from 09:00 on one day of March 2027 until 09:00 on another. Scenes begin on the 1st.
-pub fn try_to_book(lender: Party, kit_id: Int, crew: Party, from_day: Int, to_day: Int) -> Reply {
+pub fn try_to_book(kit_id: Int, crew: Party, from_day: Int, to_day: Int) -> Reply {
   body = json.object()
     .put("kit_id", kit_id)
-    .put("crew_id", crew.id)
     .put("starts_at", "2027-03-{from_day.zero_pad(2)}T09:00:00Z")
     .put("ends_at", "2027-03-{to_day.zero_pad(2)}T09:00:00Z")
-  lender.client.post("/bookings", body.finish())
+  crew.client.post("/bookings", body.finish())
 }
 
 pub data Rental { id: Int, kit_id: Int, lender: Party }
 
 pub fn book_kit(lender: Party, kit_id: Int, crew: Party, from_day: Int, to_day: Int) -> Rental {
-  Rental { id: try_to_book(lender, kit_id, crew, from_day, to_day).int_at("id"), kit_id, lender }
+  Rental { id: try_to_book(kit_id, crew, from_day, to_day).int_at("id"), kit_id, lender }
 }
 
 pub fn book(lender: Party, crew: Party, from_day: Int = 1, to_day: Int = 3) -> Rental {
