@@ -1,0 +1,81 @@
+import json
+import keys { KeyChecks }
+import server/access_test { Customer }
+import server/request_search
+import server/scenarios
+import ./scenes { add_party, batteries, book, book_kit, lens, rent, support, with_server }
+
+with scenarios
+with Keys, KeyChecks = scenes.test_keys()
+
+fn with_catalog(scene: fn()) {
+  with_server(() => {
+    _ = (scenes.add_model("Battery", "count"), scenes.add_model("Lens", "serial"))
+    scene()
+  })
+}
+
+// A customer is a crew and the two lenders whose kits it mixes up.
+fn set_up_shoot(name: Str) -> Customer {
+  (owner, holder) = (add_party("{name}-owner", "lender"), add_party("{name}-holder", "lender"))
+  crew = add_party("{name}-crew", "crew")
+  short = rent(owner, crew, [batteries(4), lens("{name}A"), lens("{name}B")])
+  over = rent(holder, crew, [batteries(1)])
+  _ = (short.take_back([]), over.take_back([batteries(2), lens("{name}A"), lens("{name}X")]))
+  _ = over.take_back_late([lens("{name}B")])
+  arrival = json.object().put("serial", "{name}A").finish()
+  _ = owner.client.post("/transfers/{short.shortages("id")[4]}/confirm", arrival)
+  _ = crew.decide(short.charge(at: 1), "agree")
+  _ = crew.decide(short.charge(at: 2), "decline")
+  _ = owner.decide(short.charge(at: 2), "withdraw")
+  _ = short.charge(at: 2)
+  _ = rent(owner, crew, [batteries(1)], 3, 5)
+  _ = (book_kit(owner, short.kit_id, crew, 5, 7), book(owner, crew, 5, 7))
+  _ = owner.client.post("/bookings/{book(owner, crew, 5, 7).id}/cancel", "")
+  Customer {
+    people: [owner.client, holder.client, crew.client],
+    staff: [support()],
+    staff_only: ["/support/*", "POST /accounts/*", "/surpluses/:id/release"],
+    refused: [
+      (
+        crew.client,
+        "POST PUT /* except /bookings /bookings/:id/cancel /charges/:id/agree /charges/:id/decline",
+      ),
+      (owner.client, "/charges/:id/agree"),
+      (owner.client, "/charges/:id/decline"),
+    ],
+  }
+}
+
+test "each route keeps unrelated crews and lenders apart" {
+  set_time_limit(10m)
+  access_test.run(with_catalog, set_up_shoot, [
+    :shared("/models"),
+    :shared_reply("GET /kits"),
+    :shared_input("POST /bookings", "kit_id"),
+
+    // A serial number is recognized on anyone's sheet, which tells its last holder that it has
+    // moved.
+    :shared_table("surplus"),
+  ])
+}
+
+test "no request breaks one of the database's rules" (seed: request_search.Seed) {
+  set_time_limit(10m)
+  for_support = ["POST /accounts", "POST /accounts/:id/token", "POST /surpluses/:id/release"]
+  request_search.run(with_catalog, seed, set_up_shoot, except: for_support, requests: 150)
+}
+
+// These only work once, so the test above can't try them in each role.
+test "a crew can't do a lender's part, nor a lender the crew's" {
+  with_server(() => {
+    (crew, lender) = (add_party("crew", "crew").client, add_party("ann", "lender").client)
+    for path in ["/bookings/1/handover", "/bookings/1/return"] {
+      expect crew.post(path, scenes.sheet([batteries(1)])).status() == 403
+    }
+
+    expect crew.post("/shortages/1/charges", `{"cents":1}`).status() == 403
+    expect crew.post("/charges/1/withdraw", "").status() == 403
+    for verb in ["agree", "decline"] { expect lender.post("/charges/1/{verb}", "").status() == 403 }
+  })
+}
