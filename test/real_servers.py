@@ -1,0 +1,135 @@
+#!/usr/bin/env python3
+"""Runs two copies of the server on one database, with racing returns and the largest sheets."""
+import json
+import os
+import subprocess
+import time
+import urllib.error
+import urllib.request
+import uuid
+from concurrent.futures import ThreadPoolExecutor
+
+ADMIN = "a-token-for-this-script-only"
+PORTS = [int(os.environ["PORT"]) + copy for copy in range(2)]
+MAX_PIECES = 1000
+
+
+def call(token, path, body=None, copy=0, expected=(200, 201, 204)):
+    request = urllib.request.Request(
+        f"http://127.0.0.1:{PORTS[copy]}{path}",
+        data=None if body is None else json.dumps(body).encode(),
+        headers={
+            "authorization": f"Bearer {token}",
+            "content-type": "application/json",
+            "idempotency-key": str(uuid.uuid4()),
+        },
+    )
+    began = time.monotonic()
+    try:
+        reply = urllib.request.urlopen(request, timeout=60)
+    except urllib.error.HTTPError as refusal:
+        reply = refusal
+    text = reply.read()
+    if time.monotonic() - began > 1:
+        print(f"{path} took {time.monotonic() - began:.1f} s")
+    assert reply.status in expected, (path, reply.status, text)
+    return json.loads(text) if text else None
+
+
+def every(token, path):
+    page = call(token, path)
+    items = page["items"]
+    while page.get("next"):
+        page = call(token, f"{path}{'&' if '?' in path else '?'}after={page['next']}")
+        items += page["items"]
+    return items
+
+
+def add_party(role):
+    return call(ADMIN, "/accounts", {"name": role, "role": role})["token"]
+
+
+def book(crew, kit_id, starts_at="2020-01-01T00:00:00Z", ends_at="2020-01-03T00:00:00Z"):
+    return call(crew, "/bookings", {"kit_id": kit_id, "starts_at": starts_at, "ends_at": ends_at})
+
+
+def rent(lender, crew, lines):
+    booking = book(crew, call(lender, "/kits", {"name": "Kit"})["id"])
+    return call(lender, f"/bookings/{booking['id']}/handover", {"lines": lines})
+
+
+def take_back(lender, booking, lines, copy=0):
+    call(lender, f"/bookings/{booking['id']}/return", {"lines": lines}, copy)
+
+
+def batteries(count):
+    return [{"model_id": 1, "count": count}]
+
+
+def lenses(prefix):
+    return [{"model_id": 2, "serial": f"{prefix}{n:063}"} for n in range(MAX_PIECES)]
+
+
+def race_returns(lenders):
+    """In each of ten shoots, two kits are two batteries short, and the third has three too many."""
+    crews = [add_party("crew") for _ in range(10)]
+    returns = [
+        (lender, rent(lender, crew, batteries(4)), batteries(count), at % 2)
+        for crew in crews
+        for at, (lender, count) in enumerate(zip(lenders, [2, 7, 2]))
+    ]
+    with ThreadPoolExecutor(12) as pool:
+        list(pool.map(lambda arguments: take_back(*arguments), returns))
+    for crew in crews:
+        statuses = sorted(shortage["status"] for shortage in every(crew, "/shortages"))
+        assert statuses == ["lost", "swapped", "swapped", "swapped"], statuses
+
+
+def swap_largest_kits(ann, bo):
+    """Two full kits come back in each other's bags, first with serial numbers and then counted."""
+    crew = add_party("crew")
+    before = len(every(ADMIN, "/transfers"))
+    for ours, theirs in [(lenses("A"), lenses("B")), (batteries(MAX_PIECES), lenses("C"))]:
+        first, second = rent(ann, crew, ours), rent(bo, crew, theirs)
+        book(crew, first["kit_id"], "2999-01-01T00:00:00Z", "2999-01-03T00:00:00Z")
+        take_back(ann, first, theirs)
+        take_back(bo, second, [])
+        call(bo, f"/bookings/{second['id']}/late-returns", {"lines": ours}, copy=1)
+    assert len(every(ADMIN, "/transfers")) == before + 4 * MAX_PIECES
+    assert len(every(ADMIN, f"/support/unresolved-pieces?kit_id={first['kit_id']}")) == MAX_PIECES
+    incomplete = every(ADMIN, "/support/incomplete-bookings")
+    assert [len(booking["shortage_ids"]) for booking in incomplete] == [MAX_PIECES] * 2
+
+
+def wait_until_up(copy):
+    for _ in range(300):
+        try:
+            return call(ADMIN, "/accounts", copy=copy)
+        except OSError:
+            time.sleep(0.1)
+    raise SystemExit("the server didn't start")
+
+
+with open("servers.log", "w") as log:
+    servers = [
+        subprocess.Popen(
+            [os.environ["PROGRAM"]],
+            env={**os.environ, "PORT": str(port), "ADMIN_TOKEN": ADMIN},
+            stdout=log,
+            stderr=log,
+        )
+        for port in PORTS
+    ]
+try:
+    for copy in range(2):
+        wait_until_up(copy)
+    call(ADMIN, "/models", {"name": "Battery", "tracking": "count"})
+    call(ADMIN, "/models", {"name": "Lens", "tracking": "serial"})
+    lenders = [add_party("lender") for _ in range(3)]
+    race_returns(lenders)
+    swap_largest_kits(*lenders[:2])
+finally:
+    for server in servers:
+        server.terminate()
+    for server in servers:
+        server.wait()
