@@ -13,3 +13,19 @@
 4. Every piece that went out and didn't come back is listed as short, and no other is.
 5. Nobody is charged twice for one piece, or while a kit that it could be in is still out.
 6. Lenders and crews see and change only their own rentals.
+
+## Other rules that a user would notice
+- A rental lasts from its booked start, or its handover if that was earlier, until its return is recorded.
+- A missing piece waits for each of the crew's rentals that had begun when its own return was recorded, until that's returned or canceled. That includes one whose handover was never recorded.
+- A crew can cancel a booking only before it starts. A booking may start in the past, for late paperwork.
+- A kit has one booking at a time, and can't go out until its last return is recorded.
+- A model's name is unique apart from case, spaces and hyphens. Pieces of different models never cancel each other, so lenders should search the catalog before adding to it.
+- Only a serial number's letters and digits count, in any case. It's ASCII, of up to 64 characters.
+- An item can't be handed over while it's out, or is missing from a return, even if it was paid for.
+- A serial number on any lender's sheet says where that item is now. An earlier surplus of it becomes `seen_elsewhere`, and its transfer follows it. That's the one way in which a stranger's sheet changes someone's rental.
+- A sheet can't be edited. A piece that was left off a return goes on a late return, and support can release a surplus that was written down by mistake, unless it has canceled a shortage.
+- A surplus goes first to its own lender's shortages, which are then recovered at once. Otherwise it goes to a piece that isn't paid for, then to the kit that's needed soonest, then to the oldest shortage.
+- A counted piece's transfer stands until it's confirmed, since the piece may be on its way. If the crew carries it over, the owner confirms the transfer, and doesn't record a late return.
+- Support can't release a surplus while an overlapping rental, or that very item, is still out.
+- A charge is for one piece, in cents of the marketplace's one currency. A charge of 0 waives it.
+- A booking is upcoming until it's handed over, canceled or past its end. It's incomplete if an earlier rental of its kit has an unresolved piece with no stand-in. A lender is expected to replace a piece that's paid for.
