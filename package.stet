@@ -5,7 +5,8 @@ limits src/main.stet
   may listen on ($HOST or 127.0.0.1):($PORT or 8080)
   may connect to $DATABASE_URL
 
-  // One file says which rows a statement can reach. Plain SQL can reach any (stet doc POSTGRES).
+  // One file says which rows a statement can reach. Only the modules that compare or show several
+  // lenders' rentals may ask it for everyone's.
   only src/access may use server/tables
   only src/handovers, src/overview, src/shoots, src/transfers, src/untangling may use src/access.all_bookings
   only src/handovers may use src/access.all_lines
