@@ -1,7 +1,9 @@
 import keys { KeyChecks }
 import tasks
 import server/scenarios { day, move_clock }
-import ./scenes { add_party, batteries, book, lens, rent, with_cast }
+import ./scenes {
+  Cast, Party, Rental, add_party, batteries, book, column, lens, rent, support, with_cast,
+}
 
 with scenarios
 with Keys, KeyChecks = scenes.test_keys()
@@ -86,7 +88,7 @@ test "a transfer follows an item that turns up again" {
     (bo, cy) = (rent(cast.bo, cast.crew, [lens("B")]), rent(cast.cy, cast.crew, [lens("C")]))
     _ = (ann.take_back([]), bo.take_back([lens("B"), lens("A")]))
     _ = cy.take_back([lens("C"), lens("A")])
-    expect scenes.column(cast.ann.client, "/transfers", "from_lender") == ["cy"]
+    expect column(cast.ann.client, "/transfers", "from_lender") == ["cy"]
     expect bo.surpluses() == ["seen_elsewhere"]
 
     _ = ann.take_back_late([lens("A")])
@@ -117,5 +119,86 @@ test "a scarce surplus goes to the kit that's needed soonest" {
     _ = cast.bo.client.put("/shortages/3/stand-in", `{"has_stand_in":true}`)
     _ = rentals[4].take_back([batteries(2)])
     expect rentals.flat_map(rental => rental.shortages()) == ["lost", "lost", "lost", "swapped"]
+  })
+}
+
+// ## Handovers that are recorded late
+
+// Bo's kit went out to this crew two days ago, with two batteries.
+fn rent_from_bo(cast: Cast, crew: Party) -> Rental {
+  rental = rent(cast.bo, crew, [batteries(2)], 1, 9)
+  move_clock(day * 2)
+  rental
+}
+
+test "a lens in another lender's return is a swap, even if its handover is recorded afterward" {
+  with_cast(cast => {
+    ann = book(cast.ann, cast.crew)
+    bo = rent_from_bo(cast, each(cast.crew, add_party("other", "crew")))
+    _ = bo.take_back([batteries(2), lens("S-100")])
+    expect ann.hand_over([lens("S-100")]).status() == 200
+    expect bo.surpluses() == ["unclaimed"]
+
+    _ = ann.take_back([])
+    expect ann.shortages() == ["swapped"] and bo.surpluses() == ["owed"]
+    for (field, value) in [("serial", "S100"), ("from_lender", "bo"), ("to_lender", "ann")] {
+      expect column(support(), "/transfers", field) == [value]
+    }
+
+    refusal = ann.charge()
+    expect refusal.status() == 409 and refusal.text_at("code") == "was_found"
+    expect cast.ann.client.post("/transfers/1/confirm", `{"serial":"S-100"}`).status() == 204
+    expect ann.shortages() == ["recovered"]
+  })
+}
+
+test "a lens and a battery on the same late handover are both swaps" {
+  with_cast(cast => {
+    (ann, bo) = (book(cast.ann, cast.crew), rent_from_bo(cast, cast.crew))
+    _ = bo.take_back([batteries(3), lens("S-100")])
+    _ = (ann.hand_over([batteries(4), lens("S-100")]), ann.take_back([batteries(3)]))
+    expect ann.shortages() == ["swapped", "swapped"]
+    expect column(support(), "/transfers", "from_lender") == ["bo", "bo"]
+  })
+}
+
+test "a lens on a late return is a swap, even if its own kit is booked afterward" {
+  with_cast(cast => {
+    bo = rent_from_bo(cast, cast.crew)
+    _ = (bo.take_back([batteries(2)]), bo.take_back_late([lens("S-100")]))
+    ann = rent(cast.ann, cast.crew, [lens("S-100")])
+    _ = ann.take_back([])
+    expect ann.shortages() == ["swapped"]
+  })
+}
+
+test "a lens that comes back in its own kit after a late handover needs no transfer" {
+  with_cast(cast => {
+    (ann, bo) = (book(cast.ann, cast.crew), rent_from_bo(cast, cast.crew))
+    _ = bo.take_back([batteries(2), lens("S-100")])
+    _ = (ann.hand_over([lens("S-100")]), ann.take_back([lens("S-100")]))
+    expect ann.shortages().is_empty() and column(support(), "/transfers", "id").is_empty()
+    expect bo.surpluses() == ["seen_elsewhere"]
+  })
+}
+
+test "a return from before the booked start doesn't explain a loss after a late handover" {
+  with_cast(cast => {
+    (ann, bo) = (book(cast.ann, cast.crew, 4, 6), rent_from_bo(cast, cast.crew))
+    _ = bo.take_back([batteries(2), lens("S-100")])
+    move_clock(day * 2)
+    _ = (ann.hand_over([lens("S-100")]), ann.take_back([]))
+    expect bo.surpluses() == ["seen_elsewhere"] and ann.shortages() == ["lost"]
+    expect cast.crew.decide(ann.charge(), "agree").status() == 200
+  })
+}
+
+test "a lender's own surplus doesn't explain a loss after their late handover" {
+  with_cast(cast => {
+    (second, first) = (book(cast.bo, cast.crew), rent_from_bo(cast, cast.crew))
+    _ = first.take_back([batteries(2), lens("S-100")])
+    _ = (second.hand_over([lens("S-100")]), second.take_back([]))
+    expect first.surpluses() == ["seen_elsewhere"] and second.shortages() == ["lost"]
+    expect cast.crew.decide(second.charge(), "agree").status() == 200
   })
 }
