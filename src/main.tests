@@ -2,8 +2,10 @@
 import json { Json }
 import keys { KeyChecks }
 import tasks
-import server/scenarios
-import ./scenes { Cast, Rental, batteries, column, lens, rent, support, with_cast }
+import server/scenarios { day, move_clock }
+import ./scenes {
+  Cast, Party, Rental, add_party, batteries, book, column, lens, rent, support, with_cast,
+}
 
 with scenarios
 with Keys, KeyChecks = scenes.test_keys()
@@ -112,6 +114,62 @@ fn expect_whole(things: [Thing], places: [Int?], owner: Int, rental: Rental) {
   }
 
   expect batteries_owed == 0
+}
+
+// A lens is in one return a day, while Ann's booking of it starts and her handover is recorded.
+// Those two each come before that day's return. Ann is lender 0, and has other kits too.
+type Day = Int where 0 <= it <= 3
+type Way = in_return | in_late_return
+data Sighting { lender: Owner, way: Way, is_other_crew: Bool }
+type Sightings = List<Sighting> where it.size <= 3
+
+test "a lens is charged only if it's lost, whenever its handover is recorded" (
+  sightings: Sightings,
+  starts_on: Day,
+  recorded_on: Day,
+) {
+  set_time_limit(5m)
+  with_cast(cast => {
+    (lenders, other) = ([cast.ann, cast.bo, cast.cy], add_party("other", "crew"))
+    ann = book(cast.ann, cast.crew, 1 + starts_on, 9)
+    var holder: Int? = none  // the last lender to have it since the rental began
+    for today in 0..=3 {
+      if today == recorded_on { expect ann.hand_over([lens("A")]).status() == 200 }
+      if sightings.get(today) is some(seen) {
+        record(seen.way, lenders[seen.lender], if seen.is_other_crew { other } else { cast.crew })
+        if today >= min(starts_on, recorded_on) { holder = seen.lender }
+
+        // If Ann had it before she recorded the handover, she could have sent it out again.
+        if seen.lender == 0 and today < recorded_on { holder = none }
+      }
+
+      move_clock(day)
+    }
+
+    expect ann.take_back([]).status() == 200
+    charge_everything(cast, ann)
+    (status, givers): (Text, List<Text>) = match holder {
+      none => ("paid", [])
+      some(0) => ("recovered", [])
+      some(i) => ("swapped", ["{lenders[i].id}"])
+    }
+
+    expect ann.shortages() == [status]
+    expect column(support(), "/transfers", "from_lender_id") == givers
+  })
+}
+
+fn record(way: Way, lender: Party, crew: Party) {
+  rental = rent(lender, crew, [batteries(1)])
+  reply = match way {
+    :in_return => rental.take_back([batteries(1), lens("A")])
+    :in_late_return => {
+      _ = rental.take_back([batteries(1)])
+      rental.take_back_late([lens("A")])
+    }
+  }
+
+  expect reply.status() == 200
 }
 
 test "whatever fails, returns that are sent again are counted once" {
