@@ -1,10 +1,7 @@
 # Notes
 
 ## Open questions about the spec
-- **What if a piece turns up after the crew has agreed to pay for it?** We read "never charged" strictly. The charge is reversed, and the piece goes back to its lender.
-- **What if a lender records someone else's piece, and then loses it, or had miscounted?** The crew is still never charged. That lender owes the piece, and it stays on support's list until its owner confirms that it arrived. The spec gives no way for one lender to pay another.
-- **Which rentals count as overlapping?** We take one crew's rentals that overlap directly or through others, and call them a shoot. Counted pieces are compared within a shoot. A serial number is looked for in every return, whoever the crew was.
-- **Does the service move money?** We assume not. It records what a lender asked and the crew agreed, for the marketplace to collect or refund.
+None.
 
 ## Rules that must always hold
 1. A piece found in another lender's return is never charged as lost.
@@ -13,6 +10,12 @@
 4. Every piece that went out and didn't come back is listed as short, and no other is.
 5. Nobody is charged twice for one piece, or while a kit that it could be in is still out.
 6. Lenders and crews see and change only their own rentals.
+7. An item that's in another lender's return, made during its rental, is never charged as lost, however late its handover is recorded.
+8. A sighting from before a rental began never explains a loss in that rental.
+9. A piece that turns up reverses its charge, and goes back to its lender.
+10. A crew is never charged for a piece that a lender recorded and then lost. That lender owes it, and it stays on support's list until its owner confirms that it arrived.
+11. Counted pieces are compared within a shoot, which is one crew's rentals that overlap directly or through others. A serial number is looked for in every return, whoever the crew was.
+12. The service moves no money. It records what a lender asked and the crew agreed, for the marketplace to collect or refund.
 
 ## Other rules that a user would notice
 - A rental lasts from its booked start, or its handover if that was earlier, until its return is recorded.
@@ -22,7 +25,9 @@
 - A model's name is unique apart from case, spaces and hyphens. Pieces of different models never cancel each other, so lenders should search the catalog before adding to it.
 - Only a serial number's letters and digits count, in any case. It's ASCII, of up to 64 characters.
 - An item can't be handed over while it's out, or is missing from a return, even if it was paid for.
-- A serial number on any lender's sheet says where that item is now. An earlier surplus of it becomes `seen_elsewhere`, and its transfer follows it. That's the one way in which a stranger's sheet changes someone's rental.
+- A serial number on any lender's return or late return says where that item is now. An earlier surplus of it becomes `seen_elsewhere`, and its transfer follows it.
+- A handover says where an item was when its rental began. An unclaimed surplus of it stays `unclaimed` if it's another lender's and its sheet was recorded after that moment, whoever the crew was. Otherwise it becomes `seen_elsewhere`.
+- A serial number is the one way in which a stranger's sheet changes someone's rental.
 - A sheet can't be edited. A piece that was left off a return goes on a late return, and support can release a surplus that was written down by mistake, unless it has canceled a shortage.
 - A surplus goes first to its own lender's shortages, which are then recovered at once. Otherwise it goes to a piece that isn't paid for, then to the kit that's needed soonest, then to the oldest shortage.
 - A counted piece's transfer stands until it's confirmed, since the piece may be on its way. If the crew carries it over, the owner confirms the transfer, and doesn't record a late return.

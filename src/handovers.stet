@@ -24,9 +24,9 @@ fn hand_over(user: User, edit tx: Tx, id: Int, sheet: NewSheet) -> Booking {
     fail error.conflict("Record the kit's return from booking {out} first.", code: "kit_out")
   }
 
-  went_out = sheets.record(edit tx, user, booking, :handover, sheet)
+  _ = sheets.record(edit tx, user, booking, :handover, sheet)
   refuse_unavailable_items(edit tx, booking)
-  untangling.note_sightings(edit tx, went_out)
+  untangling.note_handover(edit tx, booking)
   row.required(tx.execute_one<Booking>("""
     update {own} set status = 'out', handed_over_at = now() where id = {id} returning *
     """))

@@ -19,7 +19,7 @@ pub fn add_routes(edit router: http.Router<Text>) {
 // - unclaimed: nobody is short of it, so far.
 // - owed: it cancels a shortage, and has yet to reach that lender.
 // - delivered: it has reached them.
-// - seen_elsewhere: its serial number is on a later sheet, so it has moved since.
+// - seen_elsewhere: another sheet shows that it has moved since.
 // - released: support has found that it's no lender's.
 pub type Status = unclaimed | owed | delivered | seen_elsewhere | released
 pub Status is Json

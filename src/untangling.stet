@@ -9,7 +9,7 @@ import ./shoots
 import ./shortages { Shortage }
 import ./surpluses
 
-// An item that's on a new sheet is no longer where an earlier return had it. If it was owed to a
+// An item that's in a new return is no longer where an earlier return had it. If it was owed to a
 // lender, `pair_strays_of` then points their shortage at its new place.
 pub fn note_sightings(edit tx: Tx, seen: [Piece]) {
   items = seen.filter(piece => piece.serial is not none)
@@ -18,6 +18,24 @@ pub fn note_sightings(edit tx: Tx, seen: [Piece]) {
     update {access.all_surpluses()} set state = 'seen_elsewhere'
     where state in ('unclaimed', 'owed')
       and (model_id, serial) in (select * from unnest({model_ids}::int8[], {serials}::text[]))
+    """)
+}
+
+// A handover says where its items were when the rental began, which may be long before it's
+// recorded. So a surplus that another lender has recorded since then stands. None of these items
+// is owed, since a missing one can't be handed over.
+pub fn note_handover(edit tx: Tx, booking: Booking) {
+  tx.execute("""
+    update {access.all_surpluses()} set state = 'seen_elsewhere'
+    where state = 'unclaimed'
+      and (model_id, serial) in (select sent.model_id, sent.serial from {access.lines_of(booking.id)} sent)
+      and not exists (
+        select 1 from {access.all_lines()} line
+        join {access.all_bookings()} away on away.id = line.booking_id
+        where line.booking_id = surplus.booking_id and line.sheet <> 'handover'
+          and line.model_id = surplus.model_id and line.serial = surplus.serial
+          and away.lender_id <> {booking.lender_id}
+          and line.recorded_at > least({booking.starts_at}::timestamptz, now()))
     """)
 }
 

@@ -1,5 +1,7 @@
+import json
 import keys { KeyChecks }
 import tasks
+import time
 import server/scenarios { day, move_clock }
 import ./scenes {
   Cast, Party, Rental, add_party, batteries, book, column, lens, rent, support, with_cast,
@@ -99,7 +101,7 @@ test "a transfer follows an item that turns up again" {
 test "an old sighting doesn't explain a later loss" {
   with_cast(cast => {
     _ = rent(cast.bo, cast.crew, [lens("B")]).take_back([lens("B"), lens("A")])
-    ann = rent(cast.ann, cast.crew, [lens("A")])
+    ann = rent(cast.ann, cast.crew, [lens("A")], 2, 4)
     _ = ann.take_back([])
     expect ann.shortages() == ["lost"]
   })
@@ -200,5 +202,50 @@ test "a lender's own surplus doesn't explain a loss after their late handover" {
     _ = (second.hand_over([lens("S-100")]), second.take_back([]))
     expect first.surpluses() == ["seen_elsewhere"] and second.shortages() == ["lost"]
     expect cast.crew.decide(second.charge(), "agree").status() == 200
+  })
+}
+
+test "a sighting at the very moment that a rental begins is too early to explain its loss" {
+  with_cast(cast => {
+    bo = rent_from_bo(cast, cast.crew)
+    seen_at = time.parse(bo.take_back([batteries(2), lens("A")]).text_at("returned_at"))
+      else panic("a return has a time")
+    (lead, status) = each((0us, "lost"), (1us, "swapped"))
+    kit_id = scenes.add_kit(cast.ann)
+    body = json.object()
+      .put("kit_id", kit_id)
+      .put("starts_at", seen_at - lead)
+      .put("ends_at", seen_at + day)
+    id = cast.crew.client.post("/bookings", body.finish()).int_at("id")
+    ann = Rental { id, kit_id, lender: cast.ann }
+    _ = (ann.hand_over([lens("A")]), ann.take_back([]))
+    expect ann.shortages() == [status]
+  })
+}
+
+test "each item on a late handover goes by its own sheet, even if support records them" {
+  with_cast(cast => {
+    (ann, bo) = (book(cast.ann, cast.crew, 4, 6), rent_from_bo(cast, cast.crew))
+    by_support = Party { ..cast.ann, client: support() }
+    _ = Rental { ..bo, lender: by_support }.take_back([batteries(2), lens("A")])
+    move_clock(day * 2)
+    _ = Rental { ..bo, lender: by_support }.take_back_late([lens("B")])
+    _ = Rental { ..ann, lender: by_support }.hand_over([lens("A"), lens("B")])
+    expect bo.surpluses() == ["seen_elsewhere", "unclaimed"]
+
+    _ = ann.take_back([])
+    expect ann.shortages() == ["lost", "swapped"]
+  })
+}
+
+test "a lens is a swap if its late handover races the return that it's in" {
+  with_cast(cast => {
+    (ann, bo) = (book(cast.ann, cast.crew), rent_from_bo(cast, cast.crew))
+    statuses = simulate(only: [], () => tasks.map_index(2, i => {
+      if i == 0 { ann.hand_over([lens("A")]).status() } else { bo.take_back([lens("A")]).status() }
+    }))
+
+    _ = ann.take_back([])
+    expect statuses == [200, 200] and ann.shortages() == ["swapped"]
   })
 }

@@ -101,6 +101,16 @@ def swap_largest_kits(ann, bo):
     assert [len(booking["shortage_ids"]) for booking in incomplete] == [MAX_PIECES] * 2
 
 
+def hand_over_largest_kit_late(ann, bo):
+    """A full kit is in another lender's return before its own handover is recorded."""
+    crew = add_party("crew")
+    take_back(bo, rent(bo, crew, batteries(1)), lenses("D"))
+    late = rent(ann, crew, lenses("D"))
+    take_back(ann, late, [])
+    shortages = every(ann, f"/shortages?booking_id={late['id']}")
+    assert [shortage["status"] for shortage in shortages] == ["swapped"] * MAX_PIECES
+
+
 def wait_until_up(copy):
     for _ in range(300):
         try:
@@ -128,6 +138,7 @@ try:
     lenders = [add_party("lender") for _ in range(3)]
     race_returns(lenders)
     swap_largest_kits(*lenders[:2])
+    hand_over_largest_kit_late(*lenders[:2])
 finally:
     for server in servers:
         server.terminate()
