@@ -80,3 +80,41 @@ test "a payment doesn't stand if the piece is found at the same moment" {
     expect column(support(), "/charges", "status") == [expected]
   })
 }
+
+test "a lens isn't charged if the lender who found it has lent it out before its late handover" {
+  with_cast(cast => {
+    ann = book(cast.ann, cast.crew)
+    _ = rent(cast.bo, cast.crew, [batteries(1)]).take_back([batteries(1), lens("A")])
+    _ = rent(cast.bo, add_party("other", "crew"), [lens("A")]).take_back([lens("A")])
+    _ = (ann.hand_over([lens("A")]), ann.take_back([]))
+    refusal = ann.charge()
+    expect refusal.status() == 409 and refusal.text_at("code") == "was_found"
+    expect column(support(), "/support/unresolved-pieces", "serial") == ["A"]
+
+    _ = ann.take_back_late([lens("A")])
+    expect ann.shortages() == ["recovered"]
+  })
+}
+
+test "a lens that was swapped and came home can be charged if it's lost again" {
+  with_cast(cast => {
+    (first, second) = (rent(cast.ann, cast.crew, [lens("A")]), book(cast.ann, cast.crew))
+    _ = (
+      first.take_back([]),
+      rent(cast.bo, cast.crew, [lens("B")]).take_back([lens("A"), lens("B")]),
+    )
+    _ = cast.ann.client.post("/transfers/1/confirm", `{"serial":"A"}`)
+    _ = (second.hand_over([lens("A")]), second.take_back([]))
+    expect cast.crew.decide(second.charge(), "agree").status() == 200
+  })
+}
+
+test "a surplus that was released before a late handover doesn't stop a charge" {
+  with_cast(cast => {
+    _ = rent(cast.bo, cast.crew, [batteries(1)]).take_back([batteries(1), lens("A")])
+    expect support().post("/surpluses/1/release", "").status() == 204
+    ann = rent(cast.ann, cast.crew, [lens("A")])
+    _ = ann.take_back([])
+    expect cast.crew.decide(ann.charge(), "agree").status() == 200
+  })
+}
