@@ -119,7 +119,7 @@ fn expect_whole(things: [Thing], places: [Int?], owner: Int, rental: Rental) {
 // A lens is in one return a day, while Ann's booking of it starts and her handover is recorded.
 // Those two each come before that day's return. Ann is lender 0, and has other kits too.
 type Day = Int where 0 <= it <= 3
-type Way = in_return | in_late_return
+type Way = in_return | in_late_return | lent_out | lent_out_and_back_late
 data Sighting { lender: Owner, way: Way, is_other_crew: Bool }
 type Sightings = List<Sighting> where it.size <= 3
 
@@ -133,10 +133,13 @@ test "a lens is charged only if it's lost, whenever its handover is recorded" (
     (lenders, other) = ([cast.ann, cast.bo, cast.cy], add_party("other", "crew"))
     ann = book(cast.ann, cast.crew, 1 + starts_on, 9)
     var holder: Int? = none  // the last lender to have it since the rental began
+    var was_lent = false     // whether it had gone out with that lender's kit
     for today in 0..=3 {
       if today == recorded_on { expect ann.hand_over([lens("A")]).status() == 200 }
       if sightings.get(today) is some(seen) {
-        record(seen.way, lenders[seen.lender], if seen.is_other_crew { other } else { cast.crew })
+        crew = if seen.is_other_crew { other } else { cast.crew }
+        was_lent = record(seen.way, lenders[seen.lender], crew)
+        expect was_lent == (seen.way is :lent_out | :lent_out_and_back_late and today < recorded_on)
         if today >= min(starts_on, recorded_on) { holder = seen.lender }
 
         // If Ann had it before she recorded the handover, she could have sent it out again.
@@ -151,6 +154,7 @@ test "a lens is charged only if it's lost, whenever its handover is recorded" (
     (status, givers): (Text, List<Text>) = match holder {
       none => ("paid", [])
       some(0) => ("recovered", [])
+      some(_) if was_lent => ("lost", [])  // It's nobody's surplus, but isn't charged either.
       some(i) => ("swapped", ["{lenders[i].id}"])
     }
 
@@ -159,17 +163,23 @@ test "a lens is charged only if it's lost, whenever its handover is recorded" (
   })
 }
 
-fn record(way: Way, lender: Party, crew: Party) {
-  rental = rent(lender, crew, [batteries(1)])
+// Puts the lens in one of this lender's returns, and says whether it was on their handover too.
+fn record(way: Way, lender: Party, crew: Party) -> Bool {
+  rental = book(lender, crew)
+  was_lent = way is :lent_out | :lent_out_and_back_late
+    and rental.hand_over([batteries(1), lens("A")]).status() == 200
+  if not was_lent { expect rental.hand_over([batteries(1)]).status() == 200 }
+
   reply = match way {
-    :in_return => rental.take_back([batteries(1), lens("A")])
-    :in_late_return => {
+    :in_return | :lent_out => rental.take_back([batteries(1), lens("A")])
+    :in_late_return | :lent_out_and_back_late => {
       _ = rental.take_back([batteries(1)])
       rental.take_back_late([lens("A")])
     }
   }
 
   expect reply.status() == 200
+  was_lent
 }
 
 test "whatever fails, returns that are sent again are counted once" {
