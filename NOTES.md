@@ -1,7 +1,8 @@
 # Notes
 
 ## Open questions about the spec
-None.
+- **Who hands back an item that another lender lent out, and got back, before its own late handover was recorded?** It's in their return, so by rule 7 a charge is refused with `was_found`. But it's no surplus there, so it has no transfer. It shows as `lost`, and stays on support's list until it's on a new sheet, such as its lender's late return.
+- **Does rule 7 cover a return that's out of date?** We take it not to, if before the handover was recorded its own lender had the item back, by a return or a transfer, or support released it. A loss can then be charged.
 
 ## Rules that must always hold
 1. A piece found in another lender's return is never charged as lost.

@@ -74,7 +74,7 @@ A shortage's `status` is one of these. The first four are unresolved.
 | Status | Meaning |
 |-|-|
 | `waiting` | The crew still has a kit that it could be in |
-| `lost` | It's in no return, and can be charged |
+| `lost` | No surplus explains it. It can be charged, with one exception (below) |
 | `payment_asked` | The crew has yet to answer a charge |
 | `swapped` | It's in another lender's return, and has a transfer |
 | `recovered` | Its lender has it again |
@@ -85,13 +85,15 @@ A handover says where an item was when its rental began. That's the booked start
 
 The sheets can't tell late paperwork from a lens that really reached Ann after her booked start, and went out then. This rule favors the crew: if they lose that lens, they can't be charged, and Bo is asked for it.
 
+If the lens's last return was another lender's, during Ann's rental, but it had gone out with that kit too, it's nobody's surplus. It then shows as `lost` and has no transfer, but a charge is still refused with `was_found`.
+
 ## What's proved, and what isn't
 Three decisions are proved, for every input:
 - **Comparing a handover with a return** gives exactly the pieces that are short and those that are surplus (src/pieces.stet).
 - **Pairing** uses each surplus for at most one shortage, and only for the same piece: the same serial number, or for a counted piece the same model in the same shoot. It leaves no shortage unpaired while a surplus that fits is left over (src/pairing.stet).
 - **Settling** never takes a found piece back to being lost or charged, and counts one that turns up as found even if it was paid for. A piece is settled only by receiving that same piece or by agreeing to an offer. It isn't charged twice, or while it's waiting for a kit (src/settling.stet).
 
-What feeds those decisions and saves their answers is only tested. That includes reading serial numbers, working out which rentals overlap and which are still out, whether a surplus still stands after a handover, loading the pieces to pair, and undoing a charge. So are who may see and do what, who gets a scarce surplus, and support's lists.
+What feeds those decisions and saves their answers is only tested. That includes reading serial numbers, working out which rentals overlap and which are still out, whether a surplus still stands after a handover, loading the pieces to pair, refusing to charge for an item that another lender has lent out, and undoing a charge. So are who may see and do what, who gets a scarce surplus, and support's lists.
 
 The database also checks at each commit that a surplus cancels one shortage at most, of the same piece, that a piece has one live charge at most, and that a found piece has none. It refuses to offer or agree a charge while an unclaimed surplus fits the piece.
 

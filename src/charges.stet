@@ -10,6 +10,7 @@ import ./access { Crew, Lender, User }
 import ./inputs { Paging }
 import ./settling { Event }
 import ./shortages
+import ./untangling
 
 pub fn add_routes(edit router: http.Router<Text>) {
   router.change("POST /shortages/:id/charges", offer)
@@ -37,7 +38,9 @@ type Cents = Int where 0 <= it <= 1_000_000_000_000
 data NewCharge is Json { cents: Cents }
 
 fn offer(lender: Lender, edit tx: Tx, id: Int, new: NewCharge) -> Created<Charge> {
-  shortages.advance(edit tx, lender.user, shortages.seen_by(edit tx, lender.user, id), :offer)
+  shortage = shortages.seen_by(edit tx, lender.user, id)
+  shortages.advance(edit tx, lender.user, shortage, :offer)
+  if untangling.is_with_another_lender(edit tx, shortage) { fail shortages.refused(:was_found) }
   Created(row.required(tx.execute_one<Charge>("""
     insert into {access.charges_of(lender.user)} (shortage_id, cents) values ({id}, {new.cents})
     returning *

@@ -41,8 +41,12 @@ pub fn seen_by(edit tx: Tx, user: User, id: Int) -> Shortage {
 // Returns the state that this event leads to, or refuses the request.
 pub fn Shortage.after(self, event: Event) -> State {
   Case { piece: @piece, state: @state, is_waiting: @is_waiting }.after(event) catch refusal {
-    fail error.conflict(reason_for(refusal), code: "{refusal}")
+    fail refused(refusal)
   }
+}
+
+pub fn refused(refusal: Refusal) -> error.Error {
+  error.conflict(reason_for(refusal), code: "{refusal}")
 }
 
 pub fn advance(edit tx: Tx, user: User, shortage: Shortage, event: Event) {

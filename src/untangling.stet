@@ -28,7 +28,8 @@ pub fn note_handover(edit tx: Tx, booking: Booking) {
   tx.execute("""
     update {access.all_surpluses()} set state = 'seen_elsewhere'
     where state = 'unclaimed'
-      and (model_id, serial) in (select sent.model_id, sent.serial from {access.lines_of(booking.id)} sent)
+      and (model_id, serial) in (
+        select sent.model_id, sent.serial from {access.lines_of(booking.id)} sent)
       and not exists (
         select 1 from {access.all_lines()} line
         join {access.all_bookings()} away on away.id = line.booking_id
@@ -37,6 +38,32 @@ pub fn note_handover(edit tx: Tx, booking: Booking) {
           and away.lender_id <> {booking.lender_id}
           and line.recorded_at > least({booking.starts_at}::timestamptz, now()))
     """)
+}
+
+// Whether a missing item's last return was another lender's, made during its rental. Pairing can't
+// tell, since an item that they lent out and got back before its own handover was recorded is no
+// surplus. A return doesn't count if support released the item, or it has gone home from there.
+pub fn is_with_another_lender(edit tx: Tx, shortage: Shortage) -> Bool {
+  serial = shortage.piece.serial else return false
+  sighting = tx.one<Int>("""
+    select line.id from (
+      select * from {access.all_lines()}
+      where model_id = {shortage.piece.model_id} and serial = {serial} and sheet <> 'handover'
+      order by id desc limit 1) line
+    join {access.all_bookings()} away on away.id = line.booking_id
+    join {access.all_bookings()} home on home.id = {shortage.booking_id}
+    where away.lender_id <> home.lender_id
+      and line.recorded_at > least(home.starts_at, home.handed_over_at)
+      and not exists (
+        select 1 from {access.all_surpluses()} extra
+        left join {access.all_shortages()} canceled on canceled.surplus_id = extra.id
+        left join {access.all_bookings()} taker on taker.id = canceled.booking_id
+        where extra.booking_id = line.booking_id
+          and extra.model_id = line.model_id and extra.serial = line.serial
+          and (extra.state = 'released' or taker.lender_id = home.lender_id))
+    """)
+
+  sighting is not none
 }
 
 data Open is Row { shortage: Shortage, lender_id: Int, shoot_id: Int? }
