@@ -26,9 +26,12 @@ pub type Refusal =
 pub data Case { piece: Piece, state: State, is_waiting: Bool }
 
 pub fn Case.after(self, event: Event) -> State {
-  // A piece that turns up counts as found, even if it was paid for, and is never charged again.
-  claim if event == :turn_up(@piece) and @state != :recovered { succeeds and result == :found }
+  // A piece is found just when that same piece turns up, even if it was paid for.
+  claim (succeeds and result == :found) == (@state != :recovered and event == :turn_up(@piece))
+
+  // It's never charged after that, and nothing that happens to another piece changes it.
   claim if succeeds and @state is :found | :recovered { result is :found | :recovered }
+  claim if event is :turn_up(piece) | :receive(piece) and piece != @piece { fails }
 
   // It's settled only by that same piece, or by agreeing to an offer.
   claim (succeeds and result == :recovered) == (@state == :found and event == :receive(@piece))
@@ -40,6 +43,9 @@ pub fn Case.after(self, event: Event) -> State {
     == (@state == :missing and event == :offer and not @is_waiting)
   claim if succeeds and @state == :paid { event == :turn_up(@piece) }
   claim if @state == :recovered { fails }
+
+  // Calling off an offer leaves the piece missing, and nothing else does.
+  claim (succeeds and result == :missing) == (@state == :offered and event == :call_off)
 
   if @state == :recovered { fail Refusal.settled }
   match event {
