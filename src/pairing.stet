@@ -11,6 +11,15 @@ spec fn fits(short: Stray, surplus: Stray) -> Bool {
     and (short.piece.serial is not none or short.shoot_id == surplus.shoot_id)
 }
 
+spec fn is_own(short: Stray, surplus: Stray) -> Bool {
+  fits(short, surplus) and short.lender_id == surplus.lender_id
+}
+
+// Whether this partner is one of the lender's own surpluses.
+spec fn has_own(short: Stray, partner: Int?, surpluses: [Stray]) -> Bool {
+  partner is some(to) and surpluses.get(to) is some(surplus) and is_own(short, surplus)
+}
+
 // Returns, for each shortage, the position of the surplus that cancels it. A lender's own surplus
 // is used first, since nobody has to carry it anywhere. After that, earlier shortages go first.
 pub fn pair_up(shortages: [Stray], surpluses: [Stray]) -> List<Int?> {
@@ -32,6 +41,38 @@ pub fn pair_up(shortages: [Stray], surpluses: [Stray]) -> List<Int?> {
   claim every at, partner in result {
     every to, surplus in surpluses {
       if partner is none and fits(shortages[at], surplus) { result.has(some(to)) }
+    }
+  }
+
+  // A lender goes without, or waits for a transfer, only once each of their own surpluses that fits
+  // has gone to another of their own shortages.
+  claim every at, short in shortages {
+    every to, surplus in surpluses {
+      if is_own(short, surplus) and not has_own(short, result[at], surpluses) {
+        any other in 0..result.size { result[other] == to and is_own(shortages[other], surplus) }
+      }
+    }
+  }
+
+  // A lender's own surpluses go to their earliest shortages.
+  claim every later, partner in result {
+    every earlier in 0..later {
+      if partner is some(to)
+          and is_own(shortages[later], surpluses[to])
+          and is_own(shortages[earlier], surpluses[to]) {
+        has_own(shortages[earlier], result[earlier], surpluses)
+      }
+    }
+  }
+
+  // An earlier shortage is passed over only for a later one of the lender who holds the surplus.
+  claim every later, partner in result {
+    every earlier in 0..later {
+      if partner is some(to)
+          and result[earlier] is none
+          and fits(shortages[earlier], surpluses[to]) {
+        is_own(shortages[later], surpluses[to])
+      }
     }
   }
 
@@ -70,6 +111,7 @@ fn Pairs.add_equal(edit self, shortages: [Bin], surpluses: [Bin]) {
   claim shortages.size == @surplus_of.size and surpluses.size == @shortage_of.size
   claim only_adds_equal(old @surplus_of, @surplus_of, shortages, surpluses)
   claim leaves_no_equal(@surplus_of, @shortage_of, shortages, surpluses)
+  claim skips_no_earlier(old @surplus_of, @surplus_of, shortages)
 
   var singles = Map<Bin, List<Int>>()
   for to in reverse 0..surpluses.size {
@@ -84,6 +126,8 @@ fn Pairs.add_equal(edit self, shortages: [Bin], surpluses: [Bin]) {
     invariant lists_singles(singles, surpluses, @shortage_of, 0)
     invariant only_adds_equal(old @surplus_of, @surplus_of, shortages, surpluses)
     invariant leaves_no_equal(@surplus_of, @shortage_of, shortages[..at], surpluses)
+    invariant skips_no_earlier(old @surplus_of, @surplus_of, shortages)
+    invariant every later in at..shortages.size { @surplus_of[later] == (old @surplus_of)[later] }
 
     if @surplus_of[at] is not none { continue }
     edit stack = singles.get(bin) else continue
@@ -117,6 +161,17 @@ spec fn leaves_no_equal(
   every at, short in shortages {
     every to, surplus in surpluses {
       if is_single(surplus_of, at) and is_single(shortage_of, to) { short != surplus }
+    }
+  }
+}
+
+// True if no shortage was paired while an earlier one in its bin was left single.
+spec fn skips_no_earlier(before: [Int?], after: [Int?], shortages: [Bin]) -> Bool {
+  every later, bin in shortages {
+    every earlier in 0..later {
+      if shortages[earlier] == bin and is_single(after, earlier) and is_single(before, later) {
+        is_single(after, later)
+      }
     }
   }
 }
