@@ -38,9 +38,7 @@ type Cents = Int where 0 <= it <= 1_000_000_000_000
 data NewCharge is Json { cents: Cents }
 
 fn offer(lender: Lender, edit tx: Tx, id: Int, new: NewCharge) -> Created<Charge> {
-  shortage = shortages.seen_by(edit tx, lender.user, id)
-  shortages.advance(edit tx, lender.user, shortage, :offer)
-  if untangling.is_with_another_lender(edit tx, shortage) { fail shortages.refused(:was_found) }
+  advance(edit tx, lender.user, id, :offer)
   Created(row.required(tx.execute_one<Charge>("""
     insert into {access.charges_of(lender.user)} (shortage_id, cents) values ({id}, {new.cents})
     returning *
@@ -63,12 +61,21 @@ fn close(edit tx: Tx, user: User, id: Int, status: Status) -> Charge {
 
   is_agreed = status == :agreed
   event: Event = if is_agreed { :agree } else { :call_off }
-  shortages.advance(edit tx, user, shortages.seen_by(edit tx, user, charge.shortage_id), event)
+  advance(edit tx, user, charge.shortage_id, event)
   row.required(tx.execute_one<Charge>("""
     update {access.charges_of(user)}
     set status = {status}, agreed_at = case when {is_agreed} then now() end
     where id = {id} returning *
     """))
+}
+
+// Agreeing looks at the returns too, since an earlier build may have made the offer without that.
+fn advance(edit tx: Tx, user: User, shortage_id: Int, event: Event) {
+  shortage = shortages.seen_by(edit tx, user, shortage_id)
+  shortages.advance(edit tx, user, shortage, event)
+  if event is :offer | :agree and untangling.is_with_another_lender(edit tx, shortage) {
+    fail shortages.refused(:was_found)
+  }
 }
 
 data Filter is http.Query { status: Status? = none }

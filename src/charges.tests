@@ -1,6 +1,11 @@
 import keys { KeyChecks }
+import sql { Sql }
 import tasks
+import server/db { Schema }
 import server/scenarios
+import server/test_db
+import ./database
+import ./main
 import ./scenes { add_party, batteries, book, column, lens, rent, support, with_cast }
 
 with scenarios
@@ -116,5 +121,35 @@ test "a surplus that was released before a late handover doesn't stop a charge" 
     ann = rent(cast.ann, cast.crew, [lens("A")])
     _ = ann.take_back([])
     expect cast.crew.decide(ann.charge(), "agree").status() == 200
+  })
+}
+
+// What the first build could leave: Ann's late handover closed Bo's surplus of her lens, and she
+// has asked the crew to pay for it.
+const first_build_steps = 19
+const offer_for_a_found_lens: Sql = """
+  insert into account (name, role) values ('ann', 'lender'), ('bo', 'lender'), ('crew', 'crew');
+  insert into model (name, name_key, tracking) values ('Lens', 'lens', 'serial');
+  insert into kit (lender_id, name) values (2, 'Kit'), (3, 'Kit');
+  insert into booking (
+      kit_id, lender_id, crew_id, starts_at, ends_at, status, handed_over_at, returned_at, shoot_id)
+    select id, lender_id, 4, '2027-02-01Z', '2027-02-03Z', 'returned', now(), now(), 1
+    from kit order by id;
+  insert into sheet_line (booking_id, sheet, model_id, serial, count, recorded_by)
+    values (2, 'return', 1, 'A', 1, 3), (1, 'handover', 1, 'A', 1, 2);
+  insert into surplus (booking_id, model_id, serial, state) values (2, 1, 'A', 'seen_elsewhere');
+  with short as (
+    insert into shortage (booking_id, model_id, serial, state) values (1, 1, 'A', 'offered')
+    returning id)
+  insert into charge (shortage_id, cents) select id, 9000 from short
+  """
+
+test "an earlier build's offer for a lens in another lender's return can only be called off" {
+  steps = database.Migrations.steps[..first_build_steps]
+  test_db.run(main.main, steps, inserts: [offer_for_a_found_lens], () => {
+    crew = scenes.with_token("crew", support().post("/accounts/4/token", "").text_at("token"))
+    refusal = crew.post("/charges/1/agree", "")
+    expect refusal.status() == 409 and refusal.text_at("code") == "was_found"
+    expect crew.post("/charges/1/decline", "").text_at("status") == "declined"
   })
 }
