@@ -27,57 +27,175 @@ fn lines_for(things: [Thing], is_listed: fn(Thing) -> Bool) -> List<Text> {
   lines
 }
 
-// Each lender charges for all that they can, and the crew agrees to everything.
-fn charge_everything(cast: Cast, rental: Rental) {
-  for at in 0..rental.shortages().size {
-    charge = rental.charge(at)
-    if charge.status() == 201 { expect cast.crew.decide(charge, "agree").status() == 200 }
+// The lender charges for all that they can, and the crew agrees to everything. Returns how many
+// charges that made.
+fn charge_everything(cast: Cast, rental: Rental) -> Int {
+  var charged = 0
+  for id in rental.shortages("id") {
+    charge = rental.lender.client.post("/shortages/{id}/charges", `{"cents":9000}`)
+    if charge.status() == 409 { continue }
+    expect charge.status() == 201 and cast.crew.decide(charge, "agree").status() == 200
+    charged += 1
   }
+
+  charged
 }
 
-test "the crew pays for just what it lost, and each lender ends up whole" (drawn: Things) {
+// The three kits went out together, but each one's papers reach the service in their own time.
+type Paper = booking | handover | return_ | late_return
+type Step = next_paper(Owner) | follow_transfers
+type Steps = List<Step> where it.size <= 12
+
+data Desk { lender: Party, rental: Rental? = none, papers: List<Paper> = [] }
+
+// `places` has the lender who holds each thing, once it's on a sheet.
+data Shoot { cast: Cast, things: List<Thing>, desks: List<Desk>, places: List<Int?> }
+
+test "the crew pays for just what it lost, and each lender ends up whole" (
+  drawn: Things,
+  steps: Steps,
+) {
   set_time_limit(5m)
+  play_shoot(drawn, steps)
+}
+
+test "a tangle of lenses and batteries ends the same way, whichever lender is late" {
+  set_time_limit(5m)
+  things = [true, false].flat_map(is_lens => [
+    Thing { owner: 0, is_lens, fate: :in_bag(1) },
+    Thing { owner: 0, is_lens, fate: :in_side_pocket(2) },
+    Thing { owner: 1, is_lens, fate: :lost },
+    Thing { owner: 2, is_lens, fate: :in_bag(0) },
+  ])
+
+  // Two lenders finish in turn. The third has yet to be booked, or to record the handover.
+  (first, second) = each((0, 1), (0, 2), (1, 0), (1, 2), (2, 0), (2, 1))
+  play_shoot(
+    things,
+    List.filled(each(0, 1), Step.next_paper(3 - first - second))
+      + List.filled(4, Step.next_paper(first))
+      + List.filled(4, Step.next_paper(second))
+      + [:follow_transfers],
+  )
+}
+
+fn play_shoot(drawn: [Thing], steps: [Step]) {
   with_cast(cast => {
     // Every kit has at least one battery, which comes back in its own bag.
     things = drawn + List.filled_by(3, i => Thing { owner: i, is_lens: false, fate: :in_bag(i) })
-    lenders = [cast.ann, cast.bo, cast.cy]
-    rentals = List.filled_by(3, i => {
-      rent(lenders[i], cast.crew, lines_for(things, thing => thing.owner == i))
-    })
-
-    for i, rental in rentals {
-      expect rental.take_back(lines_for(things, thing => thing.fate == :in_bag(i))).status() == 200
-      charge_everything(cast, rental)
+    desks = [cast.ann, cast.bo, cast.cy].map(lender => Desk { lender })
+    var shoot = Shoot { cast, things, desks, places: List.filled(things.size, none) }
+    for step in steps {
+      match step {
+        :next_paper(kit) => shoot.file_next_paper(kit)
+        :follow_transfers => shoot.follow_transfers()
+      }
     }
 
-    for rental in rentals { charge_everything(cast, rental) }
-
-    for i, rental in rentals {
-      late = lines_for(things, thing => thing.fate == :in_side_pocket(i))
-      if not late.is_empty() { expect rental.take_back_late(late).status() == 200 }
+    // What's left comes in the usual order, with every handover before any return.
+    for paper in Paper.all {
+      for kit in 0..3 {
+        if not shoot.desks[kit].papers.has(paper) { shoot.file_next_paper(kit) }
+      }
     }
 
-    // Where each thing is, as the lenders follow the proposals.
-    var places = things.map(thing => match thing.fate {
-      :lost => none
-      :in_bag(i) | :in_side_pocket(i) => some(lenders[i].id)
-    })
-
-    for transfer in json.decode<Transfers>(support().get("/transfers").body).items {
-      carry(things, edit places, transfer)
-      taker = lenders.first_where(lender => lender.id == transfer.to_lender_id)
-        else panic("it's for one of the three")
-      arrival = json.encode(Arrival { serial: transfer.serial })
-      expect taker.client.post("/transfers/{transfer.id}/confirm", arrival).status() == 204
-    }
-
+    shoot.follow_transfers()
     lost = things.count(thing => thing.fate == :lost)
     expect column(support(), "/charges?status=agreed", "id").size == lost
     expect column(support(), "/support/unresolved-pieces", "id").is_empty()
-    for i, rental in rentals { expect_whole(things, places, i, rental) }
+    for kit, desk in shoot.desks { expect_whole(things, shoot.places, kit, desk.booked()) }
   })
 }
 
+fn Desk.booked(self) -> Rental { @rental else panic("the booking comes first") }
+fn Desk.is_back(self) -> Bool { @papers.has(:return_) }
+
+fn Shoot.file_next_paper(edit self, kit: Owner) {
+  desk = copy @desks[kit]
+  paper = Paper.all.get(desk.papers.size) else return
+  match paper {
+    :booking => @desks[kit].rental = book(desk.lender, @cast.crew)
+    :handover => expect desk.booked()
+        .hand_over(lines_for(@things, thing => thing.owner == kit))
+        .status()
+      == 200
+    :return_ => expect desk.booked().take_back(@unpack(kit, :in_bag(kit))).status() == 200
+    :late_return => {
+      late = @unpack(kit, :in_side_pocket(kit))
+      if not late.is_empty() { expect desk.booked().take_back_late(late).status() == 200 }
+    }
+  }
+
+  @desks[kit].papers.push(paper)
+  @charge_and_check()
+}
+
+// Gives this kit's lender the things that had this fate, and returns their lines.
+fn Shoot.unpack(edit self, kit: Owner, fate: Fate) -> List<Text> {
+  for at, thing in @things {
+    if thing.fate == fate { @places[at] = @desks[kit].lender.id }
+  }
+
+  lines_for(@things, thing => thing.fate == fate)
+}
+
+// A kit that hasn't been booked yet holds nothing up, so a charge can be made and later reversed.
+fn Shoot.charge_and_check(self) {
+  is_waiting = @desks.any(desk => desk.rental is not none and not desk.is_back())
+  for kit, desk in @desks {
+    if not desk.is_back() { continue }
+    charged = charge_everything(@cast, desk.booked())
+    if is_waiting { expect charged == 0 }
+    @expect_shortages(kit)
+  }
+
+  // What went out with the kits that are back, less what's on any return so far.
+  var lenses_gone = 0, batteries_gone = 0
+  for at, thing in @things {
+    (is_due, is_seen) = (@desks[thing.owner].is_back(), @places[at] is not none)
+    if thing.is_lens and is_due and not is_seen { lenses_gone += 1 }
+    if not thing.is_lens and is_due { batteries_gone += 1 }
+    if not thing.is_lens and is_seen { batteries_gone -= 1 }
+  }
+
+  paid = column(support(), "/charges?status=agreed", "id").size
+  gone = lenses_gone + max(batteries_gone, 0)
+  if is_waiting { expect paid <= gone } else { expect paid == gone }
+}
+
+// Just what wasn't in the kit's own bag is listed, and each lens's status says where it is.
+fn Shoot.expect_shortages(self, kit: Owner) {
+  rental = @desks[kit].booked()
+  listed = json.decode<Shortages>(support().get("/shortages?booking_id={rental.id}").body).items
+  sent = @things.count(thing => not thing.is_lens and thing.owner == kit)
+  back = @things.count(thing => not thing.is_lens and thing.fate == :in_bag(kit))
+  expect listed.count(short => short.serial is none) == max(sent - back, 0)
+
+  for at, thing in @things {
+    if not thing.is_lens { continue }
+    statuses = listed.filter(short => short.serial == "{at}").map(short => short.status)
+    if thing.owner != kit or thing.fate == :in_bag(kit) {
+      expect statuses.is_empty()
+    } else if @places[at] is some(holder) {
+      expect statuses == [if holder == rental.lender.id { "recovered" } else { "swapped" }]
+    } else {
+      expect statuses is ["waiting" | "paid"]
+    }
+  }
+}
+
+fn Shoot.follow_transfers(edit self) {
+  for transfer in json.decode<Transfers>(support().get("/transfers").body).items {
+    carry(@things, edit @places, transfer)
+    taker = @desks.first_where(desk => desk.lender.id == transfer.to_lender_id)
+      else panic("it's for one of the three")
+    arrival = json.encode(Arrival { serial: transfer.serial })
+    expect taker.lender.client.post("/transfers/{transfer.id}/confirm", arrival).status() == 204
+  }
+}
+
+data Shortage { serial: Text? = none, status: Text }
+data Shortages is Json { items: List<Shortage> }
 data Transfer { id: Int, serial: Text? = none, from_lender_id: Int, to_lender_id: Int }
 data Transfers is Json { items: List<Transfer> }
 data Arrival is Json { serial: Text? }
@@ -150,7 +268,7 @@ test "a lens is charged only if it's lost, whenever its handover is recorded" (
     }
 
     expect ann.take_back([]).status() == 200
-    charge_everything(cast, ann)
+    _ = charge_everything(cast, ann)
     (status, givers): (Text, List<Text>) = match holder {
       none => ("paid", [])
       some(0) => ("recovered", [])
