@@ -10,6 +10,8 @@ import ./scenes {
 with scenarios
 with Keys, KeyChecks = scenes.test_keys()
 
+// ## Mix-ups in one shoot
+
 type Owner = Int where 0 <= it < 3
 type Fate = lost | in_bag(Owner) | in_side_pocket(Owner)
 data Thing { owner: Owner, is_lens: Bool, fate: Fate }
@@ -166,7 +168,7 @@ fn Shoot.charge_and_check(self) {
 // Just what wasn't in the kit's own bag is listed, and each lens's status says where it is.
 fn Shoot.expect_shortages(self, kit: Owner) {
   rental = @desks[kit].booked()
-  listed = json.decode<Shortages>(support().get("/shortages?booking_id={rental.id}").body).items
+  listed = shortages_of(rental)
   sent = @things.count(thing => not thing.is_lens and thing.owner == kit)
   back = @things.count(thing => not thing.is_lens and thing.fate == :in_bag(kit))
   expect listed.count(short => short.serial is none) == max(sent - back, 0)
@@ -194,7 +196,11 @@ fn Shoot.follow_transfers(edit self) {
   }
 }
 
-data Shortage { serial: Text? = none, status: Text }
+fn shortages_of(rental: Rental) -> List<Shortage> {
+  json.decode<Shortages>(support().get("/shortages?booking_id={rental.id}").body).items
+}
+
+data Shortage { id: Int, model_id: Int, serial: Text? = none, status: Text }
 data Shortages is Json { items: List<Shortage> }
 data Transfer { id: Int, serial: Text? = none, from_lender_id: Int, to_lender_id: Int }
 data Transfers is Json { items: List<Transfer> }
@@ -234,34 +240,48 @@ fn expect_whole(things: [Thing], places: [Int?], owner: Int, rental: Rental) {
   expect batteries_owed == 0
 }
 
-// A lens is in one return a day, while Ann's booking of it starts and her handover is recorded.
-// Those two each come before that day's return. Ann is lender 0, and has other kits too.
-type Day = Int where 0 <= it <= 3
-type Way = in_return | in_late_return | lent_out | lent_out_and_back_late
-data Sighting { lender: Owner, way: Way, is_other_crew: Bool }
-type Sightings = List<Sighting> where it.size <= 3
+// ## A late handover among other rentals
 
-test "a lens is charged only if it's lost, whenever its handover is recorded" (
-  sightings: Sightings,
-  starts_on: Day,
-  recorded_on: Day,
-) {
+// One rental a day is returned, while Ann's booking starts and her handover is recorded. Those two
+// each come before that day's return. Ann is lender 0, and has other kits too. Her kit has two
+// lenses, a monitor with the first one's serial number, and three batteries, and none comes back.
+const items: List<Item> = [
+  Item { model_id: 2, serial: "A" },
+  Item { model_id: 2, serial: "B" },
+  Item { model_id: 3, serial: "A" },
+]
+
+const batteries_sent = 3
+
+data Item is Json { model_id: Int, serial: Text }
+type Day = Int where 0 <= it <= 3
+type Spares = Int where 0 <= it <= 2
+type Way = in_return | in_late_return | lent_out | lent_out_and_back_late | absent
+
+// `ways` has one for each item.
+data Sighting {
+  lender: Owner,
+  is_other_crew: Bool,
+  ways: [Way; 3],
+  spares: Spares,
+  late_spares: Spares,
+}
+
+type Sightings = List<Sighting> where it.size <= 4
+data Paperwork { sightings: Sightings, starts_on: Day, recorded_on: Day }
+
+test "a piece is charged only if it's lost, whenever its handover is recorded" (drawn: Paperwork) {
   set_time_limit(5m)
   with_cast(cast => {
+    _ = scenes.add_model("Monitor", "serial")
     (lenders, other) = ([cast.ann, cast.bo, cast.cy], add_party("other", "crew"))
-    ann = book(cast.ann, cast.crew, 1 + starts_on, 9)
-    var holder: Int? = none  // the last lender to have it since the rental began
-    var was_lent = false     // whether it had gone out with that lender's kit
+    ann = book(cast.ann, cast.crew, 1 + drawn.starts_on, 9)
+    kit = items.map(item => json.encode(item)) + [batteries(batteries_sent)]
     for today in 0..=3 {
-      if today == recorded_on { expect ann.hand_over([lens("A")]).status() == 200 }
-      if sightings.get(today) is some(seen) {
+      if today == drawn.recorded_on { expect ann.hand_over(kit).status() == 200 }
+      if drawn.sightings.get(today) is some(seen) {
         crew = if seen.is_other_crew { other } else { cast.crew }
-        was_lent = record(seen.way, lenders[seen.lender], crew)
-        expect was_lent == (seen.way is :lent_out | :lent_out_and_back_late and today < recorded_on)
-        if today >= min(starts_on, recorded_on) { holder = seen.lender }
-
-        // If Ann had it before she recorded the handover, she could have sent it out again.
-        if seen.lender == 0 and today < recorded_on { holder = none }
+        record(seen, book(lenders[seen.lender], crew), is_lendable: today < drawn.recorded_on)
       }
 
       move_clock(day)
@@ -269,36 +289,87 @@ test "a lens is charged only if it's lost, whenever its handover is recorded" (
 
     expect ann.take_back([]).status() == 200
     _ = charge_everything(cast, ann)
-    (status, givers): (Text, List<Text>) = match holder {
-      none => ("paid", [])
-      some(0) => ("recovered", [])
-      some(_) if was_lent => ("lost", [])  // It's nobody's surplus, but isn't charged either.
-      some(i) => ("swapped", ["{lenders[i].id}"])
+
+    listed = shortages_of(ann)
+    transfers = json.decode<Transfers>(support().get("/transfers").body).items
+    for at, item in items {
+      short = listed[at]
+      (status, giver) = drawn.outcome_of_item(at)
+      expect short.model_id == item.model_id and short.serial == item.serial
+      expect short.status == status
+      expect transfers.first_where(each => each.id == short.id)?.from_lender_id
+        == giver.map(i => lenders[i].id)
     }
 
-    expect ann.shortages() == [status]
-    expect column(support(), "/transfers", "from_lender_id") == givers
+    expect listed[items.size..].map(short => short.status) == drawn.outcomes_of_batteries()
+    expect transfers.size == listed.count(short => short.status == "swapped")
   })
 }
 
-// Puts the lens in one of this lender's returns, and says whether it was on their handover too.
-fn record(way: Way, lender: Party, crew: Party) -> Bool {
-  rental = book(lender, crew)
-  was_lent = way is :lent_out | :lent_out_and_back_late
-    and rental.hand_over([batteries(1), lens("A")]).status() == 200
-  if not was_lent { expect rental.hand_over([batteries(1)]).status() == 200 }
+fn Paperwork.began_on(self) -> Int { min(@starts_on, @recorded_on) }
 
-  reply = match way {
-    :in_return | :lent_out => rental.take_back([batteries(1), lens("A")])
-    :in_late_return | :lent_out_and_back_late => {
-      _ = rental.take_back([batteries(1)])
-      rental.take_back_late([lens("A")])
-    }
+// Returns the item's status once all that can be charged is, and who should hand it to Ann.
+fn Paperwork.outcome_of_item(self, at: Int) -> (Text, Int?) {
+  today = @sightings.find_last_where(seen => seen.ways[at] != :absent) else return ("paid", none)
+  seen = @sightings[today]
+  is_before_handover = today < @recorded_on
+  if today < @began_on() { return ("paid", none) }
+
+  // If Ann had it before she recorded the handover, she could have sent it out again.
+  if seen.lender == 0 {
+    return (if is_before_handover { "paid" } else { "recovered" }, none)
   }
 
-  expect reply.status() == 200
-  was_lent
+  // It's nobody's surplus, but isn't charged either.
+  if is_lent(seen.ways[at]) and is_before_handover { return ("lost", none) }
+  ("swapped", seen.lender)
 }
+
+// The crew's other rentals all start on the first day, so they're all in Ann's shoot if any of them
+// lasted until hers began.
+fn Paperwork.outcomes_of_batteries(self) -> List<Text> {
+  last = @sightings.find_last_where(seen => not seen.is_other_crew)
+  is_one_shoot = last is some(today) and today >= @began_on()
+  var statuses = List<Text>()
+  for seen in @sightings.sorted_by(seen => seen.lender) {
+    if seen.is_other_crew or not is_one_shoot { continue }
+    status: Text = if seen.lender == 0 { "recovered" } else { "swapped" }
+    statuses.grow_by(seen.spares + seen.late_spares, status)
+  }
+
+  statuses.grow_by(batteries_sent, "paid")
+  copy statuses[..batteries_sent]
+}
+
+fn is_lent(way: Way) -> Bool { way is :lent_out | :lent_out_and_back_late }
+
+fn Sighting.lines(self, is_listed: fn(Way) -> Bool) -> List<Text> {
+  var lines = List<Text>()
+  for at, item in items {
+    if is_listed(@ways[at]) { lines.push(json.encode(item)) }
+  }
+
+  lines
+}
+
+// Once Ann's handover is recorded, her items can't be lent out, so they're just in the return.
+fn record(seen: Sighting, rental: Rental, is_lendable: Bool) {
+  var lent = seen.lines(is_lent)
+  if not is_lendable and not lent.is_empty() {
+    expect rental.hand_over(lent).text_at("code") == "item_out"
+    lent.clear()
+  }
+
+  expect rental.hand_over(lent + [batteries(1)]).status() == 200
+  in_bag = seen.lines(way => way is :in_return | :lent_out) + [batteries(1 + seen.spares)]
+  expect rental.take_back(in_bag).status() == 200
+
+  var late = seen.lines(way => way is :in_late_return | :lent_out_and_back_late)
+  if seen.late_spares > 0 { late.push(batteries(seen.late_spares)) }
+  if not late.is_empty() { expect rental.take_back_late(late).status() == 200 }
+}
+
+// ## Failures
 
 test "whatever fails, returns that are sent again are counted once" {
   set_time_limit(5m)
