@@ -1,9 +1,9 @@
 // No route should be able to break these rules, so the tests write to the tables themselves.
 import keys { KeyChecks }
 import sql { Sql }
-import server/scenarios
+import server/scenarios { day, move_clock }
 import server/test_db
-import ./scenes { batteries, lens, rent, with_cast }
+import ./scenes { add_party, batteries, book, lens, rent, with_cast }
 
 with scenarios
 with Keys, KeyChecks = scenes.test_keys()
@@ -69,5 +69,73 @@ test "the database refuses to use a surplus twice, or to settle an item with any
       .contains("found_as_a_surplus")
     expect outcome(["update shortage set state = 'paid' where id = 4"])
       .contains("charged_only_while_lost")
+  })
+}
+
+// ## Charges are checked against the sheets
+
+// These skip the server's own checks.
+fn offer_for(shortage_id: Int) -> List<Sql> {
+  [
+    "update shortage set state = 'offered' where id = {shortage_id}",
+    "insert into charge (shortage_id, cents) values ({shortage_id}, 1)",
+  ]
+}
+
+fn agreement_to(shortage_id: Int) -> List<Sql> {
+  [
+    "update shortage set state = 'paid' where id = {shortage_id}",
+    "update charge set status = 'agreed' where shortage_id = {shortage_id}",
+  ]
+}
+
+// Puts a piece on a late return of booking 2, as if no surplus were made, or it was closed at once.
+fn unnoticed(model_id: Int, serial: Text? = none) -> Sql {
+  """
+    insert into sheet_line (booking_id, sheet, model_id, serial, count, recorded_by)
+    values (2, 'late_return', {model_id}, {serial}, 1, 1)
+    """
+}
+
+test "the database refuses to charge for an item that's on a return, with no surplus to show it" {
+  with_tangle(() => {
+    expect outcome(offer_for(4) + [unnoticed(2, "A")]).contains("not_offered_if_on_a_sheet")
+    expect outcome(offer_for(4) + [unnoticed(2, "B")]) == "saved"
+    expect outcome(agreement_to(4) + [unnoticed(2, "A")]).contains("not_agreed_if_on_a_sheet")
+    expect outcome(agreement_to(4)) == "saved"
+  })
+}
+
+test "the database refuses to charge for more batteries than the shoot's sheets lack" {
+  with_tangle(() => {
+    expect outcome(offer_for(3) + [unnoticed(1)]).contains("not_offered_past_the_count")
+    expect outcome(offer_for(3)) == "saved"
+    expect outcome(agreement_to(3) + [unnoticed(1)]).contains("not_agreed_past_the_count")
+    expect outcome(agreement_to(3)) == "saved"
+
+    listed_twice: Sql = "insert into shortage (id, booking_id, model_id) values (9, 1, 1)"
+    expect outcome([listed_twice] + offer_for(9)).contains("not_offered_past_the_count")
+  })
+}
+
+test "the database refuses to charge for an item that another lender lent out and got back" {
+  with_cast(cast => {
+    // Bo's return is during Ann's rental only if that starts on the first day.
+    (from_day, verdict) = each((1, "not_offered_if_on_a_sheet"), (2, "saved"))
+    ann = book(cast.ann, cast.crew, from_day)
+    _ = rent(cast.bo, add_party("other", "crew"), [lens("A")]).take_back([lens("A")])
+    move_clock(day * 2)
+    _ = (ann.hand_over([lens("A")]), ann.take_back([]))
+    expect outcome(offer_for(1)).contains(verdict)
+  })
+}
+
+test "the database refuses to charge for an item whose surplus a late handover closed" {
+  with_cast(cast => {
+    _ = rent(cast.bo, cast.crew, [batteries(1)]).take_back([batteries(1), lens("A")])
+    ann = rent(cast.ann, cast.crew, [lens("A")])
+    expect outcome(["update surplus set state = 'seen_elsewhere'"]) == "saved"
+    _ = ann.take_back([])
+    expect outcome(offer_for(1)).contains("not_offered_if_on_a_sheet")
   })
 }

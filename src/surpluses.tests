@@ -26,3 +26,13 @@ test "support releases a surplus only once no lender can be short of it" {
     expect bo.surpluses() == ["owed", "released", "owed"]
   })
 }
+
+test "a battery that support released doesn't stop a charge for one that's lost" {
+  with_cast(cast => {
+    _ = rent(cast.bo, cast.crew, [batteries(1)]).take_back([batteries(2)])
+    expect try_to_release(1).status() == 204
+    ann = rent(cast.ann, cast.crew, [batteries(1)])
+    _ = ann.take_back([])
+    expect cast.crew.decide(ann.charge(), "agree").status() == 200
+  })
+}
