@@ -258,5 +258,27 @@ pub Migrations is db.Schema {
     db_rules.on_update("not_agreed_if_on_a_sheet", "charge", item_is_on_no_sheet),
     db_rules.on_insert("not_offered_past_the_count", "charge", count_is_short_on_sheets),
     db_rules.on_update("not_agreed_past_the_count", "charge", count_is_short_on_sheets),
+
+    // These two keep a sighting from before a rental from explaining its loss. The times aren't
+    // compared when a pair is made, since a return that raced the handover may have the earlier
+    // time, and then the kit's own return could never be recorded.
+    db_rules.on_update(
+      "handover_closes_old_sightings",
+      "booking",
+      """
+        old.status <> 'booked' or not exists (
+          select 1 from sheet_line sent
+          join surplus extra on extra.model_id = sent.model_id and extra.serial = sent.serial
+          join sheet_line seen on seen.model_id = extra.model_id and seen.serial = extra.serial
+            and seen.booking_id = extra.booking_id and seen.sheet <> 'handover'
+          where sent.booking_id = new.id and extra.state in ('unclaimed', 'owed')
+            and seen.recorded_at <= least(new.starts_at, new.handed_over_at))
+        """,
+    ),
+    db_rules.on_update(
+      "closed_surplus_stays_closed",
+      "surplus",
+      "old.state in ('unclaimed', 'owed') or new.state = old.state",
+    ),
   ]
 }

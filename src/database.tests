@@ -139,3 +139,33 @@ test "the database refuses to charge for an item whose surplus a late handover c
     expect outcome(offer_for(1)).contains("not_offered_if_on_a_sheet")
   })
 }
+
+// ## Old sightings
+
+test "the database refuses a handover that leaves an older sighting open" {
+  with_cast(cast => {
+    // Bo's return is from before Ann's rental only if that starts on the second day.
+    (from_day, verdict) = each((1, "saved"), (2, "handover_closes_old_sightings"))
+    _ = rent(cast.bo, cast.crew, [batteries(1)]).take_back([batteries(1), lens("A")])
+    _ = book(cast.ann, cast.crew, from_day)
+    move_clock(day * 2)
+    expect outcome([
+      """
+        insert into sheet_line (booking_id, sheet, model_id, serial, count, recorded_by)
+        values (2, 'handover', 2, 'A', 1, 1)
+        """,
+      "update booking set status = 'out', handed_over_at = now() where id = 2",
+    ]).contains(verdict)
+  })
+}
+
+test "the database refuses to explain a loss by a surplus that's closed" {
+  with_cast(cast => {
+    _ = rent(cast.bo, cast.crew, [batteries(1)]).take_back([batteries(1), lens("A")])
+    _ = rent(cast.ann, cast.crew, [lens("A")], 2).take_back([])
+    pair: Sql = "update shortage set state = 'found', surplus_id = 1"
+    expect outcome([pair]).contains("canceled_by_the_same_piece")
+    expect outcome([pair, "update surplus set state = 'owed'"])
+      .contains("closed_surplus_stays_closed")
+  })
+}

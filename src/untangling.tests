@@ -249,3 +249,18 @@ test "a lens is a swap if its late handover races the return that it's in" {
     expect statuses == [200, 200] and ann.shortages() == ["swapped"]
   })
 }
+
+test "a kit can be returned, and its lens is settled, if an early handover races a sighting" {
+  with_cast(cast => {
+    (ann, bo) = (book(cast.ann, cast.crew, 8, 9), rent_from_bo(cast, cast.crew))
+    statuses = simulate(only: [], () => tasks.map_index(2, i => {
+      if i == 0 { ann.hand_over([lens("A")]).status() } else { bo.take_back([lens("A")]).status() }
+    }))
+
+    // The rental begins with the handover, so either may have come first.
+    is_seen_since = bo.surpluses() == ["unclaimed"]
+    expect statuses == [200, 200] and ann.take_back([]).status() == 200
+    expect ann.shortages() == [if is_seen_since { "swapped" } else { "lost" }]
+    expect ann.charge().status() == if is_seen_since { 409 } else { 201 }
+  })
+}
