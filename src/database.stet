@@ -280,5 +280,19 @@ pub Migrations is db.Schema {
       "surplus",
       "old.state in ('unclaimed', 'owed') or new.state = old.state",
     ),
+
+    // The rules on charges only look when one is offered or agreed, and an item may turn up later.
+    db_rules.on_insert(
+      "item_on_a_return_is_found",
+      "sheet_line",
+      """
+        new.serial is null or new.sheet = 'handover' or not exists (
+          select 1 from shortage short
+          where short.serial = new.serial and short.model_id = new.model_id
+            and short.state in ('missing', 'offered', 'paid'))
+        """,
+    ),
+    db_rules.on_update("sheet_is_never_edited", "sheet_line", "false"),
+    db_rules.on_delete("sheet_is_never_deleted", "sheet_line", "false"),
   ]
 }

@@ -140,6 +140,20 @@ test "the database refuses to charge for an item whose surplus a late handover c
   })
 }
 
+test "the database refuses to let a payment stand once its item is on a return" {
+  with_tangle(() => {
+    expect outcome(offer_for(4)) == "saved" and outcome(agreement_to(4)) == "saved"
+    expect outcome([unnoticed(2, "A")]).contains("item_on_a_return_is_found")
+  })
+}
+
+test "the database refuses to change a sheet" {
+  with_tangle(() => {
+    expect outcome(["update sheet_line set count = 9 where id = 1"]).contains("never_edited")
+    expect outcome(["delete from sheet_line where id = 1"]).contains("never_deleted")
+  })
+}
+
 // ## Old sightings
 
 test "the database refuses a handover that leaves an older sighting open" {
