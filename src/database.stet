@@ -2,6 +2,7 @@
 import server/db
 import server/db_rules
 import server/idempotency_sql
+import ./sheet_checks
 
 pub type Migrations {}
 
@@ -14,60 +15,6 @@ const piece_is_in_no_return: Literal = """
     join booking away on away.id = extra.booking_id
     where short.id = new.shortage_id
       and (extra.serial = short.serial or (short.serial is null and away.shoot_id = home.shoot_id)))
-  """
-
-// The next two go by the sheets, so they also hold if a surplus was closed by mistake or never
-// made.
-
-// An item is in a return if it has been on any since its handover was recorded. Before that,
-// another lender's counts if it was made during the rental, unless the item has since been back
-// with its own lender, or been released.
-const item_is_on_no_sheet: Literal = """
-  new.status not in ('offered', 'agreed') or not exists (
-    select 1 from shortage short
-    join booking home on home.id = short.booking_id
-    join sheet_line sent on sent.model_id = short.model_id and sent.serial = short.serial
-      and sent.booking_id = home.id and sent.sheet = 'handover'
-    join sheet_line seen on seen.model_id = short.model_id and seen.serial = short.serial
-      and seen.sheet <> 'handover'
-    where short.id = new.shortage_id
-      and (seen.id > sent.id or (
-        seen.recorded_at > least(home.starts_at, home.handed_over_at)
-        and not exists (
-          select 1 from sheet_line since
-          join booking holder on holder.id = since.booking_id
-          left join surplus extra on extra.booking_id = since.booking_id
-            and extra.model_id = since.model_id and extra.serial = since.serial
-          left join shortage canceled on canceled.surplus_id = extra.id
-          left join booking taker on taker.id = canceled.booking_id
-          where since.model_id = seen.model_id and since.serial = seen.serial
-            and since.sheet <> 'handover' and since.id >= seen.id
-            and (holder.lender_id = home.lender_id or taker.lender_id = home.lender_id
-              or extra.state = 'released')))))
-  """
-
-// A shoot is charged for no more of a counted model than went out and didn't come back. A piece
-// that support released wasn't a lender's, so it doesn't count as having come back.
-const count_is_short_on_sheets: Literal = """
-  new.status not in ('offered', 'agreed') or not exists (
-    select 1 from shortage short
-    join booking home on home.id = short.booking_id
-    where short.id = new.shortage_id and short.serial is null
-      and (
-        select count(*) from booking rental
-        join shortage other on other.booking_id = rental.id
-        where rental.shoot_id = home.shoot_id and other.model_id = short.model_id
-          and other.state in ('offered', 'paid')
-      ) > (
-        select coalesce(sum(case line.sheet when 'handover' then line.count else -line.count end), 0)
-        from booking rental
-        join sheet_line line on line.booking_id = rental.id
-        where rental.shoot_id = home.shoot_id and line.model_id = short.model_id
-      ) + (
-        select count(*) from booking rental
-        join surplus extra on extra.booking_id = rental.id
-        where rental.shoot_id = home.shoot_id and extra.model_id = short.model_id
-          and extra.state = 'released'))
   """
 
 // To change a table, add a step at the end. Never edit one that has run.
@@ -254,43 +201,14 @@ pub Migrations is db.Schema {
         alter table shortage add column has_stand_in boolean not null default false
         """,
     ),
-    db_rules.on_insert("not_offered_if_on_a_sheet", "charge", item_is_on_no_sheet),
-    db_rules.on_update("not_agreed_if_on_a_sheet", "charge", item_is_on_no_sheet),
-    db_rules.on_insert("not_offered_past_the_count", "charge", count_is_short_on_sheets),
-    db_rules.on_update("not_agreed_past_the_count", "charge", count_is_short_on_sheets),
-
-    // These two keep a sighting from before a rental from explaining its loss. The times aren't
-    // compared when a pair is made, since a return that raced the handover may have the earlier
-    // time, and then the kit's own return could never be recorded.
-    db_rules.on_update(
-      "handover_closes_old_sightings",
-      "booking",
-      """
-        old.status <> 'booked' or not exists (
-          select 1 from sheet_line sent
-          join surplus extra on extra.model_id = sent.model_id and extra.serial = sent.serial
-          join sheet_line seen on seen.model_id = extra.model_id and seen.serial = extra.serial
-            and seen.booking_id = extra.booking_id and seen.sheet <> 'handover'
-          where sent.booking_id = new.id and extra.state in ('unclaimed', 'owed')
-            and seen.recorded_at <= least(new.starts_at, new.handed_over_at))
-        """,
-    ),
+    db.step("item_is_on_no_sheet", sheet_checks.item_is_on_no_sheet),
+    db.step("count_is_short_on_sheets", sheet_checks.count_is_short_on_sheets),
+    db.step("item_on_a_return_is_found", sheet_checks.item_on_a_return_is_found),
+    db.step("handover_closes_old_sightings", sheet_checks.handover_closes_old_sightings),
     db_rules.on_update(
       "closed_surplus_stays_closed",
       "surplus",
       "old.state in ('unclaimed', 'owed') or new.state = old.state",
-    ),
-
-    // The rules on charges only look when one is offered or agreed, and an item may turn up later.
-    db_rules.on_insert(
-      "item_on_a_return_is_found",
-      "sheet_line",
-      """
-        new.serial is null or new.sheet = 'handover' or not exists (
-          select 1 from shortage short
-          where short.serial = new.serial and short.model_id = new.model_id
-            and short.state in ('missing', 'offered', 'paid'))
-        """,
     ),
     db_rules.on_update("sheet_is_never_edited", "sheet_line", "false"),
     db_rules.on_delete("sheet_is_never_deleted", "sheet_line", "false"),

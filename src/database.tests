@@ -99,29 +99,29 @@ fn unnoticed(model_id: Int, serial: Text? = none) -> Sql {
 
 test "the database refuses to charge for an item that's on a return, with no surplus to show it" {
   with_tangle(() => {
-    expect outcome(offer_for(4) + [unnoticed(2, "A")]).contains("not_offered_if_on_a_sheet")
+    expect outcome(offer_for(4) + [unnoticed(2, "A")]).contains("item_is_on_no_sheet")
     expect outcome(offer_for(4) + [unnoticed(2, "B")]) == "saved"
-    expect outcome(agreement_to(4) + [unnoticed(2, "A")]).contains("not_agreed_if_on_a_sheet")
+    expect outcome(agreement_to(4) + [unnoticed(2, "A")]).contains("item_is_on_no_sheet")
     expect outcome(agreement_to(4)) == "saved"
   })
 }
 
 test "the database refuses to charge for more batteries than the shoot's sheets lack" {
   with_tangle(() => {
-    expect outcome(offer_for(3) + [unnoticed(1)]).contains("not_offered_past_the_count")
+    expect outcome(offer_for(3) + [unnoticed(1)]).contains("count_is_short_on_sheets")
     expect outcome(offer_for(3)) == "saved"
-    expect outcome(agreement_to(3) + [unnoticed(1)]).contains("not_agreed_past_the_count")
+    expect outcome(agreement_to(3) + [unnoticed(1)]).contains("count_is_short_on_sheets")
     expect outcome(agreement_to(3)) == "saved"
 
     listed_twice: Sql = "insert into shortage (id, booking_id, model_id) values (9, 1, 1)"
-    expect outcome([listed_twice] + offer_for(9)).contains("not_offered_past_the_count")
+    expect outcome([listed_twice] + offer_for(9)).contains("count_is_short_on_sheets")
   })
 }
 
 test "the database refuses to charge for an item that another lender lent out and got back" {
   with_cast(cast => {
     // Bo's return is during Ann's rental only if that starts on the first day.
-    (from_day, verdict) = each((1, "not_offered_if_on_a_sheet"), (2, "saved"))
+    (from_day, verdict) = each((1, "item_is_on_no_sheet"), (2, "saved"))
     ann = book(cast.ann, cast.crew, from_day)
     _ = rent(cast.bo, add_party("other", "crew"), [lens("A")]).take_back([lens("A")])
     move_clock(day * 2)
@@ -136,7 +136,7 @@ test "the database refuses to charge for an item whose surplus a late handover c
     ann = rent(cast.ann, cast.crew, [lens("A")])
     expect outcome(["update surplus set state = 'seen_elsewhere'"]) == "saved"
     _ = ann.take_back([])
-    expect outcome(offer_for(1)).contains("not_offered_if_on_a_sheet")
+    expect outcome(offer_for(1)).contains("item_is_on_no_sheet")
   })
 }
 

@@ -1,0 +1,118 @@
+// Checks that the database makes at a commit, against the sheets themselves. So they also hold if a
+// surplus was closed by mistake, or never made. Each is a migration, so never edit one that has
+// run.
+//
+// They're plain triggers, since db_rules would add work to every write of each table that they
+// read, which doubles the time of a large return. That's safe while every writer is serializable.
+import sql { Sql }
+
+// An item isn't charged if it has been on any return since its handover was recorded. An earlier
+// return counts too if it was made during the rental, unless the item has since been back with its
+// own lender, or been released.
+pub const item_is_on_no_sheet: Sql = """
+  create function item_is_on_no_sheet() returns trigger language plpgsql as $$
+  begin
+    if exists (
+      select 1 from shortage short
+      join booking home on home.id = short.booking_id
+      join sheet_line sent on sent.model_id = short.model_id and sent.serial = short.serial
+        and sent.booking_id = home.id and sent.sheet = 'handover'
+      join sheet_line seen on seen.model_id = short.model_id and seen.serial = short.serial
+        and seen.sheet <> 'handover'
+      where short.id = new.shortage_id
+        and (seen.id > sent.id or (
+          seen.recorded_at > least(home.starts_at, home.handed_over_at)
+          and not exists (
+            select 1 from sheet_line since
+            join booking holder on holder.id = since.booking_id
+            left join surplus extra on extra.booking_id = since.booking_id
+              and extra.model_id = since.model_id and extra.serial = since.serial
+            left join shortage canceled on canceled.surplus_id = extra.id
+            left join booking taker on taker.id = canceled.booking_id
+            where since.model_id = seen.model_id and since.serial = seen.serial
+              and since.sheet <> 'handover' and since.id >= seen.id
+              and (holder.lender_id = home.lender_id or taker.lender_id = home.lender_id
+                or extra.state = 'released')))))
+    then raise check_violation using constraint = tg_name;
+    end if;
+    return null;
+  end $$;
+  create constraint trigger item_is_on_no_sheet after insert or update on charge
+    initially deferred for each row when (new.status in ('offered', 'agreed'))
+    execute function item_is_on_no_sheet()
+  """
+
+// A shoot is charged for no more of a counted model than went out and didn't come back. A piece
+// that support released wasn't a lender's, so it doesn't count as having come back.
+pub const count_is_short_on_sheets: Sql = """
+  create function count_is_short_on_sheets() returns trigger language plpgsql as $$
+  declare
+    counted record;
+    charged bigint;
+    unreturned bigint;
+    released bigint;
+  begin
+    select short.model_id,
+      array(select id from booking where shoot_id = home.shoot_id) as booking_ids
+    into counted
+    from shortage short join booking home on home.id = short.booking_id
+    where short.id = new.shortage_id and short.serial is null;
+    if not found then return null; end if;
+
+    select count(*) into charged from shortage
+    where booking_id = any(counted.booking_ids) and model_id = counted.model_id
+      and state in ('offered', 'paid');
+    select coalesce(sum(case sheet when 'handover' then count else -count end), 0)
+    into unreturned from sheet_line
+    where booking_id = any(counted.booking_ids) and model_id = counted.model_id;
+    select count(*) into released from surplus
+    where booking_id = any(counted.booking_ids) and model_id = counted.model_id
+      and state = 'released';
+
+    if charged > unreturned + released
+    then raise check_violation using constraint = tg_name;
+    end if;
+    return null;
+  end $$;
+  create constraint trigger count_is_short_on_sheets after insert or update on charge
+    initially deferred for each row when (new.status in ('offered', 'agreed'))
+    execute function count_is_short_on_sheets()
+  """
+
+// The checks above only look when a charge is offered or agreed, and an item may turn up later.
+pub const item_on_a_return_is_found: Sql = """
+  create function item_on_a_return_is_found() returns trigger language plpgsql as $$
+  begin
+    if (
+      select state from shortage
+      where serial = new.serial and model_id = new.model_id and state <> 'recovered') <> 'found'
+    then raise check_violation using constraint = tg_name;
+    end if;
+    return null;
+  end $$;
+  create constraint trigger item_on_a_return_is_found after insert on sheet_line
+    initially deferred for each row when (new.serial is not null and new.sheet <> 'handover')
+    execute function item_on_a_return_is_found()
+  """
+
+// A closed surplus stays closed, so this keeps a sighting from before a rental from explaining its
+// loss. The times aren't compared when a pair is made, since a return that raced the handover may
+// have the earlier time, and then the kit's own return could never be recorded.
+pub const handover_closes_old_sightings: Sql = """
+  create function handover_closes_old_sightings() returns trigger language plpgsql as $$
+  begin
+    if exists (
+      select 1 from sheet_line sent
+      join surplus extra on extra.model_id = sent.model_id and extra.serial = sent.serial
+      join sheet_line seen on seen.model_id = extra.model_id and seen.serial = extra.serial
+        and seen.booking_id = extra.booking_id and seen.sheet <> 'handover'
+      where sent.booking_id = new.id and extra.state in ('unclaimed', 'owed')
+        and seen.recorded_at <= least(new.starts_at, new.handed_over_at))
+    then raise check_violation using constraint = tg_name;
+    end if;
+    return null;
+  end $$;
+  create constraint trigger handover_closes_old_sightings after update on booking
+    initially deferred for each row when (old.status = 'booked' and new.status = 'out')
+    execute function handover_closes_old_sightings()
+  """
