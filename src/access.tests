@@ -3,7 +3,8 @@ import keys { KeyChecks }
 import server/access_test { Customer }
 import server/request_search
 import server/scenarios
-import ./scenes { add_party, batteries, book, book_kit, lens, rent, support, with_server }
+import server/two_worlds
+import ./scenes { add_party, batteries, book, book_kit, column, lens, rent, support, with_server }
 
 with scenarios
 with Keys, KeyChecks = scenes.test_keys()
@@ -77,5 +78,39 @@ test "a crew can't do a lender's part, nor a lender the crew's" {
     expect crew.post("/shortages/1/charges", `{"cents":1}`).status() == 403
     expect crew.post("/charges/1/withdraw", "").status() == 403
     for verb in ["agree", "decline"] { expect lender.post("/charges/1/{verb}", "").status() == 403 }
+  })
+}
+
+// ## What an outsider can't tell
+// Ids count everyone's rows, so both worlds have the same rows, and differ in what those say.
+
+test "only its lender and crew learn a charge's price, or how it was answered" {
+  set_time_limit(10m)
+  two_worlds.run(with_catalog, worlds => {
+    (ann, bo) = (add_party("ann", "lender"), add_party("bo", "lender"))
+    (crew, other) = (add_party("crew", "crew"), add_party("other", "crew"))
+
+    // Bo is in the same shoot, and he and Ann each hold a lens of the other's.
+    short = rent(ann, crew, [lens("A"), lens("B"), batteries(1)])
+    _ = (rent(bo, crew, [lens("C")]).take_back([lens("A")]), short.take_back([lens("C")]))
+    _ = (rent(bo, other, [batteries(1)]), book(bo, other), book_kit(ann, short.kit_id, other, 5, 7))
+    _ = worlds.secretly_either(
+      owner: crew.client,
+      outsiders: [bo.client, other.client],
+      () => {
+        _ = crew.decide(short.charge(at: 1, cents: 70_000), "agree")
+        short.charge(at: 2, cents: 9000)
+      },
+      () => {
+        _ = crew.decide(short.charge(at: 1, cents: 80_000), "decline")
+        short.charge(at: 2, cents: 0)
+      },
+    )
+
+    for id in column(support(), "/shortages", "id") {
+      for outsider in [bo, other] {
+        _ = outsider.client.post("/transfers/{id}/confirm", `{"serial":"C"}`)
+      }
+    }
   })
 }
