@@ -124,6 +124,26 @@ test "a surplus that was released before a late handover doesn't stop a charge" 
   })
 }
 
+test "a lens isn't charged if it went from another lender's return to a third lender" {
+  with_cast(cast => {
+    (ann, cy) = (book(cast.ann, cast.crew), rent(cast.cy, cast.crew, [lens("A")]))
+    _ = (cy.take_back([]), rent(cast.bo, cast.crew, [lens("B")]).take_back([lens("B"), lens("A")]))
+    expect cast.cy.client.post("/transfers/1/confirm", `{"serial":"A"}`).status() == 204
+    _ = (ann.hand_over([lens("A")]), ann.take_back([]))
+    expect ann.charge().text_at("code") == "was_found"
+  })
+}
+
+test "releasing another piece on the same return doesn't let a lens be charged" {
+  with_cast(cast => {
+    _ = rent(cast.bo, cast.crew, [lens("A")]).take_back([lens("A"), lens("X")])
+    expect support().post("/surpluses/1/release", "").status() == 204
+    ann = rent(cast.ann, cast.crew, [lens("A")])
+    _ = ann.take_back([])
+    expect ann.charge().text_at("code") == "was_found"
+  })
+}
+
 // What the first build could leave: Ann's late handover closed Bo's surplus of her lens, and she
 // has asked the crew to pay for it.
 const first_build_steps = 19

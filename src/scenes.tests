@@ -66,6 +66,11 @@ pub fn lens(serial: Str) -> Text {
   json.object().put("model_id", 2).put("serial", serial).finish()
 }
 
+// This is a third model, which a test has to add.
+pub fn monitor(serial: Str) -> Text {
+  json.object().put("model_id", 3).put("serial", serial).finish()
+}
+
 pub fn sheet(lines: [Text]) -> Text { `{"lines":[` + lines.join(",") + "]}" }
 
 pub fn Rental.hand_over(self, lines: [Text]) -> Reply {

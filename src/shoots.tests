@@ -30,3 +30,11 @@ test "a loss doesn't wait for another crew, or for a rental that began after its
     expect ann.shortages() == ["lost"]
   })
 }
+
+test "a loss waits for a kit that went out before its booked start" {
+  with_cast(cast => {
+    ann = rent(cast.ann, cast.crew, [batteries(1)])
+    _ = (rent(cast.bo, cast.crew, [batteries(1)], 20, 22), ann.take_back([]))
+    expect ann.shortages() == ["waiting"] and ann.charge().text_at("code") == "kits_out"
+  })
+}

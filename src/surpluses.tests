@@ -36,3 +36,11 @@ test "a battery that support released doesn't stop a charge for one that's lost"
     expect cast.crew.decide(ann.charge(), "agree").status() == 200
   })
 }
+
+test "a lens can be released while another crew has a different one" {
+  with_cast(cast => {
+    _ = rent(cast.cy, add_party("other", "crew"), [lens("C")])
+    _ = rent(cast.bo, cast.crew, [batteries(1)]).take_back([batteries(1), lens("X")])
+    expect try_to_release(1).status() == 204
+  })
+}

@@ -4,7 +4,7 @@ import tasks
 import time
 import server/scenarios { day, move_clock }
 import ./scenes {
-  Cast, Party, Rental, add_party, batteries, book, column, lens, rent, support, with_cast,
+  Cast, Party, Rental, add_party, batteries, book, column, lens, monitor, rent, support, with_cast,
 }
 
 with scenarios
@@ -104,6 +104,21 @@ test "an old sighting doesn't explain a later loss" {
     ann = rent(cast.ann, cast.crew, [lens("A")], 2, 4)
     _ = ann.take_back([])
     expect ann.shortages() == ["lost"]
+  })
+}
+
+test "a monitor with a lens's serial number says nothing about the lens" {
+  with_cast(cast => {
+    _ = scenes.add_model("Monitor", "serial")
+    ann = rent(cast.ann, cast.crew, [lens("A"), lens("B")])
+    _ = (ann.take_back([]), rent(cast.bo, cast.crew, [batteries(1)]).take_back([lens("A")]))
+
+    // Both monitors can go out, and their return neither moves lens A nor finds lens B.
+    kit = [monitor("A"), monitor("B"), lens("C")]
+    _ = rent(cast.cy, cast.crew, kit).take_back(kit)
+    expect ann.shortages() == ["swapped", "lost"]
+    expect column(support(), "/surpluses", "status") == ["owed"]
+    expect cast.crew.decide(ann.charge(at: 1), "agree").status() == 200
   })
 }
 
@@ -210,7 +225,7 @@ test "a sighting at the very moment that a rental begins is too early to explain
     bo = rent_from_bo(cast, cast.crew)
     seen_at = time.parse(bo.take_back([batteries(2), lens("A")]).text_at("returned_at"))
       else panic("a return has a time")
-    (lead, status) = each((0us, "lost"), (1us, "swapped"))
+    (lead, status, answer) = each((0us, "lost", 201), (1us, "swapped", 409))
     kit_id = scenes.add_kit(cast.ann)
     body = json.object()
       .put("kit_id", kit_id)
@@ -219,7 +234,7 @@ test "a sighting at the very moment that a rental begins is too early to explain
     id = cast.crew.client.post("/bookings", body.finish()).int_at("id")
     ann = Rental { id, kit_id, lender: cast.ann }
     _ = (ann.hand_over([lens("A")]), ann.take_back([]))
-    expect ann.shortages() == [status]
+    expect ann.shortages() == [status] and ann.charge().status() == answer
   })
 }
 
@@ -235,6 +250,18 @@ test "each item on a late handover goes by its own sheet, even if support record
 
     _ = ann.take_back([])
     expect ann.shortages() == ["lost", "swapped"]
+  })
+}
+
+test "a monitor's later sighting doesn't keep open that of a lens with its serial number" {
+  with_cast(cast => {
+    _ = scenes.add_model("Monitor", "serial")
+    (ann, bo) = (book(cast.ann, cast.crew, 4, 6), rent_from_bo(cast, cast.crew))
+    _ = bo.take_back([batteries(2), lens("A")])
+    move_clock(day * 2)
+    _ = bo.take_back_late([monitor("A")])
+    expect ann.hand_over([lens("A"), monitor("A")]).status() == 200
+    expect bo.surpluses() == ["seen_elsewhere", "unclaimed"]
   })
 }
 
