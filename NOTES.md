@@ -3,6 +3,7 @@
 ## Open questions about the spec
 - **Who hands back an item that another lender lent out, and got back, before its own late handover was recorded?** It's in their return, so by rule 7 a charge is refused with `was_found`. But it's no surplus there, so it has no transfer. It shows as `lost`, and stays on support's list until it's on a new sheet, such as its lender's late return.
 - **Does rule 7 cover a return that's out of date?** We take it not to, if before the handover was recorded its own lender had the item back, by a return or a transfer, or support released it. A loss can then be charged.
+- **Does rule 8 cover counted pieces?** We take a sighting to be of a serial number. By rule 11, a spare battery that was returned before a rental began still cancels its shortage if a longer rental joins the two in one shoot, since batteries can have passed through that kit.
 
 ## Rules that must always hold
 1. A piece found in another lender's return is never charged as lost.
@@ -33,5 +34,6 @@
 - A surplus goes first to its own lender's shortages, which are then recovered at once. Otherwise it goes to a piece that isn't paid for, then to the kit that's needed soonest, then to the oldest shortage.
 - A counted piece's transfer stands until it's confirmed, since the piece may be on its way. If the crew carries it over, the owner confirms the transfer, and doesn't record a late return.
 - Support can't release a surplus while an overlapping rental, or that very item, is still out.
+- Rule 7 holds when a crew agrees too, so an older offer for such an item can only be declined or withdrawn.
 - A charge is for one piece, in cents of the marketplace's one currency. A charge of 0 waives it.
 - A booking is upcoming until it's handed over, canceled or past its end. It's incomplete if an earlier rental of its kit has an unresolved piece with no stand-in. A lender is expected to replace a piece that's paid for.

@@ -90,11 +90,32 @@ If the lens's last return was another lender's, during Ann's rental, but it had 
 ## What's proved, and what isn't
 Three decisions are proved, for every input:
 - **Comparing a handover with a return** gives exactly the pieces that are short and those that are surplus (src/pieces.stet).
-- **Pairing** uses each surplus for at most one shortage, and only for the same piece: the same serial number, or for a counted piece the same model in the same shoot. It leaves no shortage unpaired while a surplus that fits is left over (src/pairing.stet).
-- **Settling** never takes a found piece back to being lost or charged, and counts one that turns up as found even if it was paid for. A piece is settled only by receiving that same piece or by agreeing to an offer. It isn't charged twice, or while it's waiting for a kit (src/settling.stet).
+- **Pairing** uses each surplus for at most one shortage, and only for the same piece: the same serial number, or for a counted piece the same model in the same shoot. It leaves no shortage unpaired while a surplus that fits is left over. A lender's own surplus goes to their own shortages first, earliest first. Apart from that, a shortage never goes without while a later one in the list gets a surplus that fits it (src/pairing.stet).
+- **Settling** counts a piece as found just when that same piece turns up, even if it was paid for, and never takes it back to being lost or charged. A piece is settled only by receiving that same piece or by agreeing to an offer. Calling off an offer leaves it missing, so that it can be charged again. It isn't charged twice, or while it's waiting for a kit (src/settling.stet).
 
-What feeds those decisions and saves their answers is only tested. That includes reading serial numbers, working out which rentals overlap and which are still out, whether a surplus still stands after a handover, loading the pieces to pair, refusing to charge for an item that another lender has lent out, and undoing a charge. So are who may see and do what, who gets a scarce surplus, and support's lists.
+The proofs stop at those three functions. What feeds them and saves their answers isn't proved, and nor is any SQL. The database checks some of that at each commit (src/database.stet and src/sheet_checks.stet), and the rest is only tested. By the rules' numbers in NOTES.md:
 
-The database also checks at each commit that a surplus cancels one shortage at most, of the same piece, that a piece has one live charge at most, and that a found piece has none. It refuses to offer or agree a charge while an unclaimed surplus fits the piece.
+| Rule | Proved | Checked at each commit | Only tested |
+|-|-|-|-|
+| 1. A found piece isn't charged | Pairing, settling | A found piece has no live charge. None is offered or agreed while an unclaimed surplus fits, or for more counted pieces than the shoot's sheets lack, not counting released ones as back | Reading serial numbers, and when support may release a surplus |
+| 2. Settled by the same item, or a payment | Settling | A shortage's surplus is the same piece, and a paid one has an agreed charge | That it's the crew who agrees, and the owner who confirms |
+| 3. A surplus cancels one shortage | Pairing | No two shortages have the same surplus | That a repeated request is counted once |
+| 4. Just what's missing is listed | Comparing | | Loading the sheets, and saving the differences |
+| 5. Not twice, and not early | Settling | A piece has one live charge at most | Which kits are still out |
+| 6. Only their own rentals | | | All of it |
+| 7. However late the handover | | No charge is offered or agreed for an item that the sheets put in such a return, whatever became of its surplus. NOTES.md gives the exceptions | That it shows as `swapped`, with a transfer |
+| 8. An old sighting explains nothing | | A handover leaves no surplus of its items open from before the rental, and a closed one never reopens | That the loss can then be charged |
+| 9. A piece that turns up is refunded | Settling | A found piece has no live charge, and a missing item that's on a new return is found | That a counted piece which turns up is paired, and the transfer |
+| 10. A lender's loss isn't the crew's | Settling | A found piece stays found | Support's lists |
+| 11. Counts go by shoot, serial numbers everywhere | Pairing | | Which rentals make a shoot, and loading the pieces to pair |
 
-The tests run the whole server on Postgres. They include generated mix-ups that are checked against where the pieces really went, generated orders of late paperwork, races, crashes and lost replies, and two real servers with the largest sheets. NOTES.md has the rules and the open questions.
+The database also refuses to change or delete a sheet's lines. The checks in src/sheet_checks.stet judge new writes, and not rows that were already stored. They rely on every writer being serializable, as this server is. The order of the shortages that pairing is given, and so who gets a scarce surplus, is only tested. For rule 12, package.stet lets the server connect to nothing but its database.
+
+The tests run the whole server on Postgres. They include:
+- generated mix-ups of lenses and batteries, with the bookings, sheets and transfers in any order, which are checked after each booking and sheet against where the pieces really went
+- a generated late handover of three items and some batteries, among other lenders' and crews' rentals
+- writes that go around the server, to see that the database refuses them
+- every route as a stranger, and two worlds that differ only in the prices of charges and the crew's answer, which no outsider can tell apart
+- races, crashes and lost replies, and two real servers with the largest sheets.
+
+Outsiders can tell some things. Ids count everyone's rows, a refused booking shows that a kit is taken, and a refused handover shows that a serial number is out or missing. NOTES.md has the rules and the open questions.
