@@ -91,7 +91,7 @@ If the lens's last return was another lender's, during Ann's rental, but it had 
 Three decisions are proved, for every input:
 - **Comparing a handover with a return** gives exactly the pieces that are short and those that are surplus (src/pieces.stet).
 - **Pairing** uses each surplus for at most one shortage, and only for the same piece: the same serial number, or for a counted piece the same model in the same shoot. It leaves no shortage unpaired while a surplus that fits is left over. A lender's own surplus goes to their own shortages first, earliest first. Apart from that, a shortage never goes without while a later one in the list gets a surplus that fits it (src/pairing.stet).
-- **Settling** counts a piece as found just when that same piece turns up, even if it was paid for, and never takes it back to being lost or charged. A piece is settled only by receiving that same piece or by agreeing to an offer. Calling off an offer leaves it missing, so that it can be charged again. It isn't charged twice, or while it's waiting for a kit (src/settling.stet).
+- **Settling** counts a piece that isn't back yet as found just when that same piece turns up, even if it was paid for, and never takes it back to being lost or charged. A piece is settled only by receiving that same piece or by agreeing to an offer. Calling off an offer leaves it missing, so that it can be charged again. It isn't charged twice, or while it's waiting for a kit (src/settling.stet).
 
 The proofs stop at those three functions. What feeds them and saves their answers isn't proved, and nor is any SQL. The database checks some of that at each commit (src/database.stet and src/sheet_checks.stet), and the rest is only tested. By the rules' numbers in NOTES.md:
 
