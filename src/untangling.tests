@@ -139,6 +139,18 @@ test "a scarce surplus goes to the kit that's needed soonest" {
   })
 }
 
+test "a kit that joins two shoots doesn't take the surplus from one that's needed sooner" {
+  with_cast(cast => {
+    long = rent(cast.bo, cast.crew, [batteries(1)], 1, 9)
+    needed = rent(cast.ann, cast.crew, [batteries(1)], 1, 2)
+    _ = (needed.take_back([]), scenes.book_kit(cast.ann, needed.kit_id, cast.crew, 10, 12))
+    move_clock(day * 4)
+    _ = rent(cast.cy, cast.crew, [batteries(1)], 5, 7).take_back([batteries(2)])
+    _ = long.take_back([])
+    expect needed.shortages() == ["swapped"] and long.shortages() == ["lost"]
+  })
+}
+
 // ## Handovers that are recorded late
 
 // Bo's kit went out to this crew two days ago, with two batteries.
