@@ -369,6 +369,54 @@ fn record(seen: Sighting, rental: Rental, is_lendable: Bool) {
   if not late.is_empty() { expect rental.take_back_late(late).status() == 200 }
 }
 
+// ## Too few spares
+
+// Each kit comes back a battery short. The last is returned a day after the others, and Cy's spares
+// reach a sheet before that, after it or on a late return.
+type NextDay = Int where 10 <= it <= 12
+data ShortKit { needed_on: NextDay?, has_stand_in: Bool, is_paid: Bool }
+type ShortKits = List<ShortKit> where 2 <= it.size <= 4
+type SparesCome = first | last | late
+
+test "scarce spares go by need, whichever sheet brings them into the shoot" (kits: ShortKits) {
+  set_time_limit(5m)
+  (spares, spares_come) = (kits.size / 2, each(SparesCome.all))
+  with_cast(cast => {
+    other = add_party("other", "crew")
+    var rentals = List<Rental>(), ranks = List<(Bool, Int, Int)>()
+    for at, kit in kits {
+      rental = rent([cast.ann, cast.bo][at % 2], cast.crew, [batteries(1)])
+      if kit.needed_on is some(from_day) {
+        _ = scenes.book_kit(rental.lender, rental.kit_id, other, from_day, 20)
+      }
+
+      is_back = at < kits.size - 1
+      (is_paid, has_stand_in) = (is_back and kit.is_paid, is_back and kit.has_stand_in)
+      if is_back { expect rental.take_back([]).status() == 200 }
+      if is_paid { expect charge_everything(cast, rental) == 1 }
+      if has_stand_in {
+        _ = rental.lender.client.put("/shortages/{at + 1}/stand-in", `{"has_stand_in":true}`)
+      }
+
+      needed_on = if has_stand_in { none } else { kit.needed_on }
+      ranks.push((is_paid, needed_on else Int.max_value(), at))
+      rentals.push(rental)
+    }
+
+    move_clock(day * 2)
+    (cy, bag) = (rent(cast.cy, cast.crew, [batteries(1)], 2), [batteries(1 + spares)])
+    if spares_come == :first { _ = cy.take_back(bag) }
+    _ = rentals[kits.size - 1].take_back([])
+    if spares_come == :last { _ = cy.take_back(bag) }
+    if spares_come == :late { _ = (cy.take_back([]), cy.take_back_late(bag)) }
+
+    for at, rental in rentals {
+      ahead = ranks.count(rank => rank < ranks[at])
+      expect (rental.shortages() == ["swapped"]) == (ahead < spares)
+    }
+  })
+}
+
 // ## Failures
 
 test "whatever fails, returns that are sent again are counted once" {
