@@ -35,7 +35,7 @@ fn take_back(user: User, edit tx: Tx, id: Int, sheet: NewSheet) -> Booking {
     where id = {id} returning *
     """))
 
-  untangling.pair_strays_of(edit tx, returned)
+  untangling.pair_strays_of(edit tx, returned, :return_)
   returned
 }
 
@@ -46,7 +46,7 @@ fn take_back_late(user: User, edit tx: Tx, id: Int, sheet: NewSheet) -> Booking 
   came_back = sheets.record(edit tx, user, booking, :late_return, sheet)
   untangling.note_sightings(edit tx, came_back)
   _ = tx.insert_all(access.all_surpluses(), rows_of(booking, came_back))
-  untangling.pair_strays_of(edit tx, booking)
+  untangling.pair_strays_of(edit tx, booking, :late_return)
   booking
 }
 

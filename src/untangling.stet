@@ -5,6 +5,7 @@ import ./access
 import ./bookings { Booking }
 import ./pairing { Stray }
 import ./pieces { Piece }
+import ./sheets
 import ./shoots
 import ./shortages { Shortage }
 import ./surpluses
@@ -71,7 +72,7 @@ data Unclaimed is Row { id: Int, piece: Piece, lender_id: Int, shoot_id: Int? }
 
 // Call this in the transaction that adds a booking's shortages or surpluses. Pairs that were made
 // before are left alone, since those pieces may be on their way.
-pub fn pair_strays_of(edit tx: Tx, booking: Booking) {
+pub fn pair_strays_of(edit tx: Tx, booking: Booking, sheet: sheets.Kind) {
   booking_ids = shoots.booking_ids(edit tx, booking)
   serials =
     tx.all<Text?>("select serial from {access.lines_of(booking.id)} where serial is not null")
@@ -94,14 +95,14 @@ pub fn pair_strays_of(edit tx: Tx, booking: Booking) {
       """)
     .read_only()
 
-  // The booking's own shortages come first, so that a late return settles those. One that's
-  // paid for comes last, since its lender isn't waiting for it. Of the rest, the kit that's needed
-  // soonest goes first.
+  // A late return settles its own booking's shortages first. One that's paid for comes last, since
+  // its lender isn't waiting for it. Of the rest, the kit that's needed soonest goes first.
+  is_late = sheet == :late_return
   upcoming = bookings.upcoming(access.all_bookings().read_only())
   open = tx.all<Open>("""
     select shortage.*, home.lender_id, home.shoot_id from {shortages.with_waits(unexplained)} shortage
     join {access.all_bookings()} home on home.id = shortage.booking_id
-    order by shortage.booking_id <> {booking.id}, shortage.state = 'paid',
+    order by ({is_late} and shortage.booking_id = {booking.id}) desc, shortage.state = 'paid',
       (select min(next.starts_at) from {upcoming} next
         where next.kit_id = home.kit_id and not shortage.has_stand_in) nulls last,
       shortage.id
