@@ -201,6 +201,24 @@ test "a lens on a late return is a swap, even if its own kit is booked afterward
   })
 }
 
+test "a lender who has lent out a stray lens, and got it back, is asked to hand it over" {
+  with_cast(cast => {
+    (ann, bo) = (book(cast.ann, cast.crew), rent_from_bo(cast, cast.crew))
+    _ = bo.take_back([batteries(2), lens("A")])
+    _ = rent(cast.bo, add_party("other", "crew"), [lens("A")]).take_back([lens("A")])
+    _ = (ann.hand_over([lens("A")]), ann.take_back([]))
+    expect ann.shortages() == ["swapped"]
+    expect column(cast.bo.client, "/transfers", "to_lender") == ["ann"]
+    expect column(support(), "/support/unresolved-pieces", "held_by") == ["bo"]
+    expect cast.ann.client.post("/transfers/1/confirm", `{"serial":"A"}`).status() == 204
+
+    // Once it's home, Bo's return doesn't explain another loss.
+    again = rent(cast.ann, cast.crew, [lens("A")])
+    _ = again.take_back([])
+    expect cast.crew.decide(again.charge(), "agree").status() == 200
+  })
+}
+
 test "a lens that comes back in its own kit after a late handover needs no transfer" {
   with_cast(cast => {
     (ann, bo) = (book(cast.ann, cast.crew), rent_from_bo(cast, cast.crew))
