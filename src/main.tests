@@ -320,8 +320,6 @@ fn Paperwork.outcome_of_item(self, at: Int) -> (Text, Int?) {
     return (if is_before_handover { "paid" } else { "recovered" }, none)
   }
 
-  // It's nobody's surplus, but isn't charged either.
-  if is_lent(seen.ways[at]) and is_before_handover { return ("lost", none) }
   ("swapped", seen.lender)
 }
 
