@@ -1,7 +1,7 @@
 # Notes
 
 ## Open questions about the spec
-- **Who hands back an item that another lender lent out, and got back, before its own late handover was recorded?** It's in their return, so by rule 7 a charge is refused with `was_found`. But it's no surplus there, so it has no transfer. It shows as `lost`, and stays on support's list until it's on a new sheet, such as its lender's late return.
+- **Whose is an item that two lenders were both short of?** Bo's return has a lens, Cy confirms its transfer, and then Ann's late handover lists it too. For Ann it shows as `lost`, has no transfer, and can't be charged or waived, so it stays on support's list until it's on a new return. The alternative is to ask Cy for it.
 - **Does rule 7 cover a return that's out of date?** We take it not to, if before the handover was recorded its own lender had the item back, by a return or a transfer, or support released it. A loss can then be charged.
 - **Does rule 8 cover counted pieces?** We take a sighting to be of a serial number. By rule 11, a spare battery that was returned before a rental began still cancels its shortage if a longer rental joins the two in one shoot, since batteries can have passed through that kit.
 

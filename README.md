@@ -85,7 +85,7 @@ A handover says where an item was when its rental began. That's the booked start
 
 The sheets can't tell late paperwork from a lens that really reached Ann after her booked start, and went out then. This rule favors the crew: if they lose that lens, they can't be charged, and Bo is asked for it.
 
-If the lens's last return was another lender's, during Ann's rental, but it had gone out with that kit too, it's nobody's surplus. It then shows as `lost` and has no transfer, but a charge is still refused with `was_found`.
+If the lens's last return was another lender's, during Ann's rental, and it had gone out with that kit too, it becomes their surplus when Ann's kit comes back without it. But if a third lender has confirmed a transfer of it from there, it shows as `lost` and has no transfer, though a charge is still refused with `was_found`.
 
 ## What's proved, and what isn't
 Three decisions are proved, for every input:

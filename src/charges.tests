@@ -131,6 +131,7 @@ test "a lens isn't charged if it went from another lender's return to a third le
     expect cast.cy.client.post("/transfers/1/confirm", `{"serial":"A"}`).status() == 204
     _ = (ann.hand_over([lens("A")]), ann.take_back([]))
     expect ann.charge().text_at("code") == "was_found"
+    expect column(cast.bo.client, "/transfers", "id").is_empty()
   })
 }
 

@@ -89,6 +89,11 @@ fn agreement_to(shortage_id: Int) -> List<Sql> {
   ]
 }
 
+// Lists the lens A as shortage 1, as a return would if it overlooked where the lens is.
+fn lens_listed_as_lost(booking_id: Int) -> Sql {
+  "insert into shortage (id, booking_id, model_id, serial) values (1, {booking_id}, 2, 'A')"
+}
+
 // Puts a piece on a late return of booking 2, as if no surplus were made, or it was closed at once.
 fn unnoticed(model_id: Int, serial: Text? = none) -> Sql {
   """
@@ -125,7 +130,8 @@ test "the database refuses to charge for an item that another lender lent out an
     ann = book(cast.ann, cast.crew, from_day)
     _ = rent(cast.bo, add_party("other", "crew"), [lens("A")]).take_back([lens("A")])
     move_clock(day * 2)
-    _ = (ann.hand_over([lens("A")]), ann.take_back([]))
+    _ = ann.hand_over([lens("A")])
+    expect outcome([lens_listed_as_lost(ann.id)]) == "saved"
     expect outcome(offer_for(1)).contains(verdict)
   })
 }
@@ -135,7 +141,7 @@ test "the database refuses to charge for an item whose surplus a late handover c
     _ = rent(cast.bo, cast.crew, [batteries(1)]).take_back([batteries(1), lens("A")])
     ann = rent(cast.ann, cast.crew, [lens("A")])
     expect outcome(["update surplus set state = 'seen_elsewhere'"]) == "saved"
-    _ = ann.take_back([])
+    expect outcome([lens_listed_as_lost(ann.id)]) == "saved"
     expect outcome(offer_for(1)).contains("item_is_on_no_sheet")
   })
 }

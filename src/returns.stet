@@ -1,6 +1,5 @@
 // A lender records what came back, and the service notes each piece that's short or surplus.
 import error
-import sql { Row }
 import server/db { Tx }
 import server/http
 import server/row
@@ -10,7 +9,7 @@ import ./bookings { Booking }
 import ./pieces { Piece }
 import ./sheets { NewSheet }
 import ./shoots
-import ./untangling
+import ./untangling { PieceOfBooking }
 
 pub fn add_routes(edit router: http.Router<Text>) {
   router.change("POST /bookings/:id/return", take_back)
@@ -27,6 +26,7 @@ fn take_back(user: User, edit tx: Tx, id: Int, sheet: NewSheet) -> Booking {
   differences = pieces.compare(sheets.handed_over(edit tx, booking), came_back)
   _ = tx.insert_all(access.all_shortages(), rows_of(booking, differences.short))
   _ = tx.insert_all(access.all_surpluses(), rows_of(booking, differences.surplus))
+  untangling.note_items_held_elsewhere(edit tx, booking)
 
   shoot_id = shoots.join(edit tx, booking)
   returned = row.required(tx.execute_one<Booking>("""
@@ -49,8 +49,6 @@ fn take_back_late(user: User, edit tx: Tx, id: Int, sheet: NewSheet) -> Booking 
   untangling.pair_strays_of(edit tx, booking, :late_return)
   booking
 }
-
-data PieceOfBooking is Row { booking_id: Int, piece: Piece }
 
 fn rows_of(booking: Booking, found: [Piece]) -> List<PieceOfBooking> {
   found.map(piece => PieceOfBooking { booking_id: booking.id.value, piece })

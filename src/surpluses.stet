@@ -1,4 +1,5 @@
-// A surplus is one piece that was in a return and hadn't gone out with that kit.
+// A surplus is one piece that was in a return and hadn't gone out with that kit, or had but
+// turns out to be another lender's.
 import error
 import json { Json }
 import sql { Row }

@@ -1,7 +1,7 @@
 // After each return, sets the surpluses against the shortages that they could explain.
 import sql { Row }
 import server/db { Tx }
-import ./access
+import ./access { Shortages }
 import ./bookings { Booking }
 import ./pairing { Stray }
 import ./pieces { Piece }
@@ -41,30 +41,63 @@ pub fn note_handover(edit tx: Tx, booking: Booking) {
     """)
 }
 
-// Whether a missing item's last return was another lender's, made during its rental. Pairing can't
-// tell, since an item that they lent out and got back before its own handover was recorded is no
-// surplus. A return doesn't count if support released the item, or it has gone home from there.
-pub fn is_with_another_lender(edit tx: Tx, shortage: Shortage) -> Bool {
-  serial = shortage.piece.serial else return false
-  sighting = tx.one<Int>("""
-    select line.id from (
-      select * from {access.all_lines()}
-      where model_id = {shortage.piece.model_id} and serial = {serial} and sheet <> 'handover'
-      order by id desc limit 1) line
+// `booking_id` is that of the return. The item has moved on if it went from there to a third
+// lender, who was short of it too.
+data Sighting is Row { booking_id: Int, piece: Piece, has_moved_on: Bool }
+
+// The last return of each missing item, if that was another lender's and made during its rental. A
+// return doesn't count if support released the item, or it has gone home from there.
+fn last_seen_elsewhere(missing: sql.Rows<Shortages>) -> sql.Rows<Sighting> {
+  """
+    select line.booking_id, short.model_id, short.serial,
+      coalesce(fate.has_moved_on, false) as has_moved_on
+    from {missing} short
+    join {access.all_bookings()} home on home.id = short.booking_id
+    cross join lateral (
+      select seen.booking_id, seen.recorded_at from {access.all_lines()} seen
+      where seen.model_id = short.model_id and seen.serial = short.serial
+        and seen.sheet <> 'handover'
+      order by seen.id desc limit 1) line
     join {access.all_bookings()} away on away.id = line.booking_id
-    join {access.all_bookings()} home on home.id = {shortage.booking_id}
+    cross join lateral (
+      select bool_or(extra.state = 'released' or taker.lender_id = home.lender_id) as is_outdated,
+        bool_or(taker.lender_id <> away.lender_id) as has_moved_on
+      from {access.all_surpluses()} extra
+      left join {access.all_shortages()} canceled on canceled.surplus_id = extra.id
+      left join {access.all_bookings()} taker on taker.id = canceled.booking_id
+      where extra.booking_id = line.booking_id
+        and extra.model_id = short.model_id and extra.serial = short.serial) fate
     where away.lender_id <> home.lender_id
       and line.recorded_at > least(home.starts_at, home.handed_over_at)
-      and not exists (
-        select 1 from {access.all_surpluses()} extra
-        left join {access.all_shortages()} canceled on canceled.surplus_id = extra.id
-        left join {access.all_bookings()} taker on taker.id = canceled.booking_id
-        where extra.booking_id = line.booking_id
-          and extra.model_id = line.model_id and extra.serial = line.serial
-          and (extra.state = 'released' or taker.lender_id = home.lender_id))
+      and fate.is_outdated is not true
+    """
+}
+
+pub fn is_with_another_lender(edit tx: Tx, shortage: Shortage) -> Bool {
+  missing = access.all_shortages().where("id = {shortage.id}").read_only()
+  tx.one<Sighting>("select * from {last_seen_elsewhere(missing)} sighting") is not none
+}
+
+pub data PieceOfBooking is Row { booking_id: Int, piece: Piece }
+
+// An item that another lender lent out and got back, before its own handover was recorded, wasn't
+// a surplus then. It becomes one when its own kit comes back without it.
+pub fn note_items_held_elsewhere(edit tx: Tx, booking: Booking) {
+  unexplained = access.all_shortages()
+    .where("booking_id = {booking.id} and serial is not null")
+    .where("""
+      not exists (
+        select 1 from {access.all_surpluses()} spare where spare.state = 'unclaimed'
+          and spare.model_id = shortage.model_id and spare.serial = shortage.serial)
+      """)
+    .read_only()
+
+  held = tx.all<PieceOfBooking>("""
+    select * from {last_seen_elsewhere(unexplained)} sighting where not has_moved_on
+    order by model_id, serial
     """)
 
-  sighting is not none
+  _ = tx.insert_all(access.all_surpluses(), held)
 }
 
 data Open is Row { shortage: Shortage, lender_id: Int, shoot_id: Int? }
