@@ -1,5 +1,5 @@
 import keys { KeyChecks }
-import server/scenarios
+import server/scenarios { day, move_clock }
 import ./scenes { Rental, batteries, book, lens, rent, support, with_cast }
 
 with scenarios
@@ -64,5 +64,17 @@ test "a piece that another lender finds late is a swap" {
     (ann, bo) = (rent(cast.ann, cast.crew, [lens("A")]), rent(cast.bo, cast.crew, [lens("B")]))
     _ = (ann.take_back([]), bo.take_back([lens("B")]), bo.take_back_late([lens("A")]))
     expect ann.shortages() == ["swapped"]
+  })
+}
+
+test "one late battery cancels one shortage, even if its sheet is sent again days later" {
+  with_cast(cast => {
+    ann = rent(cast.ann, cast.crew, [batteries(2)])
+    bo = rent(cast.bo, cast.crew, [batteries(1)])
+    _ = (ann.take_back([]), bo.take_back([batteries(1)]), bo.take_back_late([batteries(1)]))
+    move_clock(day * 3)
+    again = bo.take_back_late([batteries(1)])
+    expect ann.shortages() == ["swapped", "lost"]
+    expect again.status() == 409 and again.text_at("code") == "already_done"
   })
 }
