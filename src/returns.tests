@@ -78,3 +78,28 @@ test "one late battery cancels one shortage, even if its sheet is sent again day
     expect again.status() == 409 and again.text_at("code") == "already_done"
   })
 }
+
+type OneOfTwo = Int where 0 <= it <= 1
+type Days = Int where 0 <= it <= 400
+data Sending { booking: OneOfTwo, key: OneOfTwo, pause: Days }
+type Sendings = List<Sending> where 1 <= it.size <= 5
+
+test "a booking gets one late sheet for each key, whenever it's sent" (sendings: Sendings) {
+  set_time_limit(5m)
+  with_cast(cast => {
+    rentals = [cast.ann, cast.bo].map(lender => rent(lender, cast.crew, [batteries(1)]))
+    for rental in rentals { _ = rental.take_back([batteries(1)]) }
+
+    for sending in sendings + sendings {
+      rental = rentals[sending.booking]
+      client = rental.lender.client.with_header("idempotency-key", "key-{sending.key}")
+      _ = client.post("/bookings/{rental.id}/late-returns", scenes.sheet([batteries(1)]))
+      move_clock(day * sending.pause)
+    }
+
+    for at, rental in rentals {
+      used = sendings.filter(sending => sending.booking == at).map(sending => sending.key)
+      expect rental.surpluses().size == Set.of(used).size
+    }
+  })
+}
