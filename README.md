@@ -39,7 +39,7 @@ Here a crew returns Ann's lens and one of her batteries in Bo's bag:
     get $ADMIN_TOKEN /support/unresolved-pieces      # None are left.
 
 ## Routes
-Each takes a bearer token. Lenders and crews see their own rentals, and support sees them all. A list has `items`, and a `next` to send back as `?after=`. A write that's repeated with the same `Idempotency-Key` header is done once.
+Each takes a bearer token. Lenders and crews see their own rentals, and support sees them all. A list has `items`, and a `next` to send back as `?after=`. A write that's repeated with the same `Idempotency-Key` header within a day is done once. A late return's key is kept for good, and a later repeat gets 409 `already_done`.
 
 | Route | Who | What |
 |-|-|-|

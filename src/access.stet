@@ -186,6 +186,13 @@ pub fn lines_of(booking_id: Id<Bookings>) -> sql.Writable<Lines, sql.Everyone> {
   Lines.rows().restrict_to("booking_id = {booking_id}")
 }
 
+pub type LateReturnKeys {}
+LateReturnKeys is tables.Shared { name = "late_return_key" }
+
+pub fn late_return_keys_of(booking_id: Id<Bookings>) -> sql.Writable<LateReturnKeys, sql.Everyone> {
+  LateReturnKeys.rows().restrict_to("booking_id = {booking_id}")
+}
+
 // ## What a return left over
 // Each row is one piece, and is seen by those who see its booking.
 

@@ -215,5 +215,16 @@ pub Migrations is db.Schema {
     ).ignorable(),
     db_rules.on_update("sheet_is_never_edited", "sheet_line", "false").ignorable(),
     db_rules.on_delete("sheet_is_never_deleted", "sheet_line", "false").ignorable(),
+
+    db.step(
+      "create_late_return_key",
+      """
+        create table late_return_key (
+          booking_id bigint not null references booking,
+          recorded_by bigint not null references account,
+          key_hash bytea not null,
+          primary key (booking_id, recorded_by, key_hash))
+        """,
+    ).ignorable(),
   ]
 }

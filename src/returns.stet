@@ -39,15 +39,31 @@ fn take_back(user: User, edit tx: Tx, id: Int, sheet: NewSheet) -> Booking {
   returned
 }
 
+data SentWith is http.Header { idempotency_key: Text }
+
 // For pieces that were overlooked in the bag, or that the crew brought afterward.
-fn take_back_late(user: User, edit tx: Tx, id: Int, sheet: NewSheet) -> Booking {
+fn take_back_late(user: User, edit tx: Tx, id: Int, sheet: NewSheet, sent: SentWith) -> Booking {
   booking = bookings.to_record(edit tx, user, id, :returned)
   error.check(not sheet.lines.is_empty(), "A late return needs at least one piece.")
+  use_key(edit tx, user, booking, sent.idempotency_key)
   came_back = sheets.record(edit tx, user, booking, :late_return, sheet)
   untangling.note_sightings(edit tx, came_back)
   _ = tx.insert_all(access.all_surpluses(), rows_of(booking, came_back))
   untangling.pair_strays_of(edit tx, booking, :late_return)
   booking
+}
+
+// The library forgets a key after a day, and a lender's device may retry later than that.
+fn use_key(edit tx: Tx, user: User, booking: Booking, key: Str) {
+  added = tx.execute_one<Int>("""
+    insert into {access.late_return_keys_of(booking.id)} (booking_id, recorded_by, key_hash)
+    values ({booking.id}, {user.id}, sha256(convert_to({key}, 'UTF8')))
+    on conflict do nothing returning booking_id
+    """)
+
+  if added is none {
+    fail error.conflict("A late return with that key is recorded already.", code: "already_done")
+  }
 }
 
 fn rows_of(booking: Booking, found: [Piece]) -> List<PieceOfBooking> {
