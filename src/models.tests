@@ -25,3 +25,13 @@ test "a crew reads the catalog, but can't add to it" {
     expect crew.post("/models", `{"name":"Lens","tracking":"serial"}`).status() == 403
   })
 }
+
+test "a name that's pasted with a no-break space or hyphen is the same model" {
+  with_server(() => {
+    ann = add_party("ann", "lender").client
+    _ = scenes.add_model("Sony\u{a0}NP\u{2011}F970", "count")
+    expect ann.get("/models?name=NP-F970").int_at("items.size") == 1
+    again = ann.post("/models", `{"name":"Sony NP-F970","tracking":"count"}`)
+    expect again.status() == 409
+  })
+}
