@@ -35,3 +35,27 @@ test "a name that's pasted with a no-break space or hyphen is the same model" {
     expect again.status() == 409
   })
 }
+
+// Unicode's own lists of spaces, dashes and invisible characters.
+fn separators() -> List<Char> {
+  var found = List<Char>()
+  for property in ["White_Space", "Dash", "Default_Ignorable_Code_Point"] {
+    ranges = unicode.property_ranges(property) else panic("Unicode has that property")
+    for range in ranges.chunks(2) {
+      for code in range[0]..=range[1] {
+        found.push(Char.of(u32(code)) else panic("it isn't a surrogate"))
+      }
+    }
+  }
+
+  found
+}
+
+test "no space, dash or invisible character makes a new model, and other ASCII does" {
+  for c in separators() { expect name_key("{c}NP{c}F970{c}") == name_key("NPF970") }
+
+  for byte in 33..=126 {
+    c = Char(u8(byte))
+    if c != '-' { expect name_key("NP{c}F970") != name_key("NPF970") }
+  }
+}
