@@ -24,7 +24,7 @@
 - A missing piece waits for each of the crew's rentals that had begun when its own return was recorded, until that's returned or canceled. That includes one whose handover was never recorded.
 - A crew can cancel a booking only before it starts. A booking may start in the past, for late paperwork.
 - A kit has one booking at a time, and can't go out until its last return is recorded.
-- A model's name is unique apart from case, spaces and hyphens. Pieces of different models never cancel each other, so lenders should search the catalog before adding to it.
+- A model's name is unique apart from case, invisible characters, and spaces and dashes of any kind. Pieces of different models never cancel each other, so lenders should search the catalog before adding to it.
 - Only a serial number's letters and digits count, in any case. It's ASCII, of up to 64 characters.
 - An item can't be handed over while it's out, or is missing from a return, even if it was paid for.
 - A serial number on any lender's return or late return says where that item is now. An earlier surplus of it becomes `seen_elsewhere`, and its transfer follows it.

@@ -226,5 +226,24 @@ pub Migrations is db.Schema {
           primary key (booking_id, recorded_by, key_hash))
         """,
     ).ignorable(),
+
+    // Keys lose every kind of separator. Of two models that would share a key, one keeps its old
+    // key.
+    db.step(
+      "rekey_models",
+      """
+        update model set name_key = wanted.name_key from (
+          select min(id) as id, regexp_replace(name_key,
+            '[\\u0009-\\u000d\\u0085\\u00a0\\u00ad\\u034f\\u058a\\u05be\\u061c\\u115f\\u1160\\u1400'
+            '\\u1680\\u17b4\\u17b5\\u1806\\u180b-\\u180f\\u2000-\\u2015\\u2028-\\u202f\\u2053'
+            '\\u205f-\\u206f\\u207b\\u208b\\u2212\\u2e17\\u2e1a\\u2e3a\\u2e3b\\u2e40\\u2e5d\\u3000'
+            '\\u301c\\u3030\\u30a0\\u3164\\ufe00-\\ufe0f\\ufe31\\ufe32\\ufe58\\ufe63\\ufeff\\uff0d'
+            '\\uffa0\\ufff0-\\ufff8\\U00010d6e\\U00010ead\\U0001bca0-\\U0001bca3'
+            '\\U0001d173-\\U0001d17a\\U000e0000-\\U000e0fff]', '', 'g') as name_key
+          from model group by 2) wanted
+        where model.id = wanted.id
+          and not exists (select 1 from model taken where taken.name_key = wanted.name_key)
+        """,
+    ).ignorable(),
   ]
 }

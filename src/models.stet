@@ -22,8 +22,19 @@ pub Tracking is Row
 
 pub data Model is Json, Row { id: Id<Models>, name: Text, tracking: Tracking }
 
-// Names that differ only in case, spaces or hyphens have the same key.
-fn name_key(name: Str) -> Text { unicode.name_key(name).replace(" ", "").replace("-", "") }
+// Names that differ only in case or separators have the same key. Keys are stored, so a change here
+// needs a migration.
+fn name_key(name: Str) -> Text {
+  unicode.name_key(unicode.split_where(name, is_separator).join(""))
+}
+
+// A name that's pasted from a web page can have any kind of space or dash, or an invisible one.
+fn is_separator(c: Char) -> Bool {
+  c.is_space()
+    or unicode.is_default_ignorable(c)
+    or unicode.category(c) == :dash_punctuation
+    or c is '\u{2053}' | '\u{207b}' | '\u{208b}' | '\u{2212}'  // a swung dash, and minus signs
+}
 
 expect name_key("Sony NP-F970") == name_key(" sony npf 970")
 expect name_key("50mm f/1.4") != name_key("50mm f/14")

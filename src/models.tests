@@ -1,6 +1,11 @@
 import keys { KeyChecks }
+import sql { Sql }
+import server/db { Schema }
 import server/scenarios
-import ./scenes { add_party, with_server }
+import server/test_db
+import ./database
+import ./main
+import ./scenes { add_party, column, support, with_server }
 
 with scenarios
 with Keys, KeyChecks = scenes.test_keys()
@@ -58,4 +63,28 @@ test "no space, dash or invisible character makes a new model, and other ASCII d
     c = Char(u8(byte))
     if c != '-' { expect name_key("NP{c}F970") != name_key("NPF970") }
   }
+}
+
+const steps_before_rekeying = 27
+
+test "an earlier build's models are found by their new keys, and its duplicates are kept" {
+  names: List<Text> = ["a\u{2011}1", "a1", "b\u{a0}1", "b\u{2013}1"]
+  runs = separators().chunks(90).map(chunk => chunk.map(c => "{c}").join(""))
+  stored = names + List.filled_by(runs.size, at => "c{runs[at]}x{at}")
+  models: Sql = """
+    insert into model (name, name_key, tracking)
+    select name, translate(name, ' -', ''), 'count' from unnest({stored}::text[]) name
+    """
+
+  test_db.run(
+    main.main,
+    database.Migrations.steps[..steps_before_rekeying],
+    inserts: [models],
+    () => {
+      expect column(support(), "/models?name=a1", "id") == ["2"]
+      expect column(support(), "/models?name=b1", "id") == ["3"]
+      expect column(support(), "/models?name=cx", "id").size == runs.size
+      expect column(support(), "/models", "id").size == stored.size
+    },
+  )
 }
