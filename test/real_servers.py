@@ -8,6 +8,7 @@ import urllib.error
 import urllib.request
 import uuid
 from concurrent.futures import ThreadPoolExecutor
+from contextlib import contextmanager
 
 ADMIN = "a-token-for-this-script-only"
 PORTS = [int(os.environ["PORT"]) + copy for copy in range(2)]
@@ -120,27 +121,34 @@ def wait_until_up(copy):
     raise SystemExit("the server didn't start")
 
 
-with open("servers.log", "w") as log:
-    servers = [
-        subprocess.Popen(
-            [os.environ["PROGRAM"]],
-            env={**os.environ, "PORT": str(port), "ADMIN_TOKEN": ADMIN},
-            stdout=log,
-            stderr=log,
-        )
-        for port in PORTS
-    ]
-try:
-    for copy in range(2):
-        wait_until_up(copy)
-    call(ADMIN, "/models", {"name": "Battery", "tracking": "count"})
-    call(ADMIN, "/models", {"name": "Lens", "tracking": "serial"})
-    lenders = [add_party("lender") for _ in range(3)]
-    race_returns(lenders)
-    swap_largest_kits(*lenders[:2])
-    hand_over_largest_kit_late(*lenders[:2])
-finally:
-    for server in servers:
-        server.terminate()
-    for server in servers:
-        server.wait()
+@contextmanager
+def two_servers():
+    with open("servers.log", "w") as log:
+        servers = [
+            subprocess.Popen(
+                [os.environ["PROGRAM"]],
+                env={**os.environ, "PORT": str(port), "ADMIN_TOKEN": ADMIN},
+                stdout=log,
+                stderr=log,
+            )
+            for port in PORTS
+        ]
+    try:
+        for copy in range(2):
+            wait_until_up(copy)
+        call(ADMIN, "/models", {"name": "Battery", "tracking": "count"})
+        call(ADMIN, "/models", {"name": "Lens", "tracking": "serial"})
+        yield
+    finally:
+        for server in servers:
+            server.terminate()
+        for server in servers:
+            server.wait()
+
+
+if __name__ == "__main__":
+    with two_servers():
+        lenders = [add_party("lender") for _ in range(3)]
+        race_returns(lenders)
+        swap_largest_kits(*lenders[:2])
+        hand_over_largest_kit_late(*lenders[:2])
