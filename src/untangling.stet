@@ -106,6 +106,18 @@ data Unclaimed is Row { id: Int, piece: Piece, lender_id: Int, shoot_id: Int? }
 // Call this in the transaction that adds a booking's shortages or surpluses. Pairs that were made
 // before are left alone, since those pieces may be on their way.
 pub fn pair_strays_of(edit tx: Tx, booking: Booking, sheet: sheets.Kind) {
+  (open, unclaimed) = load_strays(edit tx, booking, sheet)
+  partners = pairing.pair_up(
+    open.map(each => stray(each.shortage.piece, each.lender_id, each.shoot_id)),
+    unclaimed.map(each => stray(each.piece, each.lender_id, each.shoot_id)),
+  )
+
+  for at, partner in partners {
+    if partner is some(to) { save_pair(edit tx, open[at], unclaimed[to]) }
+  }
+}
+
+fn load_strays(edit tx: Tx, booking: Booking, sheet: sheets.Kind) -> (List<Open>, List<Unclaimed>) {
   booking_ids = shoots.booking_ids(edit tx, booking)
   serials =
     tx.all<Text?>("select serial from {access.lines_of(booking.id)} where serial is not null")
@@ -141,14 +153,7 @@ pub fn pair_strays_of(edit tx: Tx, booking: Booking, sheet: sheets.Kind) {
       shortage.id
     """)
 
-  partners = pairing.pair_up(
-    open.map(each => stray(each.shortage.piece, each.lender_id, each.shoot_id)),
-    unclaimed.map(each => stray(each.piece, each.lender_id, each.shoot_id)),
-  )
-
-  for at, partner in partners {
-    if partner is some(to) { save_pair(edit tx, open[at], unclaimed[to]) }
-  }
+  (open, unclaimed)
 }
 
 fn stray(piece: Piece, lender_id: Int, shoot_id: Int?) -> Stray {

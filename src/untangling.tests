@@ -3,6 +3,7 @@ import keys { KeyChecks }
 import tasks
 import time
 import server/scenarios { day, move_clock }
+import server/test_db
 import ./scenes {
   Cast, Party, Rental, add_party, batteries, book, column, lens, monitor, rent, support, with_cast,
 }
@@ -319,5 +320,36 @@ test "a kit can be returned, and its lens is settled, if an early handover races
     expect statuses == [200, 200] and ann.take_back([]).status() == 200
     expect ann.shortages() == [if is_seen_since { "swapped" } else { "lost" }]
     expect ann.charge().status() == if is_seen_since { 409 } else { 201 }
+  })
+}
+
+// ## What a return loads
+
+type Pile = Int where 1 <= it <= 50
+type Lack = Int where 0 <= it <= 3
+
+test "a return loads only the spares that its shoot's shortages could take" (
+  pile: Pile,
+  lack: Lack,
+) {
+  with_cast(cast => {
+    for lender in [cast.bo, cast.cy] {
+      lenses = List.filled_by(pile, at => lens("{lender.id}X{at}"))
+      _ = rent(lender, cast.crew, [batteries(1)]).take_back(lenses + [batteries(1 + pile)])
+    }
+
+    with db.Pool = db.new_pool(), db.Db = test_db.of_scene() {
+      (open, unclaimed) = db.transaction(tx => {
+        tx.execute("""
+          insert into {access.all_shortages()} (booking_id, model_id, serial) values (1, 2, 'A')
+          """)
+        battery = PieceOfBooking { booking_id: 1, piece: Piece { model_id: 1, serial: none } }
+        _ = tx.insert_all(access.all_shortages(), List.filled(lack, battery))
+        booking = tx.find<Booking>(access.all_bookings(), 1) else panic("it was just returned")
+        load_strays(edit tx, booking, :return_)
+      })
+
+      expect open.size == 1 + lack and unclaimed.size == 2 * min(pile, lack)
+    }
   })
 }
