@@ -122,14 +122,6 @@ fn load_strays(edit tx: Tx, booking: Booking, sheet: sheets.Kind) -> (List<Open>
   serials =
     tx.all<Text?>("select serial from {access.lines_of(booking.id)} where serial is not null")
 
-  unclaimed = tx.all<Unclaimed>("""
-    select surplus.*, home.lender_id, home.shoot_id from {access.all_surpluses()}
-    join {access.all_bookings()} home on home.id = surplus.booking_id
-    where surplus.state = 'unclaimed'
-      and (surplus.booking_id = any({booking_ids}) or surplus.serial = any({serials}))
-    order by surplus.id
-    """)
-
   unexplained = access.all_shortages()
     .where("state <> 'recovered'")
     .where("(booking_id = any({booking_ids}) or serial = any({serials}))")
@@ -153,7 +145,30 @@ fn load_strays(edit tx: Tx, booking: Booking, sheet: sheets.Kind) -> (List<Open>
       shortage.id
     """)
 
+  unclaimed = spares_for(edit tx, open.map(each => each.shortage.piece), booking_ids)
   (open, unclaimed)
+}
+
+// Late returns let a lender add any number of spares. So this takes only each lender's oldest, and
+// no more of a model than are missing.
+fn spares_for(edit tx: Tx, missing: [Piece], booking_ids: [Int]) -> List<Unclaimed> {
+  model_ids = missing.map(piece => piece.model_id)
+  serials = missing.filter_map(piece => piece.serial)
+  tx.all<Unclaimed>("""
+    select spare.id, spare.model_id, spare.serial, spare.lender_id, spare.shoot_id from (
+      select surplus.*, home.lender_id, home.shoot_id, row_number() over (
+        partition by surplus.model_id, surplus.serial, home.lender_id order by surplus.id) as turn
+      from {access.all_surpluses()}
+      join {access.all_bookings()} home on home.id = surplus.booking_id
+      where surplus.state = 'unclaimed' and surplus.model_id = any({model_ids})
+        and (surplus.serial = any({serials})
+          or (surplus.serial is null and surplus.booking_id = any({booking_ids})))) spare
+    join (
+      select model_id, count(*) as pieces from unnest({model_ids}::int8[]) as model_id
+      group by model_id) lack on lack.model_id = spare.model_id
+    where spare.turn <= lack.pieces
+    order by spare.id
+    """)
 }
 
 fn stray(piece: Piece, lender_id: Int, shoot_id: Int?) -> Stray {
