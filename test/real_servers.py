@@ -103,13 +103,15 @@ def swap_largest_kits(ann, bo):
 
 
 def hand_over_largest_kit_late(ann, bo):
-    """A full kit is in another lender's return before its own handover is recorded."""
+    """A full kit is in another lender's return before its own handover is recorded, first as a
+    surplus and then having gone out with their kit."""
     crew = add_party("crew")
-    take_back(bo, rent(bo, crew, batteries(1)), lenses("D"))
-    late = rent(ann, crew, lenses("D"))
-    take_back(ann, late, [])
-    shortages = every(ann, f"/shortages?booking_id={late['id']}")
-    assert [shortage["status"] for shortage in shortages] == ["swapped"] * MAX_PIECES
+    for lent, kit in [(batteries(1), lenses("D")), (lenses("E"), lenses("E"))]:
+        take_back(bo, rent(bo, crew, lent), kit)
+        late = rent(ann, crew, kit)
+        take_back(ann, late, [])
+        shortages = every(ann, f"/shortages?booking_id={late['id']}")
+        assert [shortage["status"] for shortage in shortages] == ["swapped"] * MAX_PIECES
 
 
 def wait_until_up(copy):
