@@ -2,8 +2,12 @@
 
 ## Open questions about the spec
 - **Whose is an item that two lenders were both short of?** Bo's return has a lens, Cy confirms its transfer, and then Ann's late handover lists it too. For Ann it shows as `lost`, has no transfer, and can't be charged or waived, so it stays on support's list until it's on a new return. The alternative is to ask Cy for it.
-- **Does rule 7 cover a return that's out of date?** We take it not to, if before the handover was recorded its own lender had the item back, by a return or a transfer, or support released it. A loss can then be charged.
-- **Does rule 8 cover counted pieces?** We take a sighting to be of a serial number. By rule 11, a spare battery that was returned before a rental began still cancels its shortage if a longer rental joins the two in one shoot, since batteries can have passed through that kit.
+- **Does rule 7 cover a return that's out of date?** We take it not to, if before the handover was recorded its own lender had the item back, by a return or a transfer, or support released it. A loss can then be charged, even if the item is really on its lender's shelf and only the papers were late. The alternative leaves a real second loss with no way to be settled.
+- **Does rule 8 cover counted pieces?** We take a sighting to be of a serial number. By rule 11, a spare battery that was returned before a rental began still cancels its shortage if a longer rental joins the two in one shoot, since batteries can have passed through that kit. That's so even if the longer kit had no batteries. The alternative is to compare the times, as for a serial number.
+- **Does rule 5 wait for the whole shoot?** A piece waits only for rentals that had begun by its own return. So a battery can be charged while a later kit of the shoot is out, and the charge is reversed if that kit has a spare. If it waited for them all, a crew whose rentals always overlap could never be charged.
+- **Should a lender's late return end a counted piece's transfer to them?** The transfer stands, and the late battery is a new surplus. If it's really the one that was carried over, it then cancels a second shortage, against rule 3. The alternative is to count it as the transfer's arrival, which is wrong if it's another battery.
+- **May support correct a sheet?** Nobody can. If Ann's handover has Bo's serial number by mistake, and her return doesn't, Bo can't lend that item until she or support records that it came back to her.
+- **Should accounts have quotas?** We trust those that support adds. A crew can book every kit for years, until each booking is canceled, and a lender can add any number of late returns.
 
 ## Rules that must always hold
 1. A piece found in another lender's return is never charged as lost.
@@ -31,7 +35,7 @@
 - A handover says where an item was when its rental began. An unclaimed surplus of it stays `unclaimed` if it's another lender's and its sheet was recorded after that moment, whoever the crew was. Otherwise it becomes `seen_elsewhere`.
 - A serial number is the one way in which a stranger's sheet changes someone's rental.
 - A sheet can't be edited. A piece that was left off a return goes on a late return, and support can release a surplus that was written down by mistake, unless it has canceled a shortage.
-- A surplus goes first to its own lender's shortages, which are then recovered at once. Otherwise it goes to a piece that isn't paid for, then to the kit that's needed soonest, then to the oldest shortage.
+- A surplus goes first to its own lender's shortages, which are then recovered at once. A late return settles its own booking's before their others. Otherwise it goes to a piece that isn't paid for, then to the kit that's needed soonest, then to the oldest shortage.
 - A counted piece's transfer stands until it's confirmed, since the piece may be on its way. If the crew carries it over, the owner confirms the transfer, and doesn't record a late return.
 - Support can't release a surplus while an overlapping rental, or that very item, is still out.
 - Rule 7 holds when a crew agrees too, so an older offer for such an item can only be declined or withdrawn.

@@ -57,7 +57,7 @@ Each takes a bearer token. Lenders and crews see their own rentals, and support 
 | `GET /bookings/:id/sheets` | anyone | The lines of its sheets |
 | `GET /shortages?booking_id=` | anyone | One for each piece that didn't come back |
 | `PUT /shortages/:id/stand-in` | lender | `{"has_stand_in":true}` says that a spare makes the kit complete |
-| `GET /surpluses?booking_id=&status=` | anyone | One for each piece that hadn't gone out with that kit |
+| `GET /surpluses?booking_id=&status=` | anyone | One for each piece that hadn't gone out with that kit, or turns out to be another lender's |
 | `POST /surpluses/:id/release` | support | Closes an `unclaimed` one that's no lender's |
 | `GET /transfers` | lender, support | Who should hand what to whom |
 | `POST /transfers/:id/confirm` | the lender who was short | Says that it arrived, with its `serial` if it has one |
@@ -67,13 +67,13 @@ Each takes a bearer token. Lenders and crews see their own rentals, and support 
 | `GET /charges?status=` | anyone | `offered`, `agreed`, `declined`, `withdrawn`, or `reversed` if a refund is due |
 | `GET /support/unresolved-pieces?kit_id=` | support | With who holds each, what it's waiting for and when it's needed |
 | `GET /support/incomplete-bookings` | support | Soonest first, with the shortages of each |
-| `GET /healthz` | no token | Whether the server is ready |
+| `GET /healthz` | no token | Whether the server is ready. It doesn't query the database |
 
 A shortage's `status` is one of these. The first four are unresolved.
 
 | Status | Meaning |
 |-|-|
-| `waiting` | The crew still has a kit that it could be in |
+| `waiting` | The crew still has a kit that it had when this return was recorded |
 | `lost` | No surplus explains it. It can be charged, with one exception (below) |
 | `payment_asked` | The crew has yet to answer a charge |
 | `swapped` | It's in another lender's return, and has a transfer |
@@ -90,14 +90,14 @@ If the lens's last return was another lender's, during Ann's rental, and it had 
 ## What's proved, and what isn't
 Three decisions are proved, for every input:
 - **Comparing a handover with a return** gives exactly the pieces that are short and those that are surplus (src/pieces.stet).
-- **Pairing** uses each surplus for at most one shortage, and only for the same piece: the same serial number, or for a counted piece the same model in the same shoot. It leaves no shortage unpaired while a surplus that fits is left over. A lender's own surplus goes to their own shortages first, earliest first. Apart from that, a shortage never goes without while a later one in the list gets a surplus that fits it (src/pairing.stet).
+- **Pairing** uses each surplus for at most one shortage, and only for the same piece: the same model and serial number, or for a counted piece the same model in the same shoot. It leaves no shortage unpaired while a surplus that fits is left over. A lender's own surplus goes to their own shortages first, earliest first. Apart from that, a shortage never goes without while a later one in the list gets a surplus that fits it (src/pairing.stet).
 - **Settling** counts a piece that isn't back yet as found just when that same piece turns up, even if it was paid for, and never takes it back to being lost or charged. A piece is settled only by receiving that same piece or by agreeing to an offer. Calling off an offer leaves it missing, so that it can be charged again. It isn't charged twice, or while it's waiting for a kit (src/settling.stet).
 
-The proofs stop at those three functions. What feeds them and saves their answers isn't proved, and nor is any SQL. The database checks some of that at each commit (src/database.stet and src/sheet_checks.stet), and the rest is only tested. By the rules' numbers in NOTES.md:
+The proofs stop at those three functions. They don't say which of several fitting surpluses is used, or which reason a refusal gives, and they take the lender's word for which piece was received. What feeds them and saves their answers isn't proved, and nor is any SQL. The database checks some of that at each commit (src/database.stet and src/sheet_checks.stet), and the rest is only tested. By the rules' numbers in NOTES.md:
 
 | Rule | Proved | Checked at each commit | Only tested |
 |-|-|-|-|
-| 1. A found piece isn't charged | Pairing, settling | A found piece has no live charge. None is offered or agreed while an unclaimed surplus fits, or for more counted pieces than the shoot's sheets lack, not counting released ones as back | Reading serial numbers, and when support may release a surplus |
+| 1. A found piece isn't charged | Pairing, settling | A found piece has no live charge. None is offered or agreed while an unclaimed surplus fits, or for more counted pieces than the shoot's sheets lack, not counting released ones as back | Reading serial numbers and models' names, and when support may release a surplus |
 | 2. Settled by the same item, or a payment | Settling | A shortage's surplus is the same piece, and a paid one has an agreed charge | That it's the crew who agrees, and the owner who confirms |
 | 3. A surplus cancels one shortage | Pairing | No two shortages have the same surplus | That a repeated request is counted once |
 | 4. Just what's missing is listed | Comparing | | Loading the sheets, and saving the differences |
@@ -114,8 +114,11 @@ The database also refuses to change or delete a sheet's lines. The checks in src
 The tests run the whole server on Postgres. They include:
 - generated mix-ups of lenses and batteries, with the bookings, sheets and transfers in any order, which are checked after each booking and sheet against where the pieces really went
 - a generated late handover of three items and some batteries, among other lenders' and crews' rentals
+- generated shoots with too few spares, and late returns that are sent again after any pause
 - writes that go around the server, to see that the database refuses them
 - every route as a stranger, and two worlds that differ only in the prices of charges and the crew's answer, which no outsider can tell apart
 - races, crashes and lost replies, and two real servers with the largest sheets.
+
+slow/many_spares.py, which is run by hand, records a return beside a million spare batteries.
 
 Outsiders can tell some things. Ids count everyone's rows, a refused booking shows that a kit is taken, and a refused handover shows that a serial number is out or missing. NOTES.md has the rules and the open questions.
