@@ -82,8 +82,21 @@ pub fn Rental.take_back(self, lines: [Text]) -> Reply {
 }
 
 pub fn Rental.take_back_late(self, lines: [Text], key: Str = "late") -> Reply {
+  @send_late_return(sheet(lines), key)
+}
+
+// A sheet that says that none of its counted pieces came by a transfer.
+pub fn sheet_besides_transfers(lines: [Text]) -> Text {
+  `{"besides_transfers":true,"lines":[` + lines.join(",") + "]}"
+}
+
+pub fn Rental.take_back_besides_transfers(self, lines: [Text], key: Str = "late") -> Reply {
+  @send_late_return(sheet_besides_transfers(lines), key)
+}
+
+pub fn Rental.send_late_return(self, body: Str, key: Str) -> Reply {
   client = @lender.client.with_header("idempotency-key", "{key}-{@id}")
-  client.post("/bookings/{@id}/late-returns", sheet(lines))
+  client.post("/bookings/{@id}/late-returns", body)
 }
 
 // Books a new kit and hands it over.

@@ -1,6 +1,6 @@
 import keys { KeyChecks }
-import server/scenarios
-import ./scenes { batteries, column, lens, rent, support, with_cast }
+import server/scenarios { Reply, day, move_clock }
+import ./scenes { Cast, Party, Rental, batteries, column, lens, rent, support, with_cast }
 
 with scenarios
 with Keys, KeyChecks = scenes.test_keys()
@@ -43,5 +43,69 @@ test "a transfer ends when the lender who was short confirms that same piece" {
     expect ann.shortages() == ["recovered", "lost", "recovered"]
     expect bo.surpluses() == ["delivered", "delivered"]
     expect support().get("/transfers").int_at("items.size") == 0
+  })
+}
+
+// ## Late returns while a piece is on its way
+
+// Ann is two batteries short, and one of them is in Bo's return. Returns her rental.
+fn swap_one_and_lose_one(cast: Cast) -> Rental {
+  move_clock(day * 2)
+  (bo, ann) = (rent(cast.bo, cast.crew, [batteries(4)]), rent(cast.ann, cast.crew, [batteries(4)]))
+  _ = (ann.take_back([batteries(2)]), bo.take_back([batteries(5)]))
+  expect ann.shortages() == ["swapped", "lost"]
+  ann
+}
+
+fn expect_transfer_open(reply: Reply) {
+  expect reply.status() == 409 and reply.text_at("code") == "transfer_open"
+}
+
+test "a battery that came by a transfer can't settle a second shortage as a late return" {
+  with_cast(cast => {
+    ann = swap_one_and_lose_one(cast)
+    paths = ["/bookings/2/sheets", "/shortages", "/surpluses", "/transfers"]
+    before = paths.map(path => support().get(path).body)
+    refusal = ann.take_back_late([batteries(1)])
+    expect_transfer_open(refusal)
+    expect refusal.contains("confirm") and refusal.contains("besides_transfers")
+    expect paths.map(path => support().get(path).body) == before
+
+    expect cast.ann.client.post("/transfers/1/confirm", `{}`).status() == 204
+    expect ann.shortages() == ["recovered", "lost"] and ann.charge(at: 1).status() == 201
+    expect ann.take_back_late([batteries(1)], key: "other").status() == 200
+    expect ann.shortages() == ["recovered", "recovered"]
+  })
+}
+
+test "a late battery that's besides the transfer reverses a payment, and leaves the transfer" {
+  with_cast(cast => {
+    ann = swap_one_and_lose_one(cast)
+    expect cast.crew.decide(ann.charge(at: 1), "agree").status() == 200
+    expect ann.take_back_besides_transfers([batteries(1)]).status() == 200
+    expect ann.shortages() == ["swapped", "recovered"]
+    expect column(support(), "/charges", "status") == ["reversed"]
+    expect column(support(), "/transfers", "from_lender") == ["bo"]
+  })
+}
+
+test "a transfer holds up its taker's late batteries on any kit of the shoot, whoever sends them" {
+  with_cast(cast => {
+    move_clock(day * 2)
+    bo = rent(cast.bo, cast.crew, [batteries(4)])
+    first = rent(cast.ann, cast.crew, [batteries(4)])
+    second = rent(cast.ann, cast.crew, [batteries(1), lens("S-100")])
+    _ = (first.take_back([batteries(2)]), second.take_back([batteries(1)]))
+    _ = bo.take_back([batteries(5)])
+    for lender in [cast.ann, Party { ..cast.ann, client: support() }] {
+      refusal = Rental { ..second, lender }.take_back_late([batteries(1), lens("S-100")])
+      expect_transfer_open(refusal)
+      expect second.shortages() == ["lost"]
+    }
+
+    expect second.take_back_late([lens("S-100")], key: "lens").status() == 200
+    expect second.shortages() == ["recovered"]
+    expect bo.take_back_late([batteries(1)]).status() == 200
+    expect column(cast.bo.client, "/transfers", "to_lender") == ["ann", "ann"]
   })
 }
