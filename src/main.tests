@@ -122,14 +122,20 @@ fn Shoot.file_next_paper(edit self, kit: Owner) {
         .status()
       == 200
     :return_ => expect desk.booked().take_back(@unpack(kit, :in_bag(kit))).status() == 200
-    :late_return => {
-      late = @unpack(kit, :in_side_pocket(kit))
-      if not late.is_empty() { expect desk.booked().take_back_late(late).status() == 200 }
-    }
+    :late_return => @empty_side_pocket(kit)
   }
 
   @desks[kit].papers.push(paper)
   @charge_and_check()
+}
+
+// The lender only has to say where these came from if one could be a battery that's on its way.
+fn Shoot.empty_side_pocket(edit self, kit: Owner) {
+  (late, rental) = (@unpack(kit, :in_side_pocket(kit)), @desks[kit].booked())
+  if late.is_empty() or rental.take_back_late(late).status() == 200 { return }
+  expect late.has(batteries(1))
+  expect shortages_of(rental).any(short => short.serial is none and short.status == "swapped")
+  expect rental.take_back_besides_transfers(late).status() == 200
 }
 
 // Gives this kit's lender the things that had this fate, and returns their lines.
@@ -186,11 +192,16 @@ fn Shoot.expect_shortages(self, kit: Owner) {
   }
 }
 
+// A battery that arrives looks like any other, so its lender also tries to record it as late.
 fn Shoot.follow_transfers(edit self) {
   for transfer in json.decode<Transfers>(support().get("/transfers").body).items {
     carry(@things, edit @places, transfer)
     taker = @desks.first_where(desk => desk.lender.id == transfer.to_lender_id)
       else panic("it's for one of the three")
+    if transfer.serial is none {
+      _ = taker.booked().take_back_late([batteries(1)], key: "transfer-{transfer.id}")
+    }
+
     arrival = json.encode(Arrival { serial: transfer.serial })
     expect taker.lender.client.post("/transfers/{transfer.id}/confirm", arrival).status() == 204
   }
@@ -412,6 +423,64 @@ test "scarce spares go by need, whichever sheet brings them into the shoot" (kit
       ahead = ranks.count(rank => rank < ranks[at])
       expect (rental.shortages() == ["swapped"]) == (ahead < spares)
     }
+  })
+}
+
+// ## A transfer that's recorded on another kit
+
+// Ann's first kit and Bo's come back on day 0, and her second is rented on day 2. Cy's rentals may
+// link them. One that's due after day 2 is still out when Bo's battery reaches Ann.
+type LinkDay = Int where 0 <= it <= 2
+data Link { starts_on: LinkDay, extra_days: LinkDay, is_handover_late: Bool, is_other_crew: Bool }
+type Links = List<Link> where 1 <= it.size <= 3
+
+test "a battery that's carried over settles one shortage, whatever links its lender's kits" (
+  links: Links,
+) {
+  set_time_limit(5m)
+  play_links(links)
+}
+
+test "a kit that's still out links two others, even through one that's back" {
+  set_time_limit(5m)
+  back = Link { starts_on: 0, extra_days: 0, is_handover_late: false, is_other_crew: false }
+  out = Link { ..back, starts_on: 1, extra_days: 2, is_handover_late: each(false, true) }
+  play_links(each([back, out], [back, Link { ..out, is_other_crew: true }], [out, out]))
+}
+
+fn play_links(links: [Link]) {
+  with_cast(cast => {
+    (one, other) = ([batteries(1)], add_party("other", "crew"))
+    (first, bo) = (rent(cast.ann, cast.crew, [batteries(2)]), rent(cast.bo, cast.crew, one))
+    _ = (first.take_back([]), bo.take_back([batteries(2)]))
+    second = book(cast.ann, cast.crew, 3, 4)
+    rentals = links.map(link => {
+      book(cast.cy, if link.is_other_crew { other } else { cast.crew }, 1 + link.starts_on, 9)
+    })
+
+    var was_refused = false
+    for today in 0..=5 {
+      for at, link in links {
+        due_on = link.starts_on + 1 + link.extra_days
+        recorded_on = if link.is_handover_late { due_on } else { link.starts_on }
+        if today == recorded_on { expect rentals[at].hand_over(one).status() == 200 }
+        if today == due_on { expect rentals[at].take_back(one).status() == 200 }
+      }
+
+      if today == 2 {
+        _ = (second.hand_over(one), second.take_back(one))
+        was_refused = second.take_back_late(one).status() != 200
+        expect cast.ann.client.post("/transfers/1/confirm", `{}`).status() == 204
+      }
+
+      move_clock(day)
+    }
+
+    expect first.shortages() == ["recovered", "lost"]
+
+    // It was refused just if a battery on that kit does settle the first kit's loss.
+    expect second.take_back_late(one, key: "other").status() == 200
+    expect (first.shortages() == ["recovered", "recovered"]) == was_refused
   })
 }
 
