@@ -5,7 +5,6 @@
 - **Does rule 7 cover a return that's out of date?** We take it not to, if before the handover was recorded its own lender had the item back, by a return or a transfer, or support released it. A loss can then be charged, even if the item is really on its lender's shelf and only the papers were late. The alternative leaves a real second loss with no way to be settled.
 - **Does rule 8 cover counted pieces?** We take a sighting to be of a serial number. By rule 11, a spare battery that was returned before a rental began still cancels its shortage if a longer rental joins the two in one shoot, since batteries can have passed through that kit. That's so even if the longer kit had no batteries. The alternative is to compare the times, as for a serial number.
 - **Does rule 5 wait for the whole shoot?** A piece waits only for rentals that had begun by its own return. So a battery can be charged while a later kit of the shoot is out, and the charge is reversed if that kit has a spare. If it waited for them all, a crew whose rentals always overlap could never be charged.
-- **Should a lender's late return end a counted piece's transfer to them?** The transfer stands, and the late battery is a new surplus. If it's really the one that was carried over, it then cancels a second shortage, against rule 3. The alternative is to count it as the transfer's arrival, which is wrong if it's another battery.
 - **May support correct a sheet?** Nobody can. If Ann's handover has Bo's serial number by mistake, and her return doesn't, Bo can't lend that item until she or support records that it came back to her.
 - **Should accounts have quotas?** We trust those that support adds. A crew can book every kit for years, until each booking is canceled, and a lender can add any number of late returns.
 
@@ -22,6 +21,7 @@
 10. A crew is never charged for a piece that a lender recorded and then lost. That lender owes it, and it stays on support's list until its owner confirms that it arrived.
 11. Counted pieces are compared within a shoot, which is one crew's rentals that overlap directly or through others. A serial number is looked for in every return, whoever the crew was.
 12. The service moves no money. It records what a lender asked and the crew agreed, for the marketplace to collect or refund.
+13. While a counted piece is on its way to a lender, their late return of that model in that shoot settles nothing, unless they say that it's another piece.
 
 ## Other rules that a user would notice
 - A rental lasts from its booked start, or its handover if that was earlier, until its return is recorded.
@@ -37,6 +37,8 @@
 - A sheet can't be edited. A piece that was left off a return goes on a late return, and support can release a surplus that was written down by mistake, unless it has canceled a shortage.
 - A surplus goes first to its own lender's shortages, which are then recovered at once. A late return settles its own booking's before their others. Otherwise it goes to a piece that isn't paid for, then to the kit that's needed soonest, then to the oldest shortage.
 - A counted piece's transfer stands until it's confirmed, since the piece may be on its way. If the crew carries it over, the owner confirms the transfer, and doesn't record a late return.
+- For rule 13, a rental that has begun links others into one shoot even before it's back or its handover is recorded, unless it's canceled. One that's only booked after a late return was accepted doesn't undo that.
+- A late return that's refused doesn't use up its key.
 - Support can't release a surplus while an overlapping rental, or that very item, is still out.
 - Rule 7 holds when a crew agrees too, so an older offer for such an item can only be declined or withdrawn.
 - A charge is for one piece, in cents of the marketplace's one currency. A charge of 0 waives it.

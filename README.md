@@ -53,7 +53,7 @@ Each takes a bearer token. Lenders and crews see their own rentals, and support 
 | `GET /bookings?status=` | anyone | `booked`, `out`, `returned` or `canceled` |
 | `POST /bookings/:id/cancel` | anyone | Before the handover |
 | `POST /bookings/:id/handover`, `…/return` | lender, support | Records a sheet of up to 1,000 pieces |
-| `POST /bookings/:id/late-returns` | lender, support | Records pieces that came afterward. It needs an `Idempotency-Key` |
+| `POST /bookings/:id/late-returns` | lender, support | Records pieces that came afterward. It needs an `Idempotency-Key`, and may need `besides_transfers` (below) |
 | `GET /bookings/:id/sheets` | anyone | The lines of its sheets |
 | `GET /shortages?booking_id=` | anyone | One for each piece that didn't come back |
 | `PUT /shortages/:id/stand-in` | lender | `{"has_stand_in":true}` says that a spare makes the kit complete |
@@ -79,6 +79,13 @@ A shortage's `status` is one of these. The first four are unresolved.
 | `swapped` | It's in another lender's return, and has a transfer |
 | `recovered` | Its lender has it again |
 | `paid` | The crew agreed to pay |
+
+## Late returns
+The sheets can't tell a battery that came by a transfer from one that the crew brought. So a late return gets 409 `transfer_open` if it has a counted model, and its booking's lender has a `swapped` shortage of that model in the same shoot. That's so if support records it too, and nothing on the sheet is recorded.
+- If it's the piece that was on its way, confirm the transfer.
+- If it isn't, send `"besides_transfers": true` beside the `lines`. That says that none of the sheet's counted pieces came by a transfer.
+
+The service takes the lender's word here. It can't notice a battery that's confirmed first and then recorded again, or one that came by a transfer and is put on another kit's return. That battery can settle a second shortage.
 
 ## Handovers that are recorded late
 A handover says where an item was when its rental began. That's the booked start, or the recording of the handover if that was earlier. So if Ann's lens has turned up in Bo's return since then, and her kit comes back without it, it's `swapped`, even if she only records the handover afterward.
@@ -108,12 +115,14 @@ The proofs stop at those three functions. They don't say which of several fittin
 | 9. A piece that turns up is refunded | Settling | A found piece has no live charge, and a missing item that's on a new return is found | That a counted piece which turns up is paired, and the transfer |
 | 10. A lender's loss isn't the crew's | Settling | A found piece stays found | Support's lists |
 | 11. Counts go by shoot, serial numbers everywhere | Pairing | | Which rentals make a shoot, and loading the pieces to pair |
+| 13. A piece on its way isn't a late return | | | All of it |
 
 The database also refuses to change or delete a sheet's lines. The checks in src/sheet_checks.stet judge new writes, and not rows that were already stored. They rely on every writer being serializable, as this server is. The order of the shortages that pairing is given, and so who gets a scarce surplus, is only tested. For rule 12, package.stet lets the server connect to nothing but its database.
 
 The tests run the whole server on Postgres. They include:
 - generated mix-ups of lenses and batteries, with the bookings, sheets and transfers in any order, which are checked after each booking and sheet against where the pieces really went
 - a generated late handover of three items and some batteries, among other lenders' and crews' rentals
+- a battery that's carried over and recorded on another kit, which generated rentals may link to its own
 - generated shoots with too few spares, and late returns that are sent again after any pause
 - writes that go around the server, to see that the database refuses them
 - every route as a stranger, and two worlds that differ only in the prices of charges and the crew's answer, which no outsider can tell apart

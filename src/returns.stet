@@ -7,7 +7,7 @@ import server/verbs { Verbs }
 import ./access { User }
 import ./bookings { Booking }
 import ./pieces { Piece }
-import ./sheets { NewSheet }
+import ./sheets { NewLateSheet, NewSheet }
 import ./shoots
 import ./untangling { PieceOfBooking }
 
@@ -42,11 +42,18 @@ fn take_back(user: User, edit tx: Tx, id: Int, sheet: NewSheet) -> Booking {
 data SentWith is http.Header { idempotency_key: Text }
 
 // For pieces that were overlooked in the bag, or that the crew brought afterward.
-fn take_back_late(user: User, edit tx: Tx, id: Int, sheet: NewSheet, sent: SentWith) -> Booking {
+fn take_back_late(
+  user: User,
+  edit tx: Tx,
+  id: Int,
+  sheet: NewLateSheet,
+  sent: SentWith,
+) -> Booking {
   booking = bookings.to_record(edit tx, user, id, :returned)
   error.check(not sheet.lines.is_empty(), "A late return needs at least one piece.")
   use_key(edit tx, user, booking, sent.idempotency_key)
-  came_back = sheets.record(edit tx, user, booking, :late_return, sheet)
+  came_back = sheets.record(edit tx, user, booking, :late_return, NewSheet { lines: sheet.lines })
+  if not sheet.besides_transfers { refuse_pieces_on_their_way(edit tx, booking, came_back) }
   untangling.note_sightings(edit tx, came_back)
   _ = tx.insert_all(access.all_surpluses(), rows_of(booking, came_back))
   untangling.pair_strays_of(edit tx, booking, :late_return)
@@ -64,6 +71,17 @@ fn use_key(edit tx: Tx, user: User, booking: Booking, key: Str) {
   if added is none {
     fail error.conflict("A late return with that key is recorded already.", code: "already_done")
   }
+}
+
+// The sheets can't tell which counted piece has arrived. If it's a transfer's, it has canceled a
+// shortage already, and as a new surplus it would cancel a second.
+fn refuse_pieces_on_their_way(edit tx: Tx, booking: Booking, came_back: [Piece]) {
+  if not untangling.could_be_from_transfer(edit tx, booking, came_back) { return }
+  otherwise: error.Sentence = "If it isn't, send this again with besides_transfers set to true."
+  fail error.conflict(
+    "A counted piece is on its way. If this is that piece, confirm its transfer. {otherwise}",
+    code: "transfer_open",
+  )
 }
 
 fn rows_of(booking: Booking, found: [Piece]) -> List<PieceOfBooking> {

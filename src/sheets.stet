@@ -28,6 +28,9 @@ data NewLine is Json { model_id: Int, serial: WrittenSerial? = none, count: Coun
 type NewLines = List<NewLine> where it.size <= max_pieces
 pub data NewSheet is Json { lines: NewLines }
 
+// `besides_transfers` is the lender's word that none of its counted pieces came by a transfer.
+pub data NewLateSheet is Json { lines: NewLines, besides_transfers: Bool = false }
+
 data Line is Row { model_id: Int, serial: Text?, count: Int }
 data LineToAdd is Row { booking_id: Int, sheet: Kind, recorded_by: Int, line: Line }
 

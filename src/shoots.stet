@@ -3,6 +3,7 @@
 // earlier, until its return is recorded. So late paperwork can't hide an overlap.
 import sql { Row }
 import server/db { Tx }
+import server/row
 import ./access
 import ./bookings { Booking }
 
@@ -30,6 +31,24 @@ pub fn booking_ids(edit tx: Tx, booking: Booking) -> List<Int> {
     join {access.all_bookings()} other on other.shoot_id = one.shoot_id
     where one.id = {booking.id}
     """)
+}
+
+// Returns the ids that a returned booking's shoot goes by. It can have several, since a rental only
+// merges those that it overlaps once it's back. The rentals that aren't back all last until now, so
+// they link whatever was returned after the first of them began.
+pub fn linked_ids(edit tx: Tx, booking: Booking) -> List<Int> {
+  own = row.required(tx.one<Int>("""
+    select coalesce(shoot_id, id) from {access.all_bookings()} where id = {booking.id}
+    """))
+
+  unmerged = tx.all<Int>("""
+    select distinct coalesce(back.shoot_id, back.id) from {access.all_bookings()} back
+    where back.crew_id = {booking.crew_id} and back.returned_at >= (
+      select min(least(other.starts_at, other.handed_over_at)) from {access.all_bookings()} other
+      where other.crew_id = {booking.crew_id} and other.status in ('booked', 'out'))
+    """)
+
+  if unmerged.has(own) { unmerged } else { [own] }
 }
 
 pub data Wait is Row { booking_id: Int, unreturned_id: Int }

@@ -1,4 +1,5 @@
 import keys { KeyChecks }
+import tasks
 import server/scenarios { Reply, day, move_clock }
 import ./scenes { Cast, Party, Rental, batteries, column, lens, rent, support, with_cast }
 
@@ -107,5 +108,90 @@ test "a transfer holds up its taker's late batteries on any kit of the shoot, wh
     expect second.shortages() == ["recovered"]
     expect bo.take_back_late([batteries(1)]).status() == 200
     expect column(cast.bo.client, "/transfers", "to_lender") == ["ann", "ann"]
+  })
+}
+
+test "a transfer holds up no other model, no other shoot and no serial number" {
+  with_cast(cast => {
+    _ = scenes.add_model("Cable", "count")
+    earlier = rent(cast.ann, cast.crew, [batteries(1)])
+    _ = earlier.take_back([])
+    move_clock(day * 2)
+    strangers = rent(cast.ann, scenes.add_party("other", "crew"), [batteries(1)])
+    ann = rent(cast.ann, cast.crew, [batteries(1), lens("A"), lens("B")], 2)
+    _ = (strangers.take_back([]), ann.take_back([]))
+    _ = rent(cast.bo, cast.crew, [batteries(1)], 2).take_back([batteries(2), lens("A")])
+    expect ann.shortages() == ["swapped", "swapped", "lost"]
+
+    expect ann.take_back_late([`{"model_id":3,"count":1}`, lens("A"), lens("B")]).status() == 200
+    for rental in [earlier, strangers] {
+      expect rental.take_back_late([batteries(1)]).status() == 200
+      expect rental.shortages() == ["recovered"]
+    }
+
+    expect ann.shortages() == ["swapped", "recovered", "recovered"]
+  })
+}
+
+test "a booking that's canceled no longer links a late return to a transfer" {
+  with_cast(cast => {
+    _ = swap_one_and_lose_one(cast)
+    long = scenes.book(cast.cy, cast.crew, 1, 9)
+    move_clock(day * 2)
+    later = rent(cast.ann, cast.crew, [batteries(1)], 5, 6)
+    _ = later.take_back([])
+    expect_transfer_open(later.take_back_late([batteries(1)]))
+    expect cast.cy.client.post("/bookings/{long.id}/cancel", "").status() == 200
+    expect later.take_back_late([batteries(1)]).status() == 200
+  })
+}
+
+test "a bad sheet or a repeated key is answered before an open transfer" {
+  with_cast(cast => {
+    (ann, one) = (swap_one_and_lose_one(cast), [batteries(1)])
+    expect Rental { ..ann, lender: cast.bo }.take_back_late(one).status() == 404
+    expect ann.take_back_late([batteries(1), lens("-")]).status() == 400
+    expect ann.take_back_late([batteries(1), batteries(1000)]).status() == 400
+
+    // A refusal doesn't use up its key.
+    expect_transfer_open(ann.take_back_late(one))
+    for _ in 0..2 { expect ann.take_back_besides_transfers(one).status() == 200 }
+
+    expect ann.take_back_late(one).text_at("code") == "key_reused"
+    move_clock(day * 2)
+    expect ann.take_back_late(one).text_at("code") == "already_done"
+    expect ann.surpluses() == ["delivered"]
+  })
+}
+
+test "only a late return takes besides_transfers, and false is the same as leaving it out" {
+  with_cast(cast => {
+    (ann, cy) = (swap_one_and_lose_one(cast), scenes.book(cast.cy, cast.crew))
+    body = scenes.sheet_besides_transfers([batteries(1)])
+    expect_transfer_open(ann.send_late_return(body.replace("true", "false"), "late"))
+    for path in ["/bookings/{cy.id}/handover", "/bookings/{cy.id}/return"] {
+      expect cast.cy.client.post(path, body).status() == 400
+      expect cast.cy.client.post(path, scenes.sheet([batteries(1)])).status() == 200
+    }
+  })
+}
+
+test "a late battery that races the return which opens a transfer comes first, or is refused" {
+  set_time_limit(5m)
+  with_cast(cast => {
+    ann = rent(cast.ann, cast.crew, [batteries(2)])
+    bo = rent(cast.bo, cast.crew, [batteries(1)])
+    _ = ann.take_back([])
+    replies = simulate(only: [], () => tasks.map_index(2, i => {
+      if i == 0 { ann.take_back_late([batteries(1)]) } else { bo.take_back([batteries(2)]) }
+    }))
+
+    if replies[0].status() == 200 {
+      expect ann.take_back_late([batteries(1)]).status() == 200  // It's a repeat of that key.
+      expect ann.shortages() == ["recovered", "swapped"]
+    } else {
+      expect_transfer_open(replies[0])
+      expect ann.shortages() == ["swapped", "lost"]
+    }
   })
 }

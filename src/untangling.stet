@@ -100,6 +100,22 @@ pub fn note_items_held_elsewhere(edit tx: Tx, booking: Booking) {
   _ = tx.insert_all(access.all_surpluses(), held)
 }
 
+// Whether the booking's lender is waiting for a counted piece like one of these, in its shoot.
+pub fn could_be_from_transfer(edit tx: Tx, booking: Booking, arrived: [Piece]) -> Bool {
+  model_ids = arrived.filter(piece => piece.serial is none).map(piece => piece.model_id)
+  if model_ids.is_empty() { return false }
+  shoot_ids = shoots.linked_ids(edit tx, booking)
+  awaited = tx.one<Int>("""
+    select short.id from {access.all_shortages()} short
+    join {access.all_bookings()} home on home.id = short.booking_id
+    where short.state = 'found' and short.model_id = any({model_ids})
+      and home.lender_id = {booking.lender_id} and home.shoot_id = any({shoot_ids})
+    limit 1
+    """)
+
+  awaited is not none
+}
+
 data Open is Row { shortage: Shortage, lender_id: Int, shoot_id: Int? }
 data Unclaimed is Row { id: Int, piece: Piece, lender_id: Int, shoot_id: Int? }
 
