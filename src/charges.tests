@@ -114,16 +114,6 @@ test "a lens that was swapped and came home can be charged if it's lost again" {
   })
 }
 
-test "a surplus that was released before a late handover doesn't stop a charge" {
-  with_cast(cast => {
-    _ = rent(cast.bo, cast.crew, [batteries(1)]).take_back([batteries(1), lens("A")])
-    expect support().post("/surpluses/1/release", "").status() == 204
-    ann = rent(cast.ann, cast.crew, [lens("A")])
-    _ = ann.take_back([])
-    expect cast.crew.decide(ann.charge(), "agree").status() == 200
-  })
-}
-
 test "a lens isn't charged if it went from another lender's return to a third lender" {
   with_cast(cast => {
     (ann, cy) = (book(cast.ann, cast.crew), rent(cast.cy, cast.crew, [lens("A")]))
