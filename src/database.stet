@@ -245,5 +245,7 @@ pub Migrations is db.Schema {
           and not exists (select 1 from model taken where taken.name_key = wanted.name_key)
         """,
     ).ignorable(),
+
+    db.step("sighting_outlasts_release", sheet_checks.sighting_outlasts_release).ignorable(),
   ]
 }

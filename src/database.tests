@@ -136,11 +136,12 @@ test "the database refuses to charge for an item that another lender lent out an
   })
 }
 
-test "the database refuses to charge for an item whose surplus a late handover closed" {
+test "the database refuses to charge for an item whose surplus was closed or released" {
   with_cast(cast => {
     _ = rent(cast.bo, cast.crew, [batteries(1)]).take_back([batteries(1), lens("A")])
     ann = rent(cast.ann, cast.crew, [lens("A")])
-    expect outcome(["update surplus set state = 'seen_elsewhere'"]) == "saved"
+    closed: Text = each("seen_elsewhere", "released")
+    expect outcome(["update surplus set state = {closed}"]) == "saved"
     expect outcome([lens_listed_as_lost(ann.id)]) == "saved"
     expect outcome(offer_for(1)).contains("item_is_on_no_sheet")
   })

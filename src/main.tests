@@ -484,6 +484,55 @@ fn play_links(links: [Link]) {
   })
 }
 
+// ## Releases
+
+// Two lenses are on all the same sheets, of one rental a day. Support releases the lens R whenever
+// it's unclaimed, and never K. A rental that's backdated began on the first day.
+data Outing { lender: Owner, is_lent: Bool, is_back: Bool, is_backdated: Bool }
+type Outings = List<Outing> where 1 <= it.size <= 5
+
+test "an item that support releases fares just as one that it doesn't" (outings: Outings) {
+  set_time_limit(5m)
+  with_cast(cast => {
+    (lenders, twins) = ([cast.ann, cast.bo, cast.cy], [lens("K"), lens("R")])
+    first = Outing { lender: 1, is_lent: false, is_back: true, is_backdated: false }
+    for today, outing in [first] + outings {
+      from_day = if outing.is_backdated { 1 } else { 1 + today }
+      rental = book(lenders[outing.lender], cast.crew, from_day, 9)
+
+      // They can't be lent while they're missing.
+      is_out = outing.is_lent and rental.hand_over(twins + [batteries(1)]).status() == 200
+      if not is_out { expect rental.hand_over([batteries(1)]).status() == 200 }
+      var bag: List<Text> = [batteries(1)]
+      if outing.is_back { bag.extend(twins) }
+      expect rental.take_back(bag).status() == 200
+      if is_out and not outing.is_back { settle_twins(cast, rental) }
+      if rental.surpluses() == ["unclaimed", "unclaimed"] {
+        expect support().post("/surpluses/{rental.surpluses("id")[1]}/release", "").status() == 204
+      }
+
+      move_clock(day)
+    }
+
+    statuses = column(support(), "/shortages", "status")
+    for pair in statuses.chunks(2) { expect pair[0] == pair[1] }
+  })
+}
+
+// The lender charges for both if they can, and confirms any transfers.
+fn settle_twins(cast: Cast, rental: Rental) {
+  _ = charge_everything(cast, rental)
+  statuses = rental.shortages()
+  expect statuses[0] == statuses[1]
+  if statuses[0] != "swapped" { return }
+
+  expect column(support(), "/transfers", "from_lender") is [kept, released] and kept == released
+  for short in shortages_of(rental) {
+    arrival = json.encode(Arrival { serial: short.serial })
+    expect rental.lender.client.post("/transfers/{short.id}/confirm", arrival).status() == 204
+  }
+}
+
 // ## Failures
 
 test "whatever fails, returns that are sent again are counted once" {

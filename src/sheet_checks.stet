@@ -6,9 +6,7 @@
 // read, which doubles the time of a large return. That's safe while every writer is serializable.
 import sql { Sql }
 
-// An item isn't charged if it has been on any return since its handover was recorded. An earlier
-// return counts too if it was made during the rental, unless the item has since been back with its
-// own lender, or been released.
+// Checks each charge for an item. `sighting_outlasts_release` replaces the function's body.
 pub const item_is_on_no_sheet: Sql = """
   create function item_is_on_no_sheet() returns trigger language plpgsql as $$
   begin
@@ -115,4 +113,36 @@ pub const handover_closes_old_sightings: Sql = """
   create constraint trigger handover_closes_old_sightings after update on booking
     initially deferred for each row when (old.status = 'booked' and new.status = 'out')
     execute function handover_closes_old_sightings()
+  """
+
+// An item isn't charged if it has been on any return since its handover was recorded. An earlier
+// return counts too if it was made during the rental, unless the item has since been back with its
+// own lender.
+pub const sighting_outlasts_release: Sql = """
+  create or replace function item_is_on_no_sheet() returns trigger language plpgsql as $$
+  begin
+    if exists (
+      select 1 from shortage short
+      join booking home on home.id = short.booking_id
+      join sheet_line sent on sent.model_id = short.model_id and sent.serial = short.serial
+        and sent.booking_id = home.id and sent.sheet = 'handover'
+      join sheet_line seen on seen.model_id = short.model_id and seen.serial = short.serial
+        and seen.sheet <> 'handover'
+      where short.id = new.shortage_id
+        and (seen.id > sent.id or (
+          seen.recorded_at > least(home.starts_at, home.handed_over_at)
+          and not exists (
+            select 1 from sheet_line since
+            join booking holder on holder.id = since.booking_id
+            left join surplus extra on extra.booking_id = since.booking_id
+              and extra.model_id = since.model_id and extra.serial = since.serial
+            left join shortage canceled on canceled.surplus_id = extra.id
+            left join booking taker on taker.id = canceled.booking_id
+            where since.model_id = seen.model_id and since.serial = seen.serial
+              and since.sheet <> 'handover' and since.id >= seen.id
+              and (holder.lender_id = home.lender_id or taker.lender_id = home.lender_id)))))
+    then raise check_violation using constraint = tg_name;
+    end if;
+    return null;
+  end $$
   """
