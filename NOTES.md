@@ -2,7 +2,6 @@
 
 ## Open questions about the spec
 - **Whose is an item that two lenders were both short of?** Bo's return has a lens, Cy confirms its transfer, and then Ann's late handover lists it too. For Ann it shows as `lost`, has no transfer, and can't be charged or waived, so it stays on support's list until it's on a new return. The alternative is to ask Cy for it.
-- **Does rule 7 cover a return that's out of date?** We take it not to, if before the handover was recorded its own lender had the item back, by a return or a transfer, or support released it. A loss can then be charged, even if the item is really on its lender's shelf and only the papers were late. The alternative leaves a real second loss with no way to be settled.
 - **Does rule 8 cover counted pieces?** We take a sighting to be of a serial number. By rule 11, a spare battery that was returned before a rental began still cancels its shortage if a longer rental joins the two in one shoot, since batteries can have passed through that kit. That's so even if the longer kit had no batteries. The alternative is to compare the times, as for a serial number.
 - **Does rule 5 wait for the whole shoot?** A piece waits only for rentals that had begun by its own return. So a battery can be charged while a later kit of the shoot is out, and the charge is reversed if that kit has a spare. If it waited for them all, a crew whose rentals always overlap could never be charged.
 - **May support correct a sheet?** Nobody can. If Ann's handover has Bo's serial number by mistake, and her return doesn't, Bo can't lend that item until she or support records that it came back to her.
@@ -15,13 +14,14 @@
 4. Every piece that went out and didn't come back is listed as short, and no other is.
 5. Nobody is charged twice for one piece, or while a kit that it could be in is still out.
 6. Lenders and crews see and change only their own rentals.
-7. An item that's in another lender's return, made during its rental, is never charged as lost, however late its handover is recorded.
+7. An item that's in another lender's return, made during its rental, is never charged as lost, however late its handover is recorded. But a loss can be charged if the item's own lender had it back, by a return or a transfer, before the handover was recorded.
 8. A sighting from before a rental began never explains a loss in that rental.
 9. A piece that turns up reverses its charge, and goes back to its lender.
 10. A crew is never charged for a piece that a lender recorded and then lost. That lender owes it, and it stays on support's list until its owner confirms that it arrived.
 11. Counted pieces are compared within a shoot, which is one crew's rentals that overlap directly or through others. A serial number is looked for in every return, whoever the crew was.
 12. The service moves no money. It records what a lender asked and the crew agreed, for the marketplace to collect or refund.
 13. While a counted piece is on its way to a lender, their late return of that model in that shoot settles nothing, unless they say that it's another piece.
+14. Releasing a serial-numbered item never lets a crew be charged for it, where they otherwise couldn't be.
 
 ## Other rules that a user would notice
 - A rental lasts from its booked start, or its handover if that was earlier, until its return is recorded.
@@ -40,6 +40,7 @@
 - For rule 13, a rental that has begun links others into one shoot even before it's back or its handover is recorded, unless it's canceled. One that's only booked after a late return was accepted doesn't undo that.
 - A late return that's refused doesn't use up its key.
 - Support can't release a surplus while an overlapping rental, or that very item, is still out.
-- Rule 7 holds when a crew agrees too, so an older offer for such an item can only be declined or withdrawn.
+- A released surplus stays `released`. If its item turns out to be a lender's, it gets a second one, which is `owed`.
+- Rule 7 holds when a crew agrees too, so an older offer for such an item can only be declined or withdrawn. A shortage that an earlier build listed as `lost` keeps that status, and one that's `paid` stays paid.
 - A charge is for one piece, in cents of the marketplace's one currency. A charge of 0 waives it.
 - A booking is upcoming until it's handed over, canceled or past its end. It's incomplete if an earlier rental of its kit has an unresolved piece with no stand-in. A lender is expected to replace a piece that's paid for.

@@ -58,7 +58,7 @@ Each takes a bearer token. Lenders and crews see their own rentals, and support 
 | `GET /shortages?booking_id=` | anyone | One for each piece that didn't come back |
 | `PUT /shortages/:id/stand-in` | lender | `{"has_stand_in":true}` says that a spare makes the kit complete |
 | `GET /surpluses?booking_id=&status=` | anyone | One for each piece that hadn't gone out with that kit, or turns out to be another lender's |
-| `POST /surpluses/:id/release` | support | Closes an `unclaimed` one that's no lender's |
+| `POST /surpluses/:id/release` | support | Closes an `unclaimed` one that's no lender's. A serial number's sighting still counts |
 | `GET /transfers` | lender, support | Who should hand what to whom |
 | `POST /transfers/:id/confirm` | the lender who was short | Says that it arrived, with its `serial` if it has one |
 | `POST /shortages/:id/charges` | lender | Asks a price in `cents` for a lost piece |
@@ -92,7 +92,7 @@ A handover says where an item was when its rental began. That's the booked start
 
 The sheets can't tell late paperwork from a lens that really reached Ann after her booked start, and went out then. This rule favors the crew: if they lose that lens, they can't be charged, and Bo is asked for it.
 
-If the lens's last return was another lender's, during Ann's rental, and it had gone out with that kit too, it becomes their surplus when Ann's kit comes back without it. But if a third lender has confirmed a transfer of it from there, it shows as `lost` and has no transfer, though a charge is still refused with `was_found`.
+If the lens's last return was another lender's, during Ann's rental, and it had gone out with that kit too or support has released it, it becomes their surplus when Ann's kit comes back without it. But if a third lender has confirmed a transfer of it from there, it shows as `lost` and has no transfer, though a charge is still refused with `was_found`.
 
 ## What's proved, and what isn't
 Three decisions are proved, for every input:
@@ -110,12 +110,13 @@ The proofs stop at those three functions. They don't say which of several fittin
 | 4. Just what's missing is listed | Comparing | | Loading the sheets, and saving the differences |
 | 5. Not twice, and not early | Settling | A piece has one live charge at most | Which kits are still out |
 | 6. Only their own rentals | | | All of it |
-| 7. However late the handover | | No charge is offered or agreed for an item that the sheets put in such a return, whatever became of its surplus. NOTES.md gives the exceptions | That it shows as `swapped`, with a transfer |
+| 7. However late the handover | | No charge is offered or agreed for an item that the sheets put in such a return, whatever became of its surplus. NOTES.md gives the exception | That it shows as `swapped`, with a transfer |
 | 8. An old sighting explains nothing | | A handover leaves no surplus of its items open from before the rental, and a closed one never reopens | That the loss can then be charged |
 | 9. A piece that turns up is refunded | Settling | A found piece has no live charge, and a missing item that's on a new return is found | That a counted piece which turns up is paired, and the transfer |
 | 10. A lender's loss isn't the crew's | Settling | A found piece stays found | Support's lists |
 | 11. Counts go by shoot, serial numbers everywhere | Pairing | | Which rentals make a shoot, and loading the pieces to pair |
 | 13. A piece on its way isn't a late return | | | All of it |
+| 14. A release allows no charge for an item | | Rule 7's check takes no account of a release | That a released item is `swapped`, with a transfer |
 
 The database also refuses to change or delete a sheet's lines. The checks in src/sheet_checks.stet judge new writes, and not rows that were already stored. They rely on every writer being serializable, as this server is. The order of the shortages that pairing is given, and so who gets a scarce surplus, is only tested. For rule 12, package.stet lets the server connect to nothing but its database.
 
@@ -123,6 +124,7 @@ The tests run the whole server on Postgres. They include:
 - generated mix-ups of lenses and batteries, with the bookings, sheets and transfers in any order, which are checked after each booking and sheet against where the pieces really went
 - a generated late handover of three items and some batteries, among other lenders' and crews' rentals
 - a battery that's carried over and recorded on another kit, which generated rentals may link to its own
+- two lenses with the same generated history, of which support releases only one
 - generated shoots with too few spares, and late returns that are sent again after any pause
 - writes that go around the server, to see that the database refuses them
 - every route as a stranger, and two worlds that differ only in the prices of charges and the crew's answer, which no outsider can tell apart

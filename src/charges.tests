@@ -157,7 +157,10 @@ const offer_for_a_found_lens: Sql = """
 
 test "an earlier build's offer for a lens in another lender's return can only be called off" {
   steps = database.Migrations.steps[..first_build_steps]
-  test_db.run(main.main, steps, inserts: [offer_for_a_found_lens], () => {
+  var inserts: List<Sql> = [offer_for_a_found_lens]
+  was_released = each(false, true)
+  if was_released { inserts.push("update surplus set state = 'released'") }
+  test_db.run(main.main, steps, inserts: inserts, () => {
     crew = scenes.with_token("crew", support().post("/accounts/4/token", "").text_at("token"))
     refusal = crew.post("/charges/1/agree", "")
     expect refusal.status() == 409 and refusal.text_at("code") == "was_found"

@@ -21,7 +21,7 @@ pub fn add_routes(edit router: http.Router<Text>) {
 // - owed: it cancels a shortage, and has yet to reach that lender.
 // - delivered: it has reached them.
 // - seen_elsewhere: another sheet shows that it has moved since.
-// - released: support has found that it's no lender's.
+// - released: support took it to be no lender's. An item that is one's gets a new surplus.
 pub type Status = unclaimed | owed | delivered | seen_elsewhere | released
 pub Status is Json
 pub Status is Row

@@ -46,7 +46,7 @@ pub fn note_handover(edit tx: Tx, booking: Booking) {
 data Sighting is Row { booking_id: Int, piece: Piece, has_moved_on: Bool }
 
 // The last return of each missing item, if that was another lender's and made during its rental. A
-// return doesn't count if support released the item, or it has gone home from there.
+// return doesn't count if the item has gone home from there.
 fn last_seen_elsewhere(missing: sql.Rows<Shortages>) -> sql.Rows<Sighting> {
   """
     select line.booking_id, short.model_id, short.serial,
@@ -60,7 +60,7 @@ fn last_seen_elsewhere(missing: sql.Rows<Shortages>) -> sql.Rows<Sighting> {
       order by seen.id desc limit 1) line
     join {access.all_bookings()} away on away.id = line.booking_id
     cross join lateral (
-      select bool_or(extra.state = 'released' or taker.lender_id = home.lender_id) as is_outdated,
+      select bool_or(taker.lender_id = home.lender_id) as is_outdated,
         bool_or(taker.lender_id <> away.lender_id) as has_moved_on
       from {access.all_surpluses()} extra
       left join {access.all_shortages()} canceled on canceled.surplus_id = extra.id
@@ -81,7 +81,8 @@ pub fn is_with_another_lender(edit tx: Tx, shortage: Shortage) -> Bool {
 pub data PieceOfBooking is Row { booking_id: Int, piece: Piece }
 
 // An item that another lender lent out and got back, before its own handover was recorded, wasn't
-// a surplus then. It becomes one when its own kit comes back without it.
+// a surplus then, and one that support released no longer is. Each becomes a new surplus when its
+// own kit comes back without it.
 pub fn note_items_held_elsewhere(edit tx: Tx, booking: Booking) {
   unexplained = access.all_shortages()
     .where("booking_id = {booking.id} and serial is not null")
