@@ -1,5 +1,5 @@
 import keys { KeyChecks }
-import server/scenarios { day, move_clock }
+import server/scenarios { Reply, day, move_clock }
 import ./scenes { Rental, batteries, book, lens, rent, support, with_cast }
 
 with scenarios
@@ -101,5 +101,30 @@ test "a booking gets one late sheet for each key, whenever it's sent" (sendings:
       used = sendings.filter(sending => sending.booking == at).map(sending => sending.key)
       expect rental.surpluses().size == Set.of(used).size
     }
+  })
+}
+
+// ## Items that are back already
+
+fn expect_already_returned(reply: Reply, at: Int) {
+  expect reply.status() == 409 and reply.text_at("code") == "already_returned"
+  expect reply.text_at("field") == "lines[{at}]"
+}
+
+test "a late return says which of its items is back already" {
+  with_cast(cast => {
+    ann = rent(cast.ann, cast.crew, [lens("S-100"), lens("S-200")])
+    _ = ann.take_back([lens("S-100")])
+    expect_already_returned(ann.take_back_late([lens("S-200"), lens("s100")]), at: 1)
+    expect ann.shortages("serial") == ["S200"] and ann.shortages() == ["lost"]
+  })
+}
+
+test "an item that's back already is refused before a battery that's on its way" {
+  with_cast(cast => {
+    ann = rent(cast.ann, cast.crew, [batteries(1), lens("A")])
+    bo = rent(cast.bo, cast.crew, [batteries(1)])
+    _ = (ann.take_back([lens("A")]), bo.take_back([batteries(2)]))
+    expect_already_returned(ann.take_back_late([batteries(1), lens("A")]), at: 1)
   })
 }
