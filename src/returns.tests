@@ -1,4 +1,5 @@
 import keys { KeyChecks }
+import tasks
 import server/scenarios { Reply, day, move_clock }
 import ./scenes { Rental, batteries, book, lens, rent, support, with_cast }
 
@@ -126,5 +127,64 @@ test "an item that's back already is refused before a battery that's on its way"
     bo = rent(cast.bo, cast.crew, [batteries(1)])
     _ = (ann.take_back([lens("A")]), bo.take_back([batteries(2)]))
     expect_already_returned(ann.take_back_late([batteries(1), lens("A")]), at: 1)
+  })
+}
+
+type Entry = lens_a | lens_b | monitor_a | battery
+type Entries = List<Entry> where 1 <= it.size <= 4
+data Bag { booking: OneOfTwo, entries: Entries, is_lowercase: Bool }
+type Bags = List<Bag> where 2 <= it.size <= 6
+
+fn Entry.line(self, is_lowercase: Bool) -> Text {
+  written = match self {
+    :lens_a => lens("A")
+    :lens_b => lens("B")
+    :monitor_a => scenes.monitor("A")
+    :battery => batteries(2)
+  }
+
+  if is_lowercase { written.lower_ascii() } else { written }
+}
+
+test "an item comes back once on each booking, and a refusal names the first repeat" (bags: Bags) {
+  set_time_limit(5m)
+  with_cast(cast => {
+    _ = scenes.add_model("Monitor", "serial")
+    rentals = ["A", "B"].map(serial => rent(cast.ann, cast.crew, [lens(serial)]))
+    var recorded = List.filled(2, List<Entry>())
+    for bag in bags {
+      (rental, entries) = (rentals[bag.booking], Set.of(bag.entries).keys())
+      lines = entries.map(entry => entry.line(bag.is_lowercase))
+      edit back = recorded[bag.booking]
+      reply = if back.is_empty() {
+        rental.take_back(lines)
+      } else {
+        rental.take_back_late(lines, key: "late-{back.size}")
+      }
+
+      if entries.find_where(entry => entry != :battery and back.has(entry)) is some(at) {
+        expect_already_returned(reply, at)
+      } else {
+        expect reply.status() == 200
+        back.extend(entries)
+      }
+
+      expect support().get("/bookings/{rental.id}/sheets").int_at("items.size") == 1 + back.size
+    }
+  })
+}
+
+test "of two late returns that race with one item, the second is told that it's back" {
+  set_time_limit(5m)
+  with_cast(cast => {
+    ann = rent(cast.ann, cast.crew, [lens("A")])
+    _ = ann.take_back([])
+    replies = simulate(only: [], () => {
+      tasks.map_index(2, i => ann.take_back_late([lens("A")], key: "late-{i}"))
+    })
+
+    in_order = replies.sorted_by(reply => reply.status())
+    expect in_order[0].status() == 200
+    expect_already_returned(in_order[1], at: 0)
   })
 }
