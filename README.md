@@ -87,6 +87,8 @@ The sheets can't tell a battery that came by a transfer from one that the crew b
 
 The service takes the lender's word here. It can't notice a battery that's confirmed first and then recorded again, or one that came by a transfer and is put on another kit's return. That battery can settle a second shortage.
 
+An item that's already on the booking's return, or on one of its late returns, gets 409 `already_returned`, with the first such line as its `field`. That, every other refusal and the answer to a repeated key come before `transfer_open`.
+
 ## Handovers that are recorded late
 A handover says where an item was when its rental began. That's the booked start, or the recording of the handover if that was earlier. So if Ann's lens has turned up in Bo's return since then, and her kit comes back without it, it's `swapped`, even if she only records the handover afterward.
 
@@ -125,7 +127,7 @@ The tests run the whole server on Postgres. They include:
 - a generated late handover of three items and some batteries, among other lenders' and crews' rentals
 - a battery that's carried over and recorded on another kit, which generated rentals may link to its own
 - two lenses with the same generated history, of which support releases only one
-- generated shoots with too few spares, and late returns that are sent again after any pause
+- generated shoots with too few spares, and late returns that repeat an item or are sent again after any pause
 - writes that go around the server, to see that the database refuses them
 - every route as a stranger, and two worlds that differ only in the prices of charges and the crew's answer, which no outsider can tell apart
 - races, crashes and lost replies, and two real servers with the largest sheets.

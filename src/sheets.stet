@@ -34,7 +34,7 @@ pub data NewLateSheet is Json { lines: NewLines, besides_transfers: Bool = false
 data Line is Row { model_id: Int, serial: Text?, count: Int }
 data LineToAdd is Row { booking_id: Int, sheet: Kind, recorded_by: Int, line: Line }
 
-// Checks a sheet against the catalog, saves it, and returns its pieces.
+// Checks a sheet against the catalog and its booking's returns, saves it, and returns its pieces.
 pub fn record(
   edit tx: Tx,
   user: User,
@@ -45,6 +45,7 @@ pub fn record(
   model_ids = new.lines.map(line => line.model_id)
   catalog = tx.all<Model>("select * from {access.models()} where id = any({model_ids})")
   lines = checked_lines(new.lines, Map.of(catalog, model => (model.id.value, model.tracking)))
+  if sheet == :late_return { refuse_returned_items(edit tx, booking, lines) }
   _ = tx.insert_all(
     access.lines_of(booking.id),
     lines.map(line => {
@@ -85,6 +86,21 @@ fn checked_lines(written: [NewLine], catalog: Map<Int, Tracking>) -> List<Line> 
 
   error.check(lines.sum(line => line.count) <= max_pieces, "A sheet holds {max_pieces} pieces.")
   lines
+}
+
+// An item comes back once from each booking.
+fn refuse_returned_items(edit tx: Tx, booking: Booking, lines: [Line]) {
+  (model_ids, serials) = (lines.map(line => line.model_id), lines.map(line => line.serial))
+  returned = Set.of(tx.all<Line>("""
+    select * from {access.lines_of(booking.id)}
+    where sheet <> 'handover'
+      and (model_id, serial) in (select * from unnest({model_ids}::int8[], {serials}::text[]))
+    """))
+
+  if lines.find_where(line => returned.has(line)) is some(at) {
+    reason: error.Sentence = "That item is already on one of this booking's returns."
+    fail on_line(at, error.conflict(reason, code: "already_returned"))
+  }
 }
 
 fn bad_line(at: Int, why: error.Sentence) -> error.Error { on_line(at, error.bad_request(why)) }
