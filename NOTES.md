@@ -1,21 +1,14 @@
 # Notes
 
-## Open questions about the spec
-- **Whose is an item that two lenders were both short of?** Bo's return has a lens, Cy confirms its transfer, and then Ann's late handover lists it too. For Ann it shows as `lost`, has no transfer, and can't be charged or waived, so it stays on support's list until it's on a new return. The alternative is to ask Cy for it.
-- **Does rule 8 cover counted pieces?** We take a sighting to be of a serial number. By rule 11, a spare battery that was returned before a rental began still cancels its shortage if a longer rental joins the two in one shoot, since batteries can have passed through that kit. That's so even if the longer kit had no batteries. The alternative is to compare the times, as for a serial number.
-- **Does rule 5 wait for the whole shoot?** A piece waits only for rentals that had begun by its own return. So a battery can be charged while a later kit of the shoot is out, and the charge is reversed if that kit has a spare. If it waited for them all, a crew whose rentals always overlap could never be charged.
-- **May support correct a sheet?** Nobody can. If Ann's handover has Bo's serial number by mistake, and her return doesn't, Bo can't lend that item until she or support records that it came back to her.
-- **Should accounts have quotas?** We trust those that support adds. A crew can book every kit for years, until each booking is canceled, and a lender can add any number of late returns.
-
 ## Rules that must always hold
 1. A piece found in another lender's return is never charged as lost.
 2. A serial-numbered item is settled only by that same item, or by a payment that the crew agreed to.
 3. Each surplus accessory cancels at most one shortage.
 4. Every piece that went out and didn't come back is listed as short, and no other is.
-5. Nobody is charged twice for one piece, or while a kit that it could be in is still out.
+5. Nobody is charged twice for one piece, or while a kit that it could be in is still out. A piece waits only for rentals that had begun by its own return.
 6. Lenders and crews see and change only their own rentals.
 7. An item that's in another lender's return, made during its rental, is never charged as lost, however late its handover is recorded. But a loss can be charged if the item's own lender had it back, by a return or a transfer, before the handover was recorded.
-8. A sighting from before a rental began never explains a loss in that rental.
+8. A sighting of a serial-numbered item from before a rental began never explains a loss in that rental. Counted pieces follow rule 11.
 9. A piece that turns up reverses its charge, and goes back to its lender.
 10. A crew is never charged for a piece that a lender recorded and then lost. That lender owes it, and it stays on support's list until its owner confirms that it arrived.
 11. Counted pieces are compared within a shoot, which is one crew's rentals that overlap directly or through others. A serial number is looked for in every return, whoever the crew was.
@@ -33,8 +26,9 @@
 - An item can't be handed over while it's out, or is missing from a return, even if it was paid for.
 - A serial number on any lender's return or late return says where that item is now. An earlier surplus of it becomes `seen_elsewhere`, and its transfer follows it.
 - A handover says where an item was when its rental began. An unclaimed surplus of it stays `unclaimed` if it's another lender's and its sheet was recorded after that moment, whoever the crew was. Otherwise it becomes `seen_elsewhere`.
+- An item that two lenders were both short of stays `lost` for the one who didn't get it, and can't be charged. Whose it is must be settled by people.
 - A serial number is the one way in which a stranger's sheet changes someone's rental.
-- A sheet can't be edited. A piece that was left off a return goes on a late return, and support can release a surplus that was written down by mistake, unless it has canceled a shortage.
+- A sheet can't be corrected, for now, even by support. A piece that was left off a return goes on a late return, and support can release a surplus that was written down by mistake, unless it has canceled a shortage.
 - A surplus goes first to its own lender's shortages, which are then recovered at once. A late return settles its own booking's before their others. Otherwise it goes to a piece that isn't paid for, then to the kit that's needed soonest, then to the oldest shortage.
 - A counted piece's transfer stands until it's confirmed, since the piece may be on its way. If the crew carries it over, the owner confirms the transfer, and doesn't record a late return.
 - For rule 13, a rental that has begun links others into one shoot even before it's back or its handover is recorded, unless it's canceled. One that's only booked after a late return was accepted doesn't undo that.
@@ -44,3 +38,4 @@
 - Rule 7 holds when a crew agrees too, so an older offer for such an item can only be declined or withdrawn. A shortage that an earlier build listed as `lost` keeps that status, and one that's `paid` stays paid.
 - A charge is for one piece, in cents of the marketplace's one currency. A charge of 0 waives it.
 - A booking is upcoming until it's handed over, canceled or past its end. It's incomplete if an earlier rental of its kit has an unresolved piece with no stand-in. A lender is expected to replace a piece that's paid for.
+- Accounts have no quotas.

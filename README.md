@@ -134,4 +134,4 @@ The tests run the whole server on Postgres. They include:
 
 slow/many_spares.py, which is run by hand, records a return beside a million spare batteries.
 
-Outsiders can tell some things. Ids count everyone's rows, a refused booking shows that a kit is taken, and a refused handover shows that a serial number is out or missing. NOTES.md has the rules and the open questions.
+Outsiders can tell some things. Ids count everyone's rows, a refused booking shows that a kit is taken, and a refused handover shows that a serial number is out or missing. NOTES.md has the rules.
