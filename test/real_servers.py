@@ -63,6 +63,13 @@ def take_back(lender, booking, lines, copy=0):
     call(lender, f"/bookings/{booking['id']}/return", {"lines": lines}, copy)
 
 
+def take_back_late(lender, booking, lines, copy=0, **options):
+    """Returns the refusal's code and field, or None if the sheet was recorded."""
+    path = f"/bookings/{booking['id']}/late-returns"
+    reply = call(lender, path, {"lines": lines, **options}, copy, expected=(200, 409))
+    return (reply.get("code"), reply.get("field")) if "error" in reply else None
+
+
 def batteries(count):
     return [{"model_id": 1, "count": count}]
 
@@ -114,6 +121,36 @@ def hand_over_largest_kit_late(ann, bo):
         assert [shortage["status"] for shortage in shortages] == ["swapped"] * MAX_PIECES
 
 
+def release_largest_kit(ann, bo):
+    """Support releases a full kit from another lender's return, before its own kit is booked."""
+    crew = add_party("crew")
+    over = rent(bo, crew, batteries(1))
+    take_back(bo, over, lenses("F"))
+    for surplus in every(bo, f"/surpluses?booking_id={over['id']}"):
+        call(ADMIN, f"/surpluses/{surplus['id']}/release", {})
+    late = rent(ann, crew, lenses("F"))
+    take_back(ann, late, [])
+    shortages = every(ann, f"/shortages?booking_id={late['id']}")
+    assert [shortage["status"] for shortage in shortages] == ["swapped"] * MAX_PIECES
+
+
+def refuse_largest_late_returns(ann, bo):
+    """A full late return meets a full kit's transfers, and another is sent to both servers."""
+    crew = add_party("crew")
+    full = batteries(1) * MAX_PIECES
+    short, over = rent(ann, crew, full), rent(bo, crew, lenses("G"))
+    take_back(ann, short, [])
+    take_back(bo, over, full)
+    assert take_back_late(ann, short, full) == ("transfer_open", None)
+    assert take_back_late(ann, short, full, besides_transfers=True) is None
+
+    with ThreadPoolExecutor(2) as pool:
+        answers = set(pool.map(lambda copy: take_back_late(bo, over, lenses("G"), copy), range(2)))
+    assert answers == {None, ("already_returned", "lines[0]")}, answers
+    repeats_last = lenses("H")[1:] + lenses("G")[:1]
+    assert take_back_late(bo, over, repeats_last) == ("already_returned", "lines[999]")
+
+
 def wait_until_up(copy):
     for _ in range(300):
         try:
@@ -154,3 +191,5 @@ if __name__ == "__main__":
         race_returns(lenders)
         swap_largest_kits(*lenders[:2])
         hand_over_largest_kit_late(*lenders[:2])
+        release_largest_kit(*lenders[:2])
+        refuse_largest_late_returns(*lenders[:2])
