@@ -1,20 +1,24 @@
 # Notes
 
 ## Rules that must always hold
+A sheet, a handover or a return here is that sheet as corrected.
+
 1. A piece found in another lender's return is never charged as lost.
 2. A serial-numbered item is settled only by that same item, or by a payment that the crew agreed to.
 3. Each surplus accessory cancels at most one shortage.
-4. Every piece that went out and didn't come back is listed as short, and no other is.
+4. Every piece that went out and didn't come back is listed as short, and no other is, apart from `voided` shortages.
 5. Nobody is charged twice for one piece, or while a kit that it could be in is still out. A piece waits only for rentals that had begun by its own return.
 6. Lenders and crews see and change only their own rentals.
 7. An item that's in another lender's return, made during its rental, is never charged as lost, however late its handover is recorded. But a loss can be charged if the item's own lender had it back, by a return or a transfer, before the handover was recorded.
 8. A sighting of a serial-numbered item from before a rental began never explains a loss in that rental. Counted pieces follow rule 11.
 9. A piece that turns up reverses its charge, and goes back to its lender.
-10. A crew is never charged for a piece that a lender recorded and then lost. That lender owes it, and it stays on support's list until its owner confirms that it arrived.
+10. A crew is never charged for a piece that a lender recorded and then lost. That lender owes it, and it stays on support's list until its owner confirms that it arrived, or support corrects the sheet.
 11. Counted pieces are compared within a shoot, which is one crew's rentals that overlap directly or through others. A serial number is looked for in every return, whoever the crew was.
 12. The service moves no money. It records what a lender asked and the crew agreed, for the marketplace to collect or refund.
-13. While a counted piece is on its way to a lender, their late return of that model in that shoot settles nothing, unless they say that it's another piece.
+13. While a counted piece is on its way to a lender, their late return of that model in that shoot settles nothing, unless they say that it's another piece. The same goes for a correction that adds one to their return.
 14. Releasing a serial-numbered item never lets a crew be charged for it, where they otherwise couldn't be.
+15. No crew stays charged for a piece that the corrected sheets show never went out, came back, or is in another lender's return.
+16. A correction never undoes a confirmed transfer, and never hides what was first written: the sheets and their corrections always show it.
 
 ## Other rules that a user would notice
 - A rental lasts from its booked start, or its handover if that was earlier, until its return is recorded.
@@ -28,13 +32,16 @@
 - A handover says where an item was when its rental began. An unclaimed surplus of it stays `unclaimed` if it's another lender's and its sheet was recorded after that moment, whoever the crew was. Otherwise it becomes `seen_elsewhere`.
 - An item that two lenders were both short of stays `lost` for the one who didn't get it, and can't be charged. Whose it is must be settled by people.
 - A serial number is the one way in which a stranger's sheet changes someone's rental.
-- A sheet can't be corrected, for now, even by support. A piece that was left off a return goes on a late return, and support can release a surplus that was written down by mistake, unless it has canceled a shortage.
+- Support may always correct a sheet, and its lender only until the kit's return. A removed piece was never on the sheet, and an added one counts from when the sheet was first recorded.
+- After a correction, the shortages and surpluses that the sheets still give keep their ids, and the rest are `voided` for good. A shortage whose surplus is voided is missing again, and its old charges don't revive.
+- A booking's counted shortages are voided in the order `lost` or `waiting`, `payment_asked`, `paid`, `swapped`, `recovered`, and its surpluses in the order `released`, `unclaimed`, `owed`, `delivered`. Those of confirmed transfers come last, and among equals the newest goes first.
+- An item can't be added to a sheet or removed from it once another booking's handover has had it since. But if a booking returned the item, handovers after that return never stop it being added to that booking's handover.
 - A surplus goes first to its own lender's shortages, which are then recovered at once. A late return settles its own booking's before their others. Otherwise it goes to a piece that isn't paid for, then to the kit that's needed soonest, then to the oldest shortage.
-- A counted piece's transfer stands until it's confirmed, since the piece may be on its way. If the crew carries it over, the owner confirms the transfer, and doesn't record a late return.
+- A counted piece's transfer stands until it's confirmed or a correction voids either end, since the piece may be on its way. If the crew carries it over, the owner confirms the transfer, and doesn't record a late return.
 - For rule 13, a rental that has begun links others into one shoot even before it's back or its handover is recorded, unless it's canceled. One that's only booked after a late return was accepted doesn't undo that.
-- A late return that's refused doesn't use up its key.
+- A late return or a correction that's refused doesn't use up its key.
 - Support can't release a surplus while an overlapping rental, or that very item, is still out.
-- A released surplus stays `released`. If its item turns out to be a lender's, it gets a second one, which is `owed`.
+- A released surplus stays `released`, unless it's voided. If its item turns out to be a lender's, it gets a second one, which is `owed`.
 - Rule 7 holds when a crew agrees too, so an older offer for such an item can only be declined or withdrawn. A shortage that an earlier build listed as `lost` keeps that status, and one that's `paid` stays paid.
 - A charge is for one piece, in cents of the marketplace's one currency. A charge of 0 waives it.
 - A booking is upcoming until it's handed over, canceled or past its end. It's incomplete if an earlier rental of its kit has an unresolved piece with no stand-in. A lender is expected to replace a piece that's paid for.
