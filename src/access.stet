@@ -181,9 +181,35 @@ pub fn bookings_of(user: User) -> sql.Writable<Bookings, sql.Everyone> {
 pub type Lines {}
 Lines is tables.Shared { name = "sheet_line" }
 
-// A sheet is open to whoever could find its booking.
-pub fn lines_of(booking_id: Id<Bookings>) -> sql.Writable<Lines, sql.Everyone> {
+// A sheet is open to whoever could find its booking. These include what corrections have removed.
+pub fn written_lines_of(booking_id: Id<Bookings>) -> sql.Writable<Lines, sql.Everyone> {
   Lines.rows().restrict_to("booking_id = {booking_id}")
+}
+
+// Sheets were recorded in the order of `(turn, recorded_at)`. The time alone won't do, since of two
+// that raced, the second may have the earlier one.
+pub data CorrectedLine is Row {
+  id: Int,
+  booking_id: Int,
+  sheet: Text,
+  model_id: Int,
+  serial: Text?,
+  count: Int,
+  recorded_by: Int,
+  turn: Int,
+  recorded_at: Moment,
+}
+
+fn corrected(written: sql.Rows<Lines>) -> sql.Rows<CorrectedLine> {
+  """
+    select id, booking_id, sheet, model_id, serial, count - removed as count, recorded_by,
+      coalesce(sheet_turn, id) as turn, recorded_at
+    from {written} where removed < count
+    """
+}
+
+pub fn lines_of(booking_id: Id<Bookings>) -> sql.Rows<CorrectedLine> {
+  corrected(written_lines_of(booking_id).read_only())
 }
 
 pub type LateReturnKeys {}
@@ -254,7 +280,7 @@ pub fn charges_of(user: User) -> sql.Writable<Charges, sql.Everyone> {
 // Comparing rentals needs everyone's rows. package.stet lists the modules that may call these.
 
 pub fn all_bookings() -> sql.Writable<Bookings, sql.Everyone> { Bookings.rows() }
-pub fn all_lines() -> sql.Rows<Lines> { Lines.rows().read_only() }
+pub fn all_lines() -> sql.Rows<CorrectedLine> { corrected(Lines.rows().read_only()) }
 pub fn all_shortages() -> sql.Writable<Shortages, sql.Everyone> { Shortages.rows() }
 pub fn all_surpluses() -> sql.Writable<Surpluses, sql.Everyone> { Surpluses.rows() }
 pub fn all_charges() -> sql.Writable<Charges, sql.Everyone> { Charges.rows() }

@@ -247,5 +247,54 @@ pub Migrations is db.Schema {
     ).ignorable(),
 
     db.step("sighting_outlasts_release", sheet_checks.sighting_outlasts_release).ignorable(),
+
+    // An older build would count removed pieces, so it mustn't start.
+    db.step(
+      "create_correction",
+      """
+        create table correction (
+          id bigserial primary key,
+          booking_id bigint not null references booking,
+          sheet text not null check (sheet in ('handover', 'return', 'late_return')),
+          removed jsonb not null,
+          added jsonb not null,
+          reason text not null,
+          recorded_by bigint not null references account,
+          recorded_at timestamptz not null default now(),
+          key_hash bytea not null,
+          unique (booking_id, recorded_by, key_hash))
+        """,
+    ).block_rollback(),
+
+    // A line keeps what was written, and `removed` says how much of its count no longer stands.
+    // Lines are in the order of their ids, but one that was added takes its sheet's turn.
+    db.step(
+      "correct_sheet_lines",
+      """
+        alter table sheet_line
+          add column removed bigint not null default 0 check (removed between 0 and count),
+          add column sheet_turn bigint,
+          add column correction_id bigint references correction;
+        drop index item_goes_each_way_once;
+        create unique index item_goes_each_way_once
+          on sheet_line (model_id, serial, booking_id, (sheet = 'handover'))
+          where serial is not null and removed < count
+        """,
+    ),
+    db_rules.drop("sheet_is_never_edited"),
+    db_rules.on_update(
+      "sheet_is_never_edited_only_corrected",
+      "sheet_line",
+      """
+        new.removed > old.removed and new.correction_id > coalesce(old.correction_id, 0)
+        and (new.id, new.booking_id, new.sheet, new.model_id, new.serial, new.count,
+            new.recorded_by, new.recorded_at, new.sheet_turn)
+          is not distinct from (old.id, old.booking_id, old.sheet, old.model_id, old.serial,
+            old.count, old.recorded_by, old.recorded_at, old.sheet_turn)
+        """,
+    ),
+    db_rules.on_update("correction_is_never_edited", "correction", "false"),
+    db_rules.on_delete("correction_is_never_deleted", "correction", "false"),
+    db.step("checks_read_corrected_sheets", sheet_checks.checks_read_corrected_sheets),
   ]
 }

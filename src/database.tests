@@ -161,6 +161,53 @@ test "the database refuses to change a sheet" {
   })
 }
 
+// ## Corrections
+
+fn correction(id: Int) -> Sql {
+  """
+    insert into correction (id, booking_id, sheet, removed, added, reason, recorded_by, key_hash)
+    values ({id}, 1, 'handover', '[]', '[]', 'A slip', 1, int8send({id}))
+    """
+}
+
+// Line 1 has the batteries on Ann's handover.
+fn battery_removed() -> List<Sql> {
+  [correction(1), "update sheet_line set removed = 1, correction_id = 1 where id = 1"]
+}
+
+test "the database lets only a correction remove a piece, and keeps what was first written" {
+  with_tangle(() => {
+    expect outcome(["update sheet_line set removed = 1 where id = 1"]).contains("never_edited")
+    rewrite: Sql = "update sheet_line set count = 9, removed = 1, correction_id = 1 where id = 1"
+    expect outcome([correction(1), rewrite]).contains("never_edited")
+    expect outcome(battery_removed()) == "saved"
+
+    revival: Sql = "update sheet_line set removed = 0, correction_id = 2 where id = 1"
+    expect outcome([correction(2), revival]).contains("never_edited")
+    expect outcome(["update correction set reason = 'None'"]).contains("never_edited")
+    expect outcome([correction(2), "delete from correction where id = 2"]).contains("never_deleted")
+  })
+}
+
+test "the database checks a charge against the sheets as corrected" {
+  with_tangle(() => {
+    expect outcome(battery_removed() + offer_for(3)).contains("count_is_short_on_sheets")
+    expect outcome(offer_for(3)) == "saved"
+  })
+}
+
+test "the database doesn't count a sighting that a correction removed" {
+  with_cast(cast => {
+    _ = rent(cast.bo, cast.crew, [batteries(1)]).take_back([batteries(1), lens("A")])
+    ann = rent(cast.ann, cast.crew, [lens("A")])
+    expect outcome(["update surplus set state = 'released'", lens_listed_as_lost(ann.id)])
+      == "saved"
+    expect outcome(offer_for(1)).contains("item_is_on_no_sheet")
+    removal: Sql = "update sheet_line set removed = 1, correction_id = 1 where id = 3"
+    expect outcome([correction(1), removal] + offer_for(1)) == "saved"
+  })
+}
+
 // ## Old sightings
 
 test "the database refuses a handover that leaves an older sighting open" {

@@ -6,7 +6,7 @@
 // read, which doubles the time of a large return. That's safe while every writer is serializable.
 import sql { Sql }
 
-// Checks each charge for an item. `sighting_outlasts_release` replaces the function's body.
+// Checks each charge for an item. Later migrations, below, replace these functions' bodies.
 pub const item_is_on_no_sheet: Sql = """
   create function item_is_on_no_sheet() returns trigger language plpgsql as $$
   begin
@@ -141,6 +141,86 @@ pub const sighting_outlasts_release: Sql = """
             where since.model_id = seen.model_id and since.serial = seen.serial
               and since.sheet <> 'handover' and since.id >= seen.id
               and (holder.lender_id = home.lender_id or taker.lender_id = home.lender_id)))))
+    then raise check_violation using constraint = tg_name;
+    end if;
+    return null;
+  end $$
+  """
+
+// These are the same checks, against the sheets as corrected.
+pub const checks_read_corrected_sheets: Sql = """
+  create view corrected_line as
+    select booking_id, sheet, model_id, serial, count - removed as count,
+      coalesce(sheet_turn, id) as turn, recorded_at
+    from sheet_line where removed < count;
+
+  create or replace function item_is_on_no_sheet() returns trigger language plpgsql as $$
+  begin
+    if exists (
+      select 1 from shortage short
+      join booking home on home.id = short.booking_id
+      join corrected_line sent on sent.model_id = short.model_id and sent.serial = short.serial
+        and sent.booking_id = home.id and sent.sheet = 'handover'
+      join corrected_line seen on seen.model_id = short.model_id and seen.serial = short.serial
+        and seen.sheet <> 'handover'
+      where short.id = new.shortage_id
+        and ((seen.turn, seen.recorded_at) > (sent.turn, sent.recorded_at) or (
+          seen.recorded_at > least(home.starts_at, home.handed_over_at)
+          and not exists (
+            select 1 from corrected_line since
+            join booking holder on holder.id = since.booking_id
+            left join surplus extra on extra.booking_id = since.booking_id
+              and extra.model_id = since.model_id and extra.serial = since.serial
+            left join shortage canceled on canceled.surplus_id = extra.id
+            left join booking taker on taker.id = canceled.booking_id
+            where since.model_id = seen.model_id and since.serial = seen.serial
+              and since.sheet <> 'handover'
+              and (since.turn, since.recorded_at) >= (seen.turn, seen.recorded_at)
+              and (holder.lender_id = home.lender_id or taker.lender_id = home.lender_id)))))
+    then raise check_violation using constraint = tg_name;
+    end if;
+    return null;
+  end $$;
+
+  create or replace function count_is_short_on_sheets() returns trigger language plpgsql as $$
+  declare
+    counted record;
+    charged bigint;
+    unreturned bigint;
+    released bigint;
+  begin
+    select short.model_id,
+      array(select id from booking where shoot_id = home.shoot_id) as booking_ids
+    into counted
+    from shortage short join booking home on home.id = short.booking_id
+    where short.id = new.shortage_id and short.serial is null;
+    if not found then return null; end if;
+
+    select count(*) into charged from shortage
+    where booking_id = any(counted.booking_ids) and model_id = counted.model_id
+      and state in ('offered', 'paid');
+    select coalesce(sum(case sheet when 'handover' then count else -count end), 0)
+    into unreturned from corrected_line
+    where booking_id = any(counted.booking_ids) and model_id = counted.model_id;
+    select count(*) into released from surplus
+    where booking_id = any(counted.booking_ids) and model_id = counted.model_id
+      and state = 'released';
+
+    if charged > unreturned + released
+    then raise check_violation using constraint = tg_name;
+    end if;
+    return null;
+  end $$;
+
+  create or replace function handover_closes_old_sightings() returns trigger language plpgsql as $$
+  begin
+    if exists (
+      select 1 from corrected_line sent
+      join surplus extra on extra.model_id = sent.model_id and extra.serial = sent.serial
+      join corrected_line seen on seen.model_id = extra.model_id and seen.serial = extra.serial
+        and seen.booking_id = extra.booking_id and seen.sheet <> 'handover'
+      where sent.booking_id = new.id and extra.state in ('unclaimed', 'owed')
+        and seen.recorded_at <= least(new.starts_at, new.handed_over_at))
     then raise check_violation using constraint = tg_name;
     end if;
     return null;

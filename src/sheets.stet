@@ -1,4 +1,4 @@
-// A sheet lists what a lender handed over or got back. Once it's recorded, it never changes.
+// A sheet lists what a lender handed over or got back. Only a correction can change it.
 import error
 import json { Json }
 import sql { Row }
@@ -47,7 +47,7 @@ pub fn record(
   lines = checked_lines(new.lines, Map.of(catalog, model => (model.id.value, model.tracking)))
   if sheet == :late_return { refuse_returned_items(edit tx, booking, lines) }
   _ = tx.insert_all(
-    access.lines_of(booking.id),
+    access.written_lines_of(booking.id),
     lines.map(line => {
       LineToAdd { booking_id: booking.id.value, sheet, recorded_by: user.id, line }
     }),
@@ -58,7 +58,7 @@ pub fn record(
 
 pub fn handed_over(edit tx: Tx, booking: Booking) -> List<Piece> {
   pieces_on(tx.all<Line>("""
-    select * from {access.lines_of(booking.id)} where sheet = 'handover' order by id
+    select * from {access.lines_of(booking.id)} line where sheet = 'handover' order by id
     """))
 }
 
@@ -92,7 +92,7 @@ fn checked_lines(written: [NewLine], catalog: Map<Int, Tracking>) -> List<Line> 
 fn refuse_returned_items(edit tx: Tx, booking: Booking, lines: [Line]) {
   (model_ids, serials) = (lines.map(line => line.model_id), lines.map(line => line.serial))
   returned = Set.of(tx.all<Line>("""
-    select * from {access.lines_of(booking.id)}
+    select * from {access.lines_of(booking.id)} line
     where sheet <> 'handover'
       and (model_id, serial) in (select * from unnest({model_ids}::int8[], {serials}::text[]))
     """))

@@ -57,7 +57,7 @@ fn last_seen_elsewhere(missing: sql.Rows<Shortages>) -> sql.Rows<Sighting> {
       select seen.booking_id, seen.recorded_at from {access.all_lines()} seen
       where seen.model_id = short.model_id and seen.serial = short.serial
         and seen.sheet <> 'handover'
-      order by seen.id desc limit 1) line
+      order by seen.turn desc, seen.recorded_at desc limit 1) line
     join {access.all_bookings()} away on away.id = line.booking_id
     cross join lateral (
       select bool_or(taker.lender_id = home.lender_id) as is_outdated,
@@ -137,7 +137,7 @@ pub fn pair_strays_of(edit tx: Tx, booking: Booking, sheet: sheets.Kind) {
 fn load_strays(edit tx: Tx, booking: Booking, sheet: sheets.Kind) -> (List<Open>, List<Unclaimed>) {
   booking_ids = shoots.booking_ids(edit tx, booking)
   serials =
-    tx.all<Text?>("select serial from {access.lines_of(booking.id)} where serial is not null")
+    tx.all<Text?>("select serial from {access.lines_of(booking.id)} line where serial is not null")
 
   unexplained = access.all_shortages()
     .where("state <> 'recovered'")
