@@ -296,5 +296,55 @@ pub Migrations is db.Schema {
     db_rules.on_update("correction_is_never_edited", "correction", "false"),
     db_rules.on_delete("correction_is_never_deleted", "correction", "false"),
     db.step("checks_read_corrected_sheets", sheet_checks.checks_read_corrected_sheets),
+
+    // `correction_id` is the last correction that voided or reopened the row. A correction may list
+    // an item as short before it finds it, so `item_is_short_once` waits for the commit.
+    db.step(
+      "void_shortages",
+      """
+        alter table shortage add column correction_id bigint references correction,
+          drop constraint shortage_state_check,
+          add constraint shortage_state_check
+            check (state in ('missing', 'offered', 'paid', 'found', 'recovered', 'voided'));
+        drop index item_is_short_once;
+        alter table shortage add constraint item_is_short_once exclude (serial with =, model_id with =)
+          where (serial is not null and state not in ('recovered', 'voided')) initially deferred
+        """,
+    ),
+    db.step(
+      "void_surpluses",
+      """
+        alter table surplus add column correction_id bigint references correction,
+          drop constraint surplus_state_check,
+          add constraint surplus_state_check check (
+            state in ('unclaimed', 'owed', 'delivered', 'seen_elsewhere', 'released', 'voided'))
+        """,
+    ),
+    db_rules.drop("found_stays_found"),
+    db_rules.on_update(
+      "found_stays_found_until_corrected",
+      "shortage",
+      """
+        old.surplus_id is null or new.surplus_id is not null
+          or coalesce(new.correction_id, 0) > coalesce(old.correction_id, 0)
+        """,
+    ),
+    db_rules.on_update(
+      "voided_is_final",
+      "shortage",
+      "old.state <> 'voided' or new.state = 'voided'",
+    ),
+    db_rules.drop("closed_surplus_stays_closed"),
+    db_rules.on_update(
+      "closed_surplus_stays_closed_uncorrected",
+      "surplus",
+      """
+        old.state in ('unclaimed', 'owed') or new.state = old.state
+          or (coalesce(new.correction_id, 0) > coalesce(old.correction_id, 0)
+            and (old.state in ('delivered', 'seen_elsewhere') or new.state = 'voided'))
+        """,
+    ),
+    db.step("confirmed_transfer_stands", sheet_checks.confirmed_transfer_stands),
+    db.step("voided_item_is_not_sought", sheet_checks.voided_item_is_not_sought),
   ]
 }

@@ -208,6 +208,48 @@ test "the database doesn't count a sighting that a correction removed" {
   })
 }
 
+// Voids shortage 1, which surplus 1 cancels, and frees that surplus.
+fn pair_voided() -> List<Sql> {
+  [
+    correction(1),
+    "update shortage set state = 'voided', surplus_id = null, correction_id = 1 where id = 1",
+    "update surplus set state = 'unclaimed', correction_id = 1 where id = 1",
+  ]
+}
+
+test "the database lets a correction void a shortage, for good, and with no charge left" {
+  with_tangle(() => {
+    expect outcome(["update shortage set state = 'voided' where id = 2"])
+      .contains("charged_only_while_lost")
+    expect outcome(pair_voided()) == "saved"
+    expect outcome(["update surplus set state = 'voided' where id = 1"]) == "saved"
+    revival: Sql = "update shortage set state = 'missing', correction_id = 2 where id = 1"
+    expect outcome([correction(2), revival]).contains("voided_is_final")
+    reopening: Sql = "update surplus set state = 'unclaimed', correction_id = 2 where id = 1"
+    expect outcome([correction(2), reopening]).contains("closed_surplus_stays_closed")
+  })
+}
+
+test "the database refuses to undo a confirmed transfer, even for a correction" {
+  with_tangle(() => {
+    expect outcome([
+      "update shortage set state = 'recovered' where id = 1",
+      "update surplus set state = 'delivered' where id = 1",
+    ]) == "saved"
+    expect outcome(pair_voided()).contains("confirmed_transfer_stands")
+    surplus_voided: Sql = "update surplus set state = 'voided', correction_id = 1 where id = 1"
+    expect outcome([correction(1), surplus_voided]).contains("canceled_by_the_same_piece")
+  })
+}
+
+test "the database refuses to have an item short twice, unless one is voided" {
+  with_tangle(() => {
+    again: Sql = "insert into shortage (booking_id, model_id, serial) values (2, 2, 'A')"
+    expect outcome([again]).contains("item_is_short_once")
+    expect outcome([again, "update shortage set state = 'voided' where id = 4"]) == "saved"
+  })
+}
+
 // ## Old sightings
 
 test "the database refuses a handover that leaves an older sighting open" {

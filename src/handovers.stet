@@ -43,7 +43,7 @@ fn refuse_unavailable_items(edit tx: Tx, booking: Booking) {
       exists (
         select 1 from {access.all_shortages()} short
         where short.model_id = line.model_id and short.serial = line.serial
-          and short.state <> 'recovered') as is_missing
+          and short.state not in ('recovered', 'voided')) as is_missing
     from {access.lines_of(booking.id)} line order by line.id
     """)
 

@@ -26,3 +26,14 @@ test "another lens of the same model settles nothing" {
   expect replay([:turn_up(lens("B"))]) fails :other_piece
   expect replay([:turn_up(lens("A")), :receive(lens("B"))]) fails :other_piece
 }
+
+test "a voided shortage is final, and one that loses its surplus can be charged again" {
+  expect replay([:offer, :agree, :void]) == :voided
+  expect replay([:void, each(:offer, :turn_up(lens("A")), :unpair, :void)]) fails :voided
+  expect replay([:turn_up(lens("A")), :receive(lens("A")), :unpair, :offer, :agree]) == :paid
+}
+
+test "a correction can't undo a confirmed transfer" {
+  confirmed = Case { piece: lens("A"), state: :recovered, is_waiting: false, is_confirmed: true }
+  expect confirmed.after(each(:void, :unpair)) fails :already_delivered
+}

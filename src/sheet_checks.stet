@@ -226,3 +226,38 @@ pub const checks_read_corrected_sheets: Sql = """
     return null;
   end $$
   """
+
+// A shortage that's recovered by another lender's surplus had its transfer confirmed.
+pub const confirmed_transfer_stands: Sql = """
+  create function confirmed_transfer_stands() returns trigger language plpgsql as $$
+  begin
+    if exists (
+      select 1 from surplus extra
+      join booking away on away.id = extra.booking_id
+      join booking home on home.id = old.booking_id
+      where extra.id = old.surplus_id and away.lender_id <> home.lender_id)
+    then raise check_violation using constraint = tg_name;
+    end if;
+    return null;
+  end $$;
+  create constraint trigger confirmed_transfer_stands after update on shortage
+    initially deferred for each row when (old.state = 'recovered'
+      and (new.state, new.surplus_id) is distinct from (old.state, old.surplus_id))
+    execute function confirmed_transfer_stands()
+  """
+
+// A line that a correction adds may be older than a sighting from which the item went to a third
+// lender. Then the item isn't found, but it still mustn't be charged.
+pub const voided_item_is_not_sought: Sql = """
+  create or replace function item_on_a_return_is_found() returns trigger language plpgsql as $$
+  begin
+    if exists (
+      select 1 from shortage
+      where serial = new.serial and model_id = new.model_id
+        and state not in ('recovered', 'voided') and state <> 'found'
+        and (state <> 'missing' or new.correction_id is null))
+    then raise check_violation using constraint = tg_name;
+    end if;
+    return null;
+  end $$
+  """

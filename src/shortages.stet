@@ -46,7 +46,8 @@ pub fn Shortage.after(self, event: Event) -> State {
 }
 
 pub fn refused(refusal: Refusal) -> error.Error {
-  error.conflict(reason_for(refusal), code: "{refusal}")
+  code = if refusal == :voided { Refusal.settled } else { refusal }
+  error.conflict(reason_for(refusal), code: "{code}")
 }
 
 pub fn advance(edit tx: Tx, user: User, shortage: Shortage, event: Event) {
@@ -63,10 +64,12 @@ fn reason_for(refusal: Refusal) -> error.Sentence {
     :already_charged => "The piece has a charge already."
     :no_offer => "No payment is being asked for."
     :settled => "The piece is back with its lender."
+    :voided => "The corrected sheets don't lack that piece."
+    :already_delivered => "That would undo a transfer that has been confirmed."
   }
 }
 
-pub type Status = waiting | lost | payment_asked | paid | swapped | recovered
+pub type Status = waiting | lost | payment_asked | paid | swapped | recovered | voided
 
 table status_of(state: State, is_waiting: Bool) -> Status {
   :missing   | true  => :waiting
@@ -75,6 +78,7 @@ table status_of(state: State, is_waiting: Bool) -> Status {
   :paid      | _     => :paid
   :found     | _     => :swapped
   :recovered | _     => :recovered
+  :voided    | _     => :voided
 }
 
 pub data ShortageView is Json {

@@ -140,7 +140,7 @@ fn load_strays(edit tx: Tx, booking: Booking, sheet: sheets.Kind) -> (List<Open>
     tx.all<Text?>("select serial from {access.lines_of(booking.id)} line where serial is not null")
 
   unexplained = access.all_shortages()
-    .where("state <> 'recovered'")
+    .where("state not in ('recovered', 'voided')")
     .where("(booking_id = any({booking_ids}) or serial = any({serials}))")
     .where("""
       not exists (
