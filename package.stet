@@ -10,6 +10,7 @@ limits src/main.stet
   only src/access may use server/tables
   only src/handovers, src/overview, src/shoots, src/transfers, src/untangling may use src/access.all_bookings
   only src/handovers, src/untangling may use src/access.all_lines
+  only src/corrections may use src/access.all_written_lines
   only src/overview, src/transfers may use src/access.all_names
   only src/handovers, src/overview, src/returns, src/untangling may use src/access.all_shortages
   only src/returns, src/transfers, src/untangling may use src/access.all_surpluses

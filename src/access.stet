@@ -219,6 +219,13 @@ pub fn late_return_keys_of(booking_id: Id<Bookings>) -> sql.Writable<LateReturnK
   LateReturnKeys.rows().restrict_to("booking_id = {booking_id}")
 }
 
+pub type Corrections {}
+Corrections is tables.Shared { name = "correction" }
+
+pub fn corrections_of(booking_id: Id<Bookings>) -> sql.Writable<Corrections, sql.Everyone> {
+  Corrections.rows().restrict_to("booking_id = {booking_id}")
+}
+
 // ## What a return left over
 // Each row is one piece, and is seen by those who see its booking.
 
@@ -280,6 +287,7 @@ pub fn charges_of(user: User) -> sql.Writable<Charges, sql.Everyone> {
 // Comparing rentals needs everyone's rows. package.stet lists the modules that may call these.
 
 pub fn all_bookings() -> sql.Writable<Bookings, sql.Everyone> { Bookings.rows() }
+pub fn all_written_lines() -> sql.Rows<Lines> { Lines.rows().read_only() }
 pub fn all_lines() -> sql.Rows<CorrectedLine> { corrected(Lines.rows().read_only()) }
 pub fn all_shortages() -> sql.Writable<Shortages, sql.Everyone> { Shortages.rows() }
 pub fn all_surpluses() -> sql.Writable<Surpluses, sql.Everyone> { Surpluses.rows() }

@@ -20,8 +20,12 @@ fn with_catalog(scene: fn()) {
 fn set_up_shoot(name: Str) -> Customer {
   (owner, holder) = (add_party("{name}-owner", "lender"), add_party("{name}-holder", "lender"))
   crew = add_party("{name}-crew", "crew")
-  short = rent(owner, crew, [batteries(4), lens("{name}A"), lens("{name}B")])
+  short = rent(owner, crew, [batteries(3), lens("{name}A"), lens("{name}B")])
   over = rent(holder, crew, [batteries(1)])
+  _ = short.send_correction(
+    owner.client,
+    scenes.correction("handover", add: [batteries(1)], reason: name),
+  )
   _ = (short.take_back([]), over.take_back([batteries(2), lens("{name}A"), lens("{name}X")]))
   _ = over.take_back_late([lens("{name}B")])
   arrival = json.object().put("serial", "{name}A").finish()

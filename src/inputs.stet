@@ -1,4 +1,5 @@
 // Inputs that several routes read.
+import server/http
 import server/owned
 
 pub type Name = Text
@@ -6,3 +7,5 @@ pub type Name = Text
 
 // A list's `after` and `limit`, from the query string.
 pub type Paging = owned.Wanted<100>
+
+pub data SentWith is http.Header { idempotency_key: Text }

@@ -13,6 +13,7 @@ import ./access { Role }
 import ./accounts
 import ./bookings
 import ./charges
+import ./corrections
 import ./database
 import ./handovers
 import ./kits
@@ -32,6 +33,7 @@ fn add_routes(edit router: http.Router<Text>) {
   sheets.add_routes(edit router)
   handovers.add_routes(edit router)
   returns.add_routes(edit router)
+  corrections.add_routes(edit router)
   shortages.add_routes(edit router)
   surpluses.add_routes(edit router)
   transfers.add_routes(edit router)

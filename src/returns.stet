@@ -6,6 +6,7 @@ import server/row
 import server/verbs { Verbs }
 import ./access { User }
 import ./bookings { Booking }
+import ./inputs { SentWith }
 import ./pieces { Piece }
 import ./sheets { NewLateSheet, NewSheet }
 import ./shoots
@@ -23,7 +24,7 @@ fn take_back(user: User, edit tx: Tx, id: Int, sheet: NewSheet) -> Booking {
   booking = bookings.to_record(edit tx, user, id, :out)
   came_back = sheets.record(edit tx, user, booking, :return_, sheet)
   untangling.note_sightings(edit tx, came_back)
-  differences = pieces.compare(sheets.handed_over(edit tx, booking), came_back)
+  differences = pieces.compare(sheets.pieces_of(edit tx, booking, :handover), came_back)
   _ = tx.insert_all(access.all_shortages(), rows_of(booking, differences.short))
   _ = tx.insert_all(access.all_surpluses(), rows_of(booking, differences.surplus))
   untangling.note_items_held_elsewhere(edit tx, booking)
@@ -38,8 +39,6 @@ fn take_back(user: User, edit tx: Tx, id: Int, sheet: NewSheet) -> Booking {
   untangling.pair_strays_of(edit tx, returned, :return_)
   returned
 }
-
-data SentWith is http.Header { idempotency_key: Text }
 
 // For pieces that were overlooked in the bag, or that the crew brought afterward.
 fn take_back_late(

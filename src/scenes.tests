@@ -99,6 +99,33 @@ pub fn Rental.send_late_return(self, body: Str, key: Str) -> Reply {
   client.post("/bookings/{@id}/late-returns", body)
 }
 
+pub fn correction(
+  sheet: Str,
+  remove: [Text] = [],
+  add: [Text] = [],
+  reason: Str = "A slip",
+) -> Text {
+  lines = `"remove":[` + remove.join(",") + `],"add":[` + add.join(",") + "]"
+  `{"sheet":` + json.quote(sheet) + `,"reason":` + json.quote(reason) + "," + lines + "}"
+}
+
+pub fn besides_transfers(body: Str) -> Text { `{"besides_transfers":true,` + body[1..] }
+
+// Without a key, it gets a new one.
+pub fn Rental.send_correction(self, client: TestClient, body: Str, key: Str? = none) -> Reply {
+  fresh = "at-{Clock.now().micros()}"
+  client.with_header("idempotency-key", key else fresh).post("/bookings/{@id}/corrections", body)
+}
+
+pub fn Rental.correct(self, sheet: Str, remove: [Text] = [], add: [Text] = []) -> Reply {
+  @send_correction(support(), correction(sheet, remove, add))
+}
+
+pub fn expect_refusal(reply: Reply, code: Str, field: Str) {
+  expect reply.status() == 409 and reply.text_at("code") == code
+  expect reply.text_at("field") == field
+}
+
 // Books a new kit and hands it over.
 pub fn rent(
   lender: Party,

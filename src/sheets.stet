@@ -18,8 +18,8 @@ pub fn add_routes(edit router: http.Router<Text>) {
 const max_pieces = 1000
 
 pub type Kind = handover | return_ | late_return
-Kind is Json { return_ as "return" }
-Kind is Row { return_ as "return" }
+pub Kind is Json { return_ as "return" }
+pub Kind is Row { return_ as "return" }
 
 type Count = Int where 1 <= it <= max_pieces
 pub type WrittenSerial = Text where it.size <= 64
@@ -31,7 +31,10 @@ pub data NewSheet is Json { lines: NewLines }
 // `besides_transfers` is the lender's word that none of its counted pieces came by a transfer.
 pub data NewLateSheet is Json { lines: NewLines, besides_transfers: Bool = false }
 
-data Line is Row { model_id: Int, serial: Text?, count: Int }
+// A line whose bounds are only checked later, by `checked`.
+pub data WrittenLine is Json { model_id: Int, serial: Text? = none, count: Int? = none }
+
+pub data Line is Json, Row { model_id: Int, serial: Text?, count: Int }
 data LineToAdd is Row { booking_id: Int, sheet: Kind, recorded_by: Int, line: Line }
 
 // Checks a sheet against the catalog and its booking's returns, saves it, and returns its pieces.
@@ -42,9 +45,7 @@ pub fn record(
   sheet: Kind,
   new: NewSheet,
 ) -> List<Piece> {
-  model_ids = new.lines.map(line => line.model_id)
-  catalog = tx.all<Model>("select * from {access.models()} where id = any({model_ids})")
-  lines = checked_lines(new.lines, Map.of(catalog, model => (model.id.value, model.tracking)))
+  lines = checked_lines(new.lines, catalog_of(edit tx, new.lines.map(line => line.model_id)))
   if sheet == :late_return { refuse_returned_items(edit tx, booking, lines) }
   _ = tx.insert_all(
     access.written_lines_of(booking.id),
@@ -56,36 +57,73 @@ pub fn record(
   pieces_on(lines)
 }
 
-pub fn handed_over(edit tx: Tx, booking: Booking) -> List<Piece> {
+pub fn pieces_of(edit tx: Tx, booking: Booking, sheet: Kind) -> List<Piece> {
   pieces_on(tx.all<Line>("""
-    select * from {access.lines_of(booking.id)} line where sheet = 'handover' order by id
+    select * from {access.lines_of(booking.id)} line where sheet = {sheet} order by id
     """))
 }
 
-fn checked_lines(written: [NewLine], catalog: Map<Int, Tracking>) -> List<Line> {
+// Returns none if the booking has no such sheet.
+pub fn first_recorded_at(edit tx: Tx, booking: Booking, sheet: Kind) -> Moment? {
+  match sheet {
+    :handover => booking.handed_over_at
+    :return_ => booking.returned_at
+    :late_return => tx.one<Moment>("""
+      select recorded_at from {access.written_lines_of(booking.id)}
+      where sheet = 'late_return' order by id limit 1
+      """)
+  }
+}
+
+pub type Catalog = Map<Int, Tracking>
+
+pub fn catalog_of(edit tx: Tx, model_ids: [Int]) -> Catalog {
+  models = tx.all<Model>("select * from {access.models()} where id = any({model_ids})")
+  Map.of(models, model => (model.id.value, model.tracking))
+}
+
+fn checked_lines(written: [NewLine], catalog: Catalog) -> List<Line> {
   var lines = List<Line>(), items = Set<Piece>()
   for at, new in written {
-    tracking = catalog.get(new.model_id) else fail bad_line(at, "That model isn't in the catalog.")
-    match (tracking, new.serial, new.count) {
-      (:count, none, some(count)) =>
-        lines.push(Line { model_id: new.model_id, serial: none, count })
-      (:count, _, _) => fail bad_line(at, "That model needs a count, and no serial number.")
-      (:serial, some(text), none | some(1)) => {
-        serial = pieces.plain_serial(text)
-          else fail bad_line(at, "A serial number is ASCII, with at least one letter or digit.")
-        if not items.add(Piece { model_id: new.model_id, serial }) {
-          fail bad_line(at, "That item is on the sheet twice.")
-        }
-
-        lines.push(Line { model_id: new.model_id, serial, count: 1 })
-      }
-      (:serial, _, _) =>
-        fail bad_line(at, "That model needs a line with each item's serial number.")
-    }
+    field = "lines[{at}]"
+    line = WrittenLine { model_id: new.model_id, serial: new.serial, count: new.count }.checked(
+      catalog, field,
+    )
+    add_item_once(edit items, line, field)
+    lines.push(line)
   }
 
-  error.check(lines.sum(line => line.count) <= max_pieces, "A sheet holds {max_pieces} pieces.")
+  check_size(lines.sum(line => line.count))
   lines
+}
+
+pub fn WrittenLine.checked(self, catalog: Catalog, field: Str) -> Line {
+  tracking = catalog.get(@model_id) else fail bad_line(field, "That model isn't in the catalog.")
+  match (tracking, @serial, @count) {
+    (:count, none, some(count)) => {
+      if Count.of(count) is none { fail bad_line(field, "A count is from 1 to {max_pieces}.") }
+      Line { model_id: @model_id, serial: none, count }
+    }
+    (:count, _, _) => fail bad_line(field, "That model needs a count, and no serial number.")
+    (:serial, some(text), none | some(1)) => {
+      if WrittenSerial.of(text) is none { fail bad_line(field, "That serial number is too long.") }
+      serial = pieces.plain_serial(text)
+        else fail bad_line(field, "A serial number is ASCII, with at least one letter or digit.")
+      Line { model_id: @model_id, serial, count: 1 }
+    }
+    (:serial, _, _) =>
+      fail bad_line(field, "That model needs a line with each item's serial number.")
+  }
+}
+
+pub fn add_item_once(edit items: Set<Piece>, line: Line, field: Str) {
+  if line.serial is not none and not items.add(line.piece()) {
+    fail bad_line(field, "That item is on the sheet twice.")
+  }
+}
+
+pub fn check_size(size: Int) {
+  error.check(size <= max_pieces, "A sheet holds {max_pieces} pieces.")
 }
 
 // An item comes back once from each booking.
@@ -103,15 +141,16 @@ fn refuse_returned_items(edit tx: Tx, booking: Booking, lines: [Line]) {
   }
 }
 
-fn bad_line(at: Int, why: error.Sentence) -> error.Error { on_line(at, error.bad_request(why)) }
+fn bad_line(field: Str, why: error.Sentence) -> error.Error {
+  error.with_field(error.bad_request(why), field)
+}
 
 pub fn on_line(at: Int, e: error.Error) -> error.Error { error.with_field(e, "lines[{at}]") }
 
+pub fn Line.piece(self) -> Piece { Piece { model_id: @model_id, serial: @serial } }
+
 fn pieces_on(lines: [Line]) -> List<Piece> {
-  lines.flat_map(line => List.filled(line.count, Piece {
-    model_id: line.model_id,
-    serial: line.serial,
-  }))
+  lines.flat_map(line => List.filled(line.count, line.piece()))
 }
 
 data ShownLine is Json, Row {

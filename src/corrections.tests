@@ -1,0 +1,132 @@
+import keys { KeyChecks }
+import server/scenarios { day, move_clock }
+import ./scenes {
+  batteries, book, column, correction, expect_refusal, lens, rent, support, with_cast,
+}
+
+with scenarios
+with Keys, KeyChecks = scenes.test_keys()
+
+test "a lender corrects a miscount, and the return is compared with the corrected handover" {
+  with_cast(cast => {
+    ann = rent(cast.ann, cast.crew, [batteries(2), batteries(2)])
+    reply = ann.send_correction(cast.ann.client, correction("handover", remove: [batteries(3)]))
+    expect reply.status() == 200 and reply.text_at("status") == "out"
+    move_clock(day)
+    expect ann.correct("handover", add: [batteries(2)]).status() == 200
+
+    expect column(cast.crew.client, "/bookings/1/sheets", "count") == ["1", "2"]
+    expect column(cast.crew.client, "/bookings/1/sheets", "recorded_at")
+      == List.filled(2, reply.text_at("handed_over_at"))
+    _ = ann.take_back([batteries(2)])
+    expect ann.shortages() == ["lost"]
+  })
+}
+
+test "whoever sees a booking sees its corrections, oldest first" {
+  with_cast(cast => {
+    (ann, bo) = (rent(cast.ann, cast.crew, [batteries(4)]), rent(cast.bo, cast.crew, [lens("B")]))
+    body = `{"sheet":"handover","reason":"One was Bo's","remove":[{"model_id":1,"count":1}]}`
+    _ = ann.send_correction(cast.ann.client, body)
+    move_clock(day)
+    _ = (ann.correct("handover", add: [batteries(2)]), bo.correct("handover", add: [batteries(1)]))
+
+    for client in [cast.crew.client, cast.ann.client, support()] {
+      listed = client.get("/bookings/1/corrections")
+      expect listed.int_at("items.size") == 2
+      expect listed.json_at("items.0").starts_with(
+        `{"id":1,"sheet":"handover","remove":[{"model_id":1,"count":1}],"add":[],`
+          + `"reason":"One was Bo's","recorded_by":2,"recorded_at":"2027-03-01T`
+      )
+      expect listed.json_at("items.1.add") == `[{"model_id":1,"count":2}]`
+      expect listed.text_at("items.1.recorded_at").starts_with("2027-03-02T")
+    }
+
+    expect cast.bo.client.get("/bookings/1/corrections").status() == 404
+  })
+}
+
+test "the crew can't correct a sheet, and nor can its lender once the kit is back" {
+  with_cast(cast => {
+    ann = rent(cast.ann, cast.crew, [batteries(4)])
+    body = correction("handover", add: [batteries(1)])
+    expect ann.send_correction(cast.crew.client, body).status() == 403
+    expect ann.send_correction(cast.bo.client, body).status() == 404
+    _ = ann.take_back([])
+    for sheet in ["handover", "return", "late_return"] {
+      expect ann.send_correction(cast.ann.client, correction(sheet)).status() == 403
+    }
+  })
+}
+
+test "a correction's key is needed, is kept for good, and isn't used up by a refusal" {
+  with_cast(cast => {
+    ann = rent(cast.ann, cast.crew, [batteries(4)])
+    body = correction("handover", remove: [batteries(1)])
+    expect support().post("/bookings/1/corrections", body).status() == 400
+    expect ann.send_correction(support(), correction("handover"), "key").status() == 400
+    for _ in 0..2 {
+      expect ann.send_correction(support(), body, "key").status() == 200
+    }
+
+    move_clock(day * 2)
+    for again in [body, correction("return")] {
+      expect ann.send_correction(support(), again, "key").text_at("code") == "already_done"
+    }
+
+    expect ann.send_correction(cast.ann.client, body, "key").status() == 200
+    expect column(support(), "/bookings/1/sheets", "count") == ["2"]
+  })
+}
+
+test "a sheet that isn't recorded is refused before a bad reason or line" {
+  with_cast(cast => {
+    (booked, out) = (book(cast.ann, cast.crew), rent(cast.ann, cast.crew, [batteries(1)]))
+    for (rental, sheet) in [(booked, "handover"), (out, "return"), (out, "late_return")] {
+      body = correction(sheet, add: [batteries(0), lens("A".repeat(65))], reason: "x".repeat(1001))
+      refusal = rental.send_correction(support(), body)
+      expect refusal.status() == 409 and refusal.text_at("code") == "wrong_status"
+    }
+  })
+}
+
+test "a bad reason or line is refused before a piece that isn't on the sheet" {
+  with_cast(cast => {
+    (ann, too_many) = (rent(cast.ann, cast.crew, [batteries(4)]), [batteries(5)])
+    for reason in ["", " \n\u{a0}", "é".repeat(500) + "x", "a\u{0}b"] {
+      body = correction("handover", remove: too_many, reason: reason)
+      expect ann.send_correction(support(), body).status() == 400
+    }
+
+    expect ann.correct("handover").status() == 400
+    for bad in [batteries(0), batteries(1001), lens("-"), lens("A".repeat(65)), `{"model_id":9}`] {
+      for (refusal, field) in [
+        (ann.correct("handover", remove: too_many + [bad]), "remove[1]"),
+        (ann.correct("handover", remove: too_many, add: [bad]), "add[0]"),
+      ] {
+        expect refusal.status() == 400 and refusal.text_at("field") == field
+      }
+    }
+
+    in_both = ann.correct("handover", remove: too_many, add: [lens("A"), batteries(1)])
+    expect in_both.status() == 400 and in_both.text_at("field") == "add[1]"
+    longest = correction("handover", add: [batteries(1)], reason: "é".repeat(500))
+    expect ann.send_correction(support(), longest).status() == 200
+  })
+}
+
+test "a correction can't remove more than a sheet has, overfill it or empty a handover" {
+  with_cast(cast => {
+    ann = rent(cast.ann, cast.crew, [batteries(4)])
+    expect_refusal(
+      ann.correct("handover", [batteries(3), batteries(2)]),
+      "not_on_sheet",
+      "remove[1]",
+    )
+    expect ann.correct("handover", remove: [batteries(4)]).status() == 400
+    expect ann.correct("handover", add: [batteries(997)]).status() == 400
+    expect column(support(), "/bookings/1/sheets", "count") == ["4"]
+    expect column(support(), "/bookings/1/corrections", "id").is_empty()
+    expect ann.correct("handover", add: [batteries(996)]).status() == 200
+  })
+}
