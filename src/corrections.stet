@@ -11,7 +11,12 @@ import ./access { User }
 import ./bookings { Booking }
 import ./inputs { Paging, SentWith }
 import ./pieces { Piece }
+import ./rechecking
+import ./returns
+import ./settling { Refusal }
 import ./sheets { Kind, Line, WrittenLine }
+import ./shortages
+import ./untangling
 
 pub fn add_routes(edit router: http.Router<Text>) {
   router.change("POST /bookings/:id/corrections", correct, key: :required)
@@ -26,6 +31,7 @@ data NewCorrection is Json {
   reason: Text,
   remove: List<WrittenLine> = [],
   add: List<WrittenLine> = [],
+  besides_transfers: Bool = false,
 }
 
 // A line that has been checked. `field` says where it was in the request.
@@ -45,7 +51,6 @@ fn correct(user: User, edit tx: Tx, id: Int, new: NewCorrection, sent: SentWith)
   recorded_at = sheets.first_recorded_at(edit tx, booking, new.sheet)
     else fail error.conflict("That sheet isn't recorded.", code: "wrong_status")
   changes = checked(edit tx, new)
-  error.check(booking.status == :out, "A kit that's back can't be corrected yet.")
   error.check(
     (changes.removed + changes.added).all(change => change.line.serial is none),
     "An item can't be corrected yet.",
@@ -55,7 +60,30 @@ fn correct(user: User, edit tx: Tx, id: Int, new: NewCorrection, sent: SentWith)
   remove_lines(edit tx, booking, changes, correction_id)
   refuse_bad_sheet(edit tx, booking, changes)
   add_lines(edit tx, user, booking, changes, correction_id, recorded_at)
+
+  // This has to look before rechecking, which may end the very transfer that's open.
+  arrived = changes.added.map(change => change.line.piece())
+  awaited = if new.sheet == :return_ and not new.besides_transfers {
+    untangling.find_awaited(edit tx, booking, arrived)
+  } else {
+    none
+  }
+
+  recheck(edit tx, booking, changes, correction_id)
+  if awaited is some(at) { fail changes.added[at].at_fault(returns.transfer_open()) }
+  if booking.status == :returned { untangling.pair_strays_of(edit tx, booking, :return_) }
   booking
+}
+
+fn recheck(edit tx: Tx, booking: Booking, changes: Changes, correction_id: Int) {
+  var done = Set<Piece>()
+  for change in changes.removed + changes.added {
+    piece = change.line.piece()
+    if booking.status != :returned or not done.add(piece) { continue }
+    rechecking.recount(edit tx, booking, piece, correction_id) catch Refusal(refusal) {
+      fail change.at_fault(shortages.refused(refusal))
+    }
+  }
 }
 
 // The library forgets a key after a day, so each correction keeps its own.

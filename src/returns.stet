@@ -52,7 +52,11 @@ fn take_back_late(
   error.check(not sheet.lines.is_empty(), "A late return needs at least one piece.")
   use_key(edit tx, user, booking, sent.idempotency_key)
   came_back = sheets.record(edit tx, user, booking, :late_return, NewSheet { lines: sheet.lines })
-  if not sheet.besides_transfers { refuse_pieces_on_their_way(edit tx, booking, came_back) }
+  if not sheet.besides_transfers
+      and untangling.find_awaited(edit tx, booking, came_back) is not none {
+    fail transfer_open()
+  }
+
   untangling.note_sightings(edit tx, came_back)
   _ = tx.insert_all(access.all_surpluses(), rows_of(booking, came_back))
   untangling.pair_strays_of(edit tx, booking, :late_return)
@@ -74,10 +78,9 @@ fn use_key(edit tx: Tx, user: User, booking: Booking, key: Str) {
 
 // The sheets can't tell which counted piece has arrived. If it's a transfer's, it has canceled a
 // shortage already, and as a new surplus it would cancel a second.
-fn refuse_pieces_on_their_way(edit tx: Tx, booking: Booking, came_back: [Piece]) {
-  if not untangling.could_be_from_transfer(edit tx, booking, came_back) { return }
+pub fn transfer_open() -> error.Error {
   otherwise: error.Sentence = "If it isn't, send this again with besides_transfers set to true."
-  fail error.conflict(
+  error.conflict(
     "A counted piece is on its way. If this is that piece, confirm its transfer. {otherwise}",
     code: "transfer_open",
   )

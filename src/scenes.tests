@@ -164,6 +164,13 @@ pub fn Party.decide(self, charge: Reply, verb: Str) -> Reply {
   @client.post("/charges/{charge.int_at("id")}/{verb}", "")
 }
 
+// All that a refused request must leave as it was, for these rentals.
+pub fn records_of(rentals: [Rental]) -> List<Text> {
+  paths =
+    rentals.flat_map(each => ["/bookings/{each.id}/sheets", "/bookings/{each.id}/corrections"])
+  (paths + ["/shortages", "/surpluses", "/charges"]).map(path => support().get(path).body)
+}
+
 // Three lenders, and the crew that rents from them.
 pub data Cast { ann: Party, bo: Party, cy: Party, crew: Party }
 

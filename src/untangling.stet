@@ -101,20 +101,20 @@ pub fn note_items_held_elsewhere(edit tx: Tx, booking: Booking) {
   _ = tx.insert_all(access.all_surpluses(), held)
 }
 
-// Whether the booking's lender is waiting for a counted piece like one of these, in its shoot.
-pub fn could_be_from_transfer(edit tx: Tx, booking: Booking, arrived: [Piece]) -> Bool {
+// Returns the position of the first counted piece that the booking's lender is waiting for one
+// like, in its shoot.
+pub fn find_awaited(edit tx: Tx, booking: Booking, arrived: [Piece]) -> Int? {
   model_ids = arrived.filter(piece => piece.serial is none).map(piece => piece.model_id)
-  if model_ids.is_empty() { return false }
+  if model_ids.is_empty() { return none }
   shoot_ids = shoots.linked_ids(edit tx, booking)
-  awaited = tx.one<Int>("""
-    select short.id from {access.all_shortages()} short
+  awaited = Set.of(tx.all<Int>("""
+    select distinct short.model_id from {access.all_shortages()} short
     join {access.all_bookings()} home on home.id = short.booking_id
     where short.state = 'found' and short.model_id = any({model_ids})
       and home.lender_id = {booking.lender_id} and home.shoot_id = any({shoot_ids})
-    limit 1
-    """)
+    """))
 
-  awaited is not none
+  arrived.find_where(piece => awaited.has(piece.model_id))
 }
 
 data Open is Row { shortage: Shortage, lender_id: Int, shoot_id: Int? }
@@ -207,13 +207,13 @@ fn save_pair(edit tx: Tx, open: Open, surplus: Unclaimed) {
     where id = {found.id}
     """)
   tx.execute("update {access.all_surpluses()} set state = {surplus_state} where id = {surplus.id}")
-  if open.shortage.state is :offered | :paid { call_off_charge(edit tx, found) }
+  if open.shortage.state is :offered | :paid { call_off_charge(edit tx, found.id) }
 }
 
-fn call_off_charge(edit tx: Tx, found: Shortage) {
+pub fn call_off_charge(edit tx: Tx, shortage_id: Int) {
   tx.must_change("""
     update {access.all_charges()}
     set status = case status when 'agreed' then 'reversed' else 'withdrawn' end
-    where shortage_id = {found.id} and status in ('offered', 'agreed')
+    where shortage_id = {shortage_id} and status in ('offered', 'agreed')
     """)
 }

@@ -1,0 +1,191 @@
+import keys { KeyChecks }
+import tasks
+import server/scenarios { day, move_clock }
+import ./scenes {
+  Cast, Rental, batteries, besides_transfers, column, correction, expect_refusal, records_of, rent,
+  support, with_cast,
+}
+
+with scenarios
+with Keys, KeyChecks = scenes.test_keys()
+
+// The bookings that these tests make started two days ago.
+fn with_shoot(scene: fn(Cast)) {
+  with_cast(cast => {
+    move_clock(day * 2)
+    scene(cast)
+  })
+}
+
+fn pay(cast: Cast, rental: Rental, at: Int = 0) {
+  expect cast.crew.decide(rental.charge(at), "agree").status() == 200
+}
+
+fn charges() -> List<Text> { column(support(), "/charges", "status") }
+
+// Each is a giver and a taker, as in "bo>ann".
+fn transfers() -> List<Text> {
+  takers = column(support(), "/transfers", "to_lender")
+  givers = column(support(), "/transfers", "from_lender")
+  List.filled_by(takers.size, at => "{givers[at]}>{takers[at]}")
+}
+
+// ## Counted pieces
+
+test "a miscounted return loses its false transfer, but never one that's confirmed" {
+  with_shoot(cast => {
+    (ann, bo) =
+      (rent(cast.ann, cast.crew, [batteries(4)]), rent(cast.bo, cast.crew, [batteries(4)]))
+    _ = (ann.take_back([batteries(2)]), bo.take_back([batteries(6)]))
+    expect cast.ann.client.post("/transfers/2/confirm", `{}`).status() == 204
+
+    before = records_of([ann, bo])
+    expect_refusal(bo.correct("return", remove: [batteries(2)]), "already_delivered", "remove[0]")
+    expect_refusal(bo.correct("handover", add: [batteries(2)]), "already_delivered", "add[0]")
+    expect_refusal(ann.correct("return", add: [batteries(2)]), "already_delivered", "add[0]")
+    expect records_of([ann, bo]) == before
+
+    expect bo.correct("return", remove: [batteries(1)]).status() == 200
+    expect bo.surpluses() == ["voided", "delivered"] and transfers().is_empty()
+    expect ann.shortages() == ["lost", "recovered"] and ann.charge().status() == 201
+  })
+}
+
+test "a voided shortage's charge is reversed, and its surplus cancels another" {
+  with_shoot(cast => {
+    [ann, bo, cy] = [cast.ann, cast.bo, cast.cy].map(each => rent(each, cast.crew, [batteries(4)]))
+      else panic("there are three")
+    _ = (ann.take_back([batteries(2)]), bo.take_back([batteries(5)]), cy.take_back([batteries(3)]))
+    pay(cast, ann, at: 1)
+    pay(cast, cy)
+
+    before = records_of([ann])
+    expect_refusal(ann.correct("return", add: [batteries(1)]), "transfer_open", "add[0]")
+    expect records_of([ann]) == before
+    body = besides_transfers(correction("return", add: [batteries(1)]))
+    expect ann.send_correction(support(), body).status() == 200
+    expect ann.shortages() == ["swapped", "voided"] and charges() == ["reversed", "agreed"]
+    expect transfers() == ["bo>ann"]
+
+    // The battery that's on its way is still refused when it's the only one that she lacks.
+    expect_refusal(ann.correct("return", add: [batteries(1)]), "transfer_open", "add[0]")
+    expect ann.correct("handover", remove: [batteries(1)]).status() == 200
+    expect ann.shortages() == ["voided", "voided"] and cy.shortages() == ["swapped"]
+    expect charges() == ["reversed", "reversed"] and transfers() == ["bo>cy"]
+    expect ann.charge().text_at("code") == "settled"
+    expect cast.ann.client.post("/transfers/1/confirm", `{}`).text_at("code") == "settled"
+  })
+}
+
+test "a shortage is lost again if its late return was a mistake, and its old charge stays reversed" {
+  with_shoot(cast => {
+    ann = rent(cast.ann, cast.crew, [batteries(4)])
+    _ = ann.take_back([batteries(2)])
+    for at in 0..2 { pay(cast, ann, at) }
+
+    expect ann.correct("late_return", remove: [batteries(1)]).text_at("code") == "wrong_status"
+    _ = ann.take_back_late([batteries(1)])
+    expect ann.shortages() == ["recovered", "paid"] and charges() == ["reversed", "agreed"]
+    expect ann.correct("late_return", add: [batteries(1)]).status() == 400
+    expect_refusal(ann.correct("late_return", remove: [batteries(2)]), "not_on_sheet", "remove[0]")
+
+    expect ann.correct("late_return", remove: [batteries(1)]).status() == 200
+    expect ann.shortages() == ["lost", "paid"] and charges() == ["reversed", "agreed"]
+    pay(cast, ann)
+    expect_refusal(ann.correct("late_return", remove: [batteries(1)]), "not_on_sheet", "remove[0]")
+  })
+}
+
+test "a correction of the late returns takes from all of them, however many they hold" {
+  with_shoot(cast => {
+    ann = rent(cast.ann, cast.crew, [batteries(1)])
+    _ = ann.take_back([batteries(1)])
+    for key in ["first", "second"] { _ = ann.take_back_late([batteries(600)], key) }
+
+    expect ann.correct("late_return", remove: [batteries(1)]).status() == 200
+    expect ann.correct("late_return", remove: [batteries(1000), batteries(197)]).status() == 200
+    expect column(support(), "/bookings/1/sheets", "count") == ["1", "1", "2"]
+    expect column(support(), "/surpluses?status=unclaimed", "id") == ["1", "2"]
+  })
+}
+
+// Returns the positions of a list's rows, in the order that `void_one` voids them.
+fn order_of_voiding(statuses: fn() -> List<Text>, void_one: fn() -> scenarios.Reply) -> List<Int> {
+  var order = List<Int>()
+  while void_one().status() == 200 {
+    for at, status in statuses() {
+      if status == "voided" { order.push_unique(at) }
+    }
+  }
+
+  order
+}
+
+test "the shortages that matter least are voided first, and the newest among equals" {
+  with_shoot(cast => {
+    (ann, bo) =
+      (rent(cast.ann, cast.crew, [batteries(9)]), rent(cast.bo, cast.crew, [batteries(1)]))
+    _ = (ann.take_back([batteries(1)]), ann.take_back_late([batteries(1)]))
+    _ = bo.take_back([batteries(3)])
+    _ = cast.ann.client.post("/transfers/3/confirm", `{}`)
+    _ = ann.charge(at: 5)
+    for at in [6, 7] { pay(cast, ann, at) }
+
+    expect ann.shortages()
+      == ["recovered", "swapped", "recovered", "lost", "lost", "payment_asked", "paid", "paid"]
+    expect order_of_voiding(() => ann.shortages(), () => ann.correct("handover", [batteries(1)]))
+      == [4, 3, 5, 7, 6, 1, 0]
+    expect charges() == ["withdrawn", "reversed", "reversed"]
+    expect ann.surpluses() == ["unclaimed"] and bo.surpluses() == ["unclaimed", "delivered"]
+  })
+}
+
+test "the surpluses that matter least are voided first, and the newest among equals" {
+  with_shoot(cast => {
+    [own, ann, bo] = [cast.bo, cast.ann, cast.bo].map(each => rent(each, cast.crew, [batteries(2)]))
+      else panic("there are three")
+    _ = (own.take_back([batteries(1)]), ann.take_back([]), bo.take_back([batteries(8)]))
+    _ = cast.ann.client.post("/transfers/3/confirm", `{}`)
+    _ = support().post("/surpluses/4/release", "")
+    expect bo.surpluses()
+      == ["delivered", "owed", "delivered", "released", "unclaimed", "unclaimed"]
+    expect order_of_voiding(() => bo.surpluses(), () => bo.correct("return", [batteries(1)]))
+      == [3, 5, 4, 1, 0]
+    expect own.shortages() == ["lost"] and ann.shortages() == ["lost", "recovered"]
+  })
+}
+
+test "a loss that a miscount hid waits for the kits that are out, and is paired like any other" {
+  with_shoot(cast => {
+    (ann, bo) =
+      (rent(cast.ann, cast.crew, [batteries(2)]), rent(cast.bo, cast.crew, [batteries(1)]))
+    _ = ann.take_back([batteries(3)])
+    expect ann.correct("handover", add: [batteries(2)]).status() == 200
+    expect ann.shortages() == ["waiting"] and ann.surpluses() == ["voided"]
+    _ = bo.take_back([batteries(3)])
+    expect ann.correct("return", remove: [batteries(2)]).status() == 200
+    expect ann.shortages() == ["swapped", "swapped", "lost"]
+  })
+}
+
+test "a correction that races a confirmation or an agreement comes wholly before it or after" {
+  set_time_limit(5m)
+  with_shoot(cast => {
+    (ann, bo) =
+      (rent(cast.ann, cast.crew, [batteries(3)]), rent(cast.bo, cast.crew, [batteries(1)]))
+    _ = (ann.take_back([batteries(1)]), bo.take_back([batteries(2)]))
+    offer = ann.charge(at: 1)
+    statuses = simulate(only: [], () => tasks.map_index(3, i => match i {
+      0 => ann.correct("handover", remove: [batteries(2)]).status()
+      1 => cast.ann.client.post("/transfers/1/confirm", `{}`).status()
+      else => cast.crew.decide(offer, "agree").status()
+    }))
+
+    if statuses[0] == 200 {
+      expect statuses[1] == 409 and ann.shortages() == ["voided", "voided"]
+      expect charges() == [if statuses[2] == 200 { "reversed" } else { "withdrawn" }]
+    } else {
+      expect statuses == [409, 204, 200] and ann.shortages() == ["recovered", "paid"]
+    }
+  })
+}
