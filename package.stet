@@ -9,7 +9,7 @@ limits src/main.stet
   // lenders' rentals may ask it for everyone's.
   only src/access may use server/tables
   only src/handovers, src/overview, src/rechecking, src/shoots, src/transfers, src/untangling may use src/access.all_bookings
-  only src/handovers, src/untangling may use src/access.all_lines
+  only src/handovers, src/rechecking, src/untangling may use src/access.all_lines
   only src/corrections may use src/access.all_written_lines
   only src/overview, src/transfers may use src/access.all_names
   only src/handovers, src/overview, src/rechecking, src/returns, src/untangling may use src/access.all_shortages

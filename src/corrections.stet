@@ -9,9 +9,10 @@ import server/row
 import server/verbs { Verbs }
 import ./access { User }
 import ./bookings { Booking }
+import ./handovers
 import ./inputs { Paging, SentWith }
 import ./pieces { Piece }
-import ./rechecking
+import ./rechecking { OwedTwice }
 import ./returns
 import ./settling { Refusal }
 import ./sheets { Kind, Line, WrittenLine }
@@ -51,15 +52,12 @@ fn correct(user: User, edit tx: Tx, id: Int, new: NewCorrection, sent: SentWith)
   recorded_at = sheets.first_recorded_at(edit tx, booking, new.sheet)
     else fail error.conflict("That sheet isn't recorded.", code: "wrong_status")
   changes = checked(edit tx, new)
-  error.check(
-    (changes.removed + changes.added).all(change => change.line.serial is none),
-    "An item can't be corrected yet.",
-  )
 
   correction_id = save(edit tx, user, booking, changes, new.reason, sent.idempotency_key)
   remove_lines(edit tx, booking, changes, correction_id)
   refuse_bad_sheet(edit tx, booking, changes)
   add_lines(edit tx, user, booking, changes, correction_id, recorded_at)
+  refuse_items_elsewhere(edit tx, booking, changes, correction_id)
 
   // This has to look before rechecking, which may end the very transfer that's open.
   arrived = changes.added.map(change => change.line.piece())
@@ -73,17 +71,6 @@ fn correct(user: User, edit tx: Tx, id: Int, new: NewCorrection, sent: SentWith)
   if awaited is some(at) { fail changes.added[at].at_fault(returns.transfer_open()) }
   if booking.status == :returned { untangling.pair_strays_of(edit tx, booking, :return_) }
   booking
-}
-
-fn recheck(edit tx: Tx, booking: Booking, changes: Changes, correction_id: Int) {
-  var done = Set<Piece>()
-  for change in changes.removed + changes.added {
-    piece = change.line.piece()
-    if booking.status != :returned or not done.add(piece) { continue }
-    rechecking.recount(edit tx, booking, piece, correction_id) catch Refusal(refusal) {
-      fail change.at_fault(shortages.refused(refusal))
-    }
-  }
 }
 
 // The library forgets a key after a day, so each correction keeps its own.
@@ -178,9 +165,16 @@ fn remove_lines(edit tx: Tx, booking: Booking, changes: Changes, correction_id: 
 fn refuse_bad_sheet(edit tx: Tx, booking: Booking, changes: Changes) {
   if changes.sheet == :late_return { return }  // Each of those has only shrunk.
   kept = sheets.pieces_of(edit tx, booking, changes.sheet)
+  var items = Set.of(kept)
+  for change in changes.added { sheets.add_item_once(edit items, change.line, change.field) }
+
   size = kept.size + changes.added.sum(change => change.line.count)
   sheets.check_size(size)
   error.check(size > 0 or changes.sheet != :handover, "A handover needs at least one piece.")
+  added = changes.added.map(change => change.line)
+  if changes.sheet == :return_ and sheets.find_returned(edit tx, booking, added) is some(at) {
+    fail changes.added[at].at_fault(sheets.already_returned())
+  }
 }
 
 data AddedLine is Row {
@@ -231,6 +225,52 @@ fn turn_of(edit tx: Tx, booking: Booking, sheet: Kind, recorded_at: Moment) -> I
       or (booking_id = {booking.id} and sheet = 'handover'))
     order by id desc limit 1
     """))
+}
+
+fn refuse_items_elsewhere(edit tx: Tx, booking: Booking, changes: Changes, correction_id: Int) {
+  others = Map.of(handovers.elsewhere(edit tx, booking, correction_id), each => (each.item, each))
+  if changes.sheet == :handover {
+    for change in changes.added {
+      if others.get(change.line.piece())?.is_out == true {
+        fail change.at_fault(handovers.item_out())
+      }
+    }
+
+    for change in changes.added {
+      if others.get(change.line.piece())?.is_missing == true {
+        fail change.at_fault(handovers.item_missing())
+      }
+    }
+  }
+
+  for change in changes.removed + changes.added {
+    if others.get(change.line.piece())?.has_moved_on == true { fail change.at_fault(moved_on()) }
+  }
+}
+
+fn moved_on() -> error.Error {
+  error.conflict("That item has gone out on another booking since.", code: "moved_on")
+}
+
+fn recheck(edit tx: Tx, booking: Booking, changes: Changes, correction_id: Int) {
+  var done = Set<Piece>()
+  for change in changes.removed + changes.added {
+    piece = change.line.piece()
+    if not done.add(piece) { continue }
+    {
+      if piece.serial is not none {
+        rechecking.retrace(edit tx, booking, changes.sheet, piece, correction_id)
+      } else if booking.status == :returned {
+        rechecking.recount(edit tx, booking, piece, correction_id)
+      }
+    } catch e {
+      match e {
+        Refusal(refusal) => fail change.at_fault(shortages.refused(refusal))
+        OwedTwice(_) => fail change.at_fault(moved_on())
+        error.Error(other) => fail other
+      }
+    }
+  }
 }
 
 data Correction is Json {

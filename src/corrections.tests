@@ -130,3 +130,45 @@ test "a correction can't remove more than a sheet has, overfill it or empty a ha
     expect ann.correct("handover", add: [batteries(996)]).status() == 200
   })
 }
+
+test "an added item meets a sheet's own refusals, after not_on_sheet and before moved_on" {
+  with_cast(cast => {
+    ann = rent(cast.ann, cast.crew, [lens("A"), lens("B")])
+    _ = (ann.take_back([lens("A")]), ann.take_back_late([lens("B")]))
+    _ = rent(cast.bo, cast.crew, [lens("LOST"), lens("BACK")]).take_back([lens("BACK")])
+    _ = rent(cast.cy, cast.crew, [lens("OUT"), lens("B")])
+    before = scenes.records_of([ann])
+
+    added: List<Text> = [lens("BACK"), lens("LOST"), lens("OUT"), lens("a")]
+    expect_refusal(ann.correct("handover", [lens("C")], added), "not_on_sheet", "remove[0]")
+    expect_refusal(ann.correct("return", [lens("A"), lens("a")]), "not_on_sheet", "remove[1]")
+    for twice in [added, added[..3] + [lens("back")]] {
+      refusal = ann.correct("handover", add: twice)
+      expect refusal.status() == 400 and refusal.text_at("field") == "add[3]"
+    }
+
+    expect_refusal(ann.correct("handover", add: added[..3]), "item_out", "add[2]")
+    expect_refusal(ann.correct("handover", add: added[..2]), "item_missing", "add[1]")
+    expect_refusal(ann.correct("handover", add: added[..1]), "moved_on", "add[0]")
+    expect_refusal(
+      ann.correct("return", add: [lens("OUT"), lens("B")]),
+      "already_returned",
+      "add[1]",
+    )
+    expect_refusal(ann.correct("return", add: [lens("C"), lens("OUT")]), "moved_on", "add[1]")
+    expect_refusal(ann.correct("late_return", [lens("B")]), "moved_on", "remove[0]")
+    expect scenes.records_of([ann]) == before
+  })
+}
+
+test "a late return's item has moved on only if it went out after that late return" {
+  with_cast(cast => {
+    ann = rent(cast.ann, cast.crew, [batteries(1)])
+    _ = (ann.take_back([]), ann.take_back_late([lens("A")]))
+    _ = (rent(cast.bo, cast.crew, [lens("A"), lens("B")]), ann.take_back_late([lens("B")], "next"))
+    expect_refusal(ann.correct("late_return", [lens("B"), lens("A")]), "moved_on", "remove[1]")
+    expect ann.correct("late_return", [lens("B")]).status() == 200
+    expect ann.take_back_late([lens("B")], "again").status() == 200
+    expect ann.surpluses() == ["unclaimed", "voided", "unclaimed"]
+  })
+}

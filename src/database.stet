@@ -346,5 +346,6 @@ pub Migrations is db.Schema {
     ),
     db.step("confirmed_transfer_stands", sheet_checks.confirmed_transfer_stands),
     db.step("voided_item_is_not_sought", sheet_checks.voided_item_is_not_sought),
+    db.step("index_short_items", "create index on shortage (serial) where serial is not null"),
   ]
 }

@@ -6,8 +6,11 @@ import server/row
 import ./access { Shortages }
 import ./bookings { Booking }
 import ./pieces { Piece }
-import ./settling { Case, Event, State }
+import ./settling { Case, Event, Refusal, State }
+import ./sheets { Kind }
+import ./shortages { Shortage }
 import ./surpluses
+import ./tracing { Entry, History, Stray }
 import ./untangling { PieceOfBooking }
 
 // A shortage that isn't voided.
@@ -17,6 +20,7 @@ data Listed is Row {
   piece: Piece,
   state: State,
   surplus_id: Int?,
+  found_in: Int?,  // that surplus's booking
   is_confirmed: Bool,
 }
 
@@ -24,6 +28,7 @@ data Listed is Row {
 fn listed(rows: sql.Writable<Shortages, sql.Everyone>) -> sql.Rows<Listed> {
   """
     select short.id, short.booking_id, short.model_id, short.serial, short.state, short.surplus_id,
+      away.id as found_in,
       short.state = 'recovered' and away.lender_id is distinct from home.lender_id as is_confirmed
     from {rows} short
     join {access.all_bookings()} home on home.id = short.booking_id
@@ -80,17 +85,17 @@ const voiding_order: List<State> = [:missing, :offered, :paid, :found, :recovere
 fn recount_shortages(edit tx: Tx, one: PieceOfBooking, wanted: Int, correction_id: Int) {
   rows = access.all_shortages()
     .where("booking_id = {one.booking_id} and model_id = {one.piece.model_id}")
-  shortages = tx.all<Listed>("""
+  stored = tx.all<Listed>("""
     select * from {listed(rows)} short
     order by is_confirmed, array_position({voiding_order}::text[], state), id desc
     """)
 
-  if shortages.size <= wanted {
-    _ = tx.insert_all(access.all_shortages(), List.filled(wanted - shortages.size, one))
+  if stored.size <= wanted {
+    _ = tx.insert_all(access.all_shortages(), List.filled(wanted - stored.size, one))
     return
   }
 
-  for short in shortages[..shortages.size - wanted] {
+  for short in stored[..stored.size - wanted] {
     undo(edit tx, short, :void, correction_id)
     if short.surplus_id is some(freed) { set_status(edit tx, freed, :unclaimed, correction_id) }
   }
@@ -123,4 +128,109 @@ fn recount_surpluses(edit tx: Tx, one: PieceOfBooking, wanted: Int, correction_i
   for short in tx.all<Listed>("select * from {listed(bereft)} short order by id") {
     undo(edit tx, short, :unpair, correction_id)
   }
+}
+
+// ## Items
+
+// The corrected sheets would have the item out or missing on two bookings at once.
+pub data OwedTwice {}
+
+// A surplus that isn't voided.
+data Held is Row { id: Int, booking_id: Int, state: surpluses.Status, cancels: Int? }
+
+fn Held.stray(self) -> Stray {
+  Stray { booking_id: @booking_id, status: @state, cancels: @cancels }
+}
+
+// An item's sightings on other bookings may count again, or no longer, so this goes over them all.
+pub fn retrace(edit tx: Tx, booking: Booking, sheet: Kind, item: Piece, correction_id: Int) {
+  stored = tx.all<Listed>("select * from {listed(shortages_of(item))} short order by id")
+  held = surpluses_of(edit tx, item)
+  history = history_of(edit tx, item, stored, held)
+  outcome = history.outcome()
+  if outcome.owing > 1 { fail OwedTwice {} }
+  if sheet == :handover and history.lent_what_it_gave(booking.id.value) {
+    fail Refusal.already_delivered
+  }
+
+  // A surplus that the sheets still give just as it is stays untouched, and so does its pair.
+  var wanted = copy outcome.strays, stale = List<Held>()
+  for surplus in held {
+    if wanted.find(surplus.stray()) is some(at) {
+      _ = wanted.remove(at)
+    } else {
+      stale.push(surplus)
+    }
+  }
+
+  for short in stored {
+    if not outcome.short.has(short.booking_id) {
+      undo(edit tx, short, :void, correction_id)
+    } else if stale.any(surplus => short.surplus_id == surplus.id) {
+      undo(edit tx, short, :unpair, correction_id)
+    }
+  }
+
+  for booking_id in outcome.short {
+    if stored.any(short => short.booking_id == booking_id) { continue }
+    tx.insert(access.all_shortages(), PieceOfBooking { booking_id, piece: item })
+  }
+
+  for stray in wanted {
+    same = stale.find_where(each => each.booking_id == stray.booking_id and each.state != :released)
+    surplus_id = if same is some(at) {
+      stale.remove(at).id
+    } else {
+      add_surplus(edit tx, stray, item)
+    }
+
+    set_status(edit tx, surplus_id, stray.status, correction_id)
+    if stray.cancels is some(booking_id) {
+      open = shortages_of(item).where("booking_id = {booking_id} and state <> 'voided'").read_only()
+      short = row.required(tx.one<Shortage>("select * from {shortages.with_waits(open)} short"))
+      untangling.save_pair(edit tx, short, surplus_id, item, is_own: stray.status == :delivered)
+    }
+  }
+
+  for surplus in stale { set_status(edit tx, surplus.id, :voided, correction_id) }
+}
+
+fn shortages_of(item: Piece) -> sql.Writable<Shortages, sql.Everyone> {
+  access.all_shortages().where("serial = {item.serial} and model_id = {item.model_id}")
+}
+
+fn surpluses_of(edit tx: Tx, item: Piece) -> List<Held> {
+  tx.all<Held>("""
+    select extra.id, extra.booking_id, extra.state, short.booking_id as cancels
+    from {access.all_surpluses()} extra
+    left join {access.all_shortages()} short on short.surplus_id = extra.id
+    where extra.serial = {item.serial} and extra.model_id = {item.model_id}
+      and extra.state <> 'voided'
+    order by extra.id
+    """)
+}
+
+fn history_of(edit tx: Tx, item: Piece, stored: [Listed], held: [Held]) -> History {
+  entries = tx.all<Entry>("""
+    select line.sheet, line.recorded_at, line.booking_id, booking.lender_id, booking.returned_at,
+      least(booking.starts_at, booking.handed_over_at) as began_at
+    from {access.all_lines()} line join {access.all_bookings()} on booking.id = line.booking_id
+    where line.model_id = {item.model_id} and line.serial = {item.serial}
+    order by line.turn, line.recorded_at, line.id
+    """)
+
+  var confirmed = Map<Int, Int>()
+  for short in stored {
+    if short.is_confirmed and short.found_in is some(giver) { confirmed[short.booking_id] = giver }
+  }
+
+  released = held.filter(surplus => surplus.state == :released).map(surplus => surplus.booking_id)
+  History { entries, confirmed, released: Set.of(released) }
+}
+
+fn add_surplus(edit tx: Tx, stray: Stray, item: Piece) -> Int {
+  row.required(tx.execute_one<Int>("""
+    insert into {access.all_surpluses()} (booking_id, model_id, serial)
+    values ({stray.booking_id}, {item.model_id}, {item.serial}) returning id
+    """))
 }

@@ -2,8 +2,8 @@ import keys { KeyChecks }
 import tasks
 import server/scenarios { day, move_clock }
 import ./scenes {
-  Cast, Rental, batteries, besides_transfers, column, correction, expect_refusal, records_of, rent,
-  support, with_cast,
+  Cast, Rental, add_party, batteries, besides_transfers, book, column, correction, expect_refusal,
+  lens, records_of, rent, support, with_cast,
 }
 
 with scenarios
@@ -187,5 +187,132 @@ test "a correction that races a confirmation or an agreement comes wholly before
     } else {
       expect statuses == [409, 204, 200] and ann.shortages() == ["recovered", "paid"]
     }
+  })
+}
+
+// ## Items
+
+fn mend_typo() -> Text {
+  correction("handover", [lens("5123O")], [lens("51230")], "A letter O")
+}
+
+test "a mistyped serial number is corrected, even after the lens has gone out again" {
+  with_shoot(cast => {
+    ann = rent(cast.ann, cast.crew, [batteries(4), lens("5123O")])
+    _ = ann.take_back([batteries(3), lens("51230")])
+    pay(cast, ann, at: 1)
+    _ = (ann.charge(), rent(cast.ann, add_party("other", "crew"), [lens("51230")]))
+    for client in [cast.ann.client, cast.crew.client] {
+      expect ann.send_correction(client, mend_typo()).status() == 403
+    }
+
+    expect ann.send_correction(support(), mend_typo(), "key").status() == 200
+    expect ann.shortages() == ["payment_asked", "voided"] and ann.shortages("id") == ["1", "2"]
+    expect ann.surpluses() == ["voided"] and charges() == ["reversed", "offered"]
+    expect column(support(), "/support/unresolved-pieces", "id") == ["1"]
+
+    lines = support().get("/bookings/1/sheets")
+    expect lines.text_at("items.3.sheet") == "handover" and not lines.contains("5123O")
+    expect lines.text_at("items.3.serial") == "51230"
+    listed = cast.crew.client.get("/bookings/1/corrections")
+    expect listed.int_at("items.size") == 1 and listed.text_at("items.0.reason") == "A letter O"
+    expect listed.text_at("items.0.remove.0.serial") == "5123O"
+    expect listed.text_at("items.0.add.0.serial") == "51230"
+    expect cast.bo.client.get("/bookings/1/corrections").status() == 404
+
+    move_clock(day * 2)
+    again = ann.send_correction(support(), mend_typo(), "key")
+    expect again.status() == 409 and again.text_at("code") == "already_done"
+    expect book(cast.bo, cast.crew).hand_over([lens("5123O")]).status() == 200
+  })
+}
+
+test "a corrected serial number is found in another lender's return" {
+  with_shoot(cast => {
+    (ann, bo) =
+      (rent(cast.ann, cast.crew, [lens("5123O")]), rent(cast.bo, cast.crew, [batteries(4)]))
+    _ = (bo.take_back([batteries(4), lens("51230")]), ann.take_back([]))
+    pay(cast, ann)
+    expect ann.send_correction(support(), mend_typo()).status() == 200
+    expect ann.shortages() == ["voided", "swapped"]
+      and ann.shortages("serial") == ["5123O", "51230"]
+    expect charges() == ["reversed"] and transfers() == ["bo>ann"]
+    refusal = ann.charge(at: 1)
+    expect refusal.status() == 409 and refusal.text_at("code") == "was_found"
+  })
+}
+
+test "an item's earlier sighting counts again when its last is removed" {
+  with_shoot(cast => {
+    (ann, one) = (rent(cast.ann, cast.crew, [lens("S-100")]), [batteries(1)])
+    (bo, cy) = (rent(cast.bo, cast.crew, one), rent(cast.cy, cast.crew, one))
+    _ = (
+      ann.take_back([]),
+      bo.take_back(one + [lens("S-100")]),
+      cy.take_back(one + [lens("S-100")]),
+    )
+    expect transfers() == ["cy>ann"]
+
+    expect cy.correct("return", remove: [lens("S-100")]).status() == 200
+    expect ann.shortages() == ["swapped"] and transfers() == ["bo>ann"]
+    expect bo.surpluses() == ["owed"] and cy.surpluses() == ["voided"]
+    expect bo.correct("return", remove: [lens("S-100")]).status() == 200
+    expect ann.shortages() == ["lost"] and ann.shortages("id") == ["1"] and transfers().is_empty()
+    pay(cast, ann)
+  })
+}
+
+test "an item that's removed from a handover is free to go out, and then has moved on" {
+  with_shoot(cast => {
+    (bo, ann) = (rent(cast.bo, cast.crew, [lens("S-100")]), book(cast.ann, cast.crew))
+    (s100, s101) = ([lens("S-100")], [lens("S-101")])
+    expect ann.hand_over(s100).text_at("code") == "item_out"
+    expect bo.send_correction(cast.bo.client, correction("handover", s100, s101)).status() == 200
+    expect ann.hand_over(s100).status() == 200
+
+    by_bo = [
+      correction("handover", add: s100),
+      correction("handover", s101),
+      correction("return", s101),
+    ].map(body => bo.send_correction(cast.bo.client, body))
+    expect_refusal(by_bo[0], "item_out", "add[0]")
+    expect by_bo[1].status() == 400
+    expect by_bo[2].status() == 409 and by_bo[2].text_at("code") == "wrong_status"
+
+    _ = (ann.take_back(s100), rent(cast.ann, add_party("other", "crew"), s100))
+    expect_refusal(ann.correct("return", remove: s100), "moved_on", "remove[0]")
+    expect_refusal(ann.correct("handover", s100, [batteries(1)]), "moved_on", "remove[0]")
+  })
+}
+
+test "lenses that were wrongly on a return become a swap and a loss, which support sees" {
+  with_shoot(cast => {
+    both = [lens("S-100"), lens("S-200")]
+    (ann, bo) = (rent(cast.ann, cast.crew, both), rent(cast.bo, cast.crew, [batteries(1)]))
+    next = scenes.book_kit(cast.ann, ann.kit_id, cast.crew, 10, 12)
+    _ = (bo.take_back([batteries(1), lens("S-100")]), ann.take_back(both))
+    expect ann.shortages().is_empty()
+
+    expect ann.correct("return", remove: both).status() == 200
+    expect ann.shortages() == ["swapped", "lost"] and transfers() == ["bo>ann"]
+    expect column(support(), "/support/unresolved-pieces", "serial") == ["S100", "S200"]
+    incomplete = support().get("/support/incomplete-bookings")
+    expect incomplete.int_at("items.0.id") == next.id
+    expect incomplete.json_at("items.0.shortage_ids") == "[1,2]"
+  })
+}
+
+test "no correction undoes an item's confirmed transfer" {
+  with_shoot(cast => {
+    (a, one) = ([lens("A")], [batteries(1)])
+    (ann, bo) = (rent(cast.ann, cast.crew, a[..] + one), rent(cast.bo, cast.crew, one))
+    _ = (ann.take_back(one), bo.take_back(one[..] + a))
+    expect cast.ann.client.post("/transfers/1/confirm", `{"serial":"A"}`).status() == 204
+    before = records_of([ann, bo])
+    expect_refusal(ann.correct("handover", remove: a), "already_delivered", "remove[0]")
+    expect_refusal(ann.correct("return", add: a), "already_delivered", "add[0]")
+    expect_refusal(bo.correct("return", remove: one[..] + a), "already_delivered", "remove[1]")
+    expect_refusal(bo.correct("handover", add: a), "already_delivered", "add[0]")
+    expect records_of([ann, bo]) == before
   })
 }

@@ -46,7 +46,10 @@ pub fn record(
   new: NewSheet,
 ) -> List<Piece> {
   lines = checked_lines(new.lines, catalog_of(edit tx, new.lines.map(line => line.model_id)))
-  if sheet == :late_return { refuse_returned_items(edit tx, booking, lines) }
+  if sheet == :late_return and find_returned(edit tx, booking, lines) is some(at) {
+    fail on_line(at, already_returned())
+  }
+
   _ = tx.insert_all(
     access.written_lines_of(booking.id),
     lines.map(line => {
@@ -126,8 +129,8 @@ pub fn check_size(size: Int) {
   error.check(size <= max_pieces, "A sheet holds {max_pieces} pieces.")
 }
 
-// An item comes back once from each booking.
-fn refuse_returned_items(edit tx: Tx, booking: Booking, lines: [Line]) {
+// An item comes back once from each booking. Returns the position of the first that's back already.
+pub fn find_returned(edit tx: Tx, booking: Booking, lines: [Line]) -> Int? {
   (model_ids, serials) = (lines.map(line => line.model_id), lines.map(line => line.serial))
   returned = Set.of(tx.all<Line>("""
     select * from {access.lines_of(booking.id)} line
@@ -135,10 +138,11 @@ fn refuse_returned_items(edit tx: Tx, booking: Booking, lines: [Line]) {
       and (model_id, serial) in (select * from unnest({model_ids}::int8[], {serials}::text[]))
     """))
 
-  if lines.find_where(line => returned.has(line)) is some(at) {
-    reason: error.Sentence = "That item is already on one of this booking's returns."
-    fail on_line(at, error.conflict(reason, code: "already_returned"))
-  }
+  lines.find_where(line => returned.has(line))
+}
+
+pub fn already_returned() -> error.Error {
+  error.conflict("That item is already on one of this booking's returns.", code: "already_returned")
 }
 
 fn bad_line(field: Str, why: error.Sentence) -> error.Error {

@@ -62,6 +62,16 @@ pub fn History.outcome(self) -> Outcome {
   outcome
 }
 
+// Whether the item was on this booking's handover and its return, though it went from there by a
+// confirmed transfer to a booking that already had it. Then it was no surplus to give.
+pub fn History.lent_what_it_gave(self, booking_id: Int) -> Bool {
+  back_at = @entries.find_where(entry => entry.sheet == :return_ and entry.booking_id == booking_id)
+    else return false
+  sent = @entries[..back_at].filter(entry => entry.sheet == :handover)
+  sent.any(entry => entry.booking_id == booking_id)
+    and sent.any(entry => @confirmed.get(entry.booking_id) == booking_id)
+}
+
 fn History.bookings_with(self, sheet: Kind) -> Set<Int> {
   Set.of(@entries.filter(entry => entry.sheet == sheet).map(entry => entry.booking_id))
 }

@@ -130,7 +130,11 @@ pub fn pair_strays_of(edit tx: Tx, booking: Booking, sheet: sheets.Kind) {
   )
 
   for at, partner in partners {
-    if partner is some(to) { save_pair(edit tx, open[at], unclaimed[to]) }
+    if partner is some(to) {
+      (short, surplus) = (open[at], unclaimed[to])
+      is_own = surplus.lender_id == short.lender_id
+      save_pair(edit tx, short.shortage, surplus.id, surplus.piece, is_own)
+    }
   }
 }
 
@@ -192,22 +196,22 @@ fn stray(piece: Piece, lender_id: Int, shoot_id: Int?) -> Stray {
   Stray { piece, lender_id, shoot_id: shoot_id else panic("a returned booking is in a shoot") }
 }
 
-fn save_pair(edit tx: Tx, open: Open, surplus: Unclaimed) {
-  found = Shortage { ..open.shortage, state: open.shortage.after(:turn_up(surplus.piece)) }
+pub fn save_pair(edit tx: Tx, short: Shortage, surplus_id: Int, piece: Piece, is_own: Bool) {
+  found = Shortage { ..short, state: short.after(:turn_up(piece)) }
 
   // A piece that's in another of its own lender's kits has nowhere to go.
-  (state, surplus_state) = if surplus.lender_id == open.lender_id {
-    (found.after(:receive(surplus.piece)), surpluses.Status.delivered)
+  (state, surplus_state) = if is_own {
+    (found.after(:receive(piece)), surpluses.Status.delivered)
   } else {
     (found.state, surpluses.Status.owed)
   }
 
   tx.execute("""
-    update {access.all_shortages()} set state = {state}, surplus_id = {surplus.id}
+    update {access.all_shortages()} set state = {state}, surplus_id = {surplus_id}
     where id = {found.id}
     """)
-  tx.execute("update {access.all_surpluses()} set state = {surplus_state} where id = {surplus.id}")
-  if open.shortage.state is :offered | :paid { call_off_charge(edit tx, found.id) }
+  tx.execute("update {access.all_surpluses()} set state = {surplus_state} where id = {surplus_id}")
+  if short.state is :offered | :paid { call_off_charge(edit tx, found.id) }
 }
 
 pub fn call_off_charge(edit tx: Tx, shortage_id: Int) {
