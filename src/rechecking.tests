@@ -316,3 +316,110 @@ test "no correction undoes an item's confirmed transfer" {
     expect records_of([ann, bo]) == before
   })
 }
+
+// ## An added item counts from when its sheet was first recorded
+
+test "an item that's added to an earlier return doesn't take the transfer from a later one" {
+  with_shoot(cast => {
+    (ann, one) = (rent(cast.ann, cast.crew, [lens("A")]), [batteries(1)])
+    (bo, cy) = (rent(cast.bo, cast.crew, one), rent(cast.cy, cast.crew, one))
+    _ = (ann.take_back([]), bo.take_back(each<List<Text>>([], [batteries(1)])))
+    _ = cy.take_back([batteries(1), lens("A")])
+    expect bo.correct("return", add: [lens("A")]).status() == 200
+    expect bo.surpluses() == ["seen_elsewhere"] and transfers() == ["cy>ann"]
+
+    // Nor does it look like the last sighting to a kit that comes back afterward.
+    expect ann.correct("return", add: [lens("A")]).status() == 200
+    _ = support().post("/surpluses/{cy.surpluses("id")[0]}/release", "")
+    _ = rent(cast.ann, cast.crew, [lens("A")]).take_back([])
+    expect ann.shortages() == ["voided"] and transfers() == ["cy>ann"]
+  })
+}
+
+test "handovers after its return never stop an item being added to a booking's handover" {
+  with_shoot(cast => {
+    (ann, a) = (rent(cast.ann, cast.crew, [batteries(1)]), [lens("A")])
+    is_late = each(false, true)
+    _ = ann.take_back(if is_late { [batteries(1)] } else { [batteries(1), lens("A")] })
+    if is_late { _ = ann.take_back_late(a) }
+
+    move_clock(day * 2)
+    next = rent(cast.ann, cast.crew, a, 5, 7)
+    fate = each("out", "back", "paid")
+    if fate == "back" { _ = next.take_back(a) }
+    if fate == "paid" { _ = (next.take_back([]), pay(cast, next)) }
+
+    expect ann.correct("handover", add: a).status() == 200
+    expect ann.surpluses() == [if is_late { "delivered" } else { "voided" }]
+    expect ann.shortages().join("") == if is_late { "recovered" } else { "" }
+    expect next.shortages().join("") == if fate == "paid" { "paid" } else { "" }
+    if fate == "out" { _ = (next.take_back([]), pay(cast, next)) }
+  })
+}
+
+test "a handover from before its return does stop that" {
+  with_shoot(cast => {
+    (ann, a) = (rent(cast.ann, cast.crew, [batteries(1)]), [lens("A")])
+    bo = rent(cast.bo, cast.crew, a)
+    _ = ann.take_back(a)
+    expect_refusal(ann.correct("handover", add: a), "item_out", "add[0]")
+    _ = bo.take_back([])
+    expect_refusal(ann.correct("handover", add: a), "item_missing", "add[0]")
+    _ = bo.take_back_late(a)
+    expect_refusal(ann.correct("handover", add: a), "moved_on", "add[0]")
+  })
+}
+
+test "a late handover's transfer stands when its giver turns out to have lent the item" {
+  with_shoot(cast => {
+    (bo, a) = (rent(cast.bo, cast.crew, [batteries(1)]), [lens("A")])
+    _ = (bo.take_back([batteries(1), lens("A")]), rent(cast.ann, cast.crew, a).take_back([]))
+    if each(false, true) {
+      _ = cast.ann.client.post("/transfers/1/confirm", `{"serial":"A"}`)
+    }
+
+    before = records_of([])
+    expect bo.correct("handover", add: a).status() == 200
+    expect records_of([]) == before
+  })
+}
+
+test "a surplus that only a false shortage made is voided with it" {
+  with_shoot(cast => {
+    (bo, a) = (rent(cast.bo, cast.crew, [lens("A")]), [lens("A")])
+    _ = bo.take_back(a)
+    ann = rent(cast.ann, cast.crew, [batteries(1), lens("A")])
+    _ = ann.take_back([batteries(1)])
+    expect bo.surpluses() == ["owed"]
+    expect ann.correct("handover", remove: a).status() == 200
+    expect bo.surpluses() == ["voided"] and transfers().is_empty()
+  })
+}
+
+test "an item that's added to a handover is found in any return since, even if it was released" {
+  with_shoot(cast => {
+    ann = rent(cast.ann, cast.crew, [batteries(1)])
+    (holder, status) = each((cast.ann, "recovered"), (cast.bo, "swapped"))
+    over = rent(holder, add_party("other", "crew"), [batteries(1)])
+    _ = over.take_back([batteries(1), lens("A")])
+    expect support().post("/surpluses/1/release", "").status() == 204
+
+    is_back_first = each(false, true)
+    if is_back_first { _ = ann.take_back([batteries(1)]) }
+    expect ann.correct("handover", add: [lens("A")]).status() == 200
+    if not is_back_first { _ = ann.take_back([batteries(1)]) }
+    expect ann.shortages() == [status] and over.surpluses()[0] == "released"
+  })
+}
+
+test "no correction has two bookings owe one item, for which two crews could be charged" {
+  with_shoot(cast => {
+    (ann, bo) = (rent(cast.ann, cast.crew, [lens("A")]), rent(cast.bo, cast.crew, [batteries(1)]))
+    _ = ann.take_back([lens("A")])
+    expect bo.correct("handover", add: [lens("A")]).status() == 200
+    expect_refusal(ann.correct("return", remove: [lens("A")]), "moved_on", "remove[0]")
+    expect bo.take_back([batteries(1)]).status() == 200
+    expect_refusal(ann.correct("return", remove: [lens("A")]), "moved_on", "remove[0]")
+    expect transfers() == ["ann>bo"]
+  })
+}

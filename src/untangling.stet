@@ -46,7 +46,8 @@ pub fn note_handover(edit tx: Tx, booking: Booking) {
 data Sighting is Row { booking_id: Int, piece: Piece, has_moved_on: Bool }
 
 // The last return of each missing item, if that was another lender's and made during its rental. A
-// return doesn't count if the item has gone home from there.
+// return doesn't count if the item has gone home from there. But any counts that was recorded after
+// its handover. Only a correction of that handover can leave one of those without a surplus.
 fn last_seen_elsewhere(missing: sql.Rows<Shortages>) -> sql.Rows<Sighting> {
   """
     select line.booking_id, short.model_id, short.serial,
@@ -54,7 +55,7 @@ fn last_seen_elsewhere(missing: sql.Rows<Shortages>) -> sql.Rows<Sighting> {
     from {missing} short
     join {access.all_bookings()} home on home.id = short.booking_id
     cross join lateral (
-      select seen.booking_id, seen.recorded_at from {access.all_lines()} seen
+      select seen.booking_id, seen.turn, seen.recorded_at from {access.all_lines()} seen
       where seen.model_id = short.model_id and seen.serial = short.serial
         and seen.sheet <> 'handover'
       order by seen.turn desc, seen.recorded_at desc limit 1) line
@@ -67,9 +68,14 @@ fn last_seen_elsewhere(missing: sql.Rows<Shortages>) -> sql.Rows<Sighting> {
       left join {access.all_bookings()} taker on taker.id = canceled.booking_id
       where extra.booking_id = line.booking_id
         and extra.model_id = short.model_id and extra.serial = short.serial) fate
-    where away.lender_id <> home.lender_id
-      and line.recorded_at > least(home.starts_at, home.handed_over_at)
-      and fate.is_outdated is not true
+    where (away.lender_id <> home.lender_id
+        and line.recorded_at > least(home.starts_at, home.handed_over_at)
+        and fate.is_outdated is not true)
+      or exists (
+        select 1 from {access.all_lines()} sent
+        where sent.booking_id = home.id and sent.sheet = 'handover'
+          and sent.model_id = short.model_id and sent.serial = short.serial
+          and (sent.turn, sent.recorded_at) < (line.turn, line.recorded_at))
     """
 }
 
