@@ -113,3 +113,204 @@ fn fate_of(serial: Str) -> List<Text> {
     live.map(row => "{path} {row.booking_id} {row.status}").sorted()
   })
 }
+
+// ## Any corrections at all
+
+// A correction moves the batteries by up to two, and may put the lens on the sheet or take it off.
+// One crew has the first four kits from the first day, and another has the last.
+type Bag = Int where 0 <= it <= 3
+type SheetNumber = Int where 0 <= it <= 2
+type Shift = Int where -2 <= it <= 2
+data Fix { sheet: SheetNumber, shift: Shift, flips_lens: Bool }
+data Turn { kit: Kit, has_lens: Bool, bag: Bag, fix: Fix?, is_followed_up: Bool }
+type Turns = List<Turn> where 8 <= it.size <= 16
+
+// What a sheet should have by now, and the days on which it and its lens count as recorded.
+data Sheet { day: Int, batteries: Int = 0, lens_day: Int? = none }
+data File { rental: Rental, sheets: List<Sheet> = [] }
+
+// `finals` has the shortages that are voided or confirmed, which must never change again.
+data Office { crews: List<Party>, files: List<File>, finals: List<Row> = [] }
+
+test "after any corrections, just what the sheets lack is short, and nothing else is charged" (
+  turns: Turns,
+) {
+  set_time_limit(5m)
+  with_cast(cast => {
+    crews = List.filled(4, cast.crew) + [add_party("other", "crew")]
+    var office = Office { crews, files: [] }
+    for kit in 0..5 {
+      office.files.push(File { rental: book(lender_of(cast, kit), crews[kit], 1, 30) })
+    }
+
+    for today, turn in turns {
+      office.file_paper(turn.kit, turn.has_lens, turn.bag, today)
+      if turn.fix is some(fix) { office.correct((turn.kit + turn.bag) % 5, fix) }
+      office.check()
+      if turn.is_followed_up { office.follow_up() }
+      move_clock(day)
+    }
+
+    // Every kit can still come back. Then all that's lost is charged, and corrected some more.
+    for kit in 0..5 {
+      while office.files[kit].sheets.size < 2 { office.file_paper(kit, false, 1, turns.size + kit) }
+    }
+
+    for turn in turns.first_items(6) {
+      office.charge_everything()
+      if turn.fix is some(fix) { office.correct(turn.kit, fix) }
+      office.check()
+    }
+  })
+}
+
+fn lines(battery_count: Int, has_lens: Bool) -> List<Text> {
+  var written = List<Text>()
+  if battery_count > 0 { written.push(batteries(battery_count)) }
+  if has_lens { written.push(lens("A")) }
+  written
+}
+
+fn Office.file_paper(edit self, kit: Int, has_lens: Bool, bag: Int, today: Int) {
+  edit filed = @files[kit]
+  sheet = next_sheet(filed.sheets.size)
+  count = if sheet == 1 { bag } else { max(bag, 1) }
+  reply = file(filed.rental, sheet, lines(count, has_lens), today)
+  if reply.status() != 200 {
+    expect reply.text_at("code") is "item_out" | "item_missing" | "already_returned"
+    expect file(filed.rental, sheet, lines(count, false), today).status() == 200
+  }
+
+  if sheet == filed.sheets.size { filed.sheets.push(Sheet { day: today }) }
+  filed.sheets[sheet].batteries += count
+  if has_lens and reply.status() == 200 { filed.sheets[sheet].lens_day = today }
+}
+
+fn Office.correct(edit self, kit: Int, fix: Fix) {
+  edit filed = @files[kit]
+  if filed.sheets.is_empty() { return }
+  (rental, at) = (copy filed.rental, fix.sheet % filed.sheets.size)
+  edit sheet = filed.sheets[at]
+  had_lens = sheet.lens_day is not none
+  remove = lines(min(-fix.shift, sheet.batteries), fix.flips_lens and had_lens)
+  add = if at == 2 { [] } else { lines(fix.shift, fix.flips_lens and not had_lens) }
+  if remove.is_empty() and add.is_empty() { return }
+
+  after = Sheet {
+    day: sheet.day,
+    batteries: max(sheet.batteries + if at == 2 { min(fix.shift, 0) } else { fix.shift }, 0),
+    lens_day: if add.has(lens("A")) {
+      sheet.day
+    } else if remove.has(lens("A")) {
+      none
+    } else {
+      sheet.lens_day
+    },
+  }
+
+  before = scenes.records_of([rental])
+  body = scenes.besides_transfers(scenes.correction(sheet_names[at], remove, add))
+  reply = rental.send_correction(support(), body)
+  if reply.status() == 200 {
+    sheet = after
+    return
+  }
+
+  expect scenes.records_of([rental]) == before
+  if at == 0 and after.batteries == 0 and after.lens_day is none {
+    expect reply.status() == 400
+  } else if reply.text_at("code") != "already_delivered" {
+    expect fix.flips_lens
+    expect reply.text_at("code") is "item_out" | "item_missing" | "already_returned" | "moved_on"
+  }
+}
+
+fn Office.follow_up(edit self) {
+  if rows("/shortages").last_where(short => short.status == "swapped") is some(short) {
+    confirm(@files[short.booking_id - 1].rental, short)
+    @finals.push(Row { ..short, status: "recovered" })
+  } else if rows("/surpluses?status=unclaimed").last() is some(surplus) {
+    _ = support().post("/surpluses/{surplus.id}/release", "")
+  }
+
+  @charge_everything()
+}
+
+fn Office.charge_everything(self) {
+  for short in rows("/shortages") {
+    if short.status != "lost" { continue }
+    kit = short.booking_id - 1
+    charge = @files[kit].rental.lender.client.post("/shortages/{short.id}/charges", `{"cents":1}`)
+    if charge.status() == 201 {
+      expect @crews[kit].decide(charge, "agree").status() == 200
+    } else {
+      expect short.serial is not none and charge.text_at("code") == "was_found"
+    }
+  }
+}
+
+fn File.sheet(self, at: Int) -> Sheet { @sheets.get(at) else Sheet { day: 0 } }
+
+fn File.batteries_short(self) -> Int {
+  if @sheets.size < 2 { 0 } else { @sheet(0).batteries - @sheet(1).batteries }
+}
+
+fn count(listed: [Row], statuses: [Str]) -> Int { listed.count(row => statuses.has(row.status)) }
+
+fn Office.check(edit self) {
+  (shortages, surpluses) = (rows("/shortages"), rows("/surpluses"))
+  for row in @finals { expect shortages.has(row) }
+
+  @finals.extend(shortages.filter(short => short.status == "voided" and not @finals.has(short)))
+  for kit, filed in @files {
+    (short, extra) = (live(shortages, kit), live(surpluses, kit))
+    lacks_lens = filed.sheets.size >= 2
+      and filed.sheet(0).lens_day is not none
+      and filed.sheet(1).lens_day is none
+    expect short.count(row => row.serial is not none) == if lacks_lens { 1 } else { 0 }
+    expect short.count(row => row.serial is none) == max(filed.batteries_short(), 0)
+    expect extra.count(row => row.serial is none)
+      == max(-filed.batteries_short(), 0) + filed.sheet(2).batteries
+    if filed.sheet(1).lens_day is none and filed.sheet(2).lens_day is none {
+      expect extra.all(row => row.serial is none)
+    }
+
+    if short.any(row => row.serial is not none and row.status == "paid") {
+      @expect_lens_gone(filed, shortages)
+    }
+  }
+
+  // Each surplus cancels one shortage, and each live charge is for one that's paid.
+  expect count(shortages, ["swapped"]) == count(surpluses, ["owed"])
+  expect count(shortages, ["recovered"]) == count(surpluses, ["delivered"])
+  expect count(shortages, ["paid"]) == scenes.column(support(), "/charges?status=agreed", "id").size
+
+  // Of the first crew's batteries, just those that are on no return are still unexplained.
+  (short, extra) = (of_shoot(shortages), of_shoot(surpluses))
+  lack = @files[..4].sum(filed => filed.batteries_short() - filed.sheet(2).batteries)
+  expect count(short, ["waiting", "lost", "paid"]) == max(lack + count(extra, ["released"]), 0)
+}
+
+fn live(listed: [Row], kit: Int) -> List<Row> {
+  listed.filter(row => row.booking_id == kit + 1 and row.status != "voided")
+}
+
+fn of_shoot(listed: [Row]) -> List<Row> {
+  listed.filter(row => row.booking_id <= 4 and row.serial is none)
+}
+
+// Every rental began before any return. So a lens that's paid for is on none, or was last seen
+// before its handover, and then reached its lender.
+fn Office.expect_lens_gone(self, payer: File, shortages: [Row]) {
+  lender = payer.rental.lender.id
+  last = @files.max_by(filed => filed.lens_seen_on() else -1) else panic("there are five")
+  seen_on = last.lens_seen_on() else return
+  expect seen_on < payer.sheet(0).day
+  expect last.rental.lender.id == lender or shortages.any(short => {
+    short.serial is not none
+      and short.status == "recovered"
+      and @files[short.booking_id - 1].rental.lender.id == lender
+  })
+}
+
+fn File.lens_seen_on(self) -> Int? { @sheet(1).lens_day else @sheet(2).lens_day }
