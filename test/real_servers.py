@@ -7,8 +7,10 @@ import time
 import urllib.error
 import urllib.request
 import uuid
+from collections import Counter
 from concurrent.futures import ThreadPoolExecutor
 from contextlib import contextmanager
+from functools import partial
 
 ADMIN = "a-token-for-this-script-only"
 PORTS = [int(os.environ["PORT"]) + copy for copy in range(2)]
@@ -151,6 +153,53 @@ def refuse_largest_late_returns(ann, bo):
     assert take_back_late(bo, over, repeats_last) == ("already_returned", "lines[999]")
 
 
+def correct(booking, sheet, remove=(), add=(), copy=0):
+    """Returns the refusal's code, or None if the sheet was corrected."""
+    body = {"sheet": sheet, "reason": "r" * 1000, "remove": remove, "add": add}
+    reply = call(ADMIN, f"/bookings/{booking['id']}/corrections", body, copy, expected=(200, 409))
+    return reply.get("code")
+
+
+def statuses(path, booking):
+    return Counter(row["status"] for row in every(ADMIN, f"/{path}?booking_id={booking['id']}"))
+
+
+def correct_largest_sheets(ann, bo):
+    """A full kit's serial numbers were all mistyped, and another's batteries all miscounted."""
+    crew = add_party("crew")
+    short, over = rent(ann, crew, lenses("I")), rent(bo, crew, batteries(1))
+    take_back(ann, short, [])
+    take_back(bo, over, lenses("J"))
+    assert correct(short, "handover", lenses("I"), lenses("J")) is None
+    assert statuses("shortages", short) == {"voided": MAX_PIECES, "swapped": MAX_PIECES}
+    assert correct(over, "return", lenses("J"), lenses("K")) is None
+    assert statuses("shortages", short) == {"voided": MAX_PIECES, "lost": MAX_PIECES}
+    assert len(every(crew, f"/bookings/{short['id']}/corrections")[0]["add"]) == MAX_PIECES
+
+    crew, full = add_party("crew"), batteries(1) * MAX_PIECES
+    short, over = rent(ann, crew, full), rent(bo, crew, lenses("L")[:1])
+    take_back(ann, short, [])
+    take_back(bo, over, [])
+    assert correct(over, "return", add=full) is None
+    assert statuses("shortages", short) == {"swapped": MAX_PIECES}
+    assert correct(over, "return", remove=full) is None
+    assert correct(short, "return", add=full) is None
+    assert statuses("shortages", short) == {"voided": MAX_PIECES}
+
+
+def race_corrections(ann, bo):
+    """Both servers are asked to remove the same spare batteries, in each of ten shoots."""
+    for _ in range(10):
+        crew = add_party("crew")
+        short, over = rent(ann, crew, batteries(2)), rent(bo, crew, batteries(1))
+        take_back(ann, short, [])
+        take_back(bo, over, batteries(3))
+        with ThreadPoolExecutor(2) as pool:
+            answers = set(pool.map(partial(correct, over, "return", batteries(2), []), range(2)))
+        assert answers == {None, "not_on_sheet"}, answers
+        assert statuses("shortages", short) == {"lost": 2}
+
+
 def wait_until_up(copy):
     for _ in range(300):
         try:
@@ -193,3 +242,5 @@ if __name__ == "__main__":
         hand_over_largest_kit_late(*lenders[:2])
         release_largest_kit(*lenders[:2])
         refuse_largest_late_returns(*lenders[:2])
+        correct_largest_sheets(*lenders[:2])
+        race_corrections(*lenders[:2])
