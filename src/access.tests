@@ -79,6 +79,8 @@ test "a crew can't do a lender's part, nor a lender the crew's" {
       expect crew.post(path, scenes.sheet([batteries(1)])).status() == 403
     }
 
+    keyed = crew.with_header("idempotency-key", "key")
+    expect keyed.post("/bookings/1/corrections", scenes.correction("handover")).status() == 403
     expect crew.post("/shortages/1/charges", `{"cents":1}`).status() == 403
     expect crew.post("/charges/1/withdraw", "").status() == 403
     for verb in ["agree", "decline"] { expect lender.post("/charges/1/{verb}", "").status() == 403 }

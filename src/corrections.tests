@@ -1,5 +1,9 @@
 import keys { KeyChecks }
+import sql { Sql }
 import server/scenarios { day, move_clock }
+import server/test_db
+import ./database
+import ./main
 import ./scenes {
   batteries, book, column, correction, expect_refusal, lens, rent, support, with_cast,
 }
@@ -170,5 +174,48 @@ test "a late return's item has moved on only if it went out after that late retu
     expect ann.correct("late_return", [lens("B")]).status() == 200
     expect ann.take_back_late([lens("B")], "again").status() == 200
     expect ann.surpluses() == ["unclaimed", "voided", "unclaimed"]
+  })
+}
+
+test "whatever fails, a correction that's sent again is made once, and whole" {
+  set_time_limit(5m)
+  with_cast(cast => {
+    ann = rent(cast.ann, cast.crew, [batteries(3), lens("A")])
+    _ = (ann.take_back([lens("B")]), cast.crew.decide(ann.charge(at: 3), "agree"))
+    body = correction("handover", [batteries(1), lens("A")], [lens("B")])
+    _ = simulate(() => ann.send_correction(support(), body, "key"))
+
+    expect ann.send_correction(support(), body, "key").status() == 200
+    expect ann.shortages() == ["lost", "lost", "voided", "voided"] and ann.surpluses() == ["voided"]
+    expect column(support(), "/charges", "status") == ["reversed"]
+    expect column(support(), "/bookings/1/corrections", "id").size == 1
+  })
+}
+
+// What the build before corrections could leave: Ann's return was empty, and her lens is paid for.
+const steps_before_corrections = 29
+const lens_paid_for: Sql = """
+  insert into account (name, role) values ('ann', 'lender'), ('crew', 'crew');
+  insert into model (name, name_key, tracking)
+    values ('Battery', 'battery', 'count'), ('Lens', 'lens', 'serial');
+  insert into kit (lender_id, name) values (2, 'Kit');
+  insert into booking (
+      kit_id, lender_id, crew_id, starts_at, ends_at, status, handed_over_at, returned_at, shoot_id)
+    values (1, 2, 3, '2027-02-01Z', '2027-02-03Z', 'returned', now(), now(), 1);
+  insert into sheet_line (booking_id, sheet, model_id, serial, count, recorded_by)
+    values (1, 'handover', 2, 'A', 1, 2);
+  with short as (
+    insert into shortage (booking_id, model_id, serial, state) values (1, 2, 'A', 'paid')
+    returning id)
+  insert into charge (shortage_id, cents, status) select id, 9000, 'agreed' from short
+  """
+
+test "a sheet that an earlier build recorded can be corrected" {
+  steps = database.Migrations.steps[..steps_before_corrections]
+  test_db.run(main.main, steps, inserts: [lens_paid_for], () => {
+    client = support().with_header("idempotency-key", "key")
+    reply = client.post("/bookings/1/corrections", correction("return", add: [lens("A")]))
+    expect reply.status() == 200 and column(support(), "/shortages", "status") == ["voided"]
+    expect column(support(), "/charges", "status") == ["reversed"]
   })
 }
