@@ -1,5 +1,9 @@
 # Notes
 
+## Open questions
+- Should a correction bring back a counted piece that support released? Say Bo's spare battery is released, and Ann's handover then turns out to have had one more. Today it stays released, as it does for a late handover, so her battery is `lost` and can be charged. Rule 15 could be read to forbid that.
+- Should an item that's added to a handover be explained by its own lender's return that was only *recorded* after that handover? Today it is, since an added piece counts from when its sheet was first recorded. So if that return was late paperwork, and the next crew then loses the item, it shows as `recovered` and can't be charged.
+
 ## Rules that must always hold
 A sheet, a handover or a return here is that sheet as corrected.
 
@@ -35,7 +39,11 @@ A sheet, a handover or a return here is that sheet as corrected.
 - Support may always correct a sheet, and its lender only until the kit's return. A removed piece was never on the sheet, and an added one counts from when the sheet was first recorded.
 - After a correction, the shortages and surpluses that the sheets still give keep their ids, and the rest are `voided` for good. A shortage whose surplus is voided is missing again, and its old charges don't revive.
 - A booking's counted shortages are voided in the order `lost` or `waiting`, `payment_asked`, `paid`, `swapped`, `recovered`, and its surpluses in the order `released`, `unclaimed`, `owed`, `delivered`. Those of confirmed transfers come last, and among equals the newest goes first.
-- An item can't be added to a sheet or removed from it once another booking's handover has had it since. But if a booking returned the item, handovers after that return never stop it being added to that booking's handover.
+- A corrected item's shortages, surpluses and transfer become what they'd have been if its sheets had been right at first, except that a confirmed transfer stands. So a `recovered` item can be `swapped` again, if a sighting is added between its lender's and its kit's return.
+- Adding an item to a handover can leave it on two rentals that overlapped. A later correction that would have both of them owe it gets `moved_on`, for rule 5.
+- An item can't be added to the handover of a booking that gave it, by a confirmed transfer, to a rental that already had it. That gets `already_delivered`.
+- A line that a correction adds is shown apart, with the correction's maker and the sheet's time. A counted piece is removed from the newest of its lines first.
+- A voided shortage can't be charged or confirmed, and the refusal's code is `settled`.
 - A surplus goes first to its own lender's shortages, which are then recovered at once. A late return settles its own booking's before their others. Otherwise it goes to a piece that isn't paid for, then to the kit that's needed soonest, then to the oldest shortage.
 - A counted piece's transfer stands until it's confirmed or a correction voids either end, since the piece may be on its way. If the crew carries it over, the owner confirms the transfer, and doesn't record a late return.
 - For rule 13, a rental that has begun links others into one shoot even before it's back or its handover is recorded, unless it's canceled. One that's only booked after a late return was accepted doesn't undo that.

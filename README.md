@@ -8,7 +8,7 @@ It needs Postgres 14 or later. `stet build` writes the server to tmp/main.
     export ADMIN_TOKEN=$(openssl rand -hex 16)
     kit/bin/with-database tmp/main &
 
-That serves http://127.0.0.1:8080 on a development database. In production, run the program by itself, and set `DATABASE_URL`, `ADMIN_TOKEN`, and as needed `HOST`, `PORT` and `HOSTS`. Several copies can share a database.
+That serves http://127.0.0.1:8080 on a development database. In production, run the program by itself, and set `DATABASE_URL`, `ADMIN_TOKEN`, and as needed `HOST`, `PORT` and `HOSTS`. Several copies can share a database. A build from before corrections won't start on a database that has their migrations, and should be stopped before the first correction is made.
 
 Here a crew returns Ann's lens and one of her batteries in Bo's bag:
 
@@ -39,7 +39,7 @@ Here a crew returns Ann's lens and one of her batteries in Bo's bag:
     get $ADMIN_TOKEN /support/unresolved-pieces      # None are left.
 
 ## Routes
-Each takes a bearer token. Lenders and crews see their own rentals, and support sees them all. A list has `items`, and a `next` to send back as `?after=`. A write that's repeated with the same `Idempotency-Key` header within a day is done once. A late return's key is kept for good, and a later repeat gets 409 `already_done`.
+Each takes a bearer token. Lenders and crews see their own rentals, and support sees them all. A list has `items`, and a `next` to send back as `?after=`. A write that's repeated with the same `Idempotency-Key` header within a day is done once. A late return's or a correction's key is kept for good, and a later repeat gets 409 `already_done`.
 
 | Route | Who | What |
 |-|-|-|
@@ -54,7 +54,9 @@ Each takes a bearer token. Lenders and crews see their own rentals, and support 
 | `POST /bookings/:id/cancel` | anyone | Before the handover |
 | `POST /bookings/:id/handover`, `…/return` | lender, support | Records a sheet of up to 1,000 pieces |
 | `POST /bookings/:id/late-returns` | lender, support | Records pieces that came afterward. It needs an `Idempotency-Key`, and may need `besides_transfers` (below) |
-| `GET /bookings/:id/sheets` | anyone | The lines of its sheets |
+| `POST /bookings/:id/corrections` | support, or the lender until the return | Corrects a sheet (below). It needs an `Idempotency-Key` |
+| `GET /bookings/:id/corrections` | anyone | Oldest first, each with its `sheet`, `remove`, `add`, `reason`, `recorded_by` and `recorded_at` |
+| `GET /bookings/:id/sheets` | anyone | The lines of its sheets, as corrected |
 | `GET /shortages?booking_id=` | anyone | One for each piece that didn't come back |
 | `PUT /shortages/:id/stand-in` | lender | `{"has_stand_in":true}` says that a spare makes the kit complete |
 | `GET /surpluses?booking_id=&status=` | anyone | One for each piece that hadn't gone out with that kit, or turns out to be another lender's |
@@ -79,6 +81,7 @@ A shortage's `status` is one of these. The first four are unresolved.
 | `swapped` | It's in another lender's return, and has a transfer |
 | `recovered` | Its lender has it again |
 | `paid` | The crew agreed to pay |
+| `voided` | The corrected sheets don't lack it. That's final |
 
 ## Late returns
 The sheets can't tell a battery that came by a transfer from one that the crew brought. So a late return gets 409 `transfer_open` if it has a counted model, and its booking's lender has a `swapped` shortage of that model in the same shoot. That's so if support records it too, and nothing on the sheet is recorded.
@@ -96,37 +99,67 @@ The sheets can't tell late paperwork from a lens that really reached Ann after h
 
 If the lens's last return was another lender's, during Ann's rental, and it had gone out with that kit too or support has released it, it becomes their surplus when Ann's kit comes back without it. But if a third lender has confirmed a transfer of it from there, it shows as `lost` and has no transfer, though a charge is still refused with `was_found`.
 
+## Correcting a sheet
+A correction has a `sheet` (`handover`, `return`, or `late_return` for all of the booking's late returns), a `reason` of up to 1,000 bytes, and lines to `remove` and to `add`:
+
+    {"sheet":"handover","reason":"A letter O for a zero",
+     "remove":[{"model_id":2,"serial":"5123O"}],"add":[{"model_id":2,"serial":"51230"}]}
+
+A removed piece was never on the sheet, and an added one counts from when the sheet was first recorded. The sheets are then compared afresh. A shortage that they no longer give is `voided`, its charge is withdrawn or reversed, and its surplus can cancel another. A surplus that they no longer give is `voided` too, and the shortage that it canceled is missing again. NOTES.md says which of a booking's counted pieces go first.
+
+A refused correction changes nothing. After its form, its sender and its key, these are checked in turn, and `field` names a line that's at fault, as in `add[0]`.
+
+| Answer | Why |
+|-|-|
+| 409 `wrong_status` | That sheet isn't recorded |
+| 400 | A blank or long reason, no lines, a bad line, a piece in both lists, or an `add` for `late_return` |
+| 409 `not_on_sheet` | It removes more than the sheet has |
+| 400 | The sheet would have an item twice, be too large, or be an empty handover |
+| 409 `item_out`, `item_missing` | An item that's added to a handover is out or missing now |
+| 409 `already_returned` | An item that's added to a return is on one of the booking's late returns |
+| 409 `moved_on` | Another booking's handover has had the item since that sheet was recorded, or the item would be out or missing on two bookings at once |
+| 409 `already_delivered` | It would void the shortage or the surplus of a confirmed transfer |
+| 409 `transfer_open` | It adds a counted piece to a return where a late return would be refused, and doesn't say `besides_transfers` |
+
+When an item that a booking returned, even late, is added to its handover, handovers recorded after that return never stand in the way.
+
+Replacing all 1,000 items on a sheet takes 4 to 8 s. Removing 100,000 batteries from a booking's late returns takes 13 s, and 300,000 runs out of the 30 s that a request has, so split a correction that large.
+
 ## What's proved, and what isn't
 Three decisions are proved, for every input:
 - **Comparing a handover with a return** gives exactly the pieces that are short and those that are surplus (src/pieces.stet).
 - **Pairing** uses each surplus for at most one shortage, and only for the same piece: the same model and serial number, or for a counted piece the same model in the same shoot. It leaves no shortage unpaired while a surplus that fits is left over. A lender's own surplus goes to their own shortages first, earliest first. Apart from that, a shortage never goes without while a later one in the list gets a surplus that fits it (src/pairing.stet).
-- **Settling** counts a piece that isn't back yet as found just when that same piece turns up, even if it was paid for, and never takes it back to being lost or charged. A piece is settled only by receiving that same piece or by agreeing to an offer. Calling off an offer leaves it missing, so that it can be charged again. It isn't charged twice, or while it's waiting for a kit (src/settling.stet).
+- **Settling** counts a piece that isn't back yet or voided as found just when that same piece turns up, even if it was paid for. Only a correction takes it back to being lost. Apart from being voided by one, a piece is settled only by receiving that same piece or by agreeing to an offer. Calling off an offer leaves it missing, so that it can be charged again. It isn't charged twice, or while it's waiting for a kit. A voided shortage never changes again, and nor does a recovered one whose transfer is known to be confirmed (src/settling.stet).
 
-The proofs stop at those three functions. They don't say which of several fitting surpluses is used, or which reason a refusal gives, and they take the lender's word for which piece was received. What feeds them and saves their answers isn't proved, and nor is any SQL. The database checks some of that at each commit (src/database.stet and src/sheet_checks.stet), and the rest is only tested. By the rules' numbers in NOTES.md:
+The proofs stop at those three functions. They don't say which of several fitting surpluses is used, or which reason a refusal gives, and they take the lender's word for which piece was received. Comparing the sheets afresh after a correction is only tested, and that includes choosing what to void and which sighting of an item counts (src/rechecking.stet and src/tracing.stet). What feeds them and saves their answers isn't proved, and nor is any SQL. The database checks some of that at each commit (src/database.stet and src/sheet_checks.stet), and the rest is only tested. By the rules' numbers in NOTES.md:
 
 | Rule | Proved | Checked at each commit | Only tested |
 |-|-|-|-|
 | 1. A found piece isn't charged | Pairing, settling | A found piece has no live charge. None is offered or agreed while an unclaimed surplus fits, or for more counted pieces than the shoot's sheets lack, not counting released ones as back | Reading serial numbers and models' names, and when support may release a surplus |
 | 2. Settled by the same item, or a payment | Settling | A shortage's surplus is the same piece, and a paid one has an agreed charge | That it's the crew who agrees, and the owner who confirms |
 | 3. A surplus cancels one shortage | Pairing | No two shortages have the same surplus | That a repeated request is counted once |
-| 4. Just what's missing is listed | Comparing | | Loading the sheets, and saving the differences |
-| 5. Not twice, and not early | Settling | A piece has one live charge at most | Which kits are still out |
+| 4. Just what's missing is listed | Comparing | | Loading the sheets, saving the differences, and all of it after a correction |
+| 5. Not twice, and not early | Settling | A piece has one live charge at most, and an item is missing from one booking at most | Which kits are still out |
 | 6. Only their own rentals | | | All of it |
 | 7. However late the handover | | No charge is offered or agreed for an item that the sheets put in such a return, whatever became of its surplus. NOTES.md gives the exception | That it shows as `swapped`, with a transfer |
-| 8. An old sighting explains nothing | | A handover leaves no surplus of its items open from before the rental, and a closed one never reopens | That the loss can then be charged |
-| 9. A piece that turns up is refunded | Settling | A found piece has no live charge, and a missing item that's on a new return is found | That a counted piece which turns up is paired, and the transfer |
-| 10. A lender's loss isn't the crew's | Settling | A found piece stays found | Support's lists |
+| 8. An old sighting explains nothing | | A handover leaves no surplus of its items open from before the rental, and only a correction reopens a closed one | That the loss can then be charged, and that a correction keeps to the rule |
+| 9. A piece that turns up is refunded | Settling | A found piece has no live charge, and a missing item that's on a newly recorded return is found | That a counted piece which turns up is paired, and the transfer |
+| 10. A lender's loss isn't the crew's | Settling | A found piece stays found, unless a correction changes it | Support's lists |
 | 11. Counts go by shoot, serial numbers everywhere | Pairing | | Which rentals make a shoot, and loading the pieces to pair |
 | 13. A piece on its way isn't a late return | | | All of it |
 | 14. A release allows no charge for an item | | Rule 7's check takes no account of a release | That a released item is `swapped`, with a transfer |
+| 15. No charge outlasts a correction | | A voided or found piece has no live charge, nor has an item that's added to a return. New charges are checked against the corrected sheets | That the right shortages are voided or found |
+| 16. A correction undoes no transfer, and hides nothing | Settling | A confirmed transfer's shortage and surplus stay as they are. A correction is never changed or deleted | Telling settling which transfers are confirmed, and that a correction lists just what it changed |
 
-The database also refuses to change or delete a sheet's lines. The checks in src/sheet_checks.stet judge new writes, and not rows that were already stored. They rely on every writer being serializable, as this server is. The order of the shortages that pairing is given, and so who gets a scarce surplus, is only tested. For rule 12, package.stet lets the server connect to nothing but its database.
+The database also refuses to delete a sheet's lines, or to change one except to note that a correction removed pieces from it. The checks in src/sheet_checks.stet judge new writes, and not rows that were already stored. They rely on every writer being serializable, as this server is. The order of the shortages that pairing is given, and so who gets a scarce surplus, is only tested. For rule 12, package.stet lets the server connect to nothing but its database.
 
 The tests run the whole server on Postgres. They include:
 - generated mix-ups of lenses and batteries, with the bookings, sheets and transfers in any order, which are checked after each booking and sheet against where the pieces really went
 - a generated late handover of three items and some batteries, among other lenders' and crews' rentals
 - a battery that's carried over and recorded on another kit, which generated rentals may link to its own
 - two lenses with the same generated history, of which support releases only one
+- two lenses with the same generated history, of which one has a sheet wrong until it's corrected
+- generated corrections among sheets, transfers, releases and charges, which are checked after each against what the sheets lack
 - generated shoots with too few spares, and late returns that repeat an item or are sent again after any pause
 - writes that go around the server, to see that the database refuses them
 - every route as a stranger, and two worlds that differ only in the prices of charges and the crew's answer, which no outsider can tell apart
@@ -134,4 +167,4 @@ The tests run the whole server on Postgres. They include:
 
 slow/many_spares.py, which is run by hand, records a return beside a million spare batteries.
 
-Outsiders can tell some things. Ids count everyone's rows, a refused booking shows that a kit is taken, and a refused handover shows that a serial number is out or missing. NOTES.md has the rules.
+Outsiders can tell some things. Ids count everyone's rows, a refused booking shows that a kit is taken, and a refused handover or correction shows that a serial number is out, is missing or has been lent since. NOTES.md has the rules.
