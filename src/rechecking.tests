@@ -175,10 +175,16 @@ test "a correction that races a confirmation or an agreement comes wholly before
       (rent(cast.ann, cast.crew, [batteries(3)]), rent(cast.bo, cast.crew, [batteries(1)]))
     _ = (ann.take_back([batteries(1)]), bo.take_back([batteries(2)]))
     offer = ann.charge(at: 1)
-    statuses = simulate(only: [], () => tasks.map_index(3, i => match i {
-      0 => ann.correct("handover", remove: [batteries(2)]).status()
-      1 => cast.ann.client.post("/transfers/1/confirm", `{}`).status()
-      else => cast.crew.decide(offer, "agree").status()
+
+    // A correction takes longer, so it only wins with a head start.
+    head_start = each(0ms, 30ms, 1s)
+    statuses = simulate(only: [], () => tasks.map_index(3, i => {
+      if i > 0 { scenarios.wait(head_start) }
+      match i {
+        0 => ann.correct("handover", remove: [batteries(2)]).status()
+        1 => cast.ann.client.post("/transfers/1/confirm", `{}`).status()
+        else => cast.crew.decide(offer, "agree").status()
+      }
     }))
 
     if statuses[0] == 200 {
