@@ -196,6 +196,144 @@ test "a correction that races a confirmation or an agreement comes wholly before
   })
 }
 
+// ## A release gives way to a correction
+
+// The crew rents four batteries from each of these lenders. Then their returns have these counts.
+fn returned(cast: Cast, lenders: [scenes.Party], counts: [Int]) -> List<Rental> {
+  rentals = lenders.map(lender => rent(lender, cast.crew, [batteries(4)]))
+  for at, count in counts {
+    expect rentals[at].take_back([batteries(count)]).status() == 200
+  }
+
+  rentals
+}
+
+fn ann_and_bo(cast: Cast, in_anns: Int, in_bos: Int) -> (Rental, Rental) {
+  both = returned(cast, [cast.ann, cast.bo], [in_anns, in_bos])
+  (both[0], both[1])
+}
+
+fn release_oldest(rental: Rental) {
+  expect support().post("/surpluses/{rental.surpluses("id")[0]}/release", "").status() == 204
+}
+
+fn take_off_return(rental: Rental, count: Int = 1) {
+  expect rental.correct("return", remove: [batteries(count)]).status() == 200
+}
+
+fn expect_no_charge(rental: Rental, code: Str) {
+  refusal = rental.charge()
+  expect refusal.status() == 409 and refusal.text_at("code") == code
+}
+
+test "a released battery is a swap once a correction shows that another lender lacks it" {
+  with_shoot(cast => {
+    (ann, bo) = ann_and_bo(cast, 4, 5)
+    release_oldest(bo)
+    next = scenes.book_kit(cast.ann, ann.kit_id, cast.crew, 10, 12)
+    take_off_return(ann)
+    expect ann.shortages() == ["swapped"] and transfers() == ["bo>ann"]
+    expect_no_charge(ann, "was_found")
+    expect bo.surpluses() == ["owed"] and bo.surpluses("id") == ["1"]
+    expect column(support(), "/support/incomplete-bookings", "id") == ["{next.id}"]
+
+    expect cast.ann.client.post("/transfers/1/confirm", `{}`).status() == 204
+    expect ann.shortages() == ["recovered"] and bo.surpluses() == ["delivered"]
+  })
+}
+
+test "a lender's own released battery recovers the one that a correction shows them to lack" {
+  with_shoot(cast => {
+    ann = rent(cast.ann, cast.crew, [batteries(3)])
+    _ = (ann.take_back([batteries(3)]), ann.take_back_late([batteries(1)]))
+    release_oldest(ann)
+    expect ann.correct("handover", add: [batteries(1)]).status() == 200
+    expect ann.shortages() == ["recovered"] and ann.surpluses() == ["delivered"]
+    expect transfers().is_empty()
+    expect_no_charge(ann, "settled")
+  })
+}
+
+test "a released battery takes the place of a surplus that's voided" {
+  with_shoot(cast => {
+    [ann, bo, cy] =
+      returned(cast, [cast.ann, cast.bo, cast.cy], [3, 5, 5]) else panic("there are three")
+    expect transfers() == ["bo>ann"]
+    release_oldest(cy)
+    take_off_return(bo)
+    expect bo.surpluses() == ["voided"] and transfers() == ["cy>ann"]
+    expect ann.shortages() == ["swapped"] and ann.shortages("id") == ["1"]
+  })
+}
+
+test "a released battery cancels one shortage, and is unclaimed once that's voided" {
+  with_shoot(cast => {
+    (ann, bo) = ann_and_bo(cast, 4, 5)
+    release_oldest(bo)
+    take_off_return(ann, 2)
+    expect ann.shortages() == ["swapped", "lost"]
+    pay(cast, ann, at: 1)
+
+    body = besides_transfers(correction("return", add: [batteries(2)]))
+    expect ann.send_correction(support(), body).status() == 200
+    expect ann.shortages() == ["voided", "voided"] and charges() == ["reversed"]
+    expect transfers().is_empty() and bo.surpluses() == ["unclaimed"]
+    release_oldest(bo)
+  })
+}
+
+test "an unclaimed battery is used before a released one" {
+  with_shoot(cast => {
+    (ann, bo) = ann_and_bo(cast, 4, 6)
+    release_oldest(bo)
+    take_off_return(ann)
+    expect bo.surpluses() == ["released", "owed"]
+    take_off_return(ann)
+    expect bo.surpluses() == ["owed", "owed"] and ann.shortages() == ["swapped", "swapped"]
+  })
+}
+
+test "a released battery in another crew's shoot stays released" {
+  with_shoot(cast => {
+    ann = rent(cast.ann, cast.crew, [batteries(4)])
+    bo = rent(cast.bo, add_party("other", "crew"), [batteries(4)])
+    _ = (ann.take_back([batteries(4)]), bo.take_back([batteries(5)]))
+    release_oldest(bo)
+    take_off_return(ann)
+    expect bo.surpluses() == ["released"] and ann.shortages() == ["lost"]
+    pay(cast, ann)
+  })
+}
+
+test "a battery is lost after all if the released one is taken off its return" {
+  with_shoot(cast => {
+    (ann, bo) = ann_and_bo(cast, 4, 5)
+    release_oldest(bo)
+    for rental in [ann, bo] { take_off_return(rental) }
+
+    expect bo.surpluses() == ["voided"] and ann.shortages() == ["lost"] and transfers().is_empty()
+    pay(cast, ann)
+  })
+}
+
+test "a released battery gives way when a later return links it to the corrected sheet's shoot" {
+  with_shoot(cast => {
+    bo = returned(cast, [cast.bo], [5])[0]
+    release_oldest(bo)
+    move_clock(day * 2)
+    ann = rent(cast.ann, cast.crew, [batteries(4)], 5, 7)
+    _ = ann.take_back([batteries(4)])
+    take_off_return(ann)
+    is_paid_first = each(false, true)
+    if is_paid_first { pay(cast, ann) }
+
+    // Cy's papers are late, and his rental overlapped both of theirs.
+    _ = returned(cast, [cast.cy], [4])
+    expect ann.shortages() == ["swapped"] and transfers() == ["bo>ann"]
+    expect charges().join("") == if is_paid_first { "reversed" } else { "" }
+  })
+}
+
 // ## Items
 
 fn mend_typo() -> Text {
