@@ -314,3 +314,159 @@ fn Office.expect_lens_gone(self, payer: File, shortages: [Row]) {
 }
 
 fn File.lens_seen_on(self) -> Int? { @sheet(1).lens_day else @sheet(2).lens_day }
+
+// ## Releases among corrections
+
+// One crew rents two batteries a day, and a rental that's backdated may link earlier shoots. Its
+// kit comes back with `bag` batteries, that day or the next. Then an earlier sheet may be
+// corrected.
+type Days = Int where 0 <= it <= 3
+type Recount = Int where 1 <= it <= 4
+data Miscount { days_ago: Days, sheet: SheetNumber, is_too_low: Bool }
+
+data Stint {
+  kit: Kit,
+  backdated_by: Days,
+  bag: Recount,
+  stays_overnight: Bool,
+  is_released: Bool,
+  miscount: Miscount?,
+  is_charged: Bool,
+}
+
+type Stints = List<Stint> where 6 <= it.size <= 10
+
+data Span { rental: Rental, began: Int, returned: Int? = none }
+
+// The rows are as they were last seen. `revealed` has the ids of the shortages that a correction
+// made, or left missing again.
+data Season {
+  spans: List<Span> = [],
+  shortages: List<Row> = [],
+  surpluses: List<Row> = [],
+  revealed: Set<Int> = Set(),
+}
+
+test "a released battery cancels a shortage that a correction reveals, and no other" (
+  stints: Stints,
+) {
+  set_time_limit(5m)
+  with_cast(cast => {
+    var season = Season {}
+    for today, stint in stints {
+      if today > 0 and stints[today - 1].stays_overnight {
+        season.take_back(today - 1, stints[today - 1].bag, today)
+      }
+
+      began = max(today - stint.backdated_by, 0)
+      rental = scenes.rent(lender_of(cast, stint.kit), cast.crew, [batteries(2)], 1 + began, 30)
+      season.spans.push(Span { rental, began })
+      if not stint.stays_overnight { season.take_back(today, stint.bag, today) }
+      if stint.is_released { season.release_everything() }
+      if stint.miscount is some(miscount) { season.correct(miscount, today) }
+      if stint.is_charged { season.charge_everything(cast.crew) }
+      move_clock(day)
+    }
+
+    // Last, every return turns out to have had one fewer.
+    season.release_everything()
+    for at in 0..stints.size {
+      season.correct(Miscount { days_ago: 0, sheet: 1, is_too_low: false }, at)
+    }
+  })
+}
+
+// Of a bag of four, the last battery comes late.
+fn Season.take_back(edit self, at: Int, bag: Int, today: Int) {
+  expect @spans[at].rental.take_back([batteries(min(bag, 3))]).status() == 200
+  @spans[at].returned = today
+  @check(is_corrected: false)
+  if bag < 4 { return }
+  expect @spans[at].rental.take_back_besides_transfers([batteries(1)]).status() == 200
+  @check(is_corrected: false)
+}
+
+fn Season.release_everything(edit self) {
+  for surplus in @surpluses {
+    if surplus.status != "unclaimed" { continue }
+    reply = support().post("/surpluses/{surplus.id}/release", "")
+    expect reply.status() == 204 or reply.text_at("code") == "kits_out"
+  }
+
+  @check(is_corrected: false)
+}
+
+fn Season.correct(edit self, miscount: Miscount, today: Int) {
+  is_added = miscount.is_too_low and miscount.sheet < 2
+  (remove, add) = if is_added { (0, 1) } else { (1, 0) }
+  body = scenes.correction(sheet_names[miscount.sheet], lines(remove, false), lines(add, false))
+  rental = @spans[max(today - miscount.days_ago, 0)].rental
+  reply = rental.send_correction(support(), scenes.besides_transfers(body))
+  expect reply.status() == 200
+    or (reply.status() == 400 and miscount.sheet == 0 and not is_added)
+    or reply.text_at("code") is "wrong_status" | "not_on_sheet"
+  @check(is_corrected: true)
+}
+
+fn Season.charge_everything(self, crew: Party) {
+  for short in @shortages {
+    if short.status != "lost" { continue }
+    lender = @spans[short.booking_id - 1].rental.lender
+    charge = lender.client.post("/shortages/{short.id}/charges", `{"cents":1}`)
+    expect crew.decide(charge, "agree").status() == 200
+  }
+}
+
+// A shoot is known here by the day on which it began. A rental links others once it's back.
+fn Season.shoot_of(self, row: Row) -> Int {
+  var first = @spans[row.booking_id - 1].began
+  while @spans.first_where(span => span.began < first <= (span.returned else -1)) is some(earlier) {
+    first = earlier.began
+  }
+
+  first
+}
+
+fn Season.has_beside(self, row: Row, status: Str) -> Bool {
+  @surpluses.any(surplus => surplus.status == status and @shoot_of(surplus) == @shoot_of(row))
+}
+
+fn status_in(listed: [Row], row: Row) -> Text {
+  listed.first_where(each => each.id == row.id)?.status else "new"
+}
+
+fn is_paired(status: Str) -> Bool { status is "swapped" | "recovered" | "owed" | "delivered" }
+fn is_missing(status: Str) -> Bool { status is "waiting" | "lost" | "paid" }
+
+fn Season.check(edit self, is_corrected: Bool) {
+  old_shortages = replace(edit @shortages, rows("/shortages"))
+  old_surpluses = replace(edit @surpluses, rows("/surpluses"))
+  var others_found = 0
+  for short in @shortages {
+    was = status_in(old_shortages, short)
+    if is_corrected and (was == "new" or (is_paired(was) and is_missing(short.status))) {
+      _ = @revealed.add(short.id)
+    }
+
+    if @revealed.has(short.id) {
+      if is_missing(short.status) { expect not @has_beside(short, "released") }
+    } else if is_paired(short.status) and not is_paired(was) {
+      others_found += 1
+    }
+  }
+
+  // A release gives way only when nothing is unclaimed, and never to those other shortages.
+  var others_used = 0
+  for surplus in @surpluses {
+    was = status_in(old_surpluses, surplus)
+    if was == "released" and surplus.status is not "released" | "voided" {
+      expect is_paired(surplus.status) and not @has_beside(surplus, "unclaimed")
+    } else if is_paired(surplus.status) and (is_corrected or not is_paired(was)) {
+      others_used += 1
+    }
+  }
+
+  expect others_found <= others_used
+  expect count(@shortages, ["swapped"]) == count(@surpluses, ["owed"])
+  expect count(@shortages, ["recovered"]) == count(@surpluses, ["delivered"])
+}
