@@ -347,5 +347,13 @@ pub Migrations is db.Schema {
     db.step("confirmed_transfer_stands", sheet_checks.confirmed_transfer_stands),
     db.step("voided_item_is_not_sought", sheet_checks.voided_item_is_not_sought),
     db.step("index_short_items", "create index on shortage (serial) where serial is not null"),
+
+    // A shortage is revealed once a correction has made it, or left it missing again. Those that an
+    // earlier build recorded aren't, so they can be charged as before.
+    db.step(
+      "mark_revealed_shortages",
+      "alter table shortage add column is_revealed boolean not null default false",
+    ),
+    db.step("release_allows_no_revealed_loss", sheet_checks.release_allows_no_revealed_loss),
   ]
 }

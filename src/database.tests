@@ -250,6 +250,26 @@ test "the database refuses to have an item short twice, unless one is voided" {
   })
 }
 
+// Adds a battery to a late return of Bo's, as surplus 9, which is released.
+fn battery_released() -> List<Sql> {
+  [
+    unnoticed(1),
+    "insert into surplus (id, booking_id, model_id, state) values (9, 2, 1, 'released')",
+  ]
+}
+
+const third_revealed: Sql = "update shortage set is_revealed = true where id = 3"
+
+test "the database refuses to charge for a revealed shortage beside a released battery" {
+  with_tangle(() => {
+    expect outcome(battery_released()) == "saved"
+    expect outcome(offer_for(3) + [third_revealed]).contains("release_allows_no_revealed_loss")
+    expect outcome(offer_for(3)) == "saved"
+    expect outcome(agreement_to(3) + [third_revealed]).contains("release_allows_no_revealed_loss")
+    expect outcome(agreement_to(3)) == "saved"
+  })
+}
+
 // ## Old sightings
 
 test "the database refuses a handover that leaves an older sighting open" {

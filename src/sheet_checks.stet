@@ -261,3 +261,24 @@ pub const voided_item_is_not_sought: Sql = """
     return null;
   end $$
   """
+
+// `count_is_short_on_sheets` takes a released piece as no lender's. But the release rested on the
+// sheets as they stood, so it can't be why a shortage that a correction revealed is charged.
+pub const release_allows_no_revealed_loss: Sql = """
+  create function release_allows_no_revealed_loss() returns trigger language plpgsql as $$
+  begin
+    if exists (
+      select 1 from shortage short
+      join booking home on home.id = short.booking_id
+      join booking away on away.shoot_id = home.shoot_id
+      join surplus extra on extra.booking_id = away.id and extra.model_id = short.model_id
+      where short.id = new.shortage_id and short.is_revealed and short.serial is null
+        and extra.state = 'released')
+    then raise check_violation using constraint = tg_name;
+    end if;
+    return null;
+  end $$;
+  create constraint trigger release_allows_no_revealed_loss after insert or update on charge
+    initially deferred for each row when (new.status in ('offered', 'agreed'))
+    execute function release_allows_no_revealed_loss()
+  """
