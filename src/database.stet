@@ -355,5 +355,17 @@ pub Migrations is db.Schema {
       "alter table shortage add column is_revealed boolean not null default false",
     ),
     db.step("release_allows_no_revealed_loss", sheet_checks.release_allows_no_revealed_loss),
+    db_rules.drop("closed_surplus_stays_closed_uncorrected"),
+    db_rules.on_update(
+      "closed_surplus_stays_closed_or_gives_way",
+      "surplus",
+      """
+        old.state in ('unclaimed', 'owed') or new.state = old.state
+          or (coalesce(new.correction_id, 0) > coalesce(old.correction_id, 0)
+            and (old.state in ('delivered', 'seen_elsewhere') or new.state = 'voided'))
+          or (old.state = 'released' and old.serial is null and new.state in ('owed', 'delivered'))
+        """,
+    ),
+    db.step("release_gives_way_only_if_revealed", sheet_checks.release_gives_way_only_if_revealed),
   ]
 }

@@ -270,6 +270,27 @@ test "the database refuses to charge for a revealed shortage beside a released b
   })
 }
 
+test "the database lets only a revealed shortage reopen a released battery, and none an item" {
+  with_tangle(() => {
+    expect outcome(battery_released()) == "saved"
+    pair: List<Sql> = [
+      "update surplus set state = 'owed' where id = 9",
+      "update shortage set state = 'found', surplus_id = 9 where id = 3",
+    ]
+    expect outcome(pair).contains("release_gives_way_only_if_revealed")
+    freed: Sql = "update surplus set state = 'unclaimed', correction_id = 1 where id = 9"
+    expect outcome([correction(1), freed]).contains("closed_surplus_stays_closed")
+    expect outcome(pair + [third_revealed]) == "saved"
+
+    expect outcome([
+      "update shortage set is_revealed = true where id = 4",
+      "insert into surplus (id, booking_id, model_id, serial, state) values (8, 2, 2, 'A', 'released')",
+      "update surplus set state = 'owed' where id = 8",
+      "update shortage set state = 'found', surplus_id = 8 where id = 4",
+    ]).contains("closed_surplus_stays_closed")
+  })
+}
+
 // ## Old sightings
 
 test "the database refuses a handover that leaves an older sighting open" {

@@ -178,7 +178,9 @@ pub fn retrace(edit tx: Tx, booking: Booking, sheet: Kind, item: Piece, correcti
 
   for booking_id in outcome.short {
     if stored.any(short => short.booking_id == booking_id) { continue }
-    tx.insert(access.all_shortages(), NewShortage { of: PieceOfBooking { booking_id, piece: item } })
+    tx.insert(access.all_shortages(), NewShortage {
+      of: PieceOfBooking { booking_id, piece: item },
+    })
   }
 
   for stray in wanted {

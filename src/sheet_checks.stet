@@ -282,3 +282,18 @@ pub const release_allows_no_revealed_loss: Sql = """
     initially deferred for each row when (new.status in ('offered', 'agreed'))
     execute function release_allows_no_revealed_loss()
   """
+
+// A released piece cancels no other shortage.
+pub const release_gives_way_only_if_revealed: Sql = """
+  create function release_gives_way_only_if_revealed() returns trigger language plpgsql as $$
+  begin
+    if not exists (select 1 from shortage where surplus_id = new.id and is_revealed)
+    then raise check_violation using constraint = tg_name;
+    end if;
+    return null;
+  end $$;
+  create constraint trigger release_gives_way_only_if_revealed after update on surplus
+    initially deferred for each row
+    when (old.state = 'released' and new.state in ('owed', 'delivered'))
+    execute function release_gives_way_only_if_revealed()
+  """

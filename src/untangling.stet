@@ -1,7 +1,7 @@
 // After each return, sets the surpluses against the shortages that they could explain.
 import sql { Row }
 import server/db { Tx }
-import ./access { Shortages }
+import ./access { Shortages, Surpluses }
 import ./bookings { Booking }
 import ./pairing { Stray }
 import ./pieces { Piece }
@@ -124,27 +124,45 @@ pub fn find_awaited(edit tx: Tx, booking: Booking, arrived: [Piece]) -> Int? {
 }
 
 data Open is Row { shortage: Shortage, lender_id: Int, shoot_id: Int? }
-data Unclaimed is Row { id: Int, piece: Piece, lender_id: Int, shoot_id: Int? }
+data Spare is Row { id: Int, piece: Piece, lender_id: Int, shoot_id: Int? }
 
 // Call this in the transaction that adds a booking's shortages or surpluses. Pairs that were made
 // before are left alone, since those pieces may be on their way.
 pub fn pair_strays_of(edit tx: Tx, booking: Booking, sheet: sheets.Kind) {
   (open, unclaimed) = load_strays(edit tx, booking, sheet)
-  partners = pairing.pair_up(
-    open.map(each => stray(each.shortage.piece, each.lender_id, each.shoot_id)),
-    unclaimed.map(each => stray(each.piece, each.lender_id, each.shoot_id)),
-  )
+  left = pair_with(edit tx, open, unclaimed)
 
-  for at, partner in partners {
-    if partner is some(to) {
-      (short, surplus) = (open[at], unclaimed[to])
-      is_own = surplus.lender_id == short.lender_id
-      save_pair(edit tx, short.shortage, surplus.id, surplus.piece, is_own)
-    }
-  }
+  // A release rested on the sheets as they stood, so it gives way to a correction. That may be an
+  // earlier one, since a return can link its shoot to the released piece's.
+  revealed = left.filter(each => each.shortage.is_revealed and each.shortage.piece.serial is none)
+  if revealed.is_empty() { return }
+  released = access.all_surpluses().where("state = 'released'").read_only()
+  spares = spares_for(edit tx, revealed, released, shoots.booking_ids(edit tx, booking))
+  _ = pair_with(edit tx, revealed, spares)
 }
 
-fn load_strays(edit tx: Tx, booking: Booking, sheet: sheets.Kind) -> (List<Open>, List<Unclaimed>) {
+// Returns the shortages that none of these spares cancels.
+fn pair_with(edit tx: Tx, open: [Open], spares: [Spare]) -> List<Open> {
+  partners = pairing.pair_up(
+    open.map(each => stray(each.shortage.piece, each.lender_id, each.shoot_id)),
+    spares.map(each => stray(each.piece, each.lender_id, each.shoot_id)),
+  )
+
+  var left = List<Open>()
+  for at, short in open {
+    if partners[at] is some(to) {
+      surplus = spares[to]
+      is_own = surplus.lender_id == short.lender_id
+      save_pair(edit tx, short.shortage, surplus.id, surplus.piece, is_own)
+    } else {
+      left.push(short)
+    }
+  }
+
+  left
+}
+
+fn load_strays(edit tx: Tx, booking: Booking, sheet: sheets.Kind) -> (List<Open>, List<Spare>) {
   booking_ids = shoots.booking_ids(edit tx, booking)
   serials =
     tx.all<Text?>("select serial from {access.lines_of(booking.id)} line where serial is not null")
@@ -172,22 +190,28 @@ fn load_strays(edit tx: Tx, booking: Booking, sheet: sheets.Kind) -> (List<Open>
       shortage.id
     """)
 
-  unclaimed = spares_for(edit tx, open.map(each => each.shortage.piece), booking_ids)
-  (open, unclaimed)
+  unclaimed = access.all_surpluses().where("state = 'unclaimed'").read_only()
+  spares = spares_for(edit tx, open, unclaimed, booking_ids)
+  (open, spares)
 }
 
 // Late returns let a lender add any number of spares. So this takes only each lender's oldest, and
 // no more of a model than are missing.
-fn spares_for(edit tx: Tx, missing: [Piece], booking_ids: [Int]) -> List<Unclaimed> {
-  model_ids = missing.map(piece => piece.model_id)
-  serials = missing.filter_map(piece => piece.serial)
-  tx.all<Unclaimed>("""
+fn spares_for(
+  edit tx: Tx,
+  open: [Open],
+  rows: sql.Rows<Surpluses>,
+  booking_ids: [Int],
+) -> List<Spare> {
+  model_ids = open.map(each => each.shortage.piece.model_id)
+  serials = open.filter_map(each => each.shortage.piece.serial)
+  tx.all<Spare>("""
     select spare.id, spare.model_id, spare.serial, spare.lender_id, spare.shoot_id from (
       select surplus.*, home.lender_id, home.shoot_id, row_number() over (
         partition by surplus.model_id, surplus.serial, home.lender_id order by surplus.id) as turn
-      from {access.all_surpluses()}
+      from {rows} surplus
       join {access.all_bookings()} home on home.id = surplus.booking_id
-      where surplus.state = 'unclaimed' and surplus.model_id = any({model_ids})
+      where surplus.model_id = any({model_ids})
         and (surplus.serial = any({serials})
           or (surplus.serial is null and surplus.booking_id = any({booking_ids})))) spare
     join (
