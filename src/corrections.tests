@@ -219,3 +219,34 @@ test "a sheet that an earlier build recorded can be corrected" {
     expect column(support(), "/charges", "status") == ["reversed"]
   })
 }
+
+// What the build before releases gave way could leave: a correction has left Ann's battery
+// lost again, beside one in her late return that was released.
+const steps_before_releases_gave_way = 46
+const battery_lost_again: Sql = """
+  insert into account (name, role) values ('ann', 'lender'), ('crew', 'crew');
+  insert into model (name, name_key, tracking) values ('Battery', 'battery', 'count');
+  insert into kit (lender_id, name) values (2, 'Kit');
+  insert into booking (
+      kit_id, lender_id, crew_id, starts_at, ends_at, status, handed_over_at, returned_at, shoot_id)
+    values (1, 2, 3, '2027-02-01Z', '2027-02-03Z', 'returned', now(), now(), 1);
+  insert into correction (booking_id, sheet, removed, added, reason, recorded_by, key_hash)
+    values (1, 'late_return', '[]', '[]', 'A slip', 1, '');
+  insert into sheet_line (booking_id, sheet, model_id, count, recorded_by)
+    values (1, 'handover', 1, 1, 2), (1, 'late_return', 1, 1, 2);
+  insert into surplus (booking_id, model_id, state) values (1, 1, 'released');
+  insert into shortage (booking_id, model_id, correction_id) values (1, 1, 1)
+  """
+
+test "an earlier build's loss can still be charged, and its release gives way to a new correction" {
+  steps = database.Migrations.steps[..steps_before_releases_gave_way]
+  test_db.run(main.main, steps, inserts: [battery_lost_again], () => {
+    ann = scenes.with_token("ann", support().post("/accounts/2/token", "").text_at("token"))
+    expect ann.post("/shortages/1/charges", `{"cents":9000}`).status() == 201
+
+    client = support().with_header("idempotency-key", "key")
+    reply = client.post("/bookings/1/corrections", correction("handover", add: [batteries(1)]))
+    expect reply.status() == 200
+    expect column(support(), "/shortages", "status") == ["payment_asked", "recovered"]
+  })
+}

@@ -334,6 +334,56 @@ test "a released battery gives way when a later return links it to the corrected
   })
 }
 
+test "a released battery goes to its own lender first, then to the kit that's needed soonest" {
+  with_shoot(cast => {
+    [ann, cy, bo] =
+      returned(cast, [cast.ann, cast.cy, cast.bo], [3, 3, 6]) else panic("there are three")
+    (holder, needed, anns, cys) = each(
+      (cast.bo, ann, "swapped", "lost"),
+      (cast.bo, cy, "lost", "swapped"),
+      (cast.cy, ann, "lost", "recovered"),
+    )
+
+    release_oldest(returned(cast, [holder], [5])[0])
+    _ = scenes.book_kit(needed.lender, needed.kit_id, cast.crew, 10, 12)
+    take_off_return(bo, 2)
+    expect ann.shortages() == [anns] and cy.shortages() == [cys]
+  })
+}
+
+test "a release doesn't give way to a shortage that a return made, even an older one" {
+  with_shoot(cast => {
+    (ann, bo) = ann_and_bo(cast, 4, 6)
+    for id in bo.surpluses("id") { _ = support().post("/surpluses/{id}/release", "") }
+
+    cy = returned(cast, [cast.cy], [3])[0]
+    take_off_return(ann)
+    expect ann.shortages() == ["swapped"] and bo.surpluses() == ["owed", "released"]
+    expect cy.shortages() == ["lost"]
+    pay(cast, cy)
+  })
+}
+
+test "two corrections that race a release are given its battery once" {
+  set_time_limit(5m)
+  with_shoot(cast => {
+    rentals = returned(cast, [cast.ann, cast.cy, cast.bo], [4, 4, 5])
+    head_start = each(0ms, 30ms, 1s)
+    statuses = simulate(only: [], () => tasks.map_index(3, i => {
+      if i < 2 {
+        body = correction("return", remove: [batteries(1)])
+        return rentals[i].send_correction(support(), body, "key-{i}").status()
+      }
+
+      scenarios.wait(head_start)
+      support().post("/surpluses/1/release", "").status()
+    }))
+
+    expect statuses is [200, 200, 204 | 409] and rentals[2].surpluses() == ["owed"]
+    expect column(support(), "/shortages", "status").sorted() == ["lost", "swapped"]
+  })
+}
+
 // ## Items
 
 fn mend_typo() -> Text {
