@@ -10,7 +10,7 @@ import sys
 from pathlib import Path
 
 sys.path.insert(0, str(Path(__file__).resolve().parent.parent / "test"))
-from real_servers import add_party, batteries, every, rent, take_back, two_servers
+from real_servers import add_party, batteries, correct, every, rent, statuses, take_back, two_servers
 
 with two_servers():
     ann, bo, crew = add_party("lender"), add_party("lender"), add_party("crew")
@@ -24,3 +24,10 @@ with two_servers():
 
     take_back(ann, short, [])
     assert [shortage["status"] for shortage in every(ann, "/shortages")] == ["swapped"] * 2
+
+    # Nor do they stop a correction, once they're released.
+    release = "update surplus set state = 'released' where state = 'unclaimed'"
+    subprocess.run(["psql", os.environ["DATABASE_URL"], "-qc", release], check=True)
+
+    assert correct(short, "handover", add=batteries(998)) is None
+    assert statuses("shortages", short) == {"swapped": 1000}

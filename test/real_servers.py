@@ -187,6 +187,19 @@ def correct_largest_sheets(ann, bo):
     assert statuses("shortages", short) == {"voided": MAX_PIECES}
 
 
+def correct_largest_release(ann, bo):
+    """Support releases a full kit of batteries, which another's return then turns out to lack."""
+    crew, full = add_party("crew"), batteries(MAX_PIECES)
+    short, over = rent(ann, crew, full), rent(bo, crew, lenses("M")[:1])
+    take_back(ann, short, full)
+    take_back(bo, over, full)
+    for surplus in every(bo, f"/surpluses?booking_id={over['id']}"):
+        call(ADMIN, f"/surpluses/{surplus['id']}/release", {})
+    assert correct(short, "return", remove=full) is None
+    assert statuses("shortages", short) == {"swapped": MAX_PIECES}
+    assert statuses("surpluses", over) == {"owed": MAX_PIECES}
+
+
 def race_corrections(ann, bo):
     """Both servers are asked to remove the same spare batteries, in each of ten shoots."""
     for _ in range(10):
@@ -243,4 +256,5 @@ if __name__ == "__main__":
         release_largest_kit(*lenders[:2])
         refuse_largest_late_returns(*lenders[:2])
         correct_largest_sheets(*lenders[:2])
+        correct_largest_release(*lenders[:2])
         race_corrections(*lenders[:2])
