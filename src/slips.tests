@@ -409,7 +409,7 @@ fn Season.correct(edit self, miscount: Miscount, today: Int) {
 }
 
 fn Season.charge_everything(self, crew: Party) {
-  for short in @shortages {
+  for short in rows("/shortages") {
     if short.status != "lost" { continue }
     lender = @spans[short.booking_id - 1].rental.lender
     charge = lender.client.post("/shortages/{short.id}/charges", `{"cents":1}`)
