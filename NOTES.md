@@ -1,15 +1,11 @@
 # Notes
 
-## Open questions
-- Should a correction bring back a counted piece that support released? Say Bo's spare battery is released, and Ann's handover then turns out to have had one more. Today it stays released, as it does for a late handover, so her battery is `lost` and can be charged. Rule 15 could be read to forbid that.
-- Should an item that's added to a handover be explained by its own lender's return that was only *recorded* after that handover? Today it is, since an added piece counts from when its sheet was first recorded. So if that return was late paperwork, and the next crew then loses the item, it shows as `recovered` and can't be charged.
-
 ## Rules that must always hold
 A sheet, a handover or a return here is that sheet as corrected.
 
 1. A piece found in another lender's return is never charged as lost.
 2. A serial-numbered item is settled only by that same item, or by a payment that the crew agreed to.
-3. Each surplus accessory cancels at most one shortage.
+3. Each surplus accessory cancels at most one shortage, even after it was released.
 4. Every piece that went out and didn't come back is listed as short, and no other is, apart from `voided` shortages.
 5. Nobody is charged twice for one piece, or while a kit that it could be in is still out. A piece waits only for rentals that had begun by its own return.
 6. Lenders and crews see and change only their own rentals.
@@ -23,6 +19,7 @@ A sheet, a handover or a return here is that sheet as corrected.
 14. Releasing a serial-numbered item never lets a crew be charged for it, where they otherwise couldn't be.
 15. No crew stays charged for a piece that the corrected sheets show never went out, came back, or is in another lender's return.
 16. A correction never undoes a confirmed transfer, and never hides what was first written: the sheets and their corrections always show it.
+17. A release never lets a crew be charged for a shortage that a correction makes or leaves missing again, where the released piece would have canceled it.
 
 ## Other rules that a user would notice
 - A rental lasts from its booked start, or its handover if that was earlier, until its return is recorded.
@@ -40,6 +37,7 @@ A sheet, a handover or a return here is that sheet as corrected.
 - After a correction, the shortages and surpluses that the sheets still give keep their ids, and the rest are `voided` for good. A shortage whose surplus is voided is missing again, and its old charges don't revive.
 - A booking's counted shortages are voided in the order `lost` or `waiting`, `payment_asked`, `paid`, `swapped`, `recovered`, and its surpluses in the order `released`, `unclaimed`, `owed`, `delivered`. Those of confirmed transfers come last, and among equals the newest goes first.
 - A corrected item's shortages, surpluses and transfer become what they'd have been if its sheets had been right at first, except that a confirmed transfer stands. So a `recovered` item can be `swapped` again, if a sighting is added between its lender's and its kit's return.
+- An item that's added to a handover is found in any return that was recorded after that handover, even its own lender's late paperwork.
 - Adding an item to a handover can leave it on two rentals that overlapped. A later correction that would have both of them owe it gets `moved_on`, for rule 5.
 - An item can't be added to the handover of a booking that gave it, by a confirmed transfer, to a rental that already had it. That gets `already_delivered`.
 - A line that a correction adds is shown apart, with the correction's maker and the sheet's time. A counted piece is removed from the newest of its lines first.
@@ -49,7 +47,9 @@ A sheet, a handover or a return here is that sheet as corrected.
 - For rule 13, a rental that has begun links others into one shoot even before it's back or its handover is recorded, unless it's canceled. One that's only booked after a late return was accepted doesn't undo that.
 - A late return or a correction that's refused doesn't use up its key.
 - Support can't release a surplus while an overlapping rental, or that very item, is still out.
-- A released surplus stays `released`, unless it's voided. If its item turns out to be a lender's, it gets a second one, which is `owed`.
+- A counted shortage that a correction makes or leaves missing again, and that no `unclaimed` surplus cancels, is canceled by a `released` one of its model in its shoot, the oldest first. That's so even if the shoots are only linked by a later return. The surplus keeps its id, and from then on is like any other.
+- A shortage that a return makes doesn't take a released surplus, even if its handover was corrected while the kit was out. Nor does one that an earlier build recorded, until a correction leaves it missing again.
+- Every other released surplus stays `released`, unless it's voided. If its item turns out to be a lender's, it gets a second one, which is `owed`.
 - Rule 7 holds when a crew agrees too, so an older offer for such an item can only be declined or withdrawn. A shortage that an earlier build listed as `lost` keeps that status, and one that's `paid` stays paid.
 - A charge is for one piece, in cents of the marketplace's one currency. A charge of 0 waives it.
 - A booking is upcoming until it's handed over, canceled or past its end. It's incomplete if an earlier rental of its kit has an unresolved piece with no stand-in. A lender is expected to replace a piece that's paid for.

@@ -8,7 +8,7 @@ It needs Postgres 14 or later. `stet build` writes the server to tmp/main.
     export ADMIN_TOKEN=$(openssl rand -hex 16)
     kit/bin/with-database tmp/main &
 
-That serves http://127.0.0.1:8080 on a development database. In production, run the program by itself, and set `DATABASE_URL`, `ADMIN_TOKEN`, and as needed `HOST`, `PORT` and `HOSTS`. Several copies can share a database. A build from before corrections won't start on a database that has their migrations, and should be stopped before the first correction is made.
+That serves http://127.0.0.1:8080 on a development database. In production, run the program by itself, and set `DATABASE_URL`, `ADMIN_TOKEN`, and as needed `HOST`, `PORT` and `HOSTS`. Several copies can share a database. A build from before corrections won't start on a database that has their migrations, and should be stopped before the first correction is made. A build from before a release gave way to a correction should be stopped before the next one is.
 
 Here a crew returns Ann's lens and one of her batteries in Bo's bag:
 
@@ -60,7 +60,7 @@ Each takes a bearer token. Lenders and crews see their own rentals, and support 
 | `GET /shortages?booking_id=` | anyone | One for each piece that didn't come back |
 | `PUT /shortages/:id/stand-in` | lender | `{"has_stand_in":true}` says that a spare makes the kit complete |
 | `GET /surpluses?booking_id=&status=` | anyone | One for each piece that hadn't gone out with that kit, or turns out to be another lender's |
-| `POST /surpluses/:id/release` | support | Closes an `unclaimed` one that's no lender's. A serial number's sighting still counts |
+| `POST /surpluses/:id/release` | support | Closes an `unclaimed` one that's no lender's. A serial number's sighting still counts, and a counted piece gives way to a correction (below) |
 | `GET /transfers` | lender, support | Who should hand what to whom |
 | `POST /transfers/:id/confirm` | the lender who was short | Says that it arrived, with its `serial` if it has one |
 | `POST /shortages/:id/charges` | lender | Asks a price in `cents` for a lost piece |
@@ -107,6 +107,8 @@ A correction has a `sheet` (`handover`, `return`, or `late_return` for all of th
 
 A removed piece was never on the sheet, and an added one counts from when the sheet was first recorded. The sheets are then compared afresh. A shortage that they no longer give is `voided`, its charge is withdrawn or reversed, and its surplus can cancel another. A surplus that they no longer give is `voided` too, and the shortage that it canceled is missing again. NOTES.md says which of a booking's counted pieces go first.
 
+A release rests on the sheets as they stood. So if a correction makes a counted shortage or leaves one missing again, and no `unclaimed` surplus cancels it, a `released` one of that model in that shoot does. It becomes `owed`, with a transfer, or `delivered` if it's the same lender's. The sheets can't tell whether a released battery was given back to the crew. If it was, support should remove it from the return that had it, or its lender may be asked for a battery that they no longer have.
+
 A refused correction changes nothing. After its form, its sender and its key, these are checked in turn, and `field` names a line that's at fault, as in `add[0]`.
 
 | Answer | Why |
@@ -122,6 +124,8 @@ A refused correction changes nothing. After its form, its sender and its key, th
 | 409 `transfer_open` | It adds a counted piece to a return where a late return would be refused, and doesn't say `besides_transfers` |
 
 When an item that a booking returned, even late, is added to its handover, handovers recorded after that return never stand in the way.
+
+An item that's added to a handover is found in any return that was recorded after that handover. The sheets can't tell if that return was only late paperwork, from before the item went out again. This favors the crew: if they then lose the item, it shows as found, and they can't be charged. So record a kit's return before lending its items again.
 
 Replacing all 1,000 items on a sheet takes 4 to 8 s. Removing 100,000 batteries from a booking's late returns takes 13 s, and 300,000 runs out of the 30 s that a request has, so split a correction that large.
 
@@ -150,6 +154,7 @@ The proofs stop at those three functions. They don't say which of several fittin
 | 14. A release allows no charge for an item | | Rule 7's check takes no account of a release | That a released item is `swapped`, with a transfer |
 | 15. No charge outlasts a correction | | A voided or found piece has no live charge, nor has an item that's added to a return. New charges are checked against the corrected sheets | That the right shortages are voided or found |
 | 16. A correction undoes no transfer, and hides nothing | Settling | A confirmed transfer's shortage and surplus stay as they are. A correction is never changed or deleted | Telling settling which transfers are confirmed, and that a correction lists just what it changed |
+| 17. A release gives way to a correction | | No charge is offered or agreed for a counted shortage that's marked as a correction's while its shoot has a released surplus of that model. A released surplus cancels no other shortage | Marking those shortages, and pairing them with the released pieces once the unclaimed ones are used |
 
 The database also refuses to delete a sheet's lines, or to change one except to note that a correction removed pieces from it. The checks in src/sheet_checks.stet judge new writes, and not rows that were already stored. They rely on every writer being serializable, as this server is. The order of the shortages that pairing is given, and so who gets a scarce surplus, is only tested. For rule 12, package.stet lets the server connect to nothing but its database.
 
@@ -160,11 +165,12 @@ The tests run the whole server on Postgres. They include:
 - two lenses with the same generated history, of which support releases only one
 - two lenses with the same generated history, of which one has a sheet wrong until it's corrected
 - generated corrections among sheets, transfers, releases and charges, which are checked after each against what the sheets lack
+- generated releases among corrections, in shoots that later rentals link
 - generated shoots with too few spares, and late returns that repeat an item or are sent again after any pause
 - writes that go around the server, to see that the database refuses them
 - every route as a stranger, and two worlds that differ only in the prices of charges and the crew's answer, which no outsider can tell apart
 - races, crashes and lost replies, and two real servers with the largest sheets.
 
-slow/many_spares.py, which is run by hand, records a return beside a million spare batteries.
+slow/many_spares.py, which is run by hand, records a return beside a million spare batteries, and a correction once they're released.
 
 Outsiders can tell some things. Ids count everyone's rows, a refused booking shows that a kit is taken, and a refused handover or correction shows that a serial number is out, is missing or has been lent since. NOTES.md has the rules.
