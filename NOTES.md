@@ -1,7 +1,10 @@
 # Notes
 
+## Open question
+- Should two lenders who hold each other's serial-numbered items of one model be able to call it even? The ticket on offsets asks only for the same model, but SPEC.md settles such an item only by that same item or a payment (rule 2). So for now only counted pieces are offset, and a `swapped` item gets 409 `no_offset`.
+
 ## Rules that must always hold
-A sheet, a handover or a return here is that sheet as corrected.
+A sheet, a handover or a return here is that sheet as corrected. A transfer that was offset counts as confirmed, for every purpose.
 
 1. A piece found in another lender's return is never charged as lost.
 2. A serial-numbered item is settled only by that same item, or by a payment that the crew agreed to.
@@ -12,7 +15,7 @@ A sheet, a handover or a return here is that sheet as corrected.
 7. An item that's in another lender's return, made during its rental, is never charged as lost, however late its handover is recorded. But a loss can be charged if the item's own lender had it back, by a return or a transfer, before the handover was recorded.
 8. A sighting of a serial-numbered item from before a rental began never explains a loss in that rental. Counted pieces follow rule 11.
 9. A piece that turns up reverses its charge, and goes back to its lender.
-10. A crew is never charged for a piece that a lender recorded and then lost. That lender owes it, and it stays on support's list until its owner confirms that it arrived, or support corrects the sheet.
+10. A crew is never charged for a piece that a lender recorded and then lost. That lender owes it, and it stays on support's list until its owner confirms that it arrived, or support offsets its transfer or corrects the sheet.
 11. Counted pieces are compared within a shoot, which is one crew's rentals that overlap directly or through others. A serial number is looked for in every return, whoever the crew was.
 12. The service moves no money. It records what a lender asked and the crew agreed, for the marketplace to collect or refund.
 13. While a counted piece is on its way to a lender, their late return of that model in that shoot settles nothing, unless they say that it's another piece. The same goes for a correction that adds one to their return.
@@ -20,6 +23,8 @@ A sheet, a handover or a return here is that sheet as corrected.
 15. No crew stays charged for a piece that the corrected sheets show never went out, came back, or is in another lender's return.
 16. A correction never undoes a confirmed transfer, and never hides what was first written: the sheets and their corrections always show it.
 17. A release never lets a crew be charged for a shortage that a correction makes or leaves missing again, where the released piece would have canceled it.
+18. An offset settles both of its transfers or neither, and no transfer is settled twice, even when requests race. The two are of one counted model, and go opposite ways between the same two lenders.
+19. An offset changes no other shortage or surplus, and no charge. Nothing is offset unless support asks.
 
 ## Other rules that a user would notice
 - A rental lasts from its booked start, or its handover if that was earlier, until its return is recorded.
@@ -32,7 +37,7 @@ A sheet, a handover or a return here is that sheet as corrected.
 - A serial number on any lender's return or late return says where that item is now. An earlier surplus of it becomes `seen_elsewhere`, and its transfer follows it.
 - A handover says where an item was when its rental began. An unclaimed surplus of it stays `unclaimed` if it's another lender's and its sheet was recorded after that moment, whoever the crew was. Otherwise it becomes `seen_elsewhere`.
 - An item that two lenders were both short of stays `lost` for the one who didn't get it, and can't be charged. Whose it is must be settled by people.
-- A serial number is the one way in which a stranger's sheet changes someone's rental.
+- A serial number and an offset are the only ways in which a stranger's sheet changes someone's rental. A crew sees its own shortage's `offset_at`, but not what it was set against.
 - Support may always correct a sheet, and its lender only until the kit's return. A removed piece was never on the sheet, and an added one counts from when the sheet was first recorded.
 - After a correction, the shortages and surpluses that the sheets still give keep their ids, and the rest are `voided` for good. A shortage whose surplus is voided is missing again, and its old charges don't revive.
 - A booking's counted shortages are voided in the order `lost` or `waiting`, `payment_asked`, `paid`, `swapped`, `recovered`, and its surpluses in the order `released`, `unclaimed`, `owed`, `delivered`. Those of confirmed transfers come last, and among equals the newest goes first.
@@ -43,7 +48,7 @@ A sheet, a handover or a return here is that sheet as corrected.
 - A line that a correction adds is shown apart, with the correction's maker and the sheet's time. A counted piece is removed from the newest of its lines first.
 - A voided shortage can't be charged or confirmed, and the refusal's code is `settled`.
 - A surplus goes first to its own lender's shortages, which are then recovered at once. A late return settles its own booking's before their others. Otherwise it goes to a piece that isn't paid for, then to the kit that's needed soonest, then to the oldest shortage.
-- A counted piece's transfer stands until it's confirmed or a correction voids either end, since the piece may be on its way. If the crew carries it over, the owner confirms the transfer, and doesn't record a late return.
+- A counted piece's transfer stands until it's confirmed or offset, or a correction voids either end, since the piece may be on its way. If the crew carries it over, the owner confirms the transfer, and doesn't record a late return.
 - For rule 13, a rental that has begun links others into one shoot even before it's back or its handover is recorded, unless it's canceled. One that's only booked after a late return was accepted doesn't undo that.
 - A late return or a correction that's refused doesn't use up its key.
 - Support can't release a surplus while an overlapping rental, or that very item, is still out.
