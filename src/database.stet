@@ -367,5 +367,18 @@ pub Migrations is db.Schema {
         """,
     ),
     db.step("release_gives_way_only_if_revealed", sheet_checks.release_gives_way_only_if_revealed),
+
+    // An older build takes an offset transfer to be confirmed, which it counts as.
+    db.step(
+      "offset_shortages",
+      """
+        alter table shortage add column offset_at timestamptz, add column offset_against_id bigint,
+          add constraint offset_recovers_a_counted_piece check (
+            (offset_at is null and offset_against_id is null)
+              or (offset_at is not null and offset_against_id is not null
+                and state = 'recovered' and serial is null))
+        """,
+    ).ignorable(),
+    db.step("offset_settles_both_once", sheet_checks.offset_settles_both_once).ignorable(),
   ]
 }

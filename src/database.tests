@@ -320,3 +320,62 @@ test "the database refuses to explain a loss by a surplus that's closed" {
       .contains("closed_surplus_stays_closed")
   })
 }
+
+// ## Offsets
+
+// Shortages 1 and 2 are batteries that Bo owes Ann, and 3 is one that she owes him. 4 is a cable
+// that she owes him, 5 a battery that she owes Cy and 6 one that Cy owes Bo. 7 and 8 are lenses of
+// Ann's and Bo's that each other has.
+fn with_debts(scene: fn()) {
+  with_cast(cast => {
+    cable = scenes.add_model("Cable", "count")
+    _ = (cast.bo.owes(cast.ann, 2), cast.ann.owes(cast.bo), cast.ann.owes(cast.bo, model_id: cable))
+    _ = (cast.ann.owes(cast.cy), cast.cy.owes(cast.bo))
+    (ann, bo) = (rent(cast.ann, cast.crew, [lens("A")]), rent(cast.bo, cast.crew, [lens("B")]))
+    _ = (ann.take_back([lens("B")]), bo.take_back([lens("A")]))
+    scene()
+  })
+}
+
+fn half_offset(id: Int, against_id: Int) -> List<Sql> {
+  [
+    """
+      update shortage set state = 'recovered', offset_at = now(), offset_against_id = {against_id}
+      where id = {id}
+      """,
+    "update surplus set state = 'delivered' where id = (select surplus_id from shortage where id = {id})",
+  ]
+}
+
+fn offset(id: Int, against_id: Int) -> List<Sql> {
+  half_offset(id, against_id) + half_offset(against_id, id)
+}
+
+test "the database refuses an offset unless it settles two counted pieces that would cross" {
+  with_debts(() => {
+    expect outcome(half_offset(1, 3)).contains("offset_settles_both_once")
+    for other in [1, 2, 4, 5, 6] {
+      expect outcome(offset(1, other)).contains("offset_settles_both_once")
+    }
+
+    expect outcome(offset(7, 8)).contains("offset_recovers_a_counted_piece")
+    expect outcome([
+      "update shortage set offset_at = now(), offset_against_id = 4 - id where id in (1, 3)",
+    ]).contains("offset_recovers_a_counted_piece")
+    expect outcome(offset(1, 3)) == "saved"
+  })
+}
+
+test "the database refuses to offset a transfer that's settled, or to undo an offset" {
+  with_debts(() => {
+    expect outcome([
+      "update shortage set state = 'recovered' where id = 1",
+      "update surplus set state = 'delivered' where id = 1",
+    ]) == "saved"
+    expect outcome(offset(1, 3)).contains("offset_settles_both_once")
+    expect outcome(offset(2, 3)) == "saved"
+    expect outcome(half_offset(1, 3)).contains("offset_settles_both_once")
+    expect outcome(["update shortage set offset_at = null, offset_against_id = null"])
+      .contains("offset_settles_both_once")
+  })
+}

@@ -57,10 +57,12 @@ pub fn book(lender: Party, crew: Party, from_day: Int = 1, to_day: Int = 3) -> R
   book_kit(lender, add_kit(lender), crew, from_day, to_day)
 }
 
-// `with_cast` adds the two models that these name.
-pub fn batteries(count: Int) -> Text {
-  json.object().put("model_id", 1).put("count", count).finish()
+fn counted(model_id: Int, count: Int) -> Text {
+  json.object().put("model_id", model_id).put("count", count).finish()
 }
+
+// `with_cast` adds the two models that these name.
+pub fn batteries(count: Int) -> Text { counted(1, count) }
 
 pub fn lens(serial: Str) -> Text {
   json.object().put("model_id", 2).put("serial", serial).finish()
@@ -137,6 +139,19 @@ pub fn rent(
   rental = book(lender, crew, from_day, to_day)
   expect rental.hand_over(lines).status() == 200
   rental
+}
+
+// A new crew rents four of a counted model from each of two lenders, and returns some of the
+// taker's in the giver's bag. So the giver owes the taker that many.
+pub data Debt { crew: Party, short: Rental, over: Rental }
+
+pub fn Party.owes(self, taker: Party, count: Int = 1, model_id: Int = 1) -> Debt {
+  crew = add_party("debtors", "crew")
+  (short, over) =
+    (rent(taker, crew, [counted(model_id, 4)]), rent(self, crew, [counted(model_id, 4)]))
+  expect short.take_back([counted(model_id, 4 - count)]).status() == 200
+  expect over.take_back([counted(model_id, 4 + count)]).status() == 200
+  Debt { crew, short, over }
 }
 
 // Returns one field of each item in a list.

@@ -297,3 +297,29 @@ pub const release_gives_way_only_if_revealed: Sql = """
     when (old.state = 'released' and new.state in ('owed', 'delivered'))
     execute function release_gives_way_only_if_revealed()
   """
+
+// Only an open transfer is offset, and only along with one that it would have crossed.
+// `confirmed_transfer_stands` then keeps both as they are.
+pub const offset_settles_both_once: Sql = """
+  create function offset_settles_both_once() returns trigger language plpgsql as $$
+  begin
+    if old.state <> 'found' or not exists (
+      select 1 from shortage other
+      join booking other_home on other_home.id = other.booking_id
+      join surplus other_extra on other_extra.id = other.surplus_id
+      join booking other_away on other_away.id = other_extra.booking_id
+      join booking home on home.id = new.booking_id
+      join surplus extra on extra.id = new.surplus_id
+      join booking away on away.id = extra.booking_id
+      where other.id = new.offset_against_id and other.offset_against_id = new.id
+        and other.model_id = new.model_id
+        and other_home.lender_id = away.lender_id and other_away.lender_id = home.lender_id)
+    then raise check_violation using constraint = tg_name;
+    end if;
+    return null;
+  end $$;
+  create constraint trigger offset_settles_both_once after update on shortage
+    initially deferred for each row when ((new.offset_at, new.offset_against_id)
+      is distinct from (old.offset_at, old.offset_against_id))
+    execute function offset_settles_both_once()
+  """
