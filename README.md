@@ -63,6 +63,7 @@ Each takes a bearer token. Lenders and crews see their own rentals, and support 
 | `POST /surpluses/:id/release` | support | Closes an `unclaimed` one that's no lender's. A serial number's sighting still counts, and a counted piece gives way to a correction (below) |
 | `GET /transfers` | lender, support | Who should hand what to whom |
 | `POST /transfers/:id/confirm` | the lender who was short | Says that it arrived, with its `serial` if it has one |
+| `POST /transfers/:id/offset` | support | Settles it against a transfer that goes the other way, whose id is the answer's `against_id` (below) |
 | `POST /shortages/:id/charges` | lender | Asks a price in `cents` for a lost piece |
 | `POST /charges/:id/agree`, `…/decline` | crew | Answers that |
 | `POST /charges/:id/withdraw` | lender | Takes it back |
@@ -91,6 +92,13 @@ The sheets can't tell a battery that came by a transfer from one that the crew b
 The service takes the lender's word here. It can't notice a battery that's confirmed first and then recorded again, or one that came by a transfer and is put on another kit's return. That battery can settle a second shortage.
 
 An item that's already on the booking's return, or on one of its late returns, gets 409 `already_returned`, with the first such line as its `field`. That, every other refusal and the answer to a repeated key come before `transfer_open`.
+
+## Offsetting two transfers
+If Bo owes Ann a battery and she owes him one, each can keep what they have. Support first asks both whether anything has been posted, since the service can't tell and an offset can't be undone. It then sends `POST /transfers/:id/offset`, with no body.
+
+That takes the open transfer with the lowest id that's of the same model, and goes the other way between the same two lenders, in any shoot. Both then count as confirmed, so a correction can't void either. Their shortages are `recovered` and show the time as `offset_at`, which no other shortage has, and their surpluses are `delivered`.
+
+A shortage that isn't `swapped` gets the 409 that confirming it would get. Otherwise, if no transfer will do, it gets 409 `no_offset`. An item with a serial number always does, since no other item can settle it. Debts that go round three or more lenders are left alone.
 
 ## Handovers that are recorded late
 A handover says where an item was when its rental began. That's the booked start, or the recording of the handover if that was earlier. So if Ann's lens has turned up in Bo's return since then, and her kit comes back without it, it's `swapped`, even if she only records the handover afterward.

@@ -242,6 +242,8 @@ pub fn shortages_of(user: User) -> sql.Writable<Shortages, sql.Everyone> {
 
 pub fn shortages_seen_by(user: User) -> sql.Rows<Shortages> { shortages_of(user).read_only() }
 
+pub fn every_shortage(_: Support) -> sql.Writable<Shortages, sql.Everyone> { Shortages.rows() }
+
 pub type Surpluses {}
 
 Surpluses is tables.Shared {

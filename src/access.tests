@@ -16,7 +16,8 @@ fn with_catalog(scene: fn()) {
   })
 }
 
-// A customer is a crew and the two lenders whose kits it mixes up.
+// A customer is a crew and the two lenders whose kits it mixes up. Send a new route one request
+// that works here, or the search below spends minutes on looking for one.
 fn set_up_shoot(name: Str) -> Customer {
   (owner, holder) = (add_party("{name}-owner", "lender"), add_party("{name}-holder", "lender"))
   crew = add_party("{name}-crew", "crew")
@@ -29,18 +30,22 @@ fn set_up_shoot(name: Str) -> Customer {
   _ = (short.take_back([]), over.take_back([batteries(2), lens("{name}A"), lens("{name}X")]))
   _ = over.take_back_late([lens("{name}B")])
   arrival = json.object().put("serial", "{name}A").finish()
-  _ = owner.client.post("/transfers/{short.shortages("id")[4]}/confirm", arrival)
+  expect owner.client.post("/transfers/{short.shortages("id")[3]}/confirm", arrival).status() == 204
   _ = crew.decide(short.charge(at: 1), "agree")
   _ = crew.decide(short.charge(at: 2), "decline")
   _ = owner.decide(short.charge(at: 2), "withdraw")
   _ = short.charge(at: 2)
+  _ = owner.owes(holder)
+  expect support().post("/transfers/{short.shortages("id")[0]}/offset", "").status() == 200
   _ = rent(owner, crew, [batteries(1)], 3, 5)
   _ = (book_kit(owner, short.kit_id, crew, 5, 7), book(owner, crew, 5, 7))
   _ = owner.client.post("/bookings/{book(owner, crew, 5, 7).id}/cancel", "")
   Customer {
     people: [owner.client, holder.client, crew.client],
     staff: [support()],
-    staff_only: ["/support/*", "POST /accounts/*", "/surpluses/:id/release"],
+    staff_only: [
+      "/support/*", "POST /accounts/*", "/surpluses/:id/release", "/transfers/:id/offset",
+    ],
     refused: [
       (
         crew.client,
@@ -67,7 +72,12 @@ test "each route keeps unrelated crews and lenders apart" {
 
 test "no request breaks one of the database's rules" (seed: request_search.Seed) {
   set_time_limit(10m)
-  for_support = ["POST /accounts", "POST /accounts/:id/token", "POST /surpluses/:id/release"]
+  for_support = [
+    "POST /accounts",
+    "POST /accounts/:id/token",
+    "POST /surpluses/:id/release",
+    "POST /transfers/:id/offset",
+  ]
   request_search.run(with_catalog, seed, set_up_shoot, except: for_support, requests: 150)
 }
 

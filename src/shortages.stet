@@ -26,12 +26,13 @@ pub data Shortage is Row {
   is_waiting: Bool,
   is_revealed: Bool,
   has_stand_in: Bool,
+  offset_at: Moment?,
 }
 
 pub fn with_waits(rows: sql.Rows<Shortages>) -> sql.Rows<Shortage> {
   """
     select short.id, short.booking_id, short.model_id, short.serial, short.state, short.has_stand_in,
-      short.is_revealed,
+      short.is_revealed, short.offset_at,
       exists (select 1 from {shoots.waits()} wait where wait.booking_id = short.booking_id) as is_waiting
     from {rows} short
     """
@@ -91,6 +92,7 @@ pub data ShortageView is Json {
   serial: Text?,
   status: Status,
   has_stand_in: Bool,
+  offset_at: Moment?,
 }
 
 pub fn Shortage.view(self) -> ShortageView {
@@ -101,6 +103,7 @@ pub fn Shortage.view(self) -> ShortageView {
     serial: @piece.serial,
     status: status_of(@state, @is_waiting),
     has_stand_in: @has_stand_in,
+    offset_at: @offset_at,
   }
 }
 

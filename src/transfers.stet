@@ -5,15 +5,16 @@ import sql { Row }
 import server/db { Page, Tx }
 import server/http
 import server/verbs { Verbs }
-import ./access { Lender, User }
+import ./access { Lender, Shortages, Support, User }
 import ./inputs { Paging }
 import ./pieces { Piece }
 import ./sheets { WrittenSerial }
-import ./shortages
+import ./shortages { Shortage }
 
 pub fn add_routes(edit router: http.Router<Text>) {
   router.read("GET /transfers", list_transfers)
   router.change("POST /transfers/:id/confirm", confirm)
+  router.change("POST /transfers/:id/offset", offset)
 }
 
 data Transfer is Json, Row {
@@ -27,12 +28,12 @@ data Transfer is Json, Row {
   to_lender: Text,
 }
 
-fn seen_by(user: User) -> sql.Rows<Transfer> {
+fn transfers_of(found: sql.Rows<Shortages>) -> sql.Rows<Transfer> {
   """
     select short.id, short.model_id, model.name as model, short.serial,
       giver.id as from_lender_id, giver.name as from_lender,
       taker.id as to_lender_id, taker.name as to_lender
-    from {access.transfers_seen_by(user)} short
+    from {found} short
     join {access.models()} on model.id = short.model_id
     join {access.all_bookings()} home on home.id = short.booking_id
     join {access.all_names()} taker on taker.id = home.lender_id
@@ -43,7 +44,7 @@ fn seen_by(user: User) -> sql.Rows<Transfer> {
 }
 
 fn list_transfers(user: User, paging: Paging) -> Page<Transfer> {
-  db.page<Transfer>(seen_by(user), "id", paging.page())
+  db.page<Transfer>(transfers_of(access.transfers_seen_by(user)), "id", paging.page())
 }
 
 // The serial number is the one on the item that arrived.
@@ -64,5 +65,48 @@ fn confirm(lender: Lender, edit tx: Tx, id: Int, arrival: Arrival) {
   tx.execute("""
     update {access.all_surpluses()} set state = 'delivered'
     where id in (select short.surplus_id from {own} short where short.id = {id})
+    """)
+}
+
+data Offset is Json { against_id: Int }
+
+// Two lenders who each owe the other the same piece keep what they have. So each receives the piece
+// that they'd have sent.
+fn offset(support: Support, edit tx: Tx, id: Int) -> Offset {
+  rows = access.every_shortage(support)
+  shortage = error.found(tx.find<Shortage>(shortages.with_waits(rows.read_only()), id))
+  _ = shortage.after(:receive(shortage.piece))  // What confirming would refuse comes first.
+  other = oldest_crossing(edit tx, support, id) else fail error.conflict(
+    "No open transfer of the same counted model goes the other way.",
+    code: "no_offset",
+  )
+
+  // The lower id goes first, so that offsets from both ends at once can't deadlock.
+  (first, second) = if id < other.id { (shortage, other) } else { (other, shortage) }
+  for (short, kept) in [(first, second), (second, first)] {
+    tx.must_change("""
+      update {rows}
+      set state = {short.after(:receive(kept.piece))}, offset_at = now(), offset_against_id = {kept.id}
+      where id = {short.id}
+      """)
+  }
+
+  tx.execute("""
+    update {access.every_surplus(support)} set state = 'delivered'
+    where id in (select short.surplus_id from {rows} short where short.id in ({id}, {other.id}))
+    """)
+
+  Offset { against_id: other.id }
+}
+
+// An item with a serial number has none, since no other item can settle it.
+fn oldest_crossing(edit tx: Tx, support: Support, id: Int) -> Shortage? {
+  open = access.every_shortage(support).where("state = 'found' and serial is null").read_only()
+  tx.one<Shortage>("""
+    select * from {shortages.with_waits(open)} crossing where crossing.id = (
+      select min(other.id) from {transfers_of(open)} one
+      join {transfers_of(open)} other on other.model_id = one.model_id
+        and other.from_lender_id = one.to_lender_id and other.to_lender_id = one.from_lender_id
+      where one.id = {id})
     """)
 }

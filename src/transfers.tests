@@ -1,7 +1,12 @@
+import json
 import keys { KeyChecks }
 import tasks
-import server/scenarios { Reply, day, move_clock }
-import ./scenes { Cast, Party, Rental, batteries, column, lens, rent, support, with_cast }
+import time
+import server/scenarios { Reply, TestClient, day, move_clock }
+import ./scenes {
+  Cast, Party, Rental, batteries, column, expect_refusal, lens, records_of, rent, support,
+  with_cast,
+}
 
 with scenarios
 with Keys, KeyChecks = scenes.test_keys()
@@ -193,5 +198,180 @@ test "a late battery that races the return which opens a transfer comes first, o
       expect_transfer_open(replies[0])
       expect ann.shortages() == ["swapped", "lost"]
     }
+  })
+}
+
+// ## Offsets
+
+fn send_offset(id: Int, client: TestClient = support()) -> Reply {
+  client.post("/transfers/{id}/offset", "")
+}
+
+fn send_confirm(id: Int, taker: Party) -> Reply {
+  taker.client.post("/transfers/{id}/confirm", `{}`)
+}
+
+fn expect_offset(reply: Reply, against_id: Int) {
+  expect reply.status() == 200 and reply.int_at("against_id") == against_id
+}
+
+fn expect_conflict(reply: Reply, code: Str) {
+  expect reply.status() == 409 and reply.text_at("code") == code
+}
+
+fn expect_no_offset(id: Int, code: Str = "no_offset") {
+  before = records_of([])
+  expect_conflict(send_offset(id), code)
+  expect records_of([]) == before
+}
+
+fn open_ids() -> List<Text> { column(support(), "/transfers", "id") }
+
+// The shortages that have an `offset_at`, even a null one.
+fn offset_ids() -> List<Int> {
+  listed = json.parse(support().get("/shortages").body)
+  listed.at("items")
+    .items()
+    .filter(short => short.json().contains("offset_at"))
+    .map(short => short.at("id").int())
+}
+
+test "an offset settles two transfers that would cross, for good" {
+  with_cast(cast => {
+    debts = [cast.bo.owes(cast.ann), cast.ann.owes(cast.bo)]
+    next = scenes.book_kit(cast.ann, debts[0].short.kit_id, cast.crew, 10, 12)
+    expect column(support(), "/support/incomplete-bookings", "id") == ["{next.id}"]
+    move_clock(day)
+    sent_at = Clock.now()
+    expect_offset(send_offset(1), against_id: 2)
+
+    for debt in debts {
+      expect debt.short.shortages() == ["recovered"] and debt.over.surpluses() == ["delivered"]
+      shown = time.parse(debt.short.shortages("offset_at")[0])
+      expect shown is some(at) and sent_at <= at <= Clock.now()
+    }
+
+    for path in ["/transfers", "/support/unresolved-pieces", "/support/incomplete-bookings"] {
+      expect support().get(path).int_at("items.size") == 0
+    }
+
+    for at, debt in debts {
+      expect_no_offset(at + 1, "settled")
+      expect_conflict(send_confirm(at + 1, debt.short.lender), "settled")
+      expect_conflict(debt.short.charge(), "settled")
+    }
+  })
+}
+
+test "an offset takes the oldest transfer that will do, and leaves the rest to be confirmed" {
+  with_cast(cast => {
+    three = cast.bo.owes(cast.ann, 3)
+    _ = cast.ann.owes(cast.bo)
+    expect_offset(send_offset(4), against_id: 1)
+    expect open_ids() == ["2", "3"]
+    expect_no_offset(2)
+
+    expect send_confirm(2, cast.ann).status() == 204
+    expect three.short.shortages() == ["recovered", "recovered", "swapped"]
+    expect offset_ids() == [1, 4]
+  })
+}
+
+test "another model isn't offset, and nor are debts that go round three lenders" {
+  with_cast(cast => {
+    cable = scenes.add_model("Cable", "count")
+    _ = (cast.bo.owes(cast.ann), cast.ann.owes(cast.bo, model_id: cable))
+    _ = (cast.ann.owes(cast.cy), cast.cy.owes(cast.bo))
+    for id in 1..=4 { expect_no_offset(id) }
+
+    expect open_ids() == ["1", "2", "3", "4"]
+  })
+}
+
+test "two lenses of one model aren't offset, since only that same item settles each" {
+  with_cast(cast => {
+    (ann, bo) =
+      (rent(cast.ann, cast.crew, [lens("A")]), rent(cast.bo, cast.crew, [lens("B"), lens("C")]))
+    _ = (ann.take_back([lens("B")]), bo.take_back([lens("A")]))
+    for id in [1, 2] { expect_no_offset(id) }
+
+    expect_no_offset(3, "not_swapped")
+    expect open_ids() == ["1", "2"]
+  })
+}
+
+test "only open transfers are offset, and any other shortage is refused as confirming it is" {
+  with_cast(cast => {
+    _ = (cast.bo.owes(cast.ann), cast.ann.owes(cast.bo))
+    expect send_confirm(2, cast.bo).status() == 204
+    expect_no_offset(1)
+    expect_no_offset(2, "settled")
+
+    alone = rent(cast.ann, cast.crew, [batteries(4)])
+    _ = alone.take_back([batteries(3)])
+    expect_no_offset(3, "not_swapped")
+    expect send_offset(4).status() == 404
+
+    // Now a transfer would do, if this one were swapped.
+    _ = cast.ann.owes(cast.bo)
+    charge = alone.charge()
+    expect_no_offset(3, "not_swapped")
+    expect cast.crew.decide(charge, "agree").status() == 200
+    expect_no_offset(3, "not_swapped")
+    expect alone.correct("return", add: [batteries(1)]).status() == 200
+    expect_no_offset(3, "settled")
+  })
+}
+
+test "only support may offset, and a repeated key gets the first answer" {
+  with_cast(cast => {
+    first = cast.bo.owes(cast.ann)
+    _ = cast.ann.owes(cast.bo)
+    for party in [cast.ann, cast.bo, cast.cy, first.crew] {
+      for id in [1, 99] { expect send_offset(id, party.client).status() == 403 }
+    }
+
+    keyed = support().with_header("idempotency-key", "key")
+    for _ in 0..2 { expect_offset(send_offset(1, keyed), against_id: 2) }
+
+    expect_conflict(send_offset(2, keyed), "key_reused")
+  })
+}
+
+test "no correction undoes either half of an offset" {
+  with_cast(cast => {
+    debts = [cast.bo.owes(cast.ann), cast.ann.owes(cast.bo)]
+    expect_offset(send_offset(1), against_id: 2)
+    one = [batteries(1)]
+    for debt in debts {
+      expect_refusal(debt.over.correct("return", remove: one), "already_delivered", "remove[0]")
+      expect_refusal(debt.short.correct("return", add: one), "already_delivered", "add[0]")
+    }
+  })
+}
+
+test "two transfers in one shoot are offset from either end" {
+  with_cast(cast => {
+    rentals =
+      [cast.ann, cast.bo, cast.bo, cast.ann].map(each => rent(each, cast.crew, [batteries(4)]))
+    for at, count in [3, 5, 3, 5] { _ = rentals[at].take_back([batteries(count)]) }
+
+    (id, against_id) = each((1, 2), (2, 1))
+    expect_offset(send_offset(id), against_id)
+    expect column(support(), "/shortages", "status") == ["recovered", "recovered"]
+    expect column(support(), "/surpluses", "status") == ["delivered", "delivered"]
+  })
+}
+
+test "a transfer that's offset no longer holds up a late return" {
+  with_cast(cast => {
+    ann = swap_one_and_lose_one(cast)
+    _ = cast.ann.owes(cast.bo)
+    expect_transfer_open(ann.take_back_late([batteries(1)]))
+    expect_offset(send_offset(1), against_id: 3)
+    expect ann.shortages() == ["recovered", "lost"]
+
+    expect ann.take_back_late([batteries(1)]).status() == 200
+    expect ann.shortages() == ["recovered", "recovered"] and offset_ids() == [1, 3]
   })
 }
