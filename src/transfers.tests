@@ -375,3 +375,176 @@ test "a transfer that's offset no longer holds up a late return" {
     expect ann.shortages() == ["recovered", "recovered"] and offset_ids() == [1, 3]
   })
 }
+
+// ## Offsets that race or fail
+
+test "offsets that race each other and a confirmation settle no transfer twice" {
+  set_time_limit(5m)
+  with_cast(cast => {
+    _ = (cast.bo.owes(cast.ann, 2), cast.ann.owes(cast.bo))
+
+    // All four need transfer 3. A confirmation is quicker, so it only loses if it's held back.
+    head_start = each(0ms, 10ms, 1s)
+    replies = simulate(only: [], () => tasks.map_index(4, i => {
+      if i < 3 { return send_offset(i + 1) }
+      scenarios.wait(head_start)
+      send_confirm(3, cast.bo)
+    }))
+
+    (offset, left): (List<Int>, List<Text>) = match replies.map(reply => reply.status()) {
+      [200, 409, 409, 409] | [409, 409, 200, 409] => ([1, 3], ["2"])
+      [409, 200, 409, 409] => ([2, 3], ["1"])
+      [409, 409, 409, 204] => ([], ["1", "2"])
+      else => panic("just one of them should win")
+    }
+
+    expect offset_ids() == offset and open_ids() == left
+    expect column(support(), "/surpluses?status=owed", "id") == left
+  })
+}
+
+test "an offset that races a correction of its other half comes wholly before it or after" {
+  set_time_limit(5m)
+  with_cast(cast => {
+    (first, second) = (cast.bo.owes(cast.ann), cast.ann.owes(cast.bo))
+    head_start = each(0ms, 30ms, 1s)
+    replies = simulate(only: [], () => tasks.map_index(2, i => {
+      if i == 0 { return second.over.correct("return", remove: [batteries(1)]) }
+      scenarios.wait(head_start)
+      send_offset(1)
+    }))
+
+    statuses = first.short.shortages() + second.short.shortages()
+    if replies[0].status() == 200 {
+      expect_conflict(replies[1], "no_offset")
+      expect statuses == ["swapped", "lost"] and offset_ids().is_empty()
+    } else {
+      expect_conflict(replies[0], "already_delivered")
+      expect_offset(replies[1], against_id: 2)
+      expect statuses == ["recovered", "recovered"]
+    }
+  })
+}
+
+test "whatever fails, an offset settles both or neither, and once if it's sent again" {
+  set_time_limit(5m)
+  with_cast(cast => {
+    _ = (cast.bo.owes(cast.ann, 2), cast.ann.owes(cast.bo, 2))
+    keyed = support().with_header("idempotency-key", "key")
+    _ = simulate(() => send_offset(2, keyed))
+    expect open_ids() is ["1", "2", "3", "4"] | ["1", "4"]
+
+    expect_offset(send_offset(2, keyed), against_id: 3)
+    expect offset_ids() == [2, 3] and open_ids() == ["1", "4"]
+    expect column(support(), "/surpluses?status=owed", "id") == ["1", "4"]
+  })
+}
+
+// ## Generated debts
+
+// The giver owes one or two pieces to the lender who is `ahead` places after them.
+type Seat = Int where 0 <= it < 3
+type OneOrTwo = Int where 1 <= it <= 2
+data Mixup { giver: Seat, ahead: OneOrTwo, count: OneOrTwo, is_cable: Bool }
+type Mixups = List<Mixup> where 4 <= it.size <= 7
+
+// `pick` chooses among all the transfers, whether or not they're still open.
+type Pick = Int where 0 <= it < 14
+data Request { pick: Pick, is_confirmation: Bool }
+type Requests = List<Request> where 4 <= it.size <= 8
+
+// A transfer, as the ticket has it. Its id is its position, counted from 1.
+data Owed { giver: Int, taker: Int, model_id: Int, is_open: Bool = true }
+
+test "an offset settles the oldest transfer that crosses it, and changes nothing else" (
+  mixups: Mixups,
+  requests: Requests,
+) {
+  set_time_limit(5m)
+  with_cast(cast => {
+    (lenders, cable) = ([cast.ann, cast.bo, cast.cy], scenes.add_model("Cable", "count"))
+    var ledger = List<Owed>()
+    for mixup in mixups {
+      (giver, taker) = (mixup.giver, (mixup.giver + mixup.ahead) % 3)
+      model_id = if mixup.is_cable { cable } else { 1 }
+      _ = lenders[giver].owes(lenders[taker], mixup.count, model_id)
+      ledger.grow_by(mixup.count, Owed { giver, taker, model_id })
+    }
+
+    add_bystanders(cast)
+    for request in requests {
+      at = request.pick % ledger.size
+      if request.is_confirmation {
+        status = send_confirm(at + 1, lenders[ledger[at].taker]).status()
+        expect status == if ledger[at].is_open { 204 } else { 409 }
+        ledger[at].is_open = false
+      } else {
+        check_offset(edit ledger, at)
+      }
+    }
+
+    // Once support has tried them all, no two that are left would cross.
+    for at in reverse 0..ledger.size { check_offset(edit ledger, at) }
+
+    left = json.decode<Transfers>(support().get("/transfers").body).items
+    expect left.size == ledger.count(owed => owed.is_open)
+    for one in left {
+      expect not left.any(
+        other => other.model_id == one.model_id
+          and (other.from_lender_id, other.to_lender_id) == (one.to_lender_id, one.from_lender_id)
+      )
+    }
+  })
+}
+
+// A battery that's paid for, one that's been charged, one that's lost, and a spare cable.
+fn add_bystanders(cast: Cast) {
+  ann = rent(cast.ann, cast.crew, [batteries(3)])
+  _ = ann.take_back([`{"model_id":3,"count":1}`])
+  expect cast.crew.decide(ann.charge(), "agree").status() == 200
+    and ann.charge(at: 1).status() == 201
+}
+
+fn check_offset(edit ledger: List<Owed>, at: Int) {
+  one = copy ledger[at]
+  if not one.is_open { return expect_no_offset(at + 1, "settled") }
+  against = ledger.find(Owed { giver: one.taker, taker: one.giver, model_id: one.model_id })
+    else return expect_no_offset(at + 1)
+
+  (before, balances) = (every_row(), balances_owed())
+  expect_offset(send_offset(at + 1), against_id: against + 1)
+  for settled in [at, against] { ledger[settled].is_open = false }
+
+  // No lender gains or loses by it.
+  expect balances_owed() == balances
+
+  // Each debt has as many surpluses as shortages, so a transfer's have the same id.
+  after = every_row()
+  expect after.size == before.size
+  changed = after.filter(row => not before.has(row)).map(row => (row.id, row.status))
+  (low, high) = (min(at, against) + 1, max(at, against) + 1)
+  expect changed
+    == [(low, "recovered"), (high, "recovered"), (low, "delivered"), (high, "delivered")]
+}
+
+data Listed { id: Int, status: Text, rest: json.Unknown }
+data Listing is Json { items: List<Listed> }
+data Transfers is Json { items: List<Transfer> }
+
+fn every_row() -> List<Listed> {
+  ["/shortages", "/surpluses", "/charges"].flat_map(
+    path => json.decode<Listing>(support().get(path).body).items
+  )
+}
+
+// For each giver, taker and model, how many more pieces are owed that way than the other.
+fn balances_owed() -> Map<(Int, Int, Int), Int> {
+  var balances = Map<(Int, Int, Int), Int>()
+  for each in json.decode<Transfers>(support().get("/transfers").body).items {
+    balances.get_or_insert((each.from_lender_id, each.to_lender_id, each.model_id), 0) += 1
+    balances.get_or_insert((each.to_lender_id, each.from_lender_id, each.model_id), 0) -= 1
+  }
+
+  balances.retain((_, count) => count != 0)
+  balances
+}
