@@ -213,6 +213,36 @@ def race_corrections(ann, bo):
         assert statuses("shortages", short) == {"lost": 2}
 
 
+def owe(giver, taker, count):
+    """A new crew returns the taker's batteries in the giver's bag. Returns the transfers' ids."""
+    crew = add_party("crew")
+    short, over = rent(taker, crew, batteries(count)), rent(giver, crew, batteries(1))
+    take_back(taker, short, [])
+    take_back(giver, over, batteries(1))
+    take_back_late(giver, over, batteries(count))
+    return [shortage["id"] for shortage in every(crew, "/shortages")]
+
+
+def offset(id, copy=0):
+    """Returns the id that it was set against, or the refusal's code."""
+    reply = call(ADMIN, f"/transfers/{id}/offset", {}, copy, expected=(200, 409))
+    return reply.get("against_id") or reply["code"]
+
+
+def race_largest_offsets():
+    """Two lenders owe each other a full kit, and the two servers are asked to offset its first
+    hundred pieces, from opposite ends."""
+    ann, bo = add_party("lender"), add_party("lender")
+    ours, theirs = owe(bo, ann, MAX_PIECES), owe(ann, bo, MAX_PIECES)
+    with ThreadPoolExecutor(2) as pool:
+        for one, other in zip(ours[:100], theirs):
+            answers = list(pool.map(offset, [one, other], range(2)))
+            assert answers in ([other, "settled"], ["settled", one]), (one, other, answers)
+    for lender in [ann, bo]:
+        assert [transfer["id"] for transfer in every(lender, "/transfers")] == ours[100:] + theirs[100:]
+        assert len(every(lender, "/surpluses?status=delivered")) == 100
+
+
 def wait_until_up(copy):
     for _ in range(300):
         try:
@@ -258,3 +288,4 @@ if __name__ == "__main__":
         correct_largest_sheets(*lenders[:2])
         correct_largest_release(*lenders[:2])
         race_corrections(*lenders[:2])
+        race_largest_offsets()
