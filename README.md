@@ -100,6 +100,8 @@ That takes the open transfer with the lowest id that's of the same model, and go
 
 A shortage that isn't `swapped` gets the 409 that confirming it would get. Otherwise, if no transfer will do, it gets 409 `no_offset`. An item with a serial number always does, since no other item can settle it. Debts that go round three or more lenders are left alone.
 
+The search looks through the open transfers. Among 200,000 of them, an offset takes 0.2 to 1.5 s.
+
 ## Handovers that are recorded late
 A handover says where an item was when its rental began. That's the booked start, or the recording of the handover if that was earlier. So if Ann's lens has turned up in Bo's return since then, and her kit comes back without it, it's `swapped`, even if she only records the handover afterward.
 
@@ -143,12 +145,12 @@ Three decisions are proved, for every input:
 - **Pairing** uses each surplus for at most one shortage, and only for the same piece: the same model and serial number, or for a counted piece the same model in the same shoot. It leaves no shortage unpaired while a surplus that fits is left over. A lender's own surplus goes to their own shortages first, earliest first. Apart from that, a shortage never goes without while a later one in the list gets a surplus that fits it (src/pairing.stet).
 - **Settling** counts a piece that isn't back yet or voided as found just when that same piece turns up, even if it was paid for. Only a correction takes it back to being lost. Apart from being voided by one, a piece is settled only by receiving that same piece or by agreeing to an offer. Calling off an offer leaves it missing, so that it can be charged again. It isn't charged twice, or while it's waiting for a kit. A voided shortage never changes again, and nor does a recovered one whose transfer is known to be confirmed (src/settling.stet).
 
-The proofs stop at those three functions. They don't say which of several fitting surpluses is used, or which reason a refusal gives, and they take the lender's word for which piece was received. Comparing the sheets afresh after a correction is only tested, and that includes choosing what to void and which sighting of an item counts (src/rechecking.stet and src/tracing.stet). What feeds them and saves their answers isn't proved, and nor is any SQL. The database checks some of that at each commit (src/database.stet and src/sheet_checks.stet), and the rest is only tested. By the rules' numbers in NOTES.md:
+The proofs stop at those three functions. They don't say which of several fitting surpluses is used, or which reason a refusal gives, and they take the lender's word for which piece was received. An offset is given to settling as each lender receiving the piece that they'd have sent. Comparing the sheets afresh after a correction is only tested, and that includes choosing what to void and which sighting of an item counts (src/rechecking.stet and src/tracing.stet). What feeds them and saves their answers isn't proved, and nor is any SQL. The database checks some of that at each commit (src/database.stet and src/sheet_checks.stet), and the rest is only tested. By the rules' numbers in NOTES.md:
 
 | Rule | Proved | Checked at each commit | Only tested |
 |-|-|-|-|
 | 1. A found piece isn't charged | Pairing, settling | A found piece has no live charge. None is offered or agreed while an unclaimed surplus fits, or for more counted pieces than the shoot's sheets lack, not counting released ones as back | Reading serial numbers and models' names, and when support may release a surplus |
-| 2. Settled by the same item, or a payment | Settling | A shortage's surplus is the same piece, and a paid one has an agreed charge | That it's the crew who agrees, and the owner who confirms |
+| 2. Settled by the same item, or a payment | Settling | A shortage's surplus is the same piece, and a paid one has an agreed charge. An item with a serial number is never offset | That it's the crew who agrees, and the owner who confirms or support who offsets |
 | 3. A surplus cancels one shortage | Pairing | No two shortages have the same surplus | That a repeated request is counted once |
 | 4. Just what's missing is listed | Comparing | | Loading the sheets, saving the differences, and all of it after a correction |
 | 5. Not twice, and not early | Settling | A piece has one live charge at most, and an item is missing from one booking at most | Which kits are still out |
@@ -163,6 +165,8 @@ The proofs stop at those three functions. They don't say which of several fittin
 | 15. No charge outlasts a correction | | A voided or found piece has no live charge, nor has an item that's added to a return. New charges are checked against the corrected sheets | That the right shortages are voided or found |
 | 16. A correction undoes no transfer, and hides nothing | Settling | A confirmed transfer's shortage and surplus stay as they are. A correction is never changed or deleted | Telling settling which transfers are confirmed, and that a correction lists just what it changed |
 | 17. A release gives way to a correction | | No charge is offered or agreed for a counted shortage that's marked as a correction's while its shoot has a released surplus of that model. A released surplus cancels no other shortage | Marking those shortages, and pairing them with the released pieces once the unclaimed ones are used |
+| 18. An offset settles both, once | | A shortage is offset only from `swapped`, once, and along with one of the same counted model that goes the other way between the same lenders | Choosing the lowest id, the refusals, and a repeated key |
+| 19. An offset changes nothing else | | | All of it |
 
 The database also refuses to delete a sheet's lines, or to change one except to note that a correction removed pieces from it. The checks in src/sheet_checks.stet judge new writes, and not rows that were already stored. They rely on every writer being serializable, as this server is. The order of the shortages that pairing is given, and so who gets a scarce surplus, is only tested. For rule 12, package.stet lets the server connect to nothing but its database.
 
@@ -174,6 +178,7 @@ The tests run the whole server on Postgres. They include:
 - two lenses with the same generated history, of which one has a sheet wrong until it's corrected
 - generated corrections among sheets, transfers, releases and charges, which are checked after each against what the sheets lack
 - generated releases among corrections, in shoots that later rentals link
+- generated debts among three lenders, which are offset or confirmed in any order
 - generated shoots with too few spares, and late returns that repeat an item or are sent again after any pause
 - writes that go around the server, to see that the database refuses them
 - every route as a stranger, and two worlds that differ only in the prices of charges and the crew's answer, which no outsider can tell apart
