@@ -140,35 +140,53 @@ An item that's added to a handover is found in any return that was recorded afte
 Replacing all 1,000 items on a sheet takes 4 to 8 s. Removing 100,000 batteries from a booking's late returns takes 13 s, and 300,000 runs out of the 30 s that a request has, so split a correction that large.
 
 ## What's proved, and what isn't
-Three decisions are proved, for every input:
-- **Comparing a handover with a return** gives exactly the pieces that are short and those that are surplus (src/pieces.stet).
-- **Pairing** uses each surplus for at most one shortage, and only for the same piece: the same model and serial number, or for a counted piece the same model in the same shoot. It leaves no shortage unpaired while a surplus that fits is left over. A lender's own surplus goes to their own shortages first, earliest first. Apart from that, a shortage never goes without while a later one in the list gets a surplus that fits it (src/pairing.stet).
-- **Settling** counts a piece that isn't back yet or voided as found just when that same piece turns up, even if it was paid for. Only a correction takes it back to being lost. Apart from being voided by one, a piece is settled only by receiving that same piece or by agreeing to an offer. Calling off an offer leaves it missing, so that it can be charged again. It isn't charged twice, or while it's waiting for a kit. A voided shortage never changes again, and nor does a recovered one whose transfer is known to be confirmed (src/settling.stet).
+Three decisions are proved, for every input.
 
-The proofs stop at those three functions. They don't say which of several fitting surpluses is used, or which reason a refusal gives, and they take the lender's word for which piece was received. An offset is given to settling as each lender receiving the piece that they'd have sent. Comparing the sheets afresh after a correction is only tested, and that includes choosing what to void and which sighting of an item counts (src/rechecking.stet and src/tracing.stet). What feeds them and saves their answers isn't proved, and nor is any SQL. The database checks some of that at each commit (src/database.stet and src/sheet_checks.stet), and the rest is only tested. By the rules' numbers in NOTES.md:
+**Comparing** a handover with a return lists exactly the pieces that are short, and those that are surplus (src/pieces.stet).
 
-| Rule | Proved | Checked at each commit | Only tested |
+**Pairing** takes a list of shortages and a list of surpluses, and says which cancels which (src/pairing.stet).
+- A surplus cancels at most one shortage, and only if it fits. An item fits by its model and serial number, and a counted piece by its model and shoot.
+- No shortage goes without while a surplus in the list fits it and is left over.
+- A lender's own surplus goes to their own shortages first, in the list's order. Apart from that, a shortage is never passed over for a later one.
+
+**Settling** says what may happen next to one shortage (src/settling.stet).
+- A missing piece is found just when that same piece turns up, even if it was paid for. Only a correction makes it missing again.
+- It's settled only when its lender receives that same piece, the crew agrees to a charge, or a correction voids it.
+- A charge can be offered just when the piece is missing, isn't waiting for a kit, and has no charge that's offered or agreed. One that's declined or withdrawn leaves it missing.
+- A voided shortage stays voided, and one whose transfer was confirmed stays recovered.
+
+The proofs stop at those three functions. None of this is proved:
+- **What they're told, and saving their answers.** That includes all the SQL, which rentals make a shoot, which kits are still out, which transfers are confirmed, and the order of the shortages, which decides who gets a scarce surplus.
+- **Which surpluses pairing is given.** An earlier pair is left alone, and a released battery is only offered to a shortage that a correction reveals. So a crew can be charged for a battery though a released one is in the same shoot.
+- **The charges themselves.** Settling says that a paid piece is found, but other code reverses its charge.
+- **Corrections.** Other code compares the corrected sheets, chooses what to void, and pairs a corrected item with its sighting (src/rechecking.stet and src/tracing.stet).
+- **Offsets.** Settling takes one as two confirmations, and doesn't know whether the transfers cross.
+- Which of several fitting surpluses is used, and which reason a refusal gives.
+
+Nothing can check a lender's word for which piece arrived. Of the rest, the database checks some whenever a change is saved (src/database.stet and src/sheet_checks.stet), and some is only tested. By the rules' numbers in NOTES.md:
+
+| Rule | The part that's proved | Checked by the database | Only tested |
 |-|-|-|-|
-| 1. A found piece isn't charged | Pairing, settling | A found piece has no live charge. None is offered or agreed while an unclaimed surplus fits, or for more counted pieces than the shoot's sheets lack, not counting released ones as back | Reading serial numbers and models' names, and when support may release a surplus |
-| 2. Settled by the same item, or a payment | Settling | A shortage's surplus is the same piece, and a paid one has an agreed charge. An item with a serial number is never offset | That it's the crew who agrees, and the owner who confirms or support who offsets |
-| 3. A surplus cancels one shortage | Pairing | No two shortages have the same surplus | That a repeated request is counted once |
-| 4. Just what's missing is listed | Comparing | | Loading the sheets, saving the differences, and all of it after a correction |
-| 5. Not twice, and not early | Settling | A piece has one live charge at most, and an item is missing from one booking at most | Which kits are still out |
+| 1. A found piece isn't charged | Pairing misses no surplus that it's given, and a found piece can't be charged | A found piece has no live charge. None is offered or agreed while an unclaimed surplus fits, or for more counted pieces than the shoot's sheets lack, not counting released ones as back | Reading serial numbers and models' names, and when support may release a surplus |
+| 2. Settled by the same item, or a payment | Nothing else settles it, unless a correction voids it | A shortage's surplus is the same piece, and a paid one has an agreed charge. An item with a serial number is never offset | That it's the crew who agrees, and the owner who confirms or support who offsets |
+| 3. A surplus cancels one shortage | One pairing uses it once | No two shortages have the same surplus | That a repeated request is counted once |
+| 4. Just what's missing is listed | Comparing the two sheets when the return is recorded | | Loading the sheets, saving the differences, and all of it after a correction |
+| 5. Not twice, and not early | A shortage that's charged or waiting gets no new charge | A piece has one live charge at most, and an item is missing from one booking at most | Which kits are still out |
 | 6. Only their own rentals | | | All of it |
 | 7. However late the handover | | No charge is offered or agreed for an item that the sheets put in such a return, whatever became of its surplus. NOTES.md gives the exception | That it shows as `swapped`, with a transfer |
 | 8. An old sighting explains nothing | | A handover leaves no surplus of its items open from before the rental, and only a correction reopens a closed one | That the loss can then be charged, and that a correction keeps to the rule |
-| 9. A piece that turns up is refunded | Settling | A found piece has no live charge, and a missing item that's on a newly recorded return is found | That a counted piece which turns up is paired, and the transfer |
-| 10. A lender's loss isn't the crew's | Settling | A found piece stays found, unless a correction changes it | Support's lists |
-| 11. Counts go by shoot, serial numbers everywhere | Pairing | | Which rentals make a shoot, and loading the pieces to pair |
+| 9. A piece that turns up is refunded | A paid piece can still be found. The refund isn't proved | A found piece has no live charge, and a missing item that's on a newly recorded return is found | That a counted piece which turns up is paired, and the transfer |
+| 10. A lender's loss isn't the crew's | A found piece can't be charged, unless a correction makes it missing again | A found piece stays found, unless a correction changes it | Support's lists |
+| 11. Counts go by shoot, serial numbers everywhere | Pairing goes by that, for the shoots that it's told of | | Which rentals make a shoot, and loading the pieces to pair |
 | 13. A piece on its way isn't a late return | | | All of it |
 | 14. A release allows no charge for an item | | Rule 7's check takes no account of a release | That a released item is `swapped`, with a transfer |
 | 15. No charge outlasts a correction | | A voided or found piece has no live charge, nor has an item that's added to a return. New charges are checked against the corrected sheets | That the right shortages are voided or found |
-| 16. A correction undoes no transfer, and hides nothing | Settling | A confirmed transfer's shortage and surplus stay as they are. A correction is never changed or deleted | Telling settling which transfers are confirmed, and that a correction lists just what it changed |
+| 16. A correction undoes no transfer, and hides nothing | A shortage whose transfer is confirmed stays recovered | A confirmed transfer's shortage and surplus stay as they are. A correction is never changed or deleted | Telling settling which transfers are confirmed, and that a correction lists just what it changed |
 | 17. A release gives way to a correction | | No charge is offered or agreed for a counted shortage that's marked as a correction's while its shoot has a released surplus of that model. A released surplus cancels no other shortage | Marking those shortages, and pairing them with the released pieces once the unclaimed ones are used |
 | 18. An offset settles both, once | | A shortage is offset only from `swapped`, once, and along with one of the same counted model that goes the other way between the same lenders | Choosing the lowest id, the refusals, and a repeated key |
 | 19. An offset changes nothing else | | | All of it |
 
-The database also refuses to delete a sheet's lines, or to change one except to note that a correction removed pieces from it. The checks in src/sheet_checks.stet judge new writes, and not rows that were already stored. They rely on every writer being serializable, as this server is. The order of the shortages that pairing is given, and so who gets a scarce surplus, is only tested. For rule 12, package.stet lets the server connect to nothing but its database.
+The database also refuses to delete a sheet's lines, or to change one except to note that a correction removed pieces from it. The checks in src/sheet_checks.stet judge new writes, and not rows that were already stored. They rely on every writer being serializable, as this server is. For rule 12, package.stet lets the server connect to nothing but its database.
 
 The tests run the whole server on Postgres. They include:
 - generated mix-ups of lenses and batteries, with the bookings, sheets and transfers in any order, which are checked after each booking and sheet against where the pieces really went
