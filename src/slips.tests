@@ -286,9 +286,8 @@ fn Office.check(edit self) {
   expect count(shortages, ["paid"]) == scenes.column(support(), "/charges?status=agreed", "id").size
 
   // Of the first crew's batteries, just those that are on no return are still unexplained.
-  (short, extra) = (of_shoot(shortages), of_shoot(surpluses))
   lack = @files[..4].sum(filed => filed.batteries_short() - filed.sheet(2).batteries)
-  expect count(short, ["waiting", "lost", "paid"]) == max(lack + count(extra, ["released"]), 0)
+  expect count(of_shoot(shortages), ["waiting", "lost", "paid"]) == max(lack, 0)
 }
 
 fn live(listed: [Row], kit: Int) -> List<Row> {
@@ -336,18 +335,13 @@ data Stint {
 
 type Stints = List<Stint> where 6 <= it.size <= 10
 
-data Span { rental: Rental, began: Int, returned: Int? = none }
+// `lack` is how many more batteries are on its handover than on its returns.
+data Span { rental: Rental, began: Int, returned: Int? = none, lack: Int = 2 }
 
-// The rows are as they were last seen. `revealed` has the ids of the shortages that a correction
-// made, or left missing again.
-data Season {
-  spans: List<Span> = [],
-  shortages: List<Row> = [],
-  surpluses: List<Row> = [],
-  revealed: Set<Int> = Set(),
-}
+// The rows are as they were last seen.
+data Season { spans: List<Span> = [], shortages: List<Row> = [], surpluses: List<Row> = [] }
 
-test "a released battery cancels a shortage that a correction reveals, and no other" (
+test "whatever support releases, a shoot is missing just the batteries that its sheets lack" (
   stints: Stints,
 ) {
   set_time_limit(5m)
@@ -380,10 +374,12 @@ test "a released battery cancels a shortage that a correction reveals, and no ot
 fn Season.take_back(edit self, at: Int, bag: Int, today: Int) {
   expect @spans[at].rental.take_back([batteries(min(bag, 3))]).status() == 200
   @spans[at].returned = today
-  @check(is_corrected: false)
+  @spans[at].lack -= min(bag, 3)
+  @check()
   if bag < 4 { return }
   expect @spans[at].rental.take_back_besides_transfers([batteries(1)]).status() == 200
-  @check(is_corrected: false)
+  @spans[at].lack -= 1
+  @check()
 }
 
 fn Season.release_everything(edit self) {
@@ -393,19 +389,23 @@ fn Season.release_everything(edit self) {
     expect reply.status() == 204 or reply.text_at("code") == "kits_out"
   }
 
-  @check(is_corrected: false)
+  @check()
 }
 
 fn Season.correct(edit self, miscount: Miscount, today: Int) {
   is_added = miscount.is_too_low and miscount.sheet < 2
   (remove, add) = if is_added { (0, 1) } else { (1, 0) }
   body = scenes.correction(sheet_names[miscount.sheet], lines(remove, false), lines(add, false))
-  rental = @spans[max(today - miscount.days_ago, 0)].rental
-  reply = rental.send_correction(support(), scenes.besides_transfers(body))
+  edit span = @spans[max(today - miscount.days_ago, 0)]
+  reply = span.rental.send_correction(support(), scenes.besides_transfers(body))
+  if reply.status() == 200 {
+    span.lack += if miscount.sheet == 0 { add - remove } else { remove - add }
+  }
+
   expect reply.status() == 200
     or (reply.status() == 400 and miscount.sheet == 0 and not is_added)
     or reply.text_at("code") is "wrong_status" | "not_on_sheet"
-  @check(is_corrected: true)
+  @check()
 }
 
 fn Season.charge_everything(self, crew: Party) {
@@ -418,14 +418,16 @@ fn Season.charge_everything(self, crew: Party) {
 }
 
 // A shoot is known here by the day on which it began. A rental links others once it's back.
-fn Season.shoot_of(self, row: Row) -> Int {
-  var first = @spans[row.booking_id - 1].began
+fn Season.shoot_on(self, began: Int) -> Int {
+  var first = began
   while @spans.first_where(span => span.began < first <= (span.returned else -1)) is some(earlier) {
     first = earlier.began
   }
 
   first
 }
+
+fn Season.shoot_of(self, row: Row) -> Int { @shoot_on(@spans[row.booking_id - 1].began) }
 
 fn Season.has_beside(self, row: Row, status: Str) -> Bool {
   @surpluses.any(surplus => surplus.status == status and @shoot_of(surplus) == @shoot_of(row))
@@ -435,38 +437,27 @@ fn status_in(listed: [Row], row: Row) -> Text {
   listed.first_where(each => each.id == row.id)?.status else "new"
 }
 
-fn is_paired(status: Str) -> Bool { status is "swapped" | "recovered" | "owed" | "delivered" }
+fn is_paired(status: Str) -> Bool { status is "owed" | "delivered" }
 fn is_missing(status: Str) -> Bool { status is "waiting" | "lost" | "paid" }
 
-fn Season.check(edit self, is_corrected: Bool) {
-  old_shortages = replace(edit @shortages, rows("/shortages"))
+fn Season.check(edit self) {
+  @shortages = rows("/shortages")
   old_surpluses = replace(edit @surpluses, rows("/surpluses"))
-  var others_found = 0
-  for short in @shortages {
-    was = status_in(old_shortages, short)
-    if is_corrected and (was == "new" or (is_paired(was) and is_missing(short.status))) {
-      _ = @revealed.add(short.id)
-    }
-
-    if @revealed.has(short.id) {
-      if is_missing(short.status) { expect not @has_beside(short, "released") }
-    } else if is_paired(short.status) and not is_paired(was) {
-      others_found += 1
-    }
+  for shoot, spans in @spans
+      .filter(span => span.returned is not none)
+      .group_by(span => @shoot_on(span.began)) {
+    missing = @shortages.count(short => is_missing(short.status) and @shoot_of(short) == shoot)
+    expect missing == max(spans.sum(span => span.lack), 0)
   }
 
-  // A release gives way only when nothing is unclaimed, and never to those other shortages.
-  var others_used = 0
+  // A release gives way only to a shortage, and only when nothing is unclaimed.
   for surplus in @surpluses {
     was = status_in(old_surpluses, surplus)
     if was == "released" and surplus.status is not "released" | "voided" {
       expect is_paired(surplus.status) and not @has_beside(surplus, "unclaimed")
-    } else if is_paired(surplus.status) and (is_corrected or not is_paired(was)) {
-      others_used += 1
     }
   }
 
-  expect others_found <= others_used
   expect count(@shortages, ["swapped"]) == count(@surpluses, ["owed"])
   expect count(@shortages, ["recovered"]) == count(@surpluses, ["delivered"])
 }
