@@ -380,5 +380,7 @@ pub Migrations is db.Schema {
         """,
     ).ignorable(),
     db.step("offset_settles_both_once", sheet_checks.offset_settles_both_once).ignorable(),
+
+    db.step("released_piece_counts_as_back", sheet_checks.released_piece_counts_as_back),
   ]
 }

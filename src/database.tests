@@ -260,12 +260,11 @@ fn battery_released() -> List<Sql> {
 
 const third_revealed: Sql = "update shortage set is_revealed = true where id = 3"
 
-test "the database refuses to charge for a revealed shortage beside a released battery" {
+test "the database refuses to charge for a battery that a released one would cancel" {
   with_tangle(() => {
-    expect outcome(battery_released()) == "saved"
-    expect outcome(offer_for(3) + [third_revealed]).contains("release_allows_no_revealed_loss")
+    expect outcome(battery_released() + offer_for(3)).contains("count_is_short_on_sheets")
     expect outcome(offer_for(3)) == "saved"
-    expect outcome(agreement_to(3) + [third_revealed]).contains("release_allows_no_revealed_loss")
+    expect outcome(battery_released() + agreement_to(3)).contains("count_is_short_on_sheets")
     expect outcome(agreement_to(3)) == "saved"
   })
 }

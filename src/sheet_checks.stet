@@ -323,3 +323,35 @@ pub const offset_settles_both_once: Sql = """
       is distinct from (old.offset_at, old.offset_against_id))
     execute function offset_settles_both_once()
   """
+
+// A shoot is charged for no more of a counted model than went out and didn't come back, whatever
+// support has released. That covers what `release_allows_no_revealed_loss` was for.
+pub const released_piece_counts_as_back: Sql = """
+  create or replace function count_is_short_on_sheets() returns trigger language plpgsql as $$
+  declare
+    counted record;
+    charged bigint;
+    unreturned bigint;
+  begin
+    select short.model_id,
+      array(select id from booking where shoot_id = home.shoot_id) as booking_ids
+    into counted
+    from shortage short join booking home on home.id = short.booking_id
+    where short.id = new.shortage_id and short.serial is null;
+    if not found then return null; end if;
+
+    select count(*) into charged from shortage
+    where booking_id = any(counted.booking_ids) and model_id = counted.model_id
+      and state in ('offered', 'paid');
+    select coalesce(sum(case sheet when 'handover' then count else -count end), 0)
+    into unreturned from corrected_line
+    where booking_id = any(counted.booking_ids) and model_id = counted.model_id;
+
+    if charged > unreturned
+    then raise check_violation using constraint = tg_name;
+    end if;
+    return null;
+  end $$;
+  drop trigger release_allows_no_revealed_loss on charge;
+  drop function release_allows_no_revealed_loss
+  """
