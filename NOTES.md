@@ -22,7 +22,7 @@ A sheet, a handover or a return here is that sheet as corrected. A transfer that
 14. Releasing a serial-numbered item never lets a crew be charged for it, where they otherwise couldn't be.
 15. No crew stays charged for a piece that the corrected sheets show never went out, came back, or is in another lender's return.
 16. A correction never undoes a confirmed transfer, and never hides what was first written: the sheets and their corrections always show it.
-17. A release never lets a crew be charged for a shortage that a correction makes or leaves missing again, where the released piece would have canceled it.
+17. A release never lets a crew be charged for a piece that the released one would have canceled.
 18. An offset settles both of its transfers or neither, and no transfer is settled twice, even when requests race. The two are of one counted model, and go opposite ways between the same two lenders.
 19. An offset changes no other shortage or surplus, and no charge. Nothing is offset unless support asks.
 
@@ -52,8 +52,8 @@ A sheet, a handover or a return here is that sheet as corrected. A transfer that
 - For rule 13, a rental that has begun links others into one shoot even before it's back or its handover is recorded, unless it's canceled. One that's only booked after a late return was accepted doesn't undo that.
 - A late return or a correction that's refused doesn't use up its key.
 - Support can't release a surplus while an overlapping rental, or that very item, is still out.
-- A counted shortage that a correction makes or leaves missing again, and that no `unclaimed` surplus cancels, is canceled by a `released` one of its model in its shoot, the oldest first. That's so even if the shoots are only linked by a later return. The surplus keeps its id, and from then on is like any other.
-- A shortage that a return makes doesn't take a released surplus, even if its handover was corrected while the kit was out. Nor does one that an earlier build recorded, until a correction leaves it missing again.
+- A counted shortage that no `unclaimed` surplus cancels is canceled by a `released` one of its model in its shoot: its own lender's first, and then the oldest. That's so even if the rentals were only booked or linked after the release. The surplus keeps its id, and from then on is like any other.
+- A shortage that an earlier build left beside a released surplus keeps its status until its shoot's next return, late return or correction. Meanwhile an offer or an agreement gets `was_found` if the shoot would have more charges for that model than its sheets lack.
 - Every other released surplus stays `released`, unless it's voided. If its item turns out to be a lender's, it gets a second one, which is `owed`.
 - Rule 7 holds when a crew agrees too, so an older offer for such an item can only be declined or withdrawn. A shortage that an earlier build listed as `lost` keeps that status, and one that's `paid` stays paid.
 - A charge is for one piece, in cents of the marketplace's one currency. A charge of 0 waives it.

@@ -8,7 +8,7 @@ It needs Postgres 14 or later. `stet build` writes the server to tmp/main.
     export ADMIN_TOKEN=$(openssl rand -hex 16)
     kit/bin/with-database tmp/main &
 
-That serves http://127.0.0.1:8080 on a development database. In production, run the program by itself, and set `DATABASE_URL`, `ADMIN_TOKEN`, and as needed `HOST`, `PORT` and `HOSTS`. Several copies can share a database. A build from before corrections won't start on a database that has their migrations, and should be stopped before the first correction is made. A build from before a release gave way to a correction should be stopped before the next one is.
+That serves http://127.0.0.1:8080 on a development database. In production, run the program by itself, and set `DATABASE_URL`, `ADMIN_TOKEN`, and as needed `HOST`, `PORT` and `HOSTS`. Several copies can share a database. A build from before corrections won't start on a database that has their migrations, and should be stopped before the first correction is made. A build from before a release gave way to a return should be stopped too, since it lists swapped batteries as lost.
 
 Here a crew returns Ann's lens and one of her batteries in Bo's bag:
 
@@ -60,7 +60,7 @@ Each takes a bearer token. Lenders and crews see their own rentals, and support 
 | `GET /shortages?booking_id=` | anyone | One for each piece that didn't come back |
 | `PUT /shortages/:id/stand-in` | lender | `{"has_stand_in":true}` says that a spare makes the kit complete |
 | `GET /surpluses?booking_id=&status=` | anyone | One for each piece that hadn't gone out with that kit, or turns out to be another lender's |
-| `POST /surpluses/:id/release` | support | Closes an `unclaimed` one that's no lender's. A serial number's sighting still counts, and a counted piece gives way to a correction (below) |
+| `POST /surpluses/:id/release` | support | Closes an `unclaimed` one that's no lender's. A serial number's sighting still counts, and a counted piece gives way to a shortage (below) |
 | `GET /transfers` | lender, support | Who should hand what to whom |
 | `POST /transfers/:id/confirm` | the lender who was short | Says that it arrived, with its `serial` if it has one |
 | `POST /transfers/:id/offset` | support | Settles it against a transfer that goes the other way, whose id is the answer's `against_id` (below) |
@@ -77,7 +77,7 @@ A shortage's `status` is one of these. The first four are unresolved.
 | Status | Meaning |
 |-|-|
 | `waiting` | The crew still has a kit that it had when this return was recorded |
-| `lost` | No surplus explains it. It can be charged, with one exception (below) |
+| `lost` | No surplus explains it. It can be charged, unless a sheet has it after all (below, and NOTES.md) |
 | `payment_asked` | The crew has yet to answer a charge |
 | `swapped` | It's in another lender's return, and has a transfer |
 | `recovered` | Its lender has it again |
@@ -92,6 +92,11 @@ The sheets can't tell a battery that came by a transfer from one that the crew b
 The service takes the lender's word here. It can't notice a battery that's confirmed first and then recorded again, or one that came by a transfer and is put on another kit's return. That battery can settle a second shortage.
 
 An item that's already on the booking's return, or on one of its late returns, gets 409 `already_returned`, with the first such line as its `field`. That, every other refusal and the answer to a repeated key come before `transfer_open`.
+
+## Released pieces
+A release rests on the sheets as they stood. So if a return or a correction leaves a counted piece missing, and no `unclaimed` surplus cancels it, a `released` one of that model in that shoot does. That's so even if the rentals were only booked or linked after the release. It becomes `owed`, with a transfer, or `delivered` if it's the same lender's.
+
+The sheets can't tell whether a released battery was given back to the crew. If it was, support should remove it from the return that had it, or its lender may be asked for a battery that they no longer have.
 
 ## Offsetting two transfers
 If Bo owes Ann a battery and she owes him one, each can keep what they have. Support first asks both whether anything has been posted, since the service can't tell and an offset can't be undone. It then sends `POST /transfers/:id/offset`, with no body.
@@ -116,8 +121,6 @@ A correction has a `sheet` (`handover`, `return`, or `late_return` for all of th
      "remove":[{"model_id":2,"serial":"5123O"}],"add":[{"model_id":2,"serial":"51230"}]}
 
 A removed piece was never on the sheet, and an added one counts from when the sheet was first recorded. The sheets are then compared afresh. A shortage that they no longer give is `voided`, its charge is withdrawn or reversed, and its surplus can cancel another. A surplus that they no longer give is `voided` too, and the shortage that it canceled is missing again. NOTES.md says which of a booking's counted pieces go first.
-
-A release rests on the sheets as they stood. So if a correction makes a counted shortage or leaves one missing again, and no `unclaimed` surplus cancels it, a `released` one of that model in that shoot does. It becomes `owed`, with a transfer, or `delivered` if it's the same lender's. The sheets can't tell whether a released battery was given back to the crew. If it was, support should remove it from the return that had it, or its lender may be asked for a battery that they no longer have.
 
 A refused correction changes nothing. After its form, its sender and its key, these are checked in turn, and `field` names a line that's at fault, as in `add[0]`.
 
@@ -157,7 +160,7 @@ Three decisions are proved, for every input.
 
 The proofs stop at those three functions. None of this is proved:
 - **What they're told, and saving their answers.** That includes all the SQL, which rentals make a shoot, which kits are still out, which transfers are confirmed, and the order of the shortages, which decides who gets a scarce surplus.
-- **Which surpluses pairing is given.** An earlier pair is left alone, and a released battery is only offered to a shortage that a correction reveals. So a crew can be charged for a battery though a released one is in the same shoot.
+- **Which surpluses pairing is given.** An earlier pair is left alone, and released batteries are offered once the unclaimed ones are used.
 - **The charges themselves.** Settling says that a paid piece is found, but other code reverses its charge.
 - **Corrections.** Other code compares the corrected sheets, chooses what to void, and pairs a corrected item with its sighting (src/rechecking.stet and src/tracing.stet).
 - **Offsets.** Settling takes one as two confirmations, and doesn't know whether the transfers cross.
@@ -167,7 +170,7 @@ Nothing can check a lender's word for which piece arrived. Of the rest, the data
 
 | Rule | The part that's proved | Checked by the database | Only tested |
 |-|-|-|-|
-| 1. A found piece isn't charged | Pairing misses no surplus that it's given, and a found piece can't be charged | A found piece has no live charge. None is offered or agreed while an unclaimed surplus fits, or for more counted pieces than the shoot's sheets lack, not counting released ones as back | Reading serial numbers and models' names, and when support may release a surplus |
+| 1. A found piece isn't charged | Pairing misses no surplus that it's given, and a found piece can't be charged | A found piece has no live charge. None is offered or agreed while an unclaimed surplus fits, or for more counted pieces than the shoot's sheets lack | Reading serial numbers and models' names, and when support may release a surplus |
 | 2. Settled by the same item, or a payment | Nothing else settles it, unless a correction voids it | A shortage's surplus is the same piece, and a paid one has an agreed charge. An item with a serial number is never offset | That it's the crew who agrees, and the owner who confirms or support who offsets |
 | 3. A surplus cancels one shortage | One pairing uses it once | No two shortages have the same surplus | That a repeated request is counted once |
 | 4. Just what's missing is listed | Comparing the two sheets when the return is recorded | | Loading the sheets, saving the differences, and all of it after a correction |
@@ -182,7 +185,7 @@ Nothing can check a lender's word for which piece arrived. Of the rest, the data
 | 14. A release allows no charge for an item | | Rule 7's check takes no account of a release | That a released item is `swapped`, with a transfer |
 | 15. No charge outlasts a correction | | A voided or found piece has no live charge, nor has an item that's added to a return. New charges are checked against the corrected sheets | That the right shortages are voided or found |
 | 16. A correction undoes no transfer, and hides nothing | A shortage whose transfer is confirmed stays recovered | A confirmed transfer's shortage and surplus stay as they are. A correction is never changed or deleted | Telling settling which transfers are confirmed, and that a correction lists just what it changed |
-| 17. A release gives way to a correction | | No charge is offered or agreed for a counted shortage that's marked as a correction's while its shoot has a released surplus of that model. A released surplus cancels no other shortage | Marking those shortages, and pairing them with the released pieces once the unclaimed ones are used |
+| 17. A release allows no charge for a counted piece | | Rule 1's check counts a released piece as back. A released surplus is only reopened to cancel a shortage | Pairing the shortages with the released pieces, once the unclaimed ones are used |
 | 18. An offset settles both, once | | A shortage is offset only from `swapped`, once, and along with one of the same counted model that goes the other way between the same lenders | Choosing the lowest id, the refusals, and a repeated key |
 | 19. An offset changes nothing else | | | All of it |
 
@@ -195,7 +198,7 @@ The tests run the whole server on Postgres. They include:
 - two lenses with the same generated history, of which support releases only one
 - two lenses with the same generated history, of which one has a sheet wrong until it's corrected
 - generated corrections among sheets, transfers, releases and charges, which are checked after each against what the sheets lack
-- generated releases among corrections, in shoots that later rentals link
+- generated releases among returns and corrections, in shoots that later rentals link, which are checked after each against what the sheets lack
 - generated debts among three lenders, which are offset or confirmed in any order
 - generated shoots with too few spares, and late returns that repeat an item or are sent again after any pause
 - writes that go around the server, to see that the database refuses them

@@ -73,7 +73,9 @@ fn close(edit tx: Tx, user: User, id: Int, status: Status) -> Charge {
 fn advance(edit tx: Tx, user: User, shortage_id: Int, event: Event) {
   shortage = shortages.seen_by(edit tx, user, shortage_id)
   shortages.advance(edit tx, user, shortage, event)
-  if event is :offer | :agree and untangling.is_with_another_lender(edit tx, shortage) {
+  if event is not :offer | :agree { return }
+  if untangling.is_with_another_lender(edit tx, shortage)
+      or untangling.is_charged_despite_release(edit tx, shortage) {
     fail shortages.refused(:was_found)
   }
 }

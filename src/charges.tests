@@ -167,3 +167,40 @@ test "an earlier build's offer for a lens in another lender's return can only be
     expect crew.post("/charges/1/decline", "").text_at("status") == "declined"
   })
 }
+
+// What the build before a release gave way to a return could leave: Ann is two batteries short, and
+// has asked the crew to pay for both, though Bo's return has one that was released.
+const steps_before_returns_took_releases = 53
+const offers_beside_a_release: Sql = """
+  insert into account (name, role) values ('ann', 'lender'), ('bo', 'lender'), ('crew', 'crew');
+  insert into model (name, name_key, tracking) values ('Battery', 'battery', 'count');
+  insert into kit (lender_id, name) values (2, 'Kit'), (3, 'Kit');
+  insert into booking (
+      kit_id, lender_id, crew_id, starts_at, ends_at, status, handed_over_at, returned_at, shoot_id)
+    select id, lender_id, 4, '2027-02-01Z', '2027-02-03Z', 'returned', now(), now(), 1
+    from kit order by id;
+  insert into sheet_line (booking_id, sheet, model_id, count, recorded_by)
+    values (2, 'handover', 1, 1, 3), (2, 'return', 1, 2, 3), (1, 'handover', 1, 2, 2);
+  insert into surplus (booking_id, model_id, state) values (2, 1, 'released');
+  with short as (
+    insert into shortage (booking_id, model_id, state) values (1, 1, 'offered'), (1, 1, 'offered')
+    returning id)
+  insert into charge (shortage_id, cents) select id, 9000 from short order by id
+  """
+
+test "of an earlier build's losses beside a released battery, only the real one can be paid for" {
+  steps = database.Migrations.steps[..steps_before_returns_took_releases]
+  test_db.run(main.main, steps, inserts: [offers_beside_a_release], () => {
+    ann = scenes.with_token("ann", support().post("/accounts/2/token", "").text_at("token"))
+    crew = scenes.with_token("crew", support().post("/accounts/4/token", "").text_at("token"))
+    expect crew.post("/charges/1/agree", "").text_at("code") == "was_found"
+    expect crew.post("/charges/1/decline", "").status() == 200
+    expect crew.post("/charges/2/agree", "").status() == 200
+    expect ann.post("/shortages/1/charges", `{"cents":9000}`).text_at("code") == "was_found"
+
+    late = ann.with_header("idempotency-key", "key")
+    expect late.post("/bookings/1/late-returns", scenes.sheet([batteries(1)])).status() == 200
+    expect column(support(), "/shortages", "status") == ["recovered", "swapped"]
+    expect column(support(), "/charges", "status") == ["declined", "reversed"]
+  })
+}

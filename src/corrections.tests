@@ -238,15 +238,16 @@ const battery_lost_again: Sql = """
   insert into shortage (booking_id, model_id, correction_id) values (1, 1, 1)
   """
 
-test "an earlier build's loss can still be charged, and its release gives way to a new correction" {
+test "an earlier build's loss isn't charged beside a release, which gives way at a correction" {
   steps = database.Migrations.steps[..steps_before_releases_gave_way]
   test_db.run(main.main, steps, inserts: [battery_lost_again], () => {
     ann = scenes.with_token("ann", support().post("/accounts/2/token", "").text_at("token"))
-    expect ann.post("/shortages/1/charges", `{"cents":9000}`).status() == 201
+    expect ann.post("/shortages/1/charges", `{"cents":9000}`).text_at("code") == "was_found"
 
     client = support().with_header("idempotency-key", "key")
     reply = client.post("/bookings/1/corrections", correction("handover", add: [batteries(1)]))
     expect reply.status() == 200
-    expect column(support(), "/shortages", "status") == ["payment_asked", "recovered"]
+    expect column(support(), "/shortages", "status") == ["recovered", "lost"]
+    expect ann.post("/shortages/2/charges", `{"cents":9000}`).status() == 201
   })
 }

@@ -382,5 +382,8 @@ pub Migrations is db.Schema {
     db.step("offset_settles_both_once", sheet_checks.offset_settles_both_once).ignorable(),
 
     db.step("released_piece_counts_as_back", sheet_checks.released_piece_counts_as_back),
+
+    // Nothing reads `is_revealed` after this. It stays while an older build may still be serving.
+    db.step("release_gives_way_to_any_shortage", sheet_checks.release_gives_way_to_any_shortage),
   ]
 }

@@ -258,8 +258,6 @@ fn battery_released() -> List<Sql> {
   ]
 }
 
-const third_revealed: Sql = "update shortage set is_revealed = true where id = 3"
-
 test "the database refuses to charge for a battery that a released one would cancel" {
   with_tangle(() => {
     expect outcome(battery_released() + offer_for(3)).contains("count_is_short_on_sheets")
@@ -269,20 +267,19 @@ test "the database refuses to charge for a battery that a released one would can
   })
 }
 
-test "the database lets only a revealed shortage reopen a released battery, and none an item" {
+test "the database lets only a shortage reopen a released battery, and none an item" {
   with_tangle(() => {
     expect outcome(battery_released()) == "saved"
     pair: List<Sql> = [
       "update surplus set state = 'owed' where id = 9",
       "update shortage set state = 'found', surplus_id = 9 where id = 3",
     ]
-    expect outcome(pair).contains("release_gives_way_only_if_revealed")
+    expect outcome(pair[..1]).contains("release_gives_way_to_a_shortage")
     freed: Sql = "update surplus set state = 'unclaimed', correction_id = 1 where id = 9"
     expect outcome([correction(1), freed]).contains("closed_surplus_stays_closed")
-    expect outcome(pair + [third_revealed]) == "saved"
+    expect outcome(pair) == "saved"
 
     expect outcome([
-      "update shortage set is_revealed = true where id = 4",
       "insert into surplus (id, booking_id, model_id, serial, state) values (8, 2, 2, 'A', 'released')",
       "update surplus set state = 'owed' where id = 8",
       "update shortage set state = 'found', surplus_id = 8 where id = 4",

@@ -38,8 +38,6 @@ fn listed(rows: sql.Writable<Shortages, sql.Everyone>) -> sql.Rows<Listed> {
     """
 }
 
-data NewShortage is Row { of: PieceOfBooking, is_revealed: Bool = true }
-
 // Voids a shortage, or leaves it missing. Either way it lets go of its surplus, if it has one.
 fn undo(edit tx: Tx, short: Listed, event: Event, correction_id: Int) {
   state = Case {
@@ -51,8 +49,7 @@ fn undo(edit tx: Tx, short: Listed, event: Event, correction_id: Int) {
 
   tx.execute("""
     update {access.all_shortages()}
-    set state = {state}, surplus_id = null, correction_id = {correction_id},
-      is_revealed = is_revealed or {event == :unpair}
+    set state = {state}, surplus_id = null, correction_id = {correction_id}
     where id = {short.id}
     """)
 
@@ -95,8 +92,7 @@ fn recount_shortages(edit tx: Tx, one: PieceOfBooking, wanted: Int, correction_i
     """)
 
   if stored.size <= wanted {
-    added = List.filled(wanted - stored.size, NewShortage { of: one })
-    _ = tx.insert_all(access.all_shortages(), added)
+    _ = tx.insert_all(access.all_shortages(), List.filled(wanted - stored.size, one))
     return
   }
 
@@ -178,9 +174,7 @@ pub fn retrace(edit tx: Tx, booking: Booking, sheet: Kind, item: Piece, correcti
 
   for booking_id in outcome.short {
     if stored.any(short => short.booking_id == booking_id) { continue }
-    tx.insert(access.all_shortages(), NewShortage {
-      of: PieceOfBooking { booking_id, piece: item },
-    })
+    tx.insert(access.all_shortages(), PieceOfBooking { booking_id, piece: item })
   }
 
   for stray in wanted {

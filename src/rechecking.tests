@@ -351,16 +351,15 @@ test "a released battery goes to its own lender first, then to the kit that's ne
   })
 }
 
-test "a release doesn't give way to a shortage that a return made, even an older one" {
+test "a release gives way to a return's shortage and a correction's alike" {
   with_shoot(cast => {
     (ann, bo) = ann_and_bo(cast, 4, 6)
     for id in bo.surpluses("id") { _ = support().post("/surpluses/{id}/release", "") }
 
     cy = returned(cast, [cast.cy], [3])[0]
+    expect cy.shortages() == ["swapped"] and bo.surpluses() == ["owed", "released"]
     take_off_return(ann)
-    expect ann.shortages() == ["swapped"] and bo.surpluses() == ["owed", "released"]
-    expect cy.shortages() == ["lost"]
-    pay(cast, cy)
+    expect ann.shortages() == ["swapped"] and bo.surpluses() == ["owed", "owed"]
   })
 }
 

@@ -355,3 +355,20 @@ pub const released_piece_counts_as_back: Sql = """
   drop trigger release_allows_no_revealed_loss on charge;
   drop function release_allows_no_revealed_loss
   """
+
+// A released piece is only reopened to cancel a shortage, which may now be any.
+pub const release_gives_way_to_any_shortage: Sql = """
+  drop trigger release_gives_way_only_if_revealed on surplus;
+  drop function release_gives_way_only_if_revealed;
+  create function release_gives_way_to_a_shortage() returns trigger language plpgsql as $$
+  begin
+    if not exists (select 1 from shortage where surplus_id = new.id)
+    then raise check_violation using constraint = tg_name;
+    end if;
+    return null;
+  end $$;
+  create constraint trigger release_gives_way_to_a_shortage after update on surplus
+    initially deferred for each row
+    when (old.state = 'released' and new.state in ('owed', 'delivered'))
+    execute function release_gives_way_to_a_shortage()
+  """

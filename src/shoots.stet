@@ -25,11 +25,11 @@ pub fn join(edit tx: Tx, booking: Booking) -> Int {
   shoot_id
 }
 
-pub fn booking_ids(edit tx: Tx, booking: Booking) -> List<Int> {
+pub fn booking_ids(edit tx: Tx, booking_id: Int) -> List<Int> {
   tx.all<Int>("""
     select other.id from {access.all_bookings()} one
     join {access.all_bookings()} other on other.shoot_id = one.shoot_id
-    where one.id = {booking.id}
+    where one.id = {booking_id}
     """)
 }
 

@@ -16,15 +16,13 @@ pub fn add_routes(edit router: http.Router<Text>) {
   router.change("PUT /shortages/:id/stand-in", set_stand_in)
 }
 
-// `is_waiting` says whether the crew still has a kit that the piece could be in, and
-// `is_revealed` whether a correction made the shortage, or left it missing again.
+// `is_waiting` says whether the crew still has a kit that the piece could be in.
 pub data Shortage is Row {
   id: Int,
   booking_id: Int,
   piece: Piece,
   state: State,
   is_waiting: Bool,
-  is_revealed: Bool,
   has_stand_in: Bool,
   offset_at: Moment?,
 }
@@ -32,7 +30,7 @@ pub data Shortage is Row {
 pub fn with_waits(rows: sql.Rows<Shortages>) -> sql.Rows<Shortage> {
   """
     select short.id, short.booking_id, short.model_id, short.serial, short.state, short.has_stand_in,
-      short.is_revealed, short.offset_at,
+      short.offset_at,
       exists (select 1 from {shoots.waits()} wait where wait.booking_id = short.booking_id) as is_waiting
     from {rows} short
     """

@@ -22,7 +22,7 @@ pub fn add_routes(edit router: http.Router<Text>) {
 // - delivered: it has reached them.
 // - seen_elsewhere: another sheet shows that it has moved since.
 // - released: support took it to be no lender's. An item that is one's gets a new surplus, and a
-//   counted piece can still cancel a shortage that a correction reveals.
+//   counted piece can still cancel a shortage in its shoot.
 // - voided: the corrected sheets don't give it.
 pub type Status = unclaimed | owed | delivered | seen_elsewhere | released | voided
 pub Status is Json

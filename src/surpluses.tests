@@ -29,16 +29,6 @@ test "support releases a surplus only once no lender can be short of it" {
   })
 }
 
-test "a battery that support released doesn't stop a charge for one that's lost" {
-  with_cast(cast => {
-    _ = rent(cast.bo, cast.crew, [batteries(1)]).take_back([batteries(2)])
-    expect try_to_release(1).status() == 204
-    ann = rent(cast.ann, cast.crew, [batteries(1)])
-    _ = ann.take_back([])
-    expect cast.crew.decide(ann.charge(), "agree").status() == 200
-  })
-}
-
 test "a lens can be released while another crew has a different one" {
   with_cast(cast => {
     _ = rent(cast.cy, add_party("other", "crew"), [lens("C")])

@@ -1,6 +1,7 @@
 // After each return, sets the surpluses against the shortages that they could explain.
 import sql { Row }
 import server/db { Tx }
+import server/row
 import ./access { Shortages, Surpluses }
 import ./bookings { Booking }
 import ./pairing { Stray }
@@ -84,6 +85,22 @@ pub fn is_with_another_lender(edit tx: Tx, shortage: Shortage) -> Bool {
   tx.one<Sighting>("select * from {last_seen_elsewhere(missing)} sighting") is not none
 }
 
+// An earlier build may have left counted shortages beside released pieces, until their shoot is
+// next paired. Returns whether too few of them are still uncharged for those pieces to cancel.
+pub fn is_charged_despite_release(edit tx: Tx, shortage: Shortage) -> Bool {
+  if shortage.piece.serial is not none { return false }
+  booking_ids = shoots.booking_ids(edit tx, shortage.booking_id)
+  model_id = shortage.piece.model_id
+  row.required(tx.one<Bool>("""
+    select (
+      select count(*) from {access.all_shortages()}
+      where booking_id = any({booking_ids}) and model_id = {model_id} and state = 'missing'
+    ) < (
+      select count(*) from {access.all_surpluses()}
+      where booking_id = any({booking_ids}) and model_id = {model_id} and state = 'released')
+    """))
+}
+
 pub data PieceOfBooking is Row { booking_id: Int, piece: Piece }
 
 // An item that another lender lent out and got back, before its own handover was recorded, wasn't
@@ -132,13 +149,13 @@ pub fn pair_strays_of(edit tx: Tx, booking: Booking, sheet: sheets.Kind) {
   (open, unclaimed) = load_strays(edit tx, booking, sheet)
   left = pair_with(edit tx, open, unclaimed)
 
-  // A release rested on the sheets as they stood, so it gives way to a correction. That may be an
-  // earlier one, since a return can link its shoot to the released piece's.
-  revealed = left.filter(each => each.shortage.is_revealed and each.shortage.piece.serial is none)
-  if revealed.is_empty() { return }
+  // A release rested on the sheets as they stood, so a counted piece's gives way to any shortage in
+  // its shoot. An item gets a new surplus instead.
+  counted = left.filter(each => each.shortage.piece.serial is none)
+  if counted.is_empty() { return }
   released = access.all_surpluses().where("state = 'released'").read_only()
-  spares = spares_for(edit tx, revealed, released, shoots.booking_ids(edit tx, booking))
-  _ = pair_with(edit tx, revealed, spares)
+  spares = spares_for(edit tx, counted, released, shoots.booking_ids(edit tx, booking.id.value))
+  _ = pair_with(edit tx, counted, spares)
 }
 
 // Returns the shortages that none of these spares cancels.
@@ -163,7 +180,7 @@ fn pair_with(edit tx: Tx, open: [Open], spares: [Spare]) -> List<Open> {
 }
 
 fn load_strays(edit tx: Tx, booking: Booking, sheet: sheets.Kind) -> (List<Open>, List<Spare>) {
-  booking_ids = shoots.booking_ids(edit tx, booking)
+  booking_ids = shoots.booking_ids(edit tx, booking.id.value)
   serials =
     tx.all<Text?>("select serial from {access.lines_of(booking.id)} line where serial is not null")
 
