@@ -130,6 +130,43 @@ test "an item that's back already is refused before a battery that's on its way"
   })
 }
 
+test "a lens that came home by a transfer isn't taken back again, to hide the next crew's loss" {
+  with_cast(cast => {
+    (four, a1) = (batteries(4), lens("A1"))
+    (first, bo) = (rent(cast.ann, cast.crew, [four, a1]), rent(cast.bo, cast.crew, [four]))
+    _ = (first.take_back([four]), bo.take_back([four, a1]))
+    expect cast.ann.client.post("/transfers/1/confirm", `{"serial":"A1"}`).status() == 204
+    second = rent(cast.ann, scenes.add_party("other", "crew"), [a1])
+
+    before = scenes.records_of([first])
+    expect_already_returned(first.take_back_late([batteries(1), a1]), at: 1)
+    expect scenes.records_of([first]) == before and first.surpluses().is_empty()
+
+    _ = second.take_back([])
+    expect second.shortages() == ["lost"] and second.charge().status() == 201
+    expect second.take_back_late([a1]).status() == 200 and second.shortages() == ["recovered"]
+  })
+}
+
+test "a lens that came home in its lender's other kit is refused as a repeated one is" {
+  with_cast(cast => {
+    first = rent(cast.ann, cast.crew, [lens("A1"), lens("A2")])
+    second = rent(cast.ann, cast.crew, [batteries(4)])
+    _ = (first.take_back([lens("A2")]), second.take_back([batteries(4), lens("A1")]))
+    for (one, other) in [("A1", "A2"), ("A2", "A1")] {
+      expect_already_returned(first.take_back_late([lens("X"), lens(one), lens(other)]), at: 1)
+    }
+  })
+}
+
+test "a lens whose transfer isn't confirmed can come on a late return" {
+  with_cast(cast => {
+    (ann, bo) = (rent(cast.ann, cast.crew, [lens("A1")]), rent(cast.bo, cast.crew, [batteries(4)]))
+    _ = (ann.take_back([]), bo.take_back([batteries(4), lens("A1")]))
+    expect ann.take_back_late([lens("A1")]).status() == 200 and ann.shortages() == ["recovered"]
+  })
+}
+
 type Entry = lens_a | lens_b | monitor_a | battery
 type Entries = List<Entry> where 1 <= it.size <= 4
 data Bag { booking: OneOfTwo, entries: Entries, is_lowercase: Bool }
