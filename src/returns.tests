@@ -225,3 +225,63 @@ test "of two late returns that race with one item, the second is told that it's 
     expect_already_returned(in_order[1], at: 0)
   })
 }
+
+// ## A lens that's lent again and again
+
+// Ann lends one lens to a new crew each time, and it comes home in one of these ways. While each
+// crew has it, and once they're back without it, she records it again on an earlier booking.
+type WayHome = own_bag | late | her_other_kit | transfer | late_from_bos | corrected_return
+type Earlier = Int where 0 <= it < 4
+data Loan { way_home: WayHome, repeat_on: Earlier, is_correction: Bool }
+type Loans = List<Loan> where 2 <= it.size <= 5
+
+test "an item that's recorded again where it's back already never settles a later loss" (
+  loans: Loans,
+) {
+  set_time_limit(5m)
+  with_cast(cast => {
+    var past = List<Rental>()
+    for loan in loans {
+      crew = scenes.add_party("crew-{past.size}", "crew")
+      rental = rent(cast.ann, crew, [lens("A")])
+      loan.repeat(past, key: "out-{past.size}")
+      if loan.way_home == :own_bag {
+        expect rental.take_back([lens("A")]).status() == 200
+      } else {
+        expect rental.take_back([]).status() == 200 and rental.shortages() == ["lost"]
+        expect crew.decide(rental.charge(), "agree").status() == 200
+        loan.repeat(past, key: "lost-{past.size}")
+        expect rental.shortages() == ["paid"]
+        bring_home(cast, rental, loan.way_home)
+      }
+
+      past.push(rental)
+    }
+  })
+}
+
+// Whether it's refused is left to the tests above. This one is about what it does to the next crew.
+fn Loan.repeat(self, past: [Rental], key: Str) {
+  if past.is_empty() { return }
+  earlier = past[@repeat_on % past.size]
+  _ = if @is_correction {
+    earlier.correct("return", add: [lens("A")])
+  } else {
+    earlier.take_back_late([lens("A")], key)
+  }
+}
+
+fn bring_home(cast: scenes.Cast, rental: Rental, way: WayHome) {
+  if way is :her_other_kit | :transfer | :late_from_bos {
+    finder = if way == :her_other_kit { cast.ann } else { cast.bo }
+    _ = rent(finder, cast.crew, [batteries(1)]).take_back([batteries(1), lens("A")])
+  }
+
+  if way is :late | :late_from_bos { _ = rental.take_back_late([lens("A")]) }
+  if way == :corrected_return { _ = rental.correct("return", add: [lens("A")]) }
+  if way == :transfer {
+    _ = cast.ann.client.post("/transfers/{rental.shortages("id")[0]}/confirm", `{"serial":"A"}`)
+  }
+
+  expect rental.shortages() == [if way == :corrected_return { "voided" } else { "recovered" }]
+}
