@@ -25,6 +25,7 @@ A sheet, a handover or a return here is that sheet as corrected. A transfer that
 17. A release never lets a crew be charged for a piece that the released one would have canceled.
 18. An offset settles both of its transfers or neither, and no transfer is settled twice, even when requests race. The two are of one counted model, and go opposite ways between the same two lenders.
 19. An offset changes no other shortage or surplus, and no charge. Nothing is offset unless support asks.
+20. Recording an item again on a booking that has already got it back never settles another rental's loss.
 
 ## Other rules that a user would notice
 - A rental lasts from its booked start, or its handover if that was earlier, until its return is recorded.

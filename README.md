@@ -91,7 +91,7 @@ The sheets can't tell a battery that came by a transfer from one that the crew b
 
 The service takes the lender's word here. It can't notice a battery that's confirmed first and then recorded again, or one that came by a transfer and is put on another kit's return. That battery can settle a second shortage.
 
-An item that's already on the booking's return, or on one of its late returns, gets 409 `already_returned`, with the first such line as its `field`. That, every other refusal and the answer to a repeated key come before `transfer_open`.
+An item that's already on the booking's return, or on one of its late returns, gets 409 `already_returned`. So does one whose shortage on that booking is `recovered`, as by a transfer or in its lender's other kit. The `field` is the first line of either kind. That, every other refusal and the answer to a repeated key come before `transfer_open`.
 
 ## Released pieces
 A release rests on the sheets as they stood. So if a return or a correction leaves a counted piece missing, and no `unclaimed` surplus cancels it, a `released` one of that model in that shoot does. That's so even if the rentals were only booked or linked after the release. It becomes `owed`, with a transfer, or `delivered` if it's the same lender's.
@@ -188,6 +188,7 @@ Nothing can check a lender's word for which piece arrived. Of the rest, the data
 | 17. A release allows no charge for a counted piece | | Rule 1's check counts a released piece as back. A released surplus is only reopened to cancel a shortage | Pairing the shortages with the released pieces, once the unclaimed ones are used |
 | 18. An offset settles both, once | | A shortage is offset only from `swapped`, once, and along with one of the same counted model that goes the other way between the same lenders | Choosing the lowest id, the refusals, and a repeated key |
 | 19. An offset changes nothing else | | | All of it |
+| 20. An item comes back once | | An item is on a booking's returns once at most | Refusing one that came home in another way |
 
 The database also refuses to delete a sheet's lines, or to change one except to note that a correction removed pieces from it. The checks in src/sheet_checks.stet judge new writes, and not rows that were already stored. They rely on every writer being serializable, as this server is. For rule 12, package.stet lets the server connect to nothing but its database.
 
@@ -195,6 +196,7 @@ The tests run the whole server on Postgres. They include:
 - generated mix-ups of lenses and batteries, with the bookings, sheets and transfers in any order, which are checked after each booking and sheet against where the pieces really went
 - a generated late handover of three items and some batteries, among other lenders' and crews' rentals
 - a battery that's carried over and recorded on another kit, which generated rentals may link to its own
+- generated loans of one lens, which is recorded again on earlier bookings
 - two lenses with the same generated history, of which support releases only one
 - two lenses with the same generated history, of which one has a sheet wrong until it's corrected
 - generated corrections among sheets, transfers, releases and charges, which are checked after each against what the sheets lack

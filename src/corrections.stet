@@ -171,9 +171,10 @@ fn refuse_bad_sheet(edit tx: Tx, booking: Booking, changes: Changes) {
   size = kept.size + changes.added.sum(change => change.line.count)
   sheets.check_size(size)
   error.check(size > 0 or changes.sheet != :handover, "A handover needs at least one piece.")
-  added = changes.added.map(change => change.line)
-  if changes.sheet == :return_ and sheets.find_returned(edit tx, booking, added) is some(at) {
-    fail changes.added[at].at_fault(sheets.already_returned())
+  if changes.sheet != :return_ { return }
+  back = sheets.returned_among(edit tx, booking, changes.added.map(change => change.line))
+  if changes.added.first_where(change => back.has(change.line.piece())) is some(change) {
+    fail change.at_fault(sheets.already_returned())
   }
 }
 

@@ -37,7 +37,8 @@ pub data WrittenLine is Json { model_id: Int, serial: Text? = none, count: Int? 
 pub data Line is Json, Row { model_id: Int, serial: Text?, count: Int }
 data LineToAdd is Row { booking_id: Int, sheet: Kind, recorded_by: Int, line: Line }
 
-// Checks a sheet against the catalog and its booking's returns, saves it, and returns its pieces.
+// Checks a sheet against the catalog and what its booking has back, saves it, and returns its
+// pieces.
 pub fn record(
   edit tx: Tx,
   user: User,
@@ -46,8 +47,11 @@ pub fn record(
   new: NewSheet,
 ) -> List<Piece> {
   lines = checked_lines(new.lines, catalog_of(edit tx, new.lines.map(line => line.model_id)))
-  if sheet == :late_return and find_returned(edit tx, booking, lines) is some(at) {
-    fail on_line(at, already_returned())
+  if sheet == :late_return {
+    back = returned_among(edit tx, booking, lines).union(recovered_by(edit tx, user, booking))
+    if lines.find_where(line => back.has(line.piece())) is some(at) {
+      fail on_line(at, already_returned())
+    }
   }
 
   _ = tx.insert_all(
@@ -129,20 +133,27 @@ pub fn check_size(size: Int) {
   error.check(size <= max_pieces, "A sheet holds {max_pieces} pieces.")
 }
 
-// An item comes back once from each booking. Returns the position of the first that's back already.
-pub fn find_returned(edit tx: Tx, booking: Booking, lines: [Line]) -> Int? {
+// An item comes back once from each booking. Returns those of these that are on one of its returns.
+pub fn returned_among(edit tx: Tx, booking: Booking, lines: [Line]) -> Set<Piece> {
   (model_ids, serials) = (lines.map(line => line.model_id), lines.map(line => line.serial))
-  returned = Set.of(tx.all<Line>("""
-    select * from {access.lines_of(booking.id)} line
+  Set.of(tx.all<Piece>("""
+    select model_id, serial from {access.lines_of(booking.id)} line
     where sheet <> 'handover'
       and (model_id, serial) in (select * from unnest({model_ids}::int8[], {serials}::text[]))
     """))
+}
 
-  lines.find_where(line => returned.has(line))
+// An item that came by a transfer, or in its lender's other kit, is back without being on this
+// booking's returns. Recording it now would look like a sighting during its next rental.
+fn recovered_by(edit tx: Tx, user: User, booking: Booking) -> Set<Piece> {
+  Set.of(tx.all<Piece>("""
+    select model_id, serial from {access.shortages_seen_by(user)}
+    where booking_id = {booking.id} and state = 'recovered' and serial is not null
+    """))
 }
 
 pub fn already_returned() -> error.Error {
-  error.conflict("That item is already on one of this booking's returns.", code: "already_returned")
+  error.conflict("This booking has that item back already.", code: "already_returned")
 }
 
 fn bad_line(field: Str, why: error.Sentence) -> error.Error {
