@@ -6,7 +6,7 @@ import server/scenarios
 import server/test_db
 import ./database
 import ./main
-import ./scenes { add_party, batteries, book, column, lens, rent, support, with_cast }
+import ./scenes { Cast, Rental, add_party, batteries, book, column, lens, rent, support, with_cast }
 
 with scenarios
 with Keys, KeyChecks = scenes.test_keys()
@@ -202,5 +202,40 @@ test "of an earlier build's losses beside a released battery, only the real one 
     expect late.post("/bookings/1/late-returns", scenes.sheet([batteries(1)])).status() == 200
     expect column(support(), "/shortages", "status") == ["recovered", "swapped"]
     expect column(support(), "/charges", "status") == ["declined", "reversed"]
+  })
+}
+
+// ## Which payment is reversed
+
+// The crew agrees to these prices for a rental's shortages, oldest first.
+fn pay_each(cast: Cast, rental: Rental, prices: [Int]) {
+  for at, cents in prices {
+    expect cast.crew.decide(rental.charge(at, cents), "agree").status() == 200
+  }
+}
+
+fn prices(status: Str) -> List<Text> { column(support(), "/charges?status={status}", "cents") }
+
+test "a battery that turns up, or never went out, reverses its booking's dearest charge" {
+  with_cast(cast => {
+    ann = rent(cast.ann, cast.crew, [batteries(4)])
+    _ = ann.take_back([])
+    pay_each(cast, ann, [0, 9000, 5000, 0])
+    expect ann.take_back_late([batteries(1)]).status() == 200 and prices("reversed") == ["9000"]
+    expect ann.correct("handover", remove: [batteries(1)]).status() == 200
+    expect prices("reversed") == ["9000", "5000"] and prices("agreed") == ["0", "0"]
+    expect ann.shortages() == ["paid", "recovered", "voided", "paid"]
+  })
+}
+
+test "a dearer charge doesn't draw a spare from another booking, or from an unpaid shortage" {
+  with_cast(cast => {
+    [ann, bo, cy] = [cast.ann, cast.bo, cast.cy].map(each => rent(each, cast.crew, [batteries(3)]))
+      else panic("there are three")
+    _ = (ann.take_back([]), bo.take_back([batteries(2)]), cy.take_back([batteries(3)]))
+    pay_each(cast, ann, [0, 100])
+    pay_each(cast, bo, [9000])
+    expect cy.take_back_late([batteries(2)]).status() == 200
+    expect ann.shortages() == ["paid", "swapped", "swapped"] and bo.shortages() == ["paid"]
   })
 }
