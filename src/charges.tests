@@ -1,3 +1,4 @@
+import json
 import keys { KeyChecks }
 import sql { Sql }
 import tasks
@@ -238,4 +239,106 @@ test "a dearer charge doesn't draw a spare from another booking, or from an unpa
     expect cy.take_back_late([batteries(2)]).status() == 200
     expect ann.shortages() == ["paid", "swapped", "swapped"] and bo.shortages() == ["paid"]
   })
+}
+
+// Ann's and Bo's kits come to lack batteries one at a time, by corrections, so the ids of their
+// shortages are mixed. Then spares turn up on a late return, which may be Cy's, or a kit turns out
+// to have lacked one fewer. Ann's kit is needed again, and Bo's may be.
+table Price | cents: Int? {
+  unpaid    | none
+  waived    | some(0)
+  cheap     | some(50)
+  dear      | some(90)
+}
+
+type Kit = Int where 0 <= it <= 1
+type Spares = Int where 1 <= it <= 3
+data Loss { kit: Kit, price: Price, has_stand_in: Bool }
+type Losses = List<Loss> where 5 <= it.size <= 8
+type News = at_cys(Spares) | at_home(Kit) | miscounted(Kit)
+type Updates = List<News> where 2 <= it.size <= 4
+
+test "whatever turns up, no charge is reversed ahead of a dearer one on its booking" (
+  losses: Losses,
+  updates: Updates,
+  is_bos_needed: Bool,
+) {
+  set_time_limit(5m)
+  with_cast(cast => {
+    rentals = [cast.ann, cast.bo, cast.cy].map(lender => rent(lender, cast.crew, [batteries(1)]))
+    for kit, rental in rentals {
+      _ = rental.take_back([batteries(1)])
+      if kit == 0 or is_bos_needed {
+        _ = scenes.book_kit(rental.lender, rental.kit_id, cast.crew, 10, 12)
+      }
+    }
+
+    for at, loss in losses { loss.record(cast, rentals[loss.kit], id: at + 1) }
+
+    var open = List.filled_by(losses.size, at => at)
+    for turn, news in updates {
+      // The line for a spare takes no account of prices.
+      line = open.sorted_by(at => {
+        is_needed = not losses[at].has_stand_in and (losses[at].kit == 0 or is_bos_needed)
+        (losses[at].price != :unpaid, not is_needed, at)
+      })
+
+      kits = match news {
+        :at_cys(count) => {
+          expect rentals[2].take_back_late([batteries(count)], "late-{turn}").status() == 200
+          line.first_items(count).map(at => losses[at].kit)
+        }
+        :at_home(kit) | :miscounted(kit) => {
+          if not open.any(at => losses[at].kit == kit) { continue }
+          reply = if news is :at_home(_) {
+            rentals[kit].take_back_besides_transfers([batteries(1)], "late-{turn}")
+          } else {
+            rentals[kit].correct("handover", remove: [batteries(1)])
+          }
+
+          expect reply.status() == 200
+          [kit]
+        }
+      }
+
+      // Among equals, a spare goes to the first in line, and a correction voids the newest.
+      order = if news is :miscounted(_) { open.reversed() } else { line }
+      for kit in kits {
+        own = order.filter(at => losses[at].kit == kit and open.has(at))
+        gone = own.sorted_by(at => (losses[at].price != :unpaid, -Int(losses[at].price)))[0]
+        open.retain(at => at != gone)
+      }
+
+      expect_dearest_reversed(losses)
+      for at, status in column(support(), "/shortages", "status") {
+        expect (status is "lost" | "paid") == open.has(at)
+      }
+    }
+  })
+}
+
+fn Loss.record(self, cast: Cast, rental: Rental, id: Int) {
+  expect rental.correct("handover", add: [batteries(1)]).status() == 200
+  lender = rental.lender.client
+  if @has_stand_in {
+    _ = lender.put("/shortages/{id}/stand-in", `{"has_stand_in":true}`)
+  }
+
+  cents = @price.cents else return
+  charge = lender.post("/shortages/{id}/charges", json.object().put("cents", cents).finish())
+  expect cast.crew.decide(charge, "agree").status() == 200
+}
+
+fn losses_with_charge(losses: [Loss], status: Str) -> List<Loss> {
+  ids = column(support(), "/charges?status={status}", "shortage_id")
+  ids.map(id => losses[(id.to_int() else panic("an id is a number")) - 1])
+}
+
+fn expect_dearest_reversed(losses: [Loss]) {
+  standing = losses_with_charge(losses, "agreed")
+  for refunded in losses_with_charge(losses, "reversed") {
+    expect not standing.any(
+      loss => loss.kit == refunded.kit and Int(loss.price) > Int(refunded.price)
+    )
+  }
 }
