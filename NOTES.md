@@ -26,6 +26,7 @@ A sheet, a handover or a return here is that sheet as corrected. A transfer that
 18. An offset settles both of its transfers or neither, and no transfer is settled twice, even when requests race. The two are of one counted model, and go opposite ways between the same two lenders.
 19. An offset changes no other shortage or surplus, and no charge. Nothing is offset unless support asks.
 20. Recording an item again on a booking that has already got it back never settles another rental's loss.
+21. No charge for a counted piece is reversed ahead of a dearer one for that model on the same booking.
 
 ## Other rules that a user would notice
 - A rental lasts from its booked start, or its handover if that was earlier, until its return is recorded.
@@ -41,7 +42,7 @@ A sheet, a handover or a return here is that sheet as corrected. A transfer that
 - A serial number and an offset are the only ways in which a stranger's sheet changes someone's rental. A crew sees its own shortage's `offset_at`, but not what it was set against.
 - Support may always correct a sheet, and its lender only until the kit's return. A removed piece was never on the sheet, and an added one counts from when the sheet was first recorded.
 - After a correction, the shortages and surpluses that the sheets still give keep their ids, and the rest are `voided` for good. A shortage whose surplus is voided is missing again, and its old charges don't revive.
-- A booking's counted shortages are voided in the order `lost` or `waiting`, `payment_asked`, `paid`, `swapped`, `recovered`, and its surpluses in the order `released`, `unclaimed`, `owed`, `delivered`. Those of confirmed transfers come last, and among equals the newest goes first.
+- A booking's counted shortages are voided in the order `lost` or `waiting`, `payment_asked`, `paid`, `swapped`, `recovered`, and its surpluses in the order `released`, `unclaimed`, `owed`, `delivered`. Those of confirmed transfers come last, the dearest `paid` one goes first, and among equals the newest does.
 - A corrected item's shortages, surpluses and transfer become what they'd have been if its sheets had been right at first, except that a confirmed transfer stands. So a `recovered` item can be `swapped` again, if a sighting is added between its lender's and its kit's return.
 - An item that's added to a handover is found in any return that was recorded after that handover, even its own lender's late paperwork.
 - Adding an item to a handover can leave it on two rentals that overlapped. A later correction that would have both of them owe it gets `moved_on`, for rule 5.
@@ -49,6 +50,7 @@ A sheet, a handover or a return here is that sheet as corrected. A transfer that
 - A line that a correction adds is shown apart, with the correction's maker and the sheet's time. A counted piece is removed from the newest of its lines first.
 - A voided shortage can't be charged or confirmed, and the refusal's code is `settled`.
 - A surplus goes first to its own lender's shortages, which are then recovered at once. A late return settles its own booking's before their others. Otherwise it goes to a piece that isn't paid for, then to the kit that's needed soonest, then to the oldest shortage.
+- If that gives a surplus to one of a booking's `paid` shortages, their dearest of that model takes it, and among equal prices the order above stands. Prices are never compared between bookings. For a later surplus, the shortages that are left go by their own ages and stand-ins.
 - A counted piece's transfer stands until it's confirmed or offset, or a correction voids either end, since the piece may be on its way. If the crew carries it over, the owner confirms the transfer, and doesn't record a late return.
 - For rule 13, a rental that has begun links others into one shoot even before it's back or its handover is recorded, unless it's canceled. One that's only booked after a late return was accepted doesn't undo that.
 - A late return or a correction that's refused doesn't use up its key.

@@ -159,7 +159,7 @@ Three decisions are proved, for every input.
 - A voided shortage stays voided, and one whose transfer was confirmed stays recovered.
 
 The proofs stop at those three functions. None of this is proved:
-- **What they're told, and saving their answers.** That includes all the SQL, which rentals make a shoot, which kits are still out, which transfers are confirmed, and the order of the shortages, which decides who gets a scarce surplus.
+- **What they're told, and saving their answers.** That includes all the SQL, which rentals make a shoot, which kits are still out, which transfers are confirmed, and the order of the shortages, which decides who gets a scarce surplus and which charge is reversed.
 - **Which surpluses pairing is given.** An earlier pair is left alone, and released batteries are offered once the unclaimed ones are used.
 - **The charges themselves.** Settling says that a paid piece is found, but other code reverses its charge.
 - **Corrections.** Other code compares the corrected sheets, chooses what to void, and pairs a corrected item with its sighting (src/rechecking.stet and src/tracing.stet).
@@ -189,6 +189,7 @@ Nothing can check a lender's word for which piece arrived. Of the rest, the data
 | 18. An offset settles both, once | | A shortage is offset only from `swapped`, once, and along with one of the same counted model that goes the other way between the same lenders | Choosing the lowest id, the refusals, and a repeated key |
 | 19. An offset changes nothing else | | | All of it |
 | 20. An item comes back once | | An item is on a booking's returns once at most | Refusing one that came home in another way |
+| 21. The dearest charge is reversed first | | | All of it |
 
 The database also refuses to delete a sheet's lines, or to change one except to note that a correction removed pieces from it. The checks in src/sheet_checks.stet judge new writes, and not rows that were already stored. They rely on every writer being serializable, as this server is. For rule 12, package.stet lets the server connect to nothing but its database.
 
@@ -201,6 +202,7 @@ The tests run the whole server on Postgres. They include:
 - two lenses with the same generated history, of which one has a sheet wrong until it's corrected
 - generated corrections among sheets, transfers, releases and charges, which are checked after each against what the sheets lack
 - generated releases among returns and corrections, in shoots that later rentals link, which are checked after each against what the sheets lack
+- generated losses at mixed prices, and the spares and corrections that undo them
 - generated debts among three lenders, which are offset or confirmed in any order
 - generated shoots with too few spares, and late returns that repeat an item or are sent again after any pause
 - writes that go around the server, to see that the database refuses them

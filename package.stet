@@ -14,5 +14,5 @@ limits src/main.stet
   only src/overview, src/transfers may use src/access.all_names
   only src/handovers, src/overview, src/rechecking, src/returns, src/untangling may use src/access.all_shortages
   only src/rechecking, src/returns, src/transfers, src/untangling may use src/access.all_surpluses
-  only src/untangling may use src/access.all_charges
+  only src/rechecking, src/untangling may use src/access.all_charges
   nobody may use db.unchecked

@@ -88,7 +88,10 @@ fn recount_shortages(edit tx: Tx, one: PieceOfBooking, wanted: Int, correction_i
     .where("booking_id = {one.booking_id} and model_id = {one.piece.model_id}")
   stored = tx.all<Listed>("""
     select * from {listed(rows)} short
-    order by is_confirmed, array_position({voiding_order}::text[], state), id desc
+    order by is_confirmed, array_position({voiding_order}::text[], state),
+      (select paid.cents from {access.all_charges()} paid
+        where paid.shortage_id = short.id and paid.status = 'agreed') desc,
+      id desc
     """)
 
   if stored.size <= wanted {

@@ -140,7 +140,7 @@ pub fn find_awaited(edit tx: Tx, booking: Booking, arrived: [Piece]) -> Int? {
   arrived.find_where(piece => awaited.has(piece.model_id))
 }
 
-data Open is Row { shortage: Shortage, lender_id: Int, shoot_id: Int? }
+data Open is Row { shortage: Shortage, lender_id: Int, shoot_id: Int?, paid_cents: Int? }
 data Spare is Row { id: Int, piece: Piece, lender_id: Int, shoot_id: Int? }
 
 // Call this in the transaction that adds a booking's shortages or surpluses. Pairs that were made
@@ -198,8 +198,12 @@ fn load_strays(edit tx: Tx, booking: Booking, sheet: sheets.Kind) -> (List<Open>
   // its lender isn't waiting for it. Of the rest, the kit that's needed soonest goes first.
   is_late = sheet == :late_return
   upcoming = bookings.upcoming(access.all_bookings().read_only())
-  open = tx.all<Open>("""
-    select shortage.*, home.lender_id, home.shoot_id from {shortages.with_waits(unexplained)} shortage
+  in_line = tx.all<Open>("""
+    select shortage.*, home.lender_id, home.shoot_id,
+      case when shortage.state = 'paid' then (
+        select paid.cents from {access.all_charges()} paid
+        where paid.shortage_id = shortage.id and paid.status = 'agreed') end as paid_cents
+    from {shortages.with_waits(unexplained)} shortage
     join {access.all_bookings()} home on home.id = shortage.booking_id
     order by ({is_late} and shortage.booking_id = {booking.id}) desc, shortage.state = 'paid',
       (select min(next.starts_at) from {upcoming} next
@@ -207,9 +211,28 @@ fn load_strays(edit tx: Tx, booking: Booking, sheet: sheets.Kind) -> (List<Open>
       shortage.id
     """)
 
+  open = dearest_first(in_line)
   unclaimed = access.all_surpluses().where("state = 'unclaimed'").read_only()
   spares = spares_for(edit tx, open, unclaimed, booking_ids)
   (open, spares)
+}
+
+// A booking's paid shortages of one piece only trade places with each other, so that their prices
+// don't decide which booking gets a surplus.
+fn dearest_first(in_line: [Open]) -> List<Open> {
+  var stacks = Map<PieceOfBooking, List<Open>>()
+  for short in in_line.reversed().sorted_by(each => each.paid_cents else 0) {
+    if short.paid_cents is not none { stacks.get_or_insert(short.of(), []).push(short) }
+  }
+
+  in_line.map(short => {
+    if short.paid_cents is none { return short }
+    stacks[short.of()].pop() else panic("each paid shortage was stacked")
+  })
+}
+
+fn Open.of(self) -> PieceOfBooking {
+  PieceOfBooking { booking_id: @shortage.booking_id, piece: @shortage.piece }
 }
 
 // Late returns let a lender add any number of spares. So this takes only each lender's oldest, and
