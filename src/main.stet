@@ -60,6 +60,10 @@ pub fn main() {
   // Transactions behave as if they ran one at a time, across all copies of the server. So what a
   // handler has checked is still true when it commits.
   var opened = db.open_from_settings(db.all_serializable())
+
+  // A full kit's sheet or correction conflicts with most other writes, so they wait while it's
+  // tried alone. One that took longer than this would lose to them every time.
+  opened.max_write_pause = 10s
   opened.migrate<database.Migrations>()
 
   // Up to four cores serve requests. They share what's created above, and the database's
