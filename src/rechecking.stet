@@ -53,7 +53,7 @@ fn undo(edit tx: Tx, short: Listed, event: Event, correction_id: Int) {
     where id = {short.id}
     """)
 
-  if short.state is :offered | :paid { untangling.call_off_charge(edit tx, short.id) }
+  if short.state is :offered | :paid { untangling.call_off_charges(edit tx, [short.id]) }
 }
 
 fn set_status(edit tx: Tx, surplus_id: Int, status: surpluses.Status, correction_id: Int) {
@@ -192,7 +192,8 @@ pub fn retrace(edit tx: Tx, booking: Booking, sheet: Kind, item: Piece, correcti
     if stray.cancels is some(booking_id) {
       open = shortages_of(item).where("booking_id = {booking_id} and state <> 'voided'").read_only()
       short = row.required(tx.one<Shortage>("select * from {shortages.with_waits(open)} short"))
-      untangling.save_pair(edit tx, short, surplus_id, item, is_own: stray.status == :delivered)
+      is_own = stray.status == :delivered
+      untangling.save_pairs(edit tx, [untangling.Pair { short, surplus_id, piece: item, is_own }])
     }
   }
 

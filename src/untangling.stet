@@ -6,6 +6,7 @@ import ./access { Shortages, Surpluses }
 import ./bookings { Booking }
 import ./pairing { Stray }
 import ./pieces { Piece }
+import ./settling { State }
 import ./sheets
 import ./shoots
 import ./shortages { Shortage }
@@ -165,17 +166,23 @@ fn pair_with(edit tx: Tx, open: [Open], spares: [Spare]) -> List<Open> {
     spares.map(each => stray(each.piece, each.lender_id, each.shoot_id)),
   )
 
-  var left = List<Open>()
+  var pairs = List<Pair>(), left = List<Open>()
   for at, short in open {
     if partners[at] is some(to) {
       surplus = spares[to]
       is_own = surplus.lender_id == short.lender_id
-      save_pair(edit tx, short.shortage, surplus.id, surplus.piece, is_own)
+      pairs.push(Pair {
+        short: short.shortage,
+        surplus_id: surplus.id,
+        piece: surplus.piece,
+        is_own,
+      })
     } else {
       left.push(short)
     }
   }
 
+  save_pairs(edit tx, pairs)
   left
 }
 
@@ -266,28 +273,42 @@ fn stray(piece: Piece, lender_id: Int, shoot_id: Int?) -> Stray {
   Stray { piece, lender_id, shoot_id: shoot_id else panic("a returned booking is in a shoot") }
 }
 
-pub fn save_pair(edit tx: Tx, short: Shortage, surplus_id: Int, piece: Piece, is_own: Bool) {
-  found = Shortage { ..short, state: short.after(:turn_up(piece)) }
+// `piece` is the surplus's, and `is_own` says whether the two have the same lender.
+pub data Pair { short: Shortage, surplus_id: Int, piece: Piece, is_own: Bool }
 
-  // A piece that's in another of its own lender's kits has nowhere to go.
-  (state, surplus_state) = if is_own {
-    (found.after(:receive(piece)), surpluses.Status.delivered)
-  } else {
-    (found.state, surpluses.Status.owed)
-  }
-
-  tx.execute("""
-    update {access.all_shortages()} set state = {state}, surplus_id = {surplus_id}
-    where id = {found.id}
-    """)
-  tx.execute("update {access.all_surpluses()} set state = {surplus_state} where id = {surplus_id}")
-  if short.state is :offered | :paid { call_off_charge(edit tx, found.id) }
+// A piece that's in another of its own lender's kits has nowhere to go.
+fn Pair.states(self) -> (State, surpluses.Status) {
+  found = Shortage { ..@short, state: @short.after(:turn_up(@piece)) }
+  if @is_own { (found.after(:receive(@piece)), :delivered) } else { (found.state, :owed) }
 }
 
-pub fn call_off_charge(edit tx: Tx, shortage_id: Int) {
+// Other writes may have to wait for a large one, so rows are read and written this many at a time.
+pub const batch_size = 100
+
+pub fn save_pairs(edit tx: Tx, pairs: [Pair]) {
+  for (state, surplus_state), alike in pairs.group_by(pair => pair.states()) {
+    for batch in alike.chunks(batch_size) {
+      (ids, surplus_ids) = (batch.map(pair => pair.short.id), batch.map(pair => pair.surplus_id))
+      tx.execute("""
+        update {access.all_shortages()}
+        set state = {state}, surplus_id = ({surplus_ids}::int8[])[array_position({ids}::int8[], id)]
+        where id = any({ids})
+        """)
+      tx.execute("""
+        update {access.all_surpluses()} set state = {surplus_state} where id = any({surplus_ids})
+        """)
+    }
+  }
+
+  charged = pairs.filter(pair => pair.short.state is :offered | :paid)
+  call_off_charges(edit tx, charged.map(pair => pair.short.id))
+}
+
+pub fn call_off_charges(edit tx: Tx, shortage_ids: [Int]) {
+  if shortage_ids.is_empty() { return }
   tx.must_change("""
     update {access.all_charges()}
     set status = case status when 'agreed' then 'reversed' else 'withdrawn' end
-    where shortage_id = {shortage_id} and status in ('offered', 'agreed')
+    where shortage_id = any({shortage_ids}) and status in ('offered', 'agreed')
     """)
 }
