@@ -12,9 +12,8 @@ import ./bookings { Booking }
 import ./handovers
 import ./inputs { Paging, SentWith }
 import ./pieces { Piece }
-import ./rechecking { OwedTwice }
+import ./rechecking { Fault }
 import ./returns
-import ./settling { Refusal }
 import ./sheets { Kind, Line, WrittenLine }
 import ./shortages
 import ./untangling
@@ -153,10 +152,10 @@ fn remove_lines(edit tx: Tx, booking: Booking, changes: Changes, correction_id: 
     }
   }
 
-  for id, count in taken {
+  for count, ids in taken.keys().group_by(id => taken[id]) {
     tx.execute("""
       update {access.written_lines_of(booking.id)}
-      set removed = removed + {count}, correction_id = {correction_id} where id = {id}
+      set removed = removed + {count}, correction_id = {correction_id} where id = any({ids})
       """)
   }
 }
@@ -254,22 +253,16 @@ fn moved_on() -> error.Error {
 }
 
 fn recheck(edit tx: Tx, booking: Booking, changes: Changes, correction_id: Int) {
-  var done = Set<Piece>()
+  var first_changes = Map<Piece, Change>()
   for change in changes.removed + changes.added {
-    piece = change.line.piece()
-    if not done.add(piece) { continue }
-    {
-      if piece.serial is not none {
-        rechecking.retrace(edit tx, booking, changes.sheet, piece, correction_id)
-      } else if booking.status == :returned {
-        rechecking.recount(edit tx, booking, piece, correction_id)
-      }
-    } catch e {
-      match e {
-        Refusal(refusal) => fail change.at_fault(shortages.refused(refusal))
-        OwedTwice(_) => fail change.at_fault(moved_on())
-        error.Error(other) => fail other
-      }
+    _ = first_changes.get_or_insert(change.line.piece(), change)
+  }
+
+  changed = first_changes.keys()
+  rechecking.recheck(edit tx, booking, changes.sheet, changed, correction_id) catch Fault(fault) {
+    fail match fault {
+      :owed_twice(piece) => first_changes[piece].at_fault(moved_on())
+      :refused(piece, refusal) => first_changes[piece].at_fault(shortages.refused(refusal))
     }
   }
 }

@@ -12,6 +12,11 @@ pub fn plain_serial(written: Str) -> Text? {
   if kept.is_empty() { none } else { kept.upper_ascii().into_text() }
 }
 
+// Returns their models and their serial numbers, as a statement's `unnest` takes them.
+pub fn columns(pieces: [Piece]) -> (List<Int>, List<Text?>) {
+  (pieces.map(piece => piece.model_id), pieces.map(piece => piece.serial))
+}
+
 pub data Differences { short: List<Piece>, surplus: List<Piece> }
 
 pub fn compare(went_out: [Piece], came_back: [Piece]) -> Differences {

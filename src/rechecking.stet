@@ -1,5 +1,5 @@
-// After a correction, brings a piece's shortages and surpluses into line with the corrected sheets.
-// Each public function fails with a `settling.Refusal` if that would undo a confirmed transfer.
+// After a correction, brings its pieces' shortages and surpluses into line with the corrected
+// sheets.
 import sql { Row }
 import server/db { Tx }
 import server/row
@@ -10,8 +10,26 @@ import ./settling { Case, Event, Refusal, State }
 import ./sheets { Kind }
 import ./shortages { Shortage }
 import ./surpluses
-import ./tracing { Entry, History, Stray }
-import ./untangling { PieceOfBooking }
+import ./tracing { Entry, History, Outcome, Stray }
+import ./untangling { Pair, PieceOfBooking }
+
+// Why a piece can't be corrected. It's `owed_twice` if the corrected sheets would have an item out
+// or missing on two bookings at once, and `refused` if they'd undo a confirmed transfer.
+pub type Fault = owed_twice(Piece) | refused(Piece, Refusal)
+
+// Give each piece once, and afterward pair the shoot's strays if the booking is back. Fails with
+// the `Fault` of the first piece that has one.
+pub fn recheck(edit tx: Tx, booking: Booking, sheet: Kind, changed: [Piece], correction_id: Int) {
+  for run in changed.chunks_by(piece => piece.serial is none) {
+    if run[0].serial is not none {
+      for items in run.chunks(untangling.batch_size) {
+        retrace(edit tx, booking, sheet, items, correction_id)
+      }
+    } else if booking.status == :returned {
+      for piece in run { recount(edit tx, booking, piece, correction_id) }
+    }
+  }
+}
 
 // A shortage that isn't voided.
 data Listed is Row {
@@ -38,28 +56,40 @@ fn listed(rows: sql.Writable<Shortages, sql.Everyone>) -> sql.Rows<Listed> {
     """
 }
 
-// Voids a shortage, or leaves it missing. Either way it lets go of its surplus, if it has one.
-fn undo(edit tx: Tx, short: Listed, event: Event, correction_id: Int) {
+// A shortage that's to be voided, or left missing. Either way it lets go of its surplus.
+data Undone { id: Int, state: State, was_charged: Bool }
+
+fn Listed.undone_by(self, event: Event) -> Undone {
   state = Case {
-    piece: short.piece,
-    state: short.state,
+    piece: @piece,
+    state: @state,
     is_waiting: false,  // It only matters to a charge.
-    is_confirmed: short.is_confirmed,
-  }.after(event)
+    is_confirmed: @is_confirmed,
+  }.after(event) catch refusal {
+    fail Fault.refused(@piece, refusal)
+  }
 
-  tx.execute("""
-    update {access.all_shortages()}
-    set state = {state}, surplus_id = null, correction_id = {correction_id}
-    where id = {short.id}
-    """)
-
-  if short.state is :offered | :paid { untangling.call_off_charges(edit tx, [short.id]) }
+  Undone { id: @id, state, was_charged: @state is :offered | :paid }
 }
 
-fn set_status(edit tx: Tx, surplus_id: Int, status: surpluses.Status, correction_id: Int) {
+fn undo(edit tx: Tx, undone: [Undone], correction_id: Int) {
+  for state, alike in undone.group_by(short => short.state) {
+    tx.execute("""
+      update {access.all_shortages()}
+      set state = {state}, surplus_id = null, correction_id = {correction_id}
+      where id = any({alike.map(short => short.id)})
+      """)
+  }
+
+  charged = undone.filter(short => short.was_charged)
+  untangling.call_off_charges(edit tx, charged.map(short => short.id))
+}
+
+fn set_status(edit tx: Tx, surplus_ids: [Int], status: surpluses.Status, correction_id: Int) {
+  if surplus_ids.is_empty() { return }
   tx.execute("""
     update {access.all_surpluses()} set state = {status}, correction_id = {correction_id}
-    where id = {surplus_id}
+    where id = any({surplus_ids})
     """)
 }
 
@@ -67,8 +97,7 @@ fn set_status(edit tx: Tx, surplus_id: Int, status: surpluses.Status, correction
 
 data Totals is Row { sent: Int, back: Int, late: Int }
 
-// Call this for a booking that's back, and then pair its shoot's strays.
-pub fn recount(edit tx: Tx, booking: Booking, piece: Piece, correction_id: Int) {
+fn recount(edit tx: Tx, booking: Booking, piece: Piece, correction_id: Int) {
   totals = row.required(tx.one<Totals>("""
     select coalesce(sum(count) filter (where sheet = 'handover'), 0)::int8 as sent,
       coalesce(sum(count) filter (where sheet = 'return'), 0)::int8 as back,
@@ -99,10 +128,9 @@ fn recount_shortages(edit tx: Tx, one: PieceOfBooking, wanted: Int, correction_i
     return
   }
 
-  for short in stored[..stored.size - wanted] {
-    undo(edit tx, short, :void, correction_id)
-    if short.surplus_id is some(freed) { set_status(edit tx, freed, :unclaimed, correction_id) }
-  }
+  voided = stored[..stored.size - wanted]
+  undo(edit tx, voided.map(short => short.undone_by(:void)), correction_id)
+  set_status(edit tx, voided.filter_map(short => short.surplus_id), :unclaimed, correction_id)
 }
 
 // Late returns let a booking have any number of these, so they aren't loaded.
@@ -129,113 +157,177 @@ fn recount_surpluses(edit tx: Tx, one: PieceOfBooking, wanted: Int, correction_i
 
   bereft = access.all_shortages()
     .where("surplus_id in (select extra.id from {own} extra where extra.state = 'voided')")
-  for short in tx.all<Listed>("select * from {listed(bereft)} short order by id") {
-    undo(edit tx, short, :unpair, correction_id)
-  }
+  unpaired = tx.all<Listed>("select * from {listed(bereft)} short order by id")
+  undo(edit tx, unpaired.map(short => short.undone_by(:unpair)), correction_id)
 }
 
 // ## Items
 
-// The corrected sheets would have the item out or missing on two bookings at once.
-pub data OwedTwice {}
-
 // A surplus that isn't voided.
-data Held is Row { id: Int, booking_id: Int, state: surpluses.Status, cancels: Int? }
+data Held is Row { id: Int, booking_id: Int, piece: Piece, state: surpluses.Status, cancels: Int? }
 
 fn Held.stray(self) -> Stray {
   Stray { booking_id: @booking_id, status: @state, cancels: @cancels }
 }
 
+// What's stored about one item.
+data Trace { stored: List<Listed> = [], held: List<Held> = [], entries: List<Entry> = [] }
+
+// A surplus that the sheets give, and that isn't stored just so. It has no id if it's a new one.
+data Wanted { item: Piece, stray: Stray, surplus_id: Int? }
+
+// What has to change for some items.
+data Mends {
+  undone: List<Undone> = [],
+  new_shortages: List<PieceOfBooking> = [],
+  wanted: List<Wanted> = [],
+  voided_surplus_ids: List<Int> = [],
+}
+
 // An item's sightings on other bookings may count again, or no longer, so this goes over them all.
-pub fn retrace(edit tx: Tx, booking: Booking, sheet: Kind, item: Piece, correction_id: Int) {
-  stored = tx.all<Listed>("select * from {listed(shortages_of(item))} short order by id")
-  held = surpluses_of(edit tx, item)
-  history = history_of(edit tx, item, stored, held)
-  outcome = history.outcome()
-  if outcome.owing > 1 { fail OwedTwice {} }
-  if sheet == :handover and history.lent_what_it_gave(booking.id.value) {
-    fail Refusal.already_delivered
+fn retrace(edit tx: Tx, booking: Booking, sheet: Kind, items: [Piece], correction_id: Int) {
+  var mends = Mends {}
+  for item, trace in traces_of(edit tx, items) {
+    history = trace.history()
+    outcome = history.outcome()
+    if outcome.owing > 1 { fail Fault.owed_twice(item) }
+    if sheet == :handover and history.lent_what_it_gave(booking.id.value) {
+      fail Fault.refused(item, :already_delivered)
+    }
+
+    mends.add(item, trace, outcome)
   }
 
+  undo(edit tx, mends.undone, correction_id)
+  _ = tx.insert_all(access.all_shortages(), mends.new_shortages)
+  save_wanted(edit tx, mends.wanted, correction_id)
+  set_status(edit tx, mends.voided_surplus_ids, :voided, correction_id)
+}
+
+fn Mends.add(edit self, item: Piece, trace: Trace, outcome: Outcome) {
   // A surplus that the sheets still give just as it is stays untouched, and so does its pair.
-  var wanted = copy outcome.strays, stale = List<Held>()
-  for surplus in held {
-    if wanted.find(surplus.stray()) is some(at) {
-      _ = wanted.remove(at)
+  var strays = copy outcome.strays, stale = List<Held>()
+  for surplus in trace.held {
+    if strays.find(surplus.stray()) is some(at) {
+      _ = strays.remove(at)
     } else {
       stale.push(surplus)
     }
   }
 
-  for short in stored {
+  for short in trace.stored {
     if not outcome.short.has(short.booking_id) {
-      undo(edit tx, short, :void, correction_id)
+      @undone.push(short.undone_by(:void))
     } else if stale.any(surplus => short.surplus_id == surplus.id) {
-      undo(edit tx, short, :unpair, correction_id)
+      @undone.push(short.undone_by(:unpair))
     }
   }
 
   for booking_id in outcome.short {
-    if stored.any(short => short.booking_id == booking_id) { continue }
-    tx.insert(access.all_shortages(), PieceOfBooking { booking_id, piece: item })
+    if trace.stored.any(short => short.booking_id == booking_id) { continue }
+    @new_shortages.push(PieceOfBooking { booking_id, piece: item })
   }
 
-  for stray in wanted {
+  for stray in strays {
     same = stale.find_where(each => each.booking_id == stray.booking_id and each.state != :released)
-    surplus_id = if same is some(at) {
-      stale.remove(at).id
-    } else {
-      add_surplus(edit tx, stray, item)
-    }
+    surplus_id = if same is some(at) { some(stale.remove(at).id) } else { none }
+    @wanted.push(Wanted { item, stray, surplus_id })
+  }
 
-    set_status(edit tx, surplus_id, stray.status, correction_id)
+  @voided_surplus_ids.extend(stale.map(surplus => surplus.id))
+}
+
+// Call this once the items' shortages are as the sheets give them.
+fn save_wanted(edit tx: Tx, wanted: [Wanted], correction_id: Int) {
+  if wanted.is_empty() { return }
+  var new_ids = add_surpluses(edit tx, wanted.filter(each => each.surplus_id is none)).reversed()
+  rows = shortages_of(wanted.map(each => each.item)).where("state <> 'voided'").read_only()
+  open = Map.of(
+    tx.all<Shortage>("select * from {shortages.with_waits(rows)} short"),
+    short => ((short.booking_id, short.piece), short),
+  )
+
+  var ids_by_status = Map<surpluses.Status, List<Int>>(), pairs = List<Pair>()
+  for each in wanted {
+    (item, stray) = (each.item, each.stray)
+    surplus_id = each.surplus_id else new_ids.pop() else panic("each new surplus has an id")
+    ids_by_status.get_or_insert(stray.status, []).push(surplus_id)
     if stray.cancels is some(booking_id) {
-      open = shortages_of(item).where("booking_id = {booking_id} and state <> 'voided'").read_only()
-      short = row.required(tx.one<Shortage>("select * from {shortages.with_waits(open)} short"))
-      is_own = stray.status == :delivered
-      untangling.save_pairs(edit tx, [untangling.Pair { short, surplus_id, piece: item, is_own }])
+      short = open[(booking_id, item)]
+      pairs.push(Pair { short, surplus_id, piece: item, is_own: stray.status == :delivered })
     }
   }
 
-  for surplus in stale { set_status(edit tx, surplus.id, :voided, correction_id) }
+  for status, ids in ids_by_status { set_status(edit tx, ids, status, correction_id) }
+
+  untangling.save_pairs(edit tx, pairs)
 }
 
-fn shortages_of(item: Piece) -> sql.Writable<Shortages, sql.Everyone> {
-  access.all_shortages().where("serial = {item.serial} and model_id = {item.model_id}")
+// Returns their ids, in the same order.
+fn add_surpluses(edit tx: Tx, new: [Wanted]) -> List<Int> {
+  if new.is_empty() { return [] }
+  (model_ids, serials) = pieces.columns(new.map(each => each.item))
+  tx.execute_all<Int>("""
+    insert into {access.all_surpluses()} (booking_id, model_id, serial)
+    select booking_id, model_id, serial
+    from unnest({new.map(each => each.stray.booking_id)}::int8[], {model_ids}::int8[], {serials}::text[])
+      with ordinality as added (booking_id, model_id, serial, place)
+    order by place returning id
+    """)
+    .sorted()
 }
 
-fn surpluses_of(edit tx: Tx, item: Piece) -> List<Held> {
-  tx.all<Held>("""
-    select extra.id, extra.booking_id, extra.state, short.booking_id as cancels
+fn shortages_of(items: [Piece]) -> sql.Writable<Shortages, sql.Everyone> {
+  (model_ids, serials) = pieces.columns(items)
+  access.all_shortages().where("""
+    serial is not null
+      and (model_id, serial) in (select * from unnest({model_ids}::int8[], {serials}::text[]))
+    """)
+}
+
+data EntryOf is Row { item: Piece, entry: Entry }
+
+// The map is in the order of `items`.
+fn traces_of(edit tx: Tx, items: [Piece]) -> Map<Piece, Trace> {
+  var traces = Map.of(items, item => (item, Trace {}))
+  for short in tx.all<Listed>("select * from {listed(shortages_of(items))} short order by id") {
+    traces[short.piece].stored.push(short)
+  }
+
+  (model_ids, serials) = pieces.columns(items)
+  for surplus in tx.all<Held>("""
+    select extra.id, extra.booking_id, extra.model_id, extra.serial, extra.state,
+      short.booking_id as cancels
     from {access.all_surpluses()} extra
     left join {access.all_shortages()} short on short.surplus_id = extra.id
-    where extra.serial = {item.serial} and extra.model_id = {item.model_id}
-      and extra.state <> 'voided'
+    where extra.state <> 'voided' and extra.serial is not null and (extra.model_id, extra.serial) in (
+      select * from unnest({model_ids}::int8[], {serials}::text[]))
     order by extra.id
-    """)
-}
+    """) {
+    traces[surplus.piece].held.push(surplus)
+  }
 
-fn history_of(edit tx: Tx, item: Piece, stored: [Listed], held: [Held]) -> History {
-  entries = tx.all<Entry>("""
-    select line.sheet, line.recorded_at, line.booking_id, booking.lender_id, booking.returned_at,
+  for line in tx.all<EntryOf>("""
+    select line.model_id, line.serial, line.sheet, line.recorded_at, line.booking_id,
+      booking.lender_id, booking.returned_at,
       least(booking.starts_at, booking.handed_over_at) as began_at
     from {access.all_lines()} line join {access.all_bookings()} on booking.id = line.booking_id
-    where line.model_id = {item.model_id} and line.serial = {item.serial}
+    where line.serial is not null and (line.model_id, line.serial) in (
+      select * from unnest({model_ids}::int8[], {serials}::text[]))
     order by line.turn, line.recorded_at, line.id
-    """)
+    """) {
+    traces[line.item].entries.push(line.entry)
+  }
 
+  traces
+}
+
+fn Trace.history(self) -> History {
   var confirmed = Map<Int, Int>()
-  for short in stored {
+  for short in @stored {
     if short.is_confirmed and short.found_in is some(giver) { confirmed[short.booking_id] = giver }
   }
 
-  released = held.filter(surplus => surplus.state == :released).map(surplus => surplus.booking_id)
-  History { entries, confirmed, released: Set.of(released) }
-}
-
-fn add_surplus(edit tx: Tx, stray: Stray, item: Piece) -> Int {
-  row.required(tx.execute_one<Int>("""
-    insert into {access.all_surpluses()} (booking_id, model_id, serial)
-    values ({stray.booking_id}, {item.model_id}, {item.serial}) returning id
-    """))
+  released = @held.filter(surplus => surplus.state == :released).map(surplus => surplus.booking_id)
+  History { entries: @entries, confirmed, released: Set.of(released) }
 }

@@ -15,8 +15,7 @@ import ./surpluses
 // An item that's in a new return is no longer where an earlier return had it. If it was owed to a
 // lender, `pair_strays_of` then points their shortage at its new place.
 pub fn note_sightings(edit tx: Tx, seen: [Piece]) {
-  items = seen.filter(piece => piece.serial is not none)
-  (model_ids, serials) = (items.map(item => item.model_id), items.map(item => item.serial))
+  (model_ids, serials) = pieces.columns(seen.filter(piece => piece.serial is not none))
   tx.execute("""
     update {access.all_surpluses()} set state = 'seen_elsewhere'
     where state in ('unclaimed', 'owed')
