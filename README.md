@@ -140,7 +140,7 @@ When an item that a booking returned, even late, is added to its handover, hando
 
 An item that's added to a handover is found in any return that was recorded after that handover. The sheets can't tell if that return was only late paperwork, from before the item went out again. This favors the crew: if they then lose the item, it shows as found, and they can't be charged. So record a kit's return before lending its items again.
 
-Replacing all 1,000 items on a sheet takes 4 to 8 s. Removing 100,000 batteries from a booking's late returns takes 13 s, and 300,000 runs out of the 30 s that a request has, so split a correction that large.
+Replacing all 1,000 items on a sheet takes 1 to 2 s. A large sheet or correction that keeps conflicting with other writes is tried alone, and they wait for it, for up to 10 s. They're only paused for a fifth of the time, so a large one that comes right after another takes some seconds more. One that needs over 10 s by itself can get 503 until the others stop. Removing 100,000 batteries from a booking's late returns takes 13 s, and 300,000 runs out of the 30 s that a request has, so split a correction that large.
 
 ## What's proved, and what isn't
 Three decisions are proved, for every input.
@@ -207,7 +207,7 @@ The tests run the whole server on Postgres. They include:
 - generated shoots with too few spares, and late returns that repeat an item or are sent again after any pause
 - writes that go around the server, to see that the database refuses them
 - every route as a stranger, and two worlds that differ only in the prices of charges and the crew's answer, which no outsider can tell apart
-- races, crashes and lost replies, and two real servers with the largest sheets.
+- races, crashes and lost replies, and two real servers with the largest sheets and corrections, both idle and while other lenders work.
 
 slow/many_spares.py, which is run by hand, records a return beside a million spare batteries, and a correction once they're released.
 
