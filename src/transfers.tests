@@ -376,6 +376,15 @@ test "a transfer that's offset no longer holds up a late return" {
   })
 }
 
+test "an offset that names its other half is refused, and one with an empty object isn't" {
+  with_cast(cast => {
+    _ = (cast.bo.owes(cast.ann), cast.ann.owes(cast.bo, 2))
+    expect support().post("/transfers/1/offset", `{"against_id":3}`).status() == 400
+    expect open_ids() == ["1", "2", "3"]
+    expect_offset(support().post("/transfers/1/offset", `{}`), against_id: 2)
+  })
+}
+
 // ## Offsets that race or fail
 
 test "offsets that race each other and a confirmation settle no transfer twice" {
