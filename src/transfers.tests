@@ -385,6 +385,53 @@ test "an offset that names its other half is refused, and one with an empty obje
   })
 }
 
+type Value = null | number | text | object
+type Wrapping = json | json_as_form | form | list
+
+// Returns a body that has this field, and its content type.
+fn Wrapping.around(self, name: Str, value: Value) -> (Text, scenarios.BodyType) {
+  written: Text = match value {
+    :null => "null"
+    :number => "2"
+    :text => `""`
+    :object => `{}`
+  }
+
+  object = `{` + json.quote(name) + ":" + written + "}"
+  match self {
+    :json => (object, :json)
+    :json_as_form => (object, :form)
+    :form => ("{name.percent_encode()}={written}", :form)
+    :list => ("[{object}]", :json)
+  }
+}
+
+test "no offset is made for a request that says more than its path, however that's written" (
+  name: Text,
+) {
+  set_time_limit(5m)
+  with_cast(cast => {
+    _ = (cast.bo.owes(cast.ann), cast.ann.owes(cast.bo))
+    before = records_of([])
+    for wrapping in Wrapping.all {
+      for value in Value.all {
+        (body, kind) = wrapping.around(name.first_bytes(40), value)
+        expect support().post("/transfers/1/offset", body, kind).status() == 400
+      }
+    }
+
+    expect records_of([]) == before
+  })
+}
+
+test "an offset whose body says nothing is made, whatever its content type" {
+  with_cast(cast => {
+    _ = (cast.bo.owes(cast.ann), cast.ann.owes(cast.bo))
+    reply = support().post("/transfers/1/offset", each("", "\n", `{}`, `{ }`), each(:json, :form))
+    expect_offset(reply, against_id: 2)
+  })
+}
+
 // ## Offsets that race or fail
 
 test "offsets that race each other and a confirmation settle no transfer twice" {
