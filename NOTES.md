@@ -1,7 +1,7 @@
 # Notes
 
 ## Open question
-- Should two lenders who hold each other's serial-numbered items of one model be able to call it even? The ticket on offsets asks only for the same model, but SPEC.md settles such an item only by that same item or a payment (rule 2). So for now only counted pieces are offset, and a `swapped` item gets 409 `no_offset`.
+- Should the other writes that take no body refuse one too, as an offset does? They cancel a booking, release a surplus, replace a token, and agree to, decline or withdraw a charge. Each acts only on what its path names, and the ticket named only offsets, so for now they ignore a body. But a crew that sends `{"cents":5000}` with its agreement still agrees to the price that was offered.
 
 ## Rules that must always hold
 A sheet, a handover or a return here is that sheet as corrected. A transfer that was offset counts as confirmed, for every purpose.
@@ -39,6 +39,7 @@ A sheet, a handover or a return here is that sheet as corrected. A transfer that
 - A serial number on any lender's return or late return says where that item is now. An earlier surplus of it becomes `seen_elsewhere`, and its transfer follows it.
 - A handover says where an item was when its rental began. An unclaimed surplus of it stays `unclaimed` if it's another lender's and its sheet was recorded after that moment, whoever the crew was. Otherwise it becomes `seen_elsewhere`.
 - An item that two lenders were both short of stays `lost` for the one who didn't get it, and can't be charged. Whose it is must be settled by people.
+- Only counted pieces are offset, since a serial-numbered item is settled only by that same item or a payment.
 - A serial number and an offset are the only ways in which a stranger's sheet changes someone's rental. A crew sees its own shortage's `offset_at`, but not what it was set against.
 - Support may always correct a sheet, and its lender only until the kit's return. A removed piece was never on the sheet, and an added one counts from when the sheet was first recorded.
 - After a correction, the shortages and surpluses that the sheets still give keep their ids, and the rest are `voided` for good. A shortage whose surplus is voided is missing again, and its old charges don't revive.

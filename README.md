@@ -99,7 +99,7 @@ A release rests on the sheets as they stood. So if a return or a correction leav
 The sheets can't tell whether a released battery was given back to the crew. If it was, support should remove it from the return that had it, or its lender may be asked for a battery that they no longer have.
 
 ## Offsetting two transfers
-If Bo owes Ann a battery and she owes him one, each can keep what they have. Support first asks both whether anything has been posted, since the service can't tell and an offset can't be undone. It then sends `POST /transfers/:id/offset`, with no body.
+If Bo owes Ann a battery and she owes him one, each can keep what they have. Support first asks both whether anything has been posted, since the service can't tell and an offset can't be undone. It then sends `POST /transfers/:id/offset`, with no body or `{}`. Any other body gets 400, and changes nothing, since support can't choose the other transfer.
 
 That takes the open transfer with the lowest id that's of the same model, and goes the other way between the same two lenders, in any shoot. Both then count as confirmed, so a correction can't void either. Their shortages are `recovered` and show the time as `offset_at`, which no other shortage has, and their surpluses are `delivered`.
 

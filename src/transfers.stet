@@ -69,10 +69,21 @@ fn confirm(lender: Lender, edit tx: Tx, id: Int, arrival: Arrival) {
 }
 
 data Offset is Json { against_id: Int }
+data NoFields is Json {}
+
+// An offset can't be undone, so it isn't made for someone who may think that they chose its other
+// half. This reads the bytes, since a handler that takes a record needs a body.
+fn refuse_fields(body: http.Body) {
+  if body.bytes.trim().is_empty() { return }
+  _ = json.decode_strict<NoFields>(body.bytes) catch _ {
+    fail error.bad_request("An offset takes no fields. It goes against the oldest that will do.")
+  }
+}
 
 // Two lenders who each owe the other the same piece keep what they have. So each receives the piece
 // that they'd have sent.
-fn offset(support: Support, edit tx: Tx, id: Int) -> Offset {
+fn offset(support: Support, edit tx: Tx, id: Int, body: http.Body) -> Offset {
+  refuse_fields(body)
   rows = access.every_shortage(support)
   shortage = error.found(tx.find<Shortage>(shortages.with_waits(rows.read_only()), id))
   _ = shortage.after(:receive(shortage.piece))  // What confirming would refuse comes first.
