@@ -636,3 +636,33 @@ test "no correction has two bookings owe one item, for which two crews could be 
     expect transfers() == ["ann>bo"]
   })
 }
+
+test "an item that came home in another kit and went out again isn't added to its own return" {
+  with_shoot(cast => {
+    (a, one) = ([lens("A")], [batteries(1)])
+    first = rent(cast.ann, cast.crew, a)
+    _ = rent(cast.ann, cast.crew, one).take_back(one[..] + a)
+
+    // The first kit's return is recorded late, so the lens only gets on this handover afterward.
+    next = rent(cast.ann, add_party("other", "crew"), one)
+    expect first.take_back([]).status() == 200 and first.shortages() == ["recovered"]
+    expect next.correct("handover", add: a).status() == 200
+
+    is_back_first = each(false, true)
+    if is_back_first { _ = next.take_back(one) }
+    reply = first.correct("return", add: a)
+    if not is_back_first { _ = next.take_back(one) }
+    expect next.shortages() == ["lost"]
+    expect_refusal(reply, "moved_on", "add[0]")
+  })
+}
+
+test "an item that came home in another kit can be added to its own return until it's lent again" {
+  with_shoot(cast => {
+    (first, second) =
+      (rent(cast.ann, cast.crew, [lens("A")]), rent(cast.ann, cast.crew, [batteries(1)]))
+    _ = (second.take_back([batteries(1), lens("A")]), first.take_back([]))
+    expect first.correct("return", add: [lens("A")]).status() == 200
+    expect first.shortages() == ["voided"]
+  })
+}
