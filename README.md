@@ -132,7 +132,7 @@ A refused correction changes nothing. After its form, its sender and its key, th
 | 400 | The sheet would have an item twice, be too large, or be an empty handover |
 | 409 `item_out`, `item_missing` | An item that's added to a handover is out or missing now |
 | 409 `already_returned` | An item that's added to a return is on one of the booking's late returns |
-| 409 `moved_on` | Another booking's handover has had the item since that sheet was recorded, or the item would be out or missing on two bookings at once |
+| 409 `moved_on` | Another booking's handover has had the item since that sheet was recorded, or since an item that's added to a return came home in its lender's other kit. Or the item would be out or missing on two bookings at once |
 | 409 `already_delivered` | It would void the shortage or the surplus of a confirmed transfer |
 | 409 `transfer_open` | It adds a counted piece to a return where a late return would be refused, and doesn't say `besides_transfers` |
 
@@ -188,7 +188,7 @@ Nothing can check a lender's word for which piece arrived. Of the rest, the data
 | 17. A release allows no charge for a counted piece | | Rule 1's check counts a released piece as back. A released surplus is only reopened to cancel a shortage | Pairing the shortages with the released pieces, once the unclaimed ones are used |
 | 18. An offset settles both, once | | A shortage is offset only from `swapped`, once, and along with one of the same counted model that goes the other way between the same lenders | Choosing the lowest id, the refusals, and a repeated key |
 | 19. An offset changes nothing else | | | All of it |
-| 20. An item comes back once | | An item is on a booking's returns once at most | Refusing one that came home in another way |
+| 20. An item comes back once | | An item is on a booking's returns once at most | Refusing a late return or a correction of one that came home in another way |
 | 21. The dearest charge is reversed first | | | All of it |
 
 The database also refuses to delete a sheet's lines, or to change one except to note that a correction removed pieces from it. The checks in src/sheet_checks.stet judge new writes, and not rows that were already stored. They rely on every writer being serializable, as this server is. For rule 12, package.stet lets the server connect to nothing but its database.

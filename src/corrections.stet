@@ -261,7 +261,7 @@ fn recheck(edit tx: Tx, booking: Booking, changes: Changes, correction_id: Int) 
   changed = first_changes.keys()
   rechecking.recheck(edit tx, booking, changes.sheet, changed, correction_id) catch Fault(fault) {
     fail match fault {
-      :owed_twice(piece) => first_changes[piece].at_fault(moved_on())
+      :moved_on(piece) => first_changes[piece].at_fault(moved_on())
       :refused(piece, refusal) => first_changes[piece].at_fault(shortages.refused(refusal))
     }
   }

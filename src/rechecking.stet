@@ -13,9 +13,9 @@ import ./surpluses
 import ./tracing { Entry, History, Outcome, Stray }
 import ./untangling { Pair, PieceOfBooking }
 
-// Why a piece can't be corrected. It's `owed_twice` if the corrected sheets would have an item out
-// or missing on two bookings at once, and `refused` if they'd undo a confirmed transfer.
-pub type Fault = owed_twice(Piece) | refused(Piece, Refusal)
+// Why a piece can't be corrected. It has `moved_on` if another booking's handover stands in the
+// way, and is `refused` if the correction would undo a confirmed transfer.
+pub type Fault = moved_on(Piece) | refused(Piece, Refusal)
 
 // Give each piece once, and afterward pair the shoot's strays if the booking is back. Fails with
 // the `Fault` of the first piece that has one.
@@ -190,7 +190,18 @@ fn retrace(edit tx: Tx, booking: Booking, sheet: Kind, items: [Piece], correctio
   for item, trace in traces_of(edit tx, items) {
     history = trace.history()
     outcome = history.outcome()
-    if outcome.owing > 1 { fail Fault.owed_twice(item) }
+
+    // An item is out or missing on one booking at a time.
+    if outcome.owing > 1 { fail Fault.moved_on(item) }
+
+    // If it came home in another kit and was lent again, this return would pass for a sighting
+    // during that next rental.
+    if sheet == :return_
+        and trace.came_home_in(booking) is some(other_kit)
+        and history.was_lent_after(other_kit) {
+      fail Fault.moved_on(item)
+    }
+
     if sheet == :handover and history.lent_what_it_gave(booking.id.value) {
       fail Fault.refused(item, :already_delivered)
     }
@@ -320,6 +331,12 @@ fn traces_of(edit tx: Tx, items: [Piece]) -> Map<Piece, Trace> {
   }
 
   traces
+}
+
+// Returns the lender's own booking whose surplus recovered this one's shortage.
+fn Trace.came_home_in(self, booking: Booking) -> Int? {
+  short = try @stored.first_where(short => short.booking_id == booking.id.value)
+  if short.state == :recovered and not short.is_confirmed { short.found_in } else { none }
 }
 
 fn Trace.history(self) -> History {

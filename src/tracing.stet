@@ -72,6 +72,14 @@ pub fn History.lent_what_it_gave(self, booking_id: Int) -> Bool {
     and sent.any(entry => @confirmed.get(entry.booking_id) == booking_id)
 }
 
+// Whether the item has been on a handover since it was on one of this booking's returns.
+pub fn History.was_lent_after(self, booking_id: Int) -> Bool {
+  back_at = @entries.find_where(
+    entry => entry.sheet != :handover and entry.booking_id == booking_id
+  ) else return false
+  @entries[back_at..].any(entry => entry.sheet == :handover)
+}
+
 fn History.bookings_with(self, sheet: Kind) -> Set<Int> {
   Set.of(@entries.filter(entry => entry.sheet == sheet).map(entry => entry.booking_id))
 }
