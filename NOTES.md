@@ -1,8 +1,5 @@
 # Notes
 
-## Open question
-- Should the other writes that take no body refuse one too, as an offset does? They cancel a booking, release a surplus, replace a token, and agree to, decline or withdraw a charge. Each acts only on what its path names, and the ticket named only offsets, so for now they ignore a body. But a crew that sends `{"cents":5000}` with its agreement still agrees to the price that was offered.
-
 ## Rules that must always hold
 A sheet, a handover or a return here is that sheet as corrected. A transfer that was offset counts as confirmed, for every purpose.
 
@@ -62,4 +59,5 @@ A sheet, a handover or a return here is that sheet as corrected. A transfer that
 - Rule 7 holds when a crew agrees too, so an older offer for such an item can only be declined or withdrawn. A shortage that an earlier build listed as `lost` keeps that status, and one that's `paid` stays paid.
 - A charge is for one piece, in cents of the marketplace's one currency. A charge of 0 waives it.
 - A booking is upcoming until it's handed over, canceled or past its end. It's incomplete if an earlier rental of its kit has an unresolved piece with no stand-in. A lender is expected to replace a piece that's paid for.
+- Only an offset refuses a body. The other writes that take none ignore one, so a crew that agrees with `{"cents":5000}` agrees to the price that was offered.
 - Accounts have no quotas.
