@@ -1,7 +1,9 @@
 import keys { KeyChecks }
 import tasks
 import server/scenarios
-import ./scenes { add_kit, add_party, support, try_to_book, with_server }
+import ./scenes {
+  add_kit, add_party, batteries, rent, support, try_to_book, with_cast, with_server,
+}
 
 with scenarios
 with Keys, KeyChecks = scenes.test_keys()
@@ -33,6 +35,16 @@ test "a kit isn't booked twice for one time, even by requests that race" {
     statuses = tasks.map_index(2, i => try_to_book(kit, crew, 1 + i, 3).status())
     expect statuses.sorted() == [201, 409]
     expect try_to_book(kit, crew, 3, 5).status() == 201
+  })
+}
+
+test "a rental's dates can be booked again once its return is recorded" {
+  with_cast(cast => {
+    (ann, other) = (rent(cast.ann, cast.crew, [batteries(4)]), add_party("other", "crew"))
+    refusal = try_to_book(ann.kit_id, other, 1, 3)
+    expect refusal.status() == 409 and refusal.text_at("code") == "kit_booked"
+    _ = ann.take_back([batteries(4)])
+    expect try_to_book(ann.kit_id, other, 1, 3).status() == 201
   })
 }
 

@@ -39,6 +39,23 @@ test "a lost lens is settled only when its crew agrees to the price" {
   })
 }
 
+test "an agreement is to the price that was offered, whatever its body says, and it's final" {
+  with_cast(cast => {
+    ann = rent(cast.ann, cast.crew, [batteries(4)])
+    _ = ann.take_back([batteries(2)])
+    offers = [ann.charge(at: 0), ann.charge(at: 1)]
+    agreed = cast.crew.client.post("/charges/1/agree", `{"cents":5000}`)
+    expect agreed.status() == 200 and agreed.text_at("status") == "agreed"
+    expect agreed.int_at("cents") == 9000
+    refusal = cast.ann.decide(offers[0], "withdraw")
+    expect refusal.status() == 409 and refusal.text_at("code") == "wrong_status"
+
+    // A list ignores a filter that it doesn't have.
+    expect column(cast.ann.client, "/charges?status=agreed", "id") == ["1"]
+    expect column(cast.ann.client, "/charges?state=agreed", "id") == ["1", "2"]
+  })
+}
+
 test "a piece isn't charged while it could be in another kit, or once it's found there" {
   with_cast(cast => {
     ann = rent(cast.ann, cast.crew, [batteries(2)])
@@ -66,6 +83,23 @@ test "a piece that turns up withdraws an offer, and reverses a payment" {
     _ = bo.take_back_late([lens("A"), batteries(1)])
     expect ann.shortages() == ["swapped", "paid", "swapped"]
     expect column(support(), "/charges", "status") == ["reversed", "agreed", "withdrawn"]
+  })
+}
+
+test "a stranger's late return reverses a payment, which removing it doesn't bring back" {
+  with_cast(cast => {
+    ann = rent(cast.ann, cast.crew, [lens("A1")])
+    _ = ann.take_back([])
+    expect cast.crew.decide(ann.charge(), "agree").status() == 200
+    cy = rent(cast.cy, add_party("other", "crew"), [batteries(4)])
+    _ = (cy.take_back([batteries(4)]), cy.take_back_late([lens("A1")]))
+    expect ann.shortages() == ["swapped"]
+      and column(support(), "/charges", "status") == ["reversed"]
+    expect column(support(), "/transfers", "from_lender") == ["cy"]
+
+    expect cy.correct("late_return", remove: [lens("A1")]).status() == 200
+    expect ann.shortages() == ["lost"] and column(support(), "/charges", "status") == ["reversed"]
+    expect cast.crew.decide(ann.charge(), "agree").status() == 200
   })
 }
 

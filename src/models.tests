@@ -22,6 +22,15 @@ test "a model is in the catalog once, however it's spelled" {
   })
 }
 
+test "two names that differ only in a dash can't both be in the catalog" {
+  with_server(() => {
+    ann = add_party("ann", "lender").client
+    expect ann.post("/models", `{"name":"XLR 1-5m","tracking":"count"}`).status() == 201
+    refusal = ann.post("/models", `{"name":"XLR 15m","tracking":"count"}`)
+    expect refusal.status() == 409 and refusal.text_at("code") == "name_taken"
+  })
+}
+
 test "a crew reads the catalog, but can't add to it" {
   with_server(() => {
     crew = add_party("crew", "crew").client

@@ -67,3 +67,23 @@ test "a stand-in completes a kit, and leaves its piece unresolved" {
     expect column(support(), pieces_path, "status") == ["lost"]
   })
 }
+
+test "a booking is incomplete only once its kit is back, and not if its lender has the piece" {
+  with_cast(cast => {
+    (holder, is_own) = each((cast.bo, false), (cast.ann, true))
+    (four, a1) = (batteries(4), lens("A1"))
+    (ann, second) = (rent(cast.ann, cast.crew, [four, a1]), rent(holder, cast.crew, [four]))
+    move_clock(day * 4)
+    next = book_kit(cast.ann, ann.kit_id, cast.crew, 10, 12)
+    _ = second.take_back([four, a1])
+    expect second.surpluses() == ["unclaimed"] and column(support(), bookings_path, "id").is_empty()
+
+    _ = ann.take_back([four])
+    if is_own {
+      expect ann.shortages() == ["recovered"] and column(support(), bookings_path, "id").is_empty()
+    } else {
+      expect column(support(), bookings_path, "id") == ["{next.id}"]
+      expect support().get(bookings_path).json_at("items.0.shortage_ids") == "[1]"
+    }
+  })
+}

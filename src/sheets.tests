@@ -1,5 +1,5 @@
 import keys { KeyChecks }
-import server/scenarios
+import server/scenarios { Reply }
 import ./scenes { batteries, book, lens, with_cast }
 
 with scenarios
@@ -29,5 +29,25 @@ test "a sheet has serial numbers where they exist, and counts where they don't" 
     expect shown.int_at("items.size") == 2
     expect shown.int_at("items.0.count") == 999 and shown.text_at("items.1.serial") == "L1"
     expect cast.bo.client.get("/bookings/{rental.id}/sheets").status() == 404
+  })
+}
+
+fn expect_bad_field(reply: Reply, field: Str) {
+  expect reply.status() == 400 and reply.text_at("field") == field
+}
+
+test "a sheet's bounds are checked before its booking's status, and a correction's after it" {
+  with_cast(cast => {
+    (ann, zero) = (book(cast.ann, cast.crew), [batteries(0)])
+    unknown: List<Text> = [`{"model_id":9,"count":1}`]
+    expect_bad_field(ann.take_back(zero), "lines[0].count")
+    for refusal in [ann.take_back(unknown), ann.correct("return", add: zero)] {
+      expect refusal.status() == 409 and refusal.text_at("code") == "wrong_status"
+    }
+
+    expect ann.hand_over([batteries(4)]).status() == 200
+    expect_bad_field(ann.take_back(zero), "lines[0].count")
+    expect_bad_field(ann.take_back(unknown), "lines[0]")
+    expect_bad_field(ann.correct("handover", add: zero), "add[0]")
   })
 }

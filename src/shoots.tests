@@ -38,3 +38,19 @@ test "a loss waits for a kit that went out before its booked start" {
     expect ann.shortages() == ["waiting"] and ann.charge().text_at("code") == "kits_out"
   })
 }
+
+test "a backdated booking holds up a charge until its own lender cancels it" {
+  with_cast(cast => {
+    move_clock(day * 5)
+    ann = rent(cast.ann, cast.crew, [batteries(4)], 5, 7)
+    _ = ann.take_back([batteries(3)])
+    expect ann.shortages() == ["lost"]
+
+    path = "/bookings/{book(cast.cy, cast.crew, 1, 3).id}/cancel"
+    refusal = ann.charge()
+    expect ann.shortages() == ["waiting"]
+    expect refusal.status() == 409 and refusal.text_at("code") == "kits_out"
+    expect cast.ann.client.post(path, "").status() == 404
+    expect cast.cy.client.post(path, "").status() == 200 and ann.shortages() == ["lost"]
+  })
+}
