@@ -7,10 +7,10 @@ import server/http { Created }
 import server/row
 import server/verbs { Verbs }
 import ./access { Crew, Lender, User }
+import ./charge_guards
 import ./inputs { Paging }
 import ./settling { Event }
 import ./shortages
-import ./untangling
 
 pub fn add_routes(edit router: http.Router<Text>) {
   router.change("POST /shortages/:id/charges", offer)
@@ -73,11 +73,7 @@ fn close(edit tx: Tx, user: User, id: Int, status: Status) -> Charge {
 fn advance(edit tx: Tx, user: User, shortage_id: Int, event: Event) {
   shortage = shortages.seen_by(edit tx, user, shortage_id)
   shortages.advance(edit tx, user, shortage, event)
-  if event is not :offer | :agree { return }
-  if untangling.is_with_another_lender(edit tx, shortage)
-      or untangling.is_charged_despite_release(edit tx, shortage) {
-    fail shortages.refused(:was_found)
-  }
+  if event is :offer | :agree { charge_guards.refuse_if_found(edit tx, shortage) }
 }
 
 data Filter is http.Query { status: Status? = none }

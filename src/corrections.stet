@@ -13,9 +13,9 @@ import ./handovers
 import ./inputs { Paging, SentWith }
 import ./pieces { Piece }
 import ./rechecking { Fault }
-import ./returns
 import ./sheets { Kind, Line, WrittenLine }
 import ./shortages
+import ./transfers
 import ./untangling
 
 pub fn add_routes(edit router: http.Router<Text>) {
@@ -61,13 +61,13 @@ fn correct(user: User, edit tx: Tx, id: Int, new: NewCorrection, sent: SentWith)
   // This has to look before rechecking, which may end the very transfer that's open.
   arrived = changes.added.map(change => change.line.piece())
   awaited = if new.sheet == :return_ and not new.besides_transfers {
-    untangling.find_awaited(edit tx, booking, arrived)
+    transfers.find_awaited(edit tx, booking, arrived)
   } else {
     none
   }
 
   recheck(edit tx, booking, changes, correction_id)
-  if awaited is some(at) { fail changes.added[at].at_fault(returns.transfer_open()) }
+  if awaited is some(at) { fail changes.added[at].at_fault(transfers.transfer_open()) }
   if booking.status == :returned { untangling.pair_strays_of(edit tx, booking, :return_) }
   booking
 }

@@ -4,6 +4,9 @@ import server/db_rules
 import server/idempotency_sql
 import ./sheet_checks
 
+// Other writes may have to wait for a large one, so it reads and writes this many pieces at a time.
+pub const batch_size = 100
+
 pub type Migrations {}
 
 // This looks at the returns afresh, so a charge is refused even if pairing has overlooked a piece.

@@ -9,7 +9,7 @@ import ./access { User }
 import ./bookings { Booking }
 import ./pieces { Piece }
 import ./sheets { NewSheet }
-import ./untangling
+import ./sightings
 
 pub fn add_routes(edit router: http.Router<Text>) {
   router.change("POST /bookings/:id/handover", hand_over)
@@ -26,7 +26,7 @@ fn hand_over(user: User, edit tx: Tx, id: Int, sheet: NewSheet) -> Booking {
 
   _ = sheets.record(edit tx, user, booking, :handover, sheet)
   refuse_unavailable_items(edit tx, booking)
-  untangling.note_handover(edit tx, booking)
+  sightings.note_handover(edit tx, booking)
   row.required(tx.execute_one<Booking>("""
     update {own} set status = 'out', handed_over_at = now() where id = {id} returning *
     """))

@@ -4,6 +4,9 @@ import sql { Row }
 // One physical thing. Two with the same model and no serial number are interchangeable.
 pub data Piece is Row { model_id: Int, serial: Text? }
 
+// A shortage or a surplus, as it's first saved.
+pub data PieceOfBooking is Row { booking_id: Int, piece: Piece }
+
 // People copy a serial number with or without its spaces, hyphens and capitals, so only its letters
 // and digits count. Returns none if it has none, or isn't ASCII.
 pub fn plain_serial(written: Str) -> Text? {

@@ -5,13 +5,15 @@ import server/db { Tx }
 import server/row
 import ./access { Shortages }
 import ./bookings { Booking }
-import ./pieces { Piece }
+import ./database
+import ./pieces { Piece, PieceOfBooking }
+import ./refunds
 import ./settling { Case, Event, Refusal, State }
 import ./sheets { Kind }
 import ./shortages { Shortage }
 import ./surpluses
 import ./tracing { Entry, History, Outcome, Stray }
-import ./untangling { Pair, PieceOfBooking }
+import ./untangling { Pair }
 
 // Why a piece can't be corrected. It has `moved_on` if another booking's handover stands in the
 // way, and is `refused` if the correction would undo a confirmed transfer.
@@ -22,7 +24,7 @@ pub type Fault = moved_on(Piece) | refused(Piece, Refusal)
 pub fn recheck(edit tx: Tx, booking: Booking, sheet: Kind, changed: [Piece], correction_id: Int) {
   for run in changed.chunks_by(piece => piece.serial is none) {
     if run[0].serial is not none {
-      for items in run.chunks(untangling.batch_size) {
+      for items in run.chunks(database.batch_size) {
         retrace(edit tx, booking, sheet, items, correction_id)
       }
     } else if booking.status == :returned {
@@ -82,7 +84,7 @@ fn undo(edit tx: Tx, undone: [Undone], correction_id: Int) {
   }
 
   charged = undone.filter(short => short.was_charged)
-  untangling.call_off_charges(edit tx, charged.map(short => short.id))
+  refunds.call_off_charges(edit tx, charged.map(short => short.id))
 }
 
 fn set_status(edit tx: Tx, surplus_ids: [Int], status: surpluses.Status, correction_id: Int) {

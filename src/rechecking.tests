@@ -512,7 +512,7 @@ test "no correction undoes an item's confirmed transfer" {
 
 test "a correction of more items than one batch keeps its lines' order, and names the first fault" {
   with_shoot(cast => {
-    many = List.filled_by(untangling.batch_size + 2, at => lens("N{at}"))
+    many = List.filled_by(database.batch_size + 2, at => lens("N{at}"))
     (ann, bo) =
       (rent(cast.ann, cast.crew, many + [batteries(1)]), rent(cast.bo, cast.crew, [lens("B")]))
     _ = (bo.take_back([lens("B")]), ann.take_back(many + [batteries(1)]))
@@ -520,12 +520,12 @@ test "a correction of more items than one batch keeps its lines' order, and name
     expect ann.shortages("model_id")[..3] == ["2", "1", "2"]
 
     expect bo.correct("return", add: many).status() == 200
-    for at in [untangling.batch_size, untangling.batch_size + 1] {
+    for at in [database.batch_size, database.batch_size + 1] {
       arrival = `{"serial":"N` + "{at}" + `"}`
       expect cast.ann.client.post("/transfers/{at + 2}/confirm", arrival).status() == 204
     }
 
-    field = "remove[{untangling.batch_size}]"
+    field = "remove[{database.batch_size}]"
     expect_refusal(bo.correct("return", remove: many), "already_delivered", field)
   })
 }

@@ -7,10 +7,12 @@ import server/verbs { Verbs }
 import ./access { User }
 import ./bookings { Booking }
 import ./inputs { SentWith }
-import ./pieces { Piece }
+import ./pieces { Piece, PieceOfBooking }
 import ./sheets { NewLateSheet, NewSheet }
 import ./shoots
-import ./untangling { PieceOfBooking }
+import ./sightings
+import ./transfers
+import ./untangling
 
 pub fn add_routes(edit router: http.Router<Text>) {
   router.change("POST /bookings/:id/return", take_back)
@@ -23,11 +25,11 @@ pub fn add_routes(edit router: http.Router<Text>) {
 fn take_back(user: User, edit tx: Tx, id: Int, sheet: NewSheet) -> Booking {
   booking = bookings.to_record(edit tx, user, id, :out)
   came_back = sheets.record(edit tx, user, booking, :return_, sheet)
-  untangling.note_sightings(edit tx, came_back)
+  sightings.note_return(edit tx, came_back)
   differences = pieces.compare(sheets.pieces_of(edit tx, booking, :handover), came_back)
   _ = tx.insert_all(access.all_shortages(), rows_of(booking, differences.short))
   _ = tx.insert_all(access.all_surpluses(), rows_of(booking, differences.surplus))
-  untangling.note_items_held_elsewhere(edit tx, booking)
+  sightings.note_items_held_elsewhere(edit tx, booking)
 
   shoot_id = shoots.join(edit tx, booking)
   returned = row.required(tx.execute_one<Booking>("""
@@ -53,11 +55,11 @@ fn take_back_late(
   use_key(edit tx, user, booking, sent.idempotency_key)
   came_back = sheets.record(edit tx, user, booking, :late_return, NewSheet { lines: sheet.lines })
   if not sheet.besides_transfers
-      and untangling.find_awaited(edit tx, booking, came_back) is not none {
-    fail transfer_open()
+      and transfers.find_awaited(edit tx, booking, came_back) is not none {
+    fail transfers.transfer_open()
   }
 
-  untangling.note_sightings(edit tx, came_back)
+  sightings.note_return(edit tx, came_back)
   _ = tx.insert_all(access.all_surpluses(), rows_of(booking, came_back))
   untangling.pair_strays_of(edit tx, booking, :late_return)
   booking
@@ -74,16 +76,6 @@ fn use_key(edit tx: Tx, user: User, booking: Booking, key: Str) {
   if added is none {
     fail error.conflict("A late return with that key is recorded already.", code: "already_done")
   }
-}
-
-// The sheets can't tell which counted piece has arrived. If it's a transfer's, it has canceled a
-// shortage already, and as a new surplus it would cancel a second.
-pub fn transfer_open() -> error.Error {
-  otherwise: error.Sentence = "If it isn't, send this again with besides_transfers set to true."
-  error.conflict(
-    "A counted piece is on its way. If this is that piece, confirm its transfer. {otherwise}",
-    code: "transfer_open",
-  )
 }
 
 fn rows_of(booking: Booking, found: [Piece]) -> List<PieceOfBooking> {

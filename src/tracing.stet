@@ -1,5 +1,5 @@
 // Works out an item's shortages and surpluses from every sheet that has its serial number. They're
-// what untangling would have made of those sheets, one at a time, if they'd been right at first.
+// what recording those sheets one at a time would have given, if they'd been right at first.
 import sql { Row }
 import ./sheets { Kind }
 import ./surpluses { Status }

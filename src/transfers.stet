@@ -6,9 +6,11 @@ import server/db { Page, Tx }
 import server/http
 import server/verbs { Verbs }
 import ./access { Lender, Shortages, Support, User }
+import ./bookings { Booking }
 import ./inputs { Paging }
 import ./pieces { Piece }
 import ./sheets { WrittenSerial }
+import ./shoots
 import ./shortages { Shortage }
 
 pub fn add_routes(edit router: http.Router<Text>) {
@@ -67,6 +69,36 @@ fn confirm(lender: Lender, edit tx: Tx, id: Int, arrival: Arrival) {
     where id in (select short.surplus_id from {own} short where short.id = {id})
     """)
 }
+
+// ## Pieces that are on their way
+
+// Returns the position of the first counted piece that the booking's lender is waiting for one
+// like, in its shoot.
+pub fn find_awaited(edit tx: Tx, booking: Booking, arrived: [Piece]) -> Int? {
+  model_ids = arrived.filter(piece => piece.serial is none).map(piece => piece.model_id)
+  if model_ids.is_empty() { return none }
+  shoot_ids = shoots.linked_ids(edit tx, booking)
+  awaited = Set.of(tx.all<Int>("""
+    select distinct short.model_id from {access.all_shortages()} short
+    join {access.all_bookings()} home on home.id = short.booking_id
+    where short.state = 'found' and short.model_id = any({model_ids})
+      and home.lender_id = {booking.lender_id} and home.shoot_id = any({shoot_ids})
+    """))
+
+  arrived.find_where(piece => awaited.has(piece.model_id))
+}
+
+// The sheets can't tell which counted piece has arrived. If it's a transfer's, it has canceled a
+// shortage already, and as a new surplus it would cancel a second.
+pub fn transfer_open() -> error.Error {
+  otherwise: error.Sentence = "If it isn't, send this again with besides_transfers set to true."
+  error.conflict(
+    "A counted piece is on its way. If this is that piece, confirm its transfer. {otherwise}",
+    code: "transfer_open",
+  )
+}
+
+// ## Offsets
 
 data Offset is Json { against_id: Int }
 data NoFields is Json {}
