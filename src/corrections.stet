@@ -68,7 +68,7 @@ fn correct(user: User, edit tx: Tx, id: Int, new: NewCorrection, sent: SentWith)
 
   recheck(edit tx, booking, changes, correction_id)
   if awaited is some(at) { fail changes.added[at].at_fault(transfers.transfer_open()) }
-  if booking.status == :returned { untangling.pair_strays_of(edit tx, booking, :return_) }
+  if booking.status == :returned { untangling.pair_strays_of(edit tx, booking) }
   booking
 }
 

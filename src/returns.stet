@@ -38,7 +38,7 @@ fn take_back(user: User, edit tx: Tx, id: Int, sheet: NewSheet) -> Booking {
     where id = {id} returning *
     """))
 
-  untangling.pair_strays_of(edit tx, returned, :return_)
+  untangling.pair_strays_of(edit tx, returned)
   returned
 }
 
@@ -61,7 +61,7 @@ fn take_back_late(
 
   sightings.note_return(edit tx, came_back)
   _ = tx.insert_all(access.all_surpluses(), rows_of(booking, came_back))
-  untangling.pair_strays_of(edit tx, booking, :late_return)
+  untangling.pair_strays_of(edit tx, booking, goes_first: true)
   booking
 }
 

@@ -9,18 +9,21 @@ import ./pairing { Stray }
 import ./pieces { Piece, PieceOfBooking }
 import ./refunds
 import ./settling { State }
-import ./sheets
 import ./shoots
 import ./shortages { Shortage }
 import ./surpluses
 
-data Open is Row { shortage: Shortage, lender_id: Int, shoot_id: Int?, paid_cents: Int? }
+// A shortage that no surplus cancels. It only has a price if it's paid for.
+data OpenShortage is Row { shortage: Shortage, lender_id: Int, shoot_id: Int?, paid_cents: Int? }
+
+// A surplus that cancels no shortage.
 data Spare is Row { id: Int, piece: Piece, lender_id: Int, shoot_id: Int? }
 
 // Call this in the transaction that adds a booking's shortages or surpluses. Pairs that were made
-// before are left alone, since those pieces may be on their way.
-pub fn pair_strays_of(edit tx: Tx, booking: Booking, sheet: sheets.Kind) {
-  (open, unclaimed) = load_strays(edit tx, booking, sheet)
+// before are left alone, since those pieces may be on their way. With `goes_first`, this booking's
+// shortages are ahead of all the others.
+pub fn pair_strays_of(edit tx: Tx, booking: Booking, goes_first: Bool = false) {
+  (open, unclaimed) = load_strays(edit tx, booking, goes_first)
   left = pair_with(edit tx, open, unclaimed)
 
   // A release rested on the sheets as they stood, so a counted piece's gives way to any shortage in
@@ -33,13 +36,13 @@ pub fn pair_strays_of(edit tx: Tx, booking: Booking, sheet: sheets.Kind) {
 }
 
 // Returns the shortages that none of these spares cancels.
-fn pair_with(edit tx: Tx, open: [Open], spares: [Spare]) -> List<Open> {
+fn pair_with(edit tx: Tx, open: [OpenShortage], spares: [Spare]) -> List<OpenShortage> {
   partners = pairing.pair_up(
     open.map(each => stray(each.shortage.piece, each.lender_id, each.shoot_id)),
     spares.map(each => stray(each.piece, each.lender_id, each.shoot_id)),
   )
 
-  var pairs = List<Pair>(), left = List<Open>()
+  var pairs = List<Pair>(), left = List<OpenShortage>()
   for at, short in open {
     if partners[at] is some(to) {
       surplus = spares[to]
@@ -59,7 +62,11 @@ fn pair_with(edit tx: Tx, open: [Open], spares: [Spare]) -> List<Open> {
   left
 }
 
-fn load_strays(edit tx: Tx, booking: Booking, sheet: sheets.Kind) -> (List<Open>, List<Spare>) {
+fn load_strays(
+  edit tx: Tx,
+  booking: Booking,
+  goes_first: Bool,
+) -> (List<OpenShortage>, List<Spare>) {
   booking_ids = shoots.booking_ids(edit tx, booking.id.value)
   serials =
     tx.all<Text?>("select serial from {access.lines_of(booking.id)} line where serial is not null")
@@ -74,18 +81,17 @@ fn load_strays(edit tx: Tx, booking: Booking, sheet: sheets.Kind) -> (List<Open>
       """)
     .read_only()
 
-  // A late return settles its own booking's shortages first. One that's paid for comes last, since
-  // its lender isn't waiting for it. Of the rest, the kit that's needed soonest goes first.
-  is_late = sheet == :late_return
+  // One that's paid for comes last, since its lender isn't waiting for it. Of the rest, the kit
+  // that's needed soonest goes first.
   upcoming = bookings.upcoming(access.all_bookings().read_only())
-  in_line = tx.all<Open>("""
+  in_line = tx.all<OpenShortage>("""
     select shortage.*, home.lender_id, home.shoot_id,
       case when shortage.state = 'paid' then (
         select paid.cents from {access.all_charges()} paid
         where paid.shortage_id = shortage.id and paid.status = 'agreed') end as paid_cents
     from {shortages.with_waits(unexplained)} shortage
     join {access.all_bookings()} home on home.id = shortage.booking_id
-    order by ({is_late} and shortage.booking_id = {booking.id}) desc, shortage.state = 'paid',
+    order by ({goes_first} and shortage.booking_id = {booking.id}) desc, shortage.state = 'paid',
       (select min(next.starts_at) from {upcoming} next
         where next.kit_id = home.kit_id and not shortage.has_stand_in) nulls last,
       shortage.id
@@ -98,28 +104,29 @@ fn load_strays(edit tx: Tx, booking: Booking, sheet: sheets.Kind) -> (List<Open>
 }
 
 // A booking's paid shortages of one piece only trade places with each other, so that their prices
-// don't decide which booking gets a surplus.
-fn dearest_first(in_line: [Open]) -> List<Open> {
-  var stacks = Map<PieceOfBooking, List<Open>>()
-  for short in in_line.reversed().sorted_by(each => each.paid_cents else 0) {
-    if short.paid_cents is not none { stacks.get_or_insert(short.of(), []).push(short) }
+// don't decide which booking gets a surplus. The sort is stable, so equal prices keep their order.
+fn dearest_first(in_line: [OpenShortage]) -> List<OpenShortage> {
+  var paid_places = Map<PieceOfBooking, List<Int>>()
+  for at, each in in_line {
+    if each.paid_cents is none { continue }
+    key = PieceOfBooking { booking_id: each.shortage.booking_id, piece: each.shortage.piece }
+    paid_places.get_or_insert(key, []).push(at)
   }
 
-  in_line.map(short => {
-    if short.paid_cents is none { return short }
-    stacks[short.of()].pop() else panic("each paid shortage was stacked")
-  })
-}
+  var reordered = copy in_line
+  for _, places in paid_places {
+    by_price = places.sorted_by(at => -(in_line[at].paid_cents else panic("it's paid for")))
+    for rank, at in places { reordered[at] = in_line[by_price[rank]] }
+  }
 
-fn Open.of(self) -> PieceOfBooking {
-  PieceOfBooking { booking_id: @shortage.booking_id, piece: @shortage.piece }
+  reordered
 }
 
 // Late returns let a lender add any number of spares. So this takes only each lender's oldest, and
 // no more of a model than are missing.
 fn spares_for(
   edit tx: Tx,
-  open: [Open],
+  open: [OpenShortage],
   rows: sql.Rows<Surpluses>,
   booking_ids: [Int],
 ) -> List<Spare> {

@@ -346,7 +346,7 @@ test "a return loads only the spares that its shoot's shortages could take" (
         battery = PieceOfBooking { booking_id: 1, piece: Piece { model_id: 1, serial: none } }
         _ = tx.insert_all(access.all_shortages(), List.filled(lack, battery))
         booking = tx.find<Booking>(access.all_bookings(), 1) else panic("it was just returned")
-        load_strays(edit tx, booking, :return_)
+        load_strays(edit tx, booking, goes_first: false)
       })
 
       expect open.size == 1 + lack and unclaimed.size == 2 * min(pile, lack)
