@@ -12,10 +12,11 @@ import ./bookings { Booking }
 import ./handovers
 import ./inputs { Paging, SentWith }
 import ./pieces { Piece }
-import ./rechecking { Fault }
+import ./rechecking
 import ./sheets { Kind, Line, WrittenLine }
 import ./shortages
 import ./transfers
+import ./undoing { Fault }
 import ./untangling
 
 pub fn add_routes(edit router: http.Router<Text>) {

@@ -21,38 +21,38 @@ pub data History {
   released: Set<Int>,        // the bookings whose surplus of it support released
 }
 
-// `cancels` is the booking whose shortage it cancels.
-pub data Stray { booking_id: Int, status: Status, cancels: Int? = none }
+// A surplus that the sheets give. `cancels` is the booking whose shortage it cancels.
+pub data TracedSurplus { booking_id: Int, status: Status, cancels: Int? = none }
 
 // `short` has the bookings that came back without the item. `owing` counts those that it's still
 // out with or missing from.
-pub data Outcome { short: List<Int> = [], strays: List<Stray> = [], owing: Int = 0 }
+pub data Outcome { short: List<Int> = [], surpluses: List<TracedSurplus> = [], owing: Int = 0 }
 
 pub fn History.outcome(self) -> Outcome {
   (lent, in_bag) = (@bookings_with(:handover), @bookings_with(:return_))
   var outcome = Outcome {}
   for at, sent in @entries {
     if sent.sheet != :handover or in_bag.has(sent.booking_id) { continue }
-    var trail = List<Stray>()
+    var trail = List<TracedSurplus>()
     if sent.returned_at is some(returned_at) {
       outcome.short.push(sent.booking_id)
       trail = @trail(at, returned_at)
     }
 
     if trail.last()?.status != :delivered { outcome.owing += 1 }
-    outcome.strays.append(trail)
+    outcome.surpluses.append(trail)
   }
 
-  claimed = Set.of(outcome.strays.map(stray => stray.booking_id))
+  claimed = Set.of(outcome.surpluses.map(surplus => surplus.booking_id))
   for at, seen in @entries {
     booking_id = seen.booking_id
     is_surplus = seen.sheet == :late_return or not lent.has(booking_id)
     if not is_surplus { continue }
     if @released.has(booking_id) {
-      outcome.strays.push(Stray { booking_id, status: :released })
+      outcome.surpluses.push(TracedSurplus { booking_id, status: :released })
     } else if not claimed.has(booking_id) {
       has_moved = @entries[at + 1..].any(later => later.outdates(seen))
-      outcome.strays.push(Stray {
+      outcome.surpluses.push(TracedSurplus {
         booking_id,
         status: if has_moved { :seen_elsewhere } else { :unclaimed },
       })
@@ -91,25 +91,28 @@ fn Entry.outdates(self, seen: Entry) -> Bool {
 
 // The surpluses that a shortage is paired with in turn: where the item was last seen when its kit
 // came back, and then each later sighting until its lender has it.
-fn History.trail(self, sent_at: Int, returned_at: Moment) -> List<Stray> {
+fn History.trail(self, sent_at: Int, returned_at: Moment) -> List<TracedSurplus> {
   sent = @entries[sent_at]
   giver = @confirmed.get(sent.booking_id)
   givers = Set.of(@confirmed.values())
-  var trail = List<Stray>()
+  var trail = List<TracedSurplus>()
   for at, seen in @entries {
     if seen.sheet == :handover { continue }
     if at < sent_at or seen.recorded_at <= returned_at {
       trail.clear()
     } else if edit trail.last() is some(previous) {
       if previous.status == :delivered { break }
-      previous = Stray { booking_id: previous.booking_id, status: :seen_elsewhere }
+      previous = TracedSurplus { booking_id: previous.booking_id, status: :seen_elsewhere }
     }
 
-    found = Stray { booking_id: seen.booking_id, status: :owed, cancels: sent.booking_id }
-    if giver == seen.booking_id { return trail + [Stray { ..found, status: :delivered }] }
+    found = TracedSurplus { booking_id: seen.booking_id, status: :owed, cancels: sent.booking_id }
+    if giver == seen.booking_id {
+      return trail + [TracedSurplus { ..found, status: :delivered }]
+    }
+
     if at < sent_at and sent.outdates(seen) { continue }
     if seen.lender_id == sent.lender_id and giver is none {
-      trail.push(Stray { ..found, status: :delivered })
+      trail.push(TracedSurplus { ..found, status: :delivered })
     } else if not givers.has(seen.booking_id) {
       trail.push(found)
     }

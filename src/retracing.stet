@@ -1,0 +1,215 @@
+// After a correction, makes the stored shortages and surpluses of its items what src/tracing.stet
+// says that they should be.
+import sql { Row }
+import server/db { Tx }
+import ./access { Shortages }
+import ./bookings { Booking }
+import ./pieces { Piece, PieceOfBooking }
+import ./sheets { Kind }
+import ./shortages { Shortage }
+import ./surpluses
+import ./tracing { Entry, History, Outcome, TracedSurplus }
+import ./undoing { Fault, StoredShortage, UndoneShortage }
+import ./untangling { Pair }
+
+// A surplus that isn't voided.
+data StoredSurplus is Row {
+  id: Int,
+  booking_id: Int,
+  piece: Piece,
+  state: surpluses.Status,
+  cancels: Int?,
+}
+
+fn StoredSurplus.traced(self) -> TracedSurplus {
+  TracedSurplus { booking_id: @booking_id, status: @state, cancels: @cancels }
+}
+
+// What's stored about one item.
+data Trace {
+  shortages: List<StoredShortage> = [],
+  surpluses: List<StoredSurplus> = [],
+  entries: List<Entry> = [],
+}
+
+// A surplus that the sheets give, and that isn't stored just so. It has no id if it's a new one.
+data WantedSurplus { item: Piece, traced: TracedSurplus, surplus_id: Int? }
+
+// What has to change for some items.
+data Mends {
+  undone_shortages: List<UndoneShortage> = [],
+  new_shortages: List<PieceOfBooking> = [],
+  wanted: List<WantedSurplus> = [],
+  voided_surplus_ids: List<Int> = [],
+}
+
+// An item's sightings on other bookings may count again, or no longer, so this goes over them all.
+pub fn retrace(edit tx: Tx, booking: Booking, sheet: Kind, items: [Piece], correction_id: Int) {
+  var mends = Mends {}
+  for item, trace in traces_of(edit tx, items) {
+    history = trace.history()
+    outcome = history.outcome()
+
+    // An item is out or missing on one booking at a time.
+    if outcome.owing > 1 { fail Fault.moved_on(item) }
+
+    // If it came home in another kit and was lent again, this return would pass for a sighting
+    // during that next rental.
+    if sheet == :return_
+        and trace.came_home_in(booking) is some(other_kit)
+        and history.was_lent_after(other_kit) {
+      fail Fault.moved_on(item)
+    }
+
+    if sheet == :handover and history.lent_what_it_gave(booking.id.value) {
+      fail Fault.refused(item, :already_delivered)
+    }
+
+    mends.add(item, trace, outcome)
+  }
+
+  undoing.undo_shortages(edit tx, mends.undone_shortages, correction_id)
+  _ = tx.insert_all(access.all_shortages(), mends.new_shortages)
+  save_wanted(edit tx, mends.wanted, correction_id)
+  undoing.set_surplus_status(edit tx, mends.voided_surplus_ids, :voided, correction_id)
+}
+
+fn Mends.add(edit self, item: Piece, trace: Trace, outcome: Outcome) {
+  // A surplus that the sheets still give just as it is stays untouched, and so does its pair.
+  var unstored = copy outcome.surpluses, stale = List<StoredSurplus>()
+  for surplus in trace.surpluses {
+    if unstored.find(surplus.traced()) is some(at) {
+      _ = unstored.remove(at)
+    } else {
+      stale.push(surplus)
+    }
+  }
+
+  for short in trace.shortages {
+    if not outcome.short.has(short.booking_id) {
+      @undone_shortages.push(short.undone_by(:void))
+    } else if stale.any(surplus => short.surplus_id == surplus.id) {
+      @undone_shortages.push(short.undone_by(:unpair))
+    }
+  }
+
+  for booking_id in outcome.short {
+    if trace.shortages.any(short => short.booking_id == booking_id) { continue }
+    @new_shortages.push(PieceOfBooking { booking_id, piece: item })
+  }
+
+  for traced in unstored {
+    same =
+      stale.find_where(each => each.booking_id == traced.booking_id and each.state != :released)
+    surplus_id = if same is some(at) { some(stale.remove(at).id) } else { none }
+    @wanted.push(WantedSurplus { item, traced, surplus_id })
+  }
+
+  @voided_surplus_ids.extend(stale.map(surplus => surplus.id))
+}
+
+// Call this once the items' shortages are as the sheets give them.
+fn save_wanted(edit tx: Tx, wanted: [WantedSurplus], correction_id: Int) {
+  if wanted.is_empty() { return }
+  var new_ids = add_surpluses(edit tx, wanted.filter(each => each.surplus_id is none)).reversed()
+  rows = shortages_of(wanted.map(each => each.item)).where("state <> 'voided'").read_only()
+  open = Map.of(
+    tx.all<Shortage>("select * from {shortages.with_waits(rows)} short"),
+    short => ((short.booking_id, short.piece), short),
+  )
+
+  var ids_by_status = Map<surpluses.Status, List<Int>>(), pairs = List<Pair>()
+  for each in wanted {
+    (item, traced) = (each.item, each.traced)
+    surplus_id = each.surplus_id else new_ids.pop() else panic("each new surplus has an id")
+    ids_by_status.get_or_insert(traced.status, []).push(surplus_id)
+    if traced.cancels is some(booking_id) {
+      short = open[(booking_id, item)]
+      pairs.push(Pair { short, surplus_id, piece: item, is_own: traced.status == :delivered })
+    }
+  }
+
+  for status, ids in ids_by_status {
+    undoing.set_surplus_status(edit tx, ids, status, correction_id)
+  }
+
+  untangling.save_pairs(edit tx, pairs)
+}
+
+// Returns their ids, in the same order.
+fn add_surpluses(edit tx: Tx, new: [WantedSurplus]) -> List<Int> {
+  if new.is_empty() { return [] }
+  (model_ids, serials) = pieces.columns(new.map(each => each.item))
+  tx.execute_all<Int>("""
+    insert into {access.all_surpluses()} (booking_id, model_id, serial)
+    select booking_id, model_id, serial
+    from unnest({new.map(each => each.traced.booking_id)}::int8[], {model_ids}::int8[], {serials}::text[])
+      with ordinality as added (booking_id, model_id, serial, place)
+    order by place returning id
+    """)
+    .sorted()
+}
+
+fn shortages_of(items: [Piece]) -> sql.Writable<Shortages, sql.Everyone> {
+  (model_ids, serials) = pieces.columns(items)
+  access.all_shortages().where("""
+    serial is not null
+      and (model_id, serial) in (select * from unnest({model_ids}::int8[], {serials}::text[]))
+    """)
+}
+
+data EntryOf is Row { item: Piece, entry: Entry }
+
+// The map is in the order of `items`.
+fn traces_of(edit tx: Tx, items: [Piece]) -> Map<Piece, Trace> {
+  var traces = Map.of(items, item => (item, Trace {}))
+  for short in tx.all<StoredShortage>(
+    "select * from {undoing.stored_shortages(shortages_of(items))} short order by id"
+  ) {
+    traces[short.piece].shortages.push(short)
+  }
+
+  (model_ids, serials) = pieces.columns(items)
+  for surplus in tx.all<StoredSurplus>("""
+    select extra.id, extra.booking_id, extra.model_id, extra.serial, extra.state,
+      short.booking_id as cancels
+    from {access.all_surpluses()} extra
+    left join {access.all_shortages()} short on short.surplus_id = extra.id
+    where extra.state <> 'voided' and extra.serial is not null and (extra.model_id, extra.serial) in (
+      select * from unnest({model_ids}::int8[], {serials}::text[]))
+    order by extra.id
+    """) {
+    traces[surplus.piece].surpluses.push(surplus)
+  }
+
+  for line in tx.all<EntryOf>("""
+    select line.model_id, line.serial, line.sheet, line.recorded_at, line.booking_id,
+      booking.lender_id, booking.returned_at,
+      least(booking.starts_at, booking.handed_over_at) as began_at
+    from {access.all_lines()} line join {access.all_bookings()} on booking.id = line.booking_id
+    where line.serial is not null and (line.model_id, line.serial) in (
+      select * from unnest({model_ids}::int8[], {serials}::text[]))
+    order by line.turn, line.recorded_at, line.id
+    """) {
+    traces[line.item].entries.push(line.entry)
+  }
+
+  traces
+}
+
+// Returns the lender's own booking whose surplus recovered this one's shortage.
+fn Trace.came_home_in(self, booking: Booking) -> Int? {
+  short = try @shortages.first_where(short => short.booking_id == booking.id.value)
+  if short.state == :recovered and not short.is_confirmed { short.found_in } else { none }
+}
+
+fn Trace.history(self) -> History {
+  var confirmed = Map<Int, Int>()
+  for short in @shortages {
+    if short.is_confirmed and short.found_in is some(giver) { confirmed[short.booking_id] = giver }
+  }
+
+  released =
+    @surpluses.filter(surplus => surplus.state == :released).map(surplus => surplus.booking_id)
+  History { entries: @entries, confirmed, released: Set.of(released) }
+}
