@@ -8,11 +8,11 @@ limits src/main.stet
   // One file says which rows a statement can reach. Only the modules that compare or show several
   // lenders' rentals may ask it for everyone's.
   only src/access may use server/tables
-  only src/handovers, src/overview, src/retracing, src/shoots, src/sightings, src/transfers, src/undoing, src/untangling may use src/access.all_bookings
-  only src/handovers, src/retracing, src/sightings may use src/access.all_lines
+  only src/handovers, src/obstacles, src/overview, src/retracing, src/shoots, src/sightings, src/transfers, src/undoing, src/untangling may use src/access.all_bookings
+  only src/handovers, src/obstacles, src/retracing, src/sightings may use src/access.all_lines
   only src/corrections may use src/access.all_written_lines
   only src/overview, src/transfers may use src/access.all_names
-  only src/charge_guards, src/handovers, src/overview, src/recounting, src/retracing, src/returns, src/sightings, src/transfers, src/undoing, src/untangling may use src/access.all_shortages
+  only src/charge_guards, src/handovers, src/obstacles, src/overview, src/recounting, src/retracing, src/returns, src/sightings, src/transfers, src/undoing, src/untangling may use src/access.all_shortages
   only src/charge_guards, src/recounting, src/retracing, src/returns, src/sightings, src/transfers, src/undoing, src/untangling may use src/access.all_surpluses
   only src/recounting, src/refunds, src/untangling may use src/access.all_charges
   only src/undoing, src/untangling may use src/refunds.stet

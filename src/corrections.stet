@@ -9,15 +9,11 @@ import server/row
 import server/verbs { Verbs }
 import ./access { User }
 import ./bookings { Booking }
-import ./handovers
 import ./inputs { Paging, SentWith }
+import ./obstacles { Fault }
 import ./pieces { Piece }
-import ./rechecking
+import ./rechecking { SavedCorrection }
 import ./sheets { Kind, Line, WrittenLine }
-import ./shortages
-import ./transfers
-import ./undoing { Fault }
-import ./untangling
 
 pub fn add_routes(edit router: http.Router<Text>) {
   router.change("POST /bookings/:id/corrections", correct, key: :required)
@@ -41,6 +37,14 @@ data Changes { sheet: Kind, removed: List<Change>, added: List<Change> }
 
 fn Change.at_fault(self, e: error.Error) -> error.Error { error.with_field(e, @field) }
 
+// Names the first line that has the fault's piece.
+fn Changes.blame(self, fault: Fault) -> error.Error {
+  lines = @removed + @added
+  change = lines.first_where(each => each.line.piece() == fault.piece)
+    else panic("only the changed pieces are rechecked")
+  change.at_fault(fault.refusal)
+}
+
 // The refusals come in the order that README.md lists, and each rolls back what was written.
 fn correct(user: User, edit tx: Tx, id: Int, new: NewCorrection, sent: SentWith) -> Booking {
   booking = error.found(tx.find_for_update<Booking>(access.bookings_recorded_by(user), id))
@@ -57,19 +61,16 @@ fn correct(user: User, edit tx: Tx, id: Int, new: NewCorrection, sent: SentWith)
   remove_lines(edit tx, booking, changes, correction_id)
   refuse_bad_sheet(edit tx, booking, changes)
   add_lines(edit tx, user, booking, changes, correction_id, recorded_at)
-  refuse_items_elsewhere(edit tx, booking, changes, correction_id)
 
-  // This has to look before rechecking, which may end the very transfer that's open.
-  arrived = changes.added.map(change => change.line.piece())
-  awaited = if new.sheet == :return_ and not new.besides_transfers {
-    transfers.find_awaited(edit tx, booking, arrived)
-  } else {
-    none
+  saved = SavedCorrection {
+    id: correction_id,
+    sheet: new.sheet,
+    removed: changes.removed.map(change => change.line.piece()),
+    added: changes.added.map(change => change.line.piece()),
+    besides_transfers: new.besides_transfers,
   }
 
-  recheck(edit tx, booking, changes, correction_id)
-  if awaited is some(at) { fail changes.added[at].at_fault(transfers.transfer_open()) }
-  if booking.status == :returned { untangling.pair_strays_of(edit tx, booking) }
+  rechecking.recheck(edit tx, booking, saved) catch Fault(fault) { fail changes.blame(fault) }
   booking
 }
 
@@ -226,46 +227,6 @@ fn turn_of(edit tx: Tx, booking: Booking, sheet: Kind, recorded_at: Moment) -> I
       or (booking_id = {booking.id} and sheet = 'handover'))
     order by id desc limit 1
     """))
-}
-
-fn refuse_items_elsewhere(edit tx: Tx, booking: Booking, changes: Changes, correction_id: Int) {
-  others = Map.of(handovers.elsewhere(edit tx, booking, correction_id), each => (each.item, each))
-  if changes.sheet == :handover {
-    for change in changes.added {
-      if others.get(change.line.piece())?.is_out == true {
-        fail change.at_fault(handovers.item_out())
-      }
-    }
-
-    for change in changes.added {
-      if others.get(change.line.piece())?.is_missing == true {
-        fail change.at_fault(handovers.item_missing())
-      }
-    }
-  }
-
-  for change in changes.removed + changes.added {
-    if others.get(change.line.piece())?.has_moved_on == true { fail change.at_fault(moved_on()) }
-  }
-}
-
-fn moved_on() -> error.Error {
-  error.conflict("That item has gone out on another booking since.", code: "moved_on")
-}
-
-fn recheck(edit tx: Tx, booking: Booking, changes: Changes, correction_id: Int) {
-  var first_changes = Map<Piece, Change>()
-  for change in changes.removed + changes.added {
-    _ = first_changes.get_or_insert(change.line.piece(), change)
-  }
-
-  changed = first_changes.keys()
-  rechecking.recheck(edit tx, booking, changes.sheet, changed, correction_id) catch Fault(fault) {
-    fail match fault {
-      :moved_on(piece) => first_changes[piece].at_fault(moved_on())
-      :refused(piece, refusal) => first_changes[piece].at_fault(shortages.refused(refusal))
-    }
-  }
 }
 
 data Correction is Json {

@@ -72,31 +72,3 @@ pub fn items_out() -> sql.Rows<Piece> {
     where line.sheet = 'handover' and line.serial is not null and booking.status = 'out'
     """
 }
-
-// What the handovers of other bookings say about an item that's being corrected.
-pub data Elsewhere is Row { item: Piece, is_out: Bool, is_missing: Bool, has_moved_on: Bool }
-
-// A slip is often noticed after the kit has gone out again. So for an item that's added to the
-// handover of a booking which returned it, this leaves out the handovers after that return.
-pub fn elsewhere(edit tx: Tx, booking: Booking, correction_id: Int) -> List<Elsewhere> {
-  tx.all<Elsewhere>("""
-    select line.model_id, line.serial,
-      coalesce(bool_or(other.status = 'out'), false) as is_out,
-      coalesce(bool_or(short.booking_id = other.id), false) as is_missing,
-      coalesce(bool_or((sent.turn, sent.recorded_at)
-        > (coalesce(line.sheet_turn, line.id), line.recorded_at)), false) as has_moved_on
-    from {access.written_lines_of(booking.id)} line
-    join {access.all_lines()} sent on sent.model_id = line.model_id and sent.serial = line.serial
-      and sent.sheet = 'handover' and sent.booking_id <> line.booking_id
-    join {access.all_bookings()} other on other.id = sent.booking_id
-    left join {access.all_shortages()} short on short.model_id = line.model_id
-      and short.serial = line.serial and short.state not in ('recovered', 'voided')
-    where line.correction_id = {correction_id}
-      and not (line.sheet = 'handover' and line.removed = 0 and exists (
-        select 1 from {access.lines_of(booking.id)} back
-        where back.model_id = line.model_id and back.serial = line.serial
-          and back.sheet <> 'handover'
-          and (back.turn, back.recorded_at) < (sent.turn, sent.recorded_at)))
-    group by line.model_id, line.serial
-    """)
-}

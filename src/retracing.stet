@@ -4,12 +4,13 @@ import sql { Row }
 import server/db { Tx }
 import ./access { Shortages }
 import ./bookings { Booking }
+import ./obstacles
 import ./pieces { Piece, PieceOfBooking }
 import ./sheets { Kind }
 import ./shortages { Shortage }
 import ./surpluses
 import ./tracing { Entry, History, Outcome, TracedSurplus }
-import ./undoing { Fault, StoredShortage, UndoneShortage }
+import ./undoing { StoredShortage, UndoneShortage }
 import ./untangling { Pair }
 
 // A surplus that isn't voided.
@@ -49,22 +50,7 @@ pub fn retrace(edit tx: Tx, booking: Booking, sheet: Kind, items: [Piece], corre
   for item, trace in traces_of(edit tx, items) {
     history = trace.history()
     outcome = history.outcome()
-
-    // An item is out or missing on one booking at a time.
-    if outcome.owing > 1 { fail Fault.moved_on(item) }
-
-    // If it came home in another kit and was lent again, this return would pass for a sighting
-    // during that next rental.
-    if sheet == :return_
-        and trace.came_home_in(booking) is some(other_kit)
-        and history.was_lent_after(other_kit) {
-      fail Fault.moved_on(item)
-    }
-
-    if sheet == :handover and history.lent_what_it_gave(booking.id.value) {
-      fail Fault.refused(item, :already_delivered)
-    }
-
+    obstacles.check_history(item, booking.id.value, sheet, history, outcome)
     mends.add(item, trace, outcome)
   }
 
@@ -197,19 +183,18 @@ fn traces_of(edit tx: Tx, items: [Piece]) -> Map<Piece, Trace> {
   traces
 }
 
-// Returns the lender's own booking whose surplus recovered this one's shortage.
-fn Trace.came_home_in(self, booking: Booking) -> Int? {
-  short = try @shortages.first_where(short => short.booking_id == booking.id.value)
-  if short.state == :recovered and not short.is_confirmed { short.found_in } else { none }
-}
-
 fn Trace.history(self) -> History {
-  var confirmed = Map<Int, Int>()
+  var confirmed = Map<Int, Int>(), came_home = Map<Int, Int>()
   for short in @shortages {
-    if short.is_confirmed and short.found_in is some(giver) { confirmed[short.booking_id] = giver }
+    found_in = short.found_in else continue
+    if short.is_confirmed {
+      confirmed[short.booking_id] = found_in
+    } else if short.state == :recovered {
+      came_home[short.booking_id] = found_in
+    }
   }
 
   released =
     @surpluses.filter(surplus => surplus.state == :released).map(surplus => surplus.booking_id)
-  History { entries: @entries, confirmed, released: Set.of(released) }
+  History { entries: @entries, confirmed, came_home, released: Set.of(released) }
 }

@@ -55,7 +55,7 @@ fn take_back_late(
   use_key(edit tx, user, booking, sent.idempotency_key)
   came_back = sheets.record(edit tx, user, booking, :late_return, NewSheet { lines: sheet.lines })
   if not sheet.besides_transfers
-      and transfers.find_awaited(edit tx, booking, came_back) is not none {
+      and transfers.first_awaited(edit tx, booking, came_back) is not none {
     fail transfers.transfer_open()
   }
 

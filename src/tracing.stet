@@ -18,6 +18,7 @@ pub data Entry is Row {
 pub data History {
   entries: List<Entry>,      // in the order of their sheets
   confirmed: Map<Int, Int>,  // for each confirmed transfer, from the taker's booking to the giver's
+  came_home: Map<Int, Int>,  // the same for each shortage that its lender's own surplus recovered
   released: Set<Int>,        // the bookings whose surplus of it support released
 }
 
@@ -72,11 +73,12 @@ pub fn History.lent_what_it_gave(self, booking_id: Int) -> Bool {
     and sent.any(entry => @confirmed.get(entry.booking_id) == booking_id)
 }
 
-// Whether the item has been on a handover since it was on one of this booking's returns.
-pub fn History.was_lent_after(self, booking_id: Int) -> Bool {
-  back_at = @entries.find_where(
-    entry => entry.sheet != :handover and entry.booking_id == booking_id
-  ) else return false
+// Whether the item that this booking lacked came home on one of its lender's returns, and has been
+// on a handover since.
+pub fn History.came_home_and_went_out(self, booking_id: Int) -> Bool {
+  found_in = @came_home.get(booking_id) else return false
+  back_at = @entries.find_where(entry => entry.sheet != :handover and entry.booking_id == found_in)
+    else return false
   @entries[back_at..].any(entry => entry.sheet == :handover)
 }
 

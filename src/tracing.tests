@@ -14,7 +14,12 @@ fn entry(sheet: Kind, booking_id: Int, at: Int, began: Int = 0, returned: Int? =
 }
 
 fn history(entries: [Entry], confirmed: [(Int, Int)] = [], released: [Int] = []) -> History {
-  History { entries, confirmed: Map.of_pairs(confirmed), released: Set.of(released) }
+  History {
+    entries,
+    confirmed: Map.of_pairs(confirmed),
+    came_home: Map(),
+    released: Set.of(released),
+  }
 }
 
 fn surplus(booking_id: Int, status: Status, cancels: Int? = none) -> TracedSurplus {

@@ -72,9 +72,8 @@ fn confirm(lender: Lender, edit tx: Tx, id: Int, arrival: Arrival) {
 
 // ## Pieces that are on their way
 
-// Returns the position of the first counted piece that the booking's lender is waiting for one
-// like, in its shoot.
-pub fn find_awaited(edit tx: Tx, booking: Booking, arrived: [Piece]) -> Int? {
+// Returns the first counted piece whose model is on its way to the booking's lender, in its shoot.
+pub fn first_awaited(edit tx: Tx, booking: Booking, arrived: [Piece]) -> Piece? {
   model_ids = arrived.filter(piece => piece.serial is none).map(piece => piece.model_id)
   if model_ids.is_empty() { return none }
   shoot_ids = shoots.linked_ids(edit tx, booking)
@@ -85,7 +84,7 @@ pub fn find_awaited(edit tx: Tx, booking: Booking, arrived: [Piece]) -> Int? {
       and home.lender_id = {booking.lender_id} and home.shoot_id = any({shoot_ids})
     """))
 
-  arrived.find_where(piece => awaited.has(piece.model_id))
+  arrived.first_where(piece => awaited.has(piece.model_id))
 }
 
 // The sheets can't tell which counted piece has arrived. If it's a transfer's, it has canceled a

@@ -3,14 +3,12 @@
 import sql { Row }
 import server/db { Tx }
 import ./access { Shortages }
+import ./obstacles { Fault }
 import ./pieces { Piece }
 import ./refunds
-import ./settling { Case, Event, Refusal, State }
+import ./settling { Case, Event, State }
+import ./shortages
 import ./surpluses
-
-// Why a piece can't be corrected. It has `moved_on` if another booking's handover stands in the
-// way, and is `refused` if the correction would undo a confirmed transfer.
-pub type Fault = moved_on(Piece) | refused(Piece, Refusal)
 
 // A shortage that isn't voided.
 pub data StoredShortage is Row {
@@ -47,7 +45,7 @@ pub fn StoredShortage.undone_by(self, event: Event) -> UndoneShortage {
     is_waiting: false,  // It only matters to a charge.
     is_confirmed: @is_confirmed,
   }.after(event) catch refusal {
-    fail Fault.refused(@piece, refusal)
+    fail Fault { piece: @piece, refusal: shortages.refused(refusal) }
   }
 
   UndoneShortage { id: @id, state, was_charged: @state is :offered | :paid }
