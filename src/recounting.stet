@@ -7,7 +7,13 @@ import ./access
 import ./bookings { Booking }
 import ./pieces { Piece, PieceOfBooking }
 import ./settling { State }
+import ./surpluses
 import ./undoing { StoredShortage }
+
+// The orders in which they're voided. Those of confirmed transfers come after all of these. Among
+// equals, the dearest that's paid for goes first, and then the newest.
+const shortage_order: List<State> = [:missing, :offered, :paid, :found, :recovered]
+const surplus_order: List<surpluses.Status> = [:released, :unclaimed, :owed, :delivered]
 
 data Totals is Row { sent: Int, back: Int, late: Int }
 
@@ -24,14 +30,12 @@ pub fn recount(edit tx: Tx, booking: Booking, piece: Piece, correction_id: Int) 
   recount_surpluses(edit tx, one, max(totals.back - totals.sent, 0) + totals.late, correction_id)
 }
 
-const voiding_order: List<State> = [:missing, :offered, :paid, :found, :recovered]
-
 fn recount_shortages(edit tx: Tx, one: PieceOfBooking, wanted: Int, correction_id: Int) {
   rows = access.all_shortages()
     .where("booking_id = {one.booking_id} and model_id = {one.piece.model_id}")
   stored = tx.all<StoredShortage>("""
     select * from {undoing.stored_shortages(rows)} short
-    order by is_confirmed, array_position({voiding_order}::text[], state),
+    order by is_confirmed, array_position({shortage_order}::text[], state),
       (select paid.cents from {access.all_charges()} paid
         where paid.shortage_id = short.id and paid.status = 'agreed') desc,
       id desc
@@ -69,7 +73,7 @@ fn recount_surpluses(edit tx: Tx, one: PieceOfBooking, wanted: Int, correction_i
       select extra.id from {own} extra where extra.state <> 'voided'
       order by
         extra.id in (select short.surplus_id from {undoing.stored_shortages(canceled)} short where short.is_confirmed),
-        array_position(array['released', 'unclaimed', 'owed', 'delivered'], extra.state),
+        array_position({surplus_order}::text[], extra.state),
         extra.id desc
       limit {count - wanted})
     """)

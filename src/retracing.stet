@@ -33,14 +33,18 @@ data Trace {
   entries: List<Entry> = [],
 }
 
-// A surplus that the sheets give, and that isn't stored just so. It has no id if it's a new one.
-data WantedSurplus { item: Piece, traced: TracedSurplus, surplus_id: Int? }
+// A surplus that the sheets give, and that has no row yet.
+data NewSurplus { item: Piece, traced: TracedSurplus }
+
+// A surplus's row, and what the sheets say that it should be.
+data MendedSurplus { id: Int, item: Piece, traced: TracedSurplus }
 
 // What has to change for some items.
 data Mends {
   undone_shortages: List<UndoneShortage> = [],
   new_shortages: List<PieceOfBooking> = [],
-  wanted: List<WantedSurplus> = [],
+  new_surpluses: List<NewSurplus> = [],
+  mended_surpluses: List<MendedSurplus> = [],
   voided_surplus_ids: List<Int> = [],
 }
 
@@ -56,7 +60,8 @@ pub fn retrace(edit tx: Tx, booking: Booking, sheet: Kind, items: [Piece], corre
 
   undoing.undo_shortages(edit tx, mends.undone_shortages, correction_id)
   _ = tx.insert_all(access.all_shortages(), mends.new_shortages)
-  save_wanted(edit tx, mends.wanted, correction_id)
+  added = add_surpluses(edit tx, mends.new_surpluses)
+  save_surpluses(edit tx, mends.mended_surpluses + added, correction_id)
   undoing.set_surplus_status(edit tx, mends.voided_surplus_ids, :voided, correction_id)
 }
 
@@ -87,53 +92,59 @@ fn Mends.add(edit self, item: Piece, trace: Trace, outcome: Outcome) {
   for traced in unstored {
     same =
       stale.find_where(each => each.booking_id == traced.booking_id and each.state != :released)
-    surplus_id = if same is some(at) { some(stale.remove(at).id) } else { none }
-    @wanted.push(WantedSurplus { item, traced, surplus_id })
+    if same is some(at) {
+      @mended_surpluses.push(MendedSurplus { id: stale.remove(at).id, item, traced })
+    } else {
+      @new_surpluses.push(NewSurplus { item, traced })
+    }
   }
 
   @voided_surplus_ids.extend(stale.map(surplus => surplus.id))
 }
 
+// Gives each a row, whose status and pair are still to be saved.
+fn add_surpluses(edit tx: Tx, new: [NewSurplus]) -> List<MendedSurplus> {
+  if new.is_empty() { return [] }
+  booking_ids = new.map(each => each.traced.booking_id)
+  (model_ids, serials) = pieces.columns(new.map(each => each.item))
+  returned = tx.execute_all<Int>("""
+    insert into {access.all_surpluses()} (booking_id, model_id, serial)
+    select booking_id, model_id, serial
+    from unnest({booking_ids}::int8[], {model_ids}::int8[], {serials}::text[])
+      with ordinality as added (booking_id, model_id, serial, place)
+    order by place returning id
+    """)
+
+  // The ids are given out in the order of `new`, but may be returned in any.
+  ids = returned.sorted()
+  List.filled_by(new.size, at => MendedSurplus {
+    id: ids[at],
+    item: new[at].item,
+    traced: new[at].traced,
+  })
+}
+
 // Call this once the items' shortages are as the sheets give them.
-fn save_wanted(edit tx: Tx, wanted: [WantedSurplus], correction_id: Int) {
-  if wanted.is_empty() { return }
-  var new_ids = add_surpluses(edit tx, wanted.filter(each => each.surplus_id is none)).reversed()
-  rows = shortages_of(wanted.map(each => each.item)).where("state <> 'voided'").read_only()
-  open = Map.of(
+fn save_surpluses(edit tx: Tx, mended: [MendedSurplus], correction_id: Int) {
+  if mended.is_empty() { return }
+  rows = shortages_of(mended.map(each => each.item)).where("state <> 'voided'").read_only()
+  standing = Map.of(
     tx.all<Shortage>("select * from {shortages.with_waits(rows)} short"),
     short => ((short.booking_id, short.piece), short),
   )
 
-  var ids_by_status = Map<surpluses.Status, List<Int>>(), pairs = List<Pair>()
-  for each in wanted {
-    (item, traced) = (each.item, each.traced)
-    surplus_id = each.surplus_id else new_ids.pop() else panic("each new surplus has an id")
-    ids_by_status.get_or_insert(traced.status, []).push(surplus_id)
-    if traced.cancels is some(booking_id) {
-      short = open[(booking_id, item)]
-      pairs.push(Pair { short, surplus_id, piece: item, is_own: traced.status == :delivered })
-    }
+  for status, alike in mended.group_by(each => each.traced.status) {
+    undoing.set_surplus_status(edit tx, alike.map(each => each.id), status, correction_id)
   }
 
-  for status, ids in ids_by_status {
-    undoing.set_surplus_status(edit tx, ids, status, correction_id)
-  }
+  pairs = mended.filter_map(each => Pair {
+    short: standing[(try each.traced.cancels, each.item)],
+    surplus_id: each.id,
+    piece: each.item,
+    is_own: each.traced.status == :delivered,
+  })
 
   untangling.save_pairs(edit tx, pairs)
-}
-
-// Returns their ids, in the same order.
-fn add_surpluses(edit tx: Tx, new: [WantedSurplus]) -> List<Int> {
-  if new.is_empty() { return [] }
-  (model_ids, serials) = pieces.columns(new.map(each => each.item))
-  tx.execute_all<Int>("""
-    insert into {access.all_surpluses()} (booking_id, model_id, serial)
-    select booking_id, model_id, serial
-    from unnest({new.map(each => each.traced.booking_id)}::int8[], {model_ids}::int8[], {serials}::text[])
-      with ordinality as added (booking_id, model_id, serial, place)
-    order by place returning id
-    """)
-    .sorted()
 }
 
 fn shortages_of(items: [Piece]) -> sql.Writable<Shortages, sql.Everyone> {
