@@ -14,7 +14,7 @@ limits src/main.stet
   only src/overview, src/transfers may use src/access.all_names
   only src/charge_guards, src/handovers, src/obstacles, src/overview, src/recounting, src/retracing, src/returns, src/sightings, src/transfers, src/undoing, src/untangling may use src/access.all_shortages
   only src/charge_guards, src/recounting, src/retracing, src/returns, src/sightings, src/transfers, src/undoing, src/untangling may use src/access.all_surpluses
-  only src/recounting, src/refunds, src/untangling may use src/access.all_charges
-  only src/undoing, src/untangling may use src/refunds.stet
+  only src/refunds may use src/access.all_charges
+  only src/recounting, src/undoing, src/untangling may use src/refunds.stet
   only src/recounting, src/retracing may use src/undoing.stet
   nobody may use db.unchecked

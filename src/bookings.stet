@@ -50,6 +50,26 @@ pub fn upcoming(rows: sql.Rows<Bookings>) -> sql.Rows<Bookings> {
   rows.where("status = 'booked' and ends_at > now()")
 }
 
+// A rental begins at its booked start, or its handover if that was earlier. So late paperwork can't
+// hide that a crew had the kit. `rentals` says so for a statement, and `began_at` for one booking.
+pub data Rental is Row {
+  id: Int,
+  lender_id: Int,
+  crew_id: Int,
+  status: Status,
+  began_at: Moment,
+  returned_at: Moment?,
+}
+
+pub fn rentals(rows: sql.Writable<Bookings, sql.Everyone>) -> sql.Rows<Rental> {
+  """
+    select id, lender_id, crew_id, status, least(starts_at, handed_over_at) as began_at, returned_at
+    from {rows}
+    """
+}
+
+pub fn Booking.began_at(self) -> Moment { min(@starts_at, @handed_over_at else @starts_at) }
+
 data NewBooking is Json { kit_id: Int, starts_at: Moment, ends_at: Moment }
 
 // Only the crew books, since a booking can hold up or undo the charges on those that it overlaps.

@@ -9,6 +9,7 @@ import ./access { User }
 import ./bookings { Booking }
 import ./pieces { Piece }
 import ./sheets { NewSheet }
+import ./shortages
 import ./sightings
 
 pub fn add_routes(edit router: http.Router<Text>) {
@@ -26,10 +27,12 @@ fn hand_over(user: User, edit tx: Tx, id: Int, sheet: NewSheet) -> Booking {
 
   _ = sheets.record(edit tx, user, booking, :handover, sheet)
   refuse_unavailable_items(edit tx, booking)
-  sightings.note_handover(edit tx, booking)
-  row.required(tx.execute_one<Booking>("""
+  handed_over = row.required(tx.execute_one<Booking>("""
     update {own} set status = 'out', handed_over_at = now() where id = {id} returning *
     """))
+
+  sightings.note_handover(edit tx, handed_over)
+  handed_over
 }
 
 // An item is owed by one booking at a time. Otherwise its return could be put down to the wrong
@@ -41,9 +44,8 @@ fn refuse_unavailable_items(edit tx: Tx, booking: Booking) {
         select 1 from {items_out()} item
         where item.model_id = line.model_id and item.serial = line.serial) as is_out,
       exists (
-        select 1 from {access.all_shortages()} short
-        where short.model_id = line.model_id and short.serial = line.serial
-          and short.state not in ('recovered', 'voided')) as is_missing
+        select 1 from {shortages.outstanding(access.all_shortages())} short
+        where short.model_id = line.model_id and short.serial = line.serial) as is_missing
     from {access.lines_of(booking.id)} line order by line.id
     """)
 

@@ -65,8 +65,8 @@ fn elsewhere(edit tx: Tx, booking: Booking, correction_id: Int) -> List<Elsewher
     join {access.all_lines()} sent on sent.model_id = line.model_id and sent.serial = line.serial
       and sent.sheet = 'handover' and sent.booking_id <> line.booking_id
     join {access.all_bookings()} other on other.id = sent.booking_id
-    left join {access.all_shortages()} short on short.model_id = line.model_id
-      and short.serial = line.serial and short.state not in ('recovered', 'voided')
+    left join {shortages.outstanding(access.all_shortages())} short
+      on short.model_id = line.model_id and short.serial = line.serial
     where line.correction_id = {correction_id}
       and not (line.sheet = 'handover' and line.removed = 0 and exists (
         select 1 from {access.lines_of(booking.id)} back

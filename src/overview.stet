@@ -66,7 +66,7 @@ data OfKit is http.Query { kit_id: Int? = none }
 
 fn list_unresolved(support: Support, filter: OfKit, paging: Paging) -> Page<UnresolvedView> {
   var rows: sql.Rows<Unresolved> = """
-    select short.*, home.kit_id, home.kit, home.lender_id, home.lender, home.crew_id, home.crew,
+    select short.*, home.kit_id, home.kit, home.lender, home.crew_id, home.crew,
       model.name as model,
       (select holder.name from {access.all_shortages()} found
         join {access.every_surplus(support)} extra on extra.id = found.surplus_id
@@ -75,10 +75,8 @@ fn list_unresolved(support: Support, filter: OfKit, paging: Paging) -> Page<Unre
         where found.id = short.id) as held_by,
       array(select wait.unreturned_id from {shoots.waits()} wait
         where wait.booking_id = short.booking_id and short.state <> 'found'
-        order by wait.unreturned_id) as waiting_for,
-      (select min(next.starts_at) from {upcoming()} next
-        where next.kit_id = home.kit_id and not short.has_stand_in) as needed_at
-    from {shortages.with_waits(unresolved())} short
+        order by wait.unreturned_id) as waiting_for
+    from {shortages.with_needs(unresolved(), access.all_bookings().read_only())} short
     join {named_bookings(support)} home on home.booking_id = short.booking_id
     join {access.models()} on model.id = short.model_id
     """

@@ -20,6 +20,15 @@ pub fn columns(pieces: [Piece]) -> (List<Int>, List<Text?>) {
   (pieces.map(piece => piece.model_id), pieces.map(piece => piece.serial))
 }
 
+// The condition that a row has one of these items. It's never true of a counted piece.
+pub fn is_one_of(items: [Piece]) -> sql.Fragment<Piece> {
+  (model_ids, serials) = columns(items.filter(piece => piece.serial is not none))
+  """
+    serial is not null
+      and (model_id, serial) in (select * from unnest({model_ids}::int8[], {serials}::text[]))
+    """
+}
+
 pub data Differences { short: List<Piece>, surplus: List<Piece> }
 
 pub fn compare(went_out: [Piece], came_back: [Piece]) -> Differences {

@@ -6,6 +6,7 @@ import server/row
 import ./access
 import ./bookings { Booking }
 import ./pieces { Piece, PieceOfBooking }
+import ./refunds
 import ./settling { State }
 import ./surpluses
 import ./undoing { StoredShortage }
@@ -36,8 +37,7 @@ fn recount_shortages(edit tx: Tx, one: PieceOfBooking, wanted: Int, correction_i
   stored = tx.all<StoredShortage>("""
     select * from {undoing.stored_shortages(rows)} short
     order by is_confirmed, array_position({shortage_order}::text[], state),
-      (select paid.cents from {access.all_charges()} paid
-        where paid.shortage_id = short.id and paid.status = 'agreed') desc,
+      (select paid.cents from {refunds.agreed_prices()} paid where paid.shortage_id = short.id) desc,
       id desc
     """)
 

@@ -148,11 +148,7 @@ fn save_surpluses(edit tx: Tx, mended: [MendedSurplus], correction_id: Int) {
 }
 
 fn shortages_of(items: [Piece]) -> sql.Writable<Shortages, sql.Everyone> {
-  (model_ids, serials) = pieces.columns(items)
-  access.all_shortages().where("""
-    serial is not null
-      and (model_id, serial) in (select * from unnest({model_ids}::int8[], {serials}::text[]))
-    """)
+  access.all_shortages().where("{pieces.is_one_of(items)}")
 }
 
 data EntryOf is Row { item: Piece, entry: Entry }
@@ -166,26 +162,23 @@ fn traces_of(edit tx: Tx, items: [Piece]) -> Map<Piece, Trace> {
     traces[short.piece].shortages.push(short)
   }
 
-  (model_ids, serials) = pieces.columns(items)
+  extras = access.all_surpluses().where("state <> 'voided' and {pieces.is_one_of(items)}")
   for surplus in tx.all<StoredSurplus>("""
     select extra.id, extra.booking_id, extra.model_id, extra.serial, extra.state,
       short.booking_id as cancels
-    from {access.all_surpluses()} extra
+    from {extras} extra
     left join {access.all_shortages()} short on short.surplus_id = extra.id
-    where extra.state <> 'voided' and extra.serial is not null and (extra.model_id, extra.serial) in (
-      select * from unnest({model_ids}::int8[], {serials}::text[]))
     order by extra.id
     """) {
     traces[surplus.piece].surpluses.push(surplus)
   }
 
+  lines = access.all_lines().where("{pieces.is_one_of(items)}")
   for line in tx.all<EntryOf>("""
     select line.model_id, line.serial, line.sheet, line.recorded_at, line.booking_id,
-      booking.lender_id, booking.returned_at,
-      least(booking.starts_at, booking.handed_over_at) as began_at
-    from {access.all_lines()} line join {access.all_bookings()} on booking.id = line.booking_id
-    where line.serial is not null and (line.model_id, line.serial) in (
-      select * from unnest({model_ids}::int8[], {serials}::text[]))
+      rental.lender_id, rental.began_at, rental.returned_at
+    from {lines} line
+    join {bookings.rentals(access.all_bookings())} rental on rental.id = line.booking_id
     order by line.turn, line.recorded_at, line.id
     """) {
     traces[line.item].entries.push(line.entry)

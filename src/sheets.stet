@@ -135,11 +135,9 @@ pub fn check_size(size: Int) {
 
 // An item comes back once from each booking. Returns those of these that are on one of its returns.
 pub fn returned_among(edit tx: Tx, booking: Booking, lines: [Line]) -> Set<Piece> {
-  (model_ids, serials) = (lines.map(line => line.model_id), lines.map(line => line.serial))
   Set.of(tx.all<Piece>("""
     select model_id, serial from {access.lines_of(booking.id)} line
-    where sheet <> 'handover'
-      and (model_id, serial) in (select * from unnest({model_ids}::int8[], {serials}::text[]))
+    where sheet <> 'handover' and {pieces.is_one_of(lines.map(line => line.piece()))}
     """))
 }
 

@@ -1,6 +1,5 @@
 // A shoot is a run of one crew's rentals that overlap, directly or through others, so that their
-// pieces can have been mixed up. A rental lasts from its booked start, or its handover if that was
-// earlier, until its return is recorded. So late paperwork can't hide an overlap.
+// pieces can have been mixed up. A rental lasts until its return is recorded.
 import sql { Row }
 import server/db { Tx }
 import server/row
@@ -12,8 +11,7 @@ import ./bookings { Booking }
 pub fn join(edit tx: Tx, booking: Booking) -> Int {
   overlapping = tx.all<Int>("""
     select distinct coalesce(shoot_id, id) from {access.all_bookings()}
-    where crew_id = {booking.crew_id}
-      and returned_at >= least({booking.starts_at}::timestamptz, {booking.handed_over_at})
+    where crew_id = {booking.crew_id} and returned_at >= {booking.began_at()}
     """)
 
   shoot_id = overlapping.min() else return booking.id.value
@@ -44,7 +42,7 @@ pub fn linked_ids(edit tx: Tx, booking: Booking) -> List<Int> {
   unmerged = tx.all<Int>("""
     select distinct coalesce(back.shoot_id, back.id) from {access.all_bookings()} back
     where back.crew_id = {booking.crew_id} and back.returned_at >= (
-      select min(least(other.starts_at, other.handed_over_at)) from {access.all_bookings()} other
+      select min(other.began_at) from {bookings.rentals(access.all_bookings())} other
       where other.crew_id = {booking.crew_id} and other.status in ('booked', 'out'))
     """)
 
@@ -58,8 +56,7 @@ pub data Wait is Row { booking_id: Int, unreturned_id: Int }
 pub fn waits() -> sql.Rows<Wait> {
   """
     select back.id as booking_id, other.id as unreturned_id from {access.all_bookings()} back
-    join {access.all_bookings()} other on other.crew_id = back.crew_id
-    where other.status in ('booked', 'out')
-      and least(other.starts_at, other.handed_over_at) <= back.returned_at
+    join {bookings.rentals(access.all_bookings())} other on other.crew_id = back.crew_id
+    where other.status in ('booked', 'out') and other.began_at <= back.returned_at
     """
 }

@@ -5,7 +5,8 @@ import sql { Row }
 import server/db { Page, Tx }
 import server/http
 import server/verbs { Verbs }
-import ./access { Lender, Shortages, User }
+import ./access { Bookings, Lender, Shortages, User }
+import ./bookings
 import ./inputs { Paging }
 import ./pieces { Piece }
 import ./settling { Case, Event, Refusal, State }
@@ -33,6 +34,23 @@ pub fn with_waits(rows: sql.Rows<Shortages>) -> sql.Rows<Shortage> {
       short.offset_at,
       exists (select 1 from {shoots.waits()} wait where wait.booking_id = short.booking_id) as is_waiting
     from {rows} short
+    """
+}
+
+// Those whose lender still lacks the piece, even if it's paid for or on its way.
+pub fn outstanding(rows: sql.Writable<Shortages, sql.Everyone>) -> sql.Rows<Shortages> {
+  rows.where("state not in ('recovered', 'voided')").read_only()
+}
+
+// A shortage, its booking's lender and shoot, and when its kit next goes out without the piece.
+pub data Need is Row { shortage: Shortage, lender_id: Int, shoot_id: Int?, needed_at: Moment? }
+
+pub fn with_needs(rows: sql.Rows<Shortages>, among: sql.Rows<Bookings>) -> sql.Rows<Need> {
+  """
+    select short.*, home.lender_id, home.shoot_id,
+      (select min(next.starts_at) from {bookings.upcoming(among)} next
+        where next.kit_id = home.kit_id and not short.has_stand_in) as needed_at
+    from {with_waits(rows)} short join {among} home on home.id = short.booking_id
     """
 }
 

@@ -10,17 +10,15 @@ import ./shortages { Shortage }
 // An item that's in a new return is no longer where an earlier return had it. If it was owed to a
 // lender, pairing then points their shortage at its new place.
 pub fn note_return(edit tx: Tx, seen: [Piece]) {
-  (model_ids, serials) = pieces.columns(seen.filter(piece => piece.serial is not none))
   tx.execute("""
     update {access.all_surpluses()} set state = 'seen_elsewhere'
-    where state in ('unclaimed', 'owed')
-      and (model_id, serial) in (select * from unnest({model_ids}::int8[], {serials}::text[]))
+    where state in ('unclaimed', 'owed') and {pieces.is_one_of(seen)}
     """)
 }
 
 // A handover says where its items were when the rental began, which may be long before it's
 // recorded. So a surplus that another lender has recorded since then stands. None of these items
-// is owed, since a missing one can't be handed over.
+// is owed, since a missing one can't be handed over. Give it the booking once that's out.
 pub fn note_handover(edit tx: Tx, booking: Booking) {
   tx.execute("""
     update {access.all_surpluses()} set state = 'seen_elsewhere'
@@ -33,7 +31,7 @@ pub fn note_handover(edit tx: Tx, booking: Booking) {
         where line.booking_id = surplus.booking_id and line.sheet <> 'handover'
           and line.model_id = surplus.model_id and line.serial = surplus.serial
           and away.lender_id <> {booking.lender_id}
-          and line.recorded_at > least({booking.starts_at}::timestamptz, now()))
+          and line.recorded_at > {booking.began_at()})
     """)
 }
 
@@ -49,7 +47,7 @@ fn last_seen_elsewhere(missing: sql.Rows<Shortages>) -> sql.Rows<Sighting> {
     select line.booking_id, short.model_id, short.serial,
       coalesce(fate.has_moved_on, false) as has_moved_on
     from {missing} short
-    join {access.all_bookings()} home on home.id = short.booking_id
+    join {bookings.rentals(access.all_bookings())} home on home.id = short.booking_id
     cross join lateral (
       select seen.booking_id, seen.turn, seen.recorded_at from {access.all_lines()} seen
       where seen.model_id = short.model_id and seen.serial = short.serial
@@ -65,7 +63,7 @@ fn last_seen_elsewhere(missing: sql.Rows<Shortages>) -> sql.Rows<Sighting> {
       where extra.booking_id = line.booking_id
         and extra.model_id = short.model_id and extra.serial = short.serial) fate
     where (away.lender_id <> home.lender_id
-        and line.recorded_at > least(home.starts_at, home.handed_over_at)
+        and line.recorded_at > home.began_at
         and fate.is_outdated is not true)
       or exists (
         select 1 from {access.all_lines()} sent

@@ -71,30 +71,24 @@ fn load_strays(
   serials =
     tx.all<Text?>("select serial from {access.lines_of(booking.id)} line where serial is not null")
 
-  unexplained = access.all_shortages()
-    .where("state not in ('recovered', 'voided')")
+  unexplained = shortages.outstanding(access.all_shortages())
     .where("(booking_id = any({booking_ids}) or serial = any({serials}))")
     .where("""
       not exists (
         select 1 from {access.all_surpluses()} partner
         where partner.id = shortage.surplus_id and partner.state = 'owed')
       """)
-    .read_only()
 
   // One that's paid for comes last, since its lender isn't waiting for it. Of the rest, the kit
   // that's needed soonest goes first.
-  upcoming = bookings.upcoming(access.all_bookings().read_only())
   in_line = tx.all<OpenShortage>("""
-    select shortage.*, home.lender_id, home.shoot_id,
-      case when shortage.state = 'paid' then (
-        select paid.cents from {access.all_charges()} paid
-        where paid.shortage_id = shortage.id and paid.status = 'agreed') end as paid_cents
-    from {shortages.with_waits(unexplained)} shortage
-    join {access.all_bookings()} home on home.id = shortage.booking_id
-    order by ({goes_first} and shortage.booking_id = {booking.id}) desc, shortage.state = 'paid',
-      (select min(next.starts_at) from {upcoming} next
-        where next.kit_id = home.kit_id and not shortage.has_stand_in) nulls last,
-      shortage.id
+    select short.*,
+      case when short.state = 'paid' then (
+        select paid.cents from {refunds.agreed_prices()} paid where paid.shortage_id = short.id)
+      end as paid_cents
+    from {shortages.with_needs(unexplained, access.all_bookings().read_only())} short
+    order by ({goes_first} and short.booking_id = {booking.id}) desc, short.state = 'paid',
+      short.needed_at nulls last, short.id
     """)
 
   open = dearest_first(in_line)
