@@ -10,6 +10,7 @@ import server/verbs { Verbs }
 import ./access { User }
 import ./bookings { Booking }
 import ./inputs { Paging, SentWith }
+import ./kept_keys { KeptKey }
 import ./obstacles { Fault }
 import ./pieces { Piece }
 import ./rechecking { SavedCorrection }
@@ -52,12 +53,12 @@ fn correct(user: User, edit tx: Tx, id: Int, new: NewCorrection, sent: SentWith)
     fail error.forbidden("Once a kit is back, only support may correct its sheets.")
   }
 
-  refuse_used_key(edit tx, user, booking, sent.idempotency_key)
+  key = kept_keys.unused(edit tx, user, booking, :correction, sent)
   recorded_at = sheets.first_recorded_at(edit tx, booking, new.sheet)
     else fail error.conflict("That sheet isn't recorded.", code: "wrong_status")
   changes = checked(edit tx, new)
 
-  correction_id = save(edit tx, user, booking, changes, new.reason, sent.idempotency_key)
+  correction_id = save(edit tx, booking, changes, new.reason, key)
   remove_lines(edit tx, booking, changes, correction_id)
   refuse_bad_sheet(edit tx, booking, changes)
   add_lines(edit tx, user, booking, changes, correction_id, recorded_at)
@@ -72,18 +73,6 @@ fn correct(user: User, edit tx: Tx, id: Int, new: NewCorrection, sent: SentWith)
 
   rechecking.recheck(edit tx, booking, saved) catch Fault(fault) { fail changes.blame(fault) }
   booking
-}
-
-// The library forgets a key after a day, so each correction keeps its own.
-fn refuse_used_key(edit tx: Tx, user: User, booking: Booking, key: Str) {
-  earlier = tx.one<Int>("""
-    select id from {access.corrections_of(booking.id)}
-    where recorded_by = {user.id} and key_hash = sha256(convert_to({key}, 'UTF8'))
-    """)
-
-  if earlier is not none {
-    fail error.conflict("A correction with that key is recorded already.", code: "already_done")
-  }
 }
 
 fn checked(edit tx: Tx, new: NewCorrection) -> Changes {
@@ -117,14 +106,14 @@ fn checked_list(name: Str, written: [WrittenLine], catalog: sheets.Catalog) -> L
   })
 }
 
-fn save(edit tx: Tx, user: User, booking: Booking, changes: Changes, reason: Str, key: Str) -> Int {
+fn save(edit tx: Tx, booking: Booking, changes: Changes, reason: Str, key: KeptKey) -> Int {
   removed = AsText(changes.removed.map(change => change.line))
   added = AsText(changes.added.map(change => change.line))
   row.required(tx.execute_one<Int>("""
     insert into {access.corrections_of(booking.id)}
       (booking_id, sheet, removed, added, reason, recorded_by, key_hash)
-    values ({booking.id}, {changes.sheet}, {removed}, {added}, {reason}, {user.id},
-      sha256(convert_to({key}, 'UTF8')))
+    values ({booking.id}, {changes.sheet}, {removed}, {added}, {reason}, {key.recorded_by},
+      {key.key_hash})
     returning id
     """))
 }

@@ -7,6 +7,7 @@ import server/verbs { Verbs }
 import ./access { User }
 import ./bookings { Booking }
 import ./inputs { SentWith }
+import ./kept_keys
 import ./pieces { Piece, PieceOfBooking }
 import ./sheets { NewLateSheet, NewSheet }
 import ./shoots
@@ -52,7 +53,12 @@ fn take_back_late(
 ) -> Booking {
   booking = bookings.to_record(edit tx, user, id, :returned)
   error.check(not sheet.lines.is_empty(), "A late return needs at least one piece.")
-  use_key(edit tx, user, booking, sent.idempotency_key)
+  key = kept_keys.unused(edit tx, user, booking, :late_return, sent)
+  tx.execute("""
+    insert into {access.late_return_keys_of(booking.id)} (booking_id, recorded_by, key_hash)
+    values ({booking.id}, {key.recorded_by}, {key.key_hash})
+    """)
+
   came_back = sheets.record(edit tx, user, booking, :late_return, NewSheet { lines: sheet.lines })
   if not sheet.besides_transfers
       and transfers.first_awaited(edit tx, booking, came_back) is not none {
@@ -63,19 +69,6 @@ fn take_back_late(
   _ = tx.insert_all(access.all_surpluses(), rows_of(booking, came_back))
   untangling.pair_strays_of(edit tx, booking, goes_first: true)
   booking
-}
-
-// The library forgets a key after a day, and a lender's device may retry later than that.
-fn use_key(edit tx: Tx, user: User, booking: Booking, key: Str) {
-  added = tx.execute_one<Int>("""
-    insert into {access.late_return_keys_of(booking.id)} (booking_id, recorded_by, key_hash)
-    values ({booking.id}, {user.id}, sha256(convert_to({key}, 'UTF8')))
-    on conflict do nothing returning booking_id
-    """)
-
-  if added is none {
-    fail error.conflict("A late return with that key is recorded already.", code: "already_done")
-  }
 }
 
 fn rows_of(booking: Booking, found: [Piece]) -> List<PieceOfBooking> {
