@@ -14,7 +14,7 @@ import ./kept_keys { KeptKey }
 import ./obstacles { Fault }
 import ./pieces { Piece }
 import ./rechecking { SavedCorrection }
-import ./sheets { Kind, Line, WrittenLine }
+import ./sheets { Catalog, Count, Kind, Line, NewLine, WrittenSerial }
 
 pub fn add_routes(edit router: http.Router<Text>) {
   router.change("POST /bookings/:id/corrections", correct, key: :required)
@@ -27,10 +27,12 @@ const max_reason_bytes = 1000
 data NewCorrection is Json {
   sheet: Kind,
   reason: Text,
-  remove: List<WrittenLine> = [],
-  add: List<WrittenLine> = [],
+  remove: List<UnboundedLine> = [],
+  add: List<UnboundedLine> = [],
   besides_transfers: Bool = false,
 }
+
+data UnboundedLine is Json { model_id: Int, serial: Text? = none, count: Int? = none }
 
 // A line that has been checked. `field` says where it was in the request.
 data Change { line: Line, field: Text }
@@ -99,11 +101,25 @@ fn checked(edit tx: Tx, new: NewCorrection) -> Changes {
   Changes { sheet: new.sheet, removed, added }
 }
 
-fn checked_list(name: Str, written: [WrittenLine], catalog: sheets.Catalog) -> List<Change> {
+fn checked_list(name: Str, written: [UnboundedLine], catalog: Catalog) -> List<Change> {
   List.filled_by(written.size, at => {
     field = "{name}[{at}]"
     Change { line: written[at].checked(catalog, field), field }
   })
+}
+
+// A line that doesn't fit its model is told so, even if it's also out of bounds.
+fn UnboundedLine.checked(self, catalog: Catalog, field: Str) -> Line {
+  sheets.check_tracking(catalog, @model_id, @serial, @count, field)
+  serial = @serial.map(text => {
+    WrittenSerial.of(text) else fail sheets.bad_line(field, "That serial number is too long.")
+  })
+
+  count = @count.map(number => {
+    Count.of(number) else fail sheets.bad_line(field, "A count is from 1 to {sheets.max_pieces}.")
+  })
+
+  NewLine { model_id: @model_id, serial, count }.plain(field)
 }
 
 fn save(edit tx: Tx, booking: Booking, changes: Changes, reason: Str, key: KeptKey) -> Int {

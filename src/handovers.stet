@@ -25,7 +25,8 @@ fn hand_over(user: User, edit tx: Tx, id: Int, sheet: NewSheet) -> Booking {
     fail error.conflict("Record the kit's return from booking {out} first.", code: "kit_out")
   }
 
-  _ = sheets.record(edit tx, user, booking, :handover, sheet)
+  lines = sheets.checked_lines(edit tx, sheet.lines)
+  _ = sheets.record(edit tx, user, booking, :handover, lines)
   refuse_unavailable_items(edit tx, booking)
   handed_over = row.required(tx.execute_one<Booking>("""
     update {own} set status = 'out', handed_over_at = now() where id = {id} returning *

@@ -15,45 +15,32 @@ pub fn add_routes(edit router: http.Router<Text>) {
   router.query("GET /bookings/:id/sheets", list_lines)
 }
 
-const max_pieces = 1000
+pub const max_pieces = 1000
 
 pub type Kind = handover | return_ | late_return
 pub Kind is Json { return_ as "return" }
 pub Kind is Row { return_ as "return" }
 
-type Count = Int where 1 <= it <= max_pieces
+pub type Count = Int where 1 <= it <= max_pieces
 pub type WrittenSerial = Text where it.size <= 64
 
-data NewLine is Json { model_id: Int, serial: WrittenSerial? = none, count: Count? = none }
-type NewLines = List<NewLine> where it.size <= max_pieces
+// A line as it's sent. One that's out of these bounds is refused before the handler runs.
+pub data NewLine is Json { model_id: Int, serial: WrittenSerial? = none, count: Count? = none }
+pub type NewLines = List<NewLine> where it.size <= max_pieces
 pub data NewSheet is Json { lines: NewLines }
 
-// `besides_transfers` is the lender's word that none of its counted pieces came by a transfer.
-pub data NewLateSheet is Json { lines: NewLines, besides_transfers: Bool = false }
-
-// A line whose bounds are only checked later, by `checked`.
-pub data WrittenLine is Json { model_id: Int, serial: Text? = none, count: Int? = none }
-
+// A line that fits the catalog, with its serial number in plain form.
 pub data Line is Json, Row { model_id: Int, serial: Text?, count: Int }
 data LineToAdd is Row { booking_id: Int, sheet: Kind, recorded_by: Int, line: Line }
 
-// Checks a sheet against the catalog and what its booking has back, saves it, and returns its
-// pieces.
+// Saves a sheet, and returns its pieces.
 pub fn record(
   edit tx: Tx,
   user: User,
   booking: Booking,
   sheet: Kind,
-  new: NewSheet,
+  lines: [Line],
 ) -> List<Piece> {
-  lines = checked_lines(new.lines, catalog_of(edit tx, new.lines.map(line => line.model_id)))
-  if sheet == :late_return {
-    back = returned_among(edit tx, booking, lines).union(recovered_by(edit tx, user, booking))
-    if lines.find_where(line => back.has(line.piece())) is some(at) {
-      fail on_line(at, already_returned())
-    }
-  }
-
   _ = tx.insert_all(
     access.written_lines_of(booking.id),
     lines.map(line => {
@@ -89,13 +76,13 @@ pub fn catalog_of(edit tx: Tx, model_ids: [Int]) -> Catalog {
   Map.of(models, model => (model.id.value, model.tracking))
 }
 
-fn checked_lines(written: [NewLine], catalog: Catalog) -> List<Line> {
+pub fn checked_lines(edit tx: Tx, sent: [NewLine]) -> List<Line> {
+  catalog = catalog_of(edit tx, sent.map(new => new.model_id))
   var lines = List<Line>(), items = Set<Piece>()
-  for at, new in written {
+  for at, new in sent {
     field = "lines[{at}]"
-    line = WrittenLine { model_id: new.model_id, serial: new.serial, count: new.count }.checked(
-      catalog, field,
-    )
+    check_tracking(catalog, new.model_id, new.serial, new.count, field)
+    line = new.plain(field)
     add_item_once(edit items, line, field)
     lines.push(line)
   }
@@ -104,23 +91,25 @@ fn checked_lines(written: [NewLine], catalog: Catalog) -> List<Line> {
   lines
 }
 
-pub fn WrittenLine.checked(self, catalog: Catalog, field: Str) -> Line {
-  tracking = catalog.get(@model_id) else fail bad_line(field, "That model isn't in the catalog.")
-  match (tracking, @serial, @count) {
-    (:count, none, some(count)) => {
-      if Count.of(count) is none { fail bad_line(field, "A count is from 1 to {max_pieces}.") }
-      Line { model_id: @model_id, serial: none, count }
-    }
+// Fails unless a line has what its model is tracked by, and nothing else.
+pub fn check_tracking(catalog: Catalog, model_id: Int, serial: Str?, count: Int?, field: Str) {
+  tracking = catalog.get(model_id) else fail bad_line(field, "That model isn't in the catalog.")
+  match (tracking, serial, count) {
+    (:count, none, some(_)) | (:serial, some(_), none | some(1)) => {}
     (:count, _, _) => fail bad_line(field, "That model needs a count, and no serial number.")
-    (:serial, some(text), none | some(1)) => {
-      if WrittenSerial.of(text) is none { fail bad_line(field, "That serial number is too long.") }
-      serial = pieces.plain_serial(text)
-        else fail bad_line(field, "A serial number is ASCII, with at least one letter or digit.")
-      Line { model_id: @model_id, serial, count: 1 }
-    }
     (:serial, _, _) =>
       fail bad_line(field, "That model needs a line with each item's serial number.")
   }
+}
+
+// Call `check_tracking` first, after which only an item's line can lack a count.
+pub fn NewLine.plain(self, field: Str) -> Line {
+  serial = @serial.map(text => {
+    pieces.plain_serial(text)
+      else fail bad_line(field, "A serial number is ASCII, with at least one letter or digit.")
+  })
+
+  Line { model_id: @model_id, serial, count: @count else 1 }
 }
 
 pub fn add_item_once(edit items: Set<Piece>, line: Line, field: Str) {
@@ -141,20 +130,11 @@ pub fn returned_among(edit tx: Tx, booking: Booking, lines: [Line]) -> Set<Piece
     """))
 }
 
-// An item that came by a transfer, or in its lender's other kit, is back without being on this
-// booking's returns. Recording it now would look like a sighting during its next rental.
-fn recovered_by(edit tx: Tx, user: User, booking: Booking) -> Set<Piece> {
-  Set.of(tx.all<Piece>("""
-    select model_id, serial from {access.shortages_seen_by(user)}
-    where booking_id = {booking.id} and state = 'recovered' and serial is not null
-    """))
-}
-
 pub fn already_returned() -> error.Error {
   error.conflict("This booking has that item back already.", code: "already_returned")
 }
 
-fn bad_line(field: Str, why: error.Sentence) -> error.Error {
+pub fn bad_line(field: Str, why: error.Sentence) -> error.Error {
   error.with_field(error.bad_request(why), field)
 }
 
