@@ -1,7 +1,9 @@
 // The tables, and the rules that the database keeps whichever route writes to them.
+import sql { Sql }
 import server/db
 import server/db_rules
 import server/idempotency_sql
+import ./retired_checks
 import ./sheet_checks
 
 // Other writes may have to wait for a large one, so it reads and writes this many pieces at a time.
@@ -20,7 +22,20 @@ const piece_is_in_no_return: Literal = """
       and (extra.serial = short.serial or (short.serial is null and away.shoot_id = home.shoot_id)))
   """
 
-// To change a table, add a step at the end. Never edit one that has run.
+// This ran without its last semicolon. Its last part has one all the same, since Stet would add a
+// space after a part that ended in `$$`, and even that would change the migration.
+const checks_read_corrected_sheets: Sql = """
+  {sheet_checks.corrected_line}
+
+  {sheet_checks.item_is_on_no_sheet}
+
+  {retired_checks.count_is_short_on_sheets_v2}
+
+  {sheet_checks.handover_closes_old_sightings}
+  """
+
+// To change a table, add a step at the end. Never edit one that has run. A step keeps the name that
+// it ran under, and a rule is in force unless a later `db_rules.drop` names it.
 pub Migrations is db.Schema {
   steps = [
     db.app_id("86b19488ad542043"),
@@ -206,11 +221,34 @@ pub Migrations is db.Schema {
     ),
 
     // These are only checks, so the build before them can still run.
-    db.step("item_is_on_no_sheet", sheet_checks.item_is_on_no_sheet).ignorable(),
-    db.step("count_is_short_on_sheets", sheet_checks.count_is_short_on_sheets).ignorable(),
-    db.step("item_on_a_return_is_found", sheet_checks.item_on_a_return_is_found).ignorable(),
-    db.step("handover_closes_old_sightings", sheet_checks.handover_closes_old_sightings)
-      .ignorable(),
+    db.step(
+      "item_is_on_no_sheet",
+      """
+        {retired_checks.item_is_on_no_sheet_v1}
+        {sheet_checks.item_is_on_no_sheet_trigger}
+        """,
+    ).ignorable(),
+    db.step(
+      "count_is_short_on_sheets",
+      """
+        {retired_checks.count_is_short_on_sheets_v1}
+        {sheet_checks.count_is_short_on_sheets_trigger}
+        """,
+    ).ignorable(),
+    db.step(
+      "item_on_a_return_is_found",
+      """
+        {retired_checks.item_on_a_return_is_found_v1}
+        {sheet_checks.item_on_a_return_is_found_trigger}
+        """,
+    ).ignorable(),
+    db.step(
+      "handover_closes_old_sightings",
+      """
+        {retired_checks.handover_closes_old_sightings_v1}
+        {sheet_checks.handover_closes_old_sightings_trigger}
+        """,
+    ).ignorable(),
     db_rules.on_update(
       "closed_surplus_stays_closed",
       "surplus",
@@ -249,7 +287,7 @@ pub Migrations is db.Schema {
         """,
     ).ignorable(),
 
-    db.step("sighting_outlasts_release", sheet_checks.sighting_outlasts_release).ignorable(),
+    db.step("sighting_outlasts_release", retired_checks.item_is_on_no_sheet_v2).ignorable(),
 
     // An older build would count removed pieces, so it mustn't start.
     db.step(
@@ -298,7 +336,7 @@ pub Migrations is db.Schema {
     ),
     db_rules.on_update("correction_is_never_edited", "correction", "false"),
     db_rules.on_delete("correction_is_never_deleted", "correction", "false"),
-    db.step("checks_read_corrected_sheets", sheet_checks.checks_read_corrected_sheets),
+    db.step("checks_read_corrected_sheets", checks_read_corrected_sheets.without_final_semicolon()),
 
     // `correction_id` is the last correction that voided or reopened the row. A correction may list
     // an item as short before it finds it, so `item_is_short_once` waits for the commit.
@@ -348,16 +386,15 @@ pub Migrations is db.Schema {
         """,
     ),
     db.step("confirmed_transfer_stands", sheet_checks.confirmed_transfer_stands),
-    db.step("voided_item_is_not_sought", sheet_checks.voided_item_is_not_sought),
+    db.step("voided_item_is_not_sought", sheet_checks.item_on_a_return_is_found),
     db.step("index_short_items", "create index on shortage (serial) where serial is not null"),
 
-    // A shortage is revealed once a correction has made it, or left it missing again. Those that an
-    // earlier build recorded aren't, so they can be charged as before.
+    // Only retired checks read `is_revealed`. It stays while an older build may still be serving.
     db.step(
       "mark_revealed_shortages",
       "alter table shortage add column is_revealed boolean not null default false",
     ),
-    db.step("release_allows_no_revealed_loss", sheet_checks.release_allows_no_revealed_loss),
+    db.step("release_allows_no_revealed_loss", retired_checks.release_allows_no_revealed_loss),
     db_rules.drop("closed_surplus_stays_closed_uncorrected"),
     db_rules.on_update(
       "closed_surplus_stays_closed_or_gives_way",
@@ -369,7 +406,10 @@ pub Migrations is db.Schema {
           or (old.state = 'released' and old.serial is null and new.state in ('owed', 'delivered'))
         """,
     ),
-    db.step("release_gives_way_only_if_revealed", sheet_checks.release_gives_way_only_if_revealed),
+    db.step(
+      "release_gives_way_only_if_revealed",
+      retired_checks.release_gives_way_only_if_revealed,
+    ),
 
     // An older build takes an offset transfer to be confirmed, which it counts as.
     db.step(
@@ -384,9 +424,21 @@ pub Migrations is db.Schema {
     ).ignorable(),
     db.step("offset_settles_both_once", sheet_checks.offset_settles_both_once).ignorable(),
 
-    db.step("released_piece_counts_as_back", sheet_checks.released_piece_counts_as_back),
-
-    // Nothing reads `is_revealed` after this. It stays while an older build may still be serving.
-    db.step("release_gives_way_to_any_shortage", sheet_checks.release_gives_way_to_any_shortage),
+    db.step(
+      "released_piece_counts_as_back",
+      """
+        {sheet_checks.count_is_short_on_sheets}
+        drop trigger release_allows_no_revealed_loss on charge;
+        drop function release_allows_no_revealed_loss
+        """,
+    ),
+    db.step(
+      "release_gives_way_to_any_shortage",
+      """
+        drop trigger release_gives_way_only_if_revealed on surplus;
+        drop function release_gives_way_only_if_revealed;
+        {sheet_checks.release_gives_way_to_a_shortage}
+        """,
+    ),
   ]
 }
