@@ -1,10 +1,9 @@
-import json
 import keys { KeyChecks }
 import server/access_test { Customer }
 import server/request_search
 import server/scenarios
 import server/two_worlds
-import ./scenes { add_party, batteries, book, book_kit, column, lens, rent, support, with_server }
+import ./scenes { add_party, batteries, book, book_kit, lens, rent, support, with_server }
 
 with scenarios
 with Keys, KeyChecks = scenes.test_keys()
@@ -29,8 +28,7 @@ fn set_up_shoot(name: Str) -> Customer {
   )
   _ = (short.take_back([]), over.take_back([batteries(2), lens("{name}A"), lens("{name}X")]))
   _ = over.take_back_late([lens("{name}B")])
-  arrival = json.object().put("serial", "{name}A").finish()
-  expect owner.client.post("/transfers/{short.shortages("id")[3]}/confirm", arrival).status() == 204
+  expect owner.confirm(short.shortage_id(3), "{name}A").status() == 204
   _ = crew.decide(short.charge(at: 1), "agree")
   _ = crew.decide(short.charge(at: 2), "decline")
   _ = owner.decide(short.charge(at: 2), "withdraw")
@@ -123,10 +121,9 @@ test "only its lender and crew learn a charge's price, or how it was answered" {
       },
     )
 
-    for id in column(support(), "/shortages", "id") {
-      for outsider in [bo, other] {
-        _ = outsider.client.post("/transfers/{id}/confirm", `{"serial":"C"}`)
-      }
+    listed = support().get("/shortages")
+    for at in 0..listed.int_at("items.size") {
+      for outsider in [bo, other] { _ = outsider.confirm(listed.int_at("items.{at}.id"), "C") }
     }
   })
 }

@@ -2,7 +2,7 @@ import keys { KeyChecks }
 import tasks
 import server/scenarios
 import ./scenes {
-  add_kit, add_party, batteries, rent, support, try_to_book, with_cast, with_server,
+  add_kit, add_party, batteries, expect_refusal, rent, support, try_to_book, with_cast, with_server,
 }
 
 with scenarios
@@ -41,8 +41,7 @@ test "a kit isn't booked twice for one time, even by requests that race" {
 test "a rental's dates can be booked again once its return is recorded" {
   with_cast(cast => {
     (ann, other) = (rent(cast.ann, cast.crew, [batteries(4)]), add_party("other", "crew"))
-    refusal = try_to_book(ann.kit_id, other, 1, 3)
-    expect refusal.status() == 409 and refusal.text_at("code") == "kit_booked"
+    expect_refusal(try_to_book(ann.kit_id, other, 1, 3), "kit_booked")
     _ = ann.take_back([batteries(4)])
     expect try_to_book(ann.kit_id, other, 1, 3).status() == 201
   })

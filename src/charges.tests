@@ -1,4 +1,3 @@
-import json
 import keys { KeyChecks }
 import sql { Sql }
 import tasks
@@ -7,7 +6,10 @@ import server/scenarios
 import server/test_db
 import ./database
 import ./main
-import ./scenes { Cast, Rental, add_party, batteries, book, column, lens, rent, support, with_cast }
+import ./scenes {
+  Rental, add_party, batteries, book, column, expect_refusal, lens, rent, support, try_to_release,
+  with_cast,
+}
 
 with scenarios
 with Keys, KeyChecks = scenes.test_keys()
@@ -47,8 +49,7 @@ test "an agreement is to the price that was offered, whatever its body says, and
     agreed = cast.crew.client.post("/charges/1/agree", `{"cents":5000}`)
     expect agreed.status() == 200 and agreed.text_at("status") == "agreed"
     expect agreed.int_at("cents") == 9000
-    refusal = cast.ann.decide(offers[0], "withdraw")
-    expect refusal.status() == 409 and refusal.text_at("code") == "wrong_status"
+    expect_refusal(cast.ann.decide(offers[0], "withdraw"), "wrong_status")
 
     // A list ignores a filter that it doesn't have.
     expect column(cast.ann.client, "/charges?status=agreed", "id") == ["1"]
@@ -90,7 +91,7 @@ test "a stranger's late return reverses a payment, which removing it doesn't bri
   with_cast(cast => {
     ann = rent(cast.ann, cast.crew, [lens("A1")])
     _ = ann.take_back([])
-    expect cast.crew.decide(ann.charge(), "agree").status() == 200
+    ann.pay()
     cy = rent(cast.cy, add_party("other", "crew"), [batteries(4)])
     _ = (cy.take_back([batteries(4)]), cy.take_back_late([lens("A1")]))
     expect ann.shortages() == ["swapped"]
@@ -99,7 +100,7 @@ test "a stranger's late return reverses a payment, which removing it doesn't bri
 
     expect cy.correct("late_return", remove: [lens("A1")]).status() == 200
     expect ann.shortages() == ["lost"] and column(support(), "/charges", "status") == ["reversed"]
-    expect cast.crew.decide(ann.charge(), "agree").status() == 200
+    ann.pay()
   })
 }
 
@@ -127,8 +128,7 @@ test "a lens isn't charged if the lender who found it has lent it out before its
     _ = rent(cast.bo, cast.crew, [batteries(1)]).take_back([batteries(1), lens("A")])
     _ = rent(cast.bo, add_party("other", "crew"), [lens("A")]).take_back([lens("A")])
     _ = (ann.hand_over([lens("A")]), ann.take_back([]))
-    refusal = ann.charge()
-    expect refusal.status() == 409 and refusal.text_at("code") == "was_found"
+    expect_refusal(ann.charge(), "was_found")
     expect column(support(), "/support/unresolved-pieces", "serial") == ["A"]
 
     _ = ann.take_back_late([lens("A")])
@@ -143,9 +143,9 @@ test "a lens that was swapped and came home can be charged if it's lost again" {
       first.take_back([]),
       rent(cast.bo, cast.crew, [lens("B")]).take_back([lens("A"), lens("B")]),
     )
-    _ = cast.ann.client.post("/transfers/1/confirm", `{"serial":"A"}`)
+    _ = cast.ann.confirm(1, "A")
     _ = (second.hand_over([lens("A")]), second.take_back([]))
-    expect cast.crew.decide(second.charge(), "agree").status() == 200
+    second.pay()
   })
 }
 
@@ -153,7 +153,7 @@ test "a lens isn't charged if it went from another lender's return to a third le
   with_cast(cast => {
     (ann, cy) = (book(cast.ann, cast.crew), rent(cast.cy, cast.crew, [lens("A")]))
     _ = (cy.take_back([]), rent(cast.bo, cast.crew, [lens("B")]).take_back([lens("B"), lens("A")]))
-    expect cast.cy.client.post("/transfers/1/confirm", `{"serial":"A"}`).status() == 204
+    expect cast.cy.confirm(1, "A").status() == 204
     _ = (ann.hand_over([lens("A")]), ann.take_back([]))
     expect ann.charge().text_at("code") == "was_found"
     expect column(cast.bo.client, "/transfers", "id").is_empty()
@@ -163,7 +163,7 @@ test "a lens isn't charged if it went from another lender's return to a third le
 test "releasing another piece on the same return doesn't let a lens be charged" {
   with_cast(cast => {
     _ = rent(cast.bo, cast.crew, [lens("A")]).take_back([lens("A"), lens("X")])
-    expect support().post("/surpluses/1/release", "").status() == 204
+    expect try_to_release(1).status() == 204
     ann = rent(cast.ann, cast.crew, [lens("A")])
     _ = ann.take_back([])
     expect ann.charge().text_at("code") == "was_found"
@@ -197,8 +197,7 @@ test "an earlier build's offer for a lens in another lender's return can only be
   if was_released { inserts.push("update surplus set state = 'released'") }
   test_db.run(main.main, steps, inserts: inserts, () => {
     crew = scenes.with_token("crew", support().post("/accounts/4/token", "").text_at("token"))
-    refusal = crew.post("/charges/1/agree", "")
-    expect refusal.status() == 409 and refusal.text_at("code") == "was_found"
+    expect_refusal(crew.post("/charges/1/agree", ""), "was_found")
     expect crew.post("/charges/1/decline", "").text_at("status") == "declined"
   })
 }
@@ -243,10 +242,8 @@ test "of an earlier build's losses beside a released battery, only the real one 
 // ## Which payment is reversed
 
 // The crew agrees to these prices for a rental's shortages, oldest first.
-fn pay_each(cast: Cast, rental: Rental, prices: [Int]) {
-  for at, cents in prices {
-    expect cast.crew.decide(rental.charge(at, cents), "agree").status() == 200
-  }
+fn pay_each(rental: Rental, prices: [Int]) {
+  for at, cents in prices { rental.pay(at, cents) }
 }
 
 fn prices(status: Str) -> List<Text> { column(support(), "/charges?status={status}", "cents") }
@@ -255,7 +252,7 @@ test "a battery that turns up, or never went out, reverses its booking's dearest
   with_cast(cast => {
     ann = rent(cast.ann, cast.crew, [batteries(4)])
     _ = ann.take_back([])
-    pay_each(cast, ann, [0, 9000, 5000, 0])
+    pay_each(ann, [0, 9000, 5000, 0])
     expect ann.take_back_late([batteries(1)]).status() == 200 and prices("reversed") == ["9000"]
     expect ann.correct("handover", remove: [batteries(1)]).status() == 200
     expect prices("reversed") == ["9000", "5000"] and prices("agreed") == ["0", "0"]
@@ -268,8 +265,8 @@ test "a dearer charge doesn't draw a spare from another booking, or from an unpa
     [ann, bo, cy] = [cast.ann, cast.bo, cast.cy].map(each => rent(each, cast.crew, [batteries(3)]))
       else panic("there are three")
     _ = (ann.take_back([]), bo.take_back([batteries(2)]), cy.take_back([batteries(3)]))
-    pay_each(cast, ann, [0, 100])
-    pay_each(cast, bo, [9000])
+    pay_each(ann, [0, 100])
+    pay_each(bo, [9000])
     expect cy.take_back_late([batteries(2)]).status() == 200
     expect ann.shortages() == ["paid", "swapped", "swapped"] and bo.shortages() == ["paid"]
   })
@@ -307,7 +304,7 @@ test "whatever turns up, no charge is reversed ahead of a dearer one on its book
       }
     }
 
-    for at, loss in losses { loss.record(cast, rentals[loss.kit], id: at + 1) }
+    for at, loss in losses { loss.record(rentals[loss.kit], id: at + 1) }
 
     var open = List.filled_by(losses.size, at => at)
     for turn, news in updates {
@@ -351,16 +348,14 @@ test "whatever turns up, no charge is reversed ahead of a dearer one on its book
   })
 }
 
-fn Loss.record(self, cast: Cast, rental: Rental, id: Int) {
+fn Loss.record(self, rental: Rental, id: Int) {
   expect rental.correct("handover", add: [batteries(1)]).status() == 200
-  lender = rental.lender.client
   if @has_stand_in {
-    _ = lender.put("/shortages/{id}/stand-in", `{"has_stand_in":true}`)
+    _ = rental.lender.client.put("/shortages/{id}/stand-in", `{"has_stand_in":true}`)
   }
 
   cents = @price.cents else return
-  charge = lender.post("/shortages/{id}/charges", json.object().put("cents", cents).finish())
-  expect cast.crew.decide(charge, "agree").status() == 200
+  expect rental.crew.decide(rental.lender.ask_for(id, cents), "agree").status() == 200
 }
 
 fn losses_with_charge(losses: [Loss], status: Str) -> List<Loss> {

@@ -88,8 +88,7 @@ test "a sheet that isn't recorded is refused before a bad reason or line" {
     (booked, out) = (book(cast.ann, cast.crew), rent(cast.ann, cast.crew, [batteries(1)]))
     for (rental, sheet) in [(booked, "handover"), (out, "return"), (out, "late_return")] {
       body = correction(sheet, add: [batteries(0), lens("A".repeat(65))], reason: "x".repeat(1001))
-      refusal = rental.send_correction(support(), body)
-      expect refusal.status() == 409 and refusal.text_at("code") == "wrong_status"
+      expect_refusal(rental.send_correction(support(), body), "wrong_status")
     }
   })
 }

@@ -1,6 +1,6 @@
 import keys { KeyChecks }
 import server/scenarios { day, move_clock }
-import ./scenes { batteries, correction, rent, support, with_cast }
+import ./scenes { batteries, correction, expect_refusal, rent, support, with_cast }
 
 with scenarios
 with Keys, KeyChecks = scenes.test_keys()
@@ -22,7 +22,7 @@ test "a late return and a correction don't use up each other's keys" {
 
     for (path, body, why) in writes {
       again = client.post(path, body)
-      expect again.status() == 409 and again.text_at("code") == "already_done"
+      expect_refusal(again, "already_done")
       expect again.contains(why)
     }
   })

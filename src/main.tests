@@ -202,8 +202,7 @@ fn Shoot.follow_transfers(edit self) {
       _ = taker.booked().take_back_late([batteries(1)], key: "transfer-{transfer.id}")
     }
 
-    arrival = json.encode(Arrival { serial: transfer.serial })
-    expect taker.lender.client.post("/transfers/{transfer.id}/confirm", arrival).status() == 204
+    expect taker.lender.confirm(transfer.id, transfer.serial).status() == 204
   }
 }
 
@@ -215,7 +214,6 @@ data Shortage { id: Int, model_id: Int, serial: Text? = none, status: Text }
 data Shortages is Json { items: List<Shortage> }
 data Transfer { id: Int, serial: Text? = none, from_lender_id: Int, to_lender_id: Int }
 data Transfers is Json { items: List<Transfer> }
-data Arrival is Json { serial: Text? }
 
 fn carry(things: [Thing], edit places: List<Int?>, transfer: Transfer) {
   expect transfer.from_lender_id != transfer.to_lender_id
@@ -470,7 +468,7 @@ fn play_links(links: [Link]) {
       if today == 2 {
         _ = (second.hand_over(one), second.take_back(one))
         was_refused = second.take_back_late(one).status() != 200
-        expect cast.ann.client.post("/transfers/1/confirm", `{}`).status() == 204
+        expect cast.ann.confirm(1).status() == 204
       }
 
       move_clock(day)
@@ -507,9 +505,7 @@ test "an item that support releases fares just as one that it doesn't" (outings:
       if outing.is_back { bag.extend(twins) }
       expect rental.take_back(bag).status() == 200
       if is_out and not outing.is_back { settle_twins(cast, rental) }
-      if rental.surpluses() == ["unclaimed", "unclaimed"] {
-        expect support().post("/surpluses/{rental.surpluses("id")[1]}/release", "").status() == 204
-      }
+      if rental.surpluses() == ["unclaimed", "unclaimed"] { rental.release(at: 1) }
 
       move_clock(day)
     }
@@ -528,8 +524,7 @@ fn settle_twins(cast: Cast, rental: Rental) {
 
   expect column(support(), "/transfers", "from_lender") is [kept, released] and kept == released
   for short in shortages_of(rental) {
-    arrival = json.encode(Arrival { serial: short.serial })
-    expect rental.lender.client.post("/transfers/{short.id}/confirm", arrival).status() == 204
+    expect rental.lender.confirm(short.id, short.serial).status() == 204
   }
 }
 

@@ -5,7 +5,7 @@ import server/scenarios
 import server/test_db
 import ./database
 import ./main
-import ./scenes { add_party, column, support, with_server }
+import ./scenes { add_party, column, expect_refusal, support, with_server }
 
 with scenarios
 with Keys, KeyChecks = scenes.test_keys()
@@ -26,8 +26,7 @@ test "two names that differ only in a dash can't both be in the catalog" {
   with_server(() => {
     ann = add_party("ann", "lender").client
     expect ann.post("/models", `{"name":"XLR 1-5m","tracking":"count"}`).status() == 201
-    refusal = ann.post("/models", `{"name":"XLR 15m","tracking":"count"}`)
-    expect refusal.status() == 409 and refusal.text_at("code") == "name_taken"
+    expect_refusal(ann.post("/models", `{"name":"XLR 15m","tracking":"count"}`), "name_taken")
   })
 }
 

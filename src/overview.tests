@@ -45,7 +45,7 @@ test "a kit's upcoming bookings are incomplete until its pieces are settled" {
     expect column(support(), "{bookings_path}?after={after}", "id") == ["{later.id}"]
 
     move_clock(day * 7)
-    _ = cast.ann.client.post("/transfers/1/confirm", `{}`)
+    _ = cast.ann.confirm(1)
     charge = ann.charge(at: 1)
     expect column(support(), bookings_path, "id") == ["{later.id}"]
     expect support().get(bookings_path).json_at("items.0.shortage_ids") == "[2]"

@@ -3,7 +3,7 @@ import tasks
 import server/scenarios { day, move_clock }
 import ./scenes {
   Cast, Rental, add_party, batteries, besides_transfers, book, column, correction, expect_refusal,
-  lens, records_of, rent, support, with_cast,
+  lens, records_of, rent, support, try_to_release, with_cast,
 }
 
 with scenarios
@@ -15,10 +15,6 @@ fn with_shoot(scene: fn(Cast)) {
     move_clock(day * 2)
     scene(cast)
   })
-}
-
-fn pay(cast: Cast, rental: Rental, at: Int = 0) {
-  expect cast.crew.decide(rental.charge(at), "agree").status() == 200
 }
 
 fn charges() -> List<Text> { column(support(), "/charges", "status") }
@@ -37,7 +33,7 @@ test "a miscounted return loses its false transfer, but never one that's confirm
     (ann, bo) =
       (rent(cast.ann, cast.crew, [batteries(4)]), rent(cast.bo, cast.crew, [batteries(4)]))
     _ = (ann.take_back([batteries(2)]), bo.take_back([batteries(6)]))
-    expect cast.ann.client.post("/transfers/2/confirm", `{}`).status() == 204
+    expect cast.ann.confirm(2).status() == 204
 
     before = records_of([ann, bo])
     expect_refusal(bo.correct("return", remove: [batteries(2)]), "already_delivered", "remove[0]")
@@ -56,8 +52,8 @@ test "a voided shortage's charge is reversed, and its surplus cancels another" {
     [ann, bo, cy] = [cast.ann, cast.bo, cast.cy].map(each => rent(each, cast.crew, [batteries(4)]))
       else panic("there are three")
     _ = (ann.take_back([batteries(2)]), bo.take_back([batteries(5)]), cy.take_back([batteries(3)]))
-    pay(cast, ann, at: 1)
-    pay(cast, cy)
+    ann.pay(at: 1)
+    cy.pay()
 
     before = records_of([ann])
     expect_refusal(ann.correct("return", add: [batteries(1)]), "transfer_open", "add[0]")
@@ -73,7 +69,7 @@ test "a voided shortage's charge is reversed, and its surplus cancels another" {
     expect ann.shortages() == ["voided", "voided"] and cy.shortages() == ["swapped"]
     expect charges() == ["reversed", "reversed"] and transfers() == ["bo>cy"]
     expect ann.charge().text_at("code") == "settled"
-    expect cast.ann.client.post("/transfers/1/confirm", `{}`).text_at("code") == "settled"
+    expect cast.ann.confirm(1).text_at("code") == "settled"
   })
 }
 
@@ -81,7 +77,7 @@ test "a shortage is lost again if its late return was a mistake, and its old cha
   with_shoot(cast => {
     ann = rent(cast.ann, cast.crew, [batteries(4)])
     _ = ann.take_back([batteries(2)])
-    for at in 0..2 { pay(cast, ann, at) }
+    for at in 0..2 { ann.pay(at) }
 
     expect ann.correct("late_return", remove: [batteries(1)]).text_at("code") == "wrong_status"
     _ = ann.take_back_late([batteries(1)])
@@ -91,7 +87,7 @@ test "a shortage is lost again if its late return was a mistake, and its old cha
 
     expect ann.correct("late_return", remove: [batteries(1)]).status() == 200
     expect ann.shortages() == ["lost", "paid"] and charges() == ["reversed", "agreed"]
-    pay(cast, ann)
+    ann.pay()
     expect_refusal(ann.correct("late_return", remove: [batteries(1)]), "not_on_sheet", "remove[0]")
   })
 }
@@ -127,9 +123,9 @@ test "the shortages that matter least are voided first, and the newest among equ
       (rent(cast.ann, cast.crew, [batteries(9)]), rent(cast.bo, cast.crew, [batteries(1)]))
     _ = (ann.take_back([batteries(1)]), ann.take_back_late([batteries(1)]))
     _ = bo.take_back([batteries(3)])
-    _ = cast.ann.client.post("/transfers/3/confirm", `{}`)
+    _ = cast.ann.confirm(3)
     _ = ann.charge(at: 5)
-    for at in [6, 7] { pay(cast, ann, at) }
+    for at in [6, 7] { ann.pay(at) }
 
     expect ann.shortages()
       == ["recovered", "swapped", "recovered", "lost", "lost", "payment_asked", "paid", "paid"]
@@ -145,8 +141,8 @@ test "the surpluses that matter least are voided first, and the newest among equ
     [own, ann, bo] = [cast.bo, cast.ann, cast.bo].map(each => rent(each, cast.crew, [batteries(2)]))
       else panic("there are three")
     _ = (own.take_back([batteries(1)]), ann.take_back([]), bo.take_back([batteries(8)]))
-    _ = cast.ann.client.post("/transfers/3/confirm", `{}`)
-    _ = support().post("/surpluses/4/release", "")
+    _ = cast.ann.confirm(3)
+    _ = try_to_release(4)
     expect bo.surpluses()
       == ["delivered", "owed", "delivered", "released", "unclaimed", "unclaimed"]
     expect order_of_voiding(() => bo.surpluses(), () => bo.correct("return", [batteries(1)]))
@@ -182,7 +178,7 @@ test "a correction that races a confirmation or an agreement comes wholly before
       if i > 0 { scenarios.wait(head_start) }
       match i {
         0 => ann.correct("handover", remove: [batteries(2)]).status()
-        1 => cast.ann.client.post("/transfers/1/confirm", `{}`).status()
+        1 => cast.ann.confirm(1).status()
         else => cast.crew.decide(offer, "agree").status()
       }
     }))
@@ -213,31 +209,22 @@ fn ann_and_bo(cast: Cast, in_anns: Int, in_bos: Int) -> (Rental, Rental) {
   (both[0], both[1])
 }
 
-fn release_oldest(rental: Rental) {
-  expect support().post("/surpluses/{rental.surpluses("id")[0]}/release", "").status() == 204
-}
-
 fn take_off_return(rental: Rental, count: Int = 1) {
   expect rental.correct("return", remove: [batteries(count)]).status() == 200
-}
-
-fn expect_no_charge(rental: Rental, code: Str) {
-  refusal = rental.charge()
-  expect refusal.status() == 409 and refusal.text_at("code") == code
 }
 
 test "a released battery is a swap once a correction shows that another lender lacks it" {
   with_shoot(cast => {
     (ann, bo) = ann_and_bo(cast, 4, 5)
-    release_oldest(bo)
+    bo.release()
     next = scenes.book_kit(cast.ann, ann.kit_id, cast.crew, 10, 12)
     take_off_return(ann)
     expect ann.shortages() == ["swapped"] and transfers() == ["bo>ann"]
-    expect_no_charge(ann, "was_found")
+    expect_refusal(ann.charge(), "was_found")
     expect bo.surpluses() == ["owed"] and bo.surpluses("id") == ["1"]
     expect column(support(), "/support/incomplete-bookings", "id") == ["{next.id}"]
 
-    expect cast.ann.client.post("/transfers/1/confirm", `{}`).status() == 204
+    expect cast.ann.confirm(1).status() == 204
     expect ann.shortages() == ["recovered"] and bo.surpluses() == ["delivered"]
   })
 }
@@ -246,11 +233,11 @@ test "a lender's own released battery recovers the one that a correction shows t
   with_shoot(cast => {
     ann = rent(cast.ann, cast.crew, [batteries(3)])
     _ = (ann.take_back([batteries(3)]), ann.take_back_late([batteries(1)]))
-    release_oldest(ann)
+    ann.release()
     expect ann.correct("handover", add: [batteries(1)]).status() == 200
     expect ann.shortages() == ["recovered"] and ann.surpluses() == ["delivered"]
     expect transfers().is_empty()
-    expect_no_charge(ann, "settled")
+    expect_refusal(ann.charge(), "settled")
   })
 }
 
@@ -259,7 +246,7 @@ test "a released battery takes the place of a surplus that's voided" {
     [ann, bo, cy] =
       returned(cast, [cast.ann, cast.bo, cast.cy], [3, 5, 5]) else panic("there are three")
     expect transfers() == ["bo>ann"]
-    release_oldest(cy)
+    cy.release()
     take_off_return(bo)
     expect bo.surpluses() == ["voided"] and transfers() == ["cy>ann"]
     expect ann.shortages() == ["swapped"] and ann.shortages("id") == ["1"]
@@ -269,23 +256,23 @@ test "a released battery takes the place of a surplus that's voided" {
 test "a released battery cancels one shortage, and is unclaimed once that's voided" {
   with_shoot(cast => {
     (ann, bo) = ann_and_bo(cast, 4, 5)
-    release_oldest(bo)
+    bo.release()
     take_off_return(ann, 2)
     expect ann.shortages() == ["swapped", "lost"]
-    pay(cast, ann, at: 1)
+    ann.pay(at: 1)
 
     body = besides_transfers(correction("return", add: [batteries(2)]))
     expect ann.send_correction(support(), body).status() == 200
     expect ann.shortages() == ["voided", "voided"] and charges() == ["reversed"]
     expect transfers().is_empty() and bo.surpluses() == ["unclaimed"]
-    release_oldest(bo)
+    bo.release()
   })
 }
 
 test "an unclaimed battery is used before a released one" {
   with_shoot(cast => {
     (ann, bo) = ann_and_bo(cast, 4, 6)
-    release_oldest(bo)
+    bo.release()
     take_off_return(ann)
     expect bo.surpluses() == ["released", "owed"]
     take_off_return(ann)
@@ -298,34 +285,34 @@ test "a released battery in another crew's shoot stays released" {
     ann = rent(cast.ann, cast.crew, [batteries(4)])
     bo = rent(cast.bo, add_party("other", "crew"), [batteries(4)])
     _ = (ann.take_back([batteries(4)]), bo.take_back([batteries(5)]))
-    release_oldest(bo)
+    bo.release()
     take_off_return(ann)
     expect bo.surpluses() == ["released"] and ann.shortages() == ["lost"]
-    pay(cast, ann)
+    ann.pay()
   })
 }
 
 test "a battery is lost after all if the released one is taken off its return" {
   with_shoot(cast => {
     (ann, bo) = ann_and_bo(cast, 4, 5)
-    release_oldest(bo)
+    bo.release()
     for rental in [ann, bo] { take_off_return(rental) }
 
     expect bo.surpluses() == ["voided"] and ann.shortages() == ["lost"] and transfers().is_empty()
-    pay(cast, ann)
+    ann.pay()
   })
 }
 
 test "a released battery gives way when a later return links it to the corrected sheet's shoot" {
   with_shoot(cast => {
     bo = returned(cast, [cast.bo], [5])[0]
-    release_oldest(bo)
+    bo.release()
     move_clock(day * 2)
     ann = rent(cast.ann, cast.crew, [batteries(4)], 5, 7)
     _ = ann.take_back([batteries(4)])
     take_off_return(ann)
     is_paid_first = each(false, true)
-    if is_paid_first { pay(cast, ann) }
+    if is_paid_first { ann.pay() }
 
     // Cy's papers are late, and his rental overlapped both of theirs.
     _ = returned(cast, [cast.cy], [4])
@@ -344,7 +331,7 @@ test "a released battery goes to its own lender first, then to the kit that's ne
       (cast.cy, ann, "lost", "recovered"),
     )
 
-    release_oldest(returned(cast, [holder], [5])[0])
+    returned(cast, [holder], [5])[0].release()
     _ = scenes.book_kit(needed.lender, needed.kit_id, cast.crew, 10, 12)
     take_off_return(bo, 2)
     expect ann.shortages() == [anns] and cy.shortages() == [cys]
@@ -354,7 +341,7 @@ test "a released battery goes to its own lender first, then to the kit that's ne
 test "a release gives way to a return's shortage and a correction's alike" {
   with_shoot(cast => {
     (ann, bo) = ann_and_bo(cast, 4, 6)
-    for id in bo.surpluses("id") { _ = support().post("/surpluses/{id}/release", "") }
+    for at in 0..2 { bo.release(at) }
 
     cy = returned(cast, [cast.cy], [3])[0]
     expect cy.shortages() == ["swapped"] and bo.surpluses() == ["owed", "released"]
@@ -375,7 +362,7 @@ test "two corrections that race a release are given its battery once" {
       }
 
       scenarios.wait(head_start)
-      support().post("/surpluses/1/release", "").status()
+      try_to_release(1).status()
     }))
 
     expect statuses is [200, 200, 204 | 409] and rentals[2].surpluses() == ["owed"]
@@ -393,7 +380,7 @@ test "a mistyped serial number is corrected, even after the lens has gone out ag
   with_shoot(cast => {
     ann = rent(cast.ann, cast.crew, [batteries(4), lens("5123O")])
     _ = ann.take_back([batteries(3), lens("51230")])
-    pay(cast, ann, at: 1)
+    ann.pay(at: 1)
     _ = (ann.charge(), rent(cast.ann, add_party("other", "crew"), [lens("51230")]))
     for client in [cast.ann.client, cast.crew.client] {
       expect ann.send_correction(client, mend_typo()).status() == 403
@@ -414,8 +401,7 @@ test "a mistyped serial number is corrected, even after the lens has gone out ag
     expect cast.bo.client.get("/bookings/1/corrections").status() == 404
 
     move_clock(day * 2)
-    again = ann.send_correction(support(), mend_typo(), "key")
-    expect again.status() == 409 and again.text_at("code") == "already_done"
+    expect_refusal(ann.send_correction(support(), mend_typo(), "key"), "already_done")
     expect book(cast.bo, cast.crew).hand_over([lens("5123O")]).status() == 200
   })
 }
@@ -425,13 +411,12 @@ test "a corrected serial number is found in another lender's return" {
     (ann, bo) =
       (rent(cast.ann, cast.crew, [lens("5123O")]), rent(cast.bo, cast.crew, [batteries(4)]))
     _ = (bo.take_back([batteries(4), lens("51230")]), ann.take_back([]))
-    pay(cast, ann)
+    ann.pay()
     expect ann.send_correction(support(), mend_typo()).status() == 200
     expect ann.shortages() == ["voided", "swapped"]
       and ann.shortages("serial") == ["5123O", "51230"]
     expect charges() == ["reversed"] and transfers() == ["bo>ann"]
-    refusal = ann.charge(at: 1)
-    expect refusal.status() == 409 and refusal.text_at("code") == "was_found"
+    expect_refusal(ann.charge(at: 1), "was_found")
   })
 }
 
@@ -451,7 +436,7 @@ test "an item's earlier sighting counts again when its last is removed" {
     expect bo.surpluses() == ["owed"] and cy.surpluses() == ["voided"]
     expect bo.correct("return", remove: [lens("S-100")]).status() == 200
     expect ann.shortages() == ["lost"] and ann.shortages("id") == ["1"] and transfers().is_empty()
-    pay(cast, ann)
+    ann.pay()
   })
 }
 
@@ -470,7 +455,7 @@ test "an item that's removed from a handover is free to go out, and then has mov
     ].map(body => bo.send_correction(cast.bo.client, body))
     expect_refusal(by_bo[0], "item_out", "add[0]")
     expect by_bo[1].status() == 400
-    expect by_bo[2].status() == 409 and by_bo[2].text_at("code") == "wrong_status"
+    expect_refusal(by_bo[2], "wrong_status")
 
     _ = (ann.take_back(s100), rent(cast.ann, add_party("other", "crew"), s100))
     expect_refusal(ann.correct("return", remove: s100), "moved_on", "remove[0]")
@@ -500,7 +485,7 @@ test "no correction undoes an item's confirmed transfer" {
     (a, one) = ([lens("A")], [batteries(1)])
     (ann, bo) = (rent(cast.ann, cast.crew, a[..] + one), rent(cast.bo, cast.crew, one))
     _ = (ann.take_back(one), bo.take_back(one[..] + a))
-    expect cast.ann.client.post("/transfers/1/confirm", `{"serial":"A"}`).status() == 204
+    expect cast.ann.confirm(1, "A").status() == 204
     before = records_of([ann, bo])
     expect_refusal(ann.correct("handover", remove: a), "already_delivered", "remove[0]")
     expect_refusal(ann.correct("return", add: a), "already_delivered", "add[0]")
@@ -521,8 +506,7 @@ test "a correction of more items than one batch keeps its lines' order, and name
 
     expect bo.correct("return", add: many).status() == 200
     for at in [database.batch_size, database.batch_size + 1] {
-      arrival = `{"serial":"N` + "{at}" + `"}`
-      expect cast.ann.client.post("/transfers/{at + 2}/confirm", arrival).status() == 204
+      expect cast.ann.confirm(at + 2, "N{at}").status() == 204
     }
 
     field = "remove[{database.batch_size}]"
@@ -543,7 +527,7 @@ test "an item that's added to an earlier return doesn't take the transfer from a
 
     // Nor does it look like the last sighting to a kit that comes back afterward.
     expect ann.correct("return", add: [lens("A")]).status() == 200
-    _ = support().post("/surpluses/{cy.surpluses("id")[0]}/release", "")
+    cy.release()
     _ = rent(cast.ann, cast.crew, [lens("A")]).take_back([])
     expect ann.shortages() == ["voided"] and transfers() == ["cy>ann"]
   })
@@ -560,13 +544,13 @@ test "handovers after its return never stop an item being added to a booking's h
     next = rent(cast.ann, cast.crew, a, 5, 7)
     fate = each("out", "back", "paid")
     if fate == "back" { _ = next.take_back(a) }
-    if fate == "paid" { _ = (next.take_back([]), pay(cast, next)) }
+    if fate == "paid" { _ = (next.take_back([]), next.pay()) }
 
     expect ann.correct("handover", add: a).status() == 200
     expect ann.surpluses() == [if is_late { "delivered" } else { "voided" }]
     expect ann.shortages().join("") == if is_late { "recovered" } else { "" }
     expect next.shortages().join("") == if fate == "paid" { "paid" } else { "" }
-    if fate == "out" { _ = (next.take_back([]), pay(cast, next)) }
+    if fate == "out" { _ = (next.take_back([]), next.pay()) }
   })
 }
 
@@ -587,9 +571,7 @@ test "a late handover's transfer stands when its giver turns out to have lent th
   with_shoot(cast => {
     (bo, a) = (rent(cast.bo, cast.crew, [batteries(1)]), [lens("A")])
     _ = (bo.take_back([batteries(1), lens("A")]), rent(cast.ann, cast.crew, a).take_back([]))
-    if each(false, true) {
-      _ = cast.ann.client.post("/transfers/1/confirm", `{"serial":"A"}`)
-    }
+    if each(false, true) { _ = cast.ann.confirm(1, "A") }
 
     before = records_of([])
     expect bo.correct("handover", add: a).status() == 200
@@ -615,7 +597,7 @@ test "an item that's added to a handover is found in any return since, even if i
     (holder, status) = each((cast.ann, "recovered"), (cast.bo, "swapped"))
     over = rent(holder, add_party("other", "crew"), [batteries(1)])
     _ = over.take_back([batteries(1), lens("A")])
-    expect support().post("/surpluses/1/release", "").status() == 204
+    expect try_to_release(1).status() == 204
 
     is_back_first = each(false, true)
     if is_back_first { _ = ann.take_back([batteries(1)]) }

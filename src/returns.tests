@@ -1,7 +1,7 @@
 import keys { KeyChecks }
 import tasks
-import server/scenarios { Reply, day, move_clock }
-import ./scenes { Rental, batteries, book, lens, rent, support, with_cast }
+import server/scenarios { day, move_clock }
+import ./scenes { Rental, batteries, book, expect_refusal, lens, rent, support, with_cast }
 
 with scenarios
 with Keys, KeyChecks = scenes.test_keys()
@@ -76,7 +76,7 @@ test "one late battery cancels one shortage, even if its sheet is sent again day
     move_clock(day * 3)
     again = bo.take_back_late([batteries(1)])
     expect ann.shortages() == ["swapped", "lost"]
-    expect again.status() == 409 and again.text_at("code") == "already_done"
+    expect_refusal(again, "already_done")
   })
 }
 
@@ -107,16 +107,15 @@ test "a booking gets one late sheet for each key, whenever it's sent" (sendings:
 
 // ## Items that are back already
 
-fn expect_already_returned(reply: Reply, at: Int) {
-  expect reply.status() == 409 and reply.text_at("code") == "already_returned"
-  expect reply.text_at("field") == "lines[{at}]"
-}
-
 test "a late return says which of its items is back already" {
   with_cast(cast => {
     ann = rent(cast.ann, cast.crew, [lens("S-100"), lens("S-200")])
     _ = ann.take_back([lens("S-100")])
-    expect_already_returned(ann.take_back_late([lens("S-200"), lens("s100")]), at: 1)
+    expect_refusal(
+      ann.take_back_late([lens("S-200"), lens("s100")]),
+      "already_returned",
+      "lines[1]",
+    )
     expect ann.shortages("serial") == ["S200"] and ann.shortages() == ["lost"]
   })
 }
@@ -126,7 +125,7 @@ test "an item that's back already is refused before a battery that's on its way"
     ann = rent(cast.ann, cast.crew, [batteries(1), lens("A")])
     bo = rent(cast.bo, cast.crew, [batteries(1)])
     _ = (ann.take_back([lens("A")]), bo.take_back([batteries(2)]))
-    expect_already_returned(ann.take_back_late([batteries(1), lens("A")]), at: 1)
+    expect_refusal(ann.take_back_late([batteries(1), lens("A")]), "already_returned", "lines[1]")
   })
 }
 
@@ -135,11 +134,11 @@ test "a lens that came home by a transfer isn't taken back again, to hide the ne
     (four, a1) = (batteries(4), lens("A1"))
     (first, bo) = (rent(cast.ann, cast.crew, [four, a1]), rent(cast.bo, cast.crew, [four]))
     _ = (first.take_back([four]), bo.take_back([four, a1]))
-    expect cast.ann.client.post("/transfers/1/confirm", `{"serial":"A1"}`).status() == 204
+    expect cast.ann.confirm(1, "A1").status() == 204
     second = rent(cast.ann, scenes.add_party("other", "crew"), [a1])
 
     before = scenes.records_of([first])
-    expect_already_returned(first.take_back_late([batteries(1), a1]), at: 1)
+    expect_refusal(first.take_back_late([batteries(1), a1]), "already_returned", "lines[1]")
     expect scenes.records_of([first]) == before and first.surpluses().is_empty()
 
     _ = second.take_back([])
@@ -154,7 +153,11 @@ test "a lens that came home in its lender's other kit is refused as a repeated o
     second = rent(cast.ann, cast.crew, [batteries(4)])
     _ = (first.take_back([lens("A2")]), second.take_back([batteries(4), lens("A1")]))
     for (one, other) in [("A1", "A2"), ("A2", "A1")] {
-      expect_already_returned(first.take_back_late([lens("X"), lens(one), lens(other)]), at: 1)
+      expect_refusal(
+        first.take_back_late([lens("X"), lens(one), lens(other)]),
+        "already_returned",
+        "lines[1]",
+      )
     }
   })
 }
@@ -200,7 +203,7 @@ test "an item comes back once on each booking, and a refusal names the first rep
       }
 
       if entries.find_where(entry => entry != :battery and back.has(entry)) is some(at) {
-        expect_already_returned(reply, at)
+        expect_refusal(reply, "already_returned", "lines[{at}]")
       } else {
         expect reply.status() == 200
         back.extend(entries)
@@ -222,7 +225,7 @@ test "of two late returns that race with one item, the second is told that it's 
 
     in_order = replies.sorted_by(reply => reply.status())
     expect in_order[0].status() == 200
-    expect_already_returned(in_order[1], at: 0)
+    expect_refusal(in_order[1], "already_returned", "lines[0]")
   })
 }
 
@@ -249,7 +252,7 @@ test "an item that's recorded again where it's back already never settles a late
         expect rental.take_back([lens("A")]).status() == 200
       } else {
         expect rental.take_back([]).status() == 200 and rental.shortages() == ["lost"]
-        expect crew.decide(rental.charge(), "agree").status() == 200
+        rental.pay()
         loan.repeat(past, key: "lost-{past.size}")
         expect rental.shortages() == ["paid"]
         bring_home(cast, rental, loan.way_home)
@@ -279,9 +282,7 @@ fn bring_home(cast: scenes.Cast, rental: Rental, way: WayHome) {
 
   if way is :late | :late_from_bos { _ = rental.take_back_late([lens("A")]) }
   if way == :corrected_return { _ = rental.correct("return", add: [lens("A")]) }
-  if way == :transfer {
-    _ = cast.ann.client.post("/transfers/{rental.shortages("id")[0]}/confirm", `{"serial":"A"}`)
-  }
+  if way == :transfer { _ = cast.ann.confirm(rental.shortage_id(0), "A") }
 
   expect rental.shortages() == [if way == :corrected_return { "voided" } else { "recovered" }]
 }

@@ -1,5 +1,5 @@
 // Helpers for the tests that run the real server beside an empty database.
-import json
+import json { Json }
 import keys { FakeKeys }
 import server/db { Schema }
 import server/scenarios { Reply, TestClient, as_user }
@@ -47,10 +47,10 @@ pub fn try_to_book(kit_id: Int, crew: Party, from_day: Int, to_day: Int) -> Repl
   crew.client.post("/bookings", body.finish())
 }
 
-pub data Rental { id: Int, kit_id: Int, lender: Party }
+pub data Rental { id: Int, kit_id: Int, lender: Party, crew: Party }
 
 pub fn book_kit(lender: Party, kit_id: Int, crew: Party, from_day: Int, to_day: Int) -> Rental {
-  Rental { id: try_to_book(kit_id, crew, from_day, to_day).int_at("id"), kit_id, lender }
+  Rental { id: try_to_book(kit_id, crew, from_day, to_day).int_at("id"), kit_id, lender, crew }
 }
 
 pub fn book(lender: Party, crew: Party, from_day: Int = 1, to_day: Int = 3) -> Rental {
@@ -123,9 +123,9 @@ pub fn Rental.correct(self, sheet: Str, remove: [Text] = [], add: [Text] = []) -
   @send_correction(support(), correction(sheet, remove, add))
 }
 
-pub fn expect_refusal(reply: Reply, code: Str, field: Str) {
+pub fn expect_refusal(reply: Reply, code: Str, field: Str? = none) {
   expect reply.status() == 409 and reply.text_at("code") == code
-  expect reply.text_at("field") == field
+  if field is some(name) { expect reply.text_at("field") == name }
 }
 
 // Books a new kit and hands it over.
@@ -168,15 +168,44 @@ pub fn Rental.surpluses(self, field: Str = "status") -> List<Text> {
   column(@lender.client, "/surpluses?booking_id={@id}", field)
 }
 
+pub fn Rental.shortage_id(self, at: Int) -> Int {
+  @lender.client.get("/shortages?booking_id={@id}").int_at("items.{at}.id")
+}
+
+data Arrival is Json { serial: Text? }
+
+// Says that this transfer's piece has arrived.
+pub fn Party.confirm(self, id: Int, serial: Text? = none) -> Reply {
+  @client.post("/transfers/{id}/confirm", json.encode(Arrival { serial }))
+}
+
+pub fn try_to_release(id: Int, client: TestClient = support()) -> Reply {
+  client.post("/surpluses/{id}/release", "")
+}
+
+// Support releases one of this rental's surpluses.
+pub fn Rental.release(self, at: Int = 0) {
+  id = @lender.client.get("/surpluses?booking_id={@id}").int_at("items.{at}.id")
+  expect try_to_release(id).status() == 204
+}
+
 // Asks the crew to pay for one of this rental's shortages.
 pub fn Rental.charge(self, at: Int = 0, cents: Int = 9000) -> Reply {
-  body = json.object().put("cents", cents).finish()
-  @lender.client.post("/shortages/{@shortages("id")[at]}/charges", body)
+  @lender.ask_for(@shortage_id(at), cents)
+}
+
+pub fn Party.ask_for(self, shortage_id: Int, cents: Int = 9000) -> Reply {
+  @client.post("/shortages/{shortage_id}/charges", json.object().put("cents", cents).finish())
 }
 
 // Agrees to a charge, declines it or withdraws it.
 pub fn Party.decide(self, charge: Reply, verb: Str) -> Reply {
   @client.post("/charges/{charge.int_at("id")}/{verb}", "")
+}
+
+// The lender asks for one of this rental's shortages, and its crew agrees.
+pub fn Rental.pay(self, at: Int = 0, cents: Int = 9000) {
+  expect @crew.decide(@charge(at, cents), "agree").status() == 200
 }
 
 // All that a refused request must leave as it was, for these rentals.

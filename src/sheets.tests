@@ -1,6 +1,6 @@
 import keys { KeyChecks }
 import server/scenarios { Reply }
-import ./scenes { batteries, book, lens, with_cast }
+import ./scenes { batteries, book, expect_refusal, lens, with_cast }
 
 with scenarios
 with Keys, KeyChecks = scenes.test_keys()
@@ -42,7 +42,7 @@ test "a sheet's bounds are checked before its booking's status, and a correction
     unknown: List<Text> = [`{"model_id":9,"count":1}`]
     expect_bad_field(ann.take_back(zero), "lines[0].count")
     for refusal in [ann.take_back(unknown), ann.correct("return", add: zero)] {
-      expect refusal.status() == 409 and refusal.text_at("code") == "wrong_status"
+      expect_refusal(refusal, "wrong_status")
     }
 
     expect ann.hand_over([batteries(4)]).status() == 200

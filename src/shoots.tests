@@ -1,6 +1,6 @@
 import keys { KeyChecks }
 import server/scenarios { day, move_clock }
-import ./scenes { add_party, batteries, book, rent, with_cast }
+import ./scenes { add_party, batteries, book, expect_refusal, rent, with_cast }
 
 with scenarios
 with Keys, KeyChecks = scenes.test_keys()
@@ -49,7 +49,7 @@ test "a backdated booking holds up a charge until its own lender cancels it" {
     path = "/bookings/{book(cast.cy, cast.crew, 1, 3).id}/cancel"
     refusal = ann.charge()
     expect ann.shortages() == ["waiting"]
-    expect refusal.status() == 409 and refusal.text_at("code") == "kits_out"
+    expect_refusal(refusal, "kits_out")
     expect cast.ann.client.post(path, "").status() == 404
     expect cast.cy.client.post(path, "").status() == 200 and ann.shortages() == ["lost"]
   })

@@ -2,7 +2,9 @@
 import json { Json }
 import keys { KeyChecks }
 import server/scenarios { Reply, day, move_clock }
-import ./scenes { Cast, Party, Rental, add_party, batteries, book, lens, support, with_cast }
+import ./scenes {
+  Cast, Party, Rental, add_party, batteries, book, lens, support, try_to_release, with_cast,
+}
 
 with scenarios
 with Keys, KeyChecks = scenes.test_keys()
@@ -29,11 +31,6 @@ fn file(rental: Rental, sheet: Int, lines: [Text], today: Int) -> Reply {
     1 => rental.take_back(lines)
     else => rental.take_back_besides_transfers(lines, key: "late-{today}")
   }
-}
-
-fn confirm(rental: Rental, short: Row) {
-  arrival = json.object().put("serial", short.serial).finish()
-  expect rental.lender.client.post("/transfers/{short.id}/confirm", arrival).status() == 204
 }
 
 // ## Right at first, or corrected later
@@ -99,11 +96,13 @@ test "an item whose sheet is corrected fares just as one whose sheet was right" 
 // Confirms each transfer, and releases each surplus that can be.
 fn follow_up(rentals: [Rental]) {
   for short in rows("/shortages") {
-    if short.status == "swapped" { confirm(rentals[short.booking_id - 1], short) }
+    if short.status == "swapped" {
+      expect rentals[short.booking_id - 1].lender.confirm(short.id, short.serial).status() == 204
+    }
   }
 
   for surplus in rows("/surpluses?status=unclaimed") {
-    if surplus.serial is not none { _ = support().post("/surpluses/{surplus.id}/release", "") }
+    if surplus.serial is not none { _ = try_to_release(surplus.id) }
   }
 }
 
@@ -227,10 +226,11 @@ fn Office.correct(edit self, kit: Int, fix: Fix) {
 
 fn Office.follow_up(edit self) {
   if rows("/shortages").last_where(short => short.status == "swapped") is some(short) {
-    confirm(@files[short.booking_id - 1].rental, short)
+    expect @files[short.booking_id - 1].rental.lender.confirm(short.id, short.serial).status()
+      == 204
     @finals.push(Row { ..short, status: "recovered" })
   } else if rows("/surpluses?status=unclaimed").last() is some(surplus) {
-    _ = support().post("/surpluses/{surplus.id}/release", "")
+    _ = try_to_release(surplus.id)
   }
 
   @charge_everything()
@@ -385,7 +385,7 @@ fn Season.take_back(edit self, at: Int, bag: Int, today: Int) {
 fn Season.release_everything(edit self) {
   for surplus in @surpluses {
     if surplus.status != "unclaimed" { continue }
-    reply = support().post("/surpluses/{surplus.id}/release", "")
+    reply = try_to_release(surplus.id)
     expect reply.status() == 204 or reply.text_at("code") == "kits_out"
   }
 

@@ -1,13 +1,12 @@
 import keys { KeyChecks }
-import server/scenarios { Reply, day, move_clock }
+import server/scenarios { day, move_clock }
 import ./scenes {
-  Cast, Party, Rental, add_party, batteries, book, column, lens, rent, support, with_cast,
+  Cast, Party, Rental, add_party, batteries, book, column, expect_refusal, lens, rent, support,
+  try_to_release, with_cast,
 }
 
 with scenarios
 with Keys, KeyChecks = scenes.test_keys()
-
-fn try_to_release(id: Int) -> Reply { support().post("/surpluses/{id}/release", "") }
 
 test "support releases a surplus only once no lender can be short of it" {
   with_cast(cast => {
@@ -20,7 +19,7 @@ test "support releases a surplus only once no lender can be short of it" {
     _ = ann.take_back([])
     expect column(support(), "/surpluses?status=unclaimed", "id") == ["2", "3"]
     expect try_to_release(1).text_at("code") == "wrong_status"
-    expect cast.bo.client.post("/surpluses/2/release", "").status() == 403
+    expect try_to_release(2, cast.bo.client).status() == 403
     expect try_to_release(2).status() == 204
     expect try_to_release(3).text_at("code") == "kits_out"
 
@@ -64,12 +63,11 @@ test "a released battery is a swap once a kit that another rental links to it co
     expect ann.shortages() == ["swapped"]
       and column(support(), "/transfers", "from_lender") == ["bo"]
     expect bo.surpluses() == ["owed"] and bo.surpluses("id") == ["1"]
-    refusal = ann.charge()
-    expect refusal.status() == 409 and refusal.text_at("code") == "was_found"
+    expect_refusal(ann.charge(), "was_found")
 
     expect bo.correct("return", remove: [batteries(1)]).status() == 200
     expect bo.surpluses() == ["voided"] and ann.shortages() == ["lost"]
-    expect cast.crew.decide(ann.charge(), "agree").status() == 200
+    ann.pay()
   })
 }
 
@@ -85,7 +83,7 @@ test "a released battery cancels one shortage of a kit that's only booked into i
     second = rent_four(lender, cast, from_day)
     _ = second.take_back([batteries(2)])
     expect second.shortages() == [first, "lost"] and bo.surpluses() == [spare]
-    expect cast.crew.decide(second.charge(at: 1), "agree").status() == 200
+    second.pay(at: 1)
   })
 }
 
@@ -136,15 +134,14 @@ test "a released lens in another lender's return is a swap, until it's home" {
     expect ann.shortages() == ["swapped"] and bo.surpluses() == ["released", "owed"]
     expect column(support(), "/transfers", "from_lender") == ["bo"]
     expect column(support(), "/transfers", "to_lender") == ["ann"]
-    refusal = ann.charge()
-    expect refusal.status() == 409 and refusal.text_at("code") == "was_found"
-    expect cast.ann.client.post("/transfers/1/confirm", `{"serial":"S-100"}`).status() == 204
+    expect_refusal(ann.charge(), "was_found")
+    expect cast.ann.confirm(1, "S-100").status() == 204
     expect ann.shortages() == ["recovered"]
 
     second = book(cast.ann, cast.crew)
     come_back_without_lens(second)
     expect second.shortages() == ["lost"]
-    expect cast.crew.decide(second.charge(), "agree").status() == 200
+    second.pay()
   })
 }
 
@@ -155,7 +152,7 @@ test "a lens that was seen and released before a rental began doesn't explain it
     move_clock(day)
     come_back_without_lens(ann)
     expect ann.shortages() == ["lost"] and column(support(), "/transfers", "id").is_empty()
-    expect cast.crew.decide(ann.charge(), "agree").status() == 200
+    ann.pay()
   })
 }
 
@@ -163,7 +160,7 @@ test "a released lens that went on to a third lender has no second transfer, and
   with_cast(cast => {
     bo = release_lens_at_bos(cast, cast.crew)
     come_back_without_lens(book(cast.cy, cast.crew))
-    expect cast.cy.client.post("/transfers/1/confirm", `{"serial":"S-100"}`).status() == 204
+    expect cast.cy.confirm(1, "S-100").status() == 204
     ann = book(cast.ann, cast.crew)
     come_back_without_lens(ann)
     expect ann.shortages() == ["lost"] and bo.surpluses() == ["released", "delivered"]

@@ -35,17 +35,17 @@ test "a transfer ends when the lender who was short confirms that same piece" {
     bo = rent(cast.bo, cast.crew, [batteries(1)])
     _ = (ann.take_back([]), bo.take_back([batteries(2), lens("A")]))
 
-    expect cast.bo.client.post("/transfers/1/confirm", `{}`).status() == 404
-    expect cast.crew.client.post("/transfers/1/confirm", `{}`).status() == 403
-    expect cast.ann.client.post("/transfers/1/confirm", `{}`).status() == 204
-    expect cast.ann.client.post("/transfers/1/confirm", `{}`).text_at("code") == "settled"
-    expect cast.ann.client.post("/transfers/2/confirm", `{}`).text_at("code") == "not_swapped"
+    expect cast.bo.confirm(1).status() == 404
+    expect cast.crew.confirm(1).status() == 403
+    expect cast.ann.confirm(1).status() == 204
+    expect cast.ann.confirm(1).text_at("code") == "settled"
+    expect cast.ann.confirm(2).text_at("code") == "not_swapped"
 
-    for body in [`{}`, `{"serial":"B"}`] {
+    for body in [`{}`, `{"serial":null}`, `{"serial":"B"}`] {
       expect cast.ann.client.post("/transfers/3/confirm", body).text_at("code") == "other_piece"
     }
 
-    expect cast.ann.client.post("/transfers/3/confirm", `{"serial":"a"}`).status() == 204
+    expect cast.ann.confirm(3, "a").status() == 204
     expect ann.shortages() == ["recovered", "lost", "recovered"]
     expect bo.surpluses() == ["delivered", "delivered"]
     expect support().get("/transfers").int_at("items.size") == 0
@@ -63,21 +63,17 @@ fn swap_one_and_lose_one(cast: Cast) -> Rental {
   ann
 }
 
-fn expect_transfer_open(reply: Reply) {
-  expect reply.status() == 409 and reply.text_at("code") == "transfer_open"
-}
-
 test "a battery that came by a transfer can't settle a second shortage as a late return" {
   with_cast(cast => {
     ann = swap_one_and_lose_one(cast)
     paths = ["/bookings/2/sheets", "/shortages", "/surpluses", "/transfers"]
     before = paths.map(path => support().get(path).body)
     refusal = ann.take_back_late([batteries(1)])
-    expect_transfer_open(refusal)
+    expect_refusal(refusal, "transfer_open")
     expect refusal.contains("confirm") and refusal.contains("besides_transfers")
     expect paths.map(path => support().get(path).body) == before
 
-    expect cast.ann.client.post("/transfers/1/confirm", `{}`).status() == 204
+    expect cast.ann.confirm(1).status() == 204
     expect ann.shortages() == ["recovered", "lost"] and ann.charge(at: 1).status() == 201
     expect ann.take_back_late([batteries(1)], key: "other").status() == 200
     expect ann.shortages() == ["recovered", "recovered"]
@@ -87,7 +83,7 @@ test "a battery that came by a transfer can't settle a second shortage as a late
 test "a late battery that's besides the transfer reverses a payment, and leaves the transfer" {
   with_cast(cast => {
     ann = swap_one_and_lose_one(cast)
-    expect cast.crew.decide(ann.charge(at: 1), "agree").status() == 200
+    ann.pay(at: 1)
     expect ann.take_back_besides_transfers([batteries(1)]).status() == 200
     expect ann.shortages() == ["swapped", "recovered"]
     expect column(support(), "/charges", "status") == ["reversed"]
@@ -104,8 +100,10 @@ test "a transfer holds up its taker's late batteries on any kit of the shoot, wh
     _ = (first.take_back([batteries(2)]), second.take_back([batteries(1)]))
     _ = bo.take_back([batteries(5)])
     for lender in [cast.ann, Party { ..cast.ann, client: support() }] {
-      refusal = Rental { ..second, lender }.take_back_late([batteries(1), lens("S-100")])
-      expect_transfer_open(refusal)
+      expect_refusal(
+        Rental { ..second, lender }.take_back_late([batteries(1), lens("S-100")]),
+        "transfer_open",
+      )
       expect second.shortages() == ["lost"]
     }
 
@@ -145,7 +143,7 @@ test "a booking that's canceled no longer links a late return to a transfer" {
     move_clock(day * 2)
     later = rent(cast.ann, cast.crew, [batteries(1)], 5, 6)
     _ = later.take_back([])
-    expect_transfer_open(later.take_back_late([batteries(1)]))
+    expect_refusal(later.take_back_late([batteries(1)]), "transfer_open")
     expect cast.cy.client.post("/bookings/{long.id}/cancel", "").status() == 200
     expect later.take_back_late([batteries(1)]).status() == 200
   })
@@ -159,7 +157,7 @@ test "a bad sheet or a repeated key is answered before an open transfer" {
     expect ann.take_back_late([batteries(1), batteries(1000)]).status() == 400
 
     // A refusal doesn't use up its key.
-    expect_transfer_open(ann.take_back_late(one))
+    expect_refusal(ann.take_back_late(one), "transfer_open")
     for _ in 0..2 { expect ann.take_back_besides_transfers(one).status() == 200 }
 
     expect ann.take_back_late(one).text_at("code") == "key_reused"
@@ -173,7 +171,7 @@ test "only a late return takes besides_transfers, and false is the same as leavi
   with_cast(cast => {
     (ann, cy) = (swap_one_and_lose_one(cast), scenes.book(cast.cy, cast.crew))
     body = scenes.sheet_besides_transfers([batteries(1)])
-    expect_transfer_open(ann.send_late_return(body.replace("true", "false"), "late"))
+    expect_refusal(ann.send_late_return(body.replace("true", "false"), "late"), "transfer_open")
     for path in ["/bookings/{cy.id}/handover", "/bookings/{cy.id}/return"] {
       expect cast.cy.client.post(path, body).status() == 400
       expect cast.cy.client.post(path, scenes.sheet([batteries(1)])).status() == 200
@@ -195,7 +193,7 @@ test "a late battery that races the return which opens a transfer comes first, o
       expect ann.take_back_late([batteries(1)]).status() == 200  // It's a repeat of that key.
       expect ann.shortages() == ["recovered", "swapped"]
     } else {
-      expect_transfer_open(replies[0])
+      expect_refusal(replies[0], "transfer_open")
       expect ann.shortages() == ["swapped", "lost"]
     }
   })
@@ -207,21 +205,13 @@ fn send_offset(id: Int, client: TestClient = support()) -> Reply {
   client.post("/transfers/{id}/offset", "")
 }
 
-fn send_confirm(id: Int, taker: Party) -> Reply {
-  taker.client.post("/transfers/{id}/confirm", `{}`)
-}
-
 fn expect_offset(reply: Reply, against_id: Int) {
   expect reply.status() == 200 and reply.int_at("against_id") == against_id
 }
 
-fn expect_conflict(reply: Reply, code: Str) {
-  expect reply.status() == 409 and reply.text_at("code") == code
-}
-
 fn expect_no_offset(id: Int, code: Str = "no_offset") {
   before = records_of([])
-  expect_conflict(send_offset(id), code)
+  expect_refusal(send_offset(id), code)
   expect records_of([]) == before
 }
 
@@ -257,8 +247,8 @@ test "an offset settles two transfers that would cross, for good" {
 
     for at, debt in debts {
       expect_no_offset(at + 1, "settled")
-      expect_conflict(send_confirm(at + 1, debt.short.lender), "settled")
-      expect_conflict(debt.short.charge(), "settled")
+      expect_refusal(debt.short.lender.confirm(at + 1), "settled")
+      expect_refusal(debt.short.charge(), "settled")
     }
   })
 }
@@ -271,7 +261,7 @@ test "an offset takes the oldest transfer that will do, and leaves the rest to b
     expect open_ids() == ["2", "3"]
     expect_no_offset(2)
 
-    expect send_confirm(2, cast.ann).status() == 204
+    expect cast.ann.confirm(2).status() == 204
     expect three.short.shortages() == ["recovered", "recovered", "swapped"]
     expect offset_ids() == [1, 4]
   })
@@ -303,7 +293,7 @@ test "two lenses of one model aren't offset, since only that same item settles e
 test "only open transfers are offset, and any other shortage is refused as confirming it is" {
   with_cast(cast => {
     _ = (cast.bo.owes(cast.ann), cast.ann.owes(cast.bo))
-    expect send_confirm(2, cast.bo).status() == 204
+    expect cast.bo.confirm(2).status() == 204
     expect_no_offset(1)
     expect_no_offset(2, "settled")
 
@@ -334,7 +324,7 @@ test "only support may offset, and a repeated key gets the first answer" {
     keyed = support().with_header("idempotency-key", "key")
     for _ in 0..2 { expect_offset(send_offset(1, keyed), against_id: 2) }
 
-    expect_conflict(send_offset(2, keyed), "key_reused")
+    expect_refusal(send_offset(2, keyed), "key_reused")
   })
 }
 
@@ -367,7 +357,7 @@ test "a transfer that's offset no longer holds up a late return" {
   with_cast(cast => {
     ann = swap_one_and_lose_one(cast)
     _ = cast.ann.owes(cast.bo)
-    expect_transfer_open(ann.take_back_late([batteries(1)]))
+    expect_refusal(ann.take_back_late([batteries(1)]), "transfer_open")
     expect_offset(send_offset(1), against_id: 3)
     expect ann.shortages() == ["recovered", "lost"]
 
@@ -444,7 +434,7 @@ test "offsets that race each other and a confirmation settle no transfer twice" 
     replies = simulate(only: [], () => tasks.map_index(4, i => {
       if i < 3 { return send_offset(i + 1) }
       scenarios.wait(head_start)
-      send_confirm(3, cast.bo)
+      cast.bo.confirm(3)
     }))
 
     (offset, left): (List<Int>, List<Text>) = match replies.map(reply => reply.status()) {
@@ -472,10 +462,10 @@ test "an offset that races a correction of its other half comes wholly before it
 
     statuses = first.short.shortages() + second.short.shortages()
     if replies[0].status() == 200 {
-      expect_conflict(replies[1], "no_offset")
+      expect_refusal(replies[1], "no_offset")
       expect statuses == ["swapped", "lost"] and offset_ids().is_empty()
     } else {
-      expect_conflict(replies[0], "already_delivered")
+      expect_refusal(replies[0], "already_delivered")
       expect_offset(replies[1], against_id: 2)
       expect statuses == ["recovered", "recovered"]
     }
@@ -531,7 +521,7 @@ test "an offset settles the oldest transfer that crosses it, and changes nothing
     for request in requests {
       at = request.pick % ledger.size
       if request.is_confirmation {
-        status = send_confirm(at + 1, lenders[ledger[at].taker]).status()
+        status = lenders[ledger[at].taker].confirm(at + 1).status()
         expect status == if ledger[at].is_open { 204 } else { 409 }
         ledger[at].is_open = false
       } else {

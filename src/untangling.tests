@@ -5,7 +5,8 @@ import time
 import server/scenarios { day, move_clock }
 import server/test_db
 import ./scenes {
-  Cast, Party, Rental, add_party, batteries, book, column, lens, monitor, rent, support, with_cast,
+  Cast, Party, Rental, add_party, batteries, book, column, expect_refusal, lens, monitor, rent,
+  support, with_cast,
 }
 
 with scenarios
@@ -119,7 +120,7 @@ test "a monitor with a lens's serial number says nothing about the lens" {
     _ = rent(cast.cy, cast.crew, kit).take_back(kit)
     expect ann.shortages() == ["swapped", "lost"]
     expect column(support(), "/surpluses", "status") == ["owed"]
-    expect cast.crew.decide(ann.charge(at: 1), "agree").status() == 200
+    ann.pay(at: 1)
   })
 }
 
@@ -175,9 +176,8 @@ test "a lens in another lender's return is a swap, even if its handover is recor
       expect column(support(), "/transfers", field) == [value]
     }
 
-    refusal = ann.charge()
-    expect refusal.status() == 409 and refusal.text_at("code") == "was_found"
-    expect cast.ann.client.post("/transfers/1/confirm", `{"serial":"S-100"}`).status() == 204
+    expect_refusal(ann.charge(), "was_found")
+    expect cast.ann.confirm(1, "S-100").status() == 204
     expect ann.shortages() == ["recovered"]
   })
 }
@@ -211,12 +211,12 @@ test "a lender who has lent out a stray lens, and got it back, is asked to hand 
     expect ann.shortages() == ["swapped"]
     expect column(cast.bo.client, "/transfers", "to_lender") == ["ann"]
     expect column(support(), "/support/unresolved-pieces", "held_by") == ["bo"]
-    expect cast.ann.client.post("/transfers/1/confirm", `{"serial":"A"}`).status() == 204
+    expect cast.ann.confirm(1, "A").status() == 204
 
     // Once it's home, Bo's return doesn't explain another loss.
     again = rent(cast.ann, cast.crew, [lens("A")])
     _ = again.take_back([])
-    expect cast.crew.decide(again.charge(), "agree").status() == 200
+    again.pay()
   })
 }
 
@@ -237,7 +237,7 @@ test "a return from before the booked start doesn't explain a loss after a late 
     move_clock(day * 2)
     _ = (ann.hand_over([lens("S-100")]), ann.take_back([]))
     expect bo.surpluses() == ["seen_elsewhere"] and ann.shortages() == ["lost"]
-    expect cast.crew.decide(ann.charge(), "agree").status() == 200
+    ann.pay()
   })
 }
 
@@ -247,7 +247,7 @@ test "a lender's own surplus doesn't explain a loss after their late handover" {
     _ = first.take_back([batteries(2), lens("S-100")])
     _ = (second.hand_over([lens("S-100")]), second.take_back([]))
     expect first.surpluses() == ["seen_elsewhere"] and second.shortages() == ["lost"]
-    expect cast.crew.decide(second.charge(), "agree").status() == 200
+    second.pay()
   })
 }
 
@@ -263,7 +263,7 @@ test "a sighting at the very moment that a rental begins is too early to explain
       .put("starts_at", seen_at - lead)
       .put("ends_at", seen_at + day)
     id = cast.crew.client.post("/bookings", body.finish()).int_at("id")
-    ann = Rental { id, kit_id, lender: cast.ann }
+    ann = Rental { id, kit_id, lender: cast.ann, crew: cast.crew }
     _ = (ann.hand_over([lens("A")]), ann.take_back([]))
     expect ann.shortages() == [status] and ann.charge().status() == answer
   })
