@@ -7,8 +7,8 @@ import server/test_db
 import ./database
 import ./main
 import ./scenes {
-  Rental, add_party, batteries, book, column, expect_refusal, lens, rent, support, try_to_release,
-  with_cast,
+  Rental, add_party, batteries, book, charge_statuses, column, expect_refusal, lens, rent, support,
+  try_to_release, with_cast,
 }
 
 with scenarios
@@ -83,7 +83,7 @@ test "a piece that turns up withdraws an offer, and reverses a payment" {
     _ = ann.charge(at: 2)
     _ = bo.take_back_late([lens("A"), batteries(1)])
     expect ann.shortages() == ["swapped", "paid", "swapped"]
-    expect column(support(), "/charges", "status") == ["reversed", "agreed", "withdrawn"]
+    expect charge_statuses() == ["reversed", "agreed", "withdrawn"]
   })
 }
 
@@ -94,12 +94,11 @@ test "a stranger's late return reverses a payment, which removing it doesn't bri
     ann.pay()
     cy = rent(cast.cy, add_party("other", "crew"), [batteries(4)])
     _ = (cy.take_back([batteries(4)]), cy.take_back_late([lens("A1")]))
-    expect ann.shortages() == ["swapped"]
-      and column(support(), "/charges", "status") == ["reversed"]
+    expect ann.shortages() == ["swapped"] and charge_statuses() == ["reversed"]
     expect column(support(), "/transfers", "from_lender") == ["cy"]
 
     expect cy.correct("late_return", remove: [lens("A1")]).status() == 200
-    expect ann.shortages() == ["lost"] and column(support(), "/charges", "status") == ["reversed"]
+    expect ann.shortages() == ["lost"] and charge_statuses() == ["reversed"]
     ann.pay()
   })
 }
@@ -118,7 +117,7 @@ test "a payment doesn't stand if the piece is found at the same moment" {
 
     expect ann.shortages() == ["swapped"]
     expected = if replies[0].status() == 200 { "reversed" } else { "withdrawn" }
-    expect column(support(), "/charges", "status") == [expected]
+    expect charge_statuses() == [expected]
   })
 }
 
@@ -235,7 +234,7 @@ test "of an earlier build's losses beside a released battery, only the real one 
     late = ann.with_header("idempotency-key", "key")
     expect late.post("/bookings/1/late-returns", scenes.sheet([batteries(1)])).status() == 200
     expect column(support(), "/shortages", "status") == ["recovered", "swapped"]
-    expect column(support(), "/charges", "status") == ["declined", "reversed"]
+    expect charge_statuses() == ["declined", "reversed"]
   })
 }
 

@@ -5,7 +5,8 @@ import server/test_db
 import ./database
 import ./main
 import ./scenes {
-  batteries, book, column, correction, expect_refusal, lens, rent, support, with_cast,
+  batteries, book, charge_statuses, column, correction, expect_refusal, lens, rent, support,
+  with_cast,
 }
 
 with scenarios
@@ -186,7 +187,7 @@ test "whatever fails, a correction that's sent again is made once, and whole" {
 
     expect ann.send_correction(support(), body, "key").status() == 200
     expect ann.shortages() == ["lost", "lost", "voided", "voided"] and ann.surpluses() == ["voided"]
-    expect column(support(), "/charges", "status") == ["reversed"]
+    expect charge_statuses() == ["reversed"]
     expect column(support(), "/bookings/1/corrections", "id").size == 1
   })
 }
@@ -215,7 +216,7 @@ test "a sheet that an earlier build recorded can be corrected" {
     client = support().with_header("idempotency-key", "key")
     reply = client.post("/bookings/1/corrections", correction("return", add: [lens("A")]))
     expect reply.status() == 200 and column(support(), "/shortages", "status") == ["voided"]
-    expect column(support(), "/charges", "status") == ["reversed"]
+    expect charge_statuses() == ["reversed"]
   })
 }
 

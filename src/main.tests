@@ -4,7 +4,8 @@ import keys { KeyChecks }
 import tasks
 import server/scenarios { day, move_clock }
 import ./scenes {
-  Cast, Party, Rental, add_party, batteries, book, column, lens, rent, support, with_cast,
+  Cast, Party, Rental, ShownPiece, ShownTransfer, add_party, batteries, book, charge_everything,
+  column, lens, rent, shown_pieces, shown_transfers, support, with_cast,
 }
 
 with scenarios
@@ -27,20 +28,6 @@ fn lines_for(things: [Thing], is_listed: fn(Thing) -> Bool) -> List<Text> {
   }
 
   lines
-}
-
-// The lender charges for all that they can, and the crew agrees to everything. Returns how many
-// charges that made.
-fn charge_everything(cast: Cast, rental: Rental) -> Int {
-  var charged = 0
-  for id in rental.shortages("id") {
-    charge = rental.lender.client.post("/shortages/{id}/charges", `{"cents":9000}`)
-    if charge.status() == 409 { continue }
-    expect charge.status() == 201 and cast.crew.decide(charge, "agree").status() == 200
-    charged += 1
-  }
-
-  charged
 }
 
 // The three kits went out together, but each one's papers reach the service in their own time.
@@ -152,8 +139,8 @@ fn Shoot.charge_and_check(self) {
   is_waiting = @desks.any(desk => desk.rental is not none and not desk.is_back())
   for kit, desk in @desks {
     if not desk.is_back() { continue }
-    charged = charge_everything(@cast, desk.booked())
-    if is_waiting { expect charged == 0 }
+    billing = charge_everything([desk.booked()], shortages_of(desk.booked()))
+    if is_waiting { expect billing.paid == 0 }
     @expect_shortages(kit)
   }
 
@@ -194,7 +181,7 @@ fn Shoot.expect_shortages(self, kit: Owner) {
 
 // A battery that arrives looks like any other, so its lender also tries to record it as late.
 fn Shoot.follow_transfers(edit self) {
-  for transfer in json.decode<Transfers>(support().get("/transfers").body).items {
+  for transfer in shown_transfers() {
     carry(@things, edit @places, transfer)
     taker = @desks.first_where(desk => desk.lender.id == transfer.to_lender_id)
       else panic("it's for one of the three")
@@ -206,16 +193,11 @@ fn Shoot.follow_transfers(edit self) {
   }
 }
 
-fn shortages_of(rental: Rental) -> List<Shortage> {
-  json.decode<Shortages>(support().get("/shortages?booking_id={rental.id}").body).items
+fn shortages_of(rental: Rental) -> List<ShownPiece> {
+  shown_pieces("/shortages?booking_id={rental.id}")
 }
 
-data Shortage { id: Int, model_id: Int, serial: Text? = none, status: Text }
-data Shortages is Json { items: List<Shortage> }
-data Transfer { id: Int, serial: Text? = none, from_lender_id: Int, to_lender_id: Int }
-data Transfers is Json { items: List<Transfer> }
-
-fn carry(things: [Thing], edit places: List<Int?>, transfer: Transfer) {
+fn carry(things: [Thing], edit places: List<Int?>, transfer: ShownTransfer) {
   expect transfer.from_lender_id != transfer.to_lender_id
   for at, thing in things {
     serial = if thing.is_lens { some("{at}") } else { none }
@@ -297,10 +279,10 @@ test "a piece is charged only if it's lost, whenever its handover is recorded" (
     }
 
     expect ann.take_back([]).status() == 200
-    _ = charge_everything(cast, ann)
+    _ = charge_everything([ann], shortages_of(ann))
 
     listed = shortages_of(ann)
-    transfers = json.decode<Transfers>(support().get("/transfers").body).items
+    transfers = shown_transfers()
     for at, item in items {
       short = listed[at]
       (status, giver) = drawn.outcome_of_item(at)
@@ -400,7 +382,10 @@ test "scarce spares go by need, whichever sheet brings them into the shoot" (kit
       is_back = at < kits.size - 1
       (is_paid, has_stand_in) = (is_back and kit.is_paid, is_back and kit.has_stand_in)
       if is_back { expect rental.take_back([]).status() == 200 }
-      if is_paid { expect charge_everything(cast, rental) == 1 }
+      if is_paid {
+        expect charge_everything([rental], shortages_of(rental)).paid == 1
+      }
+
       if has_stand_in {
         _ = rental.lender.client.put("/shortages/{at + 1}/stand-in", `{"has_stand_in":true}`)
       }
@@ -504,7 +489,7 @@ test "an item that support releases fares just as one that it doesn't" (outings:
       var bag: List<Text> = [batteries(1)]
       if outing.is_back { bag.extend(twins) }
       expect rental.take_back(bag).status() == 200
-      if is_out and not outing.is_back { settle_twins(cast, rental) }
+      if is_out and not outing.is_back { settle_twins(rental) }
       if rental.surpluses() == ["unclaimed", "unclaimed"] { rental.release(at: 1) }
 
       move_clock(day)
@@ -516,8 +501,8 @@ test "an item that support releases fares just as one that it doesn't" (outings:
 }
 
 // The lender charges for both if they can, and confirms any transfers.
-fn settle_twins(cast: Cast, rental: Rental) {
-  _ = charge_everything(cast, rental)
+fn settle_twins(rental: Rental) {
+  _ = charge_everything([rental], shortages_of(rental))
   statuses = rental.shortages()
   expect statuses[0] == statuses[1]
   if statuses[0] != "swapped" { return }

@@ -2,8 +2,8 @@ import keys { KeyChecks }
 import tasks
 import server/scenarios { day, move_clock }
 import ./scenes {
-  Cast, Rental, add_party, batteries, besides_transfers, book, column, correction, expect_refusal,
-  lens, records_of, rent, support, try_to_release, with_cast,
+  Cast, Rental, add_party, batteries, besides_transfers, book, charge_statuses, column, correction,
+  expect_refusal, lens, records_of, rent, support, try_to_release, who_owes_whom, with_cast,
 }
 
 with scenarios
@@ -15,15 +15,6 @@ fn with_shoot(scene: fn(Cast)) {
     move_clock(day * 2)
     scene(cast)
   })
-}
-
-fn charges() -> List<Text> { column(support(), "/charges", "status") }
-
-// Each is a giver and a taker, as in "bo>ann".
-fn transfers() -> List<Text> {
-  takers = column(support(), "/transfers", "to_lender")
-  givers = column(support(), "/transfers", "from_lender")
-  List.filled_by(takers.size, at => "{givers[at]}>{takers[at]}")
 }
 
 // ## Counted pieces
@@ -42,7 +33,7 @@ test "a miscounted return loses its false transfer, but never one that's confirm
     expect records_of([ann, bo]) == before
 
     expect bo.correct("return", remove: [batteries(1)]).status() == 200
-    expect bo.surpluses() == ["voided", "delivered"] and transfers().is_empty()
+    expect bo.surpluses() == ["voided", "delivered"] and who_owes_whom().is_empty()
     expect ann.shortages() == ["lost", "recovered"] and ann.charge().status() == 201
   })
 }
@@ -60,14 +51,14 @@ test "a voided shortage's charge is reversed, and its surplus cancels another" {
     expect records_of([ann]) == before
     body = besides_transfers(correction("return", add: [batteries(1)]))
     expect ann.send_correction(support(), body).status() == 200
-    expect ann.shortages() == ["swapped", "voided"] and charges() == ["reversed", "agreed"]
-    expect transfers() == ["bo>ann"]
+    expect ann.shortages() == ["swapped", "voided"] and charge_statuses() == ["reversed", "agreed"]
+    expect who_owes_whom() == ["bo>ann"]
 
     // The battery that's on its way is still refused when it's the only one that she lacks.
     expect_refusal(ann.correct("return", add: [batteries(1)]), "transfer_open", "add[0]")
     expect ann.correct("handover", remove: [batteries(1)]).status() == 200
     expect ann.shortages() == ["voided", "voided"] and cy.shortages() == ["swapped"]
-    expect charges() == ["reversed", "reversed"] and transfers() == ["bo>cy"]
+    expect charge_statuses() == ["reversed", "reversed"] and who_owes_whom() == ["bo>cy"]
     expect ann.charge().text_at("code") == "settled"
     expect cast.ann.confirm(1).text_at("code") == "settled"
   })
@@ -81,12 +72,12 @@ test "a shortage is lost again if its late return was a mistake, and its old cha
 
     expect ann.correct("late_return", remove: [batteries(1)]).text_at("code") == "wrong_status"
     _ = ann.take_back_late([batteries(1)])
-    expect ann.shortages() == ["recovered", "paid"] and charges() == ["reversed", "agreed"]
+    expect ann.shortages() == ["recovered", "paid"] and charge_statuses() == ["reversed", "agreed"]
     expect ann.correct("late_return", add: [batteries(1)]).status() == 400
     expect_refusal(ann.correct("late_return", remove: [batteries(2)]), "not_on_sheet", "remove[0]")
 
     expect ann.correct("late_return", remove: [batteries(1)]).status() == 200
-    expect ann.shortages() == ["lost", "paid"] and charges() == ["reversed", "agreed"]
+    expect ann.shortages() == ["lost", "paid"] and charge_statuses() == ["reversed", "agreed"]
     ann.pay()
     expect_refusal(ann.correct("late_return", remove: [batteries(1)]), "not_on_sheet", "remove[0]")
   })
@@ -131,7 +122,7 @@ test "the shortages that matter least are voided first, and the newest among equ
       == ["recovered", "swapped", "recovered", "lost", "lost", "payment_asked", "paid", "paid"]
     expect order_of_voiding(() => ann.shortages(), () => ann.correct("handover", [batteries(1)]))
       == [4, 3, 5, 7, 6, 1, 0]
-    expect charges() == ["withdrawn", "reversed", "reversed"]
+    expect charge_statuses() == ["withdrawn", "reversed", "reversed"]
     expect ann.surpluses() == ["unclaimed"] and bo.surpluses() == ["unclaimed", "delivered"]
   })
 }
@@ -185,7 +176,7 @@ test "a correction that races a confirmation or an agreement comes wholly before
 
     if statuses[0] == 200 {
       expect statuses[1] == 409 and ann.shortages() == ["voided", "voided"]
-      expect charges() == [if statuses[2] == 200 { "reversed" } else { "withdrawn" }]
+      expect charge_statuses() == [if statuses[2] == 200 { "reversed" } else { "withdrawn" }]
     } else {
       expect statuses == [409, 204, 200] and ann.shortages() == ["recovered", "paid"]
     }
@@ -219,7 +210,7 @@ test "a released battery is a swap once a correction shows that another lender l
     bo.release()
     next = scenes.book_kit(cast.ann, ann.kit_id, cast.crew, 10, 12)
     take_off_return(ann)
-    expect ann.shortages() == ["swapped"] and transfers() == ["bo>ann"]
+    expect ann.shortages() == ["swapped"] and who_owes_whom() == ["bo>ann"]
     expect_refusal(ann.charge(), "was_found")
     expect bo.surpluses() == ["owed"] and bo.surpluses("id") == ["1"]
     expect column(support(), "/support/incomplete-bookings", "id") == ["{next.id}"]
@@ -236,7 +227,7 @@ test "a lender's own released battery recovers the one that a correction shows t
     ann.release()
     expect ann.correct("handover", add: [batteries(1)]).status() == 200
     expect ann.shortages() == ["recovered"] and ann.surpluses() == ["delivered"]
-    expect transfers().is_empty()
+    expect who_owes_whom().is_empty()
     expect_refusal(ann.charge(), "settled")
   })
 }
@@ -245,10 +236,10 @@ test "a released battery takes the place of a surplus that's voided" {
   with_shoot(cast => {
     [ann, bo, cy] =
       returned(cast, [cast.ann, cast.bo, cast.cy], [3, 5, 5]) else panic("there are three")
-    expect transfers() == ["bo>ann"]
+    expect who_owes_whom() == ["bo>ann"]
     cy.release()
     take_off_return(bo)
-    expect bo.surpluses() == ["voided"] and transfers() == ["cy>ann"]
+    expect bo.surpluses() == ["voided"] and who_owes_whom() == ["cy>ann"]
     expect ann.shortages() == ["swapped"] and ann.shortages("id") == ["1"]
   })
 }
@@ -263,8 +254,8 @@ test "a released battery cancels one shortage, and is unclaimed once that's void
 
     body = besides_transfers(correction("return", add: [batteries(2)]))
     expect ann.send_correction(support(), body).status() == 200
-    expect ann.shortages() == ["voided", "voided"] and charges() == ["reversed"]
-    expect transfers().is_empty() and bo.surpluses() == ["unclaimed"]
+    expect ann.shortages() == ["voided", "voided"] and charge_statuses() == ["reversed"]
+    expect who_owes_whom().is_empty() and bo.surpluses() == ["unclaimed"]
     bo.release()
   })
 }
@@ -298,7 +289,9 @@ test "a battery is lost after all if the released one is taken off its return" {
     bo.release()
     for rental in [ann, bo] { take_off_return(rental) }
 
-    expect bo.surpluses() == ["voided"] and ann.shortages() == ["lost"] and transfers().is_empty()
+    expect bo.surpluses() == ["voided"]
+      and ann.shortages() == ["lost"]
+      and who_owes_whom().is_empty()
     ann.pay()
   })
 }
@@ -316,8 +309,8 @@ test "a released battery gives way when a later return links it to the corrected
 
     // Cy's papers are late, and his rental overlapped both of theirs.
     _ = returned(cast, [cast.cy], [4])
-    expect ann.shortages() == ["swapped"] and transfers() == ["bo>ann"]
-    expect charges().join("") == if is_paid_first { "reversed" } else { "" }
+    expect ann.shortages() == ["swapped"] and who_owes_whom() == ["bo>ann"]
+    expect charge_statuses().join("") == if is_paid_first { "reversed" } else { "" }
   })
 }
 
@@ -388,7 +381,7 @@ test "a mistyped serial number is corrected, even after the lens has gone out ag
 
     expect ann.send_correction(support(), mend_typo(), "key").status() == 200
     expect ann.shortages() == ["payment_asked", "voided"] and ann.shortages("id") == ["1", "2"]
-    expect ann.surpluses() == ["voided"] and charges() == ["reversed", "offered"]
+    expect ann.surpluses() == ["voided"] and charge_statuses() == ["reversed", "offered"]
     expect column(support(), "/support/unresolved-pieces", "id") == ["1"]
 
     lines = support().get("/bookings/1/sheets")
@@ -415,7 +408,7 @@ test "a corrected serial number is found in another lender's return" {
     expect ann.send_correction(support(), mend_typo()).status() == 200
     expect ann.shortages() == ["voided", "swapped"]
       and ann.shortages("serial") == ["5123O", "51230"]
-    expect charges() == ["reversed"] and transfers() == ["bo>ann"]
+    expect charge_statuses() == ["reversed"] and who_owes_whom() == ["bo>ann"]
     expect_refusal(ann.charge(at: 1), "was_found")
   })
 }
@@ -429,13 +422,15 @@ test "an item's earlier sighting counts again when its last is removed" {
       bo.take_back(one + [lens("S-100")]),
       cy.take_back(one + [lens("S-100")]),
     )
-    expect transfers() == ["cy>ann"]
+    expect who_owes_whom() == ["cy>ann"]
 
     expect cy.correct("return", remove: [lens("S-100")]).status() == 200
-    expect ann.shortages() == ["swapped"] and transfers() == ["bo>ann"]
+    expect ann.shortages() == ["swapped"] and who_owes_whom() == ["bo>ann"]
     expect bo.surpluses() == ["owed"] and cy.surpluses() == ["voided"]
     expect bo.correct("return", remove: [lens("S-100")]).status() == 200
-    expect ann.shortages() == ["lost"] and ann.shortages("id") == ["1"] and transfers().is_empty()
+    expect ann.shortages() == ["lost"]
+      and ann.shortages("id") == ["1"]
+      and who_owes_whom().is_empty()
     ann.pay()
   })
 }
@@ -472,7 +467,7 @@ test "lenses that were wrongly on a return become a swap and a loss, which suppo
     expect ann.shortages().is_empty()
 
     expect ann.correct("return", remove: both).status() == 200
-    expect ann.shortages() == ["swapped", "lost"] and transfers() == ["bo>ann"]
+    expect ann.shortages() == ["swapped", "lost"] and who_owes_whom() == ["bo>ann"]
     expect column(support(), "/support/unresolved-pieces", "serial") == ["S100", "S200"]
     incomplete = support().get("/support/incomplete-bookings")
     expect incomplete.int_at("items.0.id") == next.id
@@ -523,13 +518,13 @@ test "an item that's added to an earlier return doesn't take the transfer from a
     _ = (ann.take_back([]), bo.take_back(each<List<Text>>([], [batteries(1)])))
     _ = cy.take_back([batteries(1), lens("A")])
     expect bo.correct("return", add: [lens("A")]).status() == 200
-    expect bo.surpluses() == ["seen_elsewhere"] and transfers() == ["cy>ann"]
+    expect bo.surpluses() == ["seen_elsewhere"] and who_owes_whom() == ["cy>ann"]
 
     // Nor does it look like the last sighting to a kit that comes back afterward.
     expect ann.correct("return", add: [lens("A")]).status() == 200
     cy.release()
     _ = rent(cast.ann, cast.crew, [lens("A")]).take_back([])
-    expect ann.shortages() == ["voided"] and transfers() == ["cy>ann"]
+    expect ann.shortages() == ["voided"] and who_owes_whom() == ["cy>ann"]
   })
 }
 
@@ -587,7 +582,7 @@ test "a surplus that only a false shortage made is voided with it" {
     _ = ann.take_back([batteries(1)])
     expect bo.surpluses() == ["owed"]
     expect ann.correct("handover", remove: a).status() == 200
-    expect bo.surpluses() == ["voided"] and transfers().is_empty()
+    expect bo.surpluses() == ["voided"] and who_owes_whom().is_empty()
   })
 }
 
@@ -615,7 +610,7 @@ test "no correction has two bookings owe one item, for which two crews could be 
     expect_refusal(ann.correct("return", remove: [lens("A")]), "moved_on", "remove[0]")
     expect bo.take_back([batteries(1)]).status() == 200
     expect_refusal(ann.correct("return", remove: [lens("A")]), "moved_on", "remove[0]")
-    expect transfers() == ["ann>bo"]
+    expect who_owes_whom() == ["ann>bo"]
   })
 }
 

@@ -160,6 +160,44 @@ pub fn column(client: TestClient, path: Str, field: Str) -> List<Text> {
   List.filled_by(page.int_at("items.size"), at => page.text_at("items.{at}.{field}"))
 }
 
+data FirstPage<T> { items: List<T> }
+FirstPage<T: Json> is Json
+
+// Returns the items of a list, as support sees it.
+pub fn items_of<T: Json + Owned>(path: Str) -> List<T> {
+  json.decode<FirstPage<T>>(support().get(path).body).items
+}
+
+// A shortage or a surplus.
+pub data ShownPiece is Json {
+  id: Int,
+  booking_id: Int,
+  model_id: Int,
+  serial: Text? = none,
+  status: Text,
+}
+
+pub fn shown_pieces(path: Str) -> List<ShownPiece> { items_of<ShownPiece>(path) }
+
+pub data ShownTransfer is Json {
+  id: Int,
+  model_id: Int,
+  serial: Text? = none,
+  from_lender_id: Int,
+  from_lender: Text,
+  to_lender_id: Int,
+  to_lender: Text,
+}
+
+pub fn shown_transfers() -> List<ShownTransfer> { items_of<ShownTransfer>("/transfers") }
+
+// Each is a giver and a taker, as in "bo>ann".
+pub fn who_owes_whom() -> List<Text> {
+  shown_transfers().map(transfer => "{transfer.from_lender}>{transfer.to_lender}")
+}
+
+pub fn charge_statuses() -> List<Text> { column(support(), "/charges", "status") }
+
 pub fn Rental.shortages(self, field: Str = "status") -> List<Text> {
   column(@lender.client, "/shortages?booking_id={@id}", field)
 }
@@ -206,6 +244,28 @@ pub fn Party.decide(self, charge: Reply, verb: Str) -> Reply {
 // The lender asks for one of this rental's shortages, and its crew agrees.
 pub fn Rental.pay(self, at: Int = 0, cents: Int = 9000) {
   expect @crew.decide(@charge(at, cents), "agree").status() == 200
+}
+
+// `refused` has each shortage that couldn't be charged, with the refusal's code.
+pub data Billing { paid: Int = 0, refused: List<(ShownPiece, Text)> = [] }
+
+// The lenders of these rentals charge for all that they can of these shortages, and their crews
+// agree to everything.
+pub fn charge_everything(rentals: [Rental], shortages: [ShownPiece]) -> Billing {
+  var billing = Billing {}
+  for short in shortages {
+    rental = rentals.first_where(each => each.id == short.booking_id)
+      else panic("each shortage's rental is given")
+    charge = rental.lender.ask_for(short.id)
+    if charge.status() == 409 {
+      billing.refused.push((short, charge.text_at("code")))
+    } else {
+      expect charge.status() == 201 and rental.crew.decide(charge, "agree").status() == 200
+      billing.paid += 1
+    }
+  }
+
+  billing
 }
 
 // All that a refused request must leave as it was, for these rentals.

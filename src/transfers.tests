@@ -4,8 +4,8 @@ import tasks
 import time
 import server/scenarios { Reply, TestClient, day, move_clock }
 import ./scenes {
-  Cast, Party, Rental, batteries, column, expect_refusal, lens, records_of, rent, support,
-  with_cast,
+  Cast, Party, Rental, batteries, charge_statuses, column, expect_refusal, items_of, lens,
+  records_of, rent, shown_transfers, support, with_cast,
 }
 
 with scenarios
@@ -86,7 +86,7 @@ test "a late battery that's besides the transfer reverses a payment, and leaves 
     ann.pay(at: 1)
     expect ann.take_back_besides_transfers([batteries(1)]).status() == 200
     expect ann.shortages() == ["swapped", "recovered"]
-    expect column(support(), "/charges", "status") == ["reversed"]
+    expect charge_statuses() == ["reversed"]
     expect column(support(), "/transfers", "from_lender") == ["bo"]
   })
 }
@@ -217,13 +217,11 @@ fn expect_no_offset(id: Int, code: Str = "no_offset") {
 
 fn open_ids() -> List<Text> { column(support(), "/transfers", "id") }
 
+data Dated is Json { id: Int, offset_at: Text?? = none }
+
 // The shortages that have an `offset_at`, even a null one.
 fn offset_ids() -> List<Int> {
-  listed = json.parse(support().get("/shortages").body)
-  listed.at("items")
-    .items()
-    .filter(short => short.json().contains("offset_at"))
-    .map(short => short.at("id").int())
+  items_of<Dated>("/shortages").filter(short => short.offset_at is not none).map(short => short.id)
 }
 
 test "an offset settles two transfers that would cross, for good" {
@@ -532,7 +530,7 @@ test "an offset settles the oldest transfer that crosses it, and changes nothing
     // Once support has tried them all, no two that are left would cross.
     for at in reverse 0..ledger.size { check_offset(edit ledger, at) }
 
-    left = json.decode<Transfers>(support().get("/transfers").body).items
+    left = shown_transfers()
     expect left.size == ledger.count(owed => owed.is_open)
     for one in left {
       expect not left.any(
@@ -573,20 +571,17 @@ fn check_offset(edit ledger: List<Owed>, at: Int) {
     == [(low, "recovered"), (high, "recovered"), (low, "delivered"), (high, "delivered")]
 }
 
-data Listed { id: Int, status: Text, rest: json.Unknown }
-data Listing is Json { items: List<Listed> }
-data Transfers is Json { items: List<Transfer> }
+// This keeps every field, so that a change to any is noticed.
+data WholeRow is Json { id: Int, status: Text, rest: json.Unknown }
 
-fn every_row() -> List<Listed> {
-  ["/shortages", "/surpluses", "/charges"].flat_map(
-    path => json.decode<Listing>(support().get(path).body).items
-  )
+fn every_row() -> List<WholeRow> {
+  ["/shortages", "/surpluses", "/charges"].flat_map(path => items_of<WholeRow>(path))
 }
 
 // For each giver, taker and model, how many more pieces are owed that way than the other.
 fn balances_owed() -> Map<(Int, Int, Int), Int> {
   var balances = Map<(Int, Int, Int), Int>()
-  for each in json.decode<Transfers>(support().get("/transfers").body).items {
+  for each in shown_transfers() {
     balances.get_or_insert((each.from_lender_id, each.to_lender_id, each.model_id), 0) += 1
     balances.get_or_insert((each.to_lender_id, each.from_lender_id, each.model_id), 0) -= 1
   }
