@@ -2,7 +2,7 @@
 import json { Json }
 import keys { FakeKeys }
 import server/db { Schema }
-import server/scenarios { Reply, TestClient, as_user }
+import server/scenarios { Reply, TestClient, as_user, day, move_clock }
 import server/test_db
 import ./database
 import ./main
@@ -287,5 +287,13 @@ pub fn with_cast(scene: fn(Cast)) {
       cy: add_party("cy", "lender"),
       crew: add_party("crew", "crew"),
     })
+  })
+}
+
+// Two days have passed, so a booking from the first day is already under way.
+pub fn with_shoot(scene: fn(Cast)) {
+  with_cast(cast => {
+    move_clock(day * 2)
+    scene(cast)
   })
 }

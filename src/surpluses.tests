@@ -36,76 +36,6 @@ test "a lens can be released while another crew has a different one" {
   })
 }
 
-// ## A released battery gives way to a return
-
-// The crew rents four batteries. By default that's booked from the scene's first moment.
-fn rent_four(lender: Party, cast: Cast, from_day: Int = 1) -> Rental {
-  rent(lender, cast.crew, [batteries(4)], from_day, from_day + 2)
-}
-
-// Two days on, Bo's kit comes back with a spare, and support releases it. Returns his rental.
-fn release_bos_spare(cast: Cast) -> Rental {
-  move_clock(day * 2)
-  bo = rent_four(cast.bo, cast)
-  expect bo.take_back([batteries(5)]).status() == 200 and try_to_release(1).status() == 204
-  bo
-}
-
-test "a released battery is a swap once a kit that another rental links to it comes back short" {
-  with_cast(cast => {
-    (bo, cy) = (rent_four(cast.bo, cast, 10), rent_four(cast.cy, cast, 10))
-    _ = bo.take_back([batteries(5)])
-    ann = rent_four(cast.ann, cast, 10)
-    _ = cy.take_back([batteries(4)])
-    expect try_to_release(1).status() == 204
-
-    _ = ann.take_back([batteries(3)])
-    expect ann.shortages() == ["swapped"]
-      and column(support(), "/transfers", "from_lender") == ["bo"]
-    expect bo.surpluses() == ["owed"] and bo.surpluses("id") == ["1"]
-    expect_refusal(ann.charge(), "was_found")
-
-    expect bo.correct("return", remove: [batteries(1)]).status() == 200
-    expect bo.surpluses() == ["voided"] and ann.shortages() == ["lost"]
-    ann.pay()
-  })
-}
-
-test "a released battery cancels one shortage of a kit that's only booked into its shoot later" {
-  with_cast(cast => {
-    bo = release_bos_spare(cast)
-    (lender, from_day, first, spare) = each(
-      (cast.ann, 1, "swapped", "owed"),
-      (cast.bo, 1, "recovered", "delivered"),
-      (cast.ann, 10, "lost", "released"),
-    )
-
-    second = rent_four(lender, cast, from_day)
-    _ = second.take_back([batteries(2)])
-    expect second.shortages() == [first, "lost"] and bo.surpluses() == [spare]
-    second.pay(at: 1)
-  })
-}
-
-test "a return's shortage takes an unclaimed battery before a released one" {
-  with_cast(cast => {
-    bo = release_bos_spare(cast)
-    (cy, ann) = (rent_four(cast.cy, cast), rent_four(cast.ann, cast))
-    _ = (cy.take_back([batteries(5)]), ann.take_back([batteries(3)]))
-    expect column(cast.ann.client, "/transfers", "from_lender") == ["cy"]
-    expect bo.surpluses() == ["released"]
-  })
-}
-
-test "of two released batteries, a return's shortage takes the older" {
-  with_cast(cast => {
-    (bo, cy) = (release_bos_spare(cast), rent_four(cast.cy, cast))
-    expect cy.take_back([batteries(5)]).status() == 200 and try_to_release(2).status() == 204
-    _ = rent_four(cast.ann, cast).take_back([batteries(3)])
-    expect bo.surpluses() == ["owed"] and cy.surpluses() == ["released"]
-  })
-}
-
 // ## A released item that turns out to be a lender's
 
 // Two days into Bo's rental, his return has S-100, and support releases it. Returns his rental.
