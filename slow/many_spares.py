@@ -10,7 +10,7 @@ import sys
 from pathlib import Path
 
 sys.path.insert(0, str(Path(__file__).resolve().parent.parent / "test"))
-from real_servers import add_party, batteries, correct, every, rent, statuses, take_back, two_servers
+from servers import add_party, batteries, correct, every, rent, statuses, take_back, two_servers
 
 with two_servers():
     ann, bo, crew = add_party("lender"), add_party("lender"), add_party("crew")

@@ -6,10 +6,12 @@ import uuid
 from concurrent.futures import ThreadPoolExecutor
 from contextlib import contextmanager
 
-from real_servers import (
-    MAX_PIECES, add_party, batteries, correct, correct_largest_release, correct_largest_sheets,
-    hand_over_largest_kit_late, lenses, refuse_largest_late_returns, rent, statuses, take_back,
-    two_servers,
+from large_writes import (
+    correct_largest_release, correct_largest_sheets, hand_over_largest_kit_late,
+    refuse_largest_late_returns,
+)
+from servers import (
+    MAX_PIECES, add_party, batteries, correct, lenses, rent, statuses, take_back, two_servers,
 )
 
 
