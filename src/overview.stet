@@ -9,7 +9,7 @@ import ./access { Bookings, Shortages, Support }
 import ./bookings
 import ./inputs { Paging }
 import ./shoots
-import ./shortages { Shortage, ShortageView }
+import ./shortages { Needed, Shortage, ShortageView }
 
 pub fn add_routes(edit router: http.Router<Text>) {
   router.read("GET /support/unresolved-pieces", list_unresolved)
@@ -51,7 +51,6 @@ data Leads is Json, Row {
   model: Text,
   held_by: Text?,          // the lender whose return it was found in
   waiting_for: List<Int>,  // the crew's unreturned bookings, which it could be in
-  needed_at: Moment?,      // when its kit next goes out without it
 }
 
 data Unresolved is Row { shortage: Shortage, parties: Parties, leads: Leads }
@@ -60,13 +59,14 @@ data UnresolvedView is Json {
   shortage: Flat<ShortageView>,
   parties: Flat<Parties>,
   leads: Flat<Leads>,
+  needed_at: Moment?,
 }
 
 data OfKit is http.Query { kit_id: Int? = none }
 
 fn list_unresolved(support: Support, filter: OfKit, paging: Paging) -> Page<UnresolvedView> {
   var rows: sql.Rows<Unresolved> = """
-    select short.*, home.kit_id, home.kit, home.lender, home.crew_id, home.crew,
+    select short.*, home.kit_id, home.kit, home.lender_id, home.lender, home.crew_id, home.crew,
       model.name as model,
       (select holder.name from {access.all_shortages()} found
         join {access.every_surplus(support)} extra on extra.id = found.surplus_id
@@ -76,17 +76,19 @@ fn list_unresolved(support: Support, filter: OfKit, paging: Paging) -> Page<Unre
       array(select wait.unreturned_id from {shoots.waits()} wait
         where wait.booking_id = short.booking_id and short.state <> 'found'
         order by wait.unreturned_id) as waiting_for
-    from {shortages.with_needs(unresolved(), access.all_bookings().read_only())} short
+    from {shortages.with_waits(unresolved())} short
     join {named_bookings(support)} home on home.booking_id = short.booking_id
     join {access.models()} on model.id = short.model_id
     """
 
   if filter.kit_id is some(id) { rows = rows.where("kit_id = {id}") }
-  page = db.page<Unresolved>(rows, "id", paging.page())
-  items = page.items.map(row => UnresolvedView {
-    shortage: Flat(row.shortage.view()),
-    parties: Flat(row.parties),
-    leads: Flat(row.leads),
+  needs = shortages.with_needs(rows, access.all_bookings().read_only())
+  page = db.page<Needed<Unresolved>>(needs, "id", paging.page())
+  items = page.items.map(each => UnresolvedView {
+    shortage: Flat(each.row.shortage.view()),
+    parties: Flat(each.row.parties),
+    leads: Flat(each.row.leads),
+    needed_at: each.needed_at,
   })
 
   Page { items, next: page.next }

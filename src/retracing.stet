@@ -7,11 +7,10 @@ import ./bookings { Booking }
 import ./obstacles
 import ./pieces { Piece, PieceOfBooking }
 import ./sheets { Kind }
-import ./shortages { Shortage }
 import ./surpluses
 import ./tracing { Entry, History, Outcome, TracedSurplus }
 import ./undoing { StoredShortage, UndoneShortage }
-import ./untangling { Pair }
+import ./untangling { Pair, ShortageToPair }
 
 // A surplus that isn't voided.
 data StoredSurplus is Row {
@@ -127,9 +126,9 @@ fn add_surpluses(edit tx: Tx, new: [NewSurplus]) -> List<MendedSurplus> {
 // Call this once the items' shortages are as the sheets give them.
 fn save_surpluses(edit tx: Tx, mended: [MendedSurplus], correction_id: Int) {
   if mended.is_empty() { return }
-  rows = shortages_of(mended.map(each => each.item)).where("state <> 'voided'").read_only()
+  rows = shortages_of(mended.map(each => each.item))
   standing = Map.of(
-    tx.all<Shortage>("select * from {shortages.with_waits(rows)} short"),
+    tx.all<ShortageToPair>("select * from {rows} where state <> 'voided'"),
     short => ((short.booking_id, short.piece), short),
   )
 

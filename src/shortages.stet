@@ -42,15 +42,20 @@ pub fn outstanding(rows: sql.Writable<Shortages, sql.Everyone>) -> sql.Rows<Shor
   rows.where("state not in ('recovered', 'voided')").read_only()
 }
 
-// A shortage, its booking's lender and shoot, and when its kit next goes out without the piece.
-pub data Need is Row { shortage: Shortage, lender_id: Int, shoot_id: Int?, needed_at: Moment? }
+// A row about a shortage, and when its kit next goes out without the piece.
+pub data Needed<R> { row: R, needed_at: Moment? }
+pub Needed<R: Row> is Row
 
-pub fn with_needs(rows: sql.Rows<Shortages>, among: sql.Rows<Bookings>) -> sql.Rows<Need> {
+// Each of the rows has a shortage's `has_stand_in`, and its booking's `kit_id`.
+pub fn with_needs<R: Row + sql.Named>(
+  rows: sql.Rows<R>,
+  among: sql.Rows<Bookings>,
+) -> sql.Rows<Needed<R>> {
   """
-    select short.*, home.lender_id, home.shoot_id,
+    select short.*,
       (select min(next.starts_at) from {bookings.upcoming(among)} next
-        where next.kit_id = home.kit_id and not short.has_stand_in) as needed_at
-    from {with_waits(rows)} short join {among} home on home.id = short.booking_id
+        where next.kit_id = short.kit_id and not short.has_stand_in) as needed_at
+    from {rows} short
     """
 }
 

@@ -8,13 +8,30 @@ import ./database
 import ./pairing { Stray }
 import ./pieces { Piece, PieceOfBooking }
 import ./refunds
-import ./settling { State }
+import ./settling { Case, Event, State }
 import ./shoots
-import ./shortages { Shortage }
+import ./shortages
 import ./surpluses
 
+// What pairing needs to know of a shortage. It leaves out the kits that the shortage is waiting
+// for, which are slow to look up and only matter to a charge.
+pub data ShortageToPair is Row { id: Int, booking_id: Int, piece: Piece, state: State }
+
+fn ShortageToPair.after(self, event: Event) -> State {
+  Case { piece: @piece, state: @state, is_waiting: false }.after(event) catch refusal {
+    fail shortages.refused(refusal)
+  }
+}
+
 // A shortage that no surplus cancels. It only has a price if it's paid for.
-data OpenShortage is Row { shortage: Shortage, lender_id: Int, shoot_id: Int?, paid_cents: Int? }
+data OpenShortage is Row {
+  shortage: ShortageToPair,
+  has_stand_in: Bool,
+  kit_id: Int,
+  lender_id: Int,
+  shoot_id: Int?,
+  paid_cents: Int?,
+}
 
 // A surplus that cancels no shortage.
 data Spare is Row { id: Int, piece: Piece, lender_id: Int, shoot_id: Int? }
@@ -79,16 +96,21 @@ fn load_strays(
         where partner.id = shortage.surplus_id and partner.state = 'owed')
       """)
 
-  // One that's paid for comes last, since its lender isn't waiting for it. Of the rest, the kit
-  // that's needed soonest goes first.
-  in_line = tx.all<OpenShortage>("""
-    select short.*,
+  rows: sql.Rows<OpenShortage> = """
+    select short.id, short.booking_id, short.model_id, short.serial, short.state, short.has_stand_in,
+      home.kit_id, home.lender_id, home.shoot_id,
       case when short.state = 'paid' then (
         select paid.cents from {refunds.agreed_prices()} paid where paid.shortage_id = short.id)
       end as paid_cents
-    from {shortages.with_needs(unexplained, access.all_bookings().read_only())} short
-    order by ({goes_first} and short.booking_id = {booking.id}) desc, short.state = 'paid',
-      short.needed_at nulls last, short.id
+    from {unexplained} short join {access.all_bookings()} home on home.id = short.booking_id
+    """
+
+  // One that's paid for comes last, since its lender isn't waiting for it. Of the rest, the kit
+  // that's needed soonest goes first.
+  in_line = tx.all<OpenShortage>("""
+    select * from {shortages.with_needs(rows, access.all_bookings().read_only())} short
+    order by ({goes_first} and booking_id = {booking.id}) desc, state = 'paid',
+      needed_at nulls last, id
     """)
 
   open = dearest_first(in_line)
@@ -148,11 +170,11 @@ fn stray(piece: Piece, lender_id: Int, shoot_id: Int?) -> Stray {
 }
 
 // `piece` is the surplus's, and `is_own` says whether the two have the same lender.
-pub data Pair { short: Shortage, surplus_id: Int, piece: Piece, is_own: Bool }
+pub data Pair { short: ShortageToPair, surplus_id: Int, piece: Piece, is_own: Bool }
 
 // A piece that's in another of its own lender's kits has nowhere to go.
 fn Pair.states(self) -> (State, surpluses.Status) {
-  found = Shortage { ..@short, state: @short.after(:turn_up(@piece)) }
+  found = ShortageToPair { ..@short, state: @short.after(:turn_up(@piece)) }
   if @is_own { (found.after(:receive(@piece)), :delivered) } else { (found.state, :owed) }
 }
 
