@@ -48,7 +48,7 @@ fn Changes.blame(self, fault: Fault) -> error.Error {
   change.at_fault(fault.refusal)
 }
 
-// The refusals come in the order that README.md lists, and each rolls back what was written.
+// The refusals come in the order that NOTES.md lists, and each rolls back what was written.
 fn correct(user: User, edit tx: Tx, id: Int, new: NewCorrection, sent: SentWith) -> Booking {
   booking = error.found(tx.find_for_update<Booking>(access.bookings_recorded_by(user), id))
   if user.role != :support and booking.status == :returned {
